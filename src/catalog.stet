@@ -1,0 +1,39 @@
+// What the library can send to a player. The audio itself is kept elsewhere, and players fetch it
+// by these ids.
+import json { Json }
+import server/store
+
+const id_letters = ascii_set_where(c => c.is_letter() or c.is_digit() or c is '-' | '_')
+
+pub type Id = Text
+  where 1 <= it.size <= 64 and it.bytes.all(c => id_letters.has(c)),
+    "must be 1 to 64 ASCII letters, digits, hyphens or underscores"
+
+pub type Name = Text where not it.is_blank() and it.size <= 300, "must be 1 to 300 bytes of text"
+
+pub type ByteCount = Int where 0 <= it <= 1_000_000_000_000_000
+pub type Seconds = Int where 0 <= it <= 36_000_000  // ten thousand hours
+pub type FileSize = ByteCount where it > 0
+pub type Length = Seconds where it > 0
+
+// One narrator's reading of a title. A position only makes sense in the recording that it's from.
+pub data Recording is Json { id: Id, narrator: Name, bytes: FileSize, seconds: Length }
+
+pub type Recordings = List<Recording>
+  where it.size <= 20 and Set.of(it.map(recording => recording.id)).size == it.size,
+    "must be at most 20, each with its own id"
+
+pub type VolumeNumber = Int where 1 <= it <= 999
+pub data Volume is Json { series: Id, number: VolumeNumber }
+
+pub data Title is Json { name: Name, volume: Volume? = none, recordings: Recordings }
+
+pub type Catalog { pub readonly titles: store.Table<Text, Title> = store.Table() }
+pub Catalog is store.Tables
+
+pub fn Catalog.new() -> Catalog { Catalog {} }
+
+pub fn Catalog.get(self, id: Str) -> Title? { @titles.get(id) }
+
+// Adds a title, or corrects one.
+pub fn Catalog.put(edit self, id: Id, take title: Title) { @titles.put(id, title) }

@@ -1,0 +1,18 @@
+// These tests break each rule in `State.rules` on purpose. The routes never do, so nothing else
+// would notice if a rule were weakened or removed.
+import ./catalog { Title }
+
+// Returns whether the rules let this caller make this edit.
+fn is_allowed(user_id: Str, role: Int, make_edit: fn(edit State)) -> Bool {
+  before = State {}
+  var after = copy before, tx = saved_state.fake_tx(user_id, Moment.epoch(), role)
+  make_edit(edit after)
+  saved_state.run_rules(before, after, edit tx)
+  tx.broken_rule is none
+}
+
+test "only a librarian changes the catalog" {
+  book = Title { name: "Kallocain", recordings: [] }
+  expect is_allowed("lena", librarian_role, state => state.catalog.put("new", book))
+  expect not is_allowed("", 0, state => state.catalog.put("new", book))
+}
