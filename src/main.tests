@@ -1,6 +1,6 @@
 // These tests run the real server on a simulated network, disk and clock.
 import json
-import server/scenarios { TestClient, anonymous, as_user, kill, start }
+import server/scenarios { Reply, TestClient, anonymous, as_user, kill, start }
 
 with scenarios
 
@@ -17,6 +17,42 @@ fn log_in(name: Str) -> TestClient {
 fn book_json(name: Str, more: Str = "") -> Text {
   recording = `{"id":"r","narrator":"Eva","bytes":100,"seconds":36000}`
   "\{\"name\":{json.quote(name)},\"recordings\":[{recording}]{more}}"
+}
+
+fn add_librarian(admin: TestClient, name: Str) -> Reply {
+  admin.post(
+    "/librarians",
+    json.object().put("name", name).put("password", "{name} password").finish(),
+  )
+}
+
+// ## Librarians
+
+test "only the admin adds and removes librarians, and one who is removed is shut out" {
+  with_server(() => {
+    admin = log_in("admin")
+    id = add_librarian(admin, "lena").text_at("id")
+    lena = log_in("lena")
+    expect lena.get("/librarians").int_at("librarians.size") == 2
+    expect lena.put("/books/b1", book_json("Kallocain")).status() == 204
+    expect add_librarian(lena, "mats").status() == 403
+    expect lena.delete("/librarians/{id}").status() == 403
+
+    expect admin.delete("/librarians/{id}").status() == 204
+    expect lena.get("/titles/b1").status() == 401
+  })
+}
+
+test "a new password and logging out each end a session" {
+  with_server(() => {
+    admin = log_in("admin")
+    reply =
+      admin.put("/password", `{"old_password":"admin password","new_password":"a longer one"}`)
+    renewed = as_user("admin").with_login(reply)
+    expect admin.get("/librarians").status() == 401
+    expect renewed.post("/logout", "").status() == 204
+    expect renewed.get("/librarians").status() == 401
+  })
 }
 
 // ## The catalog
