@@ -35,5 +35,8 @@ pub fn Catalog.new() -> Catalog { Catalog {} }
 
 pub fn Catalog.get(self, id: Str) -> Title? { @titles.get(id) }
 
+// For an id that was found in the catalog before it was saved.
+pub fn Catalog.at(self, id: Str) -> Title { @get(id) else panic("titles are never removed") }
+
 // Adds a title, or corrects one.
 pub fn Catalog.put(edit self, id: Id, take title: Title) { @titles.put(id, title) }

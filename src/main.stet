@@ -10,11 +10,13 @@ import server/members
 import server/saved_state
 import ./accounts
 import ./catalog_routes
+import ./reader_routes
 import ./state { admin_role, database, librarian_role }
 
 fn add_routes(edit router: http.Router<Text>) {
   accounts.add_routes(edit router)
   catalog_routes.add_routes(edit router)
+  reader_routes.add_routes(edit router)
   router.health("/healthz", () => true)
 }
 

@@ -1,5 +1,6 @@
 // These tests run the real server on a simulated network, disk and clock.
 import json
+import tasks
 import server/scenarios { Reply, TestClient, anonymous, as_user, kill, start }
 
 with scenarios
@@ -24,6 +25,11 @@ fn add_librarian(admin: TestClient, name: Str) -> Reply {
     "/librarians",
     json.object().put("name", name).put("password", "{name} password").finish(),
   )
+}
+
+// Returns the new reader's path.
+fn enroll(librarian: TestClient, name: Str) -> Text {
+  "/readers/" + librarian.post("/readers", json.object().put("name", name).finish()).text_at("id")
 }
 
 // ## Librarians
@@ -85,5 +91,44 @@ test "a book that makes no sense is refused" {
     ] {
       expect admin.put("/books/b1", bad).status() == 400
     }
+  })
+}
+
+// ## Readers
+
+test "a librarian enrolls a reader, keeps their wish list and marks, and erases them" {
+  with_server(() => {
+    admin = log_in("admin")
+    astrid = enroll(admin, "Astrid")
+    for id in ["a", "b", "c"] {
+      _ = admin.put("/books/{id}", book_json("Book {id}"))
+      expect admin.put("{astrid}/wishes/{id}", `{"first":true}`).status() == 204
+    }
+
+    expect admin.put("{astrid}/wishes/unknown", `{}`).status() == 404
+    expect admin.delete("{astrid}/wishes/b").status() == 204
+    wishes = admin.get("{astrid}/wishes")
+    expect wishes.int_at("wishes.size") == 2 and wishes.text_at("wishes.0.name") == "Book c"
+
+    // A change leaves alone the marks that it doesn't name.
+    _ = admin.patch("{astrid}/marks/a", `{"storage":"keep"}`)
+    _ = admin.patch("{astrid}/marks/a", `{"is_read":true}`)
+    expect admin.get("{astrid}/marks/a").body
+      == `{"storage":"keep","is_read":true,"out_of_order":false}`
+
+    expect admin.put("{astrid}/contact", `{"name":"Astrid L","phone":"08-123"}`).status() == 204
+    expect admin.get("/readers").text_at("readers.0.contact.phone") == "08-123"
+    expect admin.delete(astrid).status() == 204
+    expect admin.get("{astrid}/wishes").status() == 404
+  })
+}
+
+test "wishes that are added at the same time are all kept" {
+  with_server(() => {
+    admin = log_in("admin")
+    astrid = enroll(admin, "Astrid")
+    for i in 0..3 { _ = admin.put("/books/b{i}", book_json("Book {i}")) }
+    _ = simulate(only: [], () => tasks.map_index(3, i => admin.put("{astrid}/wishes/b{i}", `{}`)))
+    expect admin.get("{astrid}/wishes").int_at("wishes.size") == 3
   })
 }

@@ -1,0 +1,60 @@
+// All that the library knows about one reader. It's one value, so a change to it is all or nothing.
+import json { Json }
+import ./catalog { Id, Name }
+
+pub const max_wishes = 1000
+
+pub data Contact is Json { name: Name, phone: Name? = none }
+
+// What the reader wants done with a title's copy on their player.
+pub type Storage = automatic | keep | remove
+
+// What the reader has said about a title.
+pub data Marks is Json {
+  storage: Storage = :automatic,
+  is_read: Bool = false,       // They've finished it, here or anywhere else.
+  out_of_order: Bool = false,  // They asked for it without waiting for the earlier volumes.
+}
+
+pub data Reader {
+  contact: Contact,
+  wishes: List<Id> = [],  // the most wanted first
+  marks: Map<Text, Marks> = Map(),
+}
+
+pub fn Reader.marks_on(self, title: Str) -> Marks {
+  claim if @marks.get(title) is some(marks) {
+    result == marks
+  } else {
+    result.storage is :automatic and not result.is_read and not result.out_of_order
+  }
+
+  @marks.get(title) else Marks {}
+}
+
+// Puts a book first or last on the wish list. One that's already there moves only if it's to be
+// first. Returns false if the list is full.
+pub fn Reader.add_wish(edit self, book: Id, is_first: Bool) -> Bool {
+  is_new = not @wishes.has(book)
+  if is_new and @wishes.size >= max_wishes { return false }
+  if is_first {
+    @drop_wish(book)
+    @wishes.insert(0, book)
+  } else if is_new {
+    @wishes.push(book)
+  }
+
+  // The wish takes back an earlier request to remove the book.
+  if edit @marks.get(book) is some(marks) and marks.storage is :remove {
+    marks.storage = :automatic
+  }
+
+  true
+}
+
+pub fn Reader.drop_wish(edit self, book: Str) { @wishes.retain(wish => wish != book) }
+
+pub fn Reader.set_marks(edit self, title: Str, marks: Marks) {
+  if marks == Marks {} { _ = @marks.swap_remove(title) } else { @marks[title] = marks }
+  if marks.storage is :remove { @drop_wish(title) }
+}
