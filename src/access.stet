@@ -1,19 +1,30 @@
 // Who may see and change a reader. The table is private, so routes reach it only through here.
 part of state
 
-// What someone reads is private, so anyone else gets 404, as if there were no such reader.
-fn State.reader_for(self, role: Int, id: Str) -> Reader {
-  claim if succeeds { role >= librarian_role }
+// The name that a reader's player signs in under. A librarian's id never has a colon.
+pub fn player_id(reader_id: Str) -> Text { "player:{reader_id}" }
 
-  if role < librarian_role { fail error.not_found() }
+// Returns the id of the reader whose present player has this key.
+pub fn State.reader_with_key(self, key_hash: Str) -> Text? {
+  (id, _) = try @readers.find(it => it.player_key, key_hash)
+  id
+}
+
+// What someone reads is private, so anyone else gets 404, as if there were no such reader.
+fn State.reader_for(self, user_id: Str, role: Int, id: Str) -> Reader {
+  claim if succeeds { role >= librarian_role or user_id == player_id(id) }
+
+  if role < librarian_role and user_id != player_id(id) { fail error.not_found() }
   error.found(@readers.get(id))
 }
 
 pub fn State.reader_to_show(self, caller: http.SignedIn<Text>, id: Str) -> Reader {
-  @reader_for(caller.role, id)
+  @reader_for(caller.id, caller.role, id)
 }
 
-pub fn State.reader_to_change(self, tx: Tx, id: Str) -> Reader { @reader_for(tx.role, id) }
+pub fn State.reader_to_change(self, tx: Tx, id: Str) -> Reader {
+  @reader_for(tx.user_id, tx.role, id)
+}
 
 pub fn State.all_readers(self, _librarian: http.Staff<Text>) -> read Readers { @readers }
 

@@ -1,5 +1,6 @@
 // A service that keeps talking book players stocked from their readers' wish lists.
 
+import codec
 import cores
 import settings
 import system
@@ -10,18 +11,30 @@ import server/members
 import server/saved_state
 import ./accounts
 import ./catalog_routes
+import ./player_routes
 import ./reader_routes
-import ./state { admin_role, database, librarian_role }
+import ./state { admin_role, database, librarian_role, player_id }
 
 fn add_routes(edit router: http.Router<Text>) {
   accounts.add_routes(edit router)
   catalog_routes.add_routes(edit router)
   reader_routes.add_routes(edit router)
+  player_routes.add_routes(edit router)
   router.health("/healthz", () => true)
 }
 
+// A bearer token is either a player's key or a librarian's session.
 fn sign_in(request: http.SignInRequest) -> auth.SignIn<Text> {
-  members.identify_caller(request, database.members())
+  as_player = auth.by_hash(request.bearer(), hash => {
+    reader_id = database.state().reader_with_key(codec.hex(hash)) else return :unknown
+    :found(player_id(reader_id), 0)
+  })
+
+  if as_player is :unknown {
+    members.identify_caller(request, database.members())
+  } else {
+    as_player
+  }
 }
 
 fn main() {

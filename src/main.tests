@@ -1,6 +1,8 @@
 // These tests run the real server on a simulated network, disk and clock.
 import json
 import tasks
+import server/access_test { Customer }
+import server/request_search
 import server/scenarios { Reply, TestClient, anonymous, as_user, kill, start }
 
 with scenarios
@@ -30,6 +32,11 @@ fn add_librarian(admin: TestClient, name: Str) -> Reply {
 // Returns the new reader's path.
 fn enroll(librarian: TestClient, name: Str) -> Text {
   "/readers/" + librarian.post("/readers", json.object().put("name", name).finish()).text_at("id")
+}
+
+fn give_player(librarian: TestClient, reader: Str, serial: Str = "P1") -> TestClient {
+  reply = librarian.post("{reader}/player", json.object().put("serial", serial).finish())
+  as_user(serial).with_login(reply, token_at: "key")
 }
 
 // ## Librarians
@@ -131,4 +138,62 @@ test "wishes that are added at the same time are all kept" {
     _ = simulate(only: [], () => tasks.map_index(3, i => admin.put("{astrid}/wishes/b{i}", `{}`)))
     expect admin.get("{astrid}/wishes").int_at("wishes.size") == 3
   })
+}
+
+// ## Who may do what
+
+test "a player acts for its own reader alone, until it's replaced or retired" {
+  with_server(() => {
+    admin = log_in("admin")
+    _ = admin.put("/books/a", book_json("Kallocain"))
+    (astrid, bertil) = (enroll(admin, "Astrid"), enroll(admin, "Bertil"))
+    first = give_player(admin, astrid)
+    expect first.put("{astrid}/wishes/a", `{}`).status() == 204
+    expect first.put("{bertil}/wishes/a", `{}`).status() == 404
+    expect first.get("{bertil}/wishes").status() == 404
+    expect first.get("/readers").status() == 403
+    expect first.post("{astrid}/player", `{"serial":"X"}`).status() == 403
+
+    second = give_player(admin, astrid, "P2")
+    expect first.get("{astrid}/wishes").status() == 401
+    expect second.get("{astrid}/wishes").int_at("wishes.size") == 1
+    expect admin.delete("{astrid}/player").status() == 204
+    expect second.get("{astrid}/wishes").status() == 401
+  })
+}
+
+// A customer is one reader, who acts through their player. The next two tests find each route by
+// themselves.
+fn set_up_customer(name: Str) -> Customer {
+  admin = log_in("admin")
+  _ = admin.put("/books/a", book_json("Kallocain"))
+  reader = enroll(admin, name)
+  player = give_player(admin, reader, name)
+  _ = player.put("{reader}/wishes/a", `{}`)
+  _ = player.patch("{reader}/marks/a", `{"storage":"keep"}`)
+  Customer {
+    people: [player],
+    staff: [admin],
+    staff_only: [
+      "/books/*",
+      "/titles/*",
+      "/librarians/*",
+      "/logout",
+      "/password",
+      "/readers",
+      "/readers/:id",
+      "/readers/:id/contact",
+      "POST DELETE /readers/:id/player",
+    ],
+  }
+}
+
+test "each route keeps readers apart" {
+  set_time_limit(5m)
+  access_test.run(with_server, set_up_customer, [:shared_input("/readers/*", "title")])
+}
+
+test "no sequence of requests breaks a rule" (seed: request_search.Seed) {
+  set_time_limit(5m)
+  request_search.run(with_server, seed, set_up_customer)
 }

@@ -16,10 +16,13 @@ pub data Marks is Json {
   out_of_order: Bool = false,  // They asked for it without waiting for the earlier volumes.
 }
 
+pub data Player { serial: Name, key_hash: Text }
+
 pub data Reader {
   contact: Contact,
   wishes: List<Id> = [],  // the most wanted first
   marks: Map<Text, Marks> = Map(),
+  player: Player? = none,
 }
 
 pub fn Reader.marks_on(self, title: Str) -> Marks {
@@ -57,4 +60,8 @@ pub fn Reader.drop_wish(edit self, book: Str) { @wishes.retain(wish => wish != b
 pub fn Reader.set_marks(edit self, title: Str, marks: Marks) {
   if marks == Marks {} { _ = @marks.swap_remove(title) } else { @marks[title] = marks }
   if marks.storage is :remove { @drop_wish(title) }
+}
+
+pub fn Reader.replace_player(edit self, serial: Name, key_hash: Str) {
+  @player = Player { serial, key_hash }
 }

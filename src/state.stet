@@ -11,7 +11,15 @@ import ./reader { Reader }
 pub const librarian_role = 1
 pub const admin_role = 2
 
-pub type Readers = store.Table<Text, Reader>
+pub data ReaderIndexes { player_key: store.Index<Text> }
+
+pub ReaderIndexes is store.Indexes<Text, Reader> {
+  fn add_keys(edit self, _id: Text, reader: Reader) {
+    if reader.player is some(player) { @player_key.add_unique(player.key_hash) }
+  }
+}
+
+pub type Readers = store.Table<Text, Reader, store.InMemory, ReaderIndexes>
 
 pub type State { pub catalog: Catalog = Catalog(), readers: Readers = store.Table() }
 pub State is store.Tables
@@ -20,6 +28,12 @@ pub const database = saved_state.Database<State>.new()
 
 pub State is saved_state.Stored {
   keeps_members = true
+
+  // A player may be replaced while one of its requests is under way.
+  fn check_caller(self, user: saved_state.AppUser, _now: Moment) {
+    key_hash = user.key_hash else return
+    if @reader_with_key(key_hash) is none { fail error.new(401, code: "player_replaced") }
+  }
 
   fn rules(before: State, after: State, edit tx: Tx) {
     State { catalog, readers } = after  // A new table won't compile until it's listed here.
@@ -31,8 +45,11 @@ pub State is saved_state.Stored {
     )
 
     tx.guard_rule(
-      "only a librarian changes a reader",
-      readers.all_changes(before.readers, (_, _, _) => is_librarian),
+      "only a librarian or their own player changes a reader",
+      readers.all_changes(
+        before.readers,
+        (id, _, _) => is_librarian or tx.user_id == player_id(id),
+      ),
     )
   }
 }

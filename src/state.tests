@@ -18,8 +18,10 @@ test "only a librarian changes the catalog" {
   expect not is_allowed("", 0, state => state.catalog.put("new", book))
 }
 
-test "only a librarian changes a reader" {
+test "only a librarian or their own player changes a reader" {
   reader = Reader { contact: Contact { name: "Astrid" } }
   expect is_allowed("lena", librarian_role, state => state.add_reader("new", reader))
+  expect is_allowed("player:new", 0, state => state.save_reader("new", reader))
+  expect not is_allowed("player:other", 0, state => state.save_reader("new", reader))
   expect not is_allowed("", 0, state => state.add_reader("new", reader))
 }
