@@ -26,6 +26,11 @@ pub fn State.reader_to_change(self, tx: Tx, id: Str) -> Reader {
   @reader_for(tx.user_id, tx.role, id)
 }
 
+// Returns the id of the reader whose player is making this change.
+pub fn own_reader_id(tx: Tx) -> Text {
+  tx.user_id.strip_prefix("player:") else fail error.forbidden(code: "not_a_player")
+}
+
 pub fn State.all_readers(self, _librarian: http.Staff<Text>) -> read Readers { @readers }
 
 // `State.rules` checks who makes these changes.

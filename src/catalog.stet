@@ -28,6 +28,10 @@ pub data Volume is Json { series: Id, number: VolumeNumber }
 
 pub data Title is Json { name: Name, volume: Volume? = none, recordings: Recordings }
 
+pub fn Title.recording(self, id: Str) -> Recording? {
+  @recordings.first_where(recording => recording.id == id)
+}
+
 pub type Catalog { pub readonly titles: store.Table<Text, Title> = store.Table() }
 pub Catalog is store.Tables
 

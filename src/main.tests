@@ -4,6 +4,8 @@ import tasks
 import server/access_test { Customer }
 import server/request_search
 import server/scenarios { Reply, TestClient, anonymous, as_user, kill, start }
+import ./check_in { Report, Reported }
+import ./helpers { at, finished }
 
 with scenarios
 
@@ -37,6 +39,10 @@ fn enroll(librarian: TestClient, name: Str) -> Text {
 fn give_player(librarian: TestClient, reader: Str, serial: Str = "P1") -> TestClient {
   reply = librarian.post("{reader}/player", json.object().put("serial", serial).finish())
   as_user(serial).with_login(reply, token_at: "key")
+}
+
+fn check_in(player: TestClient, sequence: Int, free_bytes: Int, downloads: [Reported]) -> Reply {
+  player.post("/check-ins", json.encode(Report { sequence, free_bytes, downloads }))
 }
 
 // ## Librarians
@@ -140,6 +146,30 @@ test "wishes that are added at the same time are all kept" {
   })
 }
 
+// ## Check-ins
+
+test "a check-in is taken from a player alone, and only if it's up to date and makes sense" {
+  with_server(() => {
+    admin = log_in("admin")
+    _ = admin.put("/books/a", book_json("Kallocain"))
+    astrid = enroll(admin, "Astrid")
+    player = give_player(admin, astrid)
+    expect check_in(admin, 1, 0, []).status() == 403
+    for _ in 0..2 { expect check_in(player, 7, 0, [at("a", 60)]).status() == 204 }
+    expect check_in(player, 6, 0, [finished("a")]).text_at("message") == "The latest sequence is 7."
+    expect admin.get("{astrid}/marks/a").json_at("is_read") == "false"
+
+    twice = json.encode([at("a", 1), at("a", 2)])
+    for bad in [
+      `{"sequence":8,"free_bytes":-1,"downloads":[]}`,
+      `{"sequence":8,"free_bytes":0}`,
+      `{"sequence":8,"free_bytes":0,"downloads":` + twice + "}",
+    ] {
+      expect player.post("/check-ins", bad).status() == 400
+    }
+  })
+}
+
 // ## Who may do what
 
 test "a player acts for its own reader alone, until it's replaced or retired" {
@@ -171,6 +201,7 @@ fn set_up_customer(name: Str) -> Customer {
   player = give_player(admin, reader, name)
   _ = player.put("{reader}/wishes/a", `{}`)
   _ = player.patch("{reader}/marks/a", `{"storage":"keep"}`)
+  _ = check_in(player, 1, 1000, [at("a", 60)])
   Customer {
     people: [player],
     staff: [admin],
@@ -190,7 +221,10 @@ fn set_up_customer(name: Str) -> Customer {
 
 test "each route keeps readers apart" {
   set_time_limit(5m)
-  access_test.run(with_server, set_up_customer, [:shared_input("/readers/*", "title")])
+  access_test.run(with_server, set_up_customer, [
+    :shared_input("/readers/*", "title"),
+    :untested("PUT /password"),  // It needs the old password, so a scene above tests it.
+  ])
 }
 
 test "no sequence of requests breaks a rule" (seed: request_search.Seed) {

@@ -1,15 +1,22 @@
-// The routes for giving out players, and taking them back.
+// The routes for giving out players, and the one that they check in by.
 import codec
+import error
 import json { Json }
 import server/auth
-import server/http { Request, Response, Staff }
+import server/http { Request, Response, SignedIn, Staff }
+import server/rules
 import server/verbs { Verbs }
 import ./catalog { Name }
-import ./state { database, player_id }
+import ./check_in { Report }
+import ./state { database, own_reader_id, player_id }
 
 pub fn add_routes(edit router: http.Router<Text>) {
   router.write("POST /readers/:id/player", give_player)
   router.write("DELETE /readers/:id/player", retire_player)
+  router.with(
+    http.Options { max_body: 1 << 20 },
+    group => group.write("POST /check-ins", take_report),
+  )
 }
 
 data NewPlayer is Json { serial: Name }
@@ -34,6 +41,25 @@ fn retire_player(caller: Staff<Text>, request: Request, id: Str) -> Response {
   database.write(request, caller, (state, tx) => {
     var reader = state.reader_to_change(tx, id)
     reader.player = none
+    state.save_reader(id, reader)
+    http.empty(204)
+  })
+}
+
+// A repeat is worked out afresh, since a stored reply may have gone out of date.
+fn take_report(caller: SignedIn<Text>, request: Request, report: Report) -> Response {
+  database.write(request, rules.caller(caller).ignore_idempotency_key(), (state, tx) => {
+    id = own_reader_id(tx)
+    var reader = state.reader_to_change(tx, id)
+    check_in.record(edit reader, state.catalog, report, tx.now) catch refusal {
+      fail match refusal {
+        :out_of_date(latest) =>
+          error.conflict("The latest sequence is {latest}.", code: "out_of_date")
+        :too_many_places =>
+          error.conflict("Too many books have been started.", code: "too_many_places")
+      }
+    }
+
     state.save_reader(id, reader)
     http.empty(204)
   })

@@ -1,6 +1,6 @@
 // All that the library knows about one reader. It's one value, so a change to it is all or nothing.
 import json { Json }
-import ./catalog { Id, Name }
+import ./catalog { ByteCount, Id, Name, Seconds }
 
 pub const max_wishes = 1000
 
@@ -16,12 +16,30 @@ pub data Marks is Json {
   out_of_order: Bool = false,  // They asked for it without waiting for the earlier volumes.
 }
 
-pub data Player { serial: Name, key_hash: Text }
+// How far the reader has got in a title. It's kept apart from the player, so that it outlasts it.
+pub data Place { recording: Id, position: Seconds, is_finished: Bool, heard_at: Moment }
+
+// A title that's on a player, or partly on it.
+pub data Download { recording: Id, position: Seconds, is_finished: Bool, missing_bytes: ByteCount }
+
+// A player numbers its check-ins.
+pub type Sequence = Int where it >= 0
+
+// A player, as it was when it last checked in.
+pub data Player {
+  serial: Name,
+  key_hash: Text,
+  sequence: Sequence = 0,
+  checked_in_at: Moment? = none,
+  free_bytes: ByteCount = 0,
+  downloads: Map<Text, Download> = Map(),  // by title
+}
 
 pub data Reader {
   contact: Contact,
   wishes: List<Id> = [],  // the most wanted first
   marks: Map<Text, Marks> = Map(),
+  places: Map<Text, Place> = Map(),
   player: Player? = none,
 }
 
@@ -33,6 +51,13 @@ pub fn Reader.marks_on(self, title: Str) -> Marks {
   }
 
   @marks.get(title) else Marks {}
+}
+
+pub fn Reader.is_kept(self, title: Str) -> Bool { @marks_on(title).storage is :keep }
+
+pub fn Reader.download(self, title: Str) -> Download? {
+  player = try @player
+  player.downloads.get(title)
 }
 
 // Puts a book first or last on the wish list. One that's already there moves only if it's to be

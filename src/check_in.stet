@@ -1,0 +1,118 @@
+// What a player reports, and what the library learns from it.
+import json { Json }
+import ./catalog { ByteCount, Catalog, Id, Seconds, Title }
+import ./reader { Download, Marks, Place, Player, Reader, Sequence }
+
+const max_downloads = 2000
+const max_places = 10_000
+
+// Readers often stop during the closing announcement.
+const closing_seconds = 120
+
+pub data Reported is Json {
+  title: Id,
+  recording: Id,
+  position: Seconds = 0,
+  finished: Bool = false,
+  missing_bytes: ByteCount = 0,
+}
+
+pub type AllReported = List<Reported>
+  where it.size <= max_downloads and Set.of(it.map(each => each.title)).size == it.size,
+    "must be at most 2000, with no title twice"
+
+pub data Report is Json { sequence: Sequence, free_bytes: ByteCount, downloads: AllReported }
+
+pub type Refusal = out_of_date(latest: Int) | too_many_places
+
+// Takes in a report from the reader's present player. Taking in the same one again changes nothing
+// but the time of the check-in.
+pub fn record(edit reader: Reader, catalog: Catalog, report: Report, now: Moment) {
+  before = copy reader.player else panic("only a reader's present player can check in")
+
+  // A request that was held up on its way mustn't put the reader back at an earlier place.
+  if report.sequence < before.sequence { fail Refusal.out_of_date(before.sequence) }
+
+  var downloads = Map<Text, Download>()
+  for reported in report.downloads {
+    title = catalog.get(reported.title) else continue  // It's none of the library's business.
+    download = download_of(reported, title)
+    downloads[reported.title] = download
+    if moves_place(
+      reader.places.get(reported.title),
+      before.downloads.get(reported.title),
+      download,
+    ) {
+      move_place(edit reader, reported.title, download, now)
+    }
+  }
+
+  reader.player = Player {
+    ..before,
+    sequence: report.sequence,
+    checked_in_at: now,
+    free_bytes: report.free_bytes,
+    downloads,
+  }
+
+  forget_spent_places(edit reader)
+  if reader.places.size > max_places { fail Refusal.too_many_places }
+}
+
+// Some players go on saying `finished` when a book is heard again, so the position has to agree.
+fn download_of(reported: Reported, title: Title) -> Download {
+  is_at_end = match title.recording(reported.recording) {
+    some(recording) => reported.position >= recording.seconds - closing_seconds
+    none => true  // It has been withdrawn, so there's only the player's word.
+  }
+
+  Download {
+    recording: reported.recording,
+    position: reported.position,
+    is_finished: reported.finished and reported.position > 0 and is_at_end,
+    missing_bytes: reported.missing_bytes,
+  }
+}
+
+// Whether a download's position is news. `previous` is what the same player last said of it.
+fn moves_place(saved: Place?, previous: Download?, download: Download) -> Bool {
+  // A player with no bookmark can't wipe out the reader's.
+  claim if download.position == 0 { not result }
+
+  if download.position == 0 { return false }
+  place = saved else return true
+  if previous is some(last) {
+    return (last.recording, last.position, last.is_finished)
+      != (download.recording, download.position, download.is_finished)
+  }
+
+  // A player that's back from repair may still have a bookmark from long ago.
+  place.is_finished
+    or (place.recording == download.recording and place.position < download.position)
+}
+
+fn move_place(edit reader: Reader, title: Str, download: Download, now: Moment) {
+  was_finished = reader.places.get(title)?.is_finished else false
+  reader.places[title] = Place {
+    recording: download.recording,
+    position: download.position,
+    is_finished: download.is_finished,
+    heard_at: now,
+  }
+
+  if download.is_finished and not was_finished {
+    reader.drop_wish(title)
+    reader.set_marks(title, Marks { ..reader.marks_on(title), is_read: true })
+  }
+}
+
+// Once a finished book has left the player, `is_read` is all that has to be remembered. If the
+// reader wishes for it again, it then arrives as an unheard book.
+fn forget_spent_places(edit reader: Reader) {
+  var places = replace(edit reader.places, Map())
+  places.retain((title, place) => {
+    not place.is_finished or reader.download(title) is not none or reader.is_kept(title)
+  })
+
+  reader.places = places
+}

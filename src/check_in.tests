@@ -1,0 +1,77 @@
+import ./helpers { Home, at, finished, hour }
+
+test "the place follows the player, forward and back" {
+  var home = Home()
+  for position in [500, 900, 300] {
+    home.check_in(0, [at("a", position)])
+    expect home.position("a") == position
+  }
+}
+
+test "the place outlasts a lost bookmark, a deleted file and a new player" {
+  var home = Home()
+  home.check_in(0, [at("a", 500)])
+  home.check_in(0, [at("a", 0)])
+  home.check_in(0, [])
+  home.replace_player()
+  home.check_in(0, [])
+  expect home.position("a") == 500
+}
+
+test "an old bookmark on a repaired player counts only once it moves" {
+  var home = Home()
+  home.check_in(0, [at("a", 900), at("b", 900)])
+  home.replace_player()
+  for _ in 0..2 { home.check_in(0, [at("a", 100), at("b", 950)]) }
+  expect home.position("a") == 900 and home.position("b") == 950
+  home.check_in(0, [at("a", 150)])
+  expect home.position("a") == 150
+}
+
+test "finishing a book marks it as read, and takes it off the wish list" {
+  var home = Home()
+  home.wish(["a", "b"])
+  home.check_in(0, [finished("a"), at("b", 5)])
+  expect home.reader.wishes == ["b"] and home.reader.marks_on("a").is_read
+
+  // A wish to hear it again stands until it has been finished again.
+  home.wish(["a"])
+  home.check_in(0, [finished("a")])
+  home.check_in(0, [at("a", 60)])
+  expect home.reader.wishes == ["b", "a"] and home.reader.marks_on("a").is_read
+  home.check_in(0, [finished("a")])
+  expect home.reader.wishes == ["b"]
+}
+
+test "a book is finished only if the player says so, within two minutes of its end" {
+  var home = Home()
+  home.check_in(0, [
+    Reported { ..finished("a"), position: 10 * hour - 120 },
+    Reported { ..finished("b"), position: 10 * hour - 121 },
+    at("c", 10 * hour),
+  ])
+  expect ["a", "b", "c"].map(id => home.reader.marks_on(id).is_read) == [true, false, false]
+}
+
+test "a finished book's place is forgotten when it leaves the player" {
+  var home = Home()
+  home.check_in(0, [finished("a")])
+  home.check_in(0, [])
+  expect home.position("a") is none and home.reader.marks_on("a").is_read
+}
+
+test "a file that isn't in the catalog is ignored" {
+  var home = Home()
+  home.check_in(0, [at("holiday-songs", 5)])
+  expect home.reader.places.is_empty()
+}
+
+test "a player can't make a reader's record grow without limit" {
+  var home = Home()
+  for i in 0..10_001 { home.add_book("b{i}") }
+  for round in 0..5 {
+    home.check_in(0, List.filled_by(2000, i => at("b{round * 2000 + i}", 1)))
+  }
+
+  expect home.check_in(0, [at("b10000", 1)]) fails Refusal.too_many_places
+}

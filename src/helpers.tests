@@ -1,0 +1,44 @@
+// A reader, their player and a catalog, for tests that need no server.
+import ./catalog { ByteCount, Catalog, Id, Recording, Seconds, Title, Volume }
+import ./check_in { Report, Reported }
+import ./reader { Contact, Player, Reader }
+
+pub const hour = 3600
+
+pub data Home { catalog: Catalog, reader: Reader, now: Moment }
+
+// Its catalog has the books "a" to "f".
+pub fn Home.new() -> Home {
+  now = Moment.from_seconds(1_803_859_200)  // 1 March 2027
+  var home = Home {
+    catalog: Catalog(),
+    reader: Reader { contact: Contact { name: "Astrid" } },
+    now,
+  }
+
+  for id in ["a", "b", "c", "d", "e", "f"] { home.add_book(id) }
+  home.replace_player()
+  home
+}
+
+// A book has one recording, "r", which lasts ten hours.
+pub fn Home.add_book(edit self, id: Id, bytes: Int = 100, volume: Volume? = none) {
+  recording = Recording { id: "r", narrator: "Eva", bytes, seconds: 10 * hour }
+  @catalog.put(id, Title { name: id, volume, recordings: [recording] })
+}
+
+pub fn Home.replace_player(edit self) { @reader.replace_player("P", "hash") }
+
+pub fn Home.wish(edit self, books: [Str]) {
+  for book in books { expect @reader.add_wish(book, false) }
+}
+
+pub fn Home.check_in(edit self, free_bytes: ByteCount, downloads: [Reported]) {
+  sequence = (@reader.player?.sequence else 0) + 1
+  check_in.record(edit @reader, @catalog, Report { sequence, free_bytes, downloads }, @now)
+}
+
+pub fn Home.position(self, title: Str) -> Int? { @reader.places.get(title)?.position }
+
+pub fn at(title: Id, position: Seconds) -> Reported { Reported { title, recording: "r", position } }
+pub fn finished(title: Id) -> Reported { Reported { ..at(title, 10 * hour), finished: true } }
