@@ -2,6 +2,7 @@
 import json { Json }
 import ./catalog { ByteCount, Catalog, Id, Seconds, Title }
 import ./reader { Download, Marks, Place, Player, Reader, Sequence }
+import ./stock
 
 const max_downloads = 2000
 const max_places = 10_000
@@ -33,7 +34,7 @@ pub fn record(edit reader: Reader, catalog: Catalog, report: Report, now: Moment
   // A request that was held up on its way mustn't put the reader back at an earlier place.
   if report.sequence < before.sequence { fail Refusal.out_of_date(before.sequence) }
 
-  var downloads = Map<Text, Download>()
+  var downloads = Map<Text, Download>(), heard = 0
   for reported in report.downloads {
     title = catalog.get(reported.title) else continue  // It's none of the library's business.
     download = download_of(reported, title)
@@ -43,6 +44,7 @@ pub fn record(edit reader: Reader, catalog: Catalog, report: Report, now: Moment
       before.downloads.get(reported.title),
       download,
     ) {
+      heard += progress(reader.places.get(reported.title), download)
       move_place(edit reader, reported.title, download, now)
     }
   }
@@ -55,6 +57,7 @@ pub fn record(edit reader: Reader, catalog: Catalog, report: Report, now: Moment
     downloads,
   }
 
+  reader.pace.observe(heard, stock.on_player(reader, catalog, now) == 0, now)
   forget_spent_places(edit reader)
   if reader.places.size > max_places { fail Refusal.too_many_places }
 }
@@ -89,6 +92,14 @@ fn moves_place(saved: Place?, previous: Download?, download: Download) -> Bool {
   // A player that's back from repair may still have a bookmark from long ago.
   place.is_finished
     or (place.recording == download.recording and place.position < download.position)
+}
+
+// Returns the seconds that were heard between a place and a download's position.
+fn progress(saved: Place?, download: Download) -> Int {
+  place = saved else return download.position
+  is_fresh_start =
+    place.recording != download.recording or (place.is_finished and not download.is_finished)
+  if is_fresh_start { download.position } else { max(download.position - place.position, 0) }
 }
 
 fn move_place(edit reader: Reader, title: Str, download: Download, now: Moment) {

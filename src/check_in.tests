@@ -75,3 +75,20 @@ test "a player can't make a reader's record grow without limit" {
 
   expect home.check_in(0, [at("b10000", 1)]) fails Refusal.too_many_places
 }
+
+test "the pace comes from how far the places move on" {
+  var home = Home()
+  home.check_in(0, [at("a", 7 * hour), at("b", 5 * hour), finished("c")])
+  home.now = home.now + 24h
+
+  // Three hours to the end, a rewind, two hours of a second hearing and five of a new book.
+  report = [finished("a"), at("b", hour), at("c", 2 * hour), at("d", 5 * hour)]
+  home.check_in(0, report)
+  expect home.reader.pace.per_day() == 3 * hour
+
+  // Neither the wait for a new player nor its first report counts.
+  home.now = home.now + 24h * 20
+  home.replace_player()
+  home.check_in(0, report)
+  expect home.reader.pace.needed() == 4 * 3 * hour
+}

@@ -1,6 +1,7 @@
 // All that the library knows about one reader. It's one value, so a change to it is all or nothing.
 import json { Json }
 import ./catalog { ByteCount, Id, Name, Seconds }
+import ./pace { Pace }
 
 pub const max_wishes = 1000
 
@@ -40,6 +41,7 @@ pub data Reader {
   wishes: List<Id> = [],  // the most wanted first
   marks: Map<Text, Marks> = Map(),
   places: Map<Text, Place> = Map(),
+  pace: Pace = Pace(),
   player: Player? = none,
 }
 
@@ -89,4 +91,5 @@ pub fn Reader.set_marks(edit self, title: Str, marks: Marks) {
 
 pub fn Reader.replace_player(edit self, serial: Name, key_hash: Str) {
   @player = Player { serial, key_hash }
+  @pace.interrupt()
 }

@@ -1,0 +1,32 @@
+// How much listening a reader has in hand.
+import ./catalog { Catalog, Recording }
+import ./reader { Reader }
+
+const laid_aside_after = 24h * 30
+
+// Returns the seconds of unheard books on the player.
+pub fn on_player(reader: Reader, catalog: Catalog, now: Moment) -> Int {
+  player = reader.player else return 0
+  var total = 0
+  for id, download in player.downloads {
+    if download.missing_bytes > 0 or download.is_finished { continue }
+    recording = catalog.at(id).recording(download.recording) else continue
+    total += left_to_hear(reader, id, recording, now)
+  }
+
+  total
+}
+
+// Returns the seconds of a recording that the reader can be expected to hear. Books that they've
+// laid aside count for nothing, or a few of those would keep all new ones away.
+pub fn left_to_hear(reader: Reader, id: Str, recording: Recording, now: Moment) -> Int {
+  if reader.marks_on(id).storage is :remove { return 0 }
+  if reader.places.get(id) is some(place)
+      and place.recording == recording.id
+      and not place.is_finished {
+    is_laid_aside = now - place.heard_at > laid_aside_after
+    return if is_laid_aside { 0 } else { max(recording.seconds - place.position, 0) }
+  }
+
+  if reader.wishes.has(id) { recording.seconds } else { 0 }
+}
