@@ -3,49 +3,49 @@ import ./helpers { Home, at, finished, hour }
 test "the place follows the player, forward and back" {
   var home = Home()
   for position in [500, 900, 300] {
-    home.check_in(0, [at("a", position)])
+    _ = home.check_in(0, [at("a", position)])
     expect home.position("a") == position
   }
 }
 
 test "the place outlasts a lost bookmark, a deleted file and a new player" {
   var home = Home()
-  home.check_in(0, [at("a", 500)])
-  home.check_in(0, [at("a", 0)])
-  home.check_in(0, [])
+  _ = home.check_in(0, [at("a", 500)])
+  _ = home.check_in(0, [at("a", 0)])
+  _ = home.check_in(0, [])
   home.replace_player()
-  home.check_in(0, [])
+  _ = home.check_in(0, [])
   expect home.position("a") == 500
 }
 
 test "an old bookmark on a repaired player counts only once it moves" {
   var home = Home()
-  home.check_in(0, [at("a", 900), at("b", 900)])
+  _ = home.check_in(0, [at("a", 900), at("b", 900)])
   home.replace_player()
-  for _ in 0..2 { home.check_in(0, [at("a", 100), at("b", 950)]) }
+  for _ in 0..2 { _ = home.check_in(0, [at("a", 100), at("b", 950)]) }
   expect home.position("a") == 900 and home.position("b") == 950
-  home.check_in(0, [at("a", 150)])
+  _ = home.check_in(0, [at("a", 150)])
   expect home.position("a") == 150
 }
 
 test "finishing a book marks it as read, and takes it off the wish list" {
   var home = Home()
   home.wish(["a", "b"])
-  home.check_in(0, [finished("a"), at("b", 5)])
+  _ = home.check_in(0, [finished("a"), at("b", 5)])
   expect home.reader.wishes == ["b"] and home.reader.marks_on("a").is_read
 
   // A wish to hear it again stands until it has been finished again.
   home.wish(["a"])
-  home.check_in(0, [finished("a")])
-  home.check_in(0, [at("a", 60)])
+  _ = home.check_in(0, [finished("a")])
+  _ = home.check_in(0, [at("a", 60)])
   expect home.reader.wishes == ["b", "a"] and home.reader.marks_on("a").is_read
-  home.check_in(0, [finished("a")])
+  _ = home.check_in(0, [finished("a")])
   expect home.reader.wishes == ["b"]
 }
 
 test "a book is finished only if the player says so, within two minutes of its end" {
   var home = Home()
-  home.check_in(0, [
+  _ = home.check_in(0, [
     Reported { ..finished("a"), position: 10 * hour - 120 },
     Reported { ..finished("b"), position: 10 * hour - 121 },
     at("c", 10 * hour),
@@ -55,14 +55,14 @@ test "a book is finished only if the player says so, within two minutes of its e
 
 test "a finished book's place is forgotten when it leaves the player" {
   var home = Home()
-  home.check_in(0, [finished("a")])
-  home.check_in(0, [])
+  _ = home.check_in(0, [finished("a")])
+  _ = home.check_in(0, [])
   expect home.position("a") is none and home.reader.marks_on("a").is_read
 }
 
 test "a file that isn't in the catalog is ignored" {
   var home = Home()
-  home.check_in(0, [at("holiday-songs", 5)])
+  _ = home.check_in(0, [at("holiday-songs", 5)])
   expect home.reader.places.is_empty()
 }
 
@@ -70,7 +70,7 @@ test "a player can't make a reader's record grow without limit" {
   var home = Home()
   for i in 0..10_001 { home.add_book("b{i}") }
   for round in 0..5 {
-    home.check_in(0, List.filled_by(2000, i => at("b{round * 2000 + i}", 1)))
+    _ = home.check_in(0, List.filled_by(2000, i => at("b{round * 2000 + i}", 1)))
   }
 
   expect home.check_in(0, [at("b10000", 1)]) fails Refusal.too_many_places
@@ -78,17 +78,17 @@ test "a player can't make a reader's record grow without limit" {
 
 test "the pace comes from how far the places move on" {
   var home = Home()
-  home.check_in(0, [at("a", 7 * hour), at("b", 5 * hour), finished("c")])
+  _ = home.check_in(0, [at("a", 7 * hour), at("b", 5 * hour), finished("c")])
   home.now = home.now + 24h
 
   // Three hours to the end, a rewind, two hours of a second hearing and five of a new book.
   report = [finished("a"), at("b", hour), at("c", 2 * hour), at("d", 5 * hour)]
-  home.check_in(0, report)
+  _ = home.check_in(0, report)
   expect home.reader.pace.per_day() == 3 * hour
 
   // Neither the wait for a new player nor its first report counts.
   home.now = home.now + 24h * 20
   home.replace_player()
-  home.check_in(0, report)
+  _ = home.check_in(0, report)
   expect home.reader.pace.needed() == 4 * 3 * hour
 }

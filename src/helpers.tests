@@ -1,6 +1,7 @@
 // A reader, their player and a catalog, for tests that need no server.
 import ./catalog { ByteCount, Catalog, Id, Recording, Seconds, Title, Volume }
 import ./check_in { Report, Reported }
+import ./planner { Plan }
 import ./reader { Contact, Player, Reader }
 
 pub const hour = 3600
@@ -33,9 +34,10 @@ pub fn Home.wish(edit self, books: [Str]) {
   for book in books { expect @reader.add_wish(book, false) }
 }
 
-pub fn Home.check_in(edit self, free_bytes: ByteCount, downloads: [Reported]) {
+pub fn Home.check_in(edit self, free_bytes: ByteCount, downloads: [Reported]) -> Plan {
   sequence = (@reader.player?.sequence else 0) + 1
   check_in.record(edit @reader, @catalog, Report { sequence, free_bytes, downloads }, @now)
+  planner.plan(@reader, @catalog, @now)
 }
 
 pub fn Home.position(self, title: Str) -> Int? { @reader.places.get(title)?.position }

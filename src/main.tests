@@ -155,7 +155,7 @@ test "a check-in is taken from a player alone, and only if it's up to date and m
     astrid = enroll(admin, "Astrid")
     player = give_player(admin, astrid)
     expect check_in(admin, 1, 0, []).status() == 403
-    for _ in 0..2 { expect check_in(player, 7, 0, [at("a", 60)]).status() == 204 }
+    for _ in 0..2 { expect check_in(player, 7, 0, [at("a", 60)]).status() == 200 }
     expect check_in(player, 6, 0, [finished("a")]).text_at("message") == "The latest sequence is 7."
     expect admin.get("{astrid}/marks/a").json_at("is_read") == "false"
 
@@ -167,6 +167,29 @@ test "a check-in is taken from a player alone, and only if it's up to date and m
     ] {
       expect player.post("/check-ins", bad).status() == 400
     }
+  })
+}
+
+test "a wish is sent once its narrator is no longer avoided" {
+  with_server(() => {
+    admin = log_in("admin")
+    _ = admin.put("/books/a", book_json("Kallocain"))
+    astrid = enroll(admin, "Astrid")
+    player = give_player(admin, astrid)
+    _ = admin.put("{astrid}/wishes/a", `{}`)
+    expect player.put("{astrid}/preferences", `{"avoided_narrators":["eva"]}`).status() == 204
+    expect admin.get("{astrid}/preferences").text_at("avoided_narrators.0") == "eva"
+    expect admin.get("{astrid}/wishes").text_at("wishes.0.status") == "avoided_narrator"
+    expect check_in(player, 1, 100, []).json_at("fetch") == "[]"
+
+    _ = player.put("{astrid}/preferences", `{}`)
+    expect admin.get("{astrid}/wishes").text_at("wishes.0.status") == "ready"
+    orders = check_in(player, 2, 100, [])
+    expect orders.json_at("fetch") == `[{"title":"a","recording":"r","bytes":100,"position":0}]`
+    expect orders.json_at("check_in_again") == "true"
+
+    expect check_in(player, 3, 0, [at("a", 0)]).json_at("check_in_again") == "false"
+    expect admin.get("{astrid}/wishes").text_at("wishes.0.status") == "on_player"
   })
 }
 

@@ -52,12 +52,14 @@ pub fn Pace.observe(edit self, heard: Size, has_run_out: Bool, now: Moment) {
   span = @span else return @begin_span(now)
   elapsed = (now - span.began).seconds()
   if elapsed < 0 { return @begin_span(now) }  // The clock was set back.
+
+  // Skipping ahead moves a place faster than anyone can listen, so only the time that passed
+  // counts.
   if elapsed < shortest_span {
-    @span = Span { ..span, heard: min(span.heard + heard, longest_gap) }
+    @span = Span { ..span, heard: min(span.heard + heard, shortest_span) }
     return
   }
 
-  // Skipping ahead moves a place faster than anyone can listen.
   listened = min(span.heard + heard, elapsed)
   average = (@average * memory + listened * day) / (memory + elapsed)
   @average = if has_run_out { max(average, @average) } else { average }

@@ -8,6 +8,8 @@ import server/rules
 import server/verbs { Verbs }
 import ./catalog { Name }
 import ./check_in { Report }
+import ./offers { Fetch }
+import ./planner { Bookmark }
 import ./state { database, own_reader_id, player_id }
 
 pub fn add_routes(edit router: http.Router<Text>) {
@@ -46,6 +48,8 @@ fn retire_player(caller: Staff<Text>, request: Request, id: Str) -> Response {
   })
 }
 
+data Orders is Json { fetch: List<Fetch>, resume: List<Bookmark>, check_in_again: Bool }
+
 // A repeat is worked out afresh, since a stored reply may have gone out of date.
 fn take_report(caller: SignedIn<Text>, request: Request, report: Report) -> Response {
   database.write(request, rules.caller(caller).ignore_idempotency_key(), (state, tx) => {
@@ -60,7 +64,12 @@ fn take_report(caller: SignedIn<Text>, request: Request, report: Report) -> Resp
       }
     }
 
+    plan = planner.plan(reader, state.catalog, tx.now)
     state.save_reader(id, reader)
-    http.empty(204)
+    http.json_of(200, Orders {
+      fetch: plan.fetch,
+      resume: plan.resume,
+      check_in_again: not plan.fetch.is_empty(),
+    })
   })
 }

@@ -2,6 +2,7 @@
 import json { Json }
 import ./catalog { ByteCount, Id, Name, Seconds }
 import ./pace { Pace }
+import ./preferences { Preferences }
 
 pub const max_wishes = 1000
 
@@ -38,6 +39,7 @@ pub data Player {
 
 pub data Reader {
   contact: Contact,
+  preferences: Preferences = Preferences {},
   wishes: List<Id> = [],  // the most wanted first
   marks: Map<Text, Marks> = Map(),
   places: Map<Text, Place> = Map(),
@@ -60,6 +62,12 @@ pub fn Reader.is_kept(self, title: Str) -> Bool { @marks_on(title).storage is :k
 pub fn Reader.download(self, title: Str) -> Download? {
   player = try @player
   player.downloads.get(title)
+}
+
+// Returns the reader's place, if they're partway through this recording of the title.
+pub fn Reader.position_in(self, title: Str, recording: Str) -> Seconds? {
+  place = try @places.get(title)
+  if place.recording == recording and not place.is_finished { place.position } else { none }
 }
 
 // Puts a book first or last on the wish list. One that's already there moves only if it's to be

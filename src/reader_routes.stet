@@ -4,6 +4,8 @@ import json { Json }
 import server/http { Created, Reply, Request, Response, SignedIn, Staff }
 import server/verbs { Verbs }
 import ./catalog { Id, Name }
+import ./offers { Availability }
+import ./preferences { Narrators, Preferences }
 import ./reader { Contact, Marks, Reader, Storage, max_wishes }
 import ./state { database }
 
@@ -13,6 +15,8 @@ pub fn add_routes(edit router: http.Router<Text>) {
   router.write("PUT /readers/:id/contact", set_contact)
   router.write("DELETE /readers/:id", erase)
 
+  router.read("GET /readers/:id/preferences", show_preferences)
+  router.write("PUT /readers/:id/preferences", set_preferences)
   router.read("GET /readers/:id/wishes", list_wishes)
   router.write("PUT /readers/:id/wishes/:title", add_wish)
   router.write("DELETE /readers/:id/wishes/:title", drop_wish)
@@ -65,18 +69,61 @@ fn erase(caller: Staff<Text>, request: Request, id: Str) -> Response {
   })
 }
 
+// ## Preferences
+
+fn show_preferences(caller: SignedIn<Text>, request: Request, id: Str) -> Preferences {
+  database.read(request, state => state.reader_to_show(caller, id).preferences)
+}
+
+data NewPreferences is Json {
+  preferred_narrators: Narrators = [],
+  avoided_narrators: Narrators = [],
+}
+
+fn set_preferences(
+  caller: SignedIn<Text>,
+  request: Request,
+  id: Str,
+  new: NewPreferences,
+) -> Response {
+  database.write(request, caller, (state, tx) => {
+    var reader = state.reader_to_change(tx, id)
+    reader.preferences = Preferences {
+      preferred_narrators: new.preferred_narrators,
+      avoided_narrators: new.avoided_narrators,
+    }
+
+    state.save_reader(id, reader)
+    http.empty(204)
+  })
+}
+
 // ## Wishes
 
-data Wish is Json { title: Text, name: Text }
+data Wish is Json { title: Text, name: Text, status: Text }
 data Wishes is Json { wishes: List<Wish> }
 
 fn list_wishes(caller: SignedIn<Text>, request: Request, id: Str) -> Wishes {
   database.read(request, state => {
     reader = state.reader_to_show(caller, id)
-    Wishes {
-      wishes: reader.wishes.map(title => Wish { title, name: state.catalog.at(title).name }),
-    }
+    wishes = reader.wishes.map(wish => {
+      title = state.catalog.at(wish)
+      Wish {
+        title: wish,
+        name: title.name,
+        status: status_of(offers.availability(reader, wish, title)),
+      }
+    })
+
+    Wishes { wishes }
   })
+}
+
+table status_of(availability: Availability) -> Str {
+  :ready(_)         => "ready"
+  :on_player        => "on_player"
+  :no_recording     => "no_recording"
+  :avoided_narrator => "avoided_narrator"
 }
 
 data NewWish is Json { first: Bool = false }

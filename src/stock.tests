@@ -7,7 +7,7 @@ fn Home.stock(self) -> Int { on_player(@reader, @catalog, @now) }
 test "stock is what's left of the books that are wished for or being heard" {
   var home = Home()
   home.wish(["a", "d", "e"])
-  home.check_in(0, [
+  _ = home.check_in(0, [
     at("a", 0),
     at("b", 4 * hour),
     at("c", 0),  // Nobody wished for this.
@@ -22,12 +22,12 @@ test "stock is what's left of the books that are wished for or being heard" {
 test "a book that has been left for over 30 days isn't stock, until it's taken up again" {
   var home = Home()
   home.wish(["a"])
-  home.check_in(0, [at("a", hour)])
+  _ = home.check_in(0, [at("a", hour)])
   home.now = home.now + 24h * 30
   expect home.stock() == 9 * hour
   home.now = home.now + 1s
-  home.check_in(0, [at("a", hour)])
+  _ = home.check_in(0, [at("a", hour)])
   expect home.stock() == 0
-  home.check_in(0, [at("a", 2 * hour)])
+  _ = home.check_in(0, [at("a", 2 * hour)])
   expect home.stock() == 8 * hour
 }

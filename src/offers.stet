@@ -1,0 +1,57 @@
+// What a reader could be sent, in order of importance, before space is considered.
+import json { Json }
+import ./catalog { ByteCount, Catalog, Id, Recording, Seconds, Title }
+import ./reader { Reader }
+import ./stock
+
+// A download for the player to start or continue. `bytes` is how much is still to come.
+pub data Fetch is Json { title: Text, recording: Id, bytes: ByteCount, position: Seconds }
+
+pub data Offer {
+  fetch: Fetch,
+  seconds: Int,            // what it adds to the reader's stock
+  is_only_if_short: Bool,  // It can wait until the reader needs more.
+}
+
+pub type Availability = ready(Recording) | on_player | no_recording | avoided_narrator
+
+// Whether a title can be sent, and in which recording.
+pub fn availability(reader: Reader, id: Str, title: Title) -> Availability {
+  download = reader.download(id)
+  if download?.missing_bytes == 0 { return :on_player }
+
+  // A download goes on in its own recording, and a place is no use in any other.
+  if download is some(begun) {
+    return :ready(title.recording(begun.recording) else return :no_recording)
+  }
+
+  if reader.places.get(id) is some(place) and title.recording(place.recording) is some(same) {
+    return :ready(same)
+  }
+
+  if title.recordings.is_empty() { return :no_recording }
+  :ready(reader.preferences.choose(title.recordings) else return :avoided_narrator)
+}
+
+pub fn in_order(reader: Reader, catalog: Catalog, now: Moment) -> List<Offer> {
+  var offers = List<Offer>()
+  for id in reader.wishes {
+    :ready(recording) = availability(reader, id, catalog.at(id)) else continue
+    offers.push(Offer {
+      fetch: fetch_of(reader, id, recording),
+      seconds: stock.left_to_hear(reader, id, recording, now),
+      is_only_if_short: reader.download(id) is none,
+    })
+  }
+
+  offers
+}
+
+fn fetch_of(reader: Reader, id: Str, recording: Recording) -> Fetch {
+  Fetch {
+    title: id,
+    recording: recording.id,
+    bytes: reader.download(id)?.missing_bytes else recording.bytes,
+    position: reader.position_in(id, recording.id) else 0,
+  }
+}

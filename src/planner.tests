@@ -1,0 +1,70 @@
+import ./catalog { Recording, Title }
+import ./check_in { Reported }
+import ./helpers { Home, at, finished, hour }
+
+fn Plan.fetched(self) -> List<Text> { @fetch.map(each => each.title) }
+
+// ## Fetching. A new reader needs 20 hours, and a book has ten.
+
+test "wishes are sent in order, until the reader has enough" {
+  var home = Home()
+  home.wish(["c", "a", "b", "d"])
+  expect home.check_in(1000, []).fetched() == ["c", "a"]
+  expect home.check_in(800, [at("c", 0), at("a", 0)]).fetched() == []
+  expect home.check_in(800, [at("c", 1), at("a", 0)]).fetched() == ["b"]
+}
+
+test "a book that's too large is passed over, and one that just fits is sent" {
+  var home = Home()
+  home.add_book("large", bytes: 101)
+  home.wish(["large", "a", "b"])
+  sent = home.check_in(100, [])
+  expect sent.fetched() == ["a"] and sent.lacks_space
+  expect home.check_in(0, []).fetched() == []
+}
+
+test "a broken download goes on, needing room only for what's missing" {
+  var home = Home()
+  home.wish(["a", "b", "c"])
+  downloads = [at("a", 0), at("b", 0), Reported { ..at("c", 0), missing_bytes: 30 }]
+  expect home.check_in(30, downloads).fetch
+    == [Fetch { title: "c", recording: "r", bytes: 30, position: 0 }]
+  expect home.check_in(29, downloads).fetch == []
+}
+
+test "a book that's wished for again is sent from its start" {
+  var home = Home()
+  _ = home.check_in(0, [finished("a")])
+  home.wish(["a"])
+  expect home.check_in(100, []).fetch[0].position == 0
+}
+
+test "a player isn't sent more than a thousand titles" {
+  var home = Home()
+  for i in 0..999 { home.add_book("x{i}") }
+  home.wish(["a", "b"])
+  expect home.check_in(1000, List.filled_by(999, i => at("x{i}", 0))).fetched() == ["a"]
+}
+
+test "the narrator is the reader's choice, but never changes in the middle of a book" {
+  var home = Home()
+  by_eva = Recording { id: "r", narrator: "Eva", bytes: 100, seconds: hour }
+  by_per = Recording { id: "p", narrator: "Per", bytes: 70, seconds: hour }
+  home.catalog.put("a", Title { name: "a", recordings: [by_eva, by_per] })
+  home.wish(["a", "b"])
+  home.reader.preferences.avoided_narrators = ["Eva"]
+  expect home.check_in(1000, []).fetch
+    == [Fetch { title: "a", recording: "p", bytes: 70, position: 0 }]
+
+  _ = home.check_in(0, [at("a", 55)])
+  expect home.check_in(1000, []).fetch
+    == [Fetch { title: "a", recording: "r", bytes: 100, position: 55 }]
+}
+
+test "a player that has lost a bookmark is told it" {
+  var home = Home()
+  expect home.check_in(0, [at("a", 500)]).resume == []
+  expect home.check_in(0, [at("a", 0)]).resume
+    == [Bookmark { title: "a", recording: "r", position: 500 }]
+  expect home.check_in(0, [at("a", 500)]).resume == []
+}

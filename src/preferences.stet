@@ -1,0 +1,20 @@
+// What a reader likes to be sent.
+import json { Json }
+import unicode
+import ./catalog { Name, Recording }
+
+pub type Narrators = List<Name> where it.size <= 50, "must be at most 50"
+
+pub data Preferences is Json {
+  preferred_narrators: Narrators = [],  // the best first
+  avoided_narrators: Narrators = [],
+}
+
+// Returns the recording by the best-liked narrator, or else the first by one who isn't avoided.
+pub fn Preferences.choose(self, recordings: [Recording]) -> Recording? {
+  preferred = @preferred_narrators.map(name => unicode.name_key(name))
+  avoided = @avoided_narrators.map(name => unicode.name_key(name))
+  recordings
+    .filter(recording => not avoided.has(unicode.name_key(recording.narrator)))
+    .min_by(recording => preferred.find(unicode.name_key(recording.narrator)) else preferred.size)
+}
