@@ -103,7 +103,7 @@ fn progress(saved: Place?, download: Download) -> Int {
 }
 
 fn move_place(edit reader: Reader, title: Str, download: Download, now: Moment) {
-  was_finished = reader.places.get(title)?.is_finished else false
+  was_finished = reader.has_finished(title)
   reader.places[title] = Place {
     recording: download.recording,
     position: download.position,

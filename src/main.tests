@@ -193,6 +193,21 @@ test "a wish is sent once its narrator is no longer avoided" {
   })
 }
 
+test "the wish list says which volume a book waits for, and the reader can ask for it anyway" {
+  with_server(() => {
+    admin = log_in("admin")
+    _ = admin.put("/books/v2", book_json("Invandrarna", `,"volume":{"series":"s","number":2}`))
+    astrid = enroll(admin, "Astrid")
+    player = give_player(admin, astrid)
+    _ = player.put("{astrid}/wishes/v2", `{}`)
+    expect player.get("{astrid}/wishes").json_at("wishes.0")
+      == `{"title":"v2","name":"Invandrarna","status":"after_volume","awaited_volume":1}`
+    expect check_in(player, 1, 100, []).json_at("fetch") == "[]"
+    _ = player.patch("{astrid}/marks/v2", `{"out_of_order":true}`)
+    expect check_in(player, 2, 100, []).text_at("fetch.0.title") == "v2"
+  })
+}
+
 // ## Who may do what
 
 test "a player acts for its own reader alone, until it's replaced or retired" {

@@ -1,7 +1,8 @@
 // What a reader could be sent, in order of importance, before space is considered.
 import json { Json }
-import ./catalog { ByteCount, Catalog, Id, Recording, Seconds, Title }
+import ./catalog { ByteCount, Catalog, Id, Recording, Seconds, Title, Volume }
 import ./reader { Reader }
+import ./series
 import ./stock
 
 // A download for the player to start or continue. `bytes` is how much is still to come.
@@ -13,12 +14,20 @@ pub data Offer {
   is_only_if_short: Bool,  // It can wait until the reader needs more.
 }
 
-pub type Availability = ready(Recording) | on_player | no_recording | avoided_narrator
+pub type Availability =
+  | ready(Recording)
+  | on_player
+  | after_volume(Int)
+  | no_recording
+  | avoided_narrator
 
-// Whether a title can be sent, and in which recording.
-pub fn availability(reader: Reader, id: Str, title: Title) -> Availability {
+// Whether a title can be sent, and in which recording. `passed` is from `series.passed_volumes`.
+pub fn availability(reader: Reader, passed: Set<Volume>, id: Str, title: Title) -> Availability {
   download = reader.download(id)
   if download?.missing_bytes == 0 { return :on_player }
+  if series.first_awaited(reader, passed, id, title) is some(number) {
+    return :after_volume(number)
+  }
 
   // A download goes on in its own recording, and a place is no use in any other.
   if download is some(begun) {
@@ -34,9 +43,10 @@ pub fn availability(reader: Reader, id: Str, title: Title) -> Availability {
 }
 
 pub fn in_order(reader: Reader, catalog: Catalog, now: Moment) -> List<Offer> {
+  passed = series.passed_volumes(reader, catalog)
   var offers = List<Offer>()
   for id in reader.wishes {
-    :ready(recording) = availability(reader, id, catalog.at(id)) else continue
+    :ready(recording) = availability(reader, passed, id, catalog.at(id)) else continue
     offers.push(Offer {
       fetch: fetch_of(reader, id, recording),
       seconds: stock.left_to_hear(reader, id, recording, now),

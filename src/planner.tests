@@ -1,6 +1,7 @@
-import ./catalog { Recording, Title }
+import ./catalog { Recording, Title, Volume }
 import ./check_in { Reported }
 import ./helpers { Home, at, finished, hour }
+import ./reader { Marks }
 
 fn Plan.fetched(self) -> List<Text> { @fetch.map(each => each.title) }
 
@@ -67,4 +68,51 @@ test "a player that has lost a bookmark is told it" {
   expect home.check_in(0, [at("a", 0)]).resume
     == [Bookmark { title: "a", recording: "r", position: 500 }]
   expect home.check_in(0, [at("a", 500)]).resume == []
+}
+
+// ## Series
+
+// Its catalog also has "v1" to "v3", which are a series.
+fn home_with_series() -> Home {
+  var home = Home()
+  for number in 1..=3 {
+    home.add_book("v{number}", volume: Volume { series: "emigrants", number })
+  }
+
+  home
+}
+
+test "a volume waits until the ones before it have arrived, whatever the order of the wishes" {
+  var home = home_with_series()
+  home.wish(["v3", "v2", "v1"])
+  expect home.check_in(1000, []).fetched() == ["v1"]
+  expect home.check_in(1000, [Reported { ..at("v1", 0), missing_bytes: 1 }]).fetched() == ["v1"]
+  expect home.check_in(1000, [at("v1", 0)]).fetched() == ["v2"]
+  expect home.check_in(1000, [finished("v1"), at("v2", 0)]).fetched() == ["v3"]
+}
+
+test "every earlier volume counts, and one may have been read elsewhere" {
+  var home = home_with_series()
+  home.add_book("other", volume: Volume { series: "other", number: 1 })
+  home.wish(["v3"])
+  for id in ["v2", "other"] { home.reader.set_marks(id, Marks { is_read: true }) }
+  expect home.check_in(1000, []).fetched() == []
+  home.reader.set_marks("v1", Marks { is_read: true })
+  expect home.check_in(1000, []).fetched() == ["v3"]
+}
+
+test "a volume that the library lacks holds back the next, until the reader asks" {
+  var home = home_with_series()
+  home.add_book("v5", volume: Volume { series: "emigrants", number: 5 })
+  home.wish(["v5"])
+  expect home.check_in(1000, [finished("v1"), finished("v2"), finished("v3")]).fetched() == []
+  home.reader.set_marks("v5", Marks { out_of_order: true })
+  expect home.check_in(1000, []).fetched() == ["v5"]
+}
+
+test "an unread volume that's to be removed holds back the next" {
+  var home = home_with_series()
+  home.wish(["v2"])
+  home.reader.set_marks("v1", Marks { storage: :remove })
+  expect home.check_in(1000, [at("v1", 60)]).fetched() == []
 }

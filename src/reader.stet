@@ -64,6 +64,13 @@ pub fn Reader.download(self, title: Str) -> Download? {
   player.downloads.get(title)
 }
 
+pub fn Reader.downloaded_titles(self) -> List<Text> {
+  if @player is some(player) { player.downloads.keys() } else { [] }
+}
+
+// Whether the reader stopped at the title's end, and hasn't started it again.
+pub fn Reader.has_finished(self, title: Str) -> Bool { @places.get(title)?.is_finished else false }
+
 // Returns the reader's place, if they're partway through this recording of the title.
 pub fn Reader.position_in(self, title: Str, recording: Str) -> Seconds? {
   place = try @places.get(title)

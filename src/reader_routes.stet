@@ -7,6 +7,7 @@ import ./catalog { Id, Name }
 import ./offers { Availability }
 import ./preferences { Narrators, Preferences }
 import ./reader { Contact, Marks, Reader, Storage, max_wishes }
+import ./series
 import ./state { database }
 
 pub fn add_routes(edit router: http.Router<Text>) {
@@ -100,19 +101,18 @@ fn set_preferences(
 
 // ## Wishes
 
-data Wish is Json { title: Text, name: Text, status: Text }
+data Wish is Json { title: Text, name: Text, status: Text, awaited_volume: Int? }
 data Wishes is Json { wishes: List<Wish> }
 
 fn list_wishes(caller: SignedIn<Text>, request: Request, id: Str) -> Wishes {
   database.read(request, state => {
     reader = state.reader_to_show(caller, id)
+    passed = series.passed_volumes(reader, state.catalog)
     wishes = reader.wishes.map(wish => {
       title = state.catalog.at(wish)
-      Wish {
-        title: wish,
-        name: title.name,
-        status: status_of(offers.availability(reader, wish, title)),
-      }
+      availability = offers.availability(reader, passed, wish, title)
+      awaited_volume = if availability is :after_volume(number) { some(number) } else { none }
+      Wish { title: wish, name: title.name, status: status_of(availability), awaited_volume }
     })
 
     Wishes { wishes }
@@ -122,6 +122,7 @@ fn list_wishes(caller: SignedIn<Text>, request: Request, id: Str) -> Wishes {
 table status_of(availability: Availability) -> Str {
   :ready(_)         => "ready"
   :on_player        => "on_player"
+  :after_volume(_)  => "after_volume"
   :no_recording     => "no_recording"
   :avoided_narrator => "avoided_narrator"
 }

@@ -1,0 +1,32 @@
+// Keeps a series in order.
+import ./catalog { Catalog, Title, Volume }
+import ./reader { Reader }
+
+// Whether a book no longer holds back later volumes: the reader has read it, or all of it is on
+// their player and will stay there. One that's only on its way might never arrive.
+fn is_passed(reader: Reader, id: Str) -> Bool {
+  marks = reader.marks_on(id)
+  is_staying = marks.storage is not :remove and not reader.has_finished(id)
+  marks.is_read or (reader.download(id)?.missing_bytes == 0 and is_staying)
+}
+
+pub fn passed_volumes(reader: Reader, catalog: Catalog) -> Set<Volume> {
+  var passed = Set<Volume>()
+  for id in reader.marks.keys() + reader.downloaded_titles() {
+    if is_passed(reader, id) and catalog.at(id).volume is some(volume) { passed.add(volume) }
+  }
+
+  passed
+}
+
+// Returns the number of the first volume that has to come before this title. A volume that the
+// library doesn't have yet holds it back too.
+pub fn first_awaited(reader: Reader, passed: Set<Volume>, id: Str, title: Title) -> Int? {
+  volume = try title.volume
+  if reader.marks_on(id).out_of_order { return none }
+  for number in 1..volume.number {
+    if not passed.has(Volume { series: volume.series, number }) { return number }
+  }
+
+  none
+}
