@@ -29,7 +29,7 @@ pub type Refusal = out_of_date(latest: Int) | too_many_places
 // Takes in a report from the reader's present player. Taking in the same one again changes nothing
 // but the time of the check-in.
 pub fn record(edit reader: Reader, catalog: Catalog, report: Report, now: Moment) {
-  before = copy reader.player else panic("only a reader's present player can check in")
+  before = copy reader.present_player()
 
   // A request that was held up on its way mustn't put the reader back at an earlier place.
   if report.sequence < before.sequence { fail Refusal.out_of_date(before.sequence) }

@@ -1,44 +1,77 @@
 // Decides what a player is to do after a check-in.
-import json { Json }
-import ./catalog { ByteCount, Catalog, Id, Seconds }
+import ./catalog { ByteCount, Catalog }
+import ./clearing { Removables }
 import ./offers { Fetch, Offer }
-import ./reader { Player, Reader }
+import ./reader { Bookmark, Player, Reader }
 import ./stock
 
 // Half of what a check-in can list, which leaves room for what's copied to a player by hand.
 const max_titles = 1000
 
-// A position in something that's on the player.
-pub data Bookmark is Json { title: Text, recording: Id, position: Seconds }
-
-pub data Plan { fetch: List<Fetch> = [], resume: List<Bookmark> = [], lacks_space: Bool = false }
+pub data Plan {
+  remove: List<Bookmark> = [],
+  fetch: List<Fetch> = [],
+  resume: List<Bookmark> = [],
+  lacks_space: Bool = false,  // Something wouldn't fit, even after all that may be removed.
+}
 
 pub fn plan(reader: Reader, catalog: Catalog, now: Moment) -> Plan {
-  player = reader.player else panic("only a reader with a player is planned for")
-  shortfall = reader.pace.needed() - stock.on_player(reader, catalog, now)
-  slots = max_titles - player.downloads.size
-  var chosen = fit(offers.in_order(reader, catalog, now), shortfall, player.free_bytes, slots)
+  player = reader.present_player()
+  var chosen = fit(
+    offers.in_order(reader, catalog, now),
+    clearing.removables(reader, catalog, now),
+    shortfall: reader.pace.needed() - stock.on_player(reader, catalog, now),
+    free_bytes: player.free_bytes,
+    slots: max_titles - player.downloads.size,
+  )
+
   chosen.resume = lost_bookmarks(reader, player)
   chosen
 }
 
-// Takes the offers in order, and passes over any that's too large.
-fn fit(wanted: [Offer], shortfall: Int, free_bytes: ByteCount, slots: Int) -> Plan {
-  var chosen = Plan {}, still_short = shortfall, room = free_bytes
+// Takes the offers in order, and passes over any that can't be made to fit. One that needs a
+// removal isn't sent yet: its space is set aside, and it's sent when the player has checked in
+// again and reported that space as free.
+fn fit(
+  wanted: [Offer],
+  removables: Removables,
+  shortfall: Int,
+  free_bytes: ByteCount,
+  slots: Int,
+) -> Plan {
+  Removables { due, spare } = removables
+  var remove = due.map(removable => removable.bookmark), fetch = List<Fetch>()
+  var room = free_bytes                                                // what's free now
+  var expected = free_bytes + due.sum(removable => removable.bytes)    // and after the removals
+  var attainable = expected + spare.sum(removable => removable.bytes)  // and with all that's spare
+  var still_short = shortfall, spare_used = 0, lacks_space = false
   for offer in wanted {
     if offer.is_only_if_short and still_short <= 0 { continue }
-    if offer.fetch.bytes > room or chosen.fetch.size >= slots {
-      chosen.lacks_space = true
+    bytes = offer.fetch.bytes
+    if bytes > attainable or fetch.size >= slots {
+      lacks_space = true
       continue
     }
 
-    room -= offer.fetch.bytes
+    while expected < bytes {
+      remove.push(spare[spare_used].bookmark)
+      expected += spare[spare_used].bytes
+      spare_used += 1
+    }
+
+    expected -= bytes
+    attainable -= bytes
     still_short -= offer.seconds
-    chosen.fetch.push(offer.fetch)
+    if bytes <= room {
+      room -= bytes
+      fetch.push(offer.fetch)
+    }
   }
 
-  chosen
+  Plan { remove, fetch, lacks_space }
 }
+
+pub fn Plan.has_work(self) -> Bool { not @remove.is_empty() or not @fetch.is_empty() }
 
 // Returns the reader's places that the player doesn't have right.
 fn lost_bookmarks(reader: Reader, player: Player) -> List<Bookmark> {

@@ -4,6 +4,7 @@ import ./helpers { Home, at, finished, hour }
 import ./reader { Marks }
 
 fn Plan.fetched(self) -> List<Text> { @fetch.map(each => each.title) }
+fn Plan.removed(self) -> List<Text> { @remove.map(each => each.title) }
 
 // ## Fetching. A new reader needs 20 hours, and a book has ten.
 
@@ -115,4 +116,80 @@ test "an unread volume that's to be removed holds back the next" {
   home.wish(["v2"])
   home.reader.set_marks("v1", Marks { storage: :remove })
   expect home.check_in(1000, [at("v1", 60)]).fetched() == []
+}
+
+// ## Removing
+
+test "space from a removal is used only once the player has reported it" {
+  var home = Home()
+  home.wish(["b"])
+  first = home.check_in(40, [finished("a")])
+  expect first.remove == [Bookmark { title: "a", recording: "r", position: 10 * hour }]
+  expect first.fetch == [] and not first.lacks_space
+  expect home.check_in(40, [finished("a")]) == first  // The removal failed.
+  expect home.check_in(99, []).fetch == []            // It freed less than was expected.
+  expect home.check_in(140, []).fetched() == ["b"]
+}
+
+test "no more is removed than is needed, and the longest finished goes first" {
+  var home = Home()
+  _ = home.check_in(0, [finished("b")])
+  home.now = home.now + 24h
+  expect home.check_in(0, [finished("a"), finished("b")]).removed() == []
+  home.add_book("huge", bytes: 201)
+  home.wish(["huge", "c"])
+  expect home.check_in(0, [finished("a"), finished("b")]).removed() == ["b"]
+}
+
+test "a later wish doesn't take the space that's being cleared for an earlier one" {
+  var home = Home()
+  home.add_book("large", bytes: 150)
+  home.add_book("small", bytes: 50)
+  home.wish(["large", "small"])
+  sent = home.check_in(50, [finished("a")])
+  expect sent.removed() == ["a"] and sent.fetched() == []
+}
+
+test "a finished book goes after two weeks, even if there's room" {
+  var home = Home()
+  _ = home.check_in(1000, [finished("a")])
+  home.now = home.now + 24h * 14
+  expect home.check_in(1000, [finished("a")]).removed() == []
+  home.now = home.now + 1s
+  expect home.check_in(1000, [finished("a")]).removed() == ["a"]
+}
+
+test "a book that's partly heard, kept, unheard or wished for again stays, however long and full" {
+  var home = Home()
+  home.reader.set_marks("b", Marks { storage: :keep })
+  _ = home.check_in(0, [at("a", 1), finished("b"), finished("d"), finished("e"), at("f", 9)])
+  home.add_book("new")
+  home.wish(["d", "new"])
+  home.now = home.now + 24h * 3650
+
+  // "e" has been started again, and the player has lost its bookmark in "f".
+  downloads = [at("a", 1), finished("b"), at("c", 0), finished("d"), at("e", 5), at("f", 0)]
+  sent = home.check_in(0, downloads)
+  expect sent.removed() == [] and sent.lacks_space
+}
+
+test "a partly heard book goes when the reader asks, and its place is remembered" {
+  var home = Home()
+  home.reader.set_marks("a", Marks { storage: :remove })
+  expect home.check_in(1000, [at("a", 77)]).removed() == ["a"]
+  expect home.check_in(1100, []).fetch == []
+  home.wish(["a"])
+  expect home.check_in(1100, []).fetch[0].position == 77
+}
+
+test "an unheard piece of a book goes if it's no longer wished for, or has been withdrawn" {
+  var home = Home()
+  home.wish(["b", "c"])
+  sent = home.check_in(0, [
+    Reported { ..at("a", 0), missing_bytes: 5 },
+    Reported { title: "b", recording: "withdrawn", missing_bytes: 5 },
+    Reported { ..at("c", 0), missing_bytes: 5 },
+    Reported { ..at("d", 60), missing_bytes: 5 },
+  ])
+  expect sent.removed() == ["a", "b"]
 }

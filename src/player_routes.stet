@@ -9,7 +9,8 @@ import server/verbs { Verbs }
 import ./catalog { Name }
 import ./check_in { Report }
 import ./offers { Fetch }
-import ./planner { Bookmark }
+import ./planner
+import ./reader { Bookmark }
 import ./state { database, own_reader_id, player_id }
 
 pub fn add_routes(edit router: http.Router<Text>) {
@@ -48,7 +49,12 @@ fn retire_player(caller: Staff<Text>, request: Request, id: Str) -> Response {
   })
 }
 
-data Orders is Json { fetch: List<Fetch>, resume: List<Bookmark>, check_in_again: Bool }
+data Orders is Json {
+  remove: List<Bookmark>,
+  fetch: List<Fetch>,
+  resume: List<Bookmark>,
+  check_in_again: Bool,
+}
 
 // A repeat is worked out afresh, since a stored reply may have gone out of date.
 fn take_report(caller: SignedIn<Text>, request: Request, report: Report) -> Response {
@@ -67,9 +73,10 @@ fn take_report(caller: SignedIn<Text>, request: Request, report: Report) -> Resp
     plan = planner.plan(reader, state.catalog, tx.now)
     state.save_reader(id, reader)
     http.json_of(200, Orders {
+      remove: plan.remove,
       fetch: plan.fetch,
       resume: plan.resume,
-      check_in_again: not plan.fetch.is_empty(),
+      check_in_again: plan.has_work(),
     })
   })
 }

@@ -24,6 +24,9 @@ pub data Place { recording: Id, position: Seconds, is_finished: Bool, heard_at: 
 // A title that's on a player, or partly on it.
 pub data Download { recording: Id, position: Seconds, is_finished: Bool, missing_bytes: ByteCount }
 
+// A position in something that's on a player.
+pub data Bookmark is Json { title: Text, recording: Id, position: Seconds }
+
 // A player numbers its check-ins.
 pub type Sequence = Int where it >= 0
 
@@ -58,6 +61,9 @@ pub fn Reader.marks_on(self, title: Str) -> Marks {
 }
 
 pub fn Reader.is_kept(self, title: Str) -> Bool { @marks_on(title).storage is :keep }
+
+// For code that runs during a check-in.
+pub fn Reader.present_player(self) -> read Player { @player else panic("a player is checking in") }
 
 pub fn Reader.download(self, title: Str) -> Download? {
   player = try @player

@@ -1,0 +1,58 @@
+// What may be taken off a player.
+import ./catalog { ByteCount, Catalog, Title }
+import ./reader { Bookmark, Download, Reader }
+
+// A finished book stays this long unless its space is needed, since the reader may have fallen
+// asleep while it played.
+const grace = 24h * 14
+
+pub type Fate = stays | goes_if_needed | goes
+
+// Something that may be removed, and about how much that would free.
+pub data Removable { bookmark: Bookmark, bytes: ByteCount, heard_at: Moment? }
+
+pub data Removables { due: List<Removable>, spare: List<Removable> }
+
+fn fate(reader: Reader, id: Str, title: Title, download: Download, now: Moment) -> Fate {
+  match reader.marks_on(id).storage {
+    :keep => return :stays
+    :remove => return :goes
+    :automatic => {}
+  }
+
+  is_wished = reader.wishes.has(id)
+  if download.position > 0 and not download.is_finished { return :stays }
+  if reader.places.get(id) is some(place) {
+    if not place.is_finished or place.recording != download.recording or is_wished { return :stays }
+    return if now - place.heard_at > grace { :goes } else { :goes_if_needed }
+  }
+
+  // Nobody has heard any of it, so it goes only if it's a download that will never be completed.
+  is_abandoned = not is_wished or title.recording(download.recording) is none
+  if download.missing_bytes > 0 and is_abandoned { :goes } else { :stays }
+}
+
+// Returns what goes tonight, and what's spare, with the one that was finished longest ago first.
+pub fn removables(reader: Reader, catalog: Catalog, now: Moment) -> Removables {
+  var due = List<Removable>(), spare = List<Removable>()
+  for id, download in reader.present_player().downloads {
+    title = catalog.at(id)
+
+    // A withdrawn one's size isn't known.
+    whole = title.recording(download.recording)?.bytes else 0
+    removable = Removable {
+      bookmark: Bookmark { title: id, recording: download.recording, position: download.position },
+      bytes: max(whole - download.missing_bytes, 0),
+      heard_at: reader.places.get(id)?.heard_at,
+    }
+
+    match fate(reader, id, title, download, now) {
+      :stays => {}
+      :goes_if_needed => spare.push(removable)
+      :goes => due.push(removable)
+    }
+  }
+
+  spare.sort_by(removable => removable.heard_at else now)
+  Removables { due, spare }
+}
