@@ -1,6 +1,7 @@
 // What the library can send to a player. The audio itself is kept elsewhere, and players fetch it
 // by these ids.
 import json { Json }
+import time
 import server/store
 
 const id_letters = ascii_set_where(c => c.is_letter() or c.is_digit() or c is '-' | '_')
@@ -26,13 +27,32 @@ pub type Recordings = List<Recording>
 pub type VolumeNumber = Int where 1 <= it <= 999
 pub data Volume is Json { series: Id, number: VolumeNumber }
 
-pub data Title is Json { name: Name, volume: Volume? = none, recordings: Recordings }
+pub data Issue is Json { newspaper: Id, date: time.Date }
+
+// A book, or an issue of a newspaper.
+pub data Title { name: Name, volume: Volume? = none, issue: Issue? = none, recordings: Recordings }
+  where volume is none or issue is none
+
+pub Title is Json
+
+pub fn Title.is_book(self) -> Bool { @issue is none }
 
 pub fn Title.recording(self, id: Str) -> Recording? {
   @recordings.first_where(recording => recording.id == id)
 }
 
-pub type Catalog { pub readonly titles: store.Table<Text, Title> = store.Table() }
+pub data TitleIndexes { issue: store.Index<(Text, time.Date)> }
+
+pub TitleIndexes is store.Indexes<Text, Title> {
+  fn add_keys(edit self, _id: Text, title: Title) {
+    if title.issue is some(issue) { @issue.add((issue.newspaper, issue.date)) }
+  }
+}
+
+pub type Catalog {
+  pub readonly titles: store.Table<Text, Title, store.InMemory, TitleIndexes> = store.Table(),
+}
+
 pub Catalog is store.Tables
 
 pub fn Catalog.new() -> Catalog { Catalog {} }
@@ -41,6 +61,30 @@ pub fn Catalog.get(self, id: Str) -> Title? { @titles.get(id) }
 
 // For an id that was found in the catalog before it was saved.
 pub fn Catalog.at(self, id: Str) -> Title { @get(id) else panic("titles are never removed") }
+
+pub fn Catalog.has_newspaper(self, newspaper: Str) -> Bool {
+  @titles.all_by(it => it.issue).under(newspaper).limit(1).count() > 0
+}
+
+// Returns the id and date of each issue from `first` through `last`.
+pub fn Catalog.issues_newest_first(
+  self,
+  newspaper: Str,
+  first: time.Date,
+  last: time.Date,
+) -> List<(Text, time.Date)> {
+  var found = List<(Text, time.Date)>()
+  for row in @titles
+      .all_by(it => it.issue)
+      .from((newspaper, first))
+      .through((newspaper, last))
+      .reversed() {
+    issue = row.value().issue else panic("only issues are in this index")
+    found.push((row.key(), issue.date))
+  }
+
+  found
+}
 
 // Adds a title, or corrects one.
 pub fn Catalog.put(edit self, id: Id, take title: Title) { @titles.put(id, title) }

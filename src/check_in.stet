@@ -1,6 +1,7 @@
 // What a player reports, and what the library learns from it.
 import json { Json }
 import ./catalog { ByteCount, Catalog, Id, Seconds, Title }
+import ./newspapers
 import ./reader { Download, Marks, Place, Player, Reader, Sequence }
 import ./stock
 
@@ -44,8 +45,11 @@ pub fn record(edit reader: Reader, catalog: Catalog, report: Report, now: Moment
       before.downloads.get(reported.title),
       download,
     ) {
-      heard += progress(reader.places.get(reported.title), download)
-      move_place(edit reader, reported.title, download, now)
+      if title.is_book() {
+        heard += progress(reader.places.get(reported.title), download)
+      }
+
+      move_place(edit reader, reported.title, title, download, now)
     }
   }
 
@@ -58,7 +62,7 @@ pub fn record(edit reader: Reader, catalog: Catalog, report: Report, now: Moment
   }
 
   reader.pace.observe(heard, stock.on_player(reader, catalog, now) == 0, now)
-  forget_spent_places(edit reader)
+  forget_spent_places(edit reader, catalog, now)
   if reader.places.size > max_places { fail Refusal.too_many_places }
 }
 
@@ -102,27 +106,33 @@ fn progress(saved: Place?, download: Download) -> Int {
   if is_fresh_start { download.position } else { max(download.position - place.position, 0) }
 }
 
-fn move_place(edit reader: Reader, title: Str, download: Download, now: Moment) {
-  was_finished = reader.has_finished(title)
-  reader.places[title] = Place {
+fn move_place(edit reader: Reader, id: Str, title: Title, download: Download, now: Moment) {
+  was_finished = reader.has_finished(id)
+  reader.places[id] = Place {
     recording: download.recording,
     position: download.position,
     is_finished: download.is_finished,
     heard_at: now,
   }
 
-  if download.is_finished and not was_finished {
-    reader.drop_wish(title)
-    reader.set_marks(title, Marks { ..reader.marks_on(title), is_read: true })
+  if title.is_book() and download.is_finished and not was_finished {
+    reader.drop_wish(id)
+    reader.set_marks(id, Marks { ..reader.marks_on(id), is_read: true })
   }
 }
 
 // Once a finished book has left the player, `is_read` is all that has to be remembered. If the
-// reader wishes for it again, it then arrives as an unheard book.
-fn forget_spent_places(edit reader: Reader) {
+// reader wishes for it again, it then arrives as an unheard book. An issue's place is what keeps it
+// from being sent again, so that's kept until the issue is too old to send.
+fn forget_spent_places(edit reader: Reader, catalog: Catalog, now: Moment) {
   var places = replace(edit reader.places, Map())
-  places.retain((title, place) => {
-    not place.is_finished or reader.download(title) is not none or reader.is_kept(title)
+  places.retain((id, place) => {
+    is_spent = match catalog.at(id).issue {
+      some(issue) => newspapers.is_stale(issue, place.heard_at, now)
+      none => place.is_finished
+    }
+
+    not is_spent or reader.download(id) is not none or reader.is_kept(id)
   })
 
   reader.places = places

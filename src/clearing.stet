@@ -1,5 +1,6 @@
 // What may be taken off a player.
 import ./catalog { ByteCount, Catalog, Title }
+import ./newspapers
 import ./reader { Bookmark, Download, Reader }
 
 // A finished book stays this long unless its space is needed, since the reader may have fallen
@@ -18,6 +19,11 @@ fn fate(reader: Reader, id: Str, title: Title, download: Download, now: Moment) 
     :keep => return :stays
     :remove => return :goes
     :automatic => {}
+  }
+
+  if title.issue is some(issue) {
+    if newspapers.is_stale(issue, reader.places.get(id)?.heard_at, now) { return :goes }
+    if not reader.has_finished(id) { return :stays }
   }
 
   is_wished = reader.wishes.has(id)

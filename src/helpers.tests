@@ -1,5 +1,6 @@
 // A reader, their player and a catalog, for tests that need no server.
-import ./catalog { ByteCount, Catalog, Id, Recording, Seconds, Title, Volume }
+import time
+import ./catalog { ByteCount, Catalog, Id, Issue, Recording, Seconds, Title, Volume }
 import ./check_in { Report, Reported }
 import ./planner { Plan }
 import ./reader { Contact, Player, Reader }
@@ -26,6 +27,12 @@ pub fn Home.new() -> Home {
 pub fn Home.add_book(edit self, id: Id, bytes: Int = 100, volume: Volume? = none) {
   recording = Recording { id: "r", narrator: "Eva", bytes, seconds: 10 * hour }
   @catalog.put(id, Title { name: id, volume, recordings: [recording] })
+}
+
+// An issue is as large and as long as a book.
+pub fn Home.add_issue(edit self, id: Id, days_ago: Int, newspaper: Id = "dn") {
+  issue = Issue { newspaper, date: time.date(@now - 24h * days_ago) }
+  @catalog.put(id, Title { ..@catalog.at("a"), name: id, issue })
 }
 
 pub fn Home.replace_player(edit self) { @reader.replace_player("P", "hash") }

@@ -24,6 +24,11 @@ fn book_json(name: Str, more: Str = "") -> Text {
   "\{\"name\":{json.quote(name)},\"recordings\":[{recording}]{more}}"
 }
 
+// An issue of "dn", from the day that a scene begins.
+fn issue_json() -> Text {
+  book_json("DN", `,"issue":{"newspaper":"dn","date":"2027-03-01"}`)
+}
+
 fn add_librarian(admin: TestClient, name: Str) -> Reply {
   admin.post(
     "/librarians",
@@ -208,6 +213,21 @@ test "the wish list says which volume a book waits for, and the reader can ask f
   })
 }
 
+test "a subscriber is sent the day's paper" {
+  with_server(() => {
+    admin = log_in("admin")
+    astrid = enroll(admin, "Astrid")
+    subscription = `{"newspapers":["dn"]}`
+    expect admin.put("{astrid}/preferences", subscription).text_at("error") == "unknown_newspaper"
+    expect admin.put("/issues/dn-1", issue_json()).status() == 204
+    expect admin.put("{astrid}/preferences", subscription).status() == 204
+    expect check_in(give_player(admin, astrid), 1, 100, []).text_at("fetch.0.title") == "dn-1"
+
+    expect admin.put("/books/dn-1", book_json("DN")).text_at("error") == "wrong_kind"
+    expect admin.put("{astrid}/wishes/dn-1", `{}`).text_at("error") == "wrong_kind"
+  })
+}
+
 // ## Who may do what
 
 test "a player acts for its own reader alone, until it's replaced or retired" {
@@ -235,6 +255,7 @@ test "a player acts for its own reader alone, until it's replaced or retired" {
 fn set_up_customer(name: Str) -> Customer {
   admin = log_in("admin")
   _ = admin.put("/books/a", book_json("Kallocain"))
+  _ = admin.put("/issues/dn-1", issue_json())
   reader = enroll(admin, name)
   player = give_player(admin, reader, name)
   _ = player.put("{reader}/wishes/a", `{}`)
@@ -245,6 +266,7 @@ fn set_up_customer(name: Str) -> Customer {
     staff: [admin],
     staff_only: [
       "/books/*",
+      "/issues/*",
       "/titles/*",
       "/librarians/*",
       "/logout",

@@ -1,6 +1,7 @@
 // What a reader could be sent, in order of importance, before space is considered.
 import json { Json }
 import ./catalog { ByteCount, Catalog, Id, Recording, Seconds, Title, Volume }
+import ./newspapers
 import ./reader { Reader }
 import ./series
 import ./stock
@@ -45,16 +46,27 @@ pub fn availability(reader: Reader, passed: Set<Volume>, id: Str, title: Title) 
 pub fn in_order(reader: Reader, catalog: Catalog, now: Moment) -> List<Offer> {
   passed = series.passed_volumes(reader, catalog)
   var offers = List<Offer>()
-  for id in reader.wishes {
-    :ready(recording) = availability(reader, passed, id, catalog.at(id)) else continue
+  for (id, is_only_if_short) in wanted_titles(reader, catalog, now) {
+    title = catalog.at(id)
+    :ready(recording) = availability(reader, passed, id, title) else continue
     offers.push(Offer {
       fetch: fetch_of(reader, id, recording),
-      seconds: stock.left_to_hear(reader, id, recording, now),
-      is_only_if_short: reader.download(id) is none,
+      seconds: stock.left_to_hear(reader, id, title, recording, now),
+      is_only_if_short,
     })
   }
 
   offers
+}
+
+// Returns each title with whether it can wait until the reader needs more.
+fn wanted_titles(reader: Reader, catalog: Catalog, now: Moment) -> List<(Text, Bool)> {
+  issues = newspapers.current(reader, catalog, now)
+  var wanted = List<(Text, Bool)>()
+  for id in issues.latest { wanted.push((id, false)) }
+  for id in reader.wishes { wanted.push((id, reader.download(id) is none)) }
+  for id in issues.earlier { wanted.push((id, false)) }
+  wanted
 }
 
 fn fetch_of(reader: Reader, id: Str, recording: Recording) -> Fetch {

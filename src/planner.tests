@@ -193,3 +193,57 @@ test "an unheard piece of a book goes if it's no longer wished for, or has been 
   ])
   expect sent.removed() == ["a", "b"]
 }
+
+// ## Newspapers
+
+fn subscriber() -> Home {
+  var home = Home()
+  home.reader.preferences.newspapers = ["dn"]
+  home
+}
+
+test "a week's issues are sent, the latest before books and the others after them" {
+  var home = subscriber()
+  for (id, days_ago) in [("old", 8), ("mon", 7), ("sun", 1), ("next", -1), ("typo", -2)] {
+    home.add_issue(id, days_ago)
+  }
+
+  home.add_issue("other", 0, newspaper: "dn2")
+  home.wish(["a", "b", "c"])
+  expect home.check_in(1000, []).fetched() == ["next", "a", "b", "sun", "mon"]
+  expect home.check_in(200, []).fetched() == ["next", "a"]
+}
+
+test "a finished issue makes room, and isn't sent again" {
+  var home = subscriber()
+  home.add_issue("sun", 1)
+  home.add_issue("mon", 0)
+  expect home.check_in(0, [finished("sun")]).removed() == ["sun"]
+  expect home.check_in(1000, []).fetched() == ["mon"]
+
+  home.now = home.now + 24h * 15
+  _ = home.check_in(1000, [])
+  expect home.reader.places.is_empty() and home.reader.marks.is_empty()
+}
+
+test "an unfinished issue goes when it's two weeks old, unless it's kept or still being heard" {
+  var home = subscriber()
+  for id in ["unheard", "dropped", "in-use", "kept"] { home.add_issue(id, 0) }
+  home.reader.set_marks("kept", Marks { storage: :keep })
+  home.wish(["a"])
+  others = [at("unheard", 0), at("dropped", 60), at("kept", 0)]
+  _ = home.check_in(0, others)
+  home.now = home.now + 24h * 14
+  expect home.check_in(0, others + [at("in-use", 60)]).removed() == []
+  home.now = home.now + 24h
+  expect home.check_in(0, others + [at("in-use", 60)]).removed() == ["unheard", "dropped"]
+}
+
+test "skipping through a paper isn't taken for a faster pace" {
+  var home = subscriber()
+  home.add_issue("mon", 0)
+  _ = home.check_in(0, [])
+  home.now = home.now + 24h
+  _ = home.check_in(0, [finished("mon")])
+  expect home.reader.pace.per_day() == 2 * hour
+}

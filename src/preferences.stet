@@ -1,13 +1,17 @@
 // What a reader likes to be sent.
 import json { Json }
 import unicode
-import ./catalog { Name, Recording }
+import ./catalog { Id, Name, Recording }
 
 pub type Narrators = List<Name> where it.size <= 50, "must be at most 50"
+
+pub type Newspapers = List<Id>
+  where it.size <= 20 and Set.of(it).size == it.size, "must be at most 20, with none twice"
 
 pub data Preferences is Json {
   preferred_narrators: Narrators = [],  // the best first
   avoided_narrators: Narrators = [],
+  newspapers: Newspapers = [],
 }
 
 // Returns the recording by the best-liked narrator, or else the first by one who isn't avoided.

@@ -5,7 +5,7 @@ import server/http { Created, Reply, Request, Response, SignedIn, Staff }
 import server/verbs { Verbs }
 import ./catalog { Id, Name }
 import ./offers { Availability }
-import ./preferences { Narrators, Preferences }
+import ./preferences { Narrators, Newspapers, Preferences }
 import ./reader { Contact, Marks, Reader, Storage, max_wishes }
 import ./series
 import ./state { database }
@@ -79,6 +79,7 @@ fn show_preferences(caller: SignedIn<Text>, request: Request, id: Str) -> Prefer
 data NewPreferences is Json {
   preferred_narrators: Narrators = [],
   avoided_narrators: Narrators = [],
+  newspapers: Newspapers = [],
 }
 
 fn set_preferences(
@@ -89,9 +90,16 @@ fn set_preferences(
 ) -> Response {
   database.write(request, caller, (state, tx) => {
     var reader = state.reader_to_change(tx, id)
+    error.check(
+      new.newspapers.all(newspaper => state.catalog.has_newspaper(newspaper)),
+      "The catalog has no issue of one of those newspapers.",
+      code: "unknown_newspaper",
+    )
+
     reader.preferences = Preferences {
       preferred_narrators: new.preferred_narrators,
       avoided_narrators: new.avoided_narrators,
+      newspapers: new.newspapers,
     }
 
     state.save_reader(id, reader)
@@ -138,7 +146,10 @@ fn add_wish(
 ) -> Response {
   database.write(request, caller, (state, tx) => {
     var reader = state.reader_to_change(tx, id)
-    _ = error.found(state.catalog.get(title))
+    if not error.found(state.catalog.get(title)).is_book() {
+      fail error.conflict("Only a book can be wished for.", code: "wrong_kind")
+    }
+
     if not reader.add_wish(title, new.first) {
       fail error.conflict("A wish list holds {max_wishes} books.", code: "wish_list_full")
     }

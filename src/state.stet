@@ -44,6 +44,14 @@ pub State is saved_state.Stored {
       catalog.titles.all_changes(before.catalog.titles, (_, _, _) => is_librarian),
     )
 
+    // Readers' records refer to titles, and a book that became an issue could be cleared
+    // unfinished.
+    titles_last = catalog.titles.all_changes(before.catalog.titles, (_, old_title, new_title) => {
+      old_title is none or old_title?.is_book() == new_title?.is_book()
+    })
+
+    tx.guard_rule("a title stays in the catalog, as a book or as an issue", titles_last)
+
     tx.guard_rule(
       "only a librarian or their own player changes a reader",
       readers.all_changes(

@@ -1,11 +1,15 @@
 // These tests break each rule in `State.rules` on purpose. The routes never do, so nothing else
 // would notice if a rule were weakened or removed.
-import ./catalog { Title }
+import time
+import ./catalog { Issue, Title }
 import ./reader { Contact }
 
-// Returns whether the rules let this caller make this edit.
+const book = Title { name: "Kallocain", recordings: [] }
+
+// Returns whether the rules let this caller make this edit, to a State that has the book "a".
 fn is_allowed(user_id: Str, role: Int, make_edit: fn(edit State)) -> Bool {
-  before = State {}
+  var before = State {}
+  before.catalog.put("a", book)
   var after = copy before, tx = saved_state.fake_tx(user_id, Moment.epoch(), role)
   make_edit(edit after)
   saved_state.run_rules(before, after, edit tx)
@@ -13,7 +17,6 @@ fn is_allowed(user_id: Str, role: Int, make_edit: fn(edit State)) -> Bool {
 }
 
 test "only a librarian changes the catalog" {
-  book = Title { name: "Kallocain", recordings: [] }
   expect is_allowed("lena", librarian_role, state => state.catalog.put("new", book))
   expect not is_allowed("", 0, state => state.catalog.put("new", book))
 }
@@ -24,4 +27,15 @@ test "only a librarian or their own player changes a reader" {
   expect is_allowed("player:new", 0, state => state.save_reader("new", reader))
   expect not is_allowed("player:other", 0, state => state.save_reader("new", reader))
   expect not is_allowed("", 0, state => state.add_reader("new", reader))
+}
+
+test "a title stays in the catalog, as a book or as an issue" {
+  issue = Title { ..book, issue: Issue { newspaper: "dn", date: time.date(Moment.epoch()) } }
+  expect is_allowed("lena", librarian_role, state => state.catalog.put("a", Title {
+    ..book,
+    name: "K",
+  }))
+
+  expect not is_allowed("lena", librarian_role, state => state.catalog.put("a", issue))
+  expect not is_allowed("lena", librarian_role, state => state.catalog = Catalog())
 }

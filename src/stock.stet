@@ -1,5 +1,5 @@
-// How much listening a reader has in hand.
-import ./catalog { Catalog, Recording }
+// How much listening a reader has in hand. Newspapers don't count, since people skip most of each.
+import ./catalog { Catalog, Recording, Title }
 import ./reader { Reader }
 
 const laid_aside_after = 24h * 30
@@ -10,8 +10,9 @@ pub fn on_player(reader: Reader, catalog: Catalog, now: Moment) -> Int {
   var total = 0
   for id, download in player.downloads {
     if download.missing_bytes > 0 or download.is_finished { continue }
-    recording = catalog.at(id).recording(download.recording) else continue
-    total += left_to_hear(reader, id, recording, now)
+    title = catalog.at(id)
+    recording = title.recording(download.recording) else continue
+    total += left_to_hear(reader, id, title, recording, now)
   }
 
   total
@@ -19,8 +20,14 @@ pub fn on_player(reader: Reader, catalog: Catalog, now: Moment) -> Int {
 
 // Returns the seconds of a recording that the reader can be expected to hear. Books that they've
 // laid aside count for nothing, or a few of those would keep all new ones away.
-pub fn left_to_hear(reader: Reader, id: Str, recording: Recording, now: Moment) -> Int {
-  if reader.marks_on(id).storage is :remove { return 0 }
+pub fn left_to_hear(
+  reader: Reader,
+  id: Str,
+  title: Title,
+  recording: Recording,
+  now: Moment,
+) -> Int {
+  if not title.is_book() or reader.marks_on(id).storage is :remove { return 0 }
   if reader.places.get(id) is some(place)
       and place.recording == recording.id
       and not place.is_finished {

@@ -1,0 +1,31 @@
+// Which newspaper issues are current.
+import time
+import ./catalog { Catalog, Issue }
+import ./reader { Reader }
+
+const days_sent = 7
+const days_left_alone = 14
+
+// Ids of issues that the reader subscribes to and hasn't finished.
+pub data Current { latest: List<Text> = [], earlier: List<Text> = [] }
+
+pub fn current(reader: Reader, catalog: Catalog, now: Moment) -> Current {
+  // Sweden is ahead of UTC, so the morning's paper can be out on what's still the day before.
+  (first, last) = (time.date(now - 24h * days_sent), time.date(now + 24h))
+  var found = Current {}
+  for newspaper in reader.preferences.newspapers {
+    issues = catalog.issues_newest_first(newspaper, first, last)
+    for (id, date) in issues {
+      if reader.has_finished(id) { continue }
+      if date == issues[0].1 { found.latest.push(id) } else { found.earlier.push(id) }
+    }
+  }
+
+  found
+}
+
+// Hardly anyone hears a paper to its end, so an old one that lies untouched counts as finished.
+pub fn is_stale(issue: Issue, heard_at: Moment?, now: Moment) -> Bool {
+  is_in_use = heard_at is some(moment) and now - moment <= 24h * days_left_alone
+  time.days_between(issue.date, time.date(now)) > days_left_alone and not is_in_use
+}
