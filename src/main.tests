@@ -6,6 +6,7 @@ import server/request_search
 import server/scenarios { Reply, TestClient, anonymous, as_user, kill, start }
 import ./check_in { Report, Reported }
 import ./helpers { at, finished }
+import ./preferences { Preferences }
 
 with scenarios
 
@@ -228,6 +229,55 @@ test "a subscriber is sent the day's paper" {
   })
 }
 
+// ## Replacing a player
+
+// Returns Astrid's path and her player, which has reported a minute of the book "a".
+fn one_minute_in(admin: TestClient) -> (Text, TestClient) {
+  _ = admin.put("/books/a", book_json("Kallocain"))
+  astrid = enroll(admin, "Astrid")
+  player = give_player(admin, astrid)
+  expect check_in(player, 1, 0, [at("a", 60)]).status() == 200
+  (astrid, player)
+}
+
+// This runs many times, each with a different crash, power loss or disk fault.
+test "whatever fails, a replacement gets the last place that was acknowledged" {
+  with_server(() => {
+    admin = log_in("admin")
+    (astrid, broken) = one_minute_in(admin)
+    reply = simulate(() => check_in(broken, 2, 0, [at("a", 900)]))
+    position = check_in(give_player(admin, astrid, "P2"), 0, 100, []).int_at("fetch.0.position")
+    expect position == 900 or (position == 60 and reply.end is not :status(200))
+  })
+}
+
+test "a check-in that races with a replacement counts in full or not at all" {
+  with_server(() => {
+    admin = log_in("admin")
+    (astrid, broken) = one_minute_in(admin)
+    (reply, replacement) = simulate(only: [], () => {
+      tasks.all(
+        () => check_in(broken, 2, 0, [at("a", 900)]),
+        () => give_player(admin, astrid, "P2"),
+      )
+    })
+
+    position = check_in(replacement, 0, 100, []).int_at("fetch.0.position")
+    expect (reply.status(), position) is (200, 900) | (401, 60)
+  })
+}
+
+test "check-ins that overtake each other leave the later place" {
+  with_server(() => {
+    admin = log_in("admin")
+    (astrid, player) = one_minute_in(admin)
+    _ = simulate(only: [], () => tasks.map_index(2, i => check_in(player, 2 + i, 0, [
+      at("a", 100 + i),
+    ])))
+    expect check_in(give_player(admin, astrid, "P2"), 0, 100, []).int_at("fetch.0.position") == 101
+  })
+}
+
 // ## Who may do what
 
 test "a player acts for its own reader alone, until it's replaced or retired" {
@@ -256,8 +306,11 @@ fn set_up_customer(name: Str) -> Customer {
   admin = log_in("admin")
   _ = admin.put("/books/a", book_json("Kallocain"))
   _ = admin.put("/issues/dn-1", issue_json())
+  _ = admin.put("/issues/svd-1", issue_json().replace("dn", "svd"))
   reader = enroll(admin, name)
   player = give_player(admin, reader, name)
+  preferences = Preferences { preferred_narrators: [name], newspapers: ["dn", "svd"] }
+  _ = player.put("{reader}/preferences", json.encode(preferences))
   _ = player.put("{reader}/wishes/a", `{}`)
   _ = player.patch("{reader}/marks/a", `{"storage":"keep"}`)
   _ = check_in(player, 1, 1000, [at("a", 60)])

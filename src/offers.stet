@@ -46,27 +46,46 @@ pub fn availability(reader: Reader, passed: Set<Volume>, id: Str, title: Title) 
 pub fn in_order(reader: Reader, catalog: Catalog, now: Moment) -> List<Offer> {
   passed = series.passed_volumes(reader, catalog)
   var offers = List<Offer>()
-  for (id, is_only_if_short) in wanted_titles(reader, catalog, now) {
+  for id in wanted_titles(reader, catalog, now) {
     title = catalog.at(id)
     :ready(recording) = availability(reader, passed, id, title) else continue
     offers.push(Offer {
       fetch: fetch_of(reader, id, recording),
       seconds: stock.left_to_hear(reader, id, title, recording, now),
-      is_only_if_short,
+      is_only_if_short: can_wait(reader, id),
     })
   }
 
   offers
 }
 
-// Returns each title with whether it can wait until the reader needs more.
-fn wanted_titles(reader: Reader, catalog: Catalog, now: Moment) -> List<(Text, Bool)> {
+// Returns all that belongs on the player, whether or not it's there. So a replacement needs no
+// steps of its own: it's restored by checking in empty.
+fn wanted_titles(reader: Reader, catalog: Catalog, now: Moment) -> List<Text> {
+  var begun = reader.places.entry_list().filter(entry => {
+    is_stale = catalog.at(entry.key).issue is some(issue)
+      and newspapers.is_stale(issue, entry.value.heard_at, now)
+    not entry.value.is_finished and not is_stale
+  })
+
+  begun.sort_by(entry => now - entry.value.heard_at)
   issues = newspapers.current(reader, catalog, now)
-  var wanted = List<(Text, Bool)>()
-  for id in issues.latest { wanted.push((id, false)) }
-  for id in reader.wishes { wanted.push((id, reader.download(id) is none)) }
-  for id in issues.earlier { wanted.push((id, false)) }
-  wanted
+  var wanted = Set<Text>()  // in the order that they're added
+  for entry in begun {
+    if not stock.is_laid_aside(entry.value, now) { wanted.add(entry.key) }
+  }
+
+  wanted.extend(issues.latest)
+  wanted.extend(reader.wishes.filter(id => not reader.places.has(id) or reader.has_finished(id)))
+  wanted.extend(issues.earlier)
+  wanted.extend(reader.marks.keys().filter(id => reader.is_kept(id)))
+  wanted.extend(begun.map(entry => entry.key))
+  wanted.keys().filter(id => reader.marks_on(id).storage is not :remove)
+}
+
+// Only a wish that has been neither downloaded nor heard can wait until the reader needs more.
+fn can_wait(reader: Reader, id: Str) -> Bool {
+  reader.wishes.has(id) and reader.download(id) is none and not reader.places.has(id)
 }
 
 fn fetch_of(reader: Reader, id: Str, recording: Recording) -> Fetch {

@@ -247,3 +247,48 @@ test "skipping through a paper isn't taken for a faster pace" {
   _ = home.check_in(0, [finished("mon")])
   expect home.reader.pace.per_day() == 2 * hour
 }
+
+test "an issue that the reader had removed isn't sent again" {
+  var home = subscriber()
+  home.add_issue("mon", 0)
+  home.reader.set_marks("mon", Marks { storage: :remove })
+  expect home.check_in(1000, []).fetched() == []
+}
+
+// ## Restoring
+
+test "a replacement gets what's being heard, the paper, wishes, what's kept and what's laid aside" {
+  var home = subscriber()
+  home.wish(["a", "e"])
+  home.reader.set_marks("d", Marks { storage: :keep })
+  _ = home.check_in(0, [at("a", 11)])
+  home.now = home.now + 24h * 40
+  home.add_issue("mon", 0)
+  _ = home.check_in(0, [at("a", 11), at("b", 22), finished("d"), finished("f")])
+  home.now = home.now + 24h
+  _ = home.check_in(0, [at("a", 11), at("b", 22), at("c", 9 * hour), finished("d"), finished("f")])
+
+  home.replace_player()
+  expect home.check_in(1000, []).fetch.map(each => (each.title, Int(each.position)))
+    == [("c", 9 * hour), ("b", 22), ("mon", 0), ("e", 0), ("d", 0), ("a", 11)]
+
+  // On a smaller player, the rest wait for room.
+  home.replace_player()
+  expect home.check_in(250, []).fetched() == ["c", "b"]
+}
+
+test "a book that's marked to keep just as it's being removed comes back" {
+  var home = Home()
+  home.wish(["b"])
+  expect home.check_in(0, [finished("a")]).removed() == ["a"]
+  home.reader.set_marks("a", Marks { storage: :keep })
+  expect home.check_in(200, []).fetched() == ["b", "a"]
+}
+
+test "a replacement gets a series in order too" {
+  var home = home_with_series()
+  _ = home.check_in(0, [at("v1", 50), at("v2", 60)])
+  home.replace_player()
+  expect home.check_in(1000, []).fetched() == ["v1"]
+  expect home.check_in(900, [at("v1", 50)]).fetched() == ["v2"]
+}

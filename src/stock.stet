@@ -1,8 +1,8 @@
 // How much listening a reader has in hand. Newspapers don't count, since people skip most of each.
 import ./catalog { Catalog, Recording, Title }
-import ./reader { Reader }
+import ./reader { Place, Reader }
 
-const laid_aside_after = 24h * 30
+pub fn is_laid_aside(place: Place, now: Moment) -> Bool { now - place.heard_at > 24h * 30 }
 
 // Returns the seconds of unheard books on the player.
 pub fn on_player(reader: Reader, catalog: Catalog, now: Moment) -> Int {
@@ -31,8 +31,7 @@ pub fn left_to_hear(
   if reader.places.get(id) is some(place)
       and place.recording == recording.id
       and not place.is_finished {
-    is_laid_aside = now - place.heard_at > laid_aside_after
-    return if is_laid_aside { 0 } else { max(recording.seconds - place.position, 0) }
+    return if is_laid_aside(place, now) { 0 } else { max(recording.seconds - place.position, 0) }
   }
 
   if reader.wishes.has(id) { recording.seconds } else { 0 }
