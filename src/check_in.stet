@@ -1,8 +1,9 @@
-// What a player reports, and what the library learns from it.
+// What a player reports, what the library learns from it, and the answer.
 import json { Json }
 import ./catalog { ByteCount, Catalog, Id, Seconds, Title }
 import ./newspapers
-import ./reader { Download, Marks, Place, Player, Reader, Sequence }
+import ./planner { Plan }
+import ./reader { Download, Marks, Outcome, Place, Player, Reader, Sequence }
 import ./stock
 
 const max_downloads = 2000
@@ -27,9 +28,22 @@ pub data Report is Json { sequence: Sequence, free_bytes: ByteCount, downloads: 
 
 pub type Refusal = out_of_date(latest: Int) | too_many_places
 
-// Takes in a report from the reader's present player. Taking in the same one again changes nothing
-// but the time of the check-in.
-pub fn record(edit reader: Reader, catalog: Catalog, report: Report, now: Moment) {
+// Takes in a report from the reader's present player, and returns what it's to do. It's safe to
+// repeat, as a player does when the answer is lost.
+pub fn answer(edit reader: Reader, catalog: Catalog, report: Report, now: Moment) -> Plan {
+  record(edit reader, catalog, report, now)
+  plan = planner.plan(reader, catalog, now)
+  outcome = Outcome {
+    stock_seconds: stock.on_player(reader, catalog, now),
+    has_work: plan.has_work(),
+    lacks_space: plan.lacks_space,
+  }
+
+  reader.player = Player { ..reader.present_player(), outcome }
+  plan
+}
+
+fn record(edit reader: Reader, catalog: Catalog, report: Report, now: Moment) {
   before = copy reader.present_player()
 
   // A request that was held up on its way mustn't put the reader back at an earlier place.

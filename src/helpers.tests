@@ -43,8 +43,7 @@ pub fn Home.wish(edit self, books: [Str]) {
 
 pub fn Home.check_in(edit self, free_bytes: ByteCount, downloads: [Reported]) -> Plan {
   sequence = (@reader.player?.sequence else 0) + 1
-  check_in.record(edit @reader, @catalog, Report { sequence, free_bytes, downloads }, @now)
-  planner.plan(@reader, @catalog, @now)
+  check_in.answer(edit @reader, @catalog, Report { sequence, free_bytes, downloads }, @now)
 }
 
 pub fn Home.position(self, title: Str) -> Int? { @reader.places.get(title)?.position }

@@ -11,6 +11,7 @@ import server/members
 import server/saved_state
 import ./accounts
 import ./catalog_routes
+import ./outlook_routes
 import ./player_routes
 import ./reader_routes
 import ./state { admin_role, database, librarian_role, player_id }
@@ -20,6 +21,7 @@ fn add_routes(edit router: http.Router<Text>) {
   catalog_routes.add_routes(edit router)
   reader_routes.add_routes(edit router)
   player_routes.add_routes(edit router)
+  outlook_routes.add_routes(edit router)
   router.health("/healthz", () => true)
 }
 

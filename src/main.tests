@@ -3,7 +3,7 @@ import json
 import tasks
 import server/access_test { Customer }
 import server/request_search
-import server/scenarios { Reply, TestClient, anonymous, as_user, kill, start }
+import server/scenarios { Reply, TestClient, anonymous, as_user, kill, move_clock, start }
 import ./check_in { Report, Reported }
 import ./helpers { at, finished }
 import ./preferences { Preferences }
@@ -278,6 +278,30 @@ test "check-ins that overtake each other leave the later place" {
   })
 }
 
+// ## Running low
+
+test "librarians see who is about to run out, the soonest first" {
+  with_server(() => {
+    admin = log_in("admin")
+    (astrid, _) = one_minute_in(admin)  // Just under ten hours lasts her just under five days.
+    _ = enroll(admin, "Bertil")
+    low = admin.get("/running-low")
+    expect low.int_at("readers.size") == 1 and low.text_at("readers.0.cause") == "no_player"
+    expect admin.get("/running-low?days=5").int_at("readers.size") == 2
+
+    view = admin.get(astrid)
+    expect view.int_at("player.stock_seconds") == 35_940 and view.int_at("needed_seconds") == 72_000
+    expect view.json_at("titles")
+      == `[{"title":"a","name":"Kallocain","is_on_player":true,"position":60,"is_finished":false}]`
+
+    move_clock(24h * 3)
+    later = admin.get("/running-low")
+    expect later.text_at("readers.1.contact.name") == "Astrid"
+    expect later.text_at("readers.1.cause") == "no_wishes_left"
+    expect later.text_at("readers.1.runs_out_at").starts_with("2027-03-06T08:4")
+  })
+}
+
 // ## Who may do what
 
 test "a player acts for its own reader alone, until it's replaced or retired" {
@@ -325,7 +349,8 @@ fn set_up_customer(name: Str) -> Customer {
       "/logout",
       "/password",
       "/readers",
-      "/readers/:id",
+      "DELETE /readers/:id",
+      "/running-low",
       "/readers/:id/contact",
       "POST DELETE /readers/:id/player",
     ],

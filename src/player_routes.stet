@@ -9,7 +9,6 @@ import server/verbs { Verbs }
 import ./catalog { Name }
 import ./check_in { Report }
 import ./offers { Fetch }
-import ./planner
 import ./reader { Bookmark }
 import ./state { database, own_reader_id, player_id }
 
@@ -61,7 +60,7 @@ fn take_report(caller: SignedIn<Text>, request: Request, report: Report) -> Resp
   database.write(request, rules.caller(caller).ignore_idempotency_key(), (state, tx) => {
     id = own_reader_id(tx)
     var reader = state.reader_to_change(tx, id)
-    check_in.record(edit reader, state.catalog, report, tx.now) catch refusal {
+    plan = check_in.answer(edit reader, state.catalog, report, tx.now) catch refusal {
       fail match refusal {
         :out_of_date(latest) =>
           error.conflict("The latest sequence is {latest}.", code: "out_of_date")
@@ -70,7 +69,6 @@ fn take_report(caller: SignedIn<Text>, request: Request, report: Report) -> Resp
       }
     }
 
-    plan = planner.plan(reader, state.catalog, tx.now)
     state.save_reader(id, reader)
     http.json_of(200, Orders {
       remove: plan.remove,

@@ -12,6 +12,7 @@ pub data Preferences is Json {
   preferred_narrators: Narrators = [],  // the best first
   avoided_narrators: Narrators = [],
   newspapers: Newspapers = [],
+  newspapers_only: Bool = false,  // Having no books isn't a reason to alert a librarian.
 }
 
 // Returns the recording by the best-liked narrator, or else the first by one who isn't avoided.

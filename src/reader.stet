@@ -30,6 +30,9 @@ pub data Bookmark is Json { title: Text, recording: Id, position: Seconds }
 // A player numbers its check-ins.
 pub type Sequence = Int where it >= 0
 
+// What a check-in came to.
+pub data Outcome { stock_seconds: Int = 0, has_work: Bool = false, lacks_space: Bool = false }
+
 // A player, as it was when it last checked in.
 pub data Player {
   serial: Name,
@@ -38,6 +41,7 @@ pub data Player {
   checked_in_at: Moment? = none,
   free_bytes: ByteCount = 0,
   downloads: Map<Text, Download> = Map(),  // by title
+  outcome: Outcome = Outcome {},
 }
 
 pub data Reader {

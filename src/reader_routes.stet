@@ -80,6 +80,7 @@ data NewPreferences is Json {
   preferred_narrators: Narrators = [],
   avoided_narrators: Narrators = [],
   newspapers: Newspapers = [],
+  newspapers_only: Bool = false,
 }
 
 fn set_preferences(
@@ -100,6 +101,7 @@ fn set_preferences(
       preferred_narrators: new.preferred_narrators,
       avoided_narrators: new.avoided_narrators,
       newspapers: new.newspapers,
+      newspapers_only: new.newspapers_only,
     }
 
     state.save_reader(id, reader)

@@ -6,16 +6,18 @@ import server/http
 import server/saved_state { Tx }
 import server/store
 import ./catalog { Catalog }
+import ./outlook
 import ./reader { Reader }
 
 pub const librarian_role = 1
 pub const admin_role = 2
 
-pub data ReaderIndexes { player_key: store.Index<Text> }
+pub data ReaderIndexes { player_key: store.Index<Text>, runs_out_at: store.Index<Moment> }
 
 pub ReaderIndexes is store.Indexes<Text, Reader> {
   fn add_keys(edit self, _id: Text, reader: Reader) {
     if reader.player is some(player) { @player_key.add_unique(player.key_hash) }
+    @runs_out_at.add(outlook.runs_out_at(reader) else Moment.epoch())  // They already have nothing.
   }
 }
 

@@ -1,0 +1,48 @@
+// When a reader will run out, and why.
+import ./catalog { Catalog }
+import ./offers
+import ./pace { day }
+import ./reader { Reader }
+import ./series
+
+// A player that's this much later than usual may be broken or unplugged.
+const lateness = 24h
+
+// Returns none if no player has reported anything for them to hear.
+pub fn runs_out_at(reader: Reader) -> Moment? {
+  player = try reader.player
+  checked_in_at = try player.checked_in_at
+
+  // Someone who takes only newspapers has what they want for as long as their player connects.
+  if reader.preferences.newspapers_only { return try next_check_in(reader) + lateness + 24h * 2 }
+  checked_in_at + Duration.from_seconds(player.outcome.stock_seconds * day / reader.pace.per_day())
+}
+
+pub fn next_check_in(reader: Reader) -> Moment? {
+  player = try reader.player
+  try player.checked_in_at + Duration.from_seconds(reader.pace.expected_gap())
+}
+
+// The first thing for a librarian to look into.
+pub type Cause =
+  | no_player
+  | not_checking_in
+  | orders_not_confirmed  // The player was given work, and hasn't reported back.
+  | player_full
+  | refill_due   // Nothing is wrong. There's more to send when the player next connects.
+  | wishes_held  // They all wait for a volume, a recording or another narrator.
+  | no_wishes_left
+
+pub fn cause(reader: Reader, catalog: Catalog, now: Moment) -> Cause {
+  player = reader.player else return :no_player
+  expected = next_check_in(reader) else return :not_checking_in
+  if now > expected + lateness { return :not_checking_in }
+  if player.outcome.has_work { return :orders_not_confirmed }
+  if player.outcome.lacks_space { return :player_full }
+  if reader.preferences.newspapers_only { return :refill_due }
+
+  passed = series.passed_volumes(reader, catalog)
+  wishes = reader.wishes.map(id => offers.availability(reader, passed, id, catalog.at(id)))
+  if wishes.any(wish => wish is :ready(_)) { return :refill_due }
+  if wishes.all(wish => wish is :on_player) { :no_wishes_left } else { :wishes_held }
+}

@@ -1,0 +1,44 @@
+import ./catalog { Volume }
+import ./helpers { Home, at, hour }
+
+fn Home.cause(self) -> Cause { cause(@reader, @catalog, @now) }
+
+test "a reader runs out when they've heard what's on the player, at their pace" {
+  var home = Home()
+  home.wish(["a", "b"])
+  expect runs_out_at(home.reader) is none
+
+  // What has only been ordered doesn't count.
+  _ = home.check_in(1000, [])
+  expect runs_out_at(home.reader) == home.now
+  _ = home.check_in(1000, [at("a", 4 * hour), at("b", 0)])
+  expect runs_out_at(home.reader) == home.now + 24h * 8
+}
+
+test "someone who takes only newspapers runs out three days after a missed connection" {
+  var home = Home()
+  home.reader.preferences.newspapers_only = true
+  _ = home.check_in(1000, [])
+  expect runs_out_at(home.reader) == home.now + 24h * (7 + 3)
+}
+
+test "the cause is the first thing that stands between the reader and a book" {
+  var home = Home()
+  expect home.cause() == :not_checking_in
+  _ = home.check_in(0, [])
+  expect home.cause() == :no_wishes_left
+  home.add_book("v2", volume: Volume { series: "s", number: 2 })
+  home.wish(["v2"])
+  expect home.cause() == :wishes_held
+  home.wish(["a"])
+  expect home.cause() == :refill_due
+  _ = home.check_in(0, [])
+  expect home.cause() == :player_full
+  _ = home.check_in(100, [])
+  home.now = home.now + 24h * 8
+  expect home.cause() == :orders_not_confirmed
+  home.now = home.now + 1s
+  expect home.cause() == :not_checking_in
+  home.reader.player = none
+  expect home.cause() == :no_player
+}
