@@ -1,0 +1,238 @@
+// A reader and their player, played out over many nights. The household keeps its own record of
+// what has been heard and asked for, and judges each answer by that and the rules in NOTES.md.
+import ./catalog { Volume }
+import ./check_in { Reported }
+import ./helpers { Home, hour }
+import ./planner { Plan }
+import ./reader { Marks, Storage }
+
+table Book | bytes: Int | volume: Int {
+  first    | 100        | 1
+  second   | 160        | 2
+  third    | 40         | 3
+  novel    | 220        | 0
+  poems    | 30         | 0
+}
+
+type Night = good | answer_lost | removals_fail | download_breaks
+type Hours = Int where 1 <= it <= 12
+type Days = Int where 1 <= it <= 20
+type Capacity = Int where 0 <= it <= 700
+
+type Step =
+  | wish(Book)
+  | unwish(Book)
+  | store(Book, Storage)
+  | ask_out_of_order(Book)
+  | listen(Book, Hours)
+  | listen_to_any(Hours)
+  | publish_issue
+  | pass(Days)
+  | connect(Night)
+  | replace_player(Capacity)
+
+const length = 10 * hour
+
+data File { position: Int, missing: Int }
+
+data Household {
+  home: Home,
+  capacity: Int,
+  sizes: Map<Text, Int> = Map(),
+  files: Map<Text, File> = Map(),
+  reported_places: Map<Text, Int> = Map(),  // in books that are partly heard
+  read: Set<Text> = Set(),
+  storage: Map<Text, Storage> = Map(),
+  asked: Set<Text> = Set(),
+}
+
+fn Household.new(capacity: Int) -> Household {
+  var house = Household { home: Home(), capacity }
+  house.home.reader.preferences.newspapers = ["dn"]
+  for book in Book.all {
+    volume = if book.volume > 0 { some(Volume { series: "s", number: book.volume }) } else { none }
+    house.home.add_book(book.name, book.bytes, volume)
+    house.sizes[book.name] = book.bytes
+  }
+
+  house
+}
+
+fn Household.free(self) -> Int {
+  @capacity - @files.map((id, file) => @sizes[id] - file.missing).sum()
+}
+
+fn Household.has_whole(self, id: Str) -> Bool { @files.get(id)?.missing == 0 }
+
+fn Household.is_in_order(self, book: Book) -> Bool {
+  earlier = Book.all.filter(other => 0 < other.volume < book.volume)
+  @asked.has(book.name) or earlier.all(other => @read.has(other.name) or @has_whole(other.name))
+}
+
+// Returns how many seconds there were to hear.
+fn Household.listen(edit self, id: Str, seconds: Int) -> Int {
+  if not @has_whole(id) { return 0 }
+  edit file = @files[id]
+  if file.position == length { file.position = 0 }
+  heard = min(seconds, length - file.position)
+  file.position += heard
+  heard
+}
+
+fn Household.check_in(edit self) -> Plan {
+  downloads = @files.map((title, file) => Reported {
+    title,
+    recording: "r",
+    position: file.position,
+    finished: file.position == length,
+    missing_bytes: file.missing,
+  })
+
+  for id, file in @files {
+    if file.position == length {
+      @read.add(id)
+      _ = @reported_places.swap_remove(id)
+    } else if file.position > 0 and not id.starts_with("dn") {
+      @reported_places[id] = file.position
+    }
+  }
+
+  plan = @home.check_in(@free(), downloads)
+  @judge(plan)
+  plan
+}
+
+fn Household.judge(self, plan: Plan) {
+  for removal in plan.remove {
+    storage = @storage.get(removal.title) else :automatic
+    expect storage is not :keep
+    expect storage is :remove or not @reported_places.has(removal.title)
+    expect @files[removal.title].position == removal.position
+  }
+
+  expect plan.fetch.sum(fetch => @files.get(fetch.title)?.missing else @sizes[fetch.title])
+    <= @free()
+  expect Set.of(plan.fetch.map(fetch => fetch.title) + plan.remove.map(each => each.title)).size
+    == plan.fetch.size + plan.remove.size
+
+  for fetch in plan.fetch {
+    expect not @has_whole(fetch.title)
+    if Book.from_name(fetch.title) is some(book) { expect @is_in_order(book) }
+    if @reported_places.get(fetch.title) is some(place) { expect fetch.position == place }
+  }
+}
+
+fn Household.connect(edit self, night: Night) {
+  for _ in 0..40 {
+    plan = @check_in()
+    if night is :answer_lost { return }
+    if not plan.has_work() { return @expect_stocked() }
+    if night is not :removals_fail {
+      for removal in plan.remove { _ = @files.swap_remove(removal.title) }
+    }
+
+    for fetch in plan.fetch {
+      missing = if night is :download_breaks { (fetch.bytes + 1) / 2 } else { 0 }
+      @files[fetch.title] = File { position: fetch.position, missing }
+      expect @free() >= 0
+    }
+
+    if night is not :good { return }
+  }
+
+  panic("the player was never told that it's done")
+}
+
+// Once the player is done, whatever else the reader needs is held back by its series or its size.
+fn Household.expect_stocked(self) {
+  reader = @home.reader
+  is_short = reader.present_player().outcome.stock_seconds < reader.pace.needed()
+  for book in Book.all {
+    id = book.name
+    storage = @storage.get(id) else :automatic
+    is_due = if reader.wishes.has(id) { is_short } else { storage is :keep }
+    is_begun = @reported_places.has(id) and storage is not :remove
+    if (is_due or is_begun) and not @has_whole(id) and @is_in_order(book) {
+      expect (@files.get(id)?.missing else book.bytes) > @free()
+    }
+  }
+}
+
+fn Household.take_step(edit self, step: Step) {
+  match step {
+    :wish(book) => {
+      @home.wish([book.name])
+      if @storage.get(book.name) == :remove { @storage[book.name] = :automatic }
+    }
+    :unwish(book) => @home.reader.drop_wish(book.name)
+    :store(book, storage) => {
+      @home.reader.set_marks(book.name, Marks { ..@home.reader.marks_on(book.name), storage })
+      @storage[book.name] = storage
+    }
+    :ask_out_of_order(book) => {
+      marks = Marks { ..@home.reader.marks_on(book.name), out_of_order: true }
+      @home.reader.set_marks(book.name, marks)
+      @asked.add(book.name)
+    }
+    :listen(book, hours) => _ = @listen(book.name, hours * hour)
+    :listen_to_any(hours) => {
+      ids = @files.keys()
+      if not ids.is_empty() { _ = @listen(ids[hours % ids.size], hours * hour) }
+    }
+    :publish_issue => {
+      id = "dn{@sizes.size}"
+      @home.add_issue(id, 0)
+      @sizes[id] = 100
+    }
+    :pass(days) => @home.now = @home.now + 24h * days
+    :connect(night) => @connect(night)
+    :replace_player(capacity) => {
+      @home.replace_player()
+      @files.clear()
+      @capacity = capacity
+    }
+  }
+}
+
+test "no run of wishes, listening, bad nights and new players breaks a rule" (
+  capacity: Capacity,
+  wishes: List<Book>,
+  days: List<(Step, Step, Night)>,
+) {
+  var house = Household(capacity)
+  for book in wishes { house.take_step(:wish(book)) }
+  house.connect(:good)
+  for (morning, evening, night) in days {
+    house.take_step(morning)
+    house.take_step(evening)
+    house.connect(night)
+  }
+
+  house.connect(:good)
+}
+
+test "a steady reader has something to hear every day for half a year, on a small player" {
+  (hours_a_day, days_apart) = (each(1, 3, 6), each(1, 7))
+  var house = Household(capacity: 100 * (hours_a_day * (days_apart + 3) / 10 + 2))
+  ids = List.filled_by(120, i => "b{i}")
+  for id in ids {
+    house.home.add_book(id)
+    house.sizes[id] = 100
+    house.home.wish([id])
+  }
+
+  var current = 0
+  for day in 0..180 {
+    if day % days_apart == 0 { house.connect(:good) }
+    var wanted = hours_a_day * hour
+    while wanted > 0 and house.has_whole(ids[current]) {
+      wanted -= house.listen(ids[current], wanted)
+      if house.files[ids[current]].position == length { current += 1 }
+    }
+
+    // It takes a few connections to learn the pace of someone who's much faster than the first
+    // guess.
+    expect wanted == 0 or (hours_a_day > 2 and day < 3 * days_apart)
+    house.home.now = house.home.now + 24h
+  }
+}
