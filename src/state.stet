@@ -54,6 +54,16 @@ pub State is saved_state.Stored {
 
     tx.guard_rule("a title stays in the catalog, as a book or as an issue", titles_last)
 
+    places_last = readers.all_changes(before.readers, (_, old_reader, new_reader) => {
+      old_places = old_reader?.places else return true
+      new_places = new_reader?.places else return true
+      old_places.all(
+        (id, place) => place.is_finished or new_places.has(id) or not catalog.at(id).is_book()
+      )
+    })
+
+    tx.guard_rule("a reader's place in an unfinished book is never dropped", places_last)
+
     tx.guard_rule(
       "only a librarian or their own player changes a reader",
       readers.all_changes(

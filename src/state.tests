@@ -2,14 +2,24 @@
 // would notice if a rule were weakened or removed.
 import time
 import ./catalog { Issue, Title }
-import ./reader { Contact }
+import ./reader { Contact, Place }
 
 const book = Title { name: "Kallocain", recordings: [] }
 
-// Returns whether the rules let this caller make this edit, to a State that has the book "a".
+// Returns whether the rules let this caller make this edit, to a State that has the book "a",
+// which the reader "astrid" has begun.
 fn is_allowed(user_id: Str, role: Int, make_edit: fn(edit State)) -> Bool {
   var before = State {}
   before.catalog.put("a", book)
+  var astrid = Reader { contact: Contact { name: "Astrid" } }
+  astrid.places["a"] = Place {
+    recording: "r",
+    position: 5,
+    is_finished: false,
+    heard_at: Moment.epoch(),
+  }
+
+  before.add_reader("astrid", astrid)
   var after = copy before, tx = saved_state.fake_tx(user_id, Moment.epoch(), role)
   make_edit(edit after)
   saved_state.run_rules(before, after, edit tx)
@@ -38,4 +48,10 @@ test "a title stays in the catalog, as a book or as an issue" {
 
   expect not is_allowed("lena", librarian_role, state => state.catalog.put("a", issue))
   expect not is_allowed("lena", librarian_role, state => state.catalog = Catalog())
+}
+
+test "a reader's place in an unfinished book is never dropped, unless the reader is erased" {
+  blank = Reader { contact: Contact { name: "Astrid" } }
+  expect not is_allowed("lena", librarian_role, state => state.save_reader("astrid", blank))
+  expect is_allowed("lena", librarian_role, state => state.remove_reader("astrid"))
 }
