@@ -3,6 +3,7 @@ import json { Json }
 import ./catalog { ByteCount, Catalog, Id, Seconds, Title }
 import ./newspapers
 import ./planner { Plan }
+import ./promises { asks_the_same, has_bookmark, is_as_reported, is_begun_book, is_protected }
 import ./reader { Download, Marks, Outcome, Place, Player, Reader, Sequence }
 import ./stock
 
@@ -31,6 +32,21 @@ pub type Refusal = out_of_date(latest: Int) | too_many_places
 // Takes in a report from the reader's present player, and returns what it's to do. It's safe to
 // repeat, as a player does when the answer is lost.
 pub fn answer(edit reader: Reader, catalog: Catalog, report: Report, now: Moment) -> Plan {
+  claim if succeeds {
+    every removal in result.remove { not is_protected(reader, catalog, removal.title) }
+  }
+
+  claim if succeeds { result.fetch.sum(each => each.bytes) <= report.free_bytes }
+
+  // What's protected depends on the reader's record, so these say what a report does to that.
+  claim if succeeds { is_as_reported(reader, catalog, report) }
+  claim every id: Text { asks_the_same(old reader, reader, id) }
+  claim every id: Text {
+    if is_begun_book(old reader, catalog, id) and not has_bookmark(report, id) {
+      reader.places.get(id) == (old reader).places.get(id)
+    }
+  }
+
   record(edit reader, catalog, report, now)
   plan = planner.plan(reader, catalog, now)
   outcome = Outcome {
@@ -44,6 +60,14 @@ pub fn answer(edit reader: Reader, catalog: Catalog, report: Report, now: Moment
 }
 
 fn record(edit reader: Reader, catalog: Catalog, report: Report, now: Moment) {
+  claim if succeeds { is_as_reported(reader, catalog, report) }
+  claim every id: Text { asks_the_same(old reader, reader, id) }
+  claim every id: Text {
+    if is_begun_book(old reader, catalog, id) and not has_bookmark(report, id) {
+      reader.places.get(id) == (old reader).places.get(id)
+    }
+  }
+
   before = copy reader.present_player()
 
   // A request that was held up on its way mustn't put the reader back at an earlier place.
@@ -51,6 +75,11 @@ fn record(edit reader: Reader, catalog: Catalog, report: Report, now: Moment) {
 
   var downloads = Map<Text, Download>(), heard = 0
   for reported in report.downloads {
+    invariant every id: Text { asks_the_same(old reader, reader, id) }
+    invariant every id: Text {
+      has_bookmark(report, id) or reader.places.get(id) == (old reader).places.get(id)
+    }
+
     title = catalog.get(reported.title) else continue  // It's none of the library's business.
     download = download_of(reported, title)
     downloads[reported.title] = download
@@ -121,6 +150,11 @@ fn progress(saved: Place?, download: Download) -> Int {
 }
 
 fn move_place(edit reader: Reader, id: Str, title: Title, download: Download, now: Moment) {
+  claim every other: Text { asks_the_same(old reader, reader, other) }
+  claim every other: Text {
+    other == id or reader.places.get(other) == (old reader).places.get(other)
+  }
+
   was_finished = reader.has_finished(id)
   reader.places[id] = Place {
     recording: download.recording,
@@ -139,15 +173,22 @@ fn move_place(edit reader: Reader, id: Str, title: Title, download: Download, no
 // reader wishes for it again, it then arrives as an unheard book. An issue's place is what keeps it
 // from being sent again, so that's kept until the issue is too old to send.
 fn forget_spent_places(edit reader: Reader, catalog: Catalog, now: Moment) {
-  var places = replace(edit reader.places, Map())
-  places.retain((id, place) => {
+  claim identical(reader, Reader { ..old reader, places: reader.places })
+  claim every id: Text {
+    if is_begun_book(old reader, catalog, id) {
+      reader.places.get(id) == (old reader).places.get(id)
+    }
+  }
+
+  var places = Map<Text, Place>()
+  for id, place in reader.places {
     is_spent = match catalog.at(id).issue {
       some(issue) => newspapers.is_stale(issue, place.heard_at, now)
       none => place.is_finished
     }
 
-    not is_spent or reader.download(id) is not none or reader.is_kept(id)
-  })
+    if not is_spent or reader.download(id) is not none or reader.is_kept(id) { places[id] = place }
+  }
 
   reader.places = places
 }

@@ -1,6 +1,7 @@
 // What may be taken off a player.
 import ./catalog { ByteCount, Catalog, Title }
 import ./newspapers
+import ./promises { is_protected }
 import ./reader { Bookmark, Download, Reader }
 
 // A finished book stays this long unless its space is needed, since the reader may have fallen
@@ -40,6 +41,9 @@ fn fate(reader: Reader, id: Str, title: Title, download: Download, now: Moment) 
 
 // Returns what goes tonight, and what's spare, with the one that was finished longest ago first.
 pub fn removables(reader: Reader, catalog: Catalog, now: Moment) -> Removables {
+  claim every each in result.due { not is_protected(reader, catalog, each.bookmark.title) }
+  claim every each in result.spare { not is_protected(reader, catalog, each.bookmark.title) }
+
   var due = List<Removable>(), spare = List<Removable>()
   for id, download in reader.present_player().downloads {
     title = catalog.at(id)

@@ -2,6 +2,7 @@
 import ./catalog { ByteCount, Catalog }
 import ./clearing { Removables }
 import ./offers { Fetch, Offer }
+import ./promises { is_protected }
 import ./reader { Bookmark, Player, Reader }
 import ./stock
 
@@ -16,6 +17,10 @@ pub data Plan {
 }
 
 pub fn plan(reader: Reader, catalog: Catalog, now: Moment) -> Plan {
+  claim every removal in result.remove { not is_protected(reader, catalog, removal.title) }
+  claim reader.player is some(present)
+    and result.fetch.sum(each => each.bytes) <= present.free_bytes
+
   player = reader.present_player()
   var chosen = fit(
     offers.in_order(reader, catalog, now),
@@ -39,6 +44,16 @@ fn fit(
   free_bytes: ByteCount,
   slots: Int,
 ) -> Plan {
+  claim result.fetch.sum(each => each.bytes) <= free_bytes
+  claim every each in result.fetch {
+    any offer in wanted { offer.fetch == each }
+  }
+
+  claim every removal in result.remove {
+    (any each in removables.due { each.bookmark == removal })
+      or (any each in removables.spare { each.bookmark == removal })
+  }
+
   Removables { due, spare } = removables
   var remove = due.map(removable => removable.bookmark), fetch = List<Fetch>()
   var room = free_bytes                                                // what's free now

@@ -47,7 +47,7 @@ pub data Player {
 pub data Reader {
   contact: Contact,
   preferences: Preferences = Preferences {},
-  wishes: List<Id> = [],  // the most wanted first
+  wishes: List<Text> = [],  // the most wanted first
   marks: Map<Text, Marks> = Map(),
   places: Map<Text, Place> = Map(),
   pace: Pace = Pace(),
