@@ -3,7 +3,10 @@ import json { Json }
 import ./catalog { ByteCount, Catalog, Id, Seconds, Title }
 import ./newspapers
 import ./planner { Plan }
-import ./promises { asks_the_same, has_bookmark, is_as_reported, is_begun_book, is_protected }
+import ./promises {
+  asks_the_same, has_bookmark, is_as_reported, is_begun_book, has_true_size, is_fairly_read,
+  is_in_order, is_protected, resumes,
+}
 import ./reader { Download, Marks, Outcome, Place, Player, Reader, Sequence }
 import ./stock
 
@@ -37,10 +40,22 @@ pub fn answer(edit reader: Reader, catalog: Catalog, report: Report, now: Moment
   }
 
   claim if succeeds { result.fetch.sum(each => each.bytes) <= report.free_bytes }
+  claim if succeeds {
+    every each in result.fetch { has_true_size(reader, catalog, each) }
+  }
+
+  claim if succeeds {
+    every each in result.fetch { is_in_order(reader, catalog, each.title) }
+  }
+
+  claim if succeeds {
+    every each in result.fetch { resumes(reader, catalog, each) }
+  }
 
   // What's protected depends on the reader's record, so these say what a report does to that.
   claim if succeeds { is_as_reported(reader, catalog, report) }
   claim every id: Text { asks_the_same(old reader, reader, id) }
+  claim every id: Text { is_fairly_read(old reader, reader, report, id) }
   claim every id: Text {
     if is_begun_book(old reader, catalog, id) and not has_bookmark(report, id) {
       reader.places.get(id) == (old reader).places.get(id)
@@ -62,6 +77,7 @@ pub fn answer(edit reader: Reader, catalog: Catalog, report: Report, now: Moment
 fn record(edit reader: Reader, catalog: Catalog, report: Report, now: Moment) {
   claim if succeeds { is_as_reported(reader, catalog, report) }
   claim every id: Text { asks_the_same(old reader, reader, id) }
+  claim every id: Text { is_fairly_read(old reader, reader, report, id) }
   claim every id: Text {
     if is_begun_book(old reader, catalog, id) and not has_bookmark(report, id) {
       reader.places.get(id) == (old reader).places.get(id)
@@ -75,6 +91,7 @@ fn record(edit reader: Reader, catalog: Catalog, report: Report, now: Moment) {
 
   var downloads = Map<Text, Download>(), heard = 0
   for reported in report.downloads {
+    invariant every id: Text { is_fairly_read(old reader, reader, report, id) }
     invariant every id: Text { asks_the_same(old reader, reader, id) }
     invariant every id: Text {
       has_bookmark(report, id) or reader.places.get(id) == (old reader).places.get(id)
@@ -150,6 +167,11 @@ fn progress(saved: Place?, download: Download) -> Int {
 }
 
 fn move_place(edit reader: Reader, id: Str, title: Title, download: Download, now: Moment) {
+  claim every other: Text {
+    (other == id and download.is_finished)
+      or reader.marks.get(other) == (old reader).marks.get(other)
+  }
+
   claim every other: Text { asks_the_same(old reader, reader, other) }
   claim every other: Text {
     other == id or reader.places.get(other) == (old reader).places.get(other)

@@ -2,6 +2,7 @@
 import json { Json }
 import ./catalog { ByteCount, Catalog, Id, Recording, Seconds, Title, Volume }
 import ./newspapers
+import ./promises { has_true_size, is_in_order, resumes }
 import ./reader { Reader }
 import ./series
 import ./stock
@@ -44,6 +45,11 @@ pub fn availability(reader: Reader, passed: Set<Volume>, id: Str, title: Title) 
 }
 
 pub fn in_order(reader: Reader, catalog: Catalog, now: Moment) -> List<Offer> {
+  claim every offer in result { is_in_order(reader, catalog, offer.fetch.title) }
+  claim every offer in result {
+    has_true_size(reader, catalog, offer.fetch) and resumes(reader, catalog, offer.fetch)
+  }
+
   passed = series.passed_volumes(reader, catalog)
   var offers = List<Offer>()
   for id in wanted_titles(reader, catalog, now) {

@@ -2,7 +2,7 @@
 import ./catalog { ByteCount, Catalog }
 import ./clearing { Removables }
 import ./offers { Fetch, Offer }
-import ./promises { is_protected }
+import ./promises { has_true_size, is_in_order, is_protected, resumes }
 import ./reader { Bookmark, Player, Reader }
 import ./stock
 
@@ -18,6 +18,11 @@ pub data Plan {
 
 pub fn plan(reader: Reader, catalog: Catalog, now: Moment) -> Plan {
   claim every removal in result.remove { not is_protected(reader, catalog, removal.title) }
+  claim every each in result.fetch { is_in_order(reader, catalog, each.title) }
+  claim every each in result.fetch {
+    has_true_size(reader, catalog, each) and resumes(reader, catalog, each)
+  }
+
   claim reader.player is some(present)
     and result.fetch.sum(each => each.bytes) <= present.free_bytes
 

@@ -2,6 +2,7 @@
 // the code that they judge.
 import ./catalog { Catalog }
 import ./check_in { Report, Reported }
+import ./offers { Fetch }
 import ./reader { Download, Reader }
 
 // ## Nothing that's partly heard or kept is removed
@@ -18,6 +19,62 @@ pub spec fn is_protected(reader: Reader, catalog: Catalog, id: Str) -> Bool {
   storage = reader.marks.get(id)?.storage
   is_issue = catalog.titles.row(id) is some(title) and title.issue is not none
   storage == :keep or (storage != :remove and not is_issue and is_partly_heard(reader, id))
+}
+
+// ## A series comes in order
+
+// The reader has read this book, or has the whole of it on their player and isn't done with it.
+pub spec fn is_read_or_at_hand(reader: Reader, id: Str) -> Bool {
+  reader.marks.get(id)?.is_read == true
+    or (reader.player is some(player)
+      and player.downloads.get(id)?.missing_bytes == 0
+      and reader.marks.get(id)?.storage != :remove
+      and reader.places.get(id)?.is_finished != true)
+}
+
+pub spec fn has_volume(reader: Reader, catalog: Catalog, series: Str, number: Int) -> Bool {
+  any id: Text {
+    catalog.titles.row(id) is some(title)
+      and title.volume is some(volume)
+      and volume.series == series
+      and volume.number == number
+      and is_read_or_at_hand(reader, id)
+  }
+}
+
+pub spec fn is_in_order(reader: Reader, catalog: Catalog, id: Str) -> Bool {
+  title = catalog.titles.row(id) else return false
+  volume = title.volume else return true
+  reader.marks.get(id)?.out_of_order == true
+    or every number in 1..volume.number { has_volume(reader, catalog, volume.series, number) }
+}
+
+// ## A download has its true size, and starts at the reader's place
+
+pub spec fn has_true_size(reader: Reader, catalog: Catalog, fetch: Fetch) -> Bool {
+  if reader.player is some(player) and player.downloads.get(fetch.title) is some(download) {
+    return download.recording == fetch.recording and download.missing_bytes == fetch.bytes
+  }
+
+  title = catalog.titles.row(fetch.title) else return false
+  any recording in title.recordings {
+    recording.id == fetch.recording and recording.bytes == fetch.bytes
+  }
+}
+
+// That's if the recording that they began is still in the catalog, and the player doesn't have a
+// piece of another.
+pub spec fn resumes(reader: Reader, catalog: Catalog, fetch: Fetch) -> Bool {
+  place = reader.places.get(fetch.title) else return true
+  title = catalog.titles.row(fetch.title) else return false
+  has_other = reader.player is some(player)
+    and player.downloads.get(fetch.title) is some(download)
+    and download.recording != place.recording
+  is_withdrawn = every recording in title.recordings { recording.id != place.recording }
+  place.is_finished
+    or has_other
+    or is_withdrawn
+    or (fetch.recording == place.recording and fetch.position == place.position)
 }
 
 // ## A report is taken in faithfully
@@ -47,6 +104,13 @@ pub spec fn asks_the_same(before: Reader, after: Reader, id: Str) -> Bool {
   (before.marks.get(id)?.storage else :automatic) == (after.marks.get(id)?.storage else :automatic)
     and (before.marks.get(id)?.out_of_order else false)
       == (after.marks.get(id)?.out_of_order else false)
+}
+
+// A title has come to count as read only if the report says that it's finished.
+pub spec fn is_fairly_read(before: Reader, after: Reader, report: Report, id: Str) -> Bool {
+  after.marks.get(id)?.is_read != true
+    or before.marks.get(id)?.is_read == true
+    or any reported in report.downloads { reported.title == id and reported.finished }
 }
 
 // ## A place isn't lost

@@ -1,5 +1,6 @@
 // Keeps a series in order.
 import ./catalog { Catalog, Title, Volume }
+import ./promises { has_volume }
 import ./reader { Reader }
 
 // Whether a book no longer holds back later volumes: the reader has read it, or all of it is on
@@ -11,6 +12,8 @@ fn is_passed(reader: Reader, id: Str) -> Bool {
 }
 
 pub fn passed_volumes(reader: Reader, catalog: Catalog) -> Set<Volume> {
+  claim every each in result { has_volume(reader, catalog, each.series, each.number) }
+
   var passed = Set<Volume>()
   for id in reader.marks.keys() + reader.downloaded_titles() {
     if is_passed(reader, id) and catalog.at(id).volume is some(volume) { passed.add(volume) }
@@ -22,6 +25,10 @@ pub fn passed_volumes(reader: Reader, catalog: Catalog) -> Set<Volume> {
 // Returns the number of the first volume that has to come before this title. A volume that the
 // library doesn't have yet holds it back too.
 pub fn first_awaited(reader: Reader, passed: Set<Volume>, id: Str, title: Title) -> Int? {
+  claim if result is none and title.volume is some(own) and not reader.marks_on(id).out_of_order {
+    every number in 1..own.number { passed.has(Volume { series: own.series, number }) }
+  }
+
   volume = try title.volume
   if reader.marks_on(id).out_of_order { return none }
   for number in 1..volume.number {
