@@ -2,6 +2,7 @@
 import json { Json }
 import ./catalog { ByteCount, Catalog, Id, Recording, Seconds, Title, Volume }
 import ./newspapers
+import ./preferences { Taste }
 import ./promises { has_true_size, is_in_order, resumes }
 import ./reader { Reader }
 import ./series
@@ -23,8 +24,20 @@ pub type Availability =
   | no_recording
   | avoided_narrator
 
-// Whether a title can be sent, and in which recording. `passed` is from `series.passed_volumes`.
-pub fn availability(reader: Reader, passed: Set<Volume>, id: Str, title: Title) -> Availability {
+// Returns the availability of each of the reader's wishes, in order.
+pub fn of_wishes(reader: Reader, catalog: Catalog) -> List<Availability> {
+  (passed, taste) = (series.passed_volumes(reader, catalog), reader.preferences.taste())
+  reader.wishes.map(id => availability(reader, passed, taste, id, catalog.at(id)))
+}
+
+// Whether a title can be sent, and in which recording.
+fn availability(
+  reader: Reader,
+  passed: Set<Volume>,
+  taste: Taste,
+  id: Str,
+  title: Title,
+) -> Availability {
   download = reader.download(id)
   if download?.missing_bytes == 0 { return :on_player }
   if series.first_awaited(reader, passed, id, title) is some(number) {
@@ -41,7 +54,7 @@ pub fn availability(reader: Reader, passed: Set<Volume>, id: Str, title: Title) 
   }
 
   if title.recordings.is_empty() { return :no_recording }
-  :ready(reader.preferences.choose(title.recordings) else return :avoided_narrator)
+  :ready(taste.choose(title.recordings) else return :avoided_narrator)
 }
 
 pub fn in_order(reader: Reader, catalog: Catalog, now: Moment) -> List<Offer> {
@@ -50,11 +63,11 @@ pub fn in_order(reader: Reader, catalog: Catalog, now: Moment) -> List<Offer> {
     has_true_size(reader, catalog, offer.fetch) and resumes(reader, catalog, offer.fetch)
   }
 
-  passed = series.passed_volumes(reader, catalog)
+  (passed, taste) = (series.passed_volumes(reader, catalog), reader.preferences.taste())
   var offers = List<Offer>()
   for id in wanted_titles(reader, catalog, now) {
     title = catalog.at(id)
-    :ready(recording) = availability(reader, passed, id, title) else continue
+    :ready(recording) = availability(reader, passed, taste, id, title) else continue
     offers.push(Offer {
       fetch: fetch_of(reader, id, recording),
       seconds: stock.left_to_hear(reader, id, title, recording, now),

@@ -3,7 +3,6 @@ import ./catalog { Catalog }
 import ./offers
 import ./pace { day }
 import ./reader { Reader }
-import ./series
 
 // A player that's this much later than usual may be broken or unplugged.
 const lateness = 24h
@@ -41,8 +40,7 @@ pub fn cause(reader: Reader, catalog: Catalog, now: Moment) -> Cause {
   if player.outcome.lacks_space { return :player_full }
   if reader.preferences.newspapers_only { return :refill_due }
 
-  passed = series.passed_volumes(reader, catalog)
-  wishes = reader.wishes.map(id => offers.availability(reader, passed, id, catalog.at(id)))
+  wishes = offers.of_wishes(reader, catalog)
   if wishes.any(wish => wish is :ready(_)) { return :refill_due }
   if wishes.all(wish => wish is :on_player) { :no_wishes_left } else { :wishes_held }
 }

@@ -16,7 +16,7 @@ pub fn add_routes(edit router: http.Router<Text>) {
   router.write("POST /readers/:id/player", give_player)
   router.write("DELETE /readers/:id/player", retire_player)
   router.with(
-    http.Options { max_body: 1 << 20 },
+    http.Options { max_body: 1 << 20, cpu: 1s },
     group => group.write("POST /check-ins", take_report),
   )
 }

@@ -15,11 +15,33 @@ pub data Preferences is Json {
   newspapers_only: Bool = false,  // Having no books isn't a reason to alert a librarian.
 }
 
+// The narrators' names in the form that they're compared in, which is slow to work out.
+pub type Taste { preferred: List<Text>, avoided: Set<Text> }
+
+pub fn Preferences.taste(self) -> Taste {
+  Taste {
+    preferred: @preferred_narrators.map(name => unicode.name_key(name)),
+    avoided: Set.of(@avoided_narrators.map(name => unicode.name_key(name))),
+  }
+}
+
+// Returns none for a narrator who is avoided. A lower rank is better.
+fn Taste.rank(self, narrator: Str) -> Int? {
+  key = unicode.name_key(narrator)
+  if @avoided.has(key) { none } else { @preferred.find(key) else @preferred.size }
+}
+
 // Returns the recording by the best-liked narrator, or else the first by one who isn't avoided.
-pub fn Preferences.choose(self, recordings: [Recording]) -> Recording? {
-  preferred = @preferred_narrators.map(name => unicode.name_key(name))
-  avoided = @avoided_narrators.map(name => unicode.name_key(name))
-  recordings
-    .filter(recording => not avoided.has(unicode.name_key(recording.narrator)))
-    .min_by(recording => preferred.find(unicode.name_key(recording.narrator)) else preferred.size)
+pub fn Taste.choose(self, recordings: [Recording]) -> Recording? {
+  claim if result is some(chosen) { recordings.has(chosen) }
+
+  var best: Recording? = none, best_rank = @preferred.size + 1
+  for recording in recordings {
+    if @rank(recording.narrator) is some(rank) and rank < best_rank {
+      best = recording
+      best_rank = rank
+    }
+  }
+
+  best
 }

@@ -2,9 +2,8 @@
 fn chosen(preferred: Narrators, avoided: Narrators) -> Text? {
   narrators: List<Name> = ["Eva", "Per", "Åsa"]
   recordings = narrators.map(narrator => Recording { id: "r", narrator, bytes: 1, seconds: 1 })
-  Preferences { preferred_narrators: preferred, avoided_narrators: avoided }.choose(
-    recordings
-  )?.narrator
+  Preferences { preferred_narrators: preferred, avoided_narrators: avoided }.taste()
+    .choose(recordings)?.narrator
 }
 
 expect chosen([], []) == "Eva"

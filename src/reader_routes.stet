@@ -7,7 +7,6 @@ import ./catalog { Id, Name }
 import ./offers { Availability }
 import ./preferences { Narrators, Newspapers, Preferences }
 import ./reader { Contact, Marks, Reader, Storage, max_wishes }
-import ./series
 import ./state { database }
 
 pub fn add_routes(edit router: http.Router<Text>) {
@@ -117,13 +116,16 @@ data Wishes is Json { wishes: List<Wish> }
 fn list_wishes(caller: SignedIn<Text>, request: Request, id: Str) -> Wishes {
   database.read(request, state => {
     reader = state.reader_to_show(caller, id)
-    passed = series.passed_volumes(reader, state.catalog)
-    wishes = reader.wishes.map(wish => {
-      title = state.catalog.at(wish)
-      availability = offers.availability(reader, passed, wish, title)
-      awaited_volume = if availability is :after_volume(number) { some(number) } else { none }
-      Wish { title: wish, name: title.name, status: status_of(availability), awaited_volume }
-    })
+    var wishes = List<Wish>()
+    for i, availability in offers.of_wishes(reader, state.catalog) {
+      title = reader.wishes[i]
+      wishes.push(Wish {
+        title,
+        name: state.catalog.at(title).name,
+        status: status_of(availability),
+        awaited_volume: if availability is :after_volume(number) { some(number) } else { none },
+      })
+    }
 
     Wishes { wishes }
   })

@@ -1,19 +1,25 @@
 #!/usr/bin/env python3
-"""Runs the built server on real sockets and files.
+"""Runs the built server on real sockets and files, with the largest reader that the limits allow.
 
 It starts in an empty folder, with the program's path in PROGRAM and a free port in PORT.
 """
+import datetime
 import http.client
 import json
 import os
 import subprocess
+import time
+from concurrent.futures import ThreadPoolExecutor
 
 LOGIN = {"name": "admin", "password": "a long password"}
 
 
 def start():
     settings = dict(os.environ, ADMIN_NAME=LOGIN["name"], ADMIN_PASSWORD=LOGIN["password"])
-    server = subprocess.Popen([os.environ["PROGRAM"]], env=settings, stdout=subprocess.PIPE)
+    log = open("server.log", "a")
+    server = subprocess.Popen(
+        [os.environ["PROGRAM"]], env=settings, stdout=subprocess.PIPE, stderr=log
+    )
     assert server.stdout.readline(), "the server didn't start"
     return server
 
@@ -31,16 +37,107 @@ def call(token, method, path, body=None):
     return json.loads(text) if text else None
 
 
+def timed(label, *request):
+    began = time.monotonic()
+    reply = call(*request)
+    print(f"{label}: {(time.monotonic() - began) * 1000:.0f} ms")
+    return reply
+
+
+def together(action, items):
+    with ThreadPoolExecutor(16) as pool:
+        return list(pool.map(action, items))
+
+
+def longest_id(word, number):
+    return f"{word}-{number}".rjust(64, "x")
+
+
+def longest_name(number):
+    return f"{number:04}" + "Å" * 148
+
+
+def recordings(count):
+    return [
+        {"id": longest_id("r", i), "narrator": longest_name(i), "bytes": 1000, "seconds": 36000}
+        for i in range(count)
+    ]
+
+
+def fill_catalog(admin, begun, wished, newspapers):
+    plain = {"name": "A book", "recordings": recordings(1)}
+    together(lambda title: call(admin, "PUT", f"/books/{title}", plain), begun)
+    large = {"name": longest_name(0), "recordings": recordings(20)}
+    together(lambda title: call(admin, "PUT", f"/books/{title}", large), wished)
+    today = datetime.datetime.now(datetime.timezone.utc).date().isoformat()
+    for i, newspaper in enumerate(newspapers):
+        issue = {"newspaper": newspaper, "date": today}
+        call(admin, "PUT", f"/issues/issue-{i}", dict(large, issue=issue))
+
+
+def give_player(admin, reader):
+    return call(admin, "POST", f"{reader}/player", {"serial": "P1"})["key"]
+
+
+def check_in(player, label, sequence, titles):
+    downloads = [
+        {"title": title, "recording": longest_id("r", 0), "position": 60} for title in titles
+    ]
+    report = {"sequence": sequence, "free_bytes": 10**15, "downloads": downloads}
+    return timed(label, player, "POST", "/check-ins", report)
+
+
+def a_night_of_small_readers(admin, title):
+    def first_night(number):
+        reader = "/readers/" + call(admin, "POST", "/readers", {"name": f"Reader {number}"})["id"]
+        call(admin, "PUT", f"{reader}/wishes/{title}", {})
+        report = {"sequence": 1, "free_bytes": 1000, "downloads": []}
+        orders = call(give_player(admin, reader), "POST", "/check-ins", report)
+        assert [fetch["title"] for fetch in orders["fetch"]] == [title]
+
+    together(first_night, range(250))
+    listed, cursor = set(), ""
+    while cursor is not None:
+        page = timed("running low", admin, "GET", f"/running-low?days=365&from={cursor}")
+        listed.update(reader["id"] for reader in page["readers"])
+        cursor = page.get("next")
+    assert len(listed) == 251, len(listed)
+
+
 server = start()
 try:
     admin = call(None, "POST", "/login", LOGIN)["token"]
-    call(admin, "PUT", "/books/b1", {"name": "Kallocain", "recordings": []})
+    begun = [longest_id("begun", i) for i in range(10_000)]
+    wished = [longest_id("wished", i) for i in range(1000)]
+    newspapers = [longest_id("paper", i) for i in range(20)]
+    fill_catalog(admin, begun, wished, newspapers)
 
+    reader = "/readers/" + call(admin, "POST", "/readers", {"name": "Astrid"})["id"]
+    preferences = {
+        "preferred_narrators": [longest_name(i) for i in range(68, 18, -1)],
+        "avoided_narrators": [longest_name(i) for i in range(100, 150)],
+        "newspapers": newspapers,
+    }
+    call(admin, "PUT", f"{reader}/preferences", preferences)
+    together(lambda title: call(admin, "PUT", f"{reader}/wishes/{title}", {}), wished)
+    player = give_player(admin, reader)
+    orders = check_in(player, "empty player", 0, [])
+    assert [fetch["recording"] for fetch in orders["fetch"]] == [longest_id("r", 19)] * 22
+    assert len(timed("wishes", admin, "GET", f"{reader}/wishes")["wishes"]) == 1000
+
+    for i in range(5):
+        orders = check_in(player, "full player", i + 1, begun[i * 2000 : (i + 1) * 2000])
+        assert orders["remove"] == []
+
+    # The places are really on the disk.
     server.kill()
     server.wait()
     server = start()
-    assert call(admin, "GET", "/titles/b1")["name"] == "Kallocain"
+    assert len(timed("reader", admin, "GET", reader)["titles"]) == 10_000
+    orders = check_in(give_player(admin, reader), "replacement", 0, [])
+    assert [fetch["position"] for fetch in orders["fetch"]] == [60] * 1000
 
+    a_night_of_small_readers(admin, begun[0])
     server.terminate()
     assert server.wait(10) == 0, "the server didn't stop cleanly"
 finally:
