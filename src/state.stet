@@ -64,6 +64,13 @@ pub State is saved_state.Stored {
 
     tx.guard_rule("a reader's place in an unfinished book is never dropped", places_last)
 
+    // That's more than a lifetime's reading, so it only stops a player that has gone wrong.
+    tx.guard_rule(
+      "a reader has marks on at most 50,000 titles",
+      readers.all_new_values(before.readers, reader => reader.marks.size, size => size <= 50_000),
+      message: "A reader can have marks on at most 50,000 titles.",
+    )
+
     tx.guard_rule(
       "only a librarian or their own player changes a reader",
       readers.all_changes(

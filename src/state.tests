@@ -2,7 +2,7 @@
 // would notice if a rule were weakened or removed.
 import time
 import ./catalog { Issue, Title }
-import ./reader { Contact, Place }
+import ./reader { Contact, Marks, Place }
 
 const book = Title { name: "Kallocain", recordings: [] }
 
@@ -54,4 +54,12 @@ test "a reader's place in an unfinished book is never dropped, unless the reader
   blank = Reader { contact: Contact { name: "Astrid" } }
   expect not is_allowed("lena", librarian_role, state => state.save_reader("astrid", blank))
   expect is_allowed("lena", librarian_role, state => state.remove_reader("astrid"))
+}
+
+test "a reader has marks on at most 50,000 titles" {
+  var reader = Reader { contact: Contact { name: "Bertil" } }
+  for i in 0..50_000 { reader.set_marks("b{i}", Marks { is_read: true }) }
+  expect is_allowed("lena", librarian_role, state => state.add_reader("new", reader))
+  reader.set_marks("one-more", Marks { is_read: true })
+  expect not is_allowed("lena", librarian_role, state => state.add_reader("new", reader))
 }
