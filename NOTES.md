@@ -1,5 +1,16 @@
 # Notes
 
+## Open questions
+- **May volume 2 be sent while volume 1 is on the player, but unread?** Here it may, once the player
+  has confirmed all of volume 1, since it then isn't "ahead". Otherwise a reader who connects weekly
+  would wait days between volumes.
+- **May an unfinished newspaper issue be removed?** The spec protects partly heard books, and removes
+  finished titles. Few people finish a paper, so here an issue goes once it's over 14 days old and
+  hasn't been played for 14 days, unless it's marked to keep.
+- **Does a volume that the library lacks hold back later ones?** Here it does. The reader can ask for
+  the later one, or a librarian can add the missing one with no recordings and mark it as read.
+- **How does a reader ask?** Readers have no passwords. They ask through their player or a librarian.
+
 ## Rules that must always hold
 1. A book that I've partly heard, or anything that I've marked to keep, is never taken off my player
    unless I ask.
@@ -10,3 +21,47 @@
 5. Only I and the librarians can see or change what I read. A player that was replaced is shut out.
 6. If there's a book on my wish list that I may be sent, and room for it, I'm not left short. If I am
    about to run out, a librarian can see it.
+
+## Other rules
+**Pace**
+- A reader needs their daily pace for the longest of their last five gaps between connections (at
+  most 60 days), and three days more. A new reader is taken to hear two hours a day and connect weekly.
+- The pace is an average in which the past counts as one week. It's at least half an hour a day, and
+  doesn't fall while the reader has nothing to hear. Check-ins within 12 hours are one connection.
+- Only books count, toward both pace and stock. A book that's neither wished for nor begun isn't
+  stock, and nor is one that has been laid aside for over 30 days.
+
+**Sending**
+- The order is: what's being heard, the latest issues, wishes, earlier issues, what's kept, and what's
+  laid aside. New wishes are sent only while the reader is short, and the rest whenever they fit.
+- A wish that's too large, or is waiting for a volume, is passed over for the next. Wishing for a
+  volume doesn't wish for the earlier ones.
+- A begun or kept title that's missing from the player is sent again, even if the reader deleted it
+  there. So is a wished-for book. Marking it `remove` stops that.
+- Subscribers are sent the issues dated from a week ago through tomorrow, in UTC.
+- The best-liked narrator is chosen, or else the first who isn't avoided. Names ignore case. A title
+  with only avoided narrators isn't sent, unless it's already begun.
+- If a begun recording is withdrawn from the catalog and isn't on the player, another is sent from its
+  start, since positions don't carry over.
+
+**Finishing and removing**
+- A title is finished when the player says so within two minutes of its end. A book is then marked as
+  read, and leaves the wish list. Starting it again makes it partly heard again.
+- A finished title goes after 14 days, or sooner if its space is needed, the longest finished first.
+  One that's wished for again stays.
+- A whole, unheard book stays until it's marked `remove`. An unheard piece of one goes if it's no
+  longer wished for, or its recording is withdrawn.
+- Marking a book `remove` drops its wish and keeps its place. Wishing for it takes that mark back.
+- A bookmark that a player reports for the first time doesn't replace a later place, until it moves.
+- A title that isn't in the catalog is left alone.
+
+**Running low**
+- A reader whose player has never checked in, or who has none, is listed first, with no date.
+- A `newspapers_only` reader runs out three days after their player was due. Any player is
+  `not_checking_in` once it's a day late.
+
+**Limits**
+- Ids are up to 64 ASCII letters, digits, hyphens or underscores, and names are up to 300 bytes. A
+  series has up to 999 volumes, and a title up to 20 recordings.
+- A reader has up to 1,000 wishes, 20 newspapers, 50 preferred and 50 avoided narrators, 10,000 places
+  and marks on 50,000 titles. A player is filled to 1,000 titles, and may report 2,000.

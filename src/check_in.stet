@@ -52,7 +52,7 @@ pub fn answer(edit reader: Reader, catalog: Catalog, report: Report, now: Moment
     every each in result.fetch { resumes(reader, catalog, each) }
   }
 
-  // What's protected depends on the reader's record, so these say what a report does to that.
+  // The claims above depend on the reader's record, so these say what a report does to that.
   claim if succeeds { is_as_reported(reader, catalog, report) }
   claim every id: Text { asks_the_same(old reader, reader, id) }
   claim every id: Text { is_fairly_read(old reader, reader, report, id) }
