@@ -199,6 +199,20 @@ test "a wish is sent once its narrator is no longer avoided" {
   })
 }
 
+test "a book can be wished for before it has been recorded" {
+  with_server(() => {
+    admin = log_in("admin")
+    _ = admin.put("/books/a", `{"name":"Kallocain","recordings":[]}`)
+    astrid = enroll(admin, "Astrid")
+    player = give_player(admin, astrid)
+    _ = player.put("{astrid}/wishes/a", `{}`)
+    expect player.get("{astrid}/wishes").text_at("wishes.0.status") == "no_recording"
+    expect check_in(player, 1, 100, []).json_at("fetch") == "[]"
+    _ = admin.put("/books/a", book_json("Kallocain"))
+    expect check_in(player, 2, 100, []).text_at("fetch.0.title") == "a"
+  })
+}
+
 test "the wish list says which volume a book waits for, and the reader can ask for it anyway" {
   with_server(() => {
     admin = log_in("admin")

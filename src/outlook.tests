@@ -20,6 +20,7 @@ test "someone who takes only newspapers runs out three days after a missed conne
   home.reader.preferences.newspapers_only = true
   _ = home.check_in(1000, [])
   expect runs_out_at(home.reader) == home.now + 24h * (7 + 3)
+  expect home.cause() == :refill_due
 }
 
 test "the cause is the first thing that stands between the reader and a book" {

@@ -63,6 +63,17 @@ test "the narrator is the reader's choice, but never changes in the middle of a 
     == [Fetch { title: "a", recording: "r", bytes: 100, position: 55 }]
 }
 
+test "a withdrawn recording stays on the player, but a replacement gets another from its start" {
+  var home = Home()
+  _ = home.check_in(0, [at("a", 55)])
+  by_per = Recording { id: "p", narrator: "Per", bytes: 70, seconds: hour }
+  home.catalog.put("a", Title { name: "a", recordings: [by_per] })
+  expect not home.check_in(1000, [at("a", 55)]).has_work()
+  home.replace_player()
+  expect home.check_in(1000, []).fetch
+    == [Fetch { title: "a", recording: "p", bytes: 70, position: 0 }]
+}
+
 test "a player that has lost a bookmark is told it" {
   var home = Home()
   expect home.check_in(0, [at("a", 500)]).resume == []
