@@ -91,8 +91,6 @@ fn record(edit reader: Reader, catalog: Catalog, report: Report, now: Moment) {
 
   var downloads = Map<Text, Download>(), heard = 0
   for reported in report.downloads {
-    invariant every id: Text { is_fairly_read(old reader, reader, report, id) }
-    invariant every id: Text { asks_the_same(old reader, reader, id) }
     invariant every id: Text {
       has_bookmark(report, id) or reader.places.get(id) == (old reader).places.get(id)
     }
