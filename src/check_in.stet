@@ -5,7 +5,7 @@ import ./newspapers
 import ./planner { Plan }
 import ./promises {
   asks_the_same, has_bookmark, is_as_reported, is_begun_book, has_true_size, is_fairly_read,
-  is_in_order, is_protected, resumes,
+  is_in_order, is_protected, resumes, stays_in_order,
 }
 import ./reader { Download, Marks, Outcome, Place, Player, Reader, Sequence }
 import ./stock
@@ -46,6 +46,10 @@ pub fn answer(edit reader: Reader, catalog: Catalog, report: Report, now: Moment
 
   claim if succeeds {
     every each in result.fetch { is_in_order(reader, catalog, each.title) }
+  }
+
+  claim if succeeds {
+    every each in result.fetch { stays_in_order(reader, catalog, result.remove, each.title) }
   }
 
   claim if succeeds {

@@ -129,6 +129,13 @@ test "an unread volume that's to be removed holds back the next" {
   expect home.check_in(1000, [at("v1", 60)]).fetched() == []
 }
 
+test "an unread volume isn't removed to make room for the next" {
+  var home = home_with_series()
+  home.wish(["v2"])
+  sent = home.check_in(0, [at("v1", each(0, 60))])
+  expect sent.removed() == [] and sent.lacks_space
+}
+
 // ## Removing
 
 test "space from a removal is used only once the player has reported it" {

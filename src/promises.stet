@@ -3,9 +3,9 @@
 import ./catalog { Catalog }
 import ./check_in { Report, Reported }
 import ./offers { Fetch }
-import ./reader { Download, Reader }
+import ./reader { Bookmark, Download, Reader }
 
-// ## Nothing that's partly heard or kept is removed
+// ## Nothing that's partly heard, unheard or kept is removed
 
 pub spec fn is_partly_heard(reader: Reader, id: Str) -> Bool {
   (reader.places.get(id) is some(place) and not place.is_finished)
@@ -15,10 +15,17 @@ pub spec fn is_partly_heard(reader: Reader, id: Str) -> Bool {
       and not download.is_finished)
 }
 
+pub spec fn is_whole_and_unheard(reader: Reader, id: Str) -> Bool {
+  reader.player is some(player)
+    and player.downloads.get(id)?.missing_bytes == 0
+    and not reader.places.has(id)
+}
+
 pub spec fn is_protected(reader: Reader, catalog: Catalog, id: Str) -> Bool {
   storage = reader.marks.get(id)?.storage
   is_issue = catalog.titles.row(id) is some(title) and title.issue is not none
-  storage == :keep or (storage != :remove and not is_issue and is_partly_heard(reader, id))
+  is_unfinished = is_partly_heard(reader, id) or is_whole_and_unheard(reader, id)
+  storage == :keep or (storage != :remove and not is_issue and is_unfinished)
 }
 
 // ## A series comes in order
@@ -32,13 +39,16 @@ pub spec fn is_read_or_at_hand(reader: Reader, id: Str) -> Bool {
       and reader.places.get(id)?.is_finished != true)
 }
 
+spec fn is_volume(catalog: Catalog, id: Str, series: Str, number: Int) -> Bool {
+  catalog.titles.row(id) is some(title)
+    and title.volume is some(volume)
+    and volume.series == series
+    and volume.number == number
+}
+
 pub spec fn has_volume(reader: Reader, catalog: Catalog, series: Str, number: Int) -> Bool {
   any id: Text {
-    catalog.titles.row(id) is some(title)
-      and title.volume is some(volume)
-      and volume.series == series
-      and volume.number == number
-      and is_read_or_at_hand(reader, id)
+    is_volume(catalog, id, series, number) and is_read_or_at_hand(reader, id)
   }
 }
 
@@ -47,6 +57,25 @@ pub spec fn is_in_order(reader: Reader, catalog: Catalog, id: Str) -> Bool {
   volume = title.volume else return true
   reader.marks.get(id)?.out_of_order == true
     or every number in 1..volume.number { has_volume(reader, catalog, volume.series, number) }
+}
+
+// Once these removals have been made, the reader still has each earlier volume that's unread.
+pub spec fn stays_in_order(
+  reader: Reader,
+  catalog: Catalog,
+  removals: [Bookmark],
+  id: Str,
+) -> Bool {
+  volume = catalog.titles.row(id)?.volume else return true
+  player = reader.player else return false
+  reader.marks.get(id)?.out_of_order == true or every number in 1..volume.number {
+    any earlier: Text {
+      is_left = player.downloads.get(earlier)?.missing_bytes == 0
+        and every removal in removals { removal.title != earlier }
+      is_volume(catalog, earlier, volume.series, number)
+        and (reader.marks.get(earlier)?.is_read == true or is_left)
+    }
+  }
 }
 
 // ## A download has its true size, and starts at the reader's place
