@@ -51,6 +51,10 @@ pub TitleIndexes is store.Indexes<Text, Title> {
 
 pub type Catalog {
   pub readonly titles: store.Table<Text, Title, store.InMemory, TitleIndexes> = store.Table(),
+
+  // The length of each recording that has been withdrawn, by title and recording. Players may still
+  // have it.
+  pub readonly withdrawn: store.Table<(Text, Text), Length> = store.Table(),
 }
 
 pub Catalog is store.Tables
@@ -61,6 +65,11 @@ pub fn Catalog.get(self, id: Str) -> Title? { @titles.get(id) }
 
 // For an id that was found in the catalog before it was saved.
 pub fn Catalog.at(self, id: Str) -> Title { @get(id) else panic("titles are never removed") }
+
+// Returns none for a recording that the library has never had.
+pub fn Catalog.length(self, id: Str, title: Title, recording: Str) -> Length? {
+  title.recording(recording)?.seconds else @withdrawn.get((id, recording))
+}
 
 pub fn Catalog.has_newspaper(self, newspaper: Str) -> Bool {
   @titles.all_by(it => it.issue).under(newspaper).limit(1).count() > 0
@@ -87,4 +96,12 @@ pub fn Catalog.issues_newest_first(
 }
 
 // Adds a title, or corrects one.
-pub fn Catalog.put(edit self, id: Id, take title: Title) { @titles.put(id, title) }
+pub fn Catalog.put(edit self, id: Id, take title: Title) {
+  if @get(id) is some(before) {
+    for each in before.recordings {
+      if title.recording(each.id) is none { @withdrawn.put((id, each.id), each.seconds) }
+    }
+  }
+
+  @titles.put(id, title)
+}

@@ -1,6 +1,6 @@
 // What a player reports, what the library learns from it, and the answer.
 import json { Json }
-import ./catalog { ByteCount, Catalog, Id, Seconds, Title }
+import ./catalog { ByteCount, Catalog, Id, Length, Seconds, Title }
 import ./newspapers
 import ./planner { Plan }
 import ./promises {
@@ -100,7 +100,7 @@ fn record(edit reader: Reader, catalog: Catalog, report: Report, now: Moment) {
     }
 
     title = catalog.get(reported.title) else continue  // It's none of the library's business.
-    download = download_of(reported, title)
+    download = download_of(reported, catalog.length(reported.title, title, reported.recording))
     downloads[reported.title] = download
     if moves_place(
       reader.places.get(reported.title),
@@ -129,12 +129,8 @@ fn record(edit reader: Reader, catalog: Catalog, report: Report, now: Moment) {
 }
 
 // Some players go on saying `finished` when a book is heard again, so the position has to agree.
-fn download_of(reported: Reported, title: Title) -> Download {
-  is_at_end = match title.recording(reported.recording) {
-    some(recording) => reported.position >= recording.seconds - closing_seconds
-    none => true  // It has been withdrawn, so there's only the player's word.
-  }
-
+fn download_of(reported: Reported, length: Length?) -> Download {
+  is_at_end = length is some(end) and reported.position >= end - closing_seconds
   Download {
     recording: reported.recording,
     position: reported.position,

@@ -53,6 +53,23 @@ test "a book is finished only if the player says so, within two minutes of its e
   expect ["a", "b", "c"].map(id => home.reader.marks_on(id).is_read) == [true, false, false]
 }
 
+test "a withdrawn recording is finished only at its end too" {
+  var home = Home()
+  _ = home.check_in(0, [finished("a"), at("b", 60)])
+  heard_again = Reported { ..at("a", 60), finished: true }
+  _ = home.check_in(0, [heard_again, at("b", 60)])
+  for id in ["a", "b"] { home.record_anew(id) }
+  _ = home.check_in(0, [heard_again, finished("b")])
+  home.now = home.now + 24h * 15
+  expect home.check_in(0, [heard_again, finished("b")]).remove.map(each => each.title) == ["b"]
+}
+
+test "a recording that the library has never had isn't taken to be finished" {
+  var home = Home()
+  _ = home.check_in(0, [Reported { ..finished("a"), recording: "home-made" }])
+  expect not home.reader.has_finished("a") and not home.reader.marks_on("a").is_read
+}
+
 test "a finished book's place is forgotten when it leaves the player" {
   var home = Home()
   _ = home.check_in(0, [finished("a")])

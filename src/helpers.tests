@@ -29,6 +29,12 @@ pub fn Home.add_book(edit self, id: Id, bytes: Int = 100, volume: Volume? = none
   @catalog.put(id, Title { name: id, volume, recordings: [recording] })
 }
 
+// Puts the recording "p" in the place of a book's "r".
+pub fn Home.record_anew(edit self, id: Id) {
+  recording = Recording { id: "p", narrator: "Per", bytes: 100, seconds: 10 * hour }
+  @catalog.put(id, Title { ..@catalog.at(id), recordings: [recording] })
+}
+
 // An issue is as large and as long as a book.
 pub fn Home.add_issue(edit self, id: Id, days_ago: Int, newspaper: Id = "dn") {
   issue = Issue { newspaper, date: time.date(@now - 24h * days_ago) }

@@ -43,7 +43,8 @@ pub State is saved_state.Stored {
     is_librarian = tx.role >= librarian_role
     tx.guard_rule(
       "only a librarian changes the catalog",
-      catalog.titles.all_changes(before.catalog.titles, (_, _, _) => is_librarian),
+      catalog.titles.all_changes(before.catalog.titles, (_, _, _) => is_librarian)
+        and catalog.withdrawn.all_changes(before.catalog.withdrawn, (_, _, _) => is_librarian),
     )
 
     // Readers' records refer to titles, and a book that became an issue could be cleared
