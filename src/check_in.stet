@@ -5,7 +5,8 @@ import ./newspapers
 import ./planner { Plan }
 import ./promises {
   asks_the_same, has_bookmark, is_as_reported, is_begun_book, has_true_size, is_fairly_read,
-  is_in_order, is_protected, resumes, stays_in_order,
+  is_in_order, is_in_the_middle, is_protected, is_reported, lists_the_same, reports_end, resumes,
+  stays_in_order,
 }
 import ./reader { Download, Marks, Outcome, Place, Player, Reader, Sequence }
 import ./stock
@@ -39,6 +40,17 @@ pub fn answer(edit reader: Reader, catalog: Catalog, report: Report, now: Moment
     every removal in result.remove { not is_protected(reader, catalog, removal.title) }
   }
 
+  claim if succeeds {
+    every removal in result.remove {
+      not is_in_the_middle(old reader, catalog, report, removal.title)
+    }
+  }
+
+  // The player leaves a title alone if it has moved from this bookmark, as when it's started again.
+  claim if succeeds {
+    every removal in result.remove { is_reported(report, removal) }
+  }
+
   claim if succeeds { result.fetch.sum(each => each.bytes) <= report.free_bytes }
   claim if succeeds {
     every each in result.fetch { has_true_size(reader, catalog, each) }
@@ -59,7 +71,10 @@ pub fn answer(edit reader: Reader, catalog: Catalog, report: Report, now: Moment
   // The claims above depend on the reader's record, so these say what a report does to that.
   claim if succeeds { is_as_reported(reader, catalog, report) }
   claim every id: Text { asks_the_same(old reader, reader, id) }
-  claim every id: Text { is_fairly_read(old reader, reader, report, id) }
+  claim every id: Text {
+    is_fairly_read(old reader, reader, id, reports_end(catalog, report, id))
+  }
+
   claim every id: Text {
     if is_begun_book(old reader, catalog, id) and not has_bookmark(report, id) {
       reader.places.get(id) == (old reader).places.get(id)
@@ -81,7 +96,10 @@ pub fn answer(edit reader: Reader, catalog: Catalog, report: Report, now: Moment
 fn record(edit reader: Reader, catalog: Catalog, report: Report, now: Moment) {
   claim if succeeds { is_as_reported(reader, catalog, report) }
   claim every id: Text { asks_the_same(old reader, reader, id) }
-  claim every id: Text { is_fairly_read(old reader, reader, report, id) }
+  claim every id: Text {
+    is_fairly_read(old reader, reader, id, reports_end(catalog, report, id))
+  }
+
   claim every id: Text {
     if is_begun_book(old reader, catalog, id) and not has_bookmark(report, id) {
       reader.places.get(id) == (old reader).places.get(id)
@@ -93,28 +111,8 @@ fn record(edit reader: Reader, catalog: Catalog, report: Report, now: Moment) {
   // A request that was held up on its way mustn't put the reader back at an earlier place.
   if report.sequence < before.sequence { fail Refusal.out_of_date(before.sequence) }
 
-  var downloads = Map<Text, Download>(), heard = 0
-  for reported in report.downloads {
-    invariant every id: Text {
-      has_bookmark(report, id) or reader.places.get(id) == (old reader).places.get(id)
-    }
-
-    title = catalog.get(reported.title) else continue  // It's none of the library's business.
-    download = download_of(reported, catalog.length(reported.title, title, reported.recording))
-    downloads[reported.title] = download
-    if moves_place(
-      reader.places.get(reported.title),
-      before.downloads.get(reported.title),
-      download,
-    ) {
-      if title.is_book() {
-        heard += progress(reader.places.get(reported.title), download)
-      }
-
-      move_place(edit reader, reported.title, title, download, now)
-    }
-  }
-
+  downloads = downloads_in(report, catalog)
+  heard = move_places(edit reader, catalog, before.downloads, downloads, now)
   reader.player = Player {
     ..before,
     sequence: report.sequence,
@@ -126,6 +124,51 @@ fn record(edit reader: Reader, catalog: Catalog, report: Report, now: Moment) {
   reader.pace.observe(heard, stock.on_player(reader, catalog, now) == 0, now)
   forget_spent_places(edit reader, catalog, now)
   if reader.places.size > max_places { fail Refusal.too_many_places }
+}
+
+fn downloads_in(report: Report, catalog: Catalog) -> Map<Text, Download> {
+  claim lists_the_same(result, catalog, report.downloads)
+
+  prove report.downloads.all_distinct(each => each.title)
+  var downloads = Map<Text, Download>()
+  for done, reported in report.downloads {
+    invariant lists_the_same(downloads, catalog, report.downloads[..done])
+
+    title = catalog.get(reported.title) else continue  // It's none of the library's business.
+    length = catalog.length(reported.title, title, reported.recording)
+    downloads[reported.title] = download_of(reported, length)
+  }
+
+  downloads
+}
+
+// Returns how many seconds of books have been heard.
+fn move_places(
+  edit reader: Reader,
+  catalog: Catalog,
+  previous: Map<Text, Download>,
+  downloads: Map<Text, Download>,
+  now: Moment,
+) -> Int {
+  claim every id: Text { asks_the_same(old reader, reader, id) }
+  claim every id: Text {
+    is_fairly_read(old reader, reader, id, downloads.get(id)?.is_finished == true)
+  }
+
+  claim every id: Text {
+    (downloads.get(id)?.position else 0) > 0 or reader.places.get(id) == (old reader).places.get(id)
+  }
+
+  var heard = 0
+  for id, download in downloads {
+    title = catalog.at(id)
+    if moves_place(reader.places.get(id), previous.get(id), download) {
+      if title.is_book() { heard += progress(reader.places.get(id), download) }
+      move_place(edit reader, id, title, download, now)
+    }
+  }
+
+  heard
 }
 
 // Some players go on saying `finished` when a book is heard again, so the position has to agree.

@@ -1,7 +1,7 @@
 // What may be taken off a player.
 import ./catalog { ByteCount, Catalog, Title }
 import ./newspapers
-import ./promises { is_protected }
+import ./promises { is_on_player, is_protected }
 import ./reader { Bookmark, Download, Reader }
 
 // A finished book stays this long unless its space is needed, since the reader may have fallen
@@ -43,6 +43,8 @@ fn fate(reader: Reader, id: Str, title: Title, download: Download, now: Moment) 
 pub fn removables(reader: Reader, catalog: Catalog, now: Moment) -> Removables {
   claim every each in result.due { not is_protected(reader, catalog, each.bookmark.title) }
   claim every each in result.spare { not is_protected(reader, catalog, each.bookmark.title) }
+  claim every each in result.due { is_on_player(reader, each.bookmark) }
+  claim every each in result.spare { is_on_player(reader, each.bookmark) }
 
   var due = List<Removable>(), spare = List<Removable>()
   for id, download in reader.present_player().downloads {

@@ -2,7 +2,7 @@
 import ./catalog { ByteCount, Catalog }
 import ./clearing { Removables }
 import ./offers { Fetch, Offer }
-import ./promises { has_true_size, is_in_order, is_protected, resumes }
+import ./promises { has_true_size, is_in_order, is_on_player, is_protected, resumes }
 import ./reader { Bookmark, Player, Reader }
 import ./stock
 
@@ -18,6 +18,7 @@ pub data Plan {
 
 pub fn plan(reader: Reader, catalog: Catalog, now: Moment) -> Plan {
   claim every removal in result.remove { not is_protected(reader, catalog, removal.title) }
+  claim every removal in result.remove { is_on_player(reader, removal) }
   claim every each in result.fetch { is_in_order(reader, catalog, each.title) }
   claim every each in result.fetch {
     has_true_size(reader, catalog, each) and resumes(reader, catalog, each)

@@ -106,26 +106,86 @@ pub spec fn resumes(reader: Reader, catalog: Catalog, fetch: Fetch) -> Bool {
     or (fetch.recording == place.recording and fetch.position == place.position)
 }
 
+// ## A title is finished only at its end
+
+// The player says that it's finished, within two minutes of the end of that recording.
+pub spec fn is_heard_to_end(catalog: Catalog, reported: Reported) -> Bool {
+  title = catalog.titles.row(reported.title) else return false
+  length = title.recordings.first_where(each => each.id == reported.recording)?.seconds
+    else catalog.withdrawn.row((reported.title, reported.recording))
+  reported.finished
+    and reported.position > 0
+    and length is some(end)
+    and end - reported.position <= 120
+}
+
+pub spec fn reports_end(catalog: Catalog, report: Report, id: Str) -> Bool {
+  any reported in report.downloads { reported.title == id and is_heard_to_end(catalog, reported) }
+}
+
+// A title has come to count as read, or as finished, only if it's at its end. One that
+// was read still is.
+pub spec fn is_fairly_read(before: Reader, after: Reader, id: Str, is_at_end: Bool) -> Bool {
+  was_read = before.marks.get(id)?.is_read == true
+  is_read = after.marks.get(id)?.is_read == true
+  is_newly_finished =
+    after.places.get(id)?.is_finished == true and before.places.get(id)?.is_finished != true
+  (is_read or not was_read) and (is_at_end or (is_read == was_read and not is_newly_finished))
+}
+
+// Going only by what was known before the check-in and what the player sent, the reader is in the
+// middle of this book, and hasn't asked to have it removed.
+pub spec fn is_in_the_middle(before: Reader, catalog: Catalog, report: Report, id: Str) -> Bool {
+  catalog.titles.row(id) is some(title)
+    and title.issue is none
+    and before.marks.get(id)?.storage != :remove
+    and (before.places.get(id)?.is_finished == false or has_bookmark(report, id))
+    and not reports_end(catalog, report, id)
+}
+
 // ## A report is taken in faithfully
 
-spec fn agrees(download: Download, reported: Reported) -> Bool {
+spec fn agrees(download: Download, catalog: Catalog, reported: Reported) -> Bool {
   download.recording == reported.recording
     and download.position == reported.position
     and download.missing_bytes == reported.missing_bytes
-    and (reported.finished or not download.is_finished)
+    and download.is_finished == is_heard_to_end(catalog, reported)
 }
 
-// The reader's record has the report's free space, its titles that are in the catalog, and no
-// others.
+// `downloads` has each listed title that's in the catalog, as it's listed, and no others.
+pub spec fn lists_the_same(
+  downloads: Map<Text, Download>,
+  catalog: Catalog,
+  listed: [Reported],
+) -> Bool {
+  (every reported in listed {
+    catalog.titles.row(reported.title) is none
+      or (downloads.get(reported.title) is some(download) and agrees(download, catalog, reported))
+  })
+    and (every id, _ in downloads {
+      catalog.titles.row(id) is not none and any reported in listed { reported.title == id }
+    })
+}
+
 pub spec fn is_as_reported(reader: Reader, catalog: Catalog, report: Report) -> Bool {
   player = reader.player else return false
   player.free_bytes == report.free_bytes
-    and (every reported in report.downloads {
-      catalog.titles.row(reported.title) is none or player.downloads.has(reported.title)
-    })
-    and (every id, download in player.downloads {
-      any reported in report.downloads { reported.title == id and agrees(download, reported) }
-    })
+    and lists_the_same(player.downloads, catalog, report.downloads)
+}
+
+pub spec fn is_reported(report: Report, bookmark: Bookmark) -> Bool {
+  any reported in report.downloads {
+    reported.title == bookmark.title
+      and reported.recording == bookmark.recording
+      and reported.position == bookmark.position
+  }
+}
+
+pub spec fn is_on_player(reader: Reader, bookmark: Bookmark) -> Bool {
+  reader.player is some(player)
+    and player.downloads.get(bookmark.title) is some(download)
+    and download.recording == bookmark.recording
+    and download.position == bookmark.position
 }
 
 // Nothing has changed in what the reader has asked to keep, to remove or to have out of order.
@@ -133,13 +193,6 @@ pub spec fn asks_the_same(before: Reader, after: Reader, id: Str) -> Bool {
   (before.marks.get(id)?.storage else :automatic) == (after.marks.get(id)?.storage else :automatic)
     and (before.marks.get(id)?.out_of_order else false)
       == (after.marks.get(id)?.out_of_order else false)
-}
-
-// A title has come to count as read only if the report says that it's finished.
-pub spec fn is_fairly_read(before: Reader, after: Reader, report: Report, id: Str) -> Bool {
-  after.marks.get(id)?.is_read != true
-    or before.marks.get(id)?.is_read == true
-    or any reported in report.downloads { reported.title == id and reported.finished }
 }
 
 // ## A place isn't lost
