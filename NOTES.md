@@ -53,7 +53,9 @@
 - A whole, unheard book stays until it's marked `remove`. An unheard piece of one goes if it's no
   longer wished for, or its recording is withdrawn.
 - Marking a book `remove` drops its wish and keeps its place. Wishing for it takes that mark back.
-- A bookmark that a player reports for the first time doesn't replace a later place, until it moves.
+- A bookmark that a player reports for the first time, or after it had none, doesn't replace a later
+  place in an unfinished title, until it moves. One in another recording replaces the place if the
+  player had the title at its last check-in, or if the place's recording is withdrawn.
 - A title that isn't in the catalog is left alone.
 
 **Running low**

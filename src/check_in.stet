@@ -162,7 +162,7 @@ fn move_places(
   var heard = 0
   for id, download in downloads {
     title = catalog.at(id)
-    if moves_place(reader.places.get(id), previous.get(id), download) {
+    if moves_place(reader.places.get(id), previous.get(id), download, title) {
       if title.is_book() { heard += progress(reader.places.get(id), download) }
       move_place(edit reader, id, title, download, now)
     }
@@ -183,20 +183,24 @@ fn download_of(reported: Reported, length: Length?) -> Download {
 }
 
 // Whether a download's position is news. `previous` is what the same player last said of it.
-fn moves_place(saved: Place?, previous: Download?, download: Download) -> Bool {
+fn moves_place(saved: Place?, previous: Download?, download: Download, title: Title) -> Bool {
   // A player with no bookmark can't wipe out the reader's.
   claim if download.position == 0 { not result }
 
   if download.position == 0 { return false }
   place = saved else return true
-  if previous is some(last) {
-    return (last.recording, last.position, last.is_finished)
-      != (download.recording, download.position, download.is_finished)
+  if previous is some(last) and last.recording == download.recording and last.position > 0 {
+    return (last.position, last.is_finished) != (download.position, download.is_finished)
   }
 
-  // A player that's back from repair may still have a bookmark from long ago.
-  place.is_finished
-    or (place.recording == download.recording and place.position < download.position)
+  // The bookmark is new to us. A player that's back from repair may have it from long ago, and one
+  // that has lost the real one starts at the beginning.
+  if place.is_finished { return true }
+  if place.recording == download.recording { return place.position < download.position }
+
+  // Positions in two recordings can't be compared. This one counts if it has been started since the
+  // last check-in, or if it's what was sent in place of a withdrawn one.
+  previous is not none or title.recording(place.recording) is none
 }
 
 // Returns the seconds that were heard between a place and a download's position.

@@ -28,6 +28,25 @@ test "an old bookmark on a repaired player counts only once it moves" {
   expect home.position("a") == 150
 }
 
+test "pressing play after a bookmark is lost doesn't lose the place" {
+  var home = Home()
+  for position in [9000, 0] { _ = home.check_in(0, [at("a", position)]) }
+  expect home.check_in(0, [at("a", 60)]).resume.map(each => Int(each.position)) == [9000]
+  expect home.position("a") == 9000
+}
+
+test "a first bookmark in another recording counts only if the place's is withdrawn" {
+  var home = Home()
+  _ = home.check_in(0, [at("a", 900), at("b", 900)])
+  home.record_anew("b")
+  home.replace_player()
+  _ = home.check_in(0, [
+    Reported { ..at("a", 5000), recording: "p" },
+    Reported { ..finished("b"), recording: "p" },
+  ])
+  expect home.position("a") == 900 and home.reader.marks_on("b").is_read
+}
+
 test "finishing a book marks it as read, and takes it off the wish list" {
   var home = Home()
   home.wish(["a", "b"])
