@@ -4,9 +4,9 @@ import ./catalog { ByteCount, Catalog, Id, Length, Seconds, Title }
 import ./newspapers
 import ./planner { Plan }
 import ./promises {
-  asks_the_same, has_bookmark, is_as_reported, is_begun_book, has_true_size, is_fairly_read,
-  is_in_order, is_in_the_middle, is_protected, is_reported, lists_the_same, reports_end, resumes,
-  stays_in_order,
+  asks_the_same, has_bookmark, has_true_size, is_as_reported, is_at, is_begun_book, is_fairly_read,
+  is_fresh, is_in_order, is_in_the_middle, is_not_set_back, is_protected, is_reported, keeps_place,
+  lists_the_same, puts_bookmarks_right, reports_end, resumes, saves_bookmark, stays_in_order,
 }
 import ./reader { Download, Marks, Outcome, Place, Player, Reader, Sequence }
 import ./stock
@@ -68,6 +68,8 @@ pub fn answer(edit reader: Reader, catalog: Catalog, report: Report, now: Moment
     every each in result.fetch { resumes(reader, catalog, each) }
   }
 
+  claim if succeeds { puts_bookmarks_right(reader, result.resume) }
+
   // The claims above depend on the reader's record, so these say what a report does to that.
   claim if succeeds { is_as_reported(reader, catalog, report) }
   claim every id: Text { asks_the_same(old reader, reader, id) }
@@ -79,6 +81,18 @@ pub fn answer(edit reader: Reader, catalog: Catalog, report: Report, now: Moment
     if is_begun_book(old reader, catalog, id) and not has_bookmark(report, id) {
       reader.places.get(id) == (old reader).places.get(id)
     }
+  }
+
+  claim if succeeds {
+    every id: Text { saves_bookmark(old reader, reader, catalog, id, now) }
+  }
+
+  claim if succeeds {
+    every id: Text { keeps_place(old reader, reader, catalog, id) }
+  }
+
+  claim if succeeds {
+    every id: Text { is_not_set_back(old reader, reader, catalog, id) }
   }
 
   record(edit reader, catalog, report, now)
@@ -104,6 +118,14 @@ fn record(edit reader: Reader, catalog: Catalog, report: Report, now: Moment) {
     if is_begun_book(old reader, catalog, id) and not has_bookmark(report, id) {
       reader.places.get(id) == (old reader).places.get(id)
     }
+  }
+
+  claim if succeeds {
+    every id: Text { saves_bookmark(old reader, reader, catalog, id, now) }
+  }
+
+  claim if succeeds {
+    every id: Text { keeps_place(old reader, reader, catalog, id) }
   }
 
   before = copy reader.present_player()
@@ -156,7 +178,17 @@ fn move_places(
   }
 
   claim every id: Text {
-    (downloads.get(id)?.position else 0) > 0 or reader.places.get(id) == (old reader).places.get(id)
+    if downloads.get(id) is some(download)
+        and catalog.titles.row(id) is some(title)
+        and is_fresh((old reader).places.get(id), previous.get(id), download, title) {
+      is_at(reader.places.get(id), download, now)
+        and (title.issue is not none
+          or not download.is_finished
+          or (old reader).places.get(id)?.is_finished == true
+          or reader.marks.get(id)?.is_read == true)
+    } else {
+      reader.places.get(id) == (old reader).places.get(id)
+    }
   }
 
   var heard = 0
@@ -186,6 +218,7 @@ fn download_of(reported: Reported, length: Length?) -> Download {
 fn moves_place(saved: Place?, previous: Download?, download: Download, title: Title) -> Bool {
   // A player with no bookmark can't wipe out the reader's.
   claim if download.position == 0 { not result }
+  claim result == is_fresh(saved, previous, download, title)
 
   if download.position == 0 { return false }
   place = saved else return true
@@ -222,6 +255,11 @@ fn move_place(edit reader: Reader, id: Str, title: Title, download: Download, no
     other == id or reader.places.get(other) == (old reader).places.get(other)
   }
 
+  claim is_at(reader.places.get(id), download, now)
+  claim if title.issue is none and download.is_finished and not (old reader).has_finished(id) {
+    reader.marks.get(id)?.is_read == true
+  }
+
   was_finished = reader.has_finished(id)
   reader.places[id] = Place {
     recording: download.recording,
@@ -242,7 +280,9 @@ fn move_place(edit reader: Reader, id: Str, title: Title, download: Download, no
 fn forget_spent_places(edit reader: Reader, catalog: Catalog, now: Moment) {
   claim identical(reader, Reader { ..old reader, places: reader.places })
   claim every id: Text {
-    if is_begun_book(old reader, catalog, id) {
+    if is_begun_book(old reader, catalog, id)
+        or reader.download(id) is not none
+        or reader.places.has(id) {
       reader.places.get(id) == (old reader).places.get(id)
     }
   }

@@ -2,7 +2,9 @@
 import ./catalog { ByteCount, Catalog }
 import ./clearing { Removables }
 import ./offers { Fetch, Offer }
-import ./promises { has_true_size, is_in_order, is_on_player, is_protected, resumes }
+import ./promises {
+  has_true_size, is_in_order, is_on_player, is_protected, puts_bookmarks_right, resumes,
+}
 import ./reader { Bookmark, Player, Reader }
 import ./stock
 
@@ -24,6 +26,7 @@ pub fn plan(reader: Reader, catalog: Catalog, now: Moment) -> Plan {
     has_true_size(reader, catalog, each) and resumes(reader, catalog, each)
   }
 
+  claim puts_bookmarks_right(reader, result.resume)
   claim reader.player is some(present)
     and result.fetch.sum(each => each.bytes) <= present.free_bytes
 

@@ -1,9 +1,9 @@
 // The rules in NOTES.md, for claims to use. They read the stored fields directly, and call none of
 // the code that they judge.
-import ./catalog { Catalog }
+import ./catalog { Catalog, Title }
 import ./check_in { Report, Reported }
 import ./offers { Fetch }
-import ./reader { Bookmark, Download, Reader }
+import ./reader { Bookmark, Download, Place, Reader }
 
 // ## Nothing that's partly heard, unheard or kept is removed
 
@@ -206,4 +206,96 @@ pub spec fn is_begun_book(reader: Reader, catalog: Catalog, id: Str) -> Bool {
 
 pub spec fn has_bookmark(report: Report, id: Str) -> Bool {
   any reported in report.downloads { reported.title == id and reported.position > 0 }
+}
+
+// What the reader's player said of this title at its last check-in.
+spec fn last_report(reader: Reader, id: Str) -> Download? {
+  player = reader.player else return none
+  player.downloads.get(id)
+}
+
+// Whether a bookmark shows where the reader is now. It does if it has moved since the player last
+// reported it. One that's reported for the first time does unless it would lose a place.
+pub spec fn is_fresh(saved: Place?, previous: Download?, download: Download, title: Title) -> Bool {
+  place = saved else return download.position > 0
+  was_reported = previous?.recording == download.recording and previous?.position != 0
+  has_moved =
+    previous?.position != download.position or previous?.is_finished != download.is_finished
+  is_withdrawn = every recording in title.recordings { recording.id != place.recording }
+  is_no_loss = if place.recording == download.recording {
+    download.position > place.position
+  } else {
+    is_withdrawn or previous is not none
+  }
+
+  download.position > 0 and if was_reported { has_moved } else { place.is_finished or is_no_loss }
+}
+
+pub spec fn is_at(place: Place?, download: Download, now: Moment) -> Bool {
+  place is some(saved)
+    and saved.recording == download.recording
+    and saved.position == download.position
+    and saved.is_finished == download.is_finished
+    and saved.heard_at == now
+}
+
+// A fresh bookmark has become the reader's place, and a book that it finishes is marked as read.
+pub spec fn saves_bookmark(
+  before: Reader,
+  after: Reader,
+  catalog: Catalog,
+  id: Str,
+  now: Moment,
+) -> Bool {
+  download = last_report(after, id) else return true
+  title = catalog.titles.row(id) else return false
+  finishes_book =
+    title.issue is none and download.is_finished and before.places.get(id)?.is_finished != true
+  not is_fresh(before.places.get(id), last_report(before, id), download, title)
+    or (is_at(after.places.get(id), download, now)
+      and (not finishes_book or after.marks.get(id)?.is_read == true))
+}
+
+// Nothing but a fresh bookmark has changed the reader's place in a begun book.
+pub spec fn keeps_place(before: Reader, after: Reader, catalog: Catalog, id: Str) -> Bool {
+  title = catalog.titles.row(id) else return true
+  not is_begun_book(before, catalog, id)
+    or after.places.get(id) == before.places.get(id)
+    or (last_report(after, id) is some(download)
+      and is_fresh(before.places.get(id), last_report(before, id), download, title))
+}
+
+// The place has gone back in its recording only if the reader took it there: the player had a
+// bookmark in this book at its last check-in, and now has another. So a new or repaired player, or
+// one that has lost its bookmark, can't set them back.
+pub spec fn is_not_set_back(before: Reader, after: Reader, catalog: Catalog, id: Str) -> Bool {
+  was = before.places.get(id) else return true
+  place = after.places.get(id) else return not is_begun_book(before, catalog, id)
+  was.is_finished
+    or place.recording != was.recording
+    or place.position >= was.position
+    or (last_report(before, id) is some(last)
+      and last.position > 0
+      and last_report(after, id) != last)
+}
+
+// `resume` has the reader's place in each unfinished title whose bookmark on the player is
+// somewhere else, and no other bookmarks.
+pub spec fn puts_bookmarks_right(reader: Reader, resume: [Bookmark]) -> Bool {
+  player = reader.player else return false
+  (every bookmark in resume {
+    reader.places.get(bookmark.title) is some(place)
+      and not place.is_finished
+      and place.recording == bookmark.recording
+      and place.position == bookmark.position
+      and player.downloads.get(bookmark.title)?.recording == bookmark.recording
+  })
+    and (every id, download in player.downloads {
+      if reader.places.get(id) is some(place)
+          and not place.is_finished
+          and place.recording == download.recording
+          and place.position != download.position {
+        any bookmark in resume { bookmark.title == id }
+      }
+    })
 }
