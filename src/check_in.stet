@@ -72,6 +72,7 @@ pub fn answer(edit reader: Reader, catalog: Catalog, report: Report, now: Moment
 
   // The claims above depend on the reader's record, so these say what a report does to that.
   claim if succeeds { is_as_reported(reader, catalog, report) }
+  claim if succeeds { reader.player?.checked_in_at == now }
   claim every id: Text { asks_the_same(old reader, reader, id) }
   claim every id: Text {
     is_fairly_read(old reader, reader, id, reports_end(catalog, report, id))
@@ -109,6 +110,7 @@ pub fn answer(edit reader: Reader, catalog: Catalog, report: Report, now: Moment
 
 fn record(edit reader: Reader, catalog: Catalog, report: Report, now: Moment) {
   claim if succeeds { is_as_reported(reader, catalog, report) }
+  claim if succeeds { reader.player?.checked_in_at == now }
   claim every id: Text { asks_the_same(old reader, reader, id) }
   claim every id: Text {
     is_fairly_read(old reader, reader, id, reports_end(catalog, report, id))

@@ -4,7 +4,8 @@
 // What must never happen, and what stops it:
 // - A partly heard or kept book is removed, a volume is sent out of order, or downloads don't fit.
 //   The claims on `check_in.answer` rule those out.
-// - A reader loses their place. Those claims cover a check-in, and `State.rules` any other change.
+// - A reader loses their place. Those claims cover a check-in, and `State.rules` is proved of every
+//   other change.
 // - A player sees or changes another reader. access.stet and `State.rules` refuse that.
 // - A replaced player is still listened to. `sign_in` and `State.check_caller` refuse its key.
 // - A reader is left short without need. household.tests looks for that.

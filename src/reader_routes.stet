@@ -33,9 +33,10 @@ data Readers is Json { readers: List<Listed>, next: Text? }
 fn NewContact.contact(self) -> Contact { Contact { name: @name, phone: @phone } }
 
 fn enroll(caller: Staff<Text>, request: Request, new: NewContact) -> Response {
+  reader = Reader { contact: new.contact() }
   database.write(request, caller, (state, tx) => {
     id = tx.new_id()
-    state.add_reader(id, Reader { contact: new.contact() })
+    state.add_reader(id, reader)
     Created(Listed { id, contact: new.contact() }).respond()
   })
 }

@@ -7,7 +7,7 @@ import server/saved_state { Tx }
 import server/store
 import ./catalog { Catalog }
 import ./outlook
-import ./reader { Reader }
+import ./reader { Download, Place, Reader }
 
 pub const librarian_role = 1
 pub const admin_role = 2
@@ -41,11 +41,13 @@ pub State is saved_state.Stored {
     State { catalog, readers } = after  // A new table won't compile until it's listed here.
 
     is_librarian = tx.role >= librarian_role
-    tx.guard_rule(
+    kept_catalog = tx.keeps_rule(
       "only a librarian changes the catalog",
       catalog.titles.all_changes(before.catalog.titles, (_, _, _) => is_librarian)
         and catalog.withdrawn.all_changes(before.catalog.withdrawn, (_, _, _) => is_librarian),
     )
+
+    proved require kept_catalog
 
     // Readers' records refer to titles, and a book that became an issue could be cleared
     // unfinished.
@@ -53,17 +55,27 @@ pub State is saved_state.Stored {
       old_title is none or old_title?.is_book() == new_title?.is_book()
     })
 
-    tx.guard_rule("a title stays in the catalog, as a book or as an issue", titles_last)
+    kept_titles =
+      tx.keeps_rule("a title stays in the catalog, as a book or as an issue", titles_last)
+    proved require kept_titles
 
-    places_last = readers.all_changes(before.readers, (_, old_reader, new_reader) => {
+    places_last = readers.all_changes(before.readers, (id, old_reader, new_reader) => {
       old_places = old_reader?.places else return true
-      new_places = new_reader?.places else return true
-      old_places.all(
-        (id, place) => place.is_finished or new_places.has(id) or not catalog.at(id).is_book()
-      )
+      reader = new_reader else return true
+      is_checking_in = tx.user_id == player_id(id) and reader.player?.checked_in_at == tx.now
+      old_places.all((title, place) => {
+        place.is_finished
+          or reader.places.get(title) == place
+          or (is_checking_in and is_at_bookmark(reader, title, tx.now))
+          or catalog.get(title)?.is_book() != true
+      })
     })
 
-    tx.guard_rule("a reader's place in an unfinished book is never dropped", places_last)
+    kept_places = tx.keeps_rule(
+      "a place in an unfinished book changes only to a bookmark that's just been reported",
+      places_last,
+    )
+    proved require kept_places
 
     // That's more than a lifetime's reading, so it only stops a player that has gone wrong.
     tx.guard_rule(
@@ -72,12 +84,22 @@ pub State is saved_state.Stored {
       message: "A reader can have marks on at most 50,000 titles.",
     )
 
-    tx.guard_rule(
+    kept_readers = tx.keeps_rule(
       "only a librarian or their own player changes a reader",
       readers.all_changes(
         before.readers,
         (id, _, _) => is_librarian or tx.user_id == player_id(id),
       ),
     )
+
+    proved require kept_readers
   }
+}
+
+// Whether the reader's place in a title is the bookmark that their player has, and was saved now.
+fn is_at_bookmark(reader: Reader, title: Str, now: Moment) -> Bool {
+  download = reader.download(title) else return false
+  Download { recording, position, is_finished, .. } = download
+  position > 0
+    and reader.places.get(title) == Place { recording, position, is_finished, heard_at: now }
 }

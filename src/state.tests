@@ -2,7 +2,7 @@
 // would notice if a rule were weakened or removed.
 import time
 import ./catalog { Issue, Title }
-import ./reader { Contact, Marks, Place }
+import ./reader { Contact, Marks, Player }
 
 const book = Title { name: "Kallocain", recordings: [] }
 
@@ -54,6 +54,40 @@ test "a reader's place in an unfinished book is never dropped, unless the reader
   blank = Reader { contact: Contact { name: "Astrid" } }
   expect not is_allowed("lena", librarian_role, state => state.save_reader("astrid", blank))
   expect is_allowed("lena", librarian_role, state => state.remove_reader("astrid"))
+}
+
+// Saves Astrid with a player that has just reported 900 seconds of "a", and with this place in it.
+fn report_bookmark(edit state: State, place: Place, checked_in_at: Moment = Moment.epoch()) {
+  var astrid = state.readers.get("astrid") else panic("she's enrolled")
+  var player = Player { serial: "P", key_hash: "hash", checked_in_at }
+  player.downloads["a"] = Download {
+    recording: "r",
+    position: 900,
+    is_finished: false,
+    missing_bytes: 0,
+  }
+
+  astrid.player = player
+  astrid.places["a"] = place
+  state.save_reader("astrid", astrid)
+}
+
+test "a place changes only at a check-in by the reader's player, and only to its bookmark" {
+  place = Place { recording: "r", position: 900, is_finished: false, heard_at: Moment.epoch() }
+  expect is_allowed("player:astrid", 0, state => report_bookmark(edit state, place))
+  expect not is_allowed("lena", librarian_role, state => report_bookmark(edit state, place))
+
+  yesterday = Moment.epoch() - 24h
+  expect not is_allowed("player:astrid", 0, state => report_bookmark(edit state, place, yesterday))
+  for other in [
+    Place { ..place, position: 0 },
+    Place { ..place, recording: "p" },
+    Place { ..place, position: 5, recording: "p" },
+    Place { ..place, is_finished: true },
+    Place { ..place, heard_at: yesterday },
+  ] {
+    expect not is_allowed("player:astrid", 0, state => report_bookmark(edit state, other))
+  }
 }
 
 test "a reader has marks on at most 50,000 titles" {
