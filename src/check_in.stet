@@ -5,8 +5,9 @@ import ./newspapers
 import ./planner { Plan }
 import ./promises {
   asks_the_same, has_bookmark, has_true_size, is_as_reported, is_at, is_begun_book, is_fairly_read,
-  is_fresh, is_in_order, is_in_the_middle, is_not_set_back, is_protected, is_reported, keeps_place,
-  lists_the_same, puts_bookmarks_right, reports_end, resumes, saves_bookmark, stays_in_order,
+  is_fresh, is_in_order, is_in_the_middle, is_not_set_back, is_owed, is_protected, stock_of,
+  is_reported, keeps_place, lists_the_same, puts_bookmarks_right, reports_end, resumes,
+  saves_bookmark, stays_in_order,
 }
 import ./reader { Download, Marks, Outcome, Place, Player, Reader, Sequence }
 import ./stock
@@ -70,6 +71,29 @@ pub fn answer(edit reader: Reader, catalog: Catalog, report: Report, now: Moment
 
   claim if succeeds { puts_bookmarks_right(reader, result.resume) }
 
+  // An answer can't meet those by doing nothing. While a title is owed, the player is given a real
+  // download or a removal, and so checks in again.
+  claim if succeeds {
+    every each in result.fetch { each.bytes > 0 }
+  }
+
+  claim if succeeds {
+    every id: Text {
+      if is_owed(reader, catalog, id, now) { result.has_work() }
+    }
+  }
+
+  // Nor can it by refusing, unless the report is out of date or could pass the limit on places.
+  claim if report.sequence >= ((old reader).player?.sequence else 0)
+      and (old reader).places.size + report.downloads.size <= 10_000 {
+    succeeds
+  }
+
+  // The running-low list goes by this.
+  claim if succeeds {
+    reader.player?.outcome.stock_seconds == stock_of(reader, catalog, now)
+  }
+
   // The claims above depend on the reader's record, so these say what a report does to that.
   claim if succeeds { is_as_reported(reader, catalog, report) }
   claim if succeeds { reader.player?.checked_in_at == now }
@@ -130,6 +154,11 @@ fn record(edit reader: Reader, catalog: Catalog, report: Report, now: Moment) {
     every id: Text { keeps_place(old reader, reader, catalog, id) }
   }
 
+  claim if report.sequence >= ((old reader).player?.sequence else 0)
+      and (old reader).places.size + report.downloads.size <= 10_000 {
+    succeeds
+  }
+
   before = copy reader.present_player()
 
   // A request that was held up on its way mustn't put the reader back at an earlier place.
@@ -152,6 +181,7 @@ fn record(edit reader: Reader, catalog: Catalog, report: Report, now: Moment) {
 
 fn downloads_in(report: Report, catalog: Catalog) -> Map<Text, Download> {
   claim lists_the_same(result, catalog, report.downloads)
+  claim result.size <= report.downloads.size
 
   prove report.downloads.all_distinct(each => each.title)
   var downloads = Map<Text, Download>()
@@ -192,6 +222,8 @@ fn move_places(
       reader.places.get(id) == (old reader).places.get(id)
     }
   }
+
+  claim reader.places.size <= (old reader).places.size + downloads.size
 
   var heard = 0
   for id, download in downloads {
@@ -258,6 +290,7 @@ fn move_place(edit reader: Reader, id: Str, title: Title, download: Download, no
   }
 
   claim is_at(reader.places.get(id), download, now)
+  claim reader.places.size <= (old reader).places.size + 1
   claim if title.issue is none and download.is_finished and not (old reader).has_finished(id) {
     reader.marks.get(id)?.is_read == true
   }
@@ -281,6 +314,7 @@ fn move_place(edit reader: Reader, id: Str, title: Title, download: Download, no
 // from being sent again, so that's kept until the issue is too old to send.
 fn forget_spent_places(edit reader: Reader, catalog: Catalog, now: Moment) {
   claim identical(reader, Reader { ..old reader, places: reader.places })
+  claim reader.places.size <= (old reader).places.size
   claim every id: Text {
     if is_begun_book(old reader, catalog, id)
         or reader.download(id) is not none

@@ -3,8 +3,10 @@ import json { Json }
 import ./catalog { ByteCount, Catalog, Id, Recording, Seconds, Title, Volume }
 import ./newspapers
 import ./preferences { Taste }
-import ./promises { has_true_size, is_in_order, resumes }
-import ./reader { Reader }
+import ./promises {
+  has_true_size, is_begun_book, is_in_order, is_new_wish, is_wanted, may_be_sent, resumes,
+}
+import ./reader { Place, Reader }
 import ./series
 import ./stock
 
@@ -63,9 +65,31 @@ pub fn in_order(reader: Reader, catalog: Catalog, now: Moment) -> List<Offer> {
     has_true_size(reader, catalog, offer.fetch) and resumes(reader, catalog, offer.fetch)
   }
 
+  claim every offer in result { offer.fetch.bytes > 0 }
+  claim every offer in result {
+    offer.is_only_if_short == is_new_wish(reader, offer.fetch.title)
+  }
+
+  claim every id: Text {
+    if is_wanted(reader, catalog, id) and may_be_sent(reader, catalog, id) {
+      any offer in result { offer.fetch.title == id }
+    }
+  }
+
   (passed, taste) = (series.passed_volumes(reader, catalog), reader.preferences.taste())
   var offers = List<Offer>()
-  for id in wanted_titles(reader, catalog, now) {
+  wanted = wanted_titles(reader, catalog, now)
+  for done, id in wanted {
+    invariant every earlier in wanted[..done] {
+      if may_be_sent(reader, catalog, earlier) {
+        any offer in offers { offer.fetch.title == earlier }
+      }
+    }
+
+    prove if is_in_order(reader, catalog, id) {
+      series.first_awaited(reader, passed, id, catalog.at(id)) is none
+    }
+
     title = catalog.at(id)
     :ready(recording) = availability(reader, passed, taste, id, title) else continue
     offers.push(Offer {
@@ -81,11 +105,16 @@ pub fn in_order(reader: Reader, catalog: Catalog, now: Moment) -> List<Offer> {
 // Returns all that belongs on the player, whether or not it's there. So a replacement needs no
 // steps of its own: it's restored by checking in empty.
 fn wanted_titles(reader: Reader, catalog: Catalog, now: Moment) -> List<Text> {
-  var begun = reader.places.entry_list().filter(entry => {
-    is_stale = catalog.at(entry.key).issue is some(issue)
-      and newspapers.is_stale(issue, entry.value.heard_at, now)
-    not entry.value.is_finished and not is_stale
-  })
+  claim every id: Text {
+    if is_wanted(reader, catalog, id) { result.has(id) }
+  }
+
+  var begun = List<MapEntry<Text, Place>>()
+  for id, place in reader.places {
+    is_stale =
+      catalog.at(id).issue is some(issue) and newspapers.is_stale(issue, place.heard_at, now)
+    if not place.is_finished and not is_stale { begun.push(MapEntry { key: id, value: place }) }
+  }
 
   begun.sort_by(entry => now - entry.value.heard_at)
   issues = newspapers.current(reader, catalog, now)
@@ -99,6 +128,21 @@ fn wanted_titles(reader: Reader, catalog: Catalog, now: Moment) -> List<Text> {
   wanted.extend(issues.earlier)
   wanted.extend(reader.marks.keys().filter(id => reader.is_kept(id)))
   wanted.extend(begun.map(entry => entry.key))
+  prove every id in reader.wishes {
+    wanted.has(id) or (reader.places.get(id)?.is_finished == false)
+  }
+
+  prove every id: Text {
+    if reader.marks.get(id)?.storage == :keep { wanted.has(id) }
+  }
+
+  prove every id: Text {
+    if is_begun_book(reader, catalog, id) {
+      any entry in begun { entry.key == id }
+    }
+  }
+
+  prove every entry in begun { wanted.has(entry.key) }
   wanted.keys().filter(id => reader.marks_on(id).storage is not :remove)
 }
 

@@ -3,7 +3,7 @@ import ./catalog { ByteCount, Catalog }
 import ./clearing { Removables }
 import ./offers { Fetch, Offer }
 import ./promises {
-  has_true_size, is_in_order, is_on_player, is_protected, puts_bookmarks_right, resumes,
+  has_true_size, is_in_order, is_on_player, is_owed, is_protected, puts_bookmarks_right, resumes,
 }
 import ./reader { Bookmark, Player, Reader }
 import ./stock
@@ -29,6 +29,11 @@ pub fn plan(reader: Reader, catalog: Catalog, now: Moment) -> Plan {
   claim puts_bookmarks_right(reader, result.resume)
   claim reader.player is some(present)
     and result.fetch.sum(each => each.bytes) <= present.free_bytes
+
+  claim every each in result.fetch { each.bytes > 0 }
+  claim every id: Text {
+    if is_owed(reader, catalog, id, now) { result.fetch.size + result.remove.size > 0 }
+  }
 
   player = reader.present_player()
   var chosen = fit(
@@ -63,13 +68,29 @@ fn fit(
       or (any each in removables.spare { each.bookmark == removal })
   }
 
+  claim if slots > 0 {
+    every offer in wanted {
+      if is_due(offer, shortfall, free_bytes) { result.fetch.size + result.remove.size > 0 }
+    }
+  }
+
   Removables { due, spare } = removables
   var remove = due.map(removable => removable.bookmark), fetch = List<Fetch>()
   var room = free_bytes                                                // what's free now
   var expected = free_bytes + due.sum(removable => removable.bytes)    // and after the removals
   var attainable = expected + spare.sum(removable => removable.bytes)  // and with all that's spare
   var still_short = shortfall, spare_used = 0, lacks_space = false
-  for offer in wanted {
+  for done, offer in wanted {
+    // Until there's some work, nothing has been set aside, and no offer has been due and fitted.
+    invariant fetch.size + remove.size > 0
+      or (room == free_bytes
+        and expected == free_bytes
+        and attainable >= free_bytes
+        and still_short == shortfall
+        and every passed in wanted[..done] {
+          slots <= 0 or not is_due(passed, shortfall, free_bytes)
+        })
+
     if offer.is_only_if_short and still_short <= 0 { continue }
     bytes = offer.fetch.bytes
     if bytes > attainable or fetch.size >= slots {
@@ -78,6 +99,8 @@ fn fit(
     }
 
     while expected < bytes {
+      invariant fetch.size + remove.size > 0 or expected == free_bytes
+
       remove.push(spare[spare_used].bookmark)
       expected += spare[spare_used].bytes
       spare_used += 1
@@ -93,6 +116,10 @@ fn fit(
   }
 
   Plan { remove, fetch, lacks_space }
+}
+
+spec fn is_due(offer: Offer, shortfall: Int, free_bytes: Int) -> Bool {
+  offer.fetch.bytes <= free_bytes and (shortfall > 0 or not offer.is_only_if_short)
 }
 
 pub fn Plan.has_work(self) -> Bool { not @remove.is_empty() or not @fetch.is_empty() }

@@ -19,6 +19,10 @@ pub data Preferences is Json {
 pub type Taste { preferred: List<Text>, avoided: Set<Text> }
 
 pub fn Preferences.taste(self) -> Taste {
+  claim every key: Text {
+    result.avoided.has(key) == any name in @avoided_narrators { unicode.name_key(name) == key }
+  }
+
   Taste {
     preferred: @preferred_narrators.map(name => unicode.name_key(name)),
     avoided: Set.of(@avoided_narrators.map(name => unicode.name_key(name))),
@@ -34,9 +38,17 @@ fn Taste.rank(self, narrator: Str) -> Int? {
 // Returns the recording by the best-liked narrator, or else the first by one who isn't avoided.
 pub fn Taste.choose(self, recordings: [Recording]) -> Recording? {
   claim if result is some(chosen) { recordings.has(chosen) }
+  claim if result is none {
+    every recording in recordings { @avoided.has(unicode.name_key(recording.narrator)) }
+  }
 
   var best: Recording? = none, best_rank = @preferred.size + 1
-  for recording in recordings {
+  for done, recording in recordings {
+    invariant if best is none {
+      best_rank == @preferred.size + 1
+        and every earlier in recordings[..done] { @avoided.has(unicode.name_key(earlier.narrator)) }
+    }
+
     if @rank(recording.narrator) is some(rank) and rank < best_rank {
       best = recording
       best_rank = rank

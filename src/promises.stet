@@ -1,8 +1,10 @@
 // The rules in NOTES.md, for claims to use. They read the stored fields directly, and call none of
 // the code that they judge.
+import unicode
 import ./catalog { Catalog, Title }
 import ./check_in { Report, Reported }
 import ./offers { Fetch }
+import ./preferences { Preferences }
 import ./reader { Bookmark, Download, Place, Reader }
 
 // ## Nothing that's partly heard, unheard or kept is removed
@@ -298,4 +300,94 @@ pub spec fn puts_bookmarks_right(reader: Reader, resume: [Bookmark]) -> Bool {
         any bookmark in resume { bookmark.title == id }
       }
     })
+}
+
+// ## A reader isn't left short
+
+spec fn seconds_in(
+  reader: Reader,
+  catalog: Catalog,
+  id: Str,
+  download: Download,
+  now: Moment,
+) -> Int {
+  title = catalog.titles.row(id) else return 0
+  recording = title.recordings.first_where(each => each.id == download.recording) else return 0
+  if title.issue is not none or download.missing_bytes > 0 or download.is_finished { return 0 }
+  if reader.marks.get(id)?.storage == :remove { return 0 }
+  if reader.places.get(id) is some(place)
+      and place.recording == recording.id
+      and not place.is_finished {
+    return if now - place.heard_at > 24h * 30 {
+      0
+    } else {
+      max(recording.seconds - place.position, 0)
+    }
+  }
+
+  if reader.wishes.has(id) { recording.seconds } else { 0 }
+}
+
+// The seconds that are left of the whole books on the player that are wished for or being heard.
+pub spec fn stock_of(reader: Reader, catalog: Catalog, now: Moment) -> Int {
+  player = reader.player else return 0
+  player.downloads.entry_list()
+    .sum(entry => seconds_in(reader, catalog, entry.key, entry.value, now))
+}
+
+// At the estimated pace, that won't last until three days after the next connection.
+pub spec fn is_short(reader: Reader, catalog: Catalog, now: Moment) -> Bool {
+  stock_of(reader, catalog, now) * 86_400
+    < reader.pace.per_day() * (reader.pace.expected_gap() + 3 * 86_400)
+}
+
+// It's wished for, begun or kept.
+pub spec fn is_wanted(reader: Reader, catalog: Catalog, id: Str) -> Bool {
+  storage = reader.marks.get(id)?.storage
+  is_wished_book =
+    reader.wishes.has(id) and catalog.titles.row(id) is some(title) and title.issue is none
+  storage != :remove and (is_wished_book or is_begun_book(reader, catalog, id) or storage == :keep)
+}
+
+// It's a wish that has been neither started on nor partly downloaded.
+pub spec fn is_new_wish(reader: Reader, id: Str) -> Bool {
+  reader.wishes.has(id) and not reader.places.has(id) and last_report(reader, id) is none
+}
+
+// The player lacks some of this title, its turn in its series has come, and it has a recording that
+// the reader will accept.
+pub spec fn may_be_sent(reader: Reader, catalog: Catalog, id: Str) -> Bool {
+  title = catalog.titles.row(id) else return false
+  if not is_in_order(reader, catalog, id) { return false }
+  if last_report(reader, id) is some(download) {
+    return download.missing_bytes > 0
+      and any recording in title.recordings { recording.id == download.recording }
+  }
+
+  any recording in title.recordings {
+    reader.places.get(id)?.recording == recording.id
+      or not is_avoided(reader.preferences, recording.narrator)
+  }
+}
+
+pub spec fn is_avoided(preferences: Preferences, narrator: Str) -> Bool {
+  any name in preferences.avoided_narrators { unicode.name_key(name) == unicode.name_key(narrator) }
+}
+
+// What's missing of it fits in the free space, whichever recording is chosen.
+pub spec fn has_room(reader: Reader, catalog: Catalog, id: Str) -> Bool {
+  player = reader.player else return false
+  title = catalog.titles.row(id) else return false
+  player.downloads.size < 1000 and match player.downloads.get(id) {
+    some(download) => download.missing_bytes <= player.free_bytes
+    none => every recording in title.recordings { recording.bytes <= player.free_bytes }
+  }
+}
+
+// The player shouldn't be told that it's done while it lacks this title.
+pub spec fn is_owed(reader: Reader, catalog: Catalog, id: Str, now: Moment) -> Bool {
+  is_wanted(reader, catalog, id)
+    and (is_short(reader, catalog, now) or not is_new_wish(reader, id))
+    and may_be_sent(reader, catalog, id)
+    and has_room(reader, catalog, id)
 }

@@ -1,6 +1,6 @@
 // Keeps a series in order.
 import ./catalog { Catalog, Title, Volume }
-import ./promises { has_volume }
+import ./promises { has_volume, is_read_or_at_hand }
 import ./reader { Reader }
 
 // Whether a book no longer holds back later volumes: the reader has read it, or all of it is on
@@ -13,9 +13,24 @@ fn is_passed(reader: Reader, id: Str) -> Bool {
 
 pub fn passed_volumes(reader: Reader, catalog: Catalog) -> Set<Volume> {
   claim every each in result { has_volume(reader, catalog, each.series, each.number) }
+  claim every each: Volume {
+    if has_volume(reader, catalog, each.series, each.number) { result.has(each) }
+  }
 
   var passed = Set<Volume>()
-  for id in reader.marks.keys() + reader.downloaded_titles() {
+  ids = reader.marks.keys() + reader.downloaded_titles()
+  prove every id: Text {
+    if is_read_or_at_hand(reader, id) { ids.has(id) }
+  }
+
+  for done, id in ids {
+    invariant every earlier in ids[..done] {
+      if is_read_or_at_hand(reader, earlier)
+          and catalog.titles.row(earlier)?.volume is some(volume) {
+        passed.has(volume)
+      }
+    }
+
     if is_passed(reader, id) and catalog.at(id).volume is some(volume) { passed.add(volume) }
   }
 
@@ -27,6 +42,13 @@ pub fn passed_volumes(reader: Reader, catalog: Catalog) -> Set<Volume> {
 pub fn first_awaited(reader: Reader, passed: Set<Volume>, id: Str, title: Title) -> Int? {
   claim if result is none and title.volume is some(own) and not reader.marks_on(id).out_of_order {
     every number in 1..own.number { passed.has(Volume { series: own.series, number }) }
+  }
+
+  claim if result is some(number) {
+    title.volume is some(own)
+      and not reader.marks_on(id).out_of_order
+      and 1 <= number < own.number
+      and not passed.has(Volume { series: own.series, number })
   }
 
   volume = try title.volume

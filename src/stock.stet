@@ -1,11 +1,14 @@
 // How much listening a reader has in hand. Newspapers don't count, since people skip most of each.
 import ./catalog { Catalog, Recording, Title }
+import ./promises { stock_of }
 import ./reader { Place, Reader }
 
 pub fn is_laid_aside(place: Place, now: Moment) -> Bool { now - place.heard_at > 24h * 30 }
 
 // Returns the seconds of unheard books on the player.
 pub fn on_player(reader: Reader, catalog: Catalog, now: Moment) -> Int {
+  claim result == stock_of(reader, catalog, now)
+
   player = reader.player else return 0
   var total = 0
   for id, download in player.downloads {
