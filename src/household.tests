@@ -1,7 +1,8 @@
-// A reader and their player, played out over many nights. The household keeps its own record of
+// A reader and their player, played out over many nights. The household keeps its own diary of
 // what has been heard and asked for, and judges each answer by that and the rules in NOTES.md.
 import ./catalog { Volume }
 import ./check_in { Reported }
+import ./diary { Diary, File, is_issue, length }
 import ./helpers { Home, hour }
 import ./planner { Plan }
 import ./reader { Marks, Storage }
@@ -31,19 +32,12 @@ type Step =
   | connect(Night)
   | replace_player(Capacity)
 
-const length = 10 * hour
-
-data File { position: Int, missing: Int }
-
 data Household {
   home: Home,
   capacity: Int,
   sizes: Map<Text, Int> = Map(),
   files: Map<Text, File> = Map(),
-  reported_places: Map<Text, Int> = Map(),  // in books that are partly heard
-  read: Set<Text> = Set(),
-  storage: Map<Text, Storage> = Map(),
-  asked: Set<Text> = Set(),
+  diary: Diary = Diary {},
 }
 
 fn Household.new(capacity: Int) -> Household {
@@ -66,7 +60,18 @@ fn Household.has_whole(self, id: Str) -> Bool { @files.get(id)?.missing == 0 }
 
 fn Household.is_in_order(self, book: Book) -> Bool {
   earlier = Book.all.filter(other => 0 < other.volume < book.volume)
-  @asked.has(book.name) or earlier.all(other => @read.has(other.name) or @has_whole(other.name))
+  @diary.asked.has(book.name) or earlier.all(other => @is_passed(other.name))
+}
+
+fn Household.is_passed(self, id: Str) -> Bool {
+  is_leaving = @diary.storage_of(id) is :remove or @diary.places.get(id)?.is_finished() == true
+  @diary.read.has(id) or (@has_whole(id) and not is_leaving)
+}
+
+fn Household.is_short(self) -> Bool { @diary.stock(@home.now) < @diary.need() }
+
+fn Household.is_new_wish(self, id: Str) -> Bool {
+  @diary.wishes.has(id) and not @diary.places.has(id) and not @files.has(id)
 }
 
 // Returns how many seconds there were to hear.
@@ -88,25 +93,25 @@ fn Household.check_in(edit self) -> Plan {
     missing_bytes: file.missing,
   })
 
-  for id, file in @files {
-    if file.position == length {
-      @read.add(id)
-      _ = @reported_places.swap_remove(id)
-    } else if file.position > 0 and not id.starts_with("dn") {
-      @reported_places[id] = file.position
-    }
-  }
-
+  @diary.note_check_in(@files, @home.now)
   plan = @home.check_in(@free(), downloads)
   @judge(plan)
   plan
 }
 
 fn Household.judge(self, plan: Plan) {
+  reader = @home.reader
+  expect reader.present_player().outcome.stock_seconds == @diary.stock(@home.now)
+  expect reader.pace.needed() == @diary.need()
+
   for removal in plan.remove {
-    storage = @storage.get(removal.title) else :automatic
-    expect storage is not :keep
-    expect storage is :remove or not @reported_places.has(removal.title)
+    (id, file) = (removal.title, @files[removal.title])
+    expect @diary.storage_of(id) is not :keep
+    if @diary.storage_of(id) is not :remove and not is_issue(id) {
+      expect @diary.begun(id) is none and not 0 < file.position < length
+      expect @diary.places.has(id) or file.missing > 0
+    }
+
     expect @files[removal.title].position == removal.position
   }
 
@@ -118,7 +123,8 @@ fn Household.judge(self, plan: Plan) {
   for fetch in plan.fetch {
     expect not @has_whole(fetch.title)
     if Book.from_name(fetch.title) is some(book) { expect @is_in_order(book) }
-    if @reported_places.get(fetch.title) is some(place) { expect fetch.position == place }
+    expect fetch.position == (@diary.begun(fetch.title) else 0)
+    expect @is_short() or not @is_new_wish(fetch.title)
   }
 }
 
@@ -145,34 +151,50 @@ fn Household.connect(edit self, night: Night) {
 
 // Once the player is done, whatever else the reader needs is held back by its series or its size.
 fn Household.expect_stocked(self) {
-  reader = @home.reader
-  is_short = reader.present_player().outcome.stock_seconds < reader.pace.needed()
   for book in Book.all {
-    id = book.name
-    storage = @storage.get(id) else :automatic
-    is_due = if reader.wishes.has(id) { is_short } else { storage is :keep }
-    is_begun = @reported_places.has(id) and storage is not :remove
-    if (is_due or is_begun) and not @has_whole(id) and @is_in_order(book) {
-      expect (@files.get(id)?.missing else book.bytes) > @free()
+    (id, storage) = (book.name, @diary.storage_of(book.name))
+    is_wanted = @diary.wishes.has(id) or storage is :keep or @diary.begun(id) is not none
+    is_due = is_wanted and storage is not :remove and (@is_short() or not @is_new_wish(id))
+    if is_due and not @has_whole(id) and @is_in_order(book) {
+      expect (@files.get(id)?.missing else book.bytes) > @free() + @spare_bytes()
     }
   }
 }
 
+// The space that finished books would give up if it were needed.
+fn Household.spare_bytes(self) -> Int {
+  spare = @files.keys().filter(id => {
+    @files[id].position == length
+      and @diary.places.get(id)?.is_finished() == true
+      and @diary.storage_of(id) is :automatic
+      and not @diary.wishes.has(id)
+  })
+
+  spare.sum(id => @sizes[id] - @files[id].missing)
+}
+
+fn Household.wish(edit self, id: Str) {
+  @home.wish([id])
+  @diary.wishes.add(id)
+  if @diary.storage_of(id) is :remove { @diary.storage[id] = :automatic }
+}
+
 fn Household.take_step(edit self, step: Step) {
   match step {
-    :wish(book) => {
-      @home.wish([book.name])
-      if @storage.get(book.name) == :remove { @storage[book.name] = :automatic }
+    :wish(book) => @wish(book.name)
+    :unwish(book) => {
+      @home.reader.drop_wish(book.name)
+      _ = @diary.wishes.swap_remove(book.name)
     }
-    :unwish(book) => @home.reader.drop_wish(book.name)
     :store(book, storage) => {
       @home.reader.set_marks(book.name, Marks { ..@home.reader.marks_on(book.name), storage })
-      @storage[book.name] = storage
+      @diary.storage[book.name] = storage
+      if storage is :remove { _ = @diary.wishes.swap_remove(book.name) }
     }
     :ask_out_of_order(book) => {
       marks = Marks { ..@home.reader.marks_on(book.name), out_of_order: true }
       @home.reader.set_marks(book.name, marks)
-      @asked.add(book.name)
+      @diary.asked.add(book.name)
     }
     :listen(book, hours) => _ = @listen(book.name, hours * hour)
     :listen_to_any(hours) => {
@@ -188,6 +210,7 @@ fn Household.take_step(edit self, step: Step) {
     :connect(night) => @connect(night)
     :replace_player(capacity) => {
       @home.replace_player()
+      @diary.note_new_player()
       @files.clear()
       @capacity = capacity
     }
@@ -218,7 +241,7 @@ test "a steady reader has something to hear every day for half a year, on a smal
   for id in ids {
     house.home.add_book(id)
     house.sizes[id] = 100
-    house.home.wish([id])
+    house.wish(id)
   }
 
   var current = 0
