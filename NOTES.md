@@ -29,7 +29,7 @@
 - The pace is an average in which the past counts as one week. It's at least half an hour a day, and
   doesn't fall while the reader has nothing to hear. Check-ins within 12 hours are one connection.
 - Only books count, toward both pace and stock. A book that's neither wished for nor begun isn't
-  stock, and nor is one that has been laid aside for over 30 days.
+  stock, and nor is one that has been laid aside for over 30 days, or whose recording is withdrawn.
 
 **Sending**
 - The order is: what's being heard, the latest issues, wishes, earlier issues, what's kept, and what's
@@ -56,6 +56,8 @@
 - A bookmark that a player reports for the first time, or after it had none, doesn't replace a later
   place in an unfinished title, until it moves. One in another recording replaces the place if the
   player had the title at its last check-in, or if the place's recording is withdrawn.
+- The place in a finished book, or in an old issue, is forgotten once that has left the player, unless
+  it's kept.
 - A title that isn't in the catalog is left alone.
 
 **Running low**

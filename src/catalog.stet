@@ -52,9 +52,8 @@ pub TitleIndexes is store.Indexes<Text, Title> {
 pub type Catalog {
   pub readonly titles: store.Table<Text, Title, store.InMemory, TitleIndexes> = store.Table(),
 
-  // The length of each recording that has been withdrawn, by title and recording. Players may still
-  // have it.
-  pub readonly withdrawn: store.Table<(Text, Text), Length> = store.Table(),
+  // The recordings that have been withdrawn, by title and id. Players may still have them.
+  pub readonly withdrawn: store.Table<(Text, Text), Recording> = store.Table(),
 }
 
 pub Catalog is store.Tables
@@ -66,9 +65,9 @@ pub fn Catalog.get(self, id: Str) -> Title? { @titles.get(id) }
 // For an id that was found in the catalog before it was saved.
 pub fn Catalog.at(self, id: Str) -> Title { @get(id) else panic("titles are never removed") }
 
-// Returns none for a recording that the library has never had.
-pub fn Catalog.length(self, id: Str, title: Title, recording: Str) -> Length? {
-  title.recording(recording)?.seconds else @withdrawn.get((id, recording))
+// Returns a recording of this title, even if it has been withdrawn.
+pub fn Catalog.known_recording(self, id: Str, title: Title, recording: Str) -> Recording? {
+  title.recording(recording) else @withdrawn.get((id, recording))
 }
 
 pub fn Catalog.has_newspaper(self, newspaper: Str) -> Bool {
@@ -99,7 +98,7 @@ pub fn Catalog.issues_newest_first(
 pub fn Catalog.put(edit self, id: Id, take title: Title) {
   if @get(id) is some(before) {
     for each in before.recordings {
-      if title.recording(each.id) is none { @withdrawn.put((id, each.id), each.seconds) }
+      if title.recording(each.id) is none { @withdrawn.put((id, each.id), each) }
     }
   }
 

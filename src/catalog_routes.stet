@@ -7,7 +7,10 @@ import ./catalog { Id, Issue, Name, Recordings, Title, Volume }
 import ./state { database }
 
 pub fn add_routes(edit router: http.Router<Text>) {
+  // allow(mass-assignment): A librarian sets every field of a recording.
   router.write("PUT /books/:title", put_book)
+
+  // allow(mass-assignment): The same goes for an issue's.
   router.write("PUT /issues/:title", put_issue)
   router.read("GET /titles/:title", show)
 }

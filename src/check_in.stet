@@ -189,7 +189,7 @@ fn downloads_in(report: Report, catalog: Catalog) -> Map<Text, Download> {
     invariant lists_the_same(downloads, catalog, report.downloads[..done])
 
     title = catalog.get(reported.title) else continue  // It's none of the library's business.
-    length = catalog.length(reported.title, title, reported.recording)
+    length = catalog.known_recording(reported.title, title, reported.recording)?.seconds
     downloads[reported.title] = download_of(reported, length)
   }
 

@@ -50,8 +50,8 @@ pub fn removables(reader: Reader, catalog: Catalog, now: Moment) -> Removables {
   for id, download in reader.present_player().downloads {
     title = catalog.at(id)
 
-    // A withdrawn one's size isn't known.
-    whole = title.recording(download.recording)?.bytes else 0
+    // The size isn't known of a recording that the library has never had.
+    whole = catalog.known_recording(id, title, download.recording)?.bytes else 0
     removable = Removable {
       bookmark: Bookmark { title: id, recording: download.recording, position: download.position },
       bytes: max(whole - download.missing_bytes, 0),

@@ -3,15 +3,22 @@
 import ./helpers { hour }
 import ./reader { Storage }
 
-pub const length = 10 * hour
 const day = 24 * hour
 
+// A book's two recordings. An issue has only the first.
+pub table Voice | narrator: Str | length: Int | extra_bytes: Int {
+  r             | "Eva"         | 10 * hour   | 0
+  p             | "Per"         | 8 * hour    | 20
+}
+
 // A title on the player.
-pub data File { position: Int, missing: Int }
+pub data File { voice: Voice, position: Int, missing: Int, was_finished: Bool = false }
 
-pub data Place { position: Int, heard_at: Moment }
+pub fn File.is_finished(self) -> Bool { @position == @voice.length }
 
-pub fn Place.is_finished(self) -> Bool { @position == length }
+pub data Place { voice: Voice, position: Int, heard_at: Moment }
+
+pub fn Place.is_finished(self) -> Bool { @position == @voice.length }
 
 pub fn is_issue(id: Str) -> Bool { id.starts_with("dn") }
 
@@ -20,6 +27,10 @@ pub data Diary {
   storage: Map<Text, Storage> = Map(),
   read: Set<Text> = Set(),
   asked: Set<Text> = Set(),
+  preferred: Voice? = none,
+  avoided: Voice? = none,
+  withdrawn: Set<(Text, Voice)> = Set(),
+  published: Map<Text, Moment> = Map(),  // each issue
   places: Map<Text, Place> = Map(),
   reported: Map<Text, File> = Map(),  // at the present player's last check-in
   average: Int = 2 * hour,
@@ -30,10 +41,27 @@ pub data Diary {
 
 pub fn Diary.storage_of(self, id: Str) -> Storage { @storage.get(id) else :automatic }
 
-// Returns the reader's position in a title that they're partway through.
-pub fn Diary.begun(self, id: Str) -> Int? {
+pub fn Diary.is_begun(self, id: Str) -> Bool { @places.get(id)?.is_finished() == false }
+pub fn Diary.has_finished(self, id: Str) -> Bool { @places.get(id)?.is_finished() == true }
+pub fn Diary.is_offered(self, id: Str, voice: Voice) -> Bool { not @withdrawn.has((id, voice)) }
+
+pub fn Diary.is_stale(self, issue: Str, now: Moment) -> Bool {
+  now - (@places.get(issue)?.heard_at else @published[issue]) > 24h * 14
+}
+
+// Returns the reader's position, if they're partway through this recording.
+pub fn Diary.position_in(self, id: Str, voice: Voice) -> Int? {
   place = try @places.get(id)
-  if place.is_finished() { none } else { place.position }
+  if place.voice == voice and not place.is_finished() { place.position } else { none }
+}
+
+// Returns the recording that the reader should be sent, if there is one.
+pub fn Diary.voice_for(self, id: Str) -> Voice? {
+  offered = Voice.all.filter(voice => @is_offered(id, voice))
+  if @reported.get(id) is some(file) { return offered.first_where(voice => voice == file.voice) }
+  if @places.get(id) is some(place) and offered.has(place.voice) { return place.voice }
+  accepted = offered.filter(voice => @avoided != voice)
+  accepted.first_where(voice => @preferred == voice) else accepted.first()
 }
 
 pub fn Diary.note_new_player(edit self) {
@@ -48,30 +76,36 @@ pub fn Diary.note_check_in(edit self, files: Map<Text, File>, now: Moment) {
   }
 
   @reported = files
-  kept = Set.of(@storage.keys().filter(id => @storage[id] is :keep))
-  @places.retain((id, place) => not place.is_finished() or files.has(id) or kept.has(id))
+  for id in @places.keys() {
+    is_spent = if is_issue(id) { @is_stale(id, now) } else { @has_finished(id) }
+    if is_spent and not files.has(id) and @storage_of(id) is not :keep {
+      _ = @places.swap_remove(id)
+    }
+  }
+
   @note_listening(heard, now)
 }
 
 fn Diary.is_news(self, id: Str, file: File) -> Bool {
   if file.position == 0 { return false }
-  last = @reported.get(id)?.position else 0
-  if last > 0 { return file.position != last }
-  file.position > (@begun(id) else 0)
+  if not @places.has(id) { return true }
+  last = @reported.get(id)
+  if last?.voice == file.voice and last?.position != 0 { return last?.position != file.position }
+  if @position_in(id, file.voice) is some(position) { return file.position > position }
+  @has_finished(id) or last is not none or not @is_offered(id, @places[id].voice)
 }
 
 // Returns the seconds of listening that it shows.
 fn Diary.note_bookmark(edit self, id: Str, file: File, now: Moment) -> Int {
-  (from, was_finished) = (@begun(id) else 0, @places.get(id)?.is_finished() == true)
-  place = Place { position: file.position, heard_at: now }
-  @places[id] = place
-  if is_issue(id) or (was_finished and place.is_finished()) { return 0 }
-  if place.is_finished() {
+  is_same_end = @has_finished(id) and file.is_finished() and @places[id].voice == file.voice
+  from = if is_same_end { file.position } else { @position_in(id, file.voice) else 0 }
+  if file.is_finished() and not @has_finished(id) and not is_issue(id) {
     @read.add(id)
     _ = @wishes.swap_remove(id)
   }
 
-  max(file.position - from, 0)
+  @places[id] = Place { voice: file.voice, position: file.position, heard_at: now }
+  if is_issue(id) { 0 } else { max(file.position - from, 0) }
 }
 
 // Time passes by whole days here, so the check-ins of one day are one connection.
@@ -100,8 +134,9 @@ pub fn Diary.stock(self, now: Moment) -> Int {
 }
 
 fn Diary.stock_in(self, id: Str, file: File, now: Moment) -> Int {
-  if is_issue(id) or file.missing > 0 or file.position == length { return 0 }
-  if @storage_of(id) is :remove { return 0 }
-  position = @begun(id) else return if @wishes.has(id) { length } else { 0 }
+  if is_issue(id) or file.missing > 0 or file.is_finished() { return 0 }
+  if @storage_of(id) is :remove or not @is_offered(id, file.voice) { return 0 }
+  length = file.voice.length
+  position = @position_in(id, file.voice) else return if @wishes.has(id) { length } else { 0 }
   if now - @places[id].heard_at > 24h * 30 { 0 } else { length - position }
 }

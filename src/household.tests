@@ -1,10 +1,12 @@
 // A reader and their player, played out over many nights. The household keeps its own diary of
 // what has been heard and asked for, and judges each answer by that and the rules in NOTES.md.
-import ./catalog { Volume }
+import ./catalog { Recording, Title, Volume }
 import ./check_in { Reported }
-import ./diary { Diary, File, is_issue, length }
+import ./diary { Diary, File, Voice, is_issue }
 import ./helpers { Home, hour }
+import ./offers { Fetch }
 import ./planner { Plan }
+import ./preferences { Narrators }
 import ./reader { Marks, Storage }
 
 table Book | bytes: Int | volume: Int {
@@ -25,18 +27,26 @@ type Step =
   | unwish(Book)
   | store(Book, Storage)
   | ask_out_of_order(Book)
+  | mark_read(Book, Bool)
+  | choose_narrators(preferred: Voice?, avoided: Voice?)
   | listen(Book, Hours)
   | listen_to_any(Hours)
+  | lose_bookmarks
+  | withdraw(Book, Voice)
+  | offer_again(Book)
   | publish_issue
   | pass(Days)
   | connect(Night)
   | replace_player(Capacity)
+  | bring_back_old_player
 
 data Household {
   home: Home,
   capacity: Int,
   sizes: Map<Text, Int> = Map(),
   files: Map<Text, File> = Map(),
+  old_player: (Int, Map<Text, File>)? = none,  // its capacity and files
+  is_sticky: Bool = false,  // The player goes on saying `finished` when a book is heard again.
   diary: Diary = Diary {},
 }
 
@@ -44,16 +54,33 @@ fn Household.new(capacity: Int) -> Household {
   var house = Household { home: Home(), capacity }
   house.home.reader.preferences.newspapers = ["dn"]
   for book in Book.all {
-    volume = if book.volume > 0 { some(Volume { series: "s", number: book.volume }) } else { none }
-    house.home.add_book(book.name, book.bytes, volume)
     house.sizes[book.name] = book.bytes
+    house.put_in_catalog(book)
   }
 
   house
 }
 
-fn Household.free(self) -> Int {
-  @capacity - @files.map((id, file) => @sizes[id] - file.missing).sum()
+fn Household.put_in_catalog(edit self, book: Book) {
+  volume = if book.volume > 0 { some(Volume { series: "s", number: book.volume }) } else { none }
+  recordings = Voice.all
+    .filter(voice => @diary.is_offered(book.name, voice))
+    .map(voice => Recording {
+      id: voice.name,
+      narrator: voice.narrator,
+      bytes: @size(book.name, voice),
+      seconds: voice.length,
+    })
+
+  @home.catalog.put(book.name, Title { name: book.name, volume, recordings })
+}
+
+fn Household.size(self, id: Str, voice: Voice) -> Int { @sizes[id] + voice.extra_bytes }
+fn Household.used_by(self, id: Str) -> Int { @size(id, @files[id].voice) - @files[id].missing }
+fn Household.free(self) -> Int { @capacity - @files.keys().sum(id => @used_by(id)) }
+
+fn Household.still_to_come(self, id: Str, voice: Voice) -> Int {
+  @files.get(id)?.missing else @size(id, voice)
 }
 
 fn Household.has_whole(self, id: Str) -> Bool { @files.get(id)?.missing == 0 }
@@ -64,7 +91,7 @@ fn Household.is_in_order(self, book: Book) -> Bool {
 }
 
 fn Household.is_passed(self, id: Str) -> Bool {
-  is_leaving = @diary.storage_of(id) is :remove or @diary.places.get(id)?.is_finished() == true
+  is_leaving = @diary.storage_of(id) is :remove or @diary.has_finished(id)
   @diary.read.has(id) or (@has_whole(id) and not is_leaving)
 }
 
@@ -78,18 +105,19 @@ fn Household.is_new_wish(self, id: Str) -> Bool {
 fn Household.listen(edit self, id: Str, seconds: Int) -> Int {
   if not @has_whole(id) { return 0 }
   edit file = @files[id]
-  if file.position == length { file.position = 0 }
-  heard = min(seconds, length - file.position)
+  if file.is_finished() { file.position = 0 }
+  heard = min(seconds, file.voice.length - file.position)
   file.position += heard
+  if file.is_finished() { file.was_finished = true }
   heard
 }
 
 fn Household.check_in(edit self) -> Plan {
   downloads = @files.map((title, file) => Reported {
     title,
-    recording: "r",
+    recording: file.voice.name,
     position: file.position,
-    finished: file.position == length,
+    finished: file.is_finished() or (@is_sticky and file.was_finished),
     missing_bytes: file.missing,
   })
 
@@ -108,30 +136,45 @@ fn Household.judge(self, plan: Plan) {
     (id, file) = (removal.title, @files[removal.title])
     expect @diary.storage_of(id) is not :keep
     if @diary.storage_of(id) is not :remove and not is_issue(id) {
-      expect @diary.begun(id) is none and not 0 < file.position < length
+      expect not @diary.is_begun(id) and not 0 < file.position < file.voice.length
       expect @diary.places.has(id) or file.missing > 0
+    }
+
+    if is_issue(id) {
+      expect @diary.has_finished(id) or @diary.is_stale(id, @home.now)
     }
 
     expect @files[removal.title].position == removal.position
   }
 
-  expect plan.fetch.sum(fetch => @files.get(fetch.title)?.missing else @sizes[fetch.title])
-    <= @free()
+  expect plan.fetch.sum(fetch => @still_to_come(fetch.title, voice_of(fetch))) <= @free()
   expect Set.of(plan.fetch.map(fetch => fetch.title) + plan.remove.map(each => each.title)).size
     == plan.fetch.size + plan.remove.size
 
   for fetch in plan.fetch {
     expect not @has_whole(fetch.title)
-    if Book.from_name(fetch.title) is some(book) { expect @is_in_order(book) }
-    expect fetch.position == (@diary.begun(fetch.title) else 0)
+    if Book.from_name(fetch.title) is some(book) {
+      expect @is_in_order(book) and @diary.voice_for(book.name) == voice_of(fetch)
+    }
+
+    expect fetch.position == (@diary.position_in(fetch.title, voice_of(fetch)) else 0)
     expect @is_short() or not @is_new_wish(fetch.title)
   }
+}
+
+fn voice_of(fetch: Fetch) -> Voice {
+  Voice.from_name(fetch.recording) else panic("there are no other recordings")
 }
 
 fn Household.connect(edit self, night: Night) {
   for _ in 0..40 {
     plan = @check_in()
     if night is :answer_lost { return }
+    for bookmark in plan.resume { @files[bookmark.title].position = bookmark.position }
+    for id, file in @files {
+      expect file.position == (@diary.position_in(id, file.voice) else file.position)
+    }
+
     if not plan.has_work() { return @expect_stocked() }
     if night is not :removals_fail {
       for removal in plan.remove { _ = @files.swap_remove(removal.title) }
@@ -139,7 +182,7 @@ fn Household.connect(edit self, night: Night) {
 
     for fetch in plan.fetch {
       missing = if night is :download_breaks { (fetch.bytes + 1) / 2 } else { 0 }
-      @files[fetch.title] = File { position: fetch.position, missing }
+      @files[fetch.title] = File { voice: voice_of(fetch), position: fetch.position, missing }
       expect @free() >= 0
     }
 
@@ -149,14 +192,15 @@ fn Household.connect(edit self, night: Night) {
   panic("the player was never told that it's done")
 }
 
-// Once the player is done, whatever else the reader needs is held back by its series or its size.
+// Once the player is done, whatever else the reader needs is held back by its series, its narrator
+// or its size.
 fn Household.expect_stocked(self) {
   for book in Book.all {
     (id, storage) = (book.name, @diary.storage_of(book.name))
-    is_wanted = @diary.wishes.has(id) or storage is :keep or @diary.begun(id) is not none
+    is_wanted = @diary.wishes.has(id) or storage is :keep or @diary.is_begun(id)
     is_due = is_wanted and storage is not :remove and (@is_short() or not @is_new_wish(id))
     if is_due and not @has_whole(id) and @is_in_order(book) {
-      expect (@files.get(id)?.missing else book.bytes) > @free() + @spare_bytes()
+      expect @still_to_come(id, @diary.voice_for(id) else continue) > @free() + @spare_bytes()
     }
   }
 }
@@ -164,13 +208,14 @@ fn Household.expect_stocked(self) {
 // The space that finished books would give up if it were needed.
 fn Household.spare_bytes(self) -> Int {
   spare = @files.keys().filter(id => {
-    @files[id].position == length
-      and @diary.places.get(id)?.is_finished() == true
+    @files[id].is_finished()
+      and @diary.has_finished(id)
+      and @diary.places[id].voice == @files[id].voice
       and @diary.storage_of(id) is :automatic
       and not @diary.wishes.has(id)
   })
 
-  spare.sum(id => @sizes[id] - @files[id].missing)
+  spare.sum(id => @used_by(id))
 }
 
 fn Household.wish(edit self, id: Str) {
@@ -196,33 +241,64 @@ fn Household.take_step(edit self, step: Step) {
       @home.reader.set_marks(book.name, marks)
       @diary.asked.add(book.name)
     }
+    :mark_read(book, is_read) => {
+      @home.reader.set_marks(book.name, Marks { ..@home.reader.marks_on(book.name), is_read })
+      if is_read { @diary.read.add(book.name) } else { _ = @diary.read.swap_remove(book.name) }
+    }
+    :choose_narrators(preferred, avoided) => {
+      @home.reader.preferences.preferred_narrators = names_of(preferred)
+      @home.reader.preferences.avoided_narrators = names_of(avoided)
+      (@diary.preferred, @diary.avoided) = (preferred, avoided)
+    }
     :listen(book, hours) => _ = @listen(book.name, hours * hour)
     :listen_to_any(hours) => {
       ids = @files.keys()
       if not ids.is_empty() { _ = @listen(ids[hours % ids.size], hours * hour) }
     }
+    :lose_bookmarks => for id in @files.keys() { @files[id].position = 0 }
+    :withdraw(book, voice) => {
+      @diary.withdrawn.add((book.name, voice))
+      @put_in_catalog(book)
+    }
+    :offer_again(book) => {
+      @diary.withdrawn.retain(((id, _)) => id != book.name)
+      @put_in_catalog(book)
+    }
     :publish_issue => {
       id = "dn{@sizes.size}"
       @home.add_issue(id, 0)
       @sizes[id] = 100
+      @diary.published[id] = @home.now
     }
     :pass(days) => @home.now = @home.now + 24h * days
     :connect(night) => @connect(night)
-    :replace_player(capacity) => {
-      @home.replace_player()
-      @diary.note_new_player()
-      @files.clear()
-      @capacity = capacity
+    :replace_player(capacity) => @swap_player(capacity, Map())
+    :bring_back_old_player => if @old_player is some((capacity, files)) {
+      @swap_player(capacity, files)
     }
   }
 }
 
+fn Household.swap_player(edit self, capacity: Int, files: Map<Text, File>) {
+  @home.replace_player()
+  @diary.note_new_player()
+  @old_player = (@capacity, @files)
+  (@capacity, @files) = (capacity, files)
+}
+
+// Readers don't spell names as the catalog does.
+fn names_of(voice: Voice?) -> Narrators {
+  if voice is some(one) { [one.narrator.upper_ascii()] } else { [] }
+}
+
 test "no run of wishes, listening, bad nights and new players breaks a rule" (
   capacity: Capacity,
+  is_sticky: Bool,
   wishes: List<Book>,
   days: List<(Step, Step, Night)>,
 ) {
   var house = Household(capacity)
+  house.is_sticky = is_sticky
   for book in wishes { house.take_step(:wish(book)) }
   house.connect(:good)
   for (morning, evening, night) in days {
@@ -250,7 +326,7 @@ test "a steady reader has something to hear every day for half a year, on a smal
     var wanted = hours_a_day * hour
     while wanted > 0 and house.has_whole(ids[current]) {
       wanted -= house.listen(ids[current], wanted)
-      if house.files[ids[current]].position == length { current += 1 }
+      if house.files[ids[current]].is_finished() { current += 1 }
     }
 
     // It takes a few connections to learn the pace of someone who's much faster than the first

@@ -159,6 +159,13 @@ test "no more is removed than is needed, and the longest finished goes first" {
   expect home.check_in(0, [finished("a"), finished("b")]).removed() == ["b"]
 }
 
+test "a finished book makes room even if its recording has been withdrawn" {
+  var home = Home()
+  home.record_anew("a")
+  home.wish(["b"])
+  expect home.check_in(0, [finished("a")]).removed() == ["a"]
+}
+
 test "a later wish doesn't take the space that's being cleared for an earlier one" {
   var home = Home()
   home.add_book("large", bytes: 150)

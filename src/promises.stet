@@ -114,7 +114,7 @@ pub spec fn resumes(reader: Reader, catalog: Catalog, fetch: Fetch) -> Bool {
 pub spec fn is_heard_to_end(catalog: Catalog, reported: Reported) -> Bool {
   title = catalog.titles.row(reported.title) else return false
   length = title.recordings.first_where(each => each.id == reported.recording)?.seconds
-    else catalog.withdrawn.row((reported.title, reported.recording))
+    else catalog.withdrawn.row((reported.title, reported.recording))?.seconds
   reported.finished
     and reported.position > 0
     and length is some(end)
