@@ -29,6 +29,7 @@ pub data Diary {
   asked: Set<Text> = Set(),
   preferred: Voice? = none,
   avoided: Voice? = none,
+  newspapers_only: Bool = false,
   withdrawn: Set<(Text, Voice)> = Set(),
   published: Map<Text, Moment> = Map(),  // each issue
   places: Map<Text, Place> = Map(),
@@ -36,6 +37,7 @@ pub data Diary {
   average: Int = 2 * hour,
   gaps: List<Int> = [],  // in days
   connected_at: Moment? = none,
+  stock_then: Int = 0,
   heard: Int = 0,  // since then
 }
 
@@ -84,6 +86,7 @@ pub fn Diary.note_check_in(edit self, files: Map<Text, File>, now: Moment) {
   }
 
   @note_listening(heard, now)
+  @stock_then = @stock(now)
 }
 
 fn Diary.is_news(self, id: Str, file: File) -> Bool {
@@ -128,6 +131,12 @@ fn Diary.note_listening(edit self, heard: Int, now: Moment) {
 pub fn Diary.per_day(self) -> Int { max(@average, hour / 2) }
 pub fn Diary.days_away(self) -> Int { @gaps.last_items(5).max() else 7 }
 pub fn Diary.need(self) -> Int { @per_day() * (@days_away() + 3) }
+
+pub fn Diary.runs_out_at(self) -> Moment? {
+  then = try @connected_at
+  if @newspapers_only { return then + 24h * (@days_away() + 3) }
+  then + Duration.from_seconds(@stock_then * day / @per_day())
+}
 
 pub fn Diary.stock(self, now: Moment) -> Int {
   @reported.map((id, file) => @stock_in(id, file, now)).sum()

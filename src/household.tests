@@ -1,13 +1,17 @@
 // A reader and their player, played out over many nights. The household keeps its own diary of
 // what has been heard and asked for, and judges each answer by that and the rules in NOTES.md.
+import server/store
 import ./catalog { Recording, Title, Volume }
 import ./check_in { Reported }
 import ./diary { Diary, File, Voice, is_issue }
 import ./helpers { Home, hour }
 import ./offers { Fetch }
+import ./outlook { Cause }
+import ./outlook_routes { RunningLow, Wanted }
 import ./planner { Plan }
 import ./preferences { Narrators }
 import ./reader { Marks, Storage }
+import ./state { Readers }
 
 table Book | bytes: Int | volume: Int {
   first    | 100        | 1
@@ -29,6 +33,7 @@ type Step =
   | ask_out_of_order(Book)
   | mark_read(Book, Bool)
   | choose_narrators(preferred: Voice?, avoided: Voice?)
+  | take_only_newspapers(Bool)
   | listen(Book, Hours)
   | listen_to_any(Hours)
   | lose_bookmarks
@@ -47,6 +52,8 @@ data Household {
   files: Map<Text, File> = Map(),
   old_player: (Int, Map<Text, File>)? = none,  // its capacity and files
   is_sticky: Bool = false,  // The player goes on saying `finished` when a book is heard again.
+  has_orders: Bool = false,  // The last answer gave the player something to do.
+  was_short_of_room: Bool = false,  // for a book, when it was last told that it's done
   diary: Diary = Diary {},
 }
 
@@ -85,6 +92,9 @@ fn Household.still_to_come(self, id: Str, voice: Voice) -> Int {
 
 fn Household.has_whole(self, id: Str) -> Bool { @files.get(id)?.missing == 0 }
 
+// That's at the last check-in.
+fn Household.was_whole(self, id: Str) -> Bool { @diary.reported.get(id)?.missing == 0 }
+
 fn Household.is_in_order(self, book: Book) -> Bool {
   earlier = Book.all.filter(other => 0 < other.volume < book.volume)
   @diary.asked.has(book.name) or earlier.all(other => @is_passed(other.name))
@@ -92,7 +102,7 @@ fn Household.is_in_order(self, book: Book) -> Bool {
 
 fn Household.is_passed(self, id: Str) -> Bool {
   is_leaving = @diary.storage_of(id) is :remove or @diary.has_finished(id)
-  @diary.read.has(id) or (@has_whole(id) and not is_leaving)
+  @diary.read.has(id) or (@was_whole(id) and not is_leaving)
 }
 
 fn Household.is_short(self) -> Bool { @diary.stock(@home.now) < @diary.need() }
@@ -124,6 +134,7 @@ fn Household.check_in(edit self) -> Plan {
   @diary.note_check_in(@files, @home.now)
   plan = @home.check_in(@free(), downloads)
   @judge(plan)
+  @has_orders = not plan.fetch.is_empty() or not plan.remove.is_empty()
   plan
 }
 
@@ -169,13 +180,14 @@ fn voice_of(fetch: Fetch) -> Voice {
 fn Household.connect(edit self, night: Night) {
   for _ in 0..40 {
     plan = @check_in()
+    if not plan.has_work() { @expect_stocked() }
     if night is :answer_lost { return }
     for bookmark in plan.resume { @files[bookmark.title].position = bookmark.position }
     for id, file in @files {
       expect file.position == (@diary.position_in(id, file.voice) else file.position)
     }
 
-    if not plan.has_work() { return @expect_stocked() }
+    if not plan.has_work() { return }
     if night is not :removals_fail {
       for removal in plan.remove { _ = @files.swap_remove(removal.title) }
     }
@@ -194,15 +206,58 @@ fn Household.connect(edit self, night: Night) {
 
 // Once the player is done, whatever else the reader needs is held back by its series, its narrator
 // or its size.
-fn Household.expect_stocked(self) {
+fn Household.expect_stocked(edit self) {
+  @was_short_of_room = false
   for book in Book.all {
     (id, storage) = (book.name, @diary.storage_of(book.name))
     is_wanted = @diary.wishes.has(id) or storage is :keep or @diary.is_begun(id)
     is_due = is_wanted and storage is not :remove and (@is_short() or not @is_new_wish(id))
-    if is_due and not @has_whole(id) and @is_in_order(book) {
-      expect @still_to_come(id, @diary.voice_for(id) else continue) > @free() + @spare_bytes()
+    if is_due and @sendable_voice(book) is some(voice) {
+      expect @still_to_come(id, voice) > @free() + @spare_bytes()
+      @was_short_of_room = true
     }
   }
+}
+
+fn Household.sendable_voice(self, book: Book) -> Voice? {
+  if @was_whole(book.name) or not @is_in_order(book) { none } else { @diary.voice_for(book.name) }
+}
+
+// Returns the reader's line in the librarians' list, if they're on it.
+fn Household.listing(self, days: Int) -> RunningLow? {
+  var readers: Readers = store.Table()
+  readers.put("astrid", @home.reader)
+  outlook_routes.running_low(readers, @home.catalog, Wanted { days }, @home.now).readers.first()
+}
+
+fn Household.judge_running_low(self) {
+  date = @diary.runs_out_at()
+  for days in [0, 2, 10] {
+    is_low = (date else @home.now) <= @home.now + 24h * days
+    expect (@listing(days) is not none) == is_low
+  }
+
+  line = @listing(365) else panic("no household has a year's listening")
+  expect line.runs_out_at == date
+
+  // The diary doesn't say which issues are due, so one of those may be what didn't fit.
+  cause = @cause()
+  may_lack_issue =
+    not @diary.published.is_empty() and cause is not (:not_checking_in | :orders_not_confirmed)
+  expect line.cause == cause or (may_lack_issue and line.cause is :player_full)
+}
+
+fn Household.cause(self) -> Cause {
+  then = @diary.connected_at else return :not_checking_in
+  if @home.now > then + 24h * (@diary.days_away() + 1) { return :not_checking_in }
+  if @has_orders { return :orders_not_confirmed }
+  if @was_short_of_room { return :player_full }
+  wishes = Book.all.filter(book => @diary.wishes.has(book.name) and not @was_whole(book.name))
+  if @diary.newspapers_only or wishes.any(book => @sendable_voice(book) is not none) {
+    return :refill_due
+  }
+
+  if wishes.is_empty() { :no_wishes_left } else { :wishes_held }
 }
 
 // The space that finished books would give up if it were needed.
@@ -249,6 +304,10 @@ fn Household.take_step(edit self, step: Step) {
       @home.reader.preferences.preferred_narrators = names_of(preferred)
       @home.reader.preferences.avoided_narrators = names_of(avoided)
       (@diary.preferred, @diary.avoided) = (preferred, avoided)
+    }
+    :take_only_newspapers(only) => {
+      @home.reader.preferences.newspapers_only = only
+      @diary.newspapers_only = only
     }
     :listen(book, hours) => _ = @listen(book.name, hours * hour)
     :listen_to_any(hours) => {
@@ -304,7 +363,9 @@ test "no run of wishes, listening, bad nights and new players breaks a rule" (
   for (morning, evening, night) in days {
     house.take_step(morning)
     house.take_step(evening)
+    house.judge_running_low()
     house.connect(night)
+    house.judge_running_low()
   }
 
   house.connect(:good)
@@ -334,4 +395,37 @@ test "a steady reader has something to hear every day for half a year, on a smal
     expect wanted == 0 or (hours_a_day > 2 and day < 3 * days_apart)
     house.home.now = house.home.now + 24h
   }
+}
+
+// This goes by the day on which there's really nothing to hear, and not by anyone's estimate.
+test "a steady reader is on the list the day before they run out, and not ten days before" {
+  (hours_a_day, days_apart, is_unplugged) = (each(1, 2, 3, 6), each(1, 7), each(false, true))
+  var house = Household(capacity: 2000)
+  ids = List.filled_by(hours_a_day * if is_unplugged { 12 } else { 6 }, i => "b{i}")
+  for id in ids {
+    house.home.add_book(id)
+    house.sizes[id] = 100
+    house.wish(id)
+  }
+
+  var current = 0, was_listed = List<Bool>()
+  for day in 0..90 {
+    if day % days_apart == 0 and not (is_unplugged and day > 50) { house.connect(:good) }
+    was_listed.push(house.listing(2) is not none)
+    var wanted = hours_a_day * hour
+    while wanted > 0 and current < ids.size and house.has_whole(ids[current]) {
+      wanted -= house.listen(ids[current], wanted)
+      if house.files[ids[current]].is_finished() { current += 1 }
+    }
+
+    // The first weeks go to learning the reader's pace.
+    if wanted > 0 and day > 40 {
+      expect was_listed[day - 1] and not was_listed[day - 10]
+      return
+    }
+
+    house.home.now = house.home.now + 24h
+  }
+
+  panic("the reader never ran out")
 }

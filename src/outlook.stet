@@ -9,6 +9,15 @@ const lateness = 24h
 
 // Returns none if no player has reported anything for them to hear.
 pub fn runs_out_at(reader: Reader) -> Moment? {
+  // The date is never later than the stock will last, at the estimated pace.
+  claim if result is some(date) and not reader.preferences.newspapers_only {
+    reader.player is some(present)
+      and present.checked_in_at is some(then)
+      and (present.outcome.stock_seconds < 0
+        or (date - then).seconds() * reader.pace.per_day()
+          <= present.outcome.stock_seconds * 86_400)
+  }
+
   player = try reader.player
   checked_in_at = try player.checked_in_at
 

@@ -5,17 +5,17 @@ import server/verbs { Verbs }
 import ./catalog { Catalog }
 import ./outlook { Cause }
 import ./reader { Contact, Reader }
-import ./state { database }
+import ./state { Readers, database }
 
 pub fn add_routes(edit router: http.Router<Text>) {
   router.read("GET /running-low", list_running_low)
   router.read("GET /readers/:id", show_reader)
 }
 
-type Days = Int where 0 <= it <= 365
-data Wanted is http.Query { days: Days = 2, from: Text = "" }
+pub type Days = Int where 0 <= it <= 365
+pub data Wanted is http.Query { days: Days = 2, from: Text = "" }
 
-data RunningLow is Json {
+pub data RunningLow is Json {
   id: Text,
   contact: Contact,
   runs_out_at: Moment?,
@@ -23,23 +23,33 @@ data RunningLow is Json {
   cause: Cause,
 }
 
-data AllRunningLow is Json { readers: List<RunningLow>, next: Text? }
+pub data AllRunningLow is Json { readers: List<RunningLow>, next: Text? }
 
-// Lists those who will have run out within some days, the soonest first.
 fn list_running_low(caller: Staff<Text>, request: Request, wanted: Wanted) -> AllRunningLow {
   now = Clock.now()
-  database.read(request, state => {
-    rows = state.all_readers(caller).all_by(it => it.runs_out_at).through(now + 24h * wanted.days)
-    page = rows.page(wanted.from, 100, (id, reader) => RunningLow {
-      id,
-      contact: reader.contact,
-      runs_out_at: outlook.runs_out_at(reader),
-      next_check_in: outlook.next_check_in(reader),
-      cause: outlook.cause(reader, state.catalog, now),
-    })
+  database.read(
+    request,
+    state => running_low(state.all_readers(caller), state.catalog, wanted, now),
+  )
+}
 
-    AllRunningLow { readers: page.items, next: page.next }
+// Lists those who will have run out within some days, the soonest first.
+pub fn running_low(
+  readers: Readers,
+  catalog: Catalog,
+  wanted: Wanted,
+  now: Moment,
+) -> AllRunningLow {
+  rows = readers.all_by(it => it.runs_out_at).through(now + 24h * wanted.days)
+  page = rows.page(wanted.from, 100, (id, reader) => RunningLow {
+    id,
+    contact: reader.contact,
+    runs_out_at: outlook.runs_out_at(reader),
+    next_check_in: outlook.next_check_in(reader),
+    cause: outlook.cause(reader, catalog, now),
   })
+
+  AllRunningLow { readers: page.items, next: page.next }
 }
 
 // A title that's on the player, or that the reader has a place in.
