@@ -1,6 +1,5 @@
 // The routes for giving out players, and the one that they check in by.
 import codec
-import error
 import json { Json }
 import server/auth
 import server/http { Request, Response, SignedIn, Staff }
@@ -8,9 +7,8 @@ import server/rules
 import server/verbs { Verbs }
 import ./catalog { Name }
 import ./check_in { Report }
-import ./offers { Fetch }
-import ./reader { Bookmark }
-import ./state { database, own_reader_id, player_id }
+import ./replies
+import ./state { database, player_id }
 
 pub fn add_routes(edit router: http.Router<Text>) {
   router.write("POST /readers/:id/player", give_player)
@@ -48,33 +46,8 @@ fn retire_player(caller: Staff<Text>, request: Request, id: Str) -> Response {
   })
 }
 
-data Orders is Json {
-  remove: List<Bookmark>,
-  fetch: List<Fetch>,
-  resume: List<Bookmark>,
-  check_in_again: Bool,
-}
-
 // A repeat is worked out afresh, since a stored reply may have gone out of date.
 fn take_report(caller: SignedIn<Text>, request: Request, report: Report) -> Response {
-  database.write(request, rules.caller(caller).ignore_idempotency_key(), (state, tx) => {
-    id = own_reader_id(tx)
-    var reader = state.reader_to_change(tx, id)
-    plan = check_in.answer(edit reader, state.catalog, report, tx.now) catch refusal {
-      fail match refusal {
-        :out_of_date(latest) =>
-          error.conflict("The latest sequence is {latest}.", code: "out_of_date")
-        :too_many_places =>
-          error.conflict("Too many books have been started.", code: "too_many_places")
-      }
-    }
-
-    state.save_reader(id, reader)
-    http.json_of(200, Orders {
-      remove: plan.remove,
-      fetch: plan.fetch,
-      resume: plan.resume,
-      check_in_again: plan.has_work(),
-    })
-  })
+  author = rules.caller(caller).ignore_idempotency_key()
+  database.write(request, author, (state, tx) => replies.take_report(edit state, tx, report))
 }

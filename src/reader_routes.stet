@@ -1,12 +1,11 @@
 // The routes for readers, their wish lists and their marks.
-import error
 import json { Json }
 import server/http { Created, Reply, Request, Response, SignedIn, Staff }
 import server/verbs { Verbs }
 import ./catalog { Id, Name }
-import ./offers { Availability }
-import ./preferences { Narrators, Newspapers, Preferences }
-import ./reader { Contact, Marks, Reader, Storage, max_wishes }
+import ./preferences { Preferences }
+import ./reader { Contact, Marks, Reader }
+import ./replies { NewMarks, NewPreferences, NewWish, Wishes }
 import ./state { database }
 
 pub fn add_routes(edit router: http.Router<Text>) {
@@ -73,14 +72,7 @@ fn erase(caller: Staff<Text>, request: Request, id: Str) -> Response {
 // ## Preferences
 
 fn show_preferences(caller: SignedIn<Text>, request: Request, id: Str) -> Preferences {
-  database.read(request, state => state.reader_to_show(caller, id).preferences)
-}
-
-data NewPreferences is Json {
-  preferred_narrators: Narrators = [],
-  avoided_narrators: Narrators = [],
-  newspapers: Newspapers = [],
-  newspapers_only: Bool = false,
+  database.read(request, state => replies.show_preferences(state, caller, id))
 }
 
 fn set_preferences(
@@ -89,58 +81,14 @@ fn set_preferences(
   id: Str,
   new: NewPreferences,
 ) -> Response {
-  database.write(request, caller, (state, tx) => {
-    var reader = state.reader_to_change(tx, id)
-    error.check(
-      new.newspapers.all(newspaper => state.catalog.has_newspaper(newspaper)),
-      "The catalog has no issue of one of those newspapers.",
-      code: "unknown_newspaper",
-    )
-
-    reader.preferences = Preferences {
-      preferred_narrators: new.preferred_narrators,
-      avoided_narrators: new.avoided_narrators,
-      newspapers: new.newspapers,
-      newspapers_only: new.newspapers_only,
-    }
-
-    state.save_reader(id, reader)
-    http.empty(204)
-  })
+  database.write(request, caller, (state, tx) => replies.set_preferences(edit state, tx, id, new))
 }
 
 // ## Wishes
 
-data Wish is Json { title: Text, name: Text, status: Text, awaited_volume: Int? }
-data Wishes is Json { wishes: List<Wish> }
-
 fn list_wishes(caller: SignedIn<Text>, request: Request, id: Str) -> Wishes {
-  database.read(request, state => {
-    reader = state.reader_to_show(caller, id)
-    var wishes = List<Wish>()
-    for i, availability in offers.of_wishes(reader, state.catalog) {
-      title = reader.wishes[i]
-      wishes.push(Wish {
-        title,
-        name: state.catalog.at(title).name,
-        status: status_of(availability),
-        awaited_volume: if availability is :after_volume(number) { some(number) } else { none },
-      })
-    }
-
-    Wishes { wishes }
-  })
+  database.read(request, state => replies.list_wishes(state, caller, id))
 }
-
-table status_of(availability: Availability) -> Str {
-  :ready(_)         => "ready"
-  :on_player        => "on_player"
-  :after_volume(_)  => "after_volume"
-  :no_recording     => "no_recording"
-  :avoided_narrator => "avoided_narrator"
-}
-
-data NewWish is Json { first: Bool = false }
 
 fn add_wish(
   caller: SignedIn<Text>,
@@ -149,41 +97,18 @@ fn add_wish(
   title: Id,
   new: NewWish,
 ) -> Response {
-  database.write(request, caller, (state, tx) => {
-    var reader = state.reader_to_change(tx, id)
-    if not error.found(state.catalog.get(title)).is_book() {
-      fail error.conflict("Only a book can be wished for.", code: "wrong_kind")
-    }
-
-    if not reader.add_wish(title, new.first) {
-      fail error.conflict("A wish list holds {max_wishes} books.", code: "wish_list_full")
-    }
-
-    state.save_reader(id, reader)
-    http.empty(204)
-  })
+  database.write(request, caller, (state, tx) => replies.add_wish(edit state, tx, id, title, new))
 }
 
 fn drop_wish(caller: SignedIn<Text>, request: Request, id: Str, title: Id) -> Response {
-  database.write(request, caller, (state, tx) => {
-    var reader = state.reader_to_change(tx, id)
-    reader.drop_wish(title)
-    state.save_reader(id, reader)
-    http.empty(204)
-  })
+  database.write(request, caller, (state, tx) => replies.drop_wish(edit state, tx, id, title))
 }
 
 // ## Marks
 
 fn show_marks(caller: SignedIn<Text>, request: Request, id: Str, title: Id) -> Marks {
-  database.read(request, state => {
-    reader = state.reader_to_show(caller, id)
-    _ = error.found(state.catalog.get(title))
-    reader.marks_on(title)
-  })
+  database.read(request, state => replies.show_marks(state, caller, id, title))
 }
-
-data NewMarks is Json { storage: Storage?, is_read: Bool?, out_of_order: Bool? }
 
 fn change_marks(
   caller: SignedIn<Text>,
@@ -192,18 +117,9 @@ fn change_marks(
   title: Id,
   new: NewMarks,
 ) -> Response {
-  database.write(request, caller, (state, tx) => {
-    var reader = state.reader_to_change(tx, id)
-    _ = error.found(state.catalog.get(title))
-    before = reader.marks_on(title)
-    marks = Marks {
-      storage: new.storage else before.storage,
-      is_read: new.is_read else before.is_read,
-      out_of_order: new.out_of_order else before.out_of_order,
-    }
-
-    reader.set_marks(title, marks)
-    state.save_reader(id, reader)
-    http.json_of(200, marks)
-  })
+  database.write(
+    request,
+    caller,
+    (state, tx) => replies.change_marks(edit state, tx, id, title, new),
+  )
 }
