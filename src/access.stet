@@ -6,6 +6,8 @@ pub fn player_id(reader_id: Str) -> Text { "player:{reader_id}" }
 
 // Returns the id of the reader whose present player has this key.
 pub fn State.reader_with_key(self, key_hash: Str) -> Text? {
+  claim if result is some(found) { @readers.row(found)?.player?.key_hash == key_hash }
+
   (id, _) = try @readers.find(it => it.player_key, key_hash)
   id
 }
@@ -37,3 +39,10 @@ pub fn State.all_readers(self, _librarian: http.Staff<Text>) -> read Readers { @
 pub fn State.add_reader(edit self, id: Str, take reader: Reader) { @readers.insert(id, reader) }
 pub fn State.save_reader(edit self, id: Str, take reader: Reader) { @readers.put(id, reader) }
 pub fn State.remove_reader(edit self, id: Str) { @readers.remove(id) }
+
+// The catalog and every other reader are the same in both.
+pub spec fn State.differs_only_in(self, other: State, reader_id: Str) -> Bool {
+  identical(@catalog, other.catalog) and every id: Text {
+    id == reader_id or identical(@readers.row(id), other.readers.row(id))
+  }
+}

@@ -6,9 +6,11 @@
 //   The claims on `check_in.answer` rule those out.
 // - A reader loses their place. Those claims cover a check-in, and `State.rules` is proved of every
 //   other change.
-// - A player sees or changes another reader. access.stet and `State.rules` refuse that.
+// - A player sees or changes another reader. access.stet and `State.rules` refuse that, and
+//   privacy.stet proves that no reply gives one away.
 // - A replaced player is still listened to. `sign_in` and `State.check_caller` refuse its key.
-// - A reader is left short without need. household.tests looks for that.
+// - A reader is left short without need. The claims on `check_in.answer` rule that out too.
+// - A reader runs out unseen. household.tests looks for that.
 
 import codec
 import cores
@@ -23,6 +25,7 @@ import ./accounts
 import ./catalog_routes
 import ./outlook_routes
 import ./player_routes
+import ./privacy
 import ./reader_routes
 import ./state { admin_role, database, librarian_role, player_id }
 

@@ -4,6 +4,7 @@ import tasks
 import server/access_test { Customer }
 import server/request_search
 import server/scenarios { Reply, TestClient, anonymous, as_user, kill, move_clock, start }
+import server/two_worlds
 import ./check_in { Report, Reported }
 import ./helpers { at, finished }
 import ./preferences { Preferences }
@@ -335,6 +336,28 @@ test "a player acts for its own reader alone, until it's replaced or retired" {
     expect second.get("{astrid}/wishes").int_at("wishes.size") == 1
     expect admin.delete("{astrid}/player").status() == 204
     expect second.get("{astrid}/wishes").status() == 401
+  })
+}
+
+test "a player can't tell what another reader does" {
+  set_time_limit(2m)
+  secret = each(0..4)
+  two_worlds.run(with_server, worlds => {
+    admin = log_in("admin")
+    (astrid, player) = one_minute_in(admin)
+    _ = admin.put("/books/b", book_json("Aniara"))
+    bertil = enroll(admin, "Bertil")
+    outsider = give_player(admin, bertil, "P2")
+    _ = outsider.put("{bertil}/wishes/b", `{}`)
+    _ = worlds.secretly(owner: player, outsiders: [outsider, anonymous()], () => match secret {
+      0 => player.put("{astrid}/wishes/b", `{}`)
+      1 => player.patch("{astrid}/marks/b", `{"storage":"keep"}`)
+      2 => player.put("{astrid}/preferences", `{"avoided_narrators":["Eva"]}`)
+      else => check_in(player, 2, 0, [finished("a"), at("b", 900)])
+    })
+
+    expect check_in(outsider, 1, 100, []).text_at("fetch.0.title") == "b"
+    expect outsider.put("{astrid}/wishes/b", `{}`).status() == 404
   })
 }
 

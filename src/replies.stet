@@ -1,5 +1,5 @@
-// The reply to each request that a player may make, as a function of the stored data. The handlers
-// only pass their inputs here.
+// The reply to each request that a player may make, as a function of the stored data. privacy.stet
+// proves that none of them depends on another reader, so the handlers only pass their inputs here.
 import error
 import json { Json }
 import server/http { Response, SignedIn }
@@ -106,13 +106,16 @@ data Wish is Json { title: Text, name: Text, status: Text, awaited_volume: Int? 
 pub data Wishes is Json { wishes: List<Wish> }
 
 pub fn list_wishes(state: State, caller: SignedIn<Text>, id: Str) -> Wishes {
-  reader = state.reader_to_show(caller, id)
+  wishes_of(state.reader_to_show(caller, id), state.catalog)
+}
+
+fn wishes_of(reader: Reader, catalog: Catalog) -> Wishes {
   var wishes = List<Wish>()
-  for i, availability in offers.of_wishes(reader, state.catalog) {
+  for i, availability in offers.of_wishes(reader, catalog) {
     title = reader.wishes[i]
     wishes.push(Wish {
       title,
-      name: state.catalog.at(title).name,
+      name: catalog.at(title).name,
       status: status_of(availability),
       awaited_volume: if availability is :after_volume(number) { some(number) } else { none },
     })
