@@ -244,6 +244,43 @@ test "a subscriber is sent the day's paper" {
   })
 }
 
+test "a player is told what to remove and resume, even of recordings withdrawn before a crash" {
+  with_server(() => {
+    admin = log_in("admin")
+    (astrid, player) = one_minute_in(admin)
+    for id in ["done", "kept", "again", "new"] { _ = admin.put("/books/{id}", book_json(id)) }
+    for id in ["done", "again"] {
+      _ = admin.put("/books/{id}", `{"name":"Gone","recordings":[]}`)
+    }
+
+    _ = player.patch("{astrid}/marks/kept", `{"storage":"keep"}`)
+    kill()
+    start([])
+
+    // Neither of these takes the mark away.
+    for id in ["kept", "new"] { _ = player.put("{astrid}/wishes/{id}", `{}`) }
+    _ = player.delete("{astrid}/wishes/kept")
+
+    heard_again = Reported { ..at("again", 60), finished: true }
+    orders = check_in(player, 2, 0, [at("a", 0), finished("kept"), heard_again, finished("done")])
+    expect orders.json_at("remove") == `[{"title":"done","recording":"r","position":36000}]`
+    expect orders.json_at("resume") == `[{"title":"a","recording":"r","position":60}]`
+    expect orders.json_at("fetch") == "[]" and orders.json_at("check_in_again") == "true"
+  })
+}
+
+test "a reader with centuries of listening can still be shown" {
+  with_server(() => {
+    admin = log_in("admin")
+    (astrid, player) = one_minute_in(admin)
+    longest = book_json("Long").replace("36000", "36000000")
+    for i in 0..600 { _ = admin.put("/books/b{i}", longest) }
+    expect check_in(player, 2, 0, List.filled_by(600, i => at("b{i}", 1))).status() == 200
+    expect admin.get(astrid).status() == 200
+    expect admin.get("/running-low?days=365").int_at("readers.size") == 0
+  })
+}
+
 // ## Replacing a player
 
 // Returns Astrid's path and her player, which has reported a minute of the book "a".
