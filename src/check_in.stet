@@ -98,6 +98,11 @@ pub fn answer(edit reader: Reader, catalog: Catalog, report: Report, now: Moment
   claim if succeeds { is_as_reported(reader, catalog, report) }
   claim if succeeds { reader.player?.checked_in_at == now }
   claim every id: Text { asks_the_same(old reader, reader, id) }
+  claim every id in (old reader).wishes {
+    reader.wishes.has(id) or reports_end(catalog, report, id)
+  }
+
+  claim reader.preferences == (old reader).preferences
   claim every id: Text {
     is_fairly_read(old reader, reader, id, reports_end(catalog, report, id))
   }
@@ -136,6 +141,11 @@ fn record(edit reader: Reader, catalog: Catalog, report: Report, now: Moment) {
   claim if succeeds { is_as_reported(reader, catalog, report) }
   claim if succeeds { reader.player?.checked_in_at == now }
   claim every id: Text { asks_the_same(old reader, reader, id) }
+  claim every id in (old reader).wishes {
+    reader.wishes.has(id) or reports_end(catalog, report, id)
+  }
+
+  claim reader.preferences == (old reader).preferences
   claim every id: Text {
     is_fairly_read(old reader, reader, id, reports_end(catalog, report, id))
   }
@@ -205,6 +215,10 @@ fn move_places(
   now: Moment,
 ) -> Int {
   claim every id: Text { asks_the_same(old reader, reader, id) }
+  claim every id in (old reader).wishes {
+    reader.wishes.has(id) or downloads.get(id)?.is_finished == true
+  }
+
   claim every id: Text {
     is_fairly_read(old reader, reader, id, downloads.get(id)?.is_finished == true)
   }
@@ -285,6 +299,10 @@ fn move_place(edit reader: Reader, id: Str, title: Title, download: Download, no
   }
 
   claim every other: Text { asks_the_same(old reader, reader, other) }
+  claim every other in (old reader).wishes {
+    reader.wishes.has(other) or (other == id and download.is_finished)
+  }
+
   claim every other: Text {
     other == id or reader.places.get(other) == (old reader).places.get(other)
   }
