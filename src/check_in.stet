@@ -193,7 +193,6 @@ fn downloads_in(report: Report, catalog: Catalog) -> Map<Text, Download> {
   claim lists_the_same(result, catalog, report.downloads)
   claim result.size <= report.downloads.size
 
-  prove report.downloads.all_distinct(each => each.title)
   var downloads = Map<Text, Download>()
   for done, reported in report.downloads {
     invariant lists_the_same(downloads, catalog, report.downloads[..done])

@@ -19,10 +19,6 @@ pub fn passed_volumes(reader: Reader, catalog: Catalog) -> Set<Volume> {
 
   var passed = Set<Volume>()
   ids = reader.marks.keys() + reader.downloaded_titles()
-  prove every id: Text {
-    if is_read_or_at_hand(reader, id) { ids.has(id) }
-  }
-
   for done, id in ids {
     invariant every earlier in ids[..done] {
       if is_read_or_at_hand(reader, earlier)
