@@ -55,7 +55,8 @@
 - Marking a book `remove` drops its wish and keeps its place. Wishing for it takes that mark back.
 - A bookmark that a player reports for the first time, or after it had none, doesn't replace a later
   place in an unfinished title, until it moves. One in another recording replaces the place if the
-  player had the title at its last check-in, or if the place's recording is withdrawn.
+  player had the title at its last check-in, or if the place's recording is withdrawn. A first report
+  of `finished` doesn't end a second hearing of a book that's marked as read.
 - The place in a finished book, or in an old issue, is forgotten once that has left the player, unless
   it's kept.
 - A title that isn't in the catalog is left alone.

@@ -5,9 +5,9 @@ import ./newspapers
 import ./planner { Plan }
 import ./promises {
   asks_the_same, has_bookmark, has_true_size, is_as_reported, is_at, is_begun_book, is_fairly_read,
-  is_fresh, is_in_order, is_in_the_middle, is_not_set_back, is_owed, is_protected, stock_of,
-  is_reported, keeps_place, lists_the_same, puts_bookmarks_right, reports_end, resumes,
-  saves_bookmark, stays_in_order,
+  is_fresh, is_in_order, is_in_the_middle, is_not_set_back, is_owed, is_protected, is_reported,
+  keeps_place, lists_the_same, puts_bookmarks_right, reports_end, resumes, saves_bookmark,
+  stays_in_order, stock_of,
 }
 import ./reader { Download, Marks, Outcome, Place, Player, Reader, Sequence }
 import ./stock
@@ -225,7 +225,13 @@ fn move_places(
   claim every id: Text {
     if downloads.get(id) is some(download)
         and catalog.titles.row(id) is some(title)
-        and is_fresh((old reader).places.get(id), previous.get(id), download, title) {
+        and is_fresh(
+          (old reader).places.get(id),
+          previous.get(id),
+          download,
+          title,
+          (old reader).marks.get(id)?.is_read == true,
+        ) {
       is_at(reader.places.get(id), download, now)
         and (title.issue is not none
           or not download.is_finished
@@ -241,7 +247,8 @@ fn move_places(
   var heard = 0
   for id, download in downloads {
     title = catalog.at(id)
-    if moves_place(reader.places.get(id), previous.get(id), download, title) {
+    is_read = reader.marks_on(id).is_read
+    if moves_place(reader.places.get(id), previous.get(id), download, title, is_read) {
       if title.is_book() { heard += progress(reader.places.get(id), download) }
       move_place(edit reader, id, title, download, now)
     }
@@ -262,10 +269,16 @@ fn download_of(reported: Reported, length: Length?) -> Download {
 }
 
 // Whether a download's position is news. `previous` is what the same player last said of it.
-fn moves_place(saved: Place?, previous: Download?, download: Download, title: Title) -> Bool {
+fn moves_place(
+  saved: Place?,
+  previous: Download?,
+  download: Download,
+  title: Title,
+  is_read: Bool,
+) -> Bool {
   // A player with no bookmark can't wipe out the reader's.
   claim if download.position == 0 { not result }
-  claim result == is_fresh(saved, previous, download, title)
+  claim result == is_fresh(saved, previous, download, title, is_read)
 
   if download.position == 0 { return false }
   place = saved else return true
@@ -276,6 +289,7 @@ fn moves_place(saved: Place?, previous: Download?, download: Download, title: Ti
   // The bookmark is new to us. A player that's back from repair may have it from long ago, and one
   // that has lost the real one starts at the beginning.
   if place.is_finished { return true }
+  if is_read and download.is_finished { return false }  // That may be from an earlier hearing.
   if place.recording == download.recording { return place.position < download.position }
 
   // Positions in two recordings can't be compared. This one counts if it has been started since the

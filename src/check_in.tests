@@ -28,6 +28,19 @@ test "an old bookmark on a repaired player counts only once it moves" {
   expect home.position("a") == 150
 }
 
+test "a repaired player's word that a book is finished doesn't end a second hearing" {
+  var home = Home()
+  _ = home.check_in(0, [finished("a")])
+  home.replace_player()
+  _ = home.check_in(0, [at("a", 900)])
+  home.replace_player()
+  home.wish(["b"])
+  for _ in 0..2 {
+    plan = home.check_in(0, [finished("a")])
+    expect plan.remove == [] and plan.resume.map(each => Int(each.position)) == [900]
+  }
+}
+
 test "pressing play after a bookmark is lost doesn't lose the place" {
   var home = Home()
   for position in [9000, 0] { _ = home.check_in(0, [at("a", position)]) }

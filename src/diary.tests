@@ -94,6 +94,7 @@ fn Diary.is_news(self, id: Str, file: File) -> Bool {
   if not @places.has(id) { return true }
   last = @reported.get(id)
   if last?.voice == file.voice and last?.position != 0 { return last?.position != file.position }
+  if @is_begun(id) and @read.has(id) and file.is_finished() { return false }
   if @position_in(id, file.voice) is some(position) { return file.position > position }
   @has_finished(id) or last is not none or not @is_offered(id, @places[id].voice)
 }

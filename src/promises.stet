@@ -218,19 +218,32 @@ spec fn last_report(reader: Reader, id: Str) -> Download? {
 
 // Whether a bookmark shows where the reader is now. It does if it has moved since the player last
 // reported it. One that's reported for the first time does unless it would lose a place.
-pub spec fn is_fresh(saved: Place?, previous: Download?, download: Download, title: Title) -> Bool {
+pub spec fn is_fresh(
+  saved: Place?,
+  previous: Download?,
+  download: Download,
+  title: Title,
+  is_read: Bool,
+) -> Bool {
   place = saved else return download.position > 0
   was_reported = previous?.recording == download.recording and previous?.position != 0
   has_moved =
     previous?.position != download.position or previous?.is_finished != download.is_finished
   is_withdrawn = every recording in title.recordings { recording.id != place.recording }
-  is_no_loss = if place.recording == download.recording {
-    download.position > place.position
-  } else {
-    is_withdrawn or previous is not none
-  }
+  may_be_earlier_hearing = is_read and download.is_finished
+  is_no_loss = not may_be_earlier_hearing
+    and if place.recording == download.recording {
+      download.position > place.position
+    } else {
+      is_withdrawn or previous is not none
+    }
 
   download.position > 0 and if was_reported { has_moved } else { place.is_finished or is_no_loss }
+}
+
+spec fn is_fresh_for(reader: Reader, id: Str, download: Download, title: Title) -> Bool {
+  is_read = reader.marks.get(id)?.is_read == true
+  is_fresh(reader.places.get(id), last_report(reader, id), download, title, is_read)
 }
 
 pub spec fn is_at(place: Place?, download: Download, now: Moment) -> Bool {
@@ -253,7 +266,7 @@ pub spec fn saves_bookmark(
   title = catalog.titles.row(id) else return false
   finishes_book =
     title.issue is none and download.is_finished and before.places.get(id)?.is_finished != true
-  not is_fresh(before.places.get(id), last_report(before, id), download, title)
+  not is_fresh_for(before, id, download, title)
     or (is_at(after.places.get(id), download, now)
       and (not finishes_book or after.marks.get(id)?.is_read == true))
 }
@@ -263,8 +276,7 @@ pub spec fn keeps_place(before: Reader, after: Reader, catalog: Catalog, id: Str
   title = catalog.titles.row(id) else return true
   not is_begun_book(before, catalog, id)
     or after.places.get(id) == before.places.get(id)
-    or (last_report(after, id) is some(download)
-      and is_fresh(before.places.get(id), last_report(before, id), download, title))
+    or (last_report(after, id) is some(download) and is_fresh_for(before, id, download, title))
 }
 
 // The place has gone back in its recording only if the reader took it there: the player had a
