@@ -9,6 +9,11 @@
   hasn't been played for 14 days, unless it's marked to keep.
 - **Does a volume that the library lacks hold back later ones?** Here it does. The reader can ask for
   the later one, or a librarian can add the missing one with no recordings and mark it as read.
+- **Which place is right, if a player's bookmark disagrees with the saved one?** Bookmarks have no
+  dates, so the service can't tell an old one from a new one. Here a first bookmark can't set the
+  reader back or end a second hearing, but any that has moved since the last check-in is believed. So
+  a reader who listens on from a wrong bookmark, on a player that never applies `resume`, moves their
+  place there.
 - **How does a reader ask?** Readers have no passwords. They ask through their player or a librarian.
 
 ## Rules that must always hold
@@ -29,7 +34,8 @@
 - The pace is an average in which the past counts as one week. It's at least half an hour a day, and
   doesn't fall while the reader has nothing to hear. Check-ins within 12 hours are one connection.
 - Only books count, toward both pace and stock. A book that's neither wished for nor begun isn't
-  stock, and nor is one that has been laid aside for over 30 days, or whose recording is withdrawn.
+  stock, and nor is one that has been laid aside for over 30 days, or whose recording is withdrawn,
+  or that's marked `remove`.
 
 **Sending**
 - The order is: what's being heard, the latest issues, wishes, earlier issues, what's kept, and what's
@@ -42,7 +48,8 @@
 - The best-liked narrator is chosen, or else the first who isn't avoided. Names ignore case. A title
   with only avoided narrators isn't sent, unless it's already begun.
 - If a begun recording is withdrawn from the catalog and isn't on the player, another is sent from its
-  start, since positions don't carry over.
+  start, since positions don't carry over. A piece of it stays, and holds the other back, until it's
+  marked `remove`.
 
 **Finishing and removing**
 - A title is finished when the player says so within two minutes of its end. A book is then marked as
@@ -63,6 +70,7 @@
 
 **Running low**
 - A reader whose player has never checked in, or who has none, is listed first, with no date.
+- The date goes by the stock at the last check-in, whatever has been marked or wished for since.
 - A `newspapers_only` reader runs out three days after their player was due. Any player is
   `not_checking_in` once it's a day late.
 

@@ -79,24 +79,60 @@ A replacement is restored by checking in empty.
 
 ## What's proved, and what's tested
 
-These are proved for every reader, catalog and report (`answer` in src/check_in.stet, with its terms
-in src/promises.stet):
+The proofs are about calls that return. They take the store and the other libraries on trust.
 
-- An answer never removes a title that's marked to keep, nor a partly heard book unless it's marked
-  to be removed. That covers a book that's partly heard by its saved place or by the report, and a
-  check-in doesn't change those marks. Doubting a player that says "finished" is only tested.
-- A volume is sent only if each earlier one is read or is whole on the player, or if the reader has
-  asked for it out of order. A check-in marks a book as read only if the player says it's finished.
+**Of every check-in,** for any reader, catalog and report (`answer` in src/check_in.stet, with its
+terms in src/promises.stet):
+
+- An answer never removes a title that's marked to keep. Nor does it remove a book that's partly
+  heard, or one that's whole and has no saved place, unless that's marked to be removed. A removal
+  names the bookmark that the player reported.
+- A title comes to count as finished or read only if the player says so within two minutes of the
+  recording's end. That the catalog remembers a withdrawn recording's length is only tested.
+- A volume is sent only if each earlier one is read, or is whole on the player and isn't removed by
+  the same answer, or if the reader has asked for it out of order.
 - The downloads' sizes, by the catalog or by what the player says is missing, add up to no more than
   the free space that it has just reported.
-- A report with no bookmark for a begun book leaves the reader's place in it alone. The book is sent
-  in the same recording and at that place, unless that recording has been withdrawn or the player
-  has a piece of another. That a new bookmark is saved is only tested.
+- A bookmark that has moved since the last check-in is saved, and so is a first one if NOTES.md says
+  that it counts. Nothing else changes the place in a begun book. So a new or repaired player's first
+  report, or one that follows a lost bookmark, never sets it back in its recording.
+- `resume` has the reader's place in every unfinished title whose bookmark in that recording is
+  wrong, and no other position. A begun book is sent in the same recording and at that place, unless
+  that recording has been withdrawn or the player has a piece of another.
+- The player is given a download or a removal as long as it lacks a book that's begun, kept or wished
+  for, and that fits the free space in whichever recording is chosen. That's if its turn in its
+  series has come, it has a recording that the reader accepts, and it isn't marked to be removed. A
+  new wish counts only while the stock won't last until three days after the next connection, and a
+  player with 1,000 titles is full. The pace and the time between connections are taken as
+  estimated.
+- A report is accepted unless it's out of date, or its titles and the saved places are over 10,000
+  together. It leaves alone the reader's preferences, what they've asked to keep, remove or have out
+  of order, and their wishes for books that it doesn't finish.
+- The stock that's saved is what NOTES.md defines. The date on which a reader of books runs out is
+  no later than that stock lasts at the estimated pace (src/outlook.stet).
 
-An answer that sent nothing would meet those. That readers are kept stocked is only tested, by
-playing out households over many nights (src/household.tests). So are the pace, narrators,
-newspapers, `resume`, the running-low list, signing in, who may see a reader, the routes, and what
-survives a crash.
+**Of every change, by any route** (`State.rules` in src/state.stet, which also checks them as it runs):
 
-Every change is checked at run time too: only librarians change the catalog, a player changes only
-its own reader, no title leaves the catalog, and no place in an unfinished book is dropped.
+- A place in an unfinished book changes only to the bookmark that the reader's own player has just
+  reported, and is dropped only if the reader is erased.
+- Only librarians change the catalog, and a title stays in it, as a book or as an issue.
+- Only a librarian or their own player changes a reader.
+
+**Of every request that a player may make about a reader, and its check-ins** (src/privacy.stet):
+neither the reply, nor a refusal, nor what's saved for its own reader depends on another reader's
+record. The proof covers the nine routes that are listed there, and trusts each handler to pass on
+the real caller. It says nothing of timing, or of the ids that readers are given, which hint at the
+order of enrollment. A key is proved to find only the reader whose present player has it. The rest of
+signing in is only tested.
+
+**Only tested:**
+
+- The pace and the time between connections, the choice of narrator, making room by removing finished
+  books, and who is on the running-low list and why. Drawn households are played out over many
+  nights, and judged by a diary that works all of those out for itself (src/household.tests).
+- Newspapers, the order in which titles are sent, and how soon finished ones go.
+- That the routes save the wishes and marks that they're sent, and send the answer that was worked
+  out. So are who may call each route, requests that race, and what survives a crash. A test also
+  compares all that a player is sent in two worlds that differ in what another reader did.
+
+The limit on a reader's marks is checked at run time, on every change.

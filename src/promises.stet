@@ -1,5 +1,5 @@
 // The rules in NOTES.md, for claims to use. They read the stored fields directly, and call none of
-// the code that they judge.
+// the code that they judge. `is_short` takes the estimates in pace.stet as given.
 import unicode
 import ./catalog { Catalog, Title }
 import ./check_in { Report, Reported }
