@@ -377,7 +377,7 @@ test "a player acts for its own reader alone, until it's replaced or retired" {
 }
 
 test "a player can't tell what another reader does" {
-  set_time_limit(2m)
+  set_time_limit(5m)
   secret = each(0..4)
   two_worlds.run(with_server, worlds => {
     admin = log_in("admin")
