@@ -48,6 +48,22 @@ test "pressing play after a bookmark is lost doesn't lose the place" {
   expect home.position("a") == 9000
 }
 
+test "listening on from a wrong bookmark doesn't lose the place, if the answer was lost" {
+  var home = Home()
+  for position in [9000, 0, 60] { _ = home.check_in(0, [at("a", position)]) }
+  expect home.check_in(0, [at("a", 120)]).resume.map(each => Int(each.position)) == [9000]
+  expect home.position("a") == 9000
+}
+
+test "putting a bookmark right isn't taken for listening to a book that was laid aside" {
+  var home = Home()
+  _ = home.check_in(0, [at("a", 900)])
+  home.now = home.now + 24h * 31
+  home.replace_player()
+  for position in [100, 900] { _ = home.check_in(0, [at("a", position)]) }
+  expect home.reader.present_player().outcome.stock_seconds == 0
+}
+
 test "a first bookmark in another recording counts only if the place's is withdrawn" {
   var home = Home()
   _ = home.check_in(0, [at("a", 900), at("b", 900)])
