@@ -5,9 +5,9 @@ import ./newspapers
 import ./planner { Plan }
 import ./promises {
   asks_the_same, has_bookmark, has_true_size, is_as_reported, is_at, is_begun_book, is_fairly_read,
-  is_fresh, is_in_order, is_in_the_middle, is_not_set_back, is_owed, is_protected, is_reported,
-  keeps_place, lists_the_same, puts_bookmarks_right, reports_end, resumes, saves_bookmark,
-  stays_in_order, stock_of,
+  is_fresh, is_heard_only_if_moved, is_in_order, is_in_the_middle, is_not_set_back, is_owed,
+  is_protected, is_reported, keeps_place, lists_the_same, puts_bookmarks_right, reports_end,
+  resumes, saves_bookmark, stays_in_order, stock_of,
 }
 import ./reader { Download, Marks, Outcome, Place, Player, Reader, Sequence }
 import ./stock
@@ -123,6 +123,12 @@ pub fn answer(edit reader: Reader, catalog: Catalog, report: Report, now: Moment
 
   claim if succeeds {
     every id: Text { is_not_set_back(old reader, reader, catalog, id) }
+  }
+
+  claim if succeeds {
+    every id: Text {
+      if is_begun_book(old reader, catalog, id) { is_heard_only_if_moved(old reader, reader, id) }
+    }
   }
 
   record(edit reader, catalog, report, now)

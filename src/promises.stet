@@ -279,9 +279,9 @@ pub spec fn keeps_place(before: Reader, after: Reader, catalog: Catalog, id: Str
     or (last_report(after, id) is some(download) and is_fresh_for(before, id, download, title))
 }
 
-// The place has gone back in its recording only if the reader took it there: the player had a
-// bookmark in this book at its last check-in, and now has another. So a new or repaired player, or
-// one that has lost its bookmark, can't set them back.
+// The place has gone back in its recording only if the reader took it there: the player had it
+// right at its last check-in, and now has another bookmark. So a new or repaired player, or one
+// with a lost or wrong bookmark, can't set them back.
 pub spec fn is_not_set_back(before: Reader, after: Reader, catalog: Catalog, id: Str) -> Bool {
   was = before.places.get(id) else return true
   place = after.places.get(id) else return not is_begun_book(before, catalog, id)
@@ -289,8 +289,16 @@ pub spec fn is_not_set_back(before: Reader, after: Reader, catalog: Catalog, id:
     or place.recording != was.recording
     or place.position >= was.position
     or (last_report(before, id) is some(last)
-      and last.position > 0
+      and last.recording == was.recording
+      and last.position == was.position
       and last_report(after, id) != last)
+}
+
+// A begun book counts as newly heard only if the place in it is somewhere else.
+pub spec fn is_heard_only_if_moved(before: Reader, after: Reader, id: Str) -> Bool {
+  was = before.places.get(id) else return true
+  place = after.places.get(id) else return true
+  was.is_finished or place == was or place != Place { ..was, heard_at: place.heard_at }
 }
 
 // `resume` has the reader's place in each unfinished title whose bookmark on the player is
