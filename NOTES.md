@@ -11,9 +11,9 @@
   the later one, or a librarian can add the missing one with no recordings and mark it as read.
 - **Which place is right, if a player's bookmark disagrees with the saved one?** Bookmarks have no
   dates, so the service can't tell an old one from a new one. Here a first bookmark can't set the
-  reader back or end a second hearing, but any that has moved since the last check-in is believed. So
-  a reader who listens on from a wrong bookmark, on a player that never applies `resume`, moves their
-  place there.
+  reader back or end a second hearing, and a place goes back only from a bookmark that was right at
+  the last check-in. A bookmark that's lost and then played from, all between two check-ins, looks
+  like going back on purpose, and is believed.
 - **How does a reader ask?** Readers have no passwords. They ask through their player or a librarian.
 
 ## Rules that must always hold
@@ -61,9 +61,9 @@
   longer wished for, or its recording is withdrawn.
 - Marking a book `remove` drops its wish and keeps its place. Wishing for it takes that mark back.
 - A bookmark that a player reports for the first time, or after it had none, doesn't replace a later
-  place in an unfinished title, until it moves. One in another recording replaces the place if the
-  player had the title at its last check-in, or if the place's recording is withdrawn. A first report
-  of `finished` doesn't end a second hearing of a book that's marked as read.
+  place in an unfinished title, and nor does listening on from it. One in another recording replaces
+  the place if the player had the title at its last check-in, or if the place's recording is withdrawn.
+  A first report of `finished` doesn't end a second hearing of a book that's marked as read.
 - The place in a finished book, or in an old issue, is forgotten once that has left the player, unless
   it's kept.
 - A title that isn't in the catalog is left alone.

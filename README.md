@@ -72,8 +72,9 @@ and a finished title's position stays at its end. The answer replaces all earlie
 - `fetch`: download these in order, and set each one's bookmark to `position`. They fit in
   `free_bytes` even if every removal fails. Go on with no other download.
 - `resume`: set these bookmarks, which the player has lost.
-- `check_in_again`: report back when that's done. The space that was freed is filled then. If
-  something keeps failing, leave it until the next night.
+- `check_in_again`: report back when all that's done. The space that was freed is filled then, and
+  the reader can go back from a resumed bookmark. If something keeps failing, leave it until the next
+  night.
 
 A replacement is restored by checking in empty.
 
@@ -93,9 +94,9 @@ terms in src/promises.stet):
   the same answer, or if the reader has asked for it out of order.
 - The downloads' sizes, by the catalog or by what the player says is missing, add up to no more than
   the free space that it has just reported.
-- A bookmark that has moved since the last check-in is saved, and so is a first one if NOTES.md says
-  that it counts. Nothing else changes the place in a begun book. So a new or repaired player's first
-  report, or one that follows a lost bookmark, never sets it back in its recording.
+- A bookmark is saved if NOTES.md says that it counts, and nothing else changes the place in a begun
+  book. That goes back in its recording only if the player had it right at its last check-in, and the
+  book counts as newly heard only if the place is somewhere else.
 - `resume` has the reader's place in every unfinished title whose bookmark in that recording is
   wrong, and no other position. A begun book is sent in the same recording and at that place, unless
   that recording has been withdrawn or the player has a piece of another.

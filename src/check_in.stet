@@ -289,7 +289,15 @@ fn moves_place(
   if download.position == 0 { return false }
   place = saved else return true
   if previous is some(last) and last.recording == download.recording and last.position > 0 {
-    return (last.position, last.is_finished) != (download.position, download.is_finished)
+    if (last.position, last.is_finished) == (download.position, download.is_finished) {
+      return false
+    }
+
+    if place.is_finished or place.recording != download.recording { return true }
+
+    // Listening on from a wrong bookmark isn't going back from the place.
+    if download.position < place.position { return last.position == place.position }
+    return download.position > place.position or download.is_finished
   }
 
   // The bookmark is new to us. A player that's back from repair may have it from long ago, and one

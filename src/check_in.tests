@@ -18,12 +18,23 @@ test "the place outlasts a lost bookmark, a deleted file and a new player" {
   expect home.position("a") == 500
 }
 
-test "an old bookmark on a repaired player counts only once it moves" {
+test "an old bookmark on a repaired player counts only once it passes the place" {
   var home = Home()
   _ = home.check_in(0, [at("a", 900), at("b", 900)])
   home.replace_player()
   for _ in 0..2 { _ = home.check_in(0, [at("a", 100), at("b", 950)]) }
   expect home.position("a") == 900 and home.position("b") == 950
+  _ = home.check_in(0, [at("a", 150)])
+  expect home.position("a") == 900
+  _ = home.check_in(0, [at("a", 901)])
+  expect home.position("a") == 901
+}
+
+test "once a bookmark has been put right and reported, the reader can go back from it" {
+  var home = Home()
+  _ = home.check_in(0, [at("a", 900)])
+  expect home.check_in(0, [at("a", 0)]).needs_report()
+  expect not home.check_in(0, [at("a", 900)]).needs_report()
   _ = home.check_in(0, [at("a", 150)])
   expect home.position("a") == 150
 }

@@ -93,7 +93,12 @@ fn Diary.is_news(self, id: Str, file: File) -> Bool {
   if file.position == 0 { return false }
   if not @places.has(id) { return true }
   last = @reported.get(id)
-  if last?.voice == file.voice and last?.position != 0 { return last?.position != file.position }
+  if last?.voice == file.voice and last?.position != 0 {
+    if last?.position == file.position { return false }
+    position = @position_in(id, file.voice) else return true
+    return last?.position == position or file.position > position
+  }
+
   if @is_begun(id) and @read.has(id) and file.is_finished() { return false }
   if @position_in(id, file.voice) is some(position) { return file.position > position }
   @has_finished(id) or last is not none or not @is_offered(id, @places[id].voice)

@@ -187,7 +187,7 @@ fn Household.connect(edit self, night: Night) {
       expect file.position == (@diary.position_in(id, file.voice) else file.position)
     }
 
-    if not plan.has_work() { return }
+    if not plan.needs_report() { return }
     if night is not :removals_fail {
       for removal in plan.remove { _ = @files.swap_remove(removal.title) }
     }

@@ -269,6 +269,14 @@ test "a player is told what to remove and resume, even of recordings withdrawn b
   })
 }
 
+test "a player is asked to report back when all it has to do is put a bookmark right" {
+  with_server(() => {
+    (_, player) = one_minute_in(log_in("admin"))
+    expect check_in(player, 2, 0, [at("a", 0)]).json_at("check_in_again") == "true"
+    expect check_in(player, 3, 0, [at("a", 60)]).json_at("check_in_again") == "false"
+  })
+}
+
 test "a reader with centuries of listening can still be shown" {
   with_server(() => {
     admin = log_in("admin")

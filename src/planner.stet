@@ -124,6 +124,9 @@ spec fn is_due(offer: Offer, shortfall: Int, free_bytes: Int) -> Bool {
 
 pub fn Plan.has_work(self) -> Bool { not @remove.is_empty() or not @fetch.is_empty() }
 
+// A bookmark that was put right has to be reported too, or the reader couldn't go back from it.
+pub fn Plan.needs_report(self) -> Bool { @has_work() or not @resume.is_empty() }
+
 // Returns the reader's places that the player doesn't have right.
 fn lost_bookmarks(reader: Reader, player: Player) -> List<Bookmark> {
   player.downloads.filter_map((title, download) => {

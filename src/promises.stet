@@ -217,7 +217,8 @@ spec fn last_report(reader: Reader, id: Str) -> Download? {
 }
 
 // Whether a bookmark shows where the reader is now. It does if it has moved since the player last
-// reported it. One that's reported for the first time does unless it would lose a place.
+// reported it, unless it was wrong then and still hasn't passed the place. One that's reported for
+// the first time does unless it would lose a place.
 pub spec fn is_fresh(
   saved: Place?,
   previous: Download?,
@@ -229,6 +230,10 @@ pub spec fn is_fresh(
   was_reported = previous?.recording == download.recording and previous?.position != 0
   has_moved =
     previous?.position != download.position or previous?.is_finished != download.is_finished
+  is_catching_up = not place.is_finished
+    and place.recording == download.recording
+    and ((download.position < place.position and previous?.position != place.position)
+      or (download.position == place.position and not download.is_finished))
   is_withdrawn = every recording in title.recordings { recording.id != place.recording }
   may_be_earlier_hearing = is_read and download.is_finished
   is_no_loss = not may_be_earlier_hearing
@@ -238,7 +243,12 @@ pub spec fn is_fresh(
       is_withdrawn or previous is not none
     }
 
-  download.position > 0 and if was_reported { has_moved } else { place.is_finished or is_no_loss }
+  download.position > 0
+    and if was_reported {
+      has_moved and not is_catching_up
+    } else {
+      place.is_finished or is_no_loss
+    }
 }
 
 spec fn is_fresh_for(reader: Reader, id: Str, download: Download, title: Title) -> Bool {

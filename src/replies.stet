@@ -206,6 +206,6 @@ pub fn take_report(edit state: State, tx: Tx, report: Report) -> Response {
     remove: plan.remove,
     fetch: plan.fetch,
     resume: plan.resume,
-    check_in_again: plan.has_work(),
+    check_in_again: plan.needs_report(),
   })
 }
