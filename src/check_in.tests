@@ -52,6 +52,33 @@ test "a repaired player's word that a book is finished doesn't end a second hear
   }
 }
 
+test "a repaired player's old bookmark doesn't reopen a book that has been finished since" {
+  var home = Home()
+  _ = home.check_in(0, [finished("a")])
+  if each(false, true) { _ = home.check_in(0, []) }
+  home.replace_player()
+  for _ in 0..2 {
+    _ = home.check_in(0, [at("a", 60)])
+    expect home.reader.present_player().outcome.stock_seconds == 0
+  }
+
+  _ = home.check_in(0, [at("a", 90)])
+  expect home.position("a") == 90
+}
+
+test "a repaired player's word that a book is finished doesn't drop a wish to hear it again" {
+  var home = Home()
+  _ = home.check_in(0, [finished("a"), finished("b")])
+  home.replace_player()
+  _ = home.check_in(0, [])
+  home.wish(["a", "c", "d"])
+  home.replace_player()
+  for _ in 0..2 {
+    expect home.check_in(0, [finished("a"), finished("b")]).remove.map(each => each.title) == ["b"]
+    expect home.reader.wishes == ["a", "c", "d"]
+  }
+}
+
 test "pressing play after a bookmark is lost doesn't lose the place" {
   var home = Home()
   for position in [9000, 0] { _ = home.check_in(0, [at("a", position)]) }
