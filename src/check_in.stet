@@ -6,8 +6,8 @@ import ./planner { Plan }
 import ./promises {
   asks_the_same, has_bookmark, has_true_size, is_as_reported, is_at, is_begun_book, is_fairly_read,
   is_fresh, is_heard_only_if_moved, is_in_order, is_in_the_middle, is_not_set_back, is_owed,
-  is_protected, is_reported, keeps_place, lists_the_same, puts_bookmarks_right, reports_end,
-  resumes, saves_bookmark, stays_in_order, stock_of,
+  is_protected, is_reported, keeps_place, leaves_read_book_alone, lists_the_same,
+  puts_bookmarks_right, reports_end, resumes, saves_bookmark, stays_in_order, stock_of,
 }
 import ./reader { Download, Marks, Outcome, Place, Player, Reader, Sequence }
 import ./stock
@@ -130,6 +130,8 @@ pub fn answer(edit reader: Reader, catalog: Catalog, report: Report, now: Moment
       if is_begun_book(old reader, catalog, id) { is_heard_only_if_moved(old reader, reader, id) }
     }
   }
+
+  claim every id: Text { leaves_read_book_alone(old reader, reader, id) }
 
   record(edit reader, catalog, report, now)
   plan = planner.plan(reader, catalog, now)

@@ -311,6 +311,15 @@ pub spec fn is_heard_only_if_moved(before: Reader, after: Reader, id: Str) -> Bo
   was.is_finished or place == was or place != Place { ..was, heard_at: place.heard_at }
 }
 
+// A player's first check-in may have bookmarks from long ago. It neither begins a book that the
+// reader has read, nor ends their wish to hear it again.
+pub spec fn leaves_read_book_alone(before: Reader, after: Reader, id: Str) -> Bool {
+  before.player?.checked_in_at is not none
+    or before.marks.get(id)?.is_read != true
+    or ((before.places.get(id)?.is_finished == false or after.places.get(id)?.is_finished != false)
+      and (after.wishes.has(id) or not before.wishes.has(id)))
+}
+
 // `resume` has the reader's place in each unfinished title whose bookmark on the player is
 // somewhere else, and no other bookmarks.
 pub spec fn puts_bookmarks_right(reader: Reader, resume: [Bookmark]) -> Bool {
