@@ -64,6 +64,8 @@
   place in an unfinished title, and nor does listening on from it. One in another recording replaces
   the place if the player had the title at its last check-in, or if the place's recording is withdrawn.
   A first report of `finished` doesn't end a second hearing of a book that's marked as read.
+- A player's first check-in neither begins a book that's marked as read nor ends a wish for it. If it
+  has a bookmark partway through one, that counts once it moves, and the book stays on the player.
 - The place in a finished book, or in an old issue, is forgotten once that has left the player, unless
   it's kept.
 - A title that isn't in the catalog is left alone.

@@ -97,6 +97,7 @@ terms in src/promises.stet):
 - A bookmark is saved if NOTES.md says that it counts, and nothing else changes the place in a begun
   book. That goes back in its recording only if the player had it right at its last check-in, and the
   book counts as newly heard only if the place is somewhere else.
+- A player's first check-in neither begins a book that's marked as read, nor drops a wish for it.
 - `resume` has the reader's place in every unfinished title whose bookmark in that recording is
   wrong, and no other position. A begun book is sent in the same recording and at that place, unless
   that recording has been withdrawn or the player has a piece of another.

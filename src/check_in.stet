@@ -177,13 +177,15 @@ fn record(edit reader: Reader, catalog: Catalog, report: Report, now: Moment) {
     succeeds
   }
 
+  claim every id: Text { leaves_read_book_alone(old reader, reader, id) }
+
   before = copy reader.present_player()
 
   // A request that was held up on its way mustn't put the reader back at an earlier place.
   if report.sequence < before.sequence { fail Refusal.out_of_date(before.sequence) }
 
   downloads = downloads_in(report, catalog)
-  heard = move_places(edit reader, catalog, before.downloads, downloads, now)
+  heard = move_places(edit reader, catalog, before, downloads, now)
   reader.player = Player {
     ..before,
     sequence: report.sequence,
@@ -217,7 +219,7 @@ fn downloads_in(report: Report, catalog: Catalog) -> Map<Text, Download> {
 fn move_places(
   edit reader: Reader,
   catalog: Catalog,
-  previous: Map<Text, Download>,
+  before: Player,
   downloads: Map<Text, Download>,
   now: Moment,
 ) -> Int {
@@ -235,10 +237,11 @@ fn move_places(
         and catalog.titles.row(id) is some(title)
         and is_fresh(
           (old reader).places.get(id),
-          previous.get(id),
+          before.downloads.get(id),
           download,
           title,
           (old reader).marks.get(id)?.is_read == true,
+          before.checked_in_at is none,
         ) {
       is_at(reader.places.get(id), download, now)
         and (title.issue is not none
@@ -251,14 +254,28 @@ fn move_places(
   }
 
   claim reader.places.size <= (old reader).places.size + downloads.size
+  claim every id in (old reader).wishes {
+    if before.checked_in_at is none and (old reader).marks.get(id)?.is_read == true {
+      reader.wishes.has(id)
+    }
+  }
 
+  is_new_player = before.checked_in_at is none
   var heard = 0
   for id, download in downloads {
     title = catalog.at(id)
     is_read = reader.marks_on(id).is_read
-    if moves_place(reader.places.get(id), previous.get(id), download, title, is_read) {
+    previous = before.downloads.get(id)
+    if moves_place(reader.places.get(id), previous, download, title, is_read, is_new_player) {
       if title.is_book() { heard += progress(reader.places.get(id), download) }
-      move_place(edit reader, id, title, download, now)
+      move_place(
+        edit reader,
+        id,
+        title,
+        download,
+        is_old_hearing: is_read and is_new_player,
+        now: now,
+      )
     }
   }
 
@@ -283,18 +300,22 @@ fn moves_place(
   download: Download,
   title: Title,
   is_read: Bool,
+  is_new_player: Bool,
 ) -> Bool {
   // A player with no bookmark can't wipe out the reader's.
   claim if download.position == 0 { not result }
-  claim result == is_fresh(saved, previous, download, title, is_read)
+  claim result == is_fresh(saved, previous, download, title, is_read, is_new_player)
 
   if download.position == 0 { return false }
-  place = saved else return true
+
+  // A player that's back from repair may be partway through a book that has been finished since.
+  if is_new_player and is_read and saved?.is_finished != false { return download.is_finished }
   if previous is some(last) and last.recording == download.recording and last.position > 0 {
     if (last.position, last.is_finished) == (download.position, download.is_finished) {
       return false
     }
 
+    place = saved else return true
     if place.is_finished or place.recording != download.recording { return true }
 
     // Listening on from a wrong bookmark isn't going back from the place.
@@ -304,6 +325,7 @@ fn moves_place(
 
   // The bookmark is new to us. A player that's back from repair may have it from long ago, and one
   // that has lost the real one starts at the beginning.
+  place = saved else return true
   if place.is_finished { return true }
   if is_read and download.is_finished { return false }  // That may be from an earlier hearing.
   if place.recording == download.recording { return place.position < download.position }
@@ -321,15 +343,24 @@ fn progress(saved: Place?, download: Download) -> Int {
   if is_fresh_start { download.position } else { max(download.position - place.position, 0) }
 }
 
-fn move_place(edit reader: Reader, id: Str, title: Title, download: Download, now: Moment) {
+// The end of an old hearing is saved, so that the book can be cleared, but it leaves a wish
+// standing.
+fn move_place(
+  edit reader: Reader,
+  id: Str,
+  title: Title,
+  download: Download,
+  is_old_hearing: Bool,
+  now: Moment,
+) {
   claim every other: Text {
-    (other == id and download.is_finished)
+    (other == id and download.is_finished and not is_old_hearing)
       or reader.marks.get(other) == (old reader).marks.get(other)
   }
 
   claim every other: Text { asks_the_same(old reader, reader, other) }
   claim every other in (old reader).wishes {
-    reader.wishes.has(other) or (other == id and download.is_finished)
+    reader.wishes.has(other) or (other == id and download.is_finished and not is_old_hearing)
   }
 
   claim every other: Text {
@@ -339,10 +370,10 @@ fn move_place(edit reader: Reader, id: Str, title: Title, download: Download, no
   claim is_at(reader.places.get(id), download, now)
   claim reader.places.size <= (old reader).places.size + 1
   claim if title.issue is none and download.is_finished and not (old reader).has_finished(id) {
-    reader.marks.get(id)?.is_read == true
+    is_old_hearing or reader.marks.get(id)?.is_read == true
   }
 
-  was_finished = reader.has_finished(id)
+  was_finished = is_old_hearing or reader.has_finished(id)
   reader.places[id] = Place {
     recording: download.recording,
     position: download.position,

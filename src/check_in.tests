@@ -43,7 +43,7 @@ test "a repaired player's word that a book is finished doesn't end a second hear
   var home = Home()
   _ = home.check_in(0, [finished("a")])
   home.replace_player()
-  _ = home.check_in(0, [at("a", 900)])
+  for position in [0, 900] { _ = home.check_in(0, [at("a", position)]) }
   home.replace_player()
   home.wish(["b"])
   for _ in 0..2 {

@@ -89,9 +89,14 @@ pub fn Diary.note_check_in(edit self, files: Map<Text, File>, now: Moment) {
   @stock_then = @stock(now)
 }
 
+// That's whatever a player says of a read book at its first check-in.
+fn Diary.is_from_old_hearing(self, id: Str) -> Bool {
+  @connected_at is none and @read.has(id) and not @is_begun(id)
+}
+
 fn Diary.is_news(self, id: Str, file: File) -> Bool {
   if file.position == 0 { return false }
-  if not @places.has(id) { return true }
+  if @is_from_old_hearing(id) { return file.is_finished() }
   last = @reported.get(id)
   if last?.voice == file.voice and last?.position != 0 {
     if last?.position == file.position { return false }
@@ -99,6 +104,7 @@ fn Diary.is_news(self, id: Str, file: File) -> Bool {
     return last?.position == position or file.position > position
   }
 
+  if not @places.has(id) { return true }
   if @is_begun(id) and @read.has(id) and file.is_finished() { return false }
   if @position_in(id, file.voice) is some(position) { return file.position > position }
   @has_finished(id) or last is not none or not @is_offered(id, @places[id].voice)
@@ -108,7 +114,8 @@ fn Diary.is_news(self, id: Str, file: File) -> Bool {
 fn Diary.note_bookmark(edit self, id: Str, file: File, now: Moment) -> Int {
   is_same_end = @has_finished(id) and file.is_finished() and @places[id].voice == file.voice
   from = if is_same_end { file.position } else { @position_in(id, file.voice) else 0 }
-  if file.is_finished() and not @has_finished(id) and not is_issue(id) {
+  was_finished = @has_finished(id) or @is_from_old_hearing(id)
+  if file.is_finished() and not was_finished and not is_issue(id) {
     @read.add(id)
     _ = @wishes.swap_remove(id)
   }

@@ -218,18 +218,21 @@ spec fn last_report(reader: Reader, id: Str) -> Download? {
 
 // Whether a bookmark shows where the reader is now. It does if it has moved since the player last
 // reported it, unless it was wrong then and still hasn't passed the place. One that's reported for
-// the first time does unless it would lose a place.
+// the first time does unless it would lose a place, or reopen a read book on a new player.
 pub spec fn is_fresh(
   saved: Place?,
   previous: Download?,
   download: Download,
   title: Title,
   is_read: Bool,
+  is_new_player: Bool,
 ) -> Bool {
-  place = saved else return download.position > 0
+  is_done_with = is_read and saved?.is_finished != false
+  if is_new_player and is_done_with { return download.position > 0 and download.is_finished }
   was_reported = previous?.recording == download.recording and previous?.position != 0
   has_moved =
     previous?.position != download.position or previous?.is_finished != download.is_finished
+  place = saved else return download.position > 0 and (has_moved or not was_reported)
   is_catching_up = not place.is_finished
     and place.recording == download.recording
     and ((download.position < place.position and previous?.position != place.position)
@@ -253,7 +256,8 @@ pub spec fn is_fresh(
 
 spec fn is_fresh_for(reader: Reader, id: Str, download: Download, title: Title) -> Bool {
   is_read = reader.marks.get(id)?.is_read == true
-  is_fresh(reader.places.get(id), last_report(reader, id), download, title, is_read)
+  is_new_player = reader.player?.checked_in_at is none
+  is_fresh(reader.places.get(id), last_report(reader, id), download, title, is_read, is_new_player)
 }
 
 pub spec fn is_at(place: Place?, download: Download, now: Moment) -> Bool {
