@@ -139,6 +139,17 @@ test "a book is finished only if the player says so, within two minutes of its e
   expect ["a", "b", "c"].map(id => home.reader.marks_on(id).is_read) == [true, false, false]
 }
 
+test "a position that's far past the catalog's length isn't the end" {
+  var home = Home()
+  _ = home.check_in(0, [
+    Reported { ..finished("a"), position: 10 * hour + 120 },
+    Reported { ..finished("b"), position: 10 * hour + 121 },
+  ])
+  expect ["a", "b"].map(id => home.reader.marks_on(id).is_read) == [true, false]
+  home.now = home.now + 24h * 15
+  expect home.check_in(0, [Reported { ..finished("b"), position: 20 * hour }]).remove == []
+}
+
 test "a withdrawn recording is finished only at its end too" {
   var home = Home()
   _ = home.check_in(0, [finished("a"), at("b", 60)])
