@@ -118,7 +118,7 @@ pub spec fn is_heard_to_end(catalog: Catalog, reported: Reported) -> Bool {
   reported.finished
     and reported.position > 0
     and length is some(end)
-    and end - reported.position <= 120
+    and -120 <= end - reported.position <= 120
 }
 
 pub spec fn reports_end(catalog: Catalog, report: Report, id: Str) -> Bool {
