@@ -54,7 +54,8 @@
 **Finishing and removing**
 - A title is finished when the player says so within two minutes of its end. A book is then marked as
   read, and leaves the wish list. Starting it again makes it partly heard again. That goes for a
-  withdrawn recording too, but one whose length the library doesn't know is never finished.
+  withdrawn recording too, but one whose length the library doesn't know is never finished. Nor is
+  one whose length is out by over two minutes either way, until the catalog is corrected.
 - A finished title goes after 14 days, or sooner if its space is needed, the longest finished first.
   One that's wished for again stays.
 - A whole, unheard book stays until it's marked `remove`. An unheard piece of one goes if it's no

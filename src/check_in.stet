@@ -284,7 +284,7 @@ fn move_places(
 
 // Some players go on saying `finished` when a book is heard again, so the position has to agree.
 fn download_of(reported: Reported, length: Length?) -> Download {
-  is_at_end = length is some(end) and reported.position >= end - closing_seconds
+  is_at_end = length is some(end) and (reported.position - end).abs() <= closing_seconds
   Download {
     recording: reported.recording,
     position: reported.position,
