@@ -48,6 +48,19 @@ test "a player isn't sent more than a thousand titles" {
   expect home.check_in(1000, List.filled_by(999, i => at("x{i}", 0))).fetched() == ["a"]
 }
 
+test "a player with a thousand titles completes a download, and a finished title gives way" {
+  var home = Home()
+  for i in 0..999 { home.add_book("x{i}") }
+  others = List.filled_by(999, i => at("x{i}", 0))
+  home.wish(["a", "b"])
+  expect home.check_in(1000, others + [Reported { ..at("a", 0), missing_bytes: 5 }]).fetched()
+    == ["a"]
+
+  sent = home.check_in(1000, others + [finished("a")])
+  expect sent.removed() == ["a"] and sent.fetched() == [] and not sent.lacks_space
+  expect home.check_in(1000, others).fetched() == ["b"]
+}
+
 test "the narrator is the reader's choice, but never changes in the middle of a book" {
   var home = Home()
   by_eva = Recording { id: "r", narrator: "Eva", bytes: 100, seconds: hour }
