@@ -330,3 +330,42 @@ test "a replacement gets a series in order too" {
   expect home.check_in(1000, []).fetched() == ["v1"]
   expect home.check_in(900, [at("v1", 50)]).fetched() == ["v2"]
 }
+
+// ## The limit on titles
+
+type Few = Int where 0 <= it <= 4
+
+test "near its limit, a player ends up with all that there's room for, and no more" (
+  below_limit: Few,
+  pieces: Few,
+  done: Few,
+  wanted: Few,
+) {
+  var home = Home(), files = List<Reported>()
+  for i in 0..1000 - below_limit {
+    home.add_book("x{i}")
+    files.push(if i < done { finished("x{i}") } else { at("x{i}", 0) })
+  }
+
+  // What's kept is sent whether or not the reader is short.
+  for i in done..done + pieces {
+    files[i].missing_bytes = 5
+    home.reader.set_marks("x{i}", Marks { storage: :keep })
+  }
+
+  for id in ["a", "b", "c", "d"].first_items(wanted) {
+    home.reader.set_marks(id, Marks { storage: :keep })
+  }
+
+  for _ in 0..2 {
+    sent = home.check_in(1000, files)
+    files.retain(file => not (sent.removed() + sent.fetched()).has(file.title))
+    files.extend(sent.fetched().map(id => at(id, 0)))
+    expect files.size + sent.remove.size <= 1000  // It fits even if every removal fails.
+  }
+
+  added = min(wanted, below_limit + done)
+  expect files.count(file => not file.title.starts_with("x")) == added
+  expect files.count(file => file.finished) == done - max(added - below_limit, 0)
+  expect files.all(file => file.missing_bytes == 0)
+}

@@ -417,13 +417,14 @@ pub spec fn is_avoided(preferences: Preferences, narrator: Str) -> Bool {
   any name in preferences.avoided_narrators { unicode.name_key(name) == unicode.name_key(narrator) }
 }
 
-// What's missing of it fits in the free space, whichever recording is chosen.
+// What's missing of it fits in the free space, whichever recording is chosen. A title that's
+// partly on the player is already one of its thousand.
 pub spec fn has_room(reader: Reader, catalog: Catalog, id: Str) -> Bool {
   player = reader.player else return false
   title = catalog.titles.row(id) else return false
-  player.downloads.size < 1000 and match player.downloads.get(id) {
+  match player.downloads.get(id) {
     some(download) => download.missing_bytes <= player.free_bytes
-    none => every recording in title.recordings { recording.bytes <= player.free_bytes }
+    none => player.downloads.size < 1000 and every recording in title.recordings { recording.bytes <= player.free_bytes }
   }
 }
 
