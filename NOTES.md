@@ -56,8 +56,8 @@
   read, and leaves the wish list. Starting it again makes it partly heard again. That goes for a
   withdrawn recording too, but one whose length the library doesn't know is never finished. Nor is
   one whose length is out by over two minutes either way, until the catalog is corrected.
-- A finished title goes after 14 days, or sooner if its space is needed, the longest finished first.
-  One that's wished for again stays.
+- A finished title goes after 14 days, or sooner if its space is needed or the player has 1,000
+  titles, the longest finished first. One that's wished for again stays.
 - A whole, unheard book stays until it's marked `remove`. An unheard piece of one goes if it's no
   longer wished for, or its recording is withdrawn.
 - Marking a book `remove` drops its wish and keeps its place. Wishing for it takes that mark back.

@@ -105,8 +105,8 @@ terms in src/promises.stet):
   for, and that fits the free space in whichever recording is chosen. That's if its turn in its
   series has come, it has a recording that the reader accepts, and it isn't marked to be removed. A
   new wish counts only while the stock won't last until three days after the next connection, and a
-  player with 1,000 titles is full. The pace and the time between connections are taken as
-  estimated.
+  player with 1,000 titles has room only to complete those. The pace and the time between
+  connections are taken as estimated.
 - A report is accepted unless it's out of date, or its titles and the saved places are over 10,000
   together. It leaves alone the reader's preferences, what they've asked to keep, remove or have out
   of order, and their wishes for books that it doesn't finish.

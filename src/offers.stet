@@ -17,6 +17,7 @@ pub data Offer {
   fetch: Fetch,
   seconds: Int,            // what it adds to the reader's stock
   is_only_if_short: Bool,  // It can wait until the reader needs more.
+  takes_slot: Bool,        // The player has none of it, so it would be one more title.
 }
 
 pub type Availability =
@@ -68,6 +69,7 @@ pub fn in_order(reader: Reader, catalog: Catalog, now: Moment) -> List<Offer> {
   claim every offer in result { offer.fetch.bytes > 0 }
   claim every offer in result {
     offer.is_only_if_short == is_new_wish(reader, offer.fetch.title)
+      and offer.takes_slot == (reader.download(offer.fetch.title) is none)
   }
 
   claim every id: Text {
@@ -96,6 +98,7 @@ pub fn in_order(reader: Reader, catalog: Catalog, now: Moment) -> List<Offer> {
       fetch: fetch_of(reader, id, recording),
       seconds: stock.left_to_hear(reader, id, title, recording, now),
       is_only_if_short: can_wait(reader, id),
+      takes_slot: reader.download(id) is none,
     })
   }
 

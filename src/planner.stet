@@ -68,17 +68,16 @@ fn fit(
       or (any each in removables.spare { each.bookmark == removal })
   }
 
-  claim if slots > 0 {
-    every offer in wanted {
-      if is_due(offer, shortfall, free_bytes) { result.fetch.size + result.remove.size > 0 }
-    }
+  claim every offer in wanted {
+    if is_due(offer, shortfall, free_bytes, slots) { result.fetch.size + result.remove.size > 0 }
   }
 
   Removables { due, spare } = removables
   var remove = due.map(removable => removable.bookmark), fetch = List<Fetch>()
-  var room = free_bytes                                                // what's free now
-  var expected = free_bytes + due.sum(removable => removable.bytes)    // and after the removals
+  var room = free_bytes  // what's free now
+  var expected = free_bytes + due.sum(removable => removable.bytes)  // and after the removals
   var attainable = expected + spare.sum(removable => removable.bytes)  // and with all that's spare
+  var open_slots = slots, expected_slots = slots + due.size  // the same for the number of titles
   var still_short = shortfall, spare_used = 0, lacks_space = false
   for done, offer in wanted {
     // Until there's some work, nothing has been set aside, and no offer has been due and fitted.
@@ -87,30 +86,34 @@ fn fit(
         and expected == free_bytes
         and attainable >= free_bytes
         and still_short == shortfall
-        and every passed in wanted[..done] {
-          slots <= 0 or not is_due(passed, shortfall, free_bytes)
-        })
+        and open_slots == slots
+        and expected_slots == slots
+        and spare_used == 0
+        and every passed in wanted[..done] { not is_due(passed, shortfall, free_bytes, slots) })
 
     if offer.is_only_if_short and still_short <= 0 { continue }
     bytes = offer.fetch.bytes
-    if bytes > attainable or fetch.size >= slots {
+    if bytes > attainable or (offer.takes_slot and expected_slots + spare.size <= spare_used) {
       lacks_space = true
       continue
     }
 
-    while expected < bytes {
-      invariant fetch.size + remove.size > 0 or expected == free_bytes
+    while expected < bytes or (offer.takes_slot and expected_slots <= 0) {
+      invariant fetch.size + remove.size > 0 or (expected == free_bytes and expected_slots == slots)
 
       remove.push(spare[spare_used].bookmark)
       expected += spare[spare_used].bytes
+      expected_slots += 1
       spare_used += 1
     }
 
     expected -= bytes
     attainable -= bytes
     still_short -= offer.seconds
-    if bytes <= room {
+    if offer.takes_slot { expected_slots -= 1 }
+    if bytes <= room and (open_slots > 0 or not offer.takes_slot) {
       room -= bytes
+      if offer.takes_slot { open_slots -= 1 }
       fetch.push(offer.fetch)
     }
   }
@@ -118,8 +121,10 @@ fn fit(
   Plan { remove, fetch, lacks_space }
 }
 
-spec fn is_due(offer: Offer, shortfall: Int, free_bytes: Int) -> Bool {
-  offer.fetch.bytes <= free_bytes and (shortfall > 0 or not offer.is_only_if_short)
+spec fn is_due(offer: Offer, shortfall: Int, free_bytes: Int, slots: Int) -> Bool {
+  offer.fetch.bytes <= free_bytes
+    and (slots > 0 or not offer.takes_slot)
+    and (shortfall > 0 or not offer.is_only_if_short)
 }
 
 pub fn Plan.has_work(self) -> Bool { not @remove.is_empty() or not @fetch.is_empty() }

@@ -424,7 +424,8 @@ pub spec fn has_room(reader: Reader, catalog: Catalog, id: Str) -> Bool {
   title = catalog.titles.row(id) else return false
   match player.downloads.get(id) {
     some(download) => download.missing_bytes <= player.free_bytes
-    none => player.downloads.size < 1000 and every recording in title.recordings { recording.bytes <= player.free_bytes }
+    none => player.downloads.size < 1000
+      and every recording in title.recordings { recording.bytes <= player.free_bytes }
   }
 }
 
