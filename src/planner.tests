@@ -252,6 +252,23 @@ test "a week's issues are sent, the latest before books and the others after the
   expect home.check_in(200, []).fetched() == ["next", "a"]
 }
 
+test "an issue that's recorded anew while it's being downloaded still arrives" {
+  var home = subscriber()
+  home.add_issue("mon", 0)
+  home.record_anew("mon")
+  expect home.check_in(1000, [Reported { ..at("mon", 0), missing_bytes: 5 }]).removed() == ["mon"]
+  expect home.check_in(1000, []).fetch[0].recording == "p"
+}
+
+test "an issue that hasn't been recorded yet doesn't take the latest one's turn" {
+  var home = subscriber()
+  home.add_issue("mon", 0)
+  home.add_issue("tue", -1)
+  home.catalog.put("tue", Title { ..home.catalog.at("tue"), recordings: [] })
+  home.wish(["a"])
+  expect home.check_in(100, []).fetched() == ["mon"]
+}
+
 test "a finished issue makes room, and isn't sent again" {
   var home = subscriber()
   home.add_issue("sun", 1)
