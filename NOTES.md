@@ -44,7 +44,8 @@
   volume doesn't wish for the earlier ones.
 - A begun or kept title that's missing from the player is sent again, even if the reader deleted it
   there. So is a wished-for book. Marking it `remove` stops that.
-- Subscribers are sent the issues dated from a week ago through tomorrow, in UTC.
+- Subscribers are sent the issues dated from a week ago through tomorrow, in UTC. The latest is the
+  newest that has a recording.
 - The best-liked narrator is chosen, or else the first who isn't avoided. Names ignore case. A title
   with only avoided narrators isn't sent, unless it's already begun.
 - If a begun recording is withdrawn from the catalog and isn't on the player, another is sent from its
@@ -59,7 +60,7 @@
 - A finished title goes after 14 days, or sooner if its space is needed or the player has 1,000
   titles, the longest finished first. One that's wished for again stays.
 - A whole, unheard book stays until it's marked `remove`. An unheard piece of one goes if it's no
-  longer wished for, or its recording is withdrawn.
+  longer wished for. An unheard piece of a book or an issue goes if its recording is withdrawn.
 - Marking a book `remove` drops its wish and keeps its place. Wishing for it takes that mark back.
 - A bookmark that a player reports for the first time, or after it had none, doesn't replace a later
   place in an unfinished title, and nor does listening on from it. One in another recording replaces

@@ -74,7 +74,7 @@ pub fn Catalog.has_newspaper(self, newspaper: Str) -> Bool {
   @titles.all_by(it => it.issue).under(newspaper).limit(1).count() > 0
 }
 
-// Returns the id and date of each issue from `first` through `last`.
+// Returns the id and date of each recorded issue from `first` through `last`.
 pub fn Catalog.issues_newest_first(
   self,
   newspaper: Str,
@@ -87,8 +87,9 @@ pub fn Catalog.issues_newest_first(
       .from((newspaper, first))
       .through((newspaper, last))
       .reversed() {
-    issue = row.value().issue else panic("only issues are in this index")
-    found.push((row.key(), issue.date))
+    title = row.value()
+    issue = title.issue else panic("only issues are in this index")
+    if not title.recordings.is_empty() { found.push((row.key(), issue.date)) }
   }
 
   found

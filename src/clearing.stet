@@ -22,6 +22,11 @@ fn fate(reader: Reader, id: Str, title: Title, download: Download, now: Moment) 
     :automatic => {}
   }
 
+  // A piece that will never be completed would hold back the title's other recordings.
+  is_unheard_piece =
+    download.missing_bytes > 0 and download.position == 0 and not reader.places.has(id)
+  if is_unheard_piece and title.recording(download.recording) is none { return :goes }
+
   if title.issue is some(issue) {
     if newspapers.is_stale(issue, reader.places.get(id)?.heard_at, now) { return :goes }
     if not reader.has_finished(id) { return :stays }
@@ -34,9 +39,7 @@ fn fate(reader: Reader, id: Str, title: Title, download: Download, now: Moment) 
     return if now - place.heard_at > grace { :goes } else { :goes_if_needed }
   }
 
-  // Nobody has heard any of it, so it goes only if it's a download that will never be completed.
-  is_abandoned = not is_wished or title.recording(download.recording) is none
-  if download.missing_bytes > 0 and is_abandoned { :goes } else { :stays }
+  if is_unheard_piece and not is_wished { :goes } else { :stays }
 }
 
 // Returns what goes tonight, and what's spare, with the one that was finished longest ago first.
