@@ -76,6 +76,27 @@ test "the narrator is the reader's choice, but never changes in the middle of a 
     == [Fetch { title: "a", recording: "r", bytes: 100, position: 55 }]
 }
 
+test "an unheard piece by a narrator who is now avoided gives way to another recording" {
+  var home = Home()
+  by_eva = Recording { id: "r", narrator: "Eva", bytes: 100, seconds: hour }
+  by_per = Recording { id: "p", narrator: "Per", bytes: 70, seconds: hour }
+  home.catalog.put("a", Title { name: "a", recordings: [by_eva, by_per] })
+  home.wish(["a"])
+  home.reader.preferences.avoided_narrators = ["Eva"]
+  sent = home.check_in(1000, [Reported { ..at("a", 0), missing_bytes: 99 }])
+  expect sent.fetched() == [] and sent.removed() == ["a"]
+  expect home.check_in(1000, []).fetch[0].recording == "p"
+}
+
+test "unheard books by a narrator who is now avoided stay, but don't keep others away" {
+  var home = Home()
+  home.record_anew("c")
+  home.wish(["a", "b", "c"])
+  home.reader.preferences.avoided_narrators = ["Eva"]
+  sent = home.check_in(1000, [at("a", 0), at("b", 0)])
+  expect sent.fetched() == ["c"] and sent.removed() == []
+}
+
 test "a withdrawn recording stays on the player, but a replacement gets another from its start" {
   var home = Home()
   _ = home.check_in(0, [at("a", 55)])
