@@ -8,6 +8,7 @@ import ./promises {
   is_fresh, is_heard_only_if_moved, is_in_order, is_in_the_middle, is_not_set_back, is_owed,
   is_protected, is_reported, keeps_place, leaves_read_book_alone, lists_the_same,
   puts_bookmarks_right, reports_end, resumes, saves_bookmark, stays_in_order, stock_of,
+  suits_reader,
 }
 import ./reader { Download, Marks, Outcome, Place, Player, Reader, Sequence }
 import ./stock
@@ -67,6 +68,10 @@ pub fn answer(edit reader: Reader, catalog: Catalog, report: Report, now: Moment
 
   claim if succeeds {
     every each in result.fetch { resumes(reader, catalog, each) }
+  }
+
+  claim if succeeds {
+    every each in result.fetch { suits_reader(reader, catalog, each) }
   }
 
   claim if succeeds { puts_bookmarks_right(reader, result.resume) }

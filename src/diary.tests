@@ -60,7 +60,12 @@ pub fn Diary.position_in(self, id: Str, voice: Voice) -> Int? {
 // Returns the recording that the reader should be sent, if there is one.
 pub fn Diary.voice_for(self, id: Str) -> Voice? {
   offered = Voice.all.filter(voice => @is_offered(id, voice))
-  if @reported.get(id) is some(file) { return offered.first_where(voice => voice == file.voice) }
+  if @reported.get(id) is some(file) {
+    return offered.first_where(
+      voice => voice == file.voice and (@avoided != voice or @places.has(id))
+    )
+  }
+
   if @places.get(id) is some(place) and offered.has(place.voice) { return place.voice }
   accepted = offered.filter(voice => @avoided != voice)
   accepted.first_where(voice => @preferred == voice) else accepted.first()
@@ -159,6 +164,7 @@ fn Diary.stock_in(self, id: Str, file: File, now: Moment) -> Int {
   if is_issue(id) or file.missing > 0 or file.is_finished() { return 0 }
   if @storage_of(id) is :remove or not @is_offered(id, file.voice) { return 0 }
   length = file.voice.length
-  position = @position_in(id, file.voice) else return if @wishes.has(id) { length } else { 0 }
+  is_welcome = @wishes.has(id) and @avoided != file.voice
+  position = @position_in(id, file.voice) else return if is_welcome { length } else { 0 }
   if now - @places[id].heard_at > 24h * 30 { 0 } else { length - position }
 }

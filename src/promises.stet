@@ -108,6 +108,18 @@ pub spec fn resumes(reader: Reader, catalog: Catalog, fetch: Fetch) -> Bool {
     or (fetch.recording == place.recording and fetch.position == place.position)
 }
 
+// ## An avoided narrator isn't sent
+
+// That's unless the reader has a place in this recording, or in a title that it's a piece of.
+pub spec fn suits_reader(reader: Reader, catalog: Catalog, fetch: Fetch) -> Bool {
+  title = catalog.titles.row(fetch.title) else return false
+  is_under_way = reader.places.get(fetch.title) is some(place)
+    and (place.recording == fetch.recording or last_report(reader, fetch.title) is not none)
+  is_under_way or any recording in title.recordings {
+    recording.id == fetch.recording and not is_avoided(reader.preferences, recording.narrator)
+  }
+}
+
 // ## A title is finished only at its end
 
 // The player says that it's finished, within two minutes of the end of that recording.
@@ -368,10 +380,12 @@ spec fn seconds_in(
     }
   }
 
-  if reader.wishes.has(id) { recording.seconds } else { 0 }
+  is_welcome = reader.wishes.has(id) and not is_avoided(reader.preferences, recording.narrator)
+  if is_welcome { recording.seconds } else { 0 }
 }
 
-// The seconds that are left of the whole books on the player that are wished for or being heard.
+// The seconds that are left of the whole books on the player that are being heard, or are wished
+// for and by a narrator who isn't avoided.
 pub spec fn stock_of(reader: Reader, catalog: Catalog, now: Moment) -> Int {
   player = reader.player else return 0
   player.downloads.entry_list()
