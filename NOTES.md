@@ -35,7 +35,7 @@
   doesn't fall while the reader has nothing to hear. Check-ins within 12 hours are one connection.
 - Only books count, toward both pace and stock. A book that's neither wished for nor begun isn't
   stock, and nor is one that has been laid aside for over 30 days, or whose recording is withdrawn,
-  or that's marked `remove`.
+  or that's marked `remove`, or an unheard one by an avoided narrator.
 
 **Sending**
 - The order is: what's being heard, the latest issues, wishes, earlier issues, what's kept, and what's
@@ -46,8 +46,8 @@
   there. So is a wished-for book. Marking it `remove` stops that.
 - Subscribers are sent the issues dated from a week ago through tomorrow, in UTC. The latest is the
   newest that has a recording.
-- The best-liked narrator is chosen, or else the first who isn't avoided. Names ignore case. A title
-  with only avoided narrators isn't sent, unless it's already begun.
+- The best-liked narrator is chosen, or else the first who isn't avoided. Names ignore case. An avoided
+  narrator isn't sent, unless the reader has begun that title, or has finished and kept it.
 - If a begun recording is withdrawn from the catalog and isn't on the player, another is sent from its
   start, since positions don't carry over. A piece of it stays, and holds the other back, until it's
   marked `remove`.
@@ -60,7 +60,8 @@
 - A finished title goes after 14 days, or sooner if its space is needed or the player has 1,000
   titles, the longest finished first. One that's wished for again stays.
 - A whole, unheard book stays until it's marked `remove`. An unheard piece of one goes if it's no
-  longer wished for. An unheard piece of a book or an issue goes if its recording is withdrawn.
+  longer wished for. An unheard piece of a book or an issue goes if its recording is withdrawn
+  or its narrator is avoided.
 - Marking a book `remove` drops its wish and keeps its place. Wishing for it takes that mark back.
 - A bookmark that a player reports for the first time, or after it had none, doesn't replace a later
   place in an unfinished title, and nor does listening on from it. One in another recording replaces

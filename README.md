@@ -92,6 +92,8 @@ terms in src/promises.stet):
   recording's end. That the catalog remembers a withdrawn recording's length is only tested.
 - A volume is sent only if each earlier one is read, or is whole on the player and isn't removed by
   the same answer, or if the reader has asked for it out of order.
+- No recording by an avoided narrator is sent, unless the reader has a saved place in it, or in a
+  title that the player has a piece of.
 - The downloads' sizes, by the catalog or by what the player says is missing, add up to no more than
   the free space that it has just reported.
 - A bookmark is saved if NOTES.md says that it counts, and nothing else changes the place in a begun
@@ -129,8 +131,8 @@ signing in is only tested.
 
 **Only tested:**
 
-- The pace and the time between connections, the choice of narrator, making room by removing finished
-  books, and who is on the running-low list and why. Drawn households are played out over many
+- The pace and the time between connections, the choice among accepted narrators, making room by removing
+  finished books, and who is on the running-low list and why. Drawn households are played out over many
   nights, and judged by a diary that works all of those out for itself (src/household.tests).
 - Newspapers, the order in which titles are sent, and how soon finished ones go.
 - That the routes save the wishes and marks that they're sent, and send the answer that was worked

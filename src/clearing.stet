@@ -1,6 +1,7 @@
 // What may be taken off a player.
 import ./catalog { ByteCount, Catalog, Title }
 import ./newspapers
+import ./preferences { Taste }
 import ./promises { is_on_player, is_protected }
 import ./reader { Bookmark, Download, Reader }
 
@@ -15,7 +16,14 @@ pub data Removable { bookmark: Bookmark, bytes: ByteCount, heard_at: Moment? }
 
 pub data Removables { due: List<Removable>, spare: List<Removable> }
 
-fn fate(reader: Reader, id: Str, title: Title, download: Download, now: Moment) -> Fate {
+fn fate(
+  reader: Reader,
+  taste: Taste,
+  id: Str,
+  title: Title,
+  download: Download,
+  now: Moment,
+) -> Fate {
   match reader.marks_on(id).storage {
     :keep => return :stays
     :remove => return :goes
@@ -25,7 +33,10 @@ fn fate(reader: Reader, id: Str, title: Title, download: Download, now: Moment) 
   // A piece that will never be completed would hold back the title's other recordings.
   is_unheard_piece =
     download.missing_bytes > 0 and download.position == 0 and not reader.places.has(id)
-  if is_unheard_piece and title.recording(download.recording) is none { return :goes }
+  if is_unheard_piece {
+    recording = title.recording(download.recording) else return :goes
+    if taste.avoids(recording) { return :goes }
+  }
 
   if title.issue is some(issue) {
     if newspapers.is_stale(issue, reader.places.get(id)?.heard_at, now) { return :goes }
@@ -49,6 +60,7 @@ pub fn removables(reader: Reader, catalog: Catalog, now: Moment) -> Removables {
   claim every each in result.due { is_on_player(reader, each.bookmark) }
   claim every each in result.spare { is_on_player(reader, each.bookmark) }
 
+  taste = reader.preferences.taste()
   var due = List<Removable>(), spare = List<Removable>()
   for id, download in reader.present_player().downloads {
     title = catalog.at(id)
@@ -61,7 +73,7 @@ pub fn removables(reader: Reader, catalog: Catalog, now: Moment) -> Removables {
       heard_at: reader.places.get(id)?.heard_at,
     }
 
-    match fate(reader, id, title, download, now) {
+    match fate(reader, taste, id, title, download, now) {
       :stays => {}
       :goes_if_needed => spare.push(removable)
       :goes => due.push(removable)

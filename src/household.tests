@@ -152,7 +152,9 @@ fn Household.judge(self, plan: Plan) {
     }
 
     if is_issue(id) {
-      expect @diary.has_finished(id) or @diary.is_stale(id, @home.now)
+      is_unwelcome_piece =
+        file.missing > 0 and not @diary.places.has(id) and @diary.avoided == file.voice
+      expect @diary.has_finished(id) or @diary.is_stale(id, @home.now) or is_unwelcome_piece
     }
 
     expect @files[removal.title].position == removal.position

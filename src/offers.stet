@@ -5,6 +5,7 @@ import ./newspapers
 import ./preferences { Taste }
 import ./promises {
   has_true_size, is_begun_book, is_in_order, is_new_wish, is_wanted, may_be_sent, resumes,
+  suits_reader,
 }
 import ./reader { Place, Reader }
 import ./series
@@ -49,7 +50,9 @@ fn availability(
 
   // A download goes on in its own recording, and a place is no use in any other.
   if download is some(begun) {
-    return :ready(title.recording(begun.recording) else return :no_recording)
+    recording = title.recording(begun.recording) else return :no_recording
+    if taste.avoids(recording) and not reader.places.has(id) { return :avoided_narrator }
+    return :ready(recording)
   }
 
   if reader.places.get(id) is some(place) and title.recording(place.recording) is some(same) {
@@ -66,6 +69,7 @@ pub fn in_order(reader: Reader, catalog: Catalog, now: Moment) -> List<Offer> {
     has_true_size(reader, catalog, offer.fetch) and resumes(reader, catalog, offer.fetch)
   }
 
+  claim every offer in result { suits_reader(reader, catalog, offer.fetch) }
   claim every offer in result { offer.fetch.bytes > 0 }
   claim every offer in result {
     offer.is_only_if_short == is_new_wish(reader, offer.fetch.title)
@@ -96,7 +100,7 @@ pub fn in_order(reader: Reader, catalog: Catalog, now: Moment) -> List<Offer> {
     :ready(recording) = availability(reader, passed, taste, id, title) else continue
     offers.push(Offer {
       fetch: fetch_of(reader, id, recording),
-      seconds: stock.left_to_hear(reader, id, title, recording, now),
+      seconds: stock.left_to_hear(reader, taste, id, title, recording, now),
       is_only_if_short: can_wait(reader, id),
       takes_slot: reader.download(id) is none,
     })

@@ -4,6 +4,7 @@ import ./clearing { Removables }
 import ./offers { Fetch, Offer }
 import ./promises {
   has_true_size, is_in_order, is_on_player, is_owed, is_protected, puts_bookmarks_right, resumes,
+  suits_reader,
 }
 import ./reader { Bookmark, Player, Reader }
 import ./stock
@@ -26,6 +27,7 @@ pub fn plan(reader: Reader, catalog: Catalog, now: Moment) -> Plan {
     has_true_size(reader, catalog, each) and resumes(reader, catalog, each)
   }
 
+  claim every each in result.fetch { suits_reader(reader, catalog, each) }
   claim puts_bookmarks_right(reader, result.resume)
   claim reader.player is some(present)
     and result.fetch.sum(each => each.bytes) <= present.free_bytes

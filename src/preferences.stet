@@ -29,6 +29,10 @@ pub fn Preferences.taste(self) -> Taste {
   }
 }
 
+pub fn Taste.avoids(self, recording: Recording) -> Bool {
+  @avoided.has(unicode.name_key(recording.narrator))
+}
+
 // Returns none for a narrator who is avoided. A lower rank is better.
 fn Taste.rank(self, narrator: Str) -> Int? {
   key = unicode.name_key(narrator)
@@ -38,6 +42,7 @@ fn Taste.rank(self, narrator: Str) -> Int? {
 // Returns the recording by the best-liked narrator, or else the first by one who isn't avoided.
 pub fn Taste.choose(self, recordings: [Recording]) -> Recording? {
   claim if result is some(chosen) { recordings.has(chosen) }
+  claim if result is some(chosen) { not @avoided.has(unicode.name_key(chosen.narrator)) }
   claim if result is none {
     every recording in recordings { @avoided.has(unicode.name_key(recording.narrator)) }
   }

@@ -359,7 +359,7 @@ pub spec fn puts_bookmarks_right(reader: Reader, resume: [Bookmark]) -> Bool {
 
 // ## A reader isn't left short
 
-spec fn seconds_in(
+pub spec fn seconds_in(
   reader: Reader,
   catalog: Catalog,
   id: Str,
@@ -417,8 +417,10 @@ pub spec fn may_be_sent(reader: Reader, catalog: Catalog, id: Str) -> Bool {
   title = catalog.titles.row(id) else return false
   if not is_in_order(reader, catalog, id) { return false }
   if last_report(reader, id) is some(download) {
+    recording =
+      title.recordings.first_where(each => each.id == download.recording) else return false
     return download.missing_bytes > 0
-      and any recording in title.recordings { recording.id == download.recording }
+      and (reader.places.has(id) or not is_avoided(reader.preferences, recording.narrator))
   }
 
   any recording in title.recordings {

@@ -1,6 +1,7 @@
 // How much listening a reader has in hand. Newspapers don't count, since people skip most of each.
 import ./catalog { Catalog, Recording, Title }
-import ./promises { stock_of }
+import ./preferences { Taste }
+import ./promises { seconds_in, stock_of }
 import ./reader { Place, Reader }
 
 pub fn is_laid_aside(place: Place, now: Moment) -> Bool { now - place.heard_at > 24h * 30 }
@@ -10,21 +11,26 @@ pub fn on_player(reader: Reader, catalog: Catalog, now: Moment) -> Int {
   claim result == stock_of(reader, catalog, now)
 
   player = reader.player else return 0
+  taste = reader.preferences.taste()
   var total = 0
   for id, download in player.downloads {
     if download.missing_bytes > 0 or download.is_finished { continue }
     title = catalog.at(id)
     recording = title.recording(download.recording) else continue
-    total += left_to_hear(reader, id, title, recording, now)
+    seconds = left_to_hear(reader, taste, id, title, recording, now)
+    prove seconds == seconds_in(reader, catalog, id, download, now)
+    total += seconds
   }
 
   total
 }
 
 // Returns the seconds of a recording that the reader can be expected to hear. Books that they've
-// laid aside count for nothing, or a few of those would keep all new ones away.
+// laid aside count for nothing, or a few of those would keep all new ones away. Nor do unheard ones
+// by a narrator whom they avoid.
 pub fn left_to_hear(
   reader: Reader,
+  taste: Taste,
   id: Str,
   title: Title,
   recording: Recording,
@@ -37,5 +43,5 @@ pub fn left_to_hear(
     return if is_laid_aside(place, now) { 0 } else { max(recording.seconds - place.position, 0) }
   }
 
-  if reader.wishes.has(id) { recording.seconds } else { 0 }
+  if reader.wishes.has(id) and not taste.avoids(recording) { recording.seconds } else { 0 }
 }
