@@ -38,6 +38,7 @@ pub data Diary {
   gaps: List<Int> = [],  // in days
   connected_at: Moment? = none,
   stock_then: Int = 0,
+  lacked_paper: Bool = false,
   heard: Int = 0,  // since then
 }
 
@@ -92,6 +93,16 @@ pub fn Diary.note_check_in(edit self, files: Map<Text, File>, now: Moment) {
 
   @note_listening(heard, now)
   @stock_then = @stock(now)
+  @lacked_paper = @lacks_paper(now)
+}
+
+// The week's newest paper is out, and the reader has neither heard it nor got it.
+fn Diary.lacks_paper(self, now: Moment) -> Bool {
+  newest = @published.values().max() else return false
+  unheard = @published.keys().filter(id => @published[id] == newest and not @has_finished(id))
+  now - newest <= 24h * 7
+    and not unheard.is_empty()
+    and unheard.all(id => @reported.get(id)?.missing != 0)
 }
 
 // That's whatever a player says of a read book at its first check-in.
@@ -152,6 +163,7 @@ pub fn Diary.need(self) -> Int { @per_day() * (@days_away() + 3) }
 
 pub fn Diary.runs_out_at(self) -> Moment? {
   then = try @connected_at
+  if @newspapers_only and @lacked_paper { return then }
   if @newspapers_only { return then + 24h * (@days_away() + 3) }
   then + Duration.from_seconds(@stock_then * day / @per_day())
 }

@@ -254,10 +254,12 @@ fn Household.cause(self) -> Cause {
   if @home.now > then + 24h * (@diary.days_away() + 1) { return :not_checking_in }
   if @has_orders { return :orders_not_confirmed }
   if @was_short_of_room { return :player_full }
-  wishes = Book.all.filter(book => @diary.wishes.has(book.name) and not @was_whole(book.name))
-  if @diary.newspapers_only or wishes.any(book => @sendable_voice(book) is not none) {
-    return :refill_due
+  if @diary.newspapers_only {
+    return if @diary.lacked_paper { :wishes_held } else { :refill_due }
   }
+
+  wishes = Book.all.filter(book => @diary.wishes.has(book.name) and not @was_whole(book.name))
+  if wishes.any(book => @sendable_voice(book) is not none) { return :refill_due }
 
   if wishes.is_empty() { :no_wishes_left } else { :wishes_held }
 }
