@@ -76,8 +76,10 @@
 **Running low**
 - A reader whose player has never checked in, or who has none, is listed first, with no date.
 - The date goes by the stock at the last check-in, whatever has been marked or wished for since.
-- A `newspapers_only` reader runs out three days after their player was due. Any player is
-  `not_checking_in` once it's a day late.
+- A `newspapers_only` reader runs out three days after their player was due. They've run out already
+  if they have no subscription (`no_wishes_left`), or if their last check-in had none of the latest
+  issues that they're waiting for. If a narrator held those back, the cause is `wishes_held`.
+- Any player is `not_checking_in` once it's a day late.
 
 **Limits**
 - Ids are up to 64 ASCII letters, digits, hyphens or underscores, and names are up to 300 bytes. A

@@ -144,6 +144,7 @@ pub fn answer(edit reader: Reader, catalog: Catalog, report: Report, now: Moment
     stock_seconds: stock.on_player(reader, catalog, now),
     has_work: plan.has_work(),
     lacks_space: plan.lacks_space,
+    lacks_paper: newspapers.are_missing(reader, catalog, now),
   }
 
   reader.player = Player { ..reader.present_player(), outcome }

@@ -24,6 +24,13 @@ pub fn current(reader: Reader, catalog: Catalog, now: Moment) -> Current {
   found
 }
 
+// Whether the reader is waiting for the latest issues, with none of them whole on their player.
+pub fn are_missing(reader: Reader, catalog: Catalog, now: Moment) -> Bool {
+  awaited =
+    current(reader, catalog, now).latest.filter(id => reader.marks_on(id).storage is not :remove)
+  not awaited.is_empty() and awaited.all(id => reader.download(id)?.missing_bytes != 0)
+}
+
 // Hardly anyone hears a paper to its end, so an old one that lies untouched counts as finished.
 pub fn is_stale(issue: Issue, heard_at: Moment?, now: Moment) -> Bool {
   is_in_use = heard_at is some(moment) and now - moment <= 24h * days_left_alone

@@ -21,8 +21,15 @@ pub fn runs_out_at(reader: Reader) -> Moment? {
   player = try reader.player
   checked_in_at = try player.checked_in_at
 
-  // Someone who takes only newspapers has what they want for as long as their player connects.
-  if reader.preferences.newspapers_only { return try next_check_in(reader) + lateness + 24h * 2 }
+  // Someone who takes only newspapers has what they want for as long as those keep arriving.
+  if reader.preferences.newspapers_only {
+    if reader.preferences.newspapers.is_empty() or player.outcome.lacks_paper {
+      return checked_in_at
+    }
+
+    return try next_check_in(reader) + lateness + 24h * 2
+  }
+
   checked_in_at + Duration.from_seconds(player.outcome.stock_seconds * day / reader.pace.per_day())
 }
 
@@ -47,7 +54,10 @@ pub fn cause(reader: Reader, catalog: Catalog, now: Moment) -> Cause {
   if now > expected + lateness { return :not_checking_in }
   if player.outcome.has_work { return :orders_not_confirmed }
   if player.outcome.lacks_space { return :player_full }
-  if reader.preferences.newspapers_only { return :refill_due }
+  if reader.preferences.newspapers_only {
+    if reader.preferences.newspapers.is_empty() { return :no_wishes_left }
+    return if player.outcome.lacks_paper { :wishes_held } else { :refill_due }
+  }
 
   wishes = offers.of_wishes(reader, catalog)
   if wishes.any(wish => wish is :ready(_)) { return :refill_due }

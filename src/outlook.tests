@@ -20,6 +20,7 @@ test "a reader runs out when they've heard what's on the player, at their pace" 
 test "someone who takes only newspapers runs out three days after a missed connection" {
   var home = Home()
   home.reader.preferences.newspapers_only = true
+  home.reader.preferences.newspapers = ["dn"]
   _ = home.check_in(1000, [])
   expect runs_out_at(home.reader) == home.now + 24h * (7 + 3)
   expect home.cause() == :refill_due

@@ -31,7 +31,13 @@ pub data Bookmark is Json { title: Text, recording: Id, position: Seconds }
 pub type Sequence = Int where it >= 0
 
 // What a check-in came to.
-pub data Outcome { stock_seconds: Int = 0, has_work: Bool = false, lacks_space: Bool = false }
+pub data Outcome {
+  stock_seconds: Int = 0,
+  has_work: Bool = false,
+  lacks_space: Bool = false,
+  // There are new issues for the reader, and the player has none of them.
+  lacks_paper: Bool = false,
+}
 
 // A player, as it was when it last checked in.
 pub data Player {
