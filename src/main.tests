@@ -327,6 +327,24 @@ test "a check-in that races with a replacement counts in full or not at all" {
   })
 }
 
+test "a replacement's requests aren't taken for repeats of the old player's" {
+  with_server(() => {
+    admin = log_in("admin")
+    (astrid, broken) = one_minute_in(admin)
+    keep = `{"storage":"keep"}`
+    for i in 0..300 {
+      _ = broken.with_header("idempotency-key", "{i}").patch("{astrid}/marks/a", keep)
+    }
+
+    replacement = give_player(admin, astrid, "P2")
+    for i in 0..300 {
+      _ = admin.patch("{astrid}/marks/a", `{"storage":"automatic"}`)
+      _ = replacement.with_header("idempotency-key", "{i}").patch("{astrid}/marks/a", keep)
+      expect admin.get("{astrid}/marks/a").text_at("storage") == "keep"
+    }
+  })
+}
+
 test "check-ins that overtake each other leave the later place" {
   with_server(() => {
     admin = log_in("admin")
