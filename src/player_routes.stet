@@ -3,12 +3,12 @@ import codec
 import json { Json }
 import server/auth
 import server/http { Request, Response, SignedIn, Staff }
-import server/rules
 import server/verbs { Verbs }
 import ./catalog { Name }
 import ./check_in { Report }
+import ./player_writes
 import ./replies
-import ./state { database, player_id }
+import ./state { database }
 
 pub fn add_routes(edit router: http.Router<Text>) {
   router.write("POST /readers/:id/player", give_player)
@@ -29,9 +29,6 @@ fn give_player(caller: Staff<Text>, request: Request, id: Str, new: NewPlayer) -
       var reader = state.reader_to_change(tx, id)
       reader.replace_player(new.serial, codec.hex(key.hash))
       state.save_reader(id, reader)
-
-      // The new player has the old one's name, and may choose the same idempotency keys.
-      _ = tx.remove_idempotency_keys(player_id(id))
       http.json(201, json.object().put("reader", id).finish())
     })
     .with_token("key", key)
@@ -46,8 +43,7 @@ fn retire_player(caller: Staff<Text>, request: Request, id: Str) -> Response {
   })
 }
 
-// A repeat is worked out afresh, since a stored reply may have gone out of date.
 fn take_report(caller: SignedIn<Text>, request: Request, report: Report) -> Response {
-  author = rules.caller(caller).ignore_idempotency_key()
+  author = player_writes.admit(caller)
   database.write(request, author, (state, tx) => replies.take_report(edit state, tx, report))
 }

@@ -3,6 +3,7 @@ import json { Json }
 import server/http { Created, Reply, Request, Response, SignedIn, Staff }
 import server/verbs { Verbs }
 import ./catalog { Id, Name }
+import ./player_writes
 import ./preferences { Preferences }
 import ./reader { Contact, Marks, Reader }
 import ./replies { NewMarks, NewPreferences, NewWish, Wishes }
@@ -81,7 +82,8 @@ fn set_preferences(
   id: Str,
   new: NewPreferences,
 ) -> Response {
-  database.write(request, caller, (state, tx) => replies.set_preferences(edit state, tx, id, new))
+  author = player_writes.admit(caller)
+  database.write(request, author, (state, tx) => replies.set_preferences(edit state, tx, id, new))
 }
 
 // ## Wishes
@@ -97,11 +99,13 @@ fn add_wish(
   title: Id,
   new: NewWish,
 ) -> Response {
-  database.write(request, caller, (state, tx) => replies.add_wish(edit state, tx, id, title, new))
+  author = player_writes.admit(caller)
+  database.write(request, author, (state, tx) => replies.add_wish(edit state, tx, id, title, new))
 }
 
 fn drop_wish(caller: SignedIn<Text>, request: Request, id: Str, title: Id) -> Response {
-  database.write(request, caller, (state, tx) => replies.drop_wish(edit state, tx, id, title))
+  author = player_writes.admit(caller)
+  database.write(request, author, (state, tx) => replies.drop_wish(edit state, tx, id, title))
 }
 
 // ## Marks
@@ -117,9 +121,10 @@ fn change_marks(
   title: Id,
   new: NewMarks,
 ) -> Response {
+  author = player_writes.admit(caller)
   database.write(
     request,
-    caller,
+    author,
     (state, tx) => replies.change_marks(edit state, tx, id, title, new),
   )
 }
