@@ -24,7 +24,7 @@ def start():
     return server
 
 
-def call(token, method, path, body=None):
+def send(token, method, path, body=None):
     headers = {"content-type": "application/json"}
     if token:
         headers["authorization"] = f"Bearer {token}"
@@ -33,7 +33,12 @@ def call(token, method, path, body=None):
     reply = connection.getresponse()
     text = reply.read()
     connection.close()
-    assert reply.status < 300, (method, path, reply.status, text[:300])
+    return reply.status, text
+
+
+def call(token, method, path, body=None):
+    status, text = send(token, method, path, body)
+    assert status < 300, (method, path, status, text[:300])
     return json.loads(text) if text else None
 
 
@@ -87,6 +92,14 @@ def check_in(player, label, sequence, titles):
     return timed(label, player, "POST", "/check-ins", report)
 
 
+def a_player_gone_wrong(player, reader):
+    """Each of these saves over a megabyte, so most have to be refused."""
+    began = time.monotonic()
+    statuses = together(lambda _: send(player, "DELETE", f"{reader}/wishes/none")[0], range(600))
+    allowed = (2000 + time.monotonic() - began) / 11  # for 10,000 places and 1,000 wishes
+    assert set(statuses) == {204, 429} and statuses.count(204) <= allowed, statuses.count(204)
+
+
 def a_night_of_small_readers(admin, title):
     def first_night(number):
         reader = "/readers/" + call(admin, "POST", "/readers", {"name": f"Reader {number}"})["id"]
@@ -134,8 +147,10 @@ try:
     server.wait()
     server = start()
     assert len(timed("reader", admin, "GET", reader)["titles"]) == 10_000
-    orders = check_in(give_player(admin, reader), "replacement", 0, [])
+    player = give_player(admin, reader)
+    orders = check_in(player, "replacement", 0, [])
     assert [fetch["position"] for fetch in orders["fetch"]] == [60] * 1000
+    a_player_gone_wrong(player, reader)
 
     a_night_of_small_readers(admin, begun[0])
     server.terminate()
