@@ -3,7 +3,7 @@ import json
 import tasks
 import server/access_test { Customer }
 import server/request_search
-import server/scenarios { Reply, TestClient, anonymous, as_user, kill, move_clock, start }
+import server/scenarios { Reply, TestClient, anonymous, as_user, kill, move_clock, start, wait }
 import server/two_worlds
 import ./check_in { Report, Reported }
 import ./helpers { at, finished }
@@ -399,6 +399,29 @@ test "a player acts for its own reader alone, until it's replaced or retired" {
     expect second.get("{astrid}/wishes").int_at("wishes.size") == 1
     expect admin.delete("{astrid}/player").status() == 204
     expect second.get("{astrid}/wishes").status() == 401
+  })
+}
+
+test "a player may send a whole wish list at once, but can't write without limit by any route" {
+  with_server(() => {
+    admin = log_in("admin")
+    (astrid, player) = one_minute_in(admin)
+    for _ in 0..1000 { expect player.put("{astrid}/wishes/a", `{}`).status() == 204 }
+    expect any _ in 0..1500 { player.put("{astrid}/wishes/a", `{}`).status() == 429 }
+    for reply in [
+      player.delete("{astrid}/wishes/a"),
+      player.put("{astrid}/preferences", `{}`),
+      player.patch("{astrid}/marks/a", `{}`),
+      check_in(player, 2, 0, []),
+    ] {
+      expect reply.status() == 429
+    }
+
+    // Nobody else is held up, and the player isn't for long.
+    expect admin.put("{astrid}/wishes/a", `{}`).status() == 204
+    expect check_in(give_player(admin, enroll(admin, "Bertil"), "P2"), 1, 0, []).status() == 200
+    wait(2s)
+    expect check_in(player, 2, 0, []).status() == 200
   })
 }
 
