@@ -84,6 +84,9 @@
 **Limits**
 - Ids are up to 64 ASCII letters, digits, hyphens or underscores, and names are up to 300 bytes. A
   series has up to 999 volumes, and a title up to 20 recordings.
+- A player may make 2,000 writes at once and then one a second, and otherwise gets 429. A write counts
+  once for each 1,000 wishes, marks, places and downloads that its reader has. A replacement takes
+  over what's left of that allowance.
 - A player's `idempotency-key` header is ignored, so a repeat is done again.
 - A reader has up to 1,000 wishes, 20 newspapers, 50 preferred and 50 avoided narrators, 10,000 places
   and marks on 50,000 titles. A player is filled to 1,000 titles, and may report 2,000.

@@ -76,7 +76,8 @@ and a finished title's position stays at its end. The answer replaces all earlie
   the reader can go back from a resumed bookmark. If something keeps failing, leave it until the next
   night.
 
-A replacement is restored by checking in empty.
+A replacement is restored by checking in empty. After a 429, a player waits as long as `Retry-After`
+says.
 
 ## What's proved, and what's tested
 
@@ -139,4 +140,5 @@ signing in is only tested.
   out. So are who may call each route, requests that race, and what survives a crash. A test also
   compares all that a player is sent in two worlds that differ in what another reader did.
 
-The limit on a reader's marks is checked at run time, on every change.
+The limits on a reader's marks and on a player's writes are checked at run time. Either can refuse a
+check-in that `answer` would accept.

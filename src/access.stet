@@ -33,6 +33,12 @@ pub fn own_reader_id(tx: Tx) -> Text {
   tx.user_id.strip_prefix("player:") else fail error.forbidden(code: "not_a_player")
 }
 
+// Returns the size of the record that a player's writes save. Its reader may have just been erased.
+pub fn State.own_entry_count(self, player: http.SignedIn<Text>) -> Int {
+  id = player.id.strip_prefix("player:") else return 0
+  @readers.read(id, reader => reader.entry_count()) else 0
+}
+
 pub fn State.all_readers(self, _librarian: http.Staff<Text>) -> read Readers { @readers }
 
 // `State.rules` checks who makes these changes.

@@ -9,6 +9,7 @@
 // - A player sees or changes another reader. access.stet and `State.rules` refuse that, and
 //   privacy.stet proves that no reply gives one away.
 // - A replaced player is still listened to. `sign_in` and `State.check_caller` refuse its key.
+// - One player fills the disk. player_writes.stet limits how much each may save.
 // - A reader is left short without need. `check_in.answer` is proved not to leave a player idle
 //   while a book that's needed fits. household.tests checks the pace, and making room.
 // - A reader runs out unseen. household.tests looks for that too.

@@ -84,6 +84,11 @@ pub fn Reader.downloaded_titles(self) -> List<Text> {
   if @player is some(player) { player.downloads.keys() } else { [] }
 }
 
+// A rough measure of how large this record is.
+pub fn Reader.entry_count(self) -> Int {
+  @wishes.size + @marks.size + @places.size + (@player?.downloads.size else 0)
+}
+
 // Whether the reader stopped at the title's end, and hasn't started it again.
 pub fn Reader.has_finished(self, title: Str) -> Bool { @places.get(title)?.is_finished else false }
 
