@@ -14,6 +14,18 @@
   reader back or end a second hearing, and a place goes back only from a bookmark that was right at
   the last check-in. A bookmark that's lost and then played from, all between two check-ins, looks
   like going back on purpose, and is believed.
+- **Is a player wiped before it goes to another reader?** Here it's assumed to be. Otherwise the last
+  reader's bookmarks are taken for the new one's, and their `finished` can end a book that the new
+  reader has partly heard, and get it removed. The service could instead distrust all bookmarks at a
+  player's first check-in, and lose what was heard on a repaired one since it last connected.
+- **Does a book that's never started count as stock for ever?** Here it does, while it's wished for.
+  So a reader who doesn't want the ones that they have is sent no more, and isn't listed as running
+  low. Those could count as laid aside after 30 days, but then an idle reader's player would fill up.
+- **May unheard back issues crowd out today's paper and new books?** Here they may, until they're over
+  14 days old, and the cause is `player_full`. They could give way, as finished titles do.
+- **Should an issue be sent if it's over a week old?** Here it isn't, so a player that's away for two
+  weeks can miss a weekly or monthly paper. The week could run from its last connection.
+- **May a less-liked narrator be sent if only that recording fits?** Here the book waits for room.
 - **How does a reader ask?** Readers have no passwords. They ask through their player or a librarian.
 
 ## Rules that must always hold
@@ -63,7 +75,8 @@
   longer wished for. An unheard piece of a book or an issue goes if its recording is withdrawn
   or its narrator is avoided.
 - Marking a book `remove` drops its wish and keeps its place. Wishing for it takes that mark back.
-- A bookmark that a player reports for the first time, or after it had none, doesn't replace a later
+- A bookmark that has moved since the last check-in is saved as the reader's place.
+- But one that a player reports for the first time, or after it had none, doesn't replace a later
   place in an unfinished title, and nor does listening on from it. One in another recording replaces
   the place if the player had the title at its last check-in, or if the place's recording is withdrawn.
   A first report of `finished` doesn't end a second hearing of a book that's marked as read.

@@ -47,7 +47,8 @@ that may be left out. A list that has `next` goes on at `?from=NEXT`.
 | `GET /running-low?days=2` | | Who runs out within that many days, the soonest first |
 
 Each reader who is running low has a `cause`: `no_player`, `not_checking_in`, `orders_not_confirmed`,
-`player_full`, `refill_due` (nothing is wrong), `wishes_held` or `no_wishes_left`.
+`player_full`, `refill_due` (nothing is wrong), `wishes_held` or `no_wishes_left`. For a
+`newspapers_only` reader, the last two are about their papers.
 
 | For librarians, and the reader's own player | Body | What it does |
 |-|-|-|
@@ -106,13 +107,14 @@ terms in src/promises.stet):
   that recording has been withdrawn or the player has a piece of another.
 - The player is given a download or a removal as long as it lacks a book that's begun, kept or wished
   for, and that fits the free space in whichever recording is chosen. That's if its turn in its
-  series has come, it has a recording that the reader accepts, and it isn't marked to be removed. A
-  new wish counts only while the stock won't last until three days after the next connection, and a
-  player with 1,000 titles has room only to complete those. The pace and the time between
-  connections are taken as estimated.
+  series has come, it has a recording that the reader accepts, any piece of it on the player can be
+  completed, and it isn't marked to be removed. A new wish counts only while the stock won't last
+  until three days after the next connection, and a player with 1,000 titles has room only to
+  complete those. The pace and the time between connections are taken as estimated. A removal counts
+  even if it keeps failing, so this doesn't prove that the book arrives.
 - A report is accepted unless it's out of date, or its titles and the saved places are over 10,000
   together. It leaves alone the reader's preferences, what they've asked to keep, remove or have out
-  of order, and their wishes for books that it doesn't finish.
+  of order, and their wishes for books whose end it doesn't report.
 - The stock that's saved is what NOTES.md defines. The date on which a reader of books runs out is
   no later than that stock lasts at the estimated pace (src/outlook.stet).
 
@@ -126,15 +128,15 @@ terms in src/promises.stet):
 **Of every request that a player may make about a reader, and its check-ins** (src/privacy.stet):
 neither the reply, nor a refusal, nor what's saved for its own reader depends on another reader's
 record. The proof covers the nine routes that are listed there, and trusts each handler to pass on
-the real caller. It says nothing of timing, or of the ids that readers are given, which hint at the
-order of enrollment. A key is proved to find only the reader whose present player has it. The rest of
-signing in is only tested.
+the real caller. It says nothing of timing, of the limit on a player's writes, or of the ids that
+readers are given, which hint at the order of enrollment. A key is proved to find only the reader
+whose present player has it. The rest of signing in is only tested.
 
 **Only tested:**
 
 - The pace and the time between connections, the choice among accepted narrators, making room by removing
-  finished books, and who is on the running-low list and why. Drawn households are played out over many
-  nights, and judged by a diary that works all of those out for itself (src/household.tests).
+  finished books, and who is on the running-low list and why. Drawn households are played out over
+  many nights, and judged by a diary that works all of those out for itself (src/household.tests).
 - Newspapers, the order in which titles are sent, and how soon finished ones go.
 - That the routes save the wishes and marks that they're sent, and send the answer that was worked
   out. So are who may call each route, requests that race, and what survives a crash. A test also
