@@ -134,9 +134,10 @@ whose present player has it. The rest of signing in is only tested.
 
 **Only tested:**
 
-- The pace and the time between connections, the choice among accepted narrators, making room by removing
-  finished books, and who is on the running-low list and why. Drawn households are played out over
-  many nights, and judged by a diary that works all of those out for itself (src/household.tests).
+- The pace and the time between connections, the choice among accepted narrators, making room by
+  removing finished books, and who is on the running-low list and why. Drawn households are played
+  out over many nights, and judged by a diary that works all of those out for itself
+  (src/household.tests).
 - Newspapers, the order in which titles are sent, and how soon finished ones go.
 - That the routes save the wishes and marks that they're sent, and send the answer that was worked
   out. So are who may call each route, requests that race, and what survives a crash. A test also
