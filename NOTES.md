@@ -1,32 +1,12 @@
 # Notes
 
 ## Open questions
-- **May volume 2 be sent while volume 1 is on the player, but unread?** Here it may, once the player
-  has confirmed all of volume 1, since it then isn't "ahead". Otherwise a reader who connects weekly
-  would wait days between volumes.
-- **May an unfinished newspaper issue be removed?** The spec protects partly heard books, and removes
-  finished titles. Few people finish a paper, so here an issue goes once it's over 14 days old and
-  hasn't been played for 14 days, unless it's marked to keep.
-- **Does a volume that the library lacks hold back later ones?** Here it does. The reader can ask for
-  the later one, or a librarian can add the missing one with no recordings and mark it as read.
-- **Which place is right, if a player's bookmark disagrees with the saved one?** Bookmarks have no
-  dates, so the service can't tell an old one from a new one. Here a first bookmark can't set the
-  reader back or end a second hearing, and a place goes back only from a bookmark that was right at
-  the last check-in. A bookmark that's lost and then played from, all between two check-ins, looks
-  like going back on purpose, and is believed.
 - **Is a player wiped before it goes to another reader?** Here it's assumed to be. Otherwise the last
   reader's bookmarks are taken for the new one's, and their `finished` can end a book that the new
   reader has partly heard, and get it removed. The service could instead distrust all bookmarks at a
   player's first check-in, and lose what was heard on a repaired one since it last connected.
-- **Does a book that's never started count as stock for ever?** Here it does, while it's wished for.
-  So a reader who doesn't want the ones that they have is sent no more, and isn't listed as running
-  low. Those could count as laid aside after 30 days, but then an idle reader's player would fill up.
 - **May unheard back issues crowd out today's paper and new books?** Here they may, until they're over
   14 days old, and the cause is `player_full`. They could give way, as finished titles do.
-- **Should an issue be sent if it's over a week old?** Here it isn't, so a player that's away for two
-  weeks can miss a weekly or monthly paper. The week could run from its last connection.
-- **May a less-liked narrator be sent if only that recording fits?** Here the book waits for room.
-- **How does a reader ask?** Readers have no passwords. They ask through their player or a librarian.
 
 ## Rules that must always hold
 1. A book that I've partly heard, or anything that I've marked to keep, is never taken off my player
@@ -47,19 +27,24 @@
   doesn't fall while the reader has nothing to hear. Check-ins within 12 hours are one connection.
 - Only books count, toward both pace and stock. A book that's neither wished for nor begun isn't
   stock, and nor is one that has been laid aside for over 30 days, or whose recording is withdrawn,
-  or that's marked `remove`, or an unheard one by an avoided narrator.
+  or that's marked `remove`, or an unheard one by an avoided narrator. A wished-for book that's
+  never started counts as stock for as long as it's wished for.
 
 **Sending**
 - The order is: what's being heard, the latest issues, wishes, earlier issues, what's kept, and what's
   laid aside. New wishes are sent only while the reader is short, and the rest whenever they fit.
 - A wish that's too large, or is waiting for a volume, is passed over for the next. Wishing for a
   volume doesn't wish for the earlier ones.
+- A volume may follow an unread one once the player has confirmed all of that, and it's staying there.
+- A volume that the library lacks holds back later ones. The reader can ask for the later one, or a
+  librarian can add the missing one with no recordings and mark it as read.
 - A begun or kept title that's missing from the player is sent again, even if the reader deleted it
   there. So is a wished-for book. Marking it `remove` stops that.
 - Subscribers are sent the issues dated from a week ago through tomorrow, in UTC. The latest is the
-  newest that has a recording.
+  newest that has a recording. Older ones aren't sent, however long the player has been away.
 - The best-liked narrator is chosen, or else the first who isn't avoided. Names ignore case. An avoided
-  narrator isn't sent, unless the reader has begun that title, or has finished and kept it.
+  narrator isn't sent, unless the reader has begun that title, or has finished and kept it. A book
+  waits for room for the chosen recording, even if a less-liked narrator's would fit.
 - If a begun recording is withdrawn from the catalog and isn't on the player, another is sent from its
   start, since positions don't carry over. A piece of it stays, and holds the other back, until it's
   marked `remove`.
@@ -71,11 +56,14 @@
   one whose length is out by over two minutes either way, until the catalog is corrected.
 - A finished title goes after 14 days, or sooner if its space is needed or the player has 1,000
   titles, the longest finished first. One that's wished for again stays.
+- An unfinished issue goes once it's over 14 days old and hasn't been played for 14 days, unless it's
+  kept.
 - A whole, unheard book stays until it's marked `remove`. An unheard piece of one goes if it's no
   longer wished for. An unheard piece of a book or an issue goes if its recording is withdrawn
   or its narrator is avoided.
 - Marking a book `remove` drops its wish and keeps its place. Wishing for it takes that mark back.
-- A bookmark that has moved since the last check-in is saved as the reader's place.
+- A bookmark that has moved since the last check-in is saved as the reader's place. One that's lost
+  and then played from, all between two check-ins, looks like going back on purpose, and is believed.
 - But one that a player reports for the first time, or after it had none, doesn't replace a later
   place in an unfinished title, and nor does listening on from it. One in another recording replaces
   the place if the player had the title at its last check-in, or if the place's recording is withdrawn.
@@ -93,6 +81,9 @@
   if they have no subscription (`no_wishes_left`), or if their last check-in had none of the latest
   issues that they're waiting for. If a narrator held those back, the cause is `wishes_held`.
 - Any player is `not_checking_in` once it's a day late.
+
+**Asking**
+- Readers have no passwords. They ask through their player or a librarian.
 
 **Limits**
 - Ids are up to 64 ASCII letters, digits, hyphens or underscores, and names are up to 300 bytes. A
