@@ -192,7 +192,10 @@ test "a player can't make a reader's record grow without limit" {
 
 test "the pace comes from how far the places move on" {
   var home = Home()
-  _ = home.check_in(0, [at("a", 7 * hour), at("b", 5 * hour), finished("c")])
+  earlier = [at("a", 7 * hour), at("b", 5 * hour), finished("c")]
+  _ = home.check_in(0, earlier)
+  home.replace_player()  // This leaves those hours out of the pace.
+  _ = home.check_in(0, earlier)
   home.now = home.now + 24h
 
   // Three hours to the end, a rewind, two hours of a second hearing and five of a new book.

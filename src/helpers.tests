@@ -9,7 +9,7 @@ pub const hour = 3600
 
 pub data Home { catalog: Catalog, reader: Reader, now: Moment }
 
-// Its catalog has the books "a" to "f".
+// Its catalog has the books "a" to "f", and its player has checked in empty.
 pub fn Home.new() -> Home {
   now = Moment.from_seconds(1_803_859_200)  // 1 March 2027
   var home = Home {
@@ -20,6 +20,7 @@ pub fn Home.new() -> Home {
 
   for id in ["a", "b", "c", "d", "e", "f"] { home.add_book(id) }
   home.replace_player()
+  _ = home.check_in(0, [])
   home
 }
 

@@ -59,6 +59,7 @@ data Household {
 
 fn Household.new(capacity: Int) -> Household {
   var house = Household { home: Home(), capacity }
+  house.home.replace_player()  // The diary has to see its first check-in.
   house.home.reader.preferences.newspapers = ["dn"]
   for book in Book.all {
     house.sizes[book.name] = book.bytes

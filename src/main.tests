@@ -296,6 +296,7 @@ fn one_minute_in(admin: TestClient) -> (Text, TestClient) {
   _ = admin.put("/books/a", book_json("Kallocain"))
   astrid = enroll(admin, "Astrid")
   player = give_player(admin, astrid)
+  _ = check_in(player, 0, 0, [])
   expect check_in(player, 1, 0, [at("a", 60)]).status() == 200
   (astrid, player)
 }
@@ -460,6 +461,7 @@ fn set_up_customer(name: Str) -> Customer {
   _ = player.put("{reader}/preferences", json.encode(preferences))
   _ = player.put("{reader}/wishes/a", `{}`)
   _ = player.patch("{reader}/marks/a", `{"storage":"keep"}`)
+  _ = check_in(player, 0, 1000, [])
   _ = check_in(player, 1, 1000, [at("a", 60)])
   Customer {
     people: [player],

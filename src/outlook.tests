@@ -7,6 +7,7 @@ fn Home.cause(self) -> Cause { cause(@reader, @catalog, @now) }
 
 test "a reader runs out when they've heard what's on the player, at their pace" {
   var home = Home()
+  home.replace_player()
   home.wish(["a", "b"])
   expect runs_out_at(home.reader) is none
 
@@ -51,6 +52,7 @@ test "a paper that has arrived, or that the reader has finished or turned down, 
 
 test "the cause is the first thing that stands between the reader and a book" {
   var home = Home()
+  home.replace_player()
   expect home.cause() == :not_checking_in
   _ = home.check_in(0, [])
   expect home.cause() == :no_wishes_left
