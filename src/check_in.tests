@@ -79,6 +79,37 @@ test "a repaired player's word that a book is finished doesn't drop a wish to he
   }
 }
 
+test "a change to the catalog doesn't make someone else's bookmark the reader's" {
+  var home = Home()
+  home.replace_player()
+  downloads = [finished("unlisted"), Reported { ..finished("a"), recording: "p" }]
+  _ = home.check_in(0, downloads)
+  home.add_book("unlisted")
+  home.record_anew("a")
+  home.wish(["unlisted", "a"])
+  _ = home.check_in(0, downloads)
+  expect home.reader.wishes == ["unlisted", "a"]
+  expect home.reader.places.is_empty() and home.reader.marks.is_empty()
+}
+
+test "only the listening on from someone else's bookmark adds to the pace" {
+  var home = Home()
+  if each(false, true) { _ = home.check_in(0, [at("a", hour)]) }
+  home.replace_player()
+  for _ in 0..2 { _ = home.check_in(0, [at("a", 7 * hour), finished("b")]) }
+  home.now = home.now + 24h
+  _ = home.check_in(0, [at("a", 9 * hour), finished("b")])
+  expect home.reader.pace.per_day() == 2 * hour
+}
+
+test "a bookmark in an issue counts at a player's first check-in" {
+  var home = Home()
+  for id in ["sun", "mon"] { home.add_issue(id, 0) }
+  home.replace_player()
+  _ = home.check_in(0, [finished("sun"), at("mon", 60)])
+  expect home.reader.has_finished("sun") and home.position("mon") == 60
+}
+
 test "pressing play after a bookmark is lost doesn't lose the place" {
   var home = Home()
   for position in [9000, 0] { _ = home.check_in(0, [at("a", position)]) }

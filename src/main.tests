@@ -312,6 +312,22 @@ test "whatever fails, a replacement gets the last place that was acknowledged" {
   })
 }
 
+test "a second-hand player's bookmark isn't taken for the reader's, even after a crash" {
+  with_server(() => {
+    admin = log_in("admin")
+    (astrid, _) = one_minute_in(admin)
+    second_hand = give_player(admin, astrid)  // It has the same serial.
+    for sequence in 1..=2 {
+      orders = check_in(second_hand, sequence, 0, [finished("a")])
+      expect orders.json_at("resume") == `[{"title":"a","recording":"r","position":60}]`
+      kill()
+      start([])
+    }
+
+    expect admin.get("{astrid}/marks/a").json_at("is_read") == "false"
+  })
+}
+
 test "a check-in that races with a replacement counts in full or not at all" {
   with_server(() => {
     admin = log_in("admin")

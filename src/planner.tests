@@ -369,6 +369,98 @@ test "a replacement gets a series in order too" {
   expect home.check_in(900, [at("v1", 50)]).fetched() == ["v2"]
 }
 
+// ## Second-hand players
+
+fn Plan.starts(self) -> List<(Text, Int)> { @fetch.map(each => (each.title, Int(each.position))) }
+
+// The reader is 9,000 seconds into "a", and their replacement hasn't checked in yet.
+fn replaced_partway(wishes: [Str]) -> Home {
+  var home = Home()
+  home.wish(wishes)
+  _ = home.check_in(0, [at("a", 9000)])
+  home.replace_player()
+  home
+}
+
+test "someone else's word that a book is finished doesn't end it for the reader" {
+  var home = replaced_partway(["a", "b"])
+  for _ in 0..2 {
+    sent = home.check_in(0, [finished("a")])
+    expect sent.resume == [Bookmark { title: "a", recording: "r", position: 9000 }]
+    expect not sent.has_work()
+    expect home.reader.wishes == ["a", "b"] and not home.reader.marks_on("a").is_read
+  }
+
+  _ = home.check_in(0, [at("a", 9000)])
+  expect home.check_in(0, [finished("a")]).removed() == ["a"]
+  expect home.reader.marks_on("a").is_read
+}
+
+test "someone else's later bookmark doesn't move the reader's place" {
+  var home = replaced_partway(["a"])
+  for _ in 0..2 {
+    expect home.check_in(0, [at("a", 30_000)]).resume
+      == [Bookmark { title: "a", recording: "r", position: 9000 }]
+    expect home.position("a") == 9000
+  }
+}
+
+test "someone else's partly heard books stay, but are begun only once their bookmarks move" {
+  var home = home_with_series()
+  home.replace_player()
+  home.wish(["v1"])
+  for _ in 0..2 {
+    sent = home.check_in(100, [at("a", 600), at("b", 600), at("c", 600)])
+    expect sent.fetched() == ["v1"] and sent.removed() == []
+  }
+
+  _ = home.check_in(0, [at("a", 900), at("b", 600), at("c", 600), at("v1", 0)])
+  home.replace_player()
+  expect home.check_in(1000, []).starts() == [("a", 900), ("v1", 0)]
+}
+
+test "a volume that someone else finished is still to be read" {
+  var home = home_with_series()
+  home.replace_player()
+  home.wish(["v1", "v2"])
+  for _ in 0..2 { expect not home.check_in(0, [finished("v1")]).has_work() }
+  expect home.check_in(1000, []).starts() == [("v1", 0)]
+  expect not home.reader.marks_on("v1").is_read
+  expect offers.of_wishes(home.reader, home.catalog)[1] == :after_volume(1)
+
+  // The reader's own hearing ends at the same position.
+  _ = home.check_in(900, [finished("v1")])
+  expect home.reader.marks_on("v1").is_read
+}
+
+test "a volume that someone else finished lets the next one follow only if it's staying" {
+  var home = home_with_series()
+  home.replace_player()
+  home.wish(["v2"])
+  expect home.check_in(1000, [finished("v1")]).fetched() == []
+  if each(true, false) {
+    home.wish(["v1"])
+  } else {
+    home.reader.set_marks("v1", Marks { storage: :keep })
+  }
+
+  expect home.check_in(1000, [finished("v1")]).fetched() == ["v2"]
+}
+
+test "a book that someone else finished gives way, or goes two weeks after the first check-in" {
+  var home = Home()
+  home.replace_player()
+  downloads = [finished("a"), at("b", 600)]
+  _ = home.check_in(1000, downloads)
+  home.wish(["c", "d"])
+  home.now = home.now + 24h * 14
+  expect home.check_in(0, downloads).removed() == ["a"]
+  expect home.check_in(1000, downloads).removed() == []
+  home.now = home.now + 1s
+  expect home.check_in(1000, downloads).removed() == ["a"]
+  expect home.reader.places.is_empty() and home.reader.marks.is_empty()
+}
+
 // ## The limit on titles
 
 type Few = Int where 0 <= it <= 4
