@@ -4,9 +4,9 @@ import ./catalog { ByteCount, Catalog, Id, Length, Seconds, Title }
 import ./newspapers
 import ./planner { Plan }
 import ./promises {
-  asks_the_same, has_bookmark, has_true_size, is_as_reported, is_at, is_begun_book, is_fairly_read,
-  is_fresh, is_heard_only_if_moved, is_in_order, is_in_the_middle, is_not_set_back, is_owed,
-  is_protected, is_reported, keeps_place, leaves_read_book_alone, lists_the_same,
+  asks_the_same, distrusts_new_player, has_bookmark, has_true_size, is_as_reported, is_at,
+  is_begun_book, is_fairly_read, is_fresh, is_heard_only_if_moved, is_in_order, is_in_the_middle,
+  is_not_set_back, is_owed, is_protected, is_reported, keeps_place, lists_the_same,
   puts_bookmarks_right, reports_end, resumes, saves_bookmark, stays_in_order, stock_of,
   suits_reader,
 }
@@ -136,7 +136,7 @@ pub fn answer(edit reader: Reader, catalog: Catalog, report: Report, now: Moment
     }
   }
 
-  claim every id: Text { leaves_read_book_alone(old reader, reader, id) }
+  claim every id: Text { distrusts_new_player(old reader, reader, catalog, id) }
 
   record(edit reader, catalog, report, now)
   plan = planner.plan(reader, catalog, now)
@@ -183,7 +183,7 @@ fn record(edit reader: Reader, catalog: Catalog, report: Report, now: Moment) {
     succeeds
   }
 
-  claim every id: Text { leaves_read_book_alone(old reader, reader, id) }
+  claim every id: Text { distrusts_new_player(old reader, reader, catalog, id) }
 
   before = copy reader.present_player()
 

@@ -34,6 +34,7 @@ pub data Diary {
   published: Map<Text, Moment> = Map(),  // each issue
   places: Map<Text, Place> = Map(),
   reported: Map<Text, File> = Map(),  // at the present player's last check-in
+  inherited: Set<Text> = Set(),       // the books whose bookmarks are as they were at its first
   average: Int = 2 * hour,
   gaps: List<Int> = [],  // in days
   connected_at: Moment? = none,
@@ -83,6 +84,7 @@ pub fn Diary.note_check_in(edit self, files: Map<Text, File>, now: Moment) {
     if @is_news(id, file) { heard += @note_bookmark(id, file, now) }
   }
 
+  @inherited = Set.of(files.keys().filter(id => @is_inherited(id, files[id])))
   @reported = files
   for id in @places.keys() {
     is_spent = if is_issue(id) { @is_stale(id, now) } else { @has_finished(id) }
@@ -105,14 +107,15 @@ fn Diary.lacks_paper(self, now: Moment) -> Bool {
     and unheard.all(id => @reported.get(id)?.missing != 0)
 }
 
-// That's whatever a player says of a read book at its first check-in.
-fn Diary.is_from_old_hearing(self, id: Str) -> Bool {
-  @connected_at is none and @read.has(id) and not @is_begun(id)
+fn Diary.is_inherited(self, id: Str, file: File) -> Bool {
+  if is_issue(id) or file.position == 0 { return false }
+  last = @reported.get(id)
+  @connected_at is none
+    or (@inherited.has(id) and last?.voice == file.voice and last?.position == file.position)
 }
 
 fn Diary.is_news(self, id: Str, file: File) -> Bool {
-  if file.position == 0 { return false }
-  if @is_from_old_hearing(id) { return file.is_finished() }
+  if file.position == 0 or @is_inherited(id, file) { return false }
   last = @reported.get(id)
   if last?.voice == file.voice and last?.position != 0 {
     if last?.position == file.position { return false }
@@ -129,9 +132,12 @@ fn Diary.is_news(self, id: Str, file: File) -> Bool {
 // Returns the seconds of listening that it shows.
 fn Diary.note_bookmark(edit self, id: Str, file: File, now: Moment) -> Int {
   is_same_end = @has_finished(id) and file.is_finished() and @places[id].voice == file.voice
-  from = if is_same_end { file.position } else { @position_in(id, file.voice) else 0 }
-  was_finished = @has_finished(id) or @is_from_old_hearing(id)
-  if file.is_finished() and not was_finished and not is_issue(id) {
+  var from = if is_same_end { file.position } else { @position_in(id, file.voice) else 0 }
+  if @inherited.has(id) and @reported[id].voice == file.voice and not @reported[id].is_finished() {
+    from = max(from, @reported[id].position)
+  }
+
+  if file.is_finished() and not @has_finished(id) and not is_issue(id) {
     @read.add(id)
     _ = @wishes.swap_remove(id)
   }

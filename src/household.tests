@@ -44,6 +44,7 @@ type Step =
   | connect(Night)
   | replace_player(Capacity)
   | bring_back_old_player
+  | take_over_player(Capacity, List<(Book, Voice, Hours)>)  // what's free, and what was heard on it
 
 data Household {
   home: Home,
@@ -102,8 +103,14 @@ fn Household.is_in_order(self, book: Book) -> Bool {
 }
 
 fn Household.is_passed(self, id: Str) -> Bool {
-  is_leaving = @diary.storage_of(id) is :remove or @diary.has_finished(id)
+  is_leaving = @diary.storage_of(id) is :remove or @diary.has_finished(id) or @is_leftover(id)
   @diary.read.has(id) or (@was_whole(id) and not is_leaving)
+}
+
+// It was finished before the player was the reader's, and they have no use for it.
+fn Household.is_leftover(self, id: Str) -> Bool {
+  is_wanted = @diary.wishes.has(id) or @diary.is_begun(id) or @diary.storage_of(id) is :keep
+  @diary.inherited.has(id) and @diary.reported[id].is_finished() and not is_wanted
 }
 
 fn Household.is_short(self) -> Bool { @diary.stock(@home.now) < @diary.need() }
@@ -143,13 +150,18 @@ fn Household.judge(self, plan: Plan) {
   reader = @home.reader
   expect reader.present_player().outcome.stock_seconds == @diary.stock(@home.now)
   expect reader.pace.needed() == @diary.need()
+  expect Set.of(reader.wishes) == @diary.wishes
+  for id in Book.all.map(book => book.name) {
+    expect @home.position(id) == @diary.places.get(id)?.position
+    expect reader.marks_on(id).is_read == @diary.read.has(id)
+  }
 
   for removal in plan.remove {
     (id, file) = (removal.title, @files[removal.title])
     expect @diary.storage_of(id) is not :keep
     if @diary.storage_of(id) is not :remove and not is_issue(id) {
       expect not @diary.is_begun(id) and not 0 < file.position < file.voice.length
-      expect @diary.places.has(id) or file.missing > 0
+      expect @diary.places.has(id) or file.missing > 0 or @is_leftover(id)
     }
 
     if is_issue(id) {
@@ -268,6 +280,7 @@ fn Household.cause(self) -> Cause {
 // The space that finished books would give up if it were needed.
 fn Household.spare_bytes(self) -> Int {
   spare = @files.keys().filter(id => {
+    if @is_leftover(id) { return true }
     @files[id].is_finished()
       and @diary.has_finished(id)
       and @diary.places[id].voice == @files[id].voice
@@ -339,6 +352,14 @@ fn Household.take_step(edit self, step: Step) {
     :replace_player(capacity) => @swap_player(capacity, Map())
     :bring_back_old_player => if @old_player is some((capacity, files)) {
       @swap_player(capacity, files)
+    }
+    :take_over_player(free, heard) => {
+      var files = Map<Text, File>()
+      for (book, voice, hours) in heard {
+        files[book.name] = File { voice, position: min(hours * hour, voice.length), missing: 0 }
+      }
+
+      @swap_player(free + files.map((id, file) => @size(id, file.voice)).sum(), files)
     }
   }
 }

@@ -327,13 +327,20 @@ pub spec fn is_heard_only_if_moved(before: Reader, after: Reader, id: Str) -> Bo
   was.is_finished or place == was or place != Place { ..was, heard_at: place.heard_at }
 }
 
-// A player's first check-in may have bookmarks from long ago. It neither begins a book that the
-// reader has read, nor ends their wish to hear it again.
-pub spec fn leaves_read_book_alone(before: Reader, after: Reader, id: Str) -> Bool {
+// A player's first check-in may have anyone's bookmarks, so it leaves every book as it was.
+pub spec fn distrusts_new_player(before: Reader, after: Reader, catalog: Catalog, id: Str) -> Bool {
   before.player?.checked_in_at is not none
-    or before.marks.get(id)?.is_read != true
-    or ((before.places.get(id)?.is_finished == false or after.places.get(id)?.is_finished != false)
-      and (after.wishes.has(id) or not before.wishes.has(id)))
+    or catalog.titles.row(id)?.issue is not none
+    or is_left_alone(before, after, id)
+}
+
+// The reader has the same wish for this title, mark of having read it and place in it. But a
+// finished title's place may have been forgotten.
+pub spec fn is_left_alone(before: Reader, after: Reader, id: Str) -> Bool {
+  is_forgotten = before.places.get(id)?.is_finished == true and not after.places.has(id)
+  (after.wishes.has(id) or not before.wishes.has(id))
+    and (after.marks.get(id)?.is_read else false) == (before.marks.get(id)?.is_read else false)
+    and (after.places.get(id) == before.places.get(id) or is_forgotten)
 }
 
 // `resume` has the reader's place in each unfinished title whose bookmark on the player is
