@@ -1,10 +1,9 @@
 # Notes
 
 ## Open questions
-- **Is a player wiped before it goes to another reader?** Here it's assumed to be. Otherwise the last
-  reader's bookmarks are taken for the new one's, and their `finished` can end a book that the new
-  reader has partly heard, and get it removed. The service could instead distrust all bookmarks at a
-  player's first check-in, and lose what was heard on a repaired one since it last connected.
+- **What if a second-hand player has my partly heard book in another recording?** Here that copy
+  stays, and mine isn't sent. My place is saved, but playing that copy replaces it. Marking the book
+  `remove`, and wishing for it once it has gone, brings mine back at my place.
 - **May unheard back issues crowd out today's paper and new books?** Here they may, until they're over
   14 days old, and the cause is `player_full`. They could give way, as finished titles do.
 
@@ -18,6 +17,8 @@
 5. Only I and the librarians can see or change what I read. A player that was replaced is shut out.
 6. If there's a book on my wish list that I may be sent, and room for it, I'm not left short. If I am
    about to run out, a librarian can see it.
+7. What was on a player before it became mine never costs me my place, a wish or a book that I've
+   partly heard. A bookmark is mine once it moves.
 
 ## Other rules
 **Pace**
@@ -68,8 +69,12 @@
   place in an unfinished title, and nor does listening on from it. One in another recording replaces
   the place if the player had the title at its last check-in, or if the place's recording is withdrawn.
   A first report of `finished` doesn't end a second hearing of a book that's marked as read.
-- A player's first check-in neither begins a book that's marked as read nor ends a wish for it. If it
-  has a bookmark partway through one, that counts once it moves, and the book stays on the player.
+- No bookmark in a book at a player's first check-in is the reader's listening, whatever the serial.
+  Nor is it while each check-in repeats it, even if the catalog gains or corrects the book. Once it
+  moves, the rules above apply, and the pace gains no more than how far it has moved on. Bookmarks in
+  issues count from the first check-in.
+- A book with such a bookmark partway through stays on the player. One with it at the end isn't stock,
+  and goes as if finished at that first check-in, unless the reader has begun, kept or wished for it.
 - The place in a finished book, or in an old issue, is forgotten once that has left the player, unless
   it's kept.
 - A title that isn't in the catalog is left alone.
@@ -89,8 +94,8 @@
 - Ids are up to 64 ASCII letters, digits, hyphens or underscores, and names are up to 300 bytes. A
   series has up to 999 volumes, and a title up to 20 recordings.
 - A player may make 2,000 writes at once and then one a second, and otherwise gets 429. A write counts
-  once for each 1,000 wishes, marks, places and downloads that its reader has. A replacement takes
-  over what's left of that allowance.
+  once for each 1,000 wishes, marks, places and downloads that its reader has, where a bookmark that
+  came with the player counts as a place. A replacement takes over what's left of that allowance.
 - A player's `idempotency-key` header is ignored, so a repeat is done again.
 - A reader has up to 1,000 wishes, 20 newspapers, 50 preferred and 50 avoided narrators, 10,000 places
   and marks on 50,000 titles. A player is filled to 1,000 titles, and may report 2,000.

@@ -80,6 +80,11 @@ and a finished title's position stays at its end. The answer replaces all earlie
 A replacement is restored by checking in empty. After a 429, a player waits as long as `Retry-After`
 says.
 
+**Players should still be wiped between readers.** A report can't say whose a bookmark is, so none
+that a player has in a book at its first check-in is taken for the reader's. Listening from before a
+first check-in counts only once its bookmark moves, even on the reader's own repaired player. And once
+it moves it's believed, even if the reader has only played on from someone else's place.
+
 ## What's proved, and what's tested
 
 The proofs are about calls that return. They take the store and the other libraries on trust.
@@ -88,8 +93,9 @@ The proofs are about calls that return. They take the store and the other librar
 terms in src/promises.stet):
 
 - An answer never removes a title that's marked to keep. Nor does it remove a book that's partly
-  heard, or one that's whole and has no saved place, unless that's marked to be removed. A removal
-  names the bookmark that the player reported.
+  heard, or one that's whole and has no saved place, unless that's marked to be removed. But a book
+  that was already finished at the player's first check-in may go, if it's neither begun nor wished
+  for. A removal names the bookmark that the player reported.
 - A title comes to count as finished or read only if the player says so within two minutes of the
   recording's end. That the catalog remembers a withdrawn recording's length is only tested.
 - A volume is sent only if each earlier one is read, or is whole on the player and isn't removed by
@@ -101,7 +107,9 @@ terms in src/promises.stet):
 - A bookmark is saved if NOTES.md says that it counts, and nothing else changes the place in a begun
   book. That goes back in its recording only if the player had it right at its last check-in, and the
   book counts as newly heard only if the place is somewhere else.
-- A player's first check-in neither begins a book that's marked as read, nor drops a wish for it.
+- A bookmark that a player has in a book at its first check-in doesn't begin the book, change the
+  place in it, mark it as read or drop its wish. Nor does it while it's repeated unchanged. That it
+  adds nothing to the pace is only tested.
 - `resume` has the reader's place in every unfinished title whose bookmark in that recording is
   wrong, and no other position. A begun book is sent in the same recording and at that place, unless
   that recording has been withdrawn or the player has a piece of another.

@@ -4,13 +4,13 @@ import ./catalog { ByteCount, Catalog, Id, Length, Seconds, Title }
 import ./newspapers
 import ./planner { Plan }
 import ./promises {
-  asks_the_same, distrusts_new_player, has_bookmark, has_true_size, is_as_reported, is_at,
-  is_begun_book, is_fairly_read, is_fresh, is_heard_only_if_moved, is_in_order, is_in_the_middle,
-  is_not_set_back, is_owed, is_protected, is_reported, keeps_place, lists_the_same,
-  puts_bookmarks_right, reports_end, resumes, saves_bookmark, stays_in_order, stock_of,
-  suits_reader,
+  asks_the_same, distrusts_new_player, has_bookmark, has_inherited, has_true_size, is_as_reported,
+  is_at, is_begun_book, is_fairly_read, is_fresh, is_heard_only_if_moved, is_in_order,
+  is_in_the_middle, is_left_alone, is_not_set_back, is_owed, is_protected, is_reported, keeps_place,
+  lists_inherited, lists_the_same, puts_bookmarks_right, reports_end, resumes, saves_bookmark,
+  stays_in_order, stock_of, suits_reader,
 }
-import ./reader { Download, Marks, Outcome, Place, Player, Reader, Sequence }
+import ./reader { Download, Inherited, Marks, Outcome, Place, Player, Reader, Sequence }
 import ./stock
 
 const max_downloads = 2000
@@ -137,6 +137,17 @@ pub fn answer(edit reader: Reader, catalog: Catalog, report: Report, now: Moment
   }
 
   claim every id: Text { distrusts_new_player(old reader, reader, catalog, id) }
+  claim if succeeds {
+    (old reader).player is some(was)
+      and reader.player is some(player)
+      and lists_inherited(player.inherited, was, catalog, report.downloads)
+  }
+
+  claim if succeeds {
+    every id: Text {
+      if has_inherited(reader, id) { is_left_alone(old reader, reader, id) }
+    }
+  }
 
   record(edit reader, catalog, report, now)
   plan = planner.plan(reader, catalog, now)
@@ -184,6 +195,17 @@ fn record(edit reader: Reader, catalog: Catalog, report: Report, now: Moment) {
   }
 
   claim every id: Text { distrusts_new_player(old reader, reader, catalog, id) }
+  claim if succeeds {
+    (old reader).player is some(was)
+      and reader.player is some(player)
+      and lists_inherited(player.inherited, was, catalog, report.downloads)
+  }
+
+  claim if succeeds {
+    every id: Text {
+      if has_inherited(reader, id) { is_left_alone(old reader, reader, id) }
+    }
+  }
 
   before = copy reader.present_player()
 
@@ -191,13 +213,15 @@ fn record(edit reader: Reader, catalog: Catalog, report: Report, now: Moment) {
   if report.sequence < before.sequence { fail Refusal.out_of_date(before.sequence) }
 
   downloads = downloads_in(report, catalog)
-  heard = move_places(edit reader, catalog, before, downloads, now)
+  inherited = inherited_in(report, catalog, before, now)
+  heard = move_places(edit reader, catalog, before, downloads, inherited, now)
   reader.player = Player {
     ..before,
     sequence: report.sequence,
     checked_in_at: now,
     free_bytes: report.free_bytes,
     downloads,
+    inherited,
   }
 
   reader.pace.observe(heard, stock.on_player(reader, catalog, now) == 0, now)
@@ -221,12 +245,45 @@ fn downloads_in(report: Report, catalog: Catalog) -> Map<Text, Download> {
   downloads
 }
 
+// Returns the bookmarks that haven't moved since the player's first check-in, other than those in
+// issues. A title that isn't in the catalog yet may turn out to be a book.
+fn inherited_in(
+  report: Report,
+  catalog: Catalog,
+  before: Player,
+  now: Moment,
+) -> Map<Text, Inherited> {
+  claim lists_inherited(result, before, catalog, report.downloads)
+
+  var inherited = Map<Text, Inherited>()
+  for done, reported in report.downloads {
+    invariant lists_inherited(inherited, before, catalog, report.downloads[..done])
+
+    Reported { title, recording, position, finished, .. } = reported
+    last = before.inherited.get(title)
+    bookmark = Inherited {
+      recording,
+      position,
+      says_finished: finished,
+      found_at: last?.found_at else now,
+    }
+
+    is_unmoved = before.checked_in_at is none or last == bookmark
+    if is_unmoved and position > 0 and catalog.get(title)?.issue is none {
+      inherited[title] = bookmark
+    }
+  }
+
+  inherited
+}
+
 // Returns how many seconds of books have been heard.
 fn move_places(
   edit reader: Reader,
   catalog: Catalog,
   before: Player,
   downloads: Map<Text, Download>,
+  inherited: Map<Text, Inherited>,
   now: Moment,
 ) -> Int {
   claim every id: Text { asks_the_same(old reader, reader, id) }
@@ -241,13 +298,13 @@ fn move_places(
   claim every id: Text {
     if downloads.get(id) is some(download)
         and catalog.titles.row(id) is some(title)
+        and not inherited.has(id)
         and is_fresh(
           (old reader).places.get(id),
           before.downloads.get(id),
           download,
           title,
           (old reader).marks.get(id)?.is_read == true,
-          before.checked_in_at is none,
         ) {
       is_at(reader.places.get(id), download, now)
         and (title.issue is not none
@@ -260,28 +317,19 @@ fn move_places(
   }
 
   claim reader.places.size <= (old reader).places.size + downloads.size
-  claim every id in (old reader).wishes {
-    if before.checked_in_at is none and (old reader).marks.get(id)?.is_read == true {
-      reader.wishes.has(id)
-    }
+  claim every id in (old reader).wishes { reader.wishes.has(id) or not inherited.has(id) }
+  claim every id: Text {
+    if inherited.has(id) { reader.marks.get(id) == (old reader).marks.get(id) }
   }
 
-  is_new_player = before.checked_in_at is none
   var heard = 0
   for id, download in downloads {
+    if inherited.has(id) { continue }
     title = catalog.at(id)
-    is_read = reader.marks_on(id).is_read
-    previous = before.downloads.get(id)
-    if moves_place(reader.places.get(id), previous, download, title, is_read, is_new_player) {
-      if title.is_book() { heard += progress(reader.places.get(id), download) }
-      move_place(
-        edit reader,
-        id,
-        title,
-        download,
-        is_old_hearing: is_read and is_new_player,
-        now: now,
-      )
+    (saved, previous) = (reader.places.get(id), before.downloads.get(id))
+    if moves_place(saved, previous, download, title, reader.marks_on(id).is_read) {
+      if title.is_book() { heard += own_progress(before, id, saved, download, now) }
+      move_place(edit reader, id, title, download, now)
     }
   }
 
@@ -306,16 +354,12 @@ fn moves_place(
   download: Download,
   title: Title,
   is_read: Bool,
-  is_new_player: Bool,
 ) -> Bool {
   // A player with no bookmark can't wipe out the reader's.
   claim if download.position == 0 { not result }
-  claim result == is_fresh(saved, previous, download, title, is_read, is_new_player)
+  claim result == is_fresh(saved, previous, download, title, is_read)
 
   if download.position == 0 { return false }
-
-  // A player that's back from repair may be partway through a book that has been finished since.
-  if is_new_player and is_read and saved?.is_finished != false { return download.is_finished }
   if previous is some(last) and last.recording == download.recording and last.position > 0 {
     if (last.position, last.is_finished) == (download.position, download.is_finished) {
       return false
@@ -349,24 +393,30 @@ fn progress(saved: Place?, download: Download) -> Int {
   if is_fresh_start { download.position } else { max(download.position - place.position, 0) }
 }
 
-// The end of an old hearing is saved, so that the book can be cleared, but it leaves a wish
-// standing.
-fn move_place(
-  edit reader: Reader,
-  id: Str,
-  title: Title,
-  download: Download,
-  is_old_hearing: Bool,
-  now: Moment,
-) {
+// The same, but leaving out whatever came before an inherited bookmark.
+fn own_progress(before: Player, id: Str, saved: Place?, download: Download, now: Moment) -> Int {
+  heard = progress(saved, download)
+  if before.inherited.has(id) and before.downloads.get(id) is some(previous) {
+    return min(heard, progress(place_at(previous, now), download))
+  }
+
+  heard
+}
+
+fn place_at(download: Download, now: Moment) -> Place {
+  Download { recording, position, is_finished, .. } = download
+  Place { recording, position, is_finished, heard_at: now }
+}
+
+fn move_place(edit reader: Reader, id: Str, title: Title, download: Download, now: Moment) {
   claim every other: Text {
-    (other == id and download.is_finished and not is_old_hearing)
+    (other == id and download.is_finished)
       or reader.marks.get(other) == (old reader).marks.get(other)
   }
 
   claim every other: Text { asks_the_same(old reader, reader, other) }
   claim every other in (old reader).wishes {
-    reader.wishes.has(other) or (other == id and download.is_finished and not is_old_hearing)
+    reader.wishes.has(other) or (other == id and download.is_finished)
   }
 
   claim every other: Text {
@@ -376,17 +426,11 @@ fn move_place(
   claim is_at(reader.places.get(id), download, now)
   claim reader.places.size <= (old reader).places.size + 1
   claim if title.issue is none and download.is_finished and not (old reader).has_finished(id) {
-    is_old_hearing or reader.marks.get(id)?.is_read == true
+    reader.marks.get(id)?.is_read == true
   }
 
-  was_finished = is_old_hearing or reader.has_finished(id)
-  reader.places[id] = Place {
-    recording: download.recording,
-    position: download.position,
-    is_finished: download.is_finished,
-    heard_at: now,
-  }
-
+  was_finished = reader.has_finished(id)
+  reader.places[id] = place_at(download, now)
   if title.is_book() and download.is_finished and not was_finished {
     reader.drop_wish(id)
     reader.set_marks(id, Marks { ..reader.marks_on(id), is_read: true })
@@ -400,7 +444,7 @@ fn forget_spent_places(edit reader: Reader, catalog: Catalog, now: Moment) {
   claim identical(reader, Reader { ..old reader, places: reader.places })
   claim reader.places.size <= (old reader).places.size
   claim every id: Text {
-    if is_begun_book(old reader, catalog, id)
+    if ((old reader).has_begun(id) and catalog.titles.row(id)?.issue is none)
         or reader.download(id) is not none
         or reader.places.has(id) {
       reader.places.get(id) == (old reader).places.get(id)

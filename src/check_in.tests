@@ -22,8 +22,11 @@ test "an old bookmark on a repaired player counts only once it passes the place"
   var home = Home()
   _ = home.check_in(0, [at("a", 900), at("b", 900)])
   home.replace_player()
+  is_first_check_in = each(false, true)
+  if not is_first_check_in { _ = home.check_in(0, []) }
   for _ in 0..2 { _ = home.check_in(0, [at("a", 100), at("b", 950)]) }
-  expect home.position("a") == 900 and home.position("b") == 950
+  expect home.position("a") == 900
+  expect home.position("b") == if is_first_check_in { 900 } else { 950 }
   _ = home.check_in(0, [at("a", 150)])
   expect home.position("a") == 900
   _ = home.check_in(0, [at("a", 901)])
@@ -45,6 +48,7 @@ test "a repaired player's word that a book is finished doesn't end a second hear
   home.replace_player()
   for position in [0, 900] { _ = home.check_in(0, [at("a", position)]) }
   home.replace_player()
+  if each(false, true) { _ = home.check_in(0, []) }
   home.wish(["b"])
   for _ in 0..2 {
     plan = home.check_in(0, [finished("a")])
@@ -138,6 +142,7 @@ test "a first bookmark in another recording counts only if the place's is withdr
   _ = home.check_in(0, [at("a", 900), at("b", 900)])
   home.record_anew("b")
   home.replace_player()
+  _ = home.check_in(0, [])
   _ = home.check_in(0, [
     Reported { ..at("a", 5000), recording: "p" },
     Reported { ..finished("b"), recording: "p" },

@@ -43,14 +43,19 @@ fn fate(
     if not reader.has_finished(id) { return :stays }
   }
 
+  if reader.leftover_since(id) is some(found_at) { return fate_if_finished(now - found_at) }
   is_wished = reader.wishes.has(id)
   if download.position > 0 and not download.is_finished { return :stays }
   if reader.places.get(id) is some(place) {
     if not place.is_finished or place.recording != download.recording or is_wished { return :stays }
-    return if now - place.heard_at > grace { :goes } else { :goes_if_needed }
+    return fate_if_finished(now - place.heard_at)
   }
 
   if is_unheard_piece and not is_wished { :goes } else { :stays }
+}
+
+fn fate_if_finished(ago: Duration) -> Fate {
+  if ago > grace { :goes } else { :goes_if_needed }
 }
 
 // Returns what goes tonight, and what's spare, with the one that was finished longest ago first.
@@ -70,7 +75,7 @@ pub fn removables(reader: Reader, catalog: Catalog, now: Moment) -> Removables {
     removable = Removable {
       bookmark: Bookmark { title: id, recording: download.recording, position: download.position },
       bytes: max(whole - download.missing_bytes, 0),
-      heard_at: reader.places.get(id)?.heard_at,
+      heard_at: reader.leftover_since(id) else reader.places.get(id)?.heard_at,
     }
 
     match fate(reader, taste, id, title, download, now) {

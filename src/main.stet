@@ -6,6 +6,8 @@
 //   The claims on `check_in.answer` rule those out.
 // - A reader loses their place. Those claims cover a check-in, and `State.rules` is proved of every
 //   other change.
+// - Someone else's bookmarks cost a reader a place, a wish or a book. The same claims say that a
+//   bookmark that came with the player changes nothing until it moves.
 // - A player sees or changes another reader. access.stet and `State.rules` refuse that, and
 //   privacy.stet proves that no reply gives one away.
 // - A replaced player is still listened to. `sign_in` and `State.check_caller` refuse its key.

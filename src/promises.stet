@@ -5,7 +5,7 @@ import ./catalog { Catalog, Title }
 import ./check_in { Report, Reported }
 import ./offers { Fetch }
 import ./preferences { Preferences }
-import ./reader { Bookmark, Download, Place, Reader }
+import ./reader { Bookmark, Download, Inherited, Place, Player, Reader }
 
 // ## Nothing that's partly heard, unheard or kept is removed
 
@@ -21,6 +21,16 @@ pub spec fn is_whole_and_unheard(reader: Reader, id: Str) -> Bool {
   reader.player is some(player)
     and player.downloads.get(id)?.missing_bytes == 0
     and not reader.places.has(id)
+    and not is_leftover(reader, id)
+}
+
+// It was finished before the player became the reader's, and isn't begun, kept or wished for.
+spec fn is_leftover(reader: Reader, id: Str) -> Bool {
+  has_inherited(reader, id)
+    and last_report(reader, id)?.is_finished == true
+    and reader.places.get(id)?.is_finished != false
+    and reader.marks.get(id)?.storage != :keep
+    and not reader.wishes.has(id)
 }
 
 pub spec fn is_protected(reader: Reader, catalog: Catalog, id: Str) -> Bool {
@@ -38,7 +48,8 @@ pub spec fn is_read_or_at_hand(reader: Reader, id: Str) -> Bool {
     or (reader.player is some(player)
       and player.downloads.get(id)?.missing_bytes == 0
       and reader.marks.get(id)?.storage != :remove
-      and reader.places.get(id)?.is_finished != true)
+      and reader.places.get(id)?.is_finished != true
+      and not is_leftover(reader, id))
 }
 
 spec fn is_volume(catalog: Catalog, id: Str, series: Str, number: Int) -> Bool {
@@ -230,17 +241,14 @@ spec fn last_report(reader: Reader, id: Str) -> Download? {
 
 // Whether a bookmark shows where the reader is now. It does if it has moved since the player last
 // reported it, unless it was wrong then and still hasn't passed the place. One that's reported for
-// the first time does unless it would lose a place, or reopen a read book on a new player.
+// the first time does unless it would lose a place.
 pub spec fn is_fresh(
   saved: Place?,
   previous: Download?,
   download: Download,
   title: Title,
   is_read: Bool,
-  is_new_player: Bool,
 ) -> Bool {
-  is_done_with = is_read and saved?.is_finished != false
-  if is_new_player and is_done_with { return download.position > 0 and download.is_finished }
   was_reported = previous?.recording == download.recording and previous?.position != 0
   has_moved =
     previous?.position != download.position or previous?.is_finished != download.is_finished
@@ -266,10 +274,11 @@ pub spec fn is_fresh(
     }
 }
 
-spec fn is_fresh_for(reader: Reader, id: Str, download: Download, title: Title) -> Bool {
-  is_read = reader.marks.get(id)?.is_read == true
-  is_new_player = reader.player?.checked_in_at is none
-  is_fresh(reader.places.get(id), last_report(reader, id), download, title, is_read, is_new_player)
+spec fn is_fresh_for(before: Reader, after: Reader, id: Str, title: Title) -> Bool {
+  download = last_report(after, id) else return false
+  is_read = before.marks.get(id)?.is_read == true
+  not has_inherited(after, id)
+    and is_fresh(before.places.get(id), last_report(before, id), download, title, is_read)
 }
 
 pub spec fn is_at(place: Place?, download: Download, now: Moment) -> Bool {
@@ -292,7 +301,7 @@ pub spec fn saves_bookmark(
   title = catalog.titles.row(id) else return false
   finishes_book =
     title.issue is none and download.is_finished and before.places.get(id)?.is_finished != true
-  not is_fresh_for(before, id, download, title)
+  not is_fresh_for(before, after, id, title)
     or (is_at(after.places.get(id), download, now)
       and (not finishes_book or after.marks.get(id)?.is_read == true))
 }
@@ -302,7 +311,7 @@ pub spec fn keeps_place(before: Reader, after: Reader, catalog: Catalog, id: Str
   title = catalog.titles.row(id) else return true
   not is_begun_book(before, catalog, id)
     or after.places.get(id) == before.places.get(id)
-    or (last_report(after, id) is some(download) and is_fresh_for(before, id, download, title))
+    or is_fresh_for(before, after, id, title)
 }
 
 // The place has gone back in its recording only if the reader took it there: the player had it
@@ -327,22 +336,6 @@ pub spec fn is_heard_only_if_moved(before: Reader, after: Reader, id: Str) -> Bo
   was.is_finished or place == was or place != Place { ..was, heard_at: place.heard_at }
 }
 
-// A player's first check-in may have anyone's bookmarks, so it leaves every book as it was.
-pub spec fn distrusts_new_player(before: Reader, after: Reader, catalog: Catalog, id: Str) -> Bool {
-  before.player?.checked_in_at is not none
-    or catalog.titles.row(id)?.issue is not none
-    or is_left_alone(before, after, id)
-}
-
-// The reader has the same wish for this title, mark of having read it and place in it. But a
-// finished title's place may have been forgotten.
-pub spec fn is_left_alone(before: Reader, after: Reader, id: Str) -> Bool {
-  is_forgotten = before.places.get(id)?.is_finished == true and not after.places.has(id)
-  (after.wishes.has(id) or not before.wishes.has(id))
-    and (after.marks.get(id)?.is_read else false) == (before.marks.get(id)?.is_read else false)
-    and (after.places.get(id) == before.places.get(id) or is_forgotten)
-}
-
 // `resume` has the reader's place in each unfinished title whose bookmark on the player is
 // somewhere else, and no other bookmarks.
 pub spec fn puts_bookmarks_right(reader: Reader, resume: [Bookmark]) -> Bool {
@@ -362,6 +355,60 @@ pub spec fn puts_bookmarks_right(reader: Reader, resume: [Bookmark]) -> Bool {
         any bookmark in resume { bookmark.title == id }
       }
     })
+}
+
+// ## What came with a player isn't the reader's listening
+
+// A player's first check-in may have anyone's bookmarks, so it leaves every book as it was.
+pub spec fn distrusts_new_player(before: Reader, after: Reader, catalog: Catalog, id: Str) -> Bool {
+  before.player?.checked_in_at is not none
+    or catalog.titles.row(id)?.issue is not none
+    or is_left_alone(before, after, id)
+}
+
+// The reader has the same wish for this title, mark of having read it and place in it. But a
+// finished title's place may have been forgotten.
+pub spec fn is_left_alone(before: Reader, after: Reader, id: Str) -> Bool {
+  is_forgotten = before.places.get(id)?.is_finished == true and not after.places.has(id)
+  (after.wishes.has(id) or not before.wishes.has(id))
+    and (after.marks.get(id)?.is_read else false) == (before.marks.get(id)?.is_read else false)
+    and (after.places.get(id) == before.places.get(id) or is_forgotten)
+}
+
+// It's a bookmark in anything but an issue, and this is the player's first check-in, or it has been
+// the same ever since.
+spec fn came_with_player(before: Player, catalog: Catalog, reported: Reported) -> Bool {
+  reported.position > 0
+    and catalog.titles.row(reported.title)?.issue is none
+    and (before.checked_in_at is none or is_among(before.inherited, reported))
+}
+
+spec fn is_among(inherited: Map<Text, Inherited>, reported: Reported) -> Bool {
+  inherited.get(reported.title) is some(bookmark)
+    and bookmark.recording == reported.recording
+    and bookmark.position == reported.position
+    and bookmark.says_finished == reported.finished
+}
+
+// `inherited` has each listed bookmark that came with the player, and no others.
+pub spec fn lists_inherited(
+  inherited: Map<Text, Inherited>,
+  before: Player,
+  catalog: Catalog,
+  listed: [Reported],
+) -> Bool {
+  (every reported in listed {
+    if came_with_player(before, catalog, reported) { is_among(inherited, reported) }
+  })
+    and (every id, _ in inherited {
+      any reported in listed {
+        reported.title == id and came_with_player(before, catalog, reported)
+      }
+    })
+}
+
+pub spec fn has_inherited(reader: Reader, id: Str) -> Bool {
+  reader.player is some(player) and player.inherited.has(id)
 }
 
 // ## A reader isn't left short

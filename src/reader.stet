@@ -27,6 +27,10 @@ pub data Download { recording: Id, position: Seconds, is_finished: Bool, missing
 // A position in something that's on a player.
 pub data Bookmark is Json { title: Text, recording: Id, position: Seconds }
 
+// A bookmark that a player had at its first check-in, and that may be anyone's. It's kept as it was
+// reported, so that a change to the catalog can't make it seem to have moved.
+pub data Inherited { recording: Id, position: Seconds, says_finished: Bool, found_at: Moment }
+
 // A player numbers its check-ins.
 pub type Sequence = Int where it >= 0
 
@@ -48,6 +52,7 @@ pub data Player {
   free_bytes: ByteCount = 0,
   downloads: Map<Text, Download> = Map(),  // by title
   outcome: Outcome = Outcome {},
+  inherited: Map<Text, Inherited> = Map(),  // by book, until the bookmark moves
 }
 
 pub data Reader {
@@ -86,11 +91,24 @@ pub fn Reader.downloaded_titles(self) -> List<Text> {
 
 // A rough measure of how large this record is.
 pub fn Reader.entry_count(self) -> Int {
-  @wishes.size + @marks.size + @places.size + (@player?.downloads.size else 0)
+  on_player = @player.map(player => player.downloads.size + player.inherited.size) else 0
+  @wishes.size + @marks.size + @places.size + on_player
 }
 
 // Whether the reader stopped at the title's end, and hasn't started it again.
 pub fn Reader.has_finished(self, title: Str) -> Bool { @places.get(title)?.is_finished else false }
+
+// Whether the reader is partway through the title, in any recording.
+pub fn Reader.has_begun(self, title: Str) -> Bool { @places.get(title)?.is_finished == false }
+
+// A leftover is a book that was already finished when its player first checked in, and that the
+// reader has no use for. Returns the time of that check-in.
+pub fn Reader.leftover_since(self, book: Str) -> Moment? {
+  player = try @player
+  inherited = try player.inherited.get(book)
+  if player.downloads.get(book)?.is_finished != true { return none }
+  if @has_begun(book) or @is_kept(book) or @wishes.has(book) { none } else { inherited.found_at }
+}
 
 // Returns the reader's place, if they're partway through this recording of the title.
 pub fn Reader.position_in(self, title: Str, recording: Str) -> Seconds? {

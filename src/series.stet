@@ -7,7 +7,9 @@ import ./reader { Reader }
 // their player and will stay there. One that's only on its way might never arrive.
 fn is_passed(reader: Reader, id: Str) -> Bool {
   marks = reader.marks_on(id)
-  is_staying = marks.storage is not :remove and not reader.has_finished(id)
+  is_staying = marks.storage is not :remove
+    and not reader.has_finished(id)
+    and reader.leftover_since(id) is none
   marks.is_read or (reader.download(id)?.missing_bytes == 0 and is_staying)
 }
 
