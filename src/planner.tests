@@ -5,6 +5,7 @@ import ./reader { Marks }
 
 fn Plan.fetched(self) -> List<Text> { @fetch.map(each => each.title) }
 fn Plan.removed(self) -> List<Text> { @remove.map(each => each.title) }
+fn Plan.starts(self) -> List<(Text, Int)> { @fetch.map(each => (each.title, Int(each.position))) }
 
 // ## Fetching. A new reader needs 20 hours, and a book has ten.
 
@@ -361,17 +362,53 @@ test "a book that's marked to keep just as it's being removed comes back" {
   expect home.check_in(200, []).fetched() == ["b", "a"]
 }
 
-test "a replacement gets a series in order too" {
+test "a replacement gets a series in order too, apart from the volumes that are begun" {
   var home = home_with_series()
+  home.wish(["v3"])
   _ = home.check_in(0, [at("v1", 50), at("v2", 60)])
   home.replace_player()
-  expect home.check_in(1000, []).fetched() == ["v1"]
+  expect home.check_in(1000, []).fetched() == ["v1", "v2"]
   expect home.check_in(900, [at("v1", 50)]).fetched() == ["v2"]
+  expect home.check_in(800, [at("v1", 50), at("v2", 60)]).fetched() == ["v3"]
+}
+
+test "a begun volume comes back without the one before it, and the next still waits" {
+  var home = home_with_series()
+  home.wish(["v1", "v2", "v3"])
+  _ = home.check_in(0, [at("v1", 0)])
+  _ = home.check_in(0, [at("v1", 35_000), at("v2", 9000)])
+  home.reader.set_marks("v1", Marks { storage: :remove })
+  home.replace_player()
+  expect home.check_in(1000, []).starts() == [("v2", 9000)]
+  expect not home.check_in(900, [at("v2", 9000)]).needs_report()
+  expect home.reader.wishes == ["v2", "v3"] and home.reader.marks.keys() == ["v1"]
+  expect offers.of_wishes(home.reader, home.catalog)[1] == :after_volume(1)
+}
+
+test "a volume that's finished and kept comes back, but not one that's only one of those" {
+  (is_finished, is_kept) = (each(false, true), each(false, true))
+  var home = home_with_series()
+  _ = home.check_in(0, [if is_finished { finished("v2") } else { at("v2", 0) }])
+  if each(false, true) { _ = home.check_in(0, []) }  // Its place is forgotten before it's marked.
+  if is_kept {
+    home.reader.set_marks("v2", Marks { ..home.reader.marks_on("v2"), storage: :keep })
+  }
+
+  home.wish(["v2", "v3"])
+  home.replace_player()
+  expect home.check_in(1000, []).fetched() == if is_finished and is_kept { ["v2"] } else { [] }
+}
+
+test "someone else's bookmark in a volume isn't asking for it, even if it's kept" {
+  var home = home_with_series()
+  home.reader.set_marks("v2", Marks { storage: :keep })
+  home.replace_player()
+  _ = home.check_in(0, [each(at("v2", 600), finished("v2"))])
+  home.replace_player()
+  expect home.check_in(1000, []).fetched() == []
 }
 
 // ## Second-hand players
-
-fn Plan.starts(self) -> List<(Text, Int)> { @fetch.map(each => (each.title, Int(each.position))) }
 
 // The reader is 9,000 seconds into "a", and their replacement hasn't checked in yet.
 fn replaced_partway(wishes: [Str]) -> Home {
