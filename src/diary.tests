@@ -49,6 +49,11 @@ pub fn Diary.is_begun(self, id: Str) -> Bool { @places.get(id)?.is_finished() ==
 pub fn Diary.has_finished(self, id: Str) -> Bool { @places.get(id)?.is_finished() == true }
 pub fn Diary.is_offered(self, id: Str, voice: Voice) -> Bool { not @withdrawn.has((id, voice)) }
 
+pub fn Diary.has_asked_for(self, id: Str) -> Bool {
+  is_heard_and_kept = @storage_of(id) is :keep and (@read.has(id) or @places.has(id))
+  @asked.has(id) or @is_begun(id) or is_heard_and_kept
+}
+
 pub fn Diary.is_stale(self, issue: Str, now: Moment) -> Bool {
   now - (@places.get(issue)?.heard_at else @published[issue]) > 24h * 14
 }

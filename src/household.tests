@@ -99,7 +99,7 @@ fn Household.was_whole(self, id: Str) -> Bool { @diary.reported.get(id)?.missing
 
 fn Household.is_in_order(self, book: Book) -> Bool {
   earlier = Book.all.filter(other => 0 < other.volume < book.volume)
-  @diary.asked.has(book.name) or earlier.all(other => @is_passed(other.name))
+  @diary.has_asked_for(book.name) or earlier.all(other => @is_passed(other.name))
 }
 
 fn Household.is_passed(self, id: Str) -> Bool {

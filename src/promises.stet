@@ -65,10 +65,18 @@ pub spec fn has_volume(reader: Reader, catalog: Catalog, series: Str, number: In
   }
 }
 
+// The reader has asked for it out of order, or has begun it, or has finished and kept it.
+pub spec fn has_asked_for(reader: Reader, id: Str) -> Bool {
+  (marks, place) = (reader.marks.get(id), reader.places.get(id))
+  marks?.out_of_order == true
+    or place?.is_finished == false
+    or (marks?.storage == :keep and (place?.is_finished == true or marks?.is_read == true))
+}
+
 pub spec fn is_in_order(reader: Reader, catalog: Catalog, id: Str) -> Bool {
   title = catalog.titles.row(id) else return false
   volume = title.volume else return true
-  reader.marks.get(id)?.out_of_order == true
+  has_asked_for(reader, id)
     or every number in 1..volume.number { has_volume(reader, catalog, volume.series, number) }
 }
 
@@ -81,7 +89,7 @@ pub spec fn stays_in_order(
 ) -> Bool {
   volume = catalog.titles.row(id)?.volume else return true
   player = reader.player else return false
-  reader.marks.get(id)?.out_of_order == true or every number in 1..volume.number {
+  has_asked_for(reader, id) or every number in 1..volume.number {
     any earlier: Text {
       is_left = player.downloads.get(earlier)?.missing_bytes == 0
         and every removal in removals { removal.title != earlier }
@@ -505,4 +513,15 @@ pub spec fn is_owed(reader: Reader, catalog: Catalog, id: Str, now: Moment) -> B
     and (is_short(reader, catalog, now) or not is_new_wish(reader, id))
     and may_be_sent(reader, catalog, id)
     and has_room(reader, catalog, id)
+}
+
+// The reader is partway through this book, and the player has none of it, but has room for it.
+// Their recording is still in the catalog. Its series and its narrator don't come into it.
+pub spec fn is_due_back(reader: Reader, catalog: Catalog, id: Str) -> Bool {
+  title = catalog.titles.row(id) else return false
+  is_begun_book(reader, catalog, id)
+    and reader.marks.get(id)?.storage != :remove
+    and last_report(reader, id) is none
+    and has_room(reader, catalog, id)
+    and any recording in title.recordings { reader.places.get(id)?.recording == recording.id }
 }
