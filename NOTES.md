@@ -19,6 +19,8 @@
    about to run out, a librarian can see it.
 7. What was on a player before it became mine never costs me my place, a wish or a book that I've
    partly heard. A bookmark is mine once it moves.
+8. A book that I've begun comes back on my replacement when it fits, but no later volume that I haven't
+   asked for is sent ahead.
 
 ## Other rules
 **Pace**
@@ -37,6 +39,8 @@
 - A wish that's too large, or is waiting for a volume, is passed over for the next. Wishing for a
   volume doesn't wish for the earlier ones.
 - A volume may follow an unread one once the player has confirmed all of that, and it's staying there.
+- Having begun a volume, or having finished and kept it, is asking for that volume alone, and changes
+  no marks. One that's marked as read counts as finished. Keeping an unheard one isn't asking.
 - A volume that the library lacks holds back later ones. The reader can ask for the later one, or a
   librarian can add the missing one with no recordings and mark it as read.
 - A begun or kept title that's missing from the player is sent again, even if the reader deleted it

@@ -99,7 +99,8 @@ terms in src/promises.stet):
 - A title comes to count as finished or read only if the player says so within two minutes of the
   recording's end. That the catalog remembers a withdrawn recording's length is only tested.
 - A volume is sent only if each earlier one is read, or is whole on the player and isn't removed by
-  the same answer, or if the reader has asked for it out of order.
+  the same answer, or if the reader has asked for it out of order, begun it, or finished and kept it.
+  Its turn has then come, whatever the earlier ones' state.
 - No recording by an avoided narrator is sent, unless the reader has a saved place in it, or in a
   title that the player has a piece of.
 - The downloads' sizes, by the catalog or by what the player says is missing, add up to no more than

@@ -13,7 +13,7 @@
 // - A replaced player is still listened to. `sign_in` and `State.check_caller` refuse its key.
 // - One player fills the disk. player_writes.stet limits how much each may save.
 // - A reader is left short without need. `check_in.answer` is proved not to leave a player idle
-//   while a book that's needed fits. household.tests checks the pace, and making room.
+//   while a book that's begun or needed fits. household.tests checks the pace, and making room.
 // - A reader runs out unseen. household.tests looks for that too.
 
 import codec

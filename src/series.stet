@@ -1,6 +1,6 @@
 // Keeps a series in order.
 import ./catalog { Catalog, Title, Volume }
-import ./promises { has_volume, is_read_or_at_hand }
+import ./promises { has_asked_for, has_volume, is_read_or_at_hand }
 import ./reader { Reader }
 
 // Whether a book no longer holds back later volumes: the reader has read it, or all of it is on
@@ -35,22 +35,29 @@ pub fn passed_volumes(reader: Reader, catalog: Catalog) -> Set<Volume> {
   passed
 }
 
+// Whether a volume needn't wait for earlier ones. Keeping one that's unheard isn't asking for it.
+fn is_asked_for(reader: Reader, id: Str) -> Bool {
+  marks = reader.marks_on(id)
+  is_heard = marks.is_read or reader.has_finished(id)
+  marks.out_of_order or reader.has_begun(id) or (is_heard and reader.is_kept(id))
+}
+
 // Returns the number of the first volume that has to come before this title. A volume that the
 // library doesn't have yet holds it back too.
 pub fn first_awaited(reader: Reader, passed: Set<Volume>, id: Str, title: Title) -> Int? {
-  claim if result is none and title.volume is some(own) and not reader.marks_on(id).out_of_order {
+  claim if result is none and title.volume is some(own) and not has_asked_for(reader, id) {
     every number in 1..own.number { passed.has(Volume { series: own.series, number }) }
   }
 
   claim if result is some(number) {
     title.volume is some(own)
-      and not reader.marks_on(id).out_of_order
+      and not has_asked_for(reader, id)
       and 1 <= number < own.number
       and not passed.has(Volume { series: own.series, number })
   }
 
   volume = try title.volume
-  if reader.marks_on(id).out_of_order { return none }
+  if is_asked_for(reader, id) { return none }
   for number in 1..volume.number {
     if not passed.has(Volume { series: volume.series, number }) { return number }
   }
