@@ -36,10 +36,11 @@ pub fn Home.record_anew(edit self, id: Id) {
   @catalog.put(id, Title { ..@catalog.at(id), recordings: [recording] })
 }
 
-// An issue is as large and as long as a book.
-pub fn Home.add_issue(edit self, id: Id, days_ago: Int, newspaper: Id = "dn") {
+// An issue is as long as a book.
+pub fn Home.add_issue(edit self, id: Id, days_ago: Int, newspaper: Id = "dn", bytes: Int = 100) {
   issue = Issue { newspaper, date: time.date(@now - 24h * days_ago) }
-  @catalog.put(id, Title { ..@catalog.at("a"), name: id, issue })
+  recording = Recording { id: "r", narrator: "Eva", bytes, seconds: 10 * hour }
+  @catalog.put(id, Title { name: id, issue, recordings: [recording] })
 }
 
 pub fn Home.replace_player(edit self) { @reader.replace_player("P", "hash") }

@@ -1,6 +1,7 @@
 import ./catalog { Recording, Title, Volume }
 import ./check_in { Reported }
 import ./helpers { Home, at, finished, hour }
+import ./outlook
 import ./reader { Marks }
 
 fn Plan.fetched(self) -> List<Text> { @fetch.map(each => each.title) }
@@ -330,6 +331,70 @@ test "an issue that the reader had removed isn't sent again" {
   home.add_issue("mon", 0)
   home.reader.set_marks("mon", Marks { storage: :remove })
   expect home.check_in(1000, []).fetched() == []
+}
+
+// ## Back issues
+
+// The paper's issues are "d0", which is today's, to "d3". Each has 50 bytes.
+fn with_four_issues() -> Home {
+  var home = subscriber()
+  for days_ago in 0..4 { home.add_issue("d{days_ago}", days_ago, bytes: 50) }
+  home
+}
+
+fn unheard(ids: [Text]) -> List<Reported> { ids.map(id => at(id, 0)) }
+
+test "the oldest back issue gives way to today's paper, and doesn't push its way back" {
+  var home = with_four_issues()
+  home.replace_player()
+  first = home.check_in(0, unheard(["d1", "d2", "d3"]))
+  expect first.removed() == ["d3"] and first.fetched() == []
+  second = home.check_in(50, unheard(["d1", "d2"]))
+  expect second.removed() == [] and second.fetched() == ["d0"]
+  expect not home.check_in(0, unheard(["d0", "d1", "d2"])).needs_report()
+  expect home.check_in(50, unheard(["d0", "d1", "d2"])).fetched() == ["d3"]
+}
+
+test "back issues give way to a wish" {
+  var home = with_four_issues()
+  home.replace_player()
+  home.wish(["a"])
+  first = home.check_in(0, unheard(["d0", "d1", "d2", "d3"]))
+  expect first.removed() == ["d3", "d2"] and first.fetched() == []
+  second = home.check_in(100, unheard(["d0", "d1"]))
+  expect second.removed() == [] and second.fetched() == ["a"]
+  expect not home.check_in(0, unheard(["d0", "d1", "a"])).needs_report()
+}
+
+test "a begun or kept issue doesn't give way, and no other does in vain" {
+  var home = with_four_issues()
+  home.wish(["a"])
+  home.reader.set_marks("d3", Marks { storage: :keep })
+  expect not home.check_in(0, unheard(["d0", "d1", "d3"]) + [at("d2", 60)]).has_work()
+  expect outlook.runs_out_at(home.reader) == home.now
+  expect outlook.cause(home.reader, home.catalog, home.now) == :player_full
+}
+
+test "a piece of a back issue that gives way isn't completed too" {
+  var home = with_four_issues()
+  home.add_book("short", bytes: 20)
+  home.wish(["short"])
+  piece = Reported { ..at("d3", 0), missing_bytes: 5 }
+  sent = home.check_in(10, unheard(["d0", "d1", "d2"]) + [piece])
+  expect sent.removed() == ["d3"] and sent.fetched() == []
+}
+
+test "back issues give way on a player with a thousand titles, if that's enough" {
+  var home = with_four_issues()
+  (books, removed) = each((997, 1), (999, 3), (1000, 0))
+  for i in 0..books { home.add_book("x{i}") }
+  others = List.filled_by(books, i => at("x{i}", 0))
+  issues: List<Text> = ["d3", "d2", "d1"]
+  first = home.check_in(1000, others + unheard(issues))
+  expect first.removed() == issues[..removed] and first.fetched() == []
+  if removed == 0 { return }
+  second = home.check_in(1000, others + unheard(issues[removed..]))
+  expect second.removed() == [] and second.fetched() == ["d0"]
 }
 
 // ## Restoring
