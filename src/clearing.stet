@@ -2,7 +2,7 @@
 import ./catalog { ByteCount, Catalog, Title }
 import ./newspapers
 import ./preferences { Taste }
-import ./promises { is_on_player, is_protected }
+import ./promises { is_issue_in_use, is_on_player, is_protected }
 import ./reader { Bookmark, Download, Reader }
 
 // A finished book stays this long unless its space is needed, since the reader may have fallen
@@ -62,6 +62,14 @@ fn fate_if_finished(ago: Duration) -> Fate {
 pub fn removables(reader: Reader, catalog: Catalog, now: Moment) -> Removables {
   claim every each in result.due { not is_protected(reader, catalog, each.bookmark.title) }
   claim every each in result.spare { not is_protected(reader, catalog, each.bookmark.title) }
+  claim every each in result.due {
+    not is_issue_in_use(reader, catalog, each.bookmark.title, now)
+  }
+
+  claim every each in result.spare {
+    not is_issue_in_use(reader, catalog, each.bookmark.title, now)
+  }
+
   claim every each in result.due { is_on_player(reader, each.bookmark) }
   claim every each in result.spare { is_on_player(reader, each.bookmark) }
 

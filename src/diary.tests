@@ -58,6 +58,15 @@ pub fn Diary.is_stale(self, issue: Str, now: Moment) -> Bool {
   now - (@places.get(issue)?.heard_at else @published[issue]) > 24h * 14
 }
 
+pub fn Diary.is_unopened_back_issue(self, id: Str) -> Bool {
+  date = @published.get(id) else return false
+  not @places.has(id) and @published.any((_, other) => other > date)
+}
+
+pub fn Diary.is_laid_aside(self, id: Str, now: Moment) -> Bool {
+  now - @places[id].heard_at > 24h * 30
+}
+
 // Returns the reader's position, if they're partway through this recording.
 pub fn Diary.position_in(self, id: Str, voice: Voice) -> Int? {
   place = try @places.get(id)
@@ -189,5 +198,5 @@ fn Diary.stock_in(self, id: Str, file: File, now: Moment) -> Int {
   length = file.voice.length
   is_welcome = @wishes.has(id) and @avoided != file.voice
   position = @position_in(id, file.voice) else return if is_welcome { length } else { 0 }
-  if now - @places[id].heard_at > 24h * 30 { 0 } else { length - position }
+  if @is_laid_aside(id, now) { 0 } else { length - position }
 }

@@ -39,7 +39,7 @@ type Step =
   | lose_bookmarks
   | withdraw(Book, Voice)
   | offer_again(Book)
-  | publish_issue
+  | publish_issue(is_next_day: Bool)
   | pass(Days)
   | connect(Night)
   | replace_player(Capacity)
@@ -167,7 +167,7 @@ fn Household.judge(self, plan: Plan) {
     if is_issue(id) {
       is_unwelcome_piece =
         file.missing > 0 and not @diary.places.has(id) and @diary.avoided == file.voice
-      expect @diary.has_finished(id) or @diary.is_stale(id, @home.now) or is_unwelcome_piece
+      expect @diary.has_finished(id) or @diary.is_stale(id, @home.now) or is_unwelcome_piece or @diary.is_unopened_back_issue(id)
     }
 
     expect @files[removal.title].position == removal.position
@@ -228,7 +228,7 @@ fn Household.expect_stocked(edit self) {
     is_wanted = @diary.wishes.has(id) or storage is :keep or @diary.is_begun(id)
     is_due = is_wanted and storage is not :remove and (@is_short() or not @is_new_wish(id))
     if is_due and @sendable_voice(book) is some(voice) {
-      expect @still_to_come(id, voice) > @free() + @spare_bytes()
+      expect @still_to_come(id, voice) > @free() + @spare_bytes() + @back_issue_bytes_for(id)
       @was_short_of_room = true
     }
   }
@@ -291,6 +291,13 @@ fn Household.spare_bytes(self) -> Int {
   spare.sum(id => @used_by(id))
 }
 
+// The space that back issues would give up for this book.
+fn Household.back_issue_bytes_for(self, book: Str) -> Int {
+  displaces = if @diary.is_begun(book) { not @diary.is_laid_aside(book, @home.now) } else { @diary.wishes.has(book) }
+  if not displaces { return 0 }
+  @files.keys().filter(id => @diary.is_unopened_back_issue(id)).sum(id => @used_by(id))
+}
+
 fn Household.wish(edit self, id: Str) {
   @home.wish([id])
   @diary.wishes.add(id)
@@ -341,7 +348,8 @@ fn Household.take_step(edit self, step: Step) {
       @diary.withdrawn.retain(((id, _)) => id != book.name)
       @put_in_catalog(book)
     }
-    :publish_issue => {
+    :publish_issue(is_next_day) => {
+      if is_next_day { @home.now = @home.now + 24h }
       id = "dn{@sizes.size}"
       @home.add_issue(id, 0)
       @sizes[id] = 100

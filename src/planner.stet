@@ -2,10 +2,7 @@
 import ./catalog { ByteCount, Catalog }
 import ./clearing { Removables }
 import ./offers { Fetch, Offer }
-import ./promises {
-  has_true_size, is_in_order, is_on_player, is_owed, is_protected, puts_bookmarks_right, resumes,
-  suits_reader,
-}
+import ./promises { has_true_size, is_in_order, is_issue_in_use, is_on_player, is_owed, is_protected, puts_bookmarks_right, resumes, suits_reader }
 import ./reader { Bookmark, Player, Reader }
 import ./stock
 
@@ -21,6 +18,7 @@ pub data Plan {
 
 pub fn plan(reader: Reader, catalog: Catalog, now: Moment) -> Plan {
   claim every removal in result.remove { not is_protected(reader, catalog, removal.title) }
+  claim every removal in result.remove { not is_issue_in_use(reader, catalog, removal.title, now) }
   claim every removal in result.remove { is_on_player(reader, removal) }
   claim every each in result.fetch { is_in_order(reader, catalog, each.title) }
   claim every each in result.fetch {

@@ -1,5 +1,6 @@
 // The rules in NOTES.md, for claims to use. They read the stored fields directly, and call none of
 // the code that they judge. `is_short` takes the estimates in pace.stet as given.
+import time
 import unicode
 import ./catalog { Catalog, Title }
 import ./check_in { Report, Reported }
@@ -38,6 +39,16 @@ pub spec fn is_protected(reader: Reader, catalog: Catalog, id: Str) -> Bool {
   is_issue = catalog.titles.row(id) is some(title) and title.issue is not none
   is_unfinished = is_partly_heard(reader, id) or is_whole_and_unheard(reader, id)
   storage == :keep or (storage != :remove and not is_issue and is_unfinished)
+}
+
+// The reader has begun this issue, and has neither finished it nor asked to have it removed. It's at
+// most 14 days old, or has been played in that time.
+pub spec fn is_issue_in_use(reader: Reader, catalog: Catalog, id: Str, now: Moment) -> Bool {
+  issue = catalog.titles.row(id)?.issue else return false
+  is_played = reader.places.get(id) is some(place) and now - place.heard_at <= 24h * 14
+  is_partly_heard(reader, id)
+    and reader.marks.get(id)?.storage != :remove
+    and (is_played or time.days_between(issue.date, time.date(now)) <= 14)
 }
 
 // ## A series comes in order
