@@ -4,8 +4,6 @@
 - **What if a second-hand player has my partly heard book in another recording?** Here that copy
   stays, and mine isn't sent. My place is saved, but playing that copy replaces it. Marking the book
   `remove`, and wishing for it once it has gone, brings mine back at my place.
-- **May unheard back issues crowd out today's paper and new books?** Here they may, until they're over
-  14 days old, and the cause is `player_full`. They could give way, as finished titles do.
 
 ## Rules that must always hold
 1. A book that I've partly heard, or anything that I've marked to keep, is never taken off my player
@@ -21,6 +19,7 @@
    partly heard. A bookmark is mine once it moves.
 8. A book that I've begun comes back on my replacement when it fits, but no later volume that I haven't
    asked for is sent ahead.
+9. An issue that I've begun or kept is never removed to make room before I've finished it.
 
 ## Other rules
 **Pace**
@@ -61,6 +60,12 @@
   one whose length is out by over two minutes either way, until the catalog is corrected.
 - A finished title goes after 14 days, or sooner if its space is needed or the player has 1,000
   titles, the longest finished first. One that's wished for again stays.
+- A back issue is one whose paper has a newer issue with a recording, dated no later than tomorrow.
+  One that's neither begun nor kept gives way too, whole or in part, but only to what's being heard, a
+  latest issue or a wish that's due to be sent. A laid-aside book isn't those, even if it's wished for.
+- Finished titles go first, and then back issues, the oldest date first, with ties by id. That stops
+  once there's room, and none goes for a title that still wouldn't fit. A removed back issue may be
+  sent again, but never displaces another.
 - An unfinished issue goes once it's over 14 days old and hasn't been played for 14 days, unless it's
   kept.
 - A whole, unheard book stays until it's marked `remove`. An unheard piece of one goes if it's no

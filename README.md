@@ -96,6 +96,8 @@ terms in src/promises.stet):
   heard, or one that's whole and has no saved place, unless that's marked to be removed. But a book
   that was already finished at the player's first check-in may go, if it's neither begun nor wished
   for. A removal names the bookmark that the player reported.
+- An issue that's partly heard is removed only if it's marked to be, or if it's over 14 days old and
+  hasn't been played for 14 days.
 - A title comes to count as finished or read only if the player says so within two minutes of the
   recording's end. That the catalog remembers a withdrawn recording's length is only tested.
 - A volume is sent only if each earlier one is read, or is whole on the player and isn't removed by
@@ -147,7 +149,8 @@ whose present player has it. The rest of signing in is only tested.
   removing finished books, and who is on the running-low list and why. Drawn households are played
   out over many nights, and judged by a diary that works all of those out for itself
   (src/household.tests).
-- Newspapers, the order in which titles are sent, and how soon finished ones go.
+- Which issues are sent, the order in which titles are sent, and how soon finished ones go.
+- Which back issues give way, to what and in which order (src/clearing.tests).
 - That the routes save the wishes and marks that they're sent, and send the answer that was worked
   out. So are who may call each route, requests that race, and what survives a crash. A test also
   compares all that a player is sent in two worlds that differ in what another reader did.

@@ -95,6 +95,18 @@ pub fn Catalog.issues_newest_first(
   found
 }
 
+// Whether this issue's paper has a recorded one that's dated after it, and no later than `last`.
+pub fn Catalog.has_newer_issue(self, issue: Issue, last: time.Date) -> Bool {
+  for row in @titles
+      .all_by(it => it.issue)
+      .after((issue.newspaper, issue.date))
+      .through((issue.newspaper, last)) {
+    if not row.value().recordings.is_empty() { return true }
+  }
+
+  false
+}
+
 // Adds a title, or corrects one.
 pub fn Catalog.put(edit self, id: Id, take title: Title) {
   if @get(id) is some(before) {

@@ -9,12 +9,20 @@ import ./reader { Bookmark, Download, Reader }
 // asleep while it played.
 const grace = 24h * 14
 
-pub type Fate = stays | goes_if_needed | goes
+pub type Fate =
+  | stays
+  | stays_while_latest  // It's an unopened issue.
+  | goes_if_needed
+  | goes
 
 // Something that may be removed, and about how much that would free.
-pub data Removable { bookmark: Bookmark, bytes: ByteCount, heard_at: Moment? }
+pub data Removable { bookmark: Bookmark, bytes: ByteCount, heard_at: Moment?, issued_at: Moment? }
 
-pub data Removables { due: List<Removable>, spare: List<Removable> }
+pub data Removables {
+  due: List<Removable>,          // These go tonight.
+  finished: List<Removable>,     // These give way to anything, the longest finished first.
+  back_issues: List<Removable>,  // These then give way to what's pressing, the oldest first.
+}
 
 fn fate(
   reader: Reader,
@@ -30,9 +38,10 @@ fn fate(
     :automatic => {}
   }
 
+  is_unheard = download.position == 0 and not reader.places.has(id)
+
   // A piece that will never be completed would hold back the title's other recordings.
-  is_unheard_piece =
-    download.missing_bytes > 0 and download.position == 0 and not reader.places.has(id)
+  is_unheard_piece = is_unheard and download.missing_bytes > 0
   if is_unheard_piece {
     recording = title.recording(download.recording) else return :goes
     if taste.avoids(recording) { return :goes }
@@ -40,6 +49,7 @@ fn fate(
 
   if title.issue is some(issue) {
     if newspapers.is_stale(issue, reader.places.get(id)?.heard_at, now) { return :goes }
+    if is_unheard { return :stays_while_latest }
     if not reader.has_finished(id) { return :stays }
   }
 
@@ -58,23 +68,19 @@ fn fate_if_finished(ago: Duration) -> Fate {
   if ago > grace { :goes } else { :goes_if_needed }
 }
 
-// Returns what goes tonight, and what's spare, with the one that was finished longest ago first.
+spec fn may_go(reader: Reader, catalog: Catalog, removable: Removable, now: Moment) -> Bool {
+  is_on_player(reader, removable.bookmark)
+    and not is_protected(reader, catalog, removable.bookmark.title)
+    and not is_issue_in_use(reader, catalog, removable.bookmark.title, now)
+}
+
 pub fn removables(reader: Reader, catalog: Catalog, now: Moment) -> Removables {
-  claim every each in result.due { not is_protected(reader, catalog, each.bookmark.title) }
-  claim every each in result.spare { not is_protected(reader, catalog, each.bookmark.title) }
-  claim every each in result.due {
-    not is_issue_in_use(reader, catalog, each.bookmark.title, now)
-  }
-
-  claim every each in result.spare {
-    not is_issue_in_use(reader, catalog, each.bookmark.title, now)
-  }
-
-  claim every each in result.due { is_on_player(reader, each.bookmark) }
-  claim every each in result.spare { is_on_player(reader, each.bookmark) }
+  claim every each in result.due { may_go(reader, catalog, each, now) }
+  claim every each in result.finished { may_go(reader, catalog, each, now) }
+  claim every each in result.back_issues { may_go(reader, catalog, each, now) }
 
   taste = reader.preferences.taste()
-  var due = List<Removable>(), spare = List<Removable>()
+  var due = List<Removable>(), finished = List<Removable>(), back_issues = List<Removable>()
   for id, download in reader.present_player().downloads {
     title = catalog.at(id)
 
@@ -84,15 +90,21 @@ pub fn removables(reader: Reader, catalog: Catalog, now: Moment) -> Removables {
       bookmark: Bookmark { title: id, recording: download.recording, position: download.position },
       bytes: max(whole - download.missing_bytes, 0),
       heard_at: reader.leftover_since(id) else reader.places.get(id)?.heard_at,
+      issued_at: title.issue?.date.start_of_day(),
     }
 
     match fate(reader, taste, id, title, download, now) {
       :stays => {}
-      :goes_if_needed => spare.push(removable)
+      :stays_while_latest => if title.issue is some(issue)
+          and newspapers.is_back_issue(issue, catalog, now) {
+        back_issues.push(removable)
+      }
+      :goes_if_needed => finished.push(removable)
       :goes => due.push(removable)
     }
   }
 
-  spare.sort_by(removable => removable.heard_at else now)
-  Removables { due, spare }
+  finished.sort_by(removable => removable.heard_at else now)
+  back_issues.sort_by(removable => (removable.issued_at else now, removable.bookmark.title[..]))
+  Removables { due, finished, back_issues }
 }

@@ -167,7 +167,10 @@ fn Household.judge(self, plan: Plan) {
     if is_issue(id) {
       is_unwelcome_piece =
         file.missing > 0 and not @diary.places.has(id) and @diary.avoided == file.voice
-      expect @diary.has_finished(id) or @diary.is_stale(id, @home.now) or is_unwelcome_piece or @diary.is_unopened_back_issue(id)
+      expect @diary.has_finished(id)
+        or @diary.is_stale(id, @home.now)
+        or is_unwelcome_piece
+        or @diary.is_unopened_back_issue(id)
     }
 
     expect @files[removal.title].position == removal.position
@@ -293,7 +296,12 @@ fn Household.spare_bytes(self) -> Int {
 
 // The space that back issues would give up for this book.
 fn Household.back_issue_bytes_for(self, book: Str) -> Int {
-  displaces = if @diary.is_begun(book) { not @diary.is_laid_aside(book, @home.now) } else { @diary.wishes.has(book) }
+  displaces = if @diary.is_begun(book) {
+    not @diary.is_laid_aside(book, @home.now)
+  } else {
+    @diary.wishes.has(book)
+  }
+
   if not displaces { return 0 }
   @files.keys().filter(id => @diary.is_unopened_back_issue(id)).sum(id => @used_by(id))
 }

@@ -4,6 +4,7 @@
 // What must never happen, and what stops it:
 // - A partly heard or kept book is removed, a volume is sent out of order, or downloads don't fit.
 //   The claims on `check_in.answer` rule those out.
+// - A begun or kept issue is removed to make room before it's finished. They rule that out too.
 // - A reader loses their place. Those claims cover a check-in, and `State.rules` is proved of every
 //   other change.
 // - Someone else's bookmarks cost a reader a place, a wish or a book. The same claims say that a

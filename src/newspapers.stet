@@ -9,9 +9,11 @@ const days_left_alone = 14
 // Ids of issues that the reader subscribes to and hasn't finished.
 pub data Current { latest: List<Text> = [], earlier: List<Text> = [] }
 
+// Sweden is ahead of UTC, so the morning's paper can be out on what's still the day before.
+fn latest_date(now: Moment) -> time.Date { time.date(now + 24h) }
+
 pub fn current(reader: Reader, catalog: Catalog, now: Moment) -> Current {
-  // Sweden is ahead of UTC, so the morning's paper can be out on what's still the day before.
-  (first, last) = (time.date(now - 24h * days_sent), time.date(now + 24h))
+  (first, last) = (time.date(now - 24h * days_sent), latest_date(now))
   var found = Current {}
   for newspaper in reader.preferences.newspapers {
     issues = catalog.issues_newest_first(newspaper, first, last)
@@ -29,6 +31,10 @@ pub fn are_missing(reader: Reader, catalog: Catalog, now: Moment) -> Bool {
   awaited =
     current(reader, catalog, now).latest.filter(id => reader.marks_on(id).storage is not :remove)
   not awaited.is_empty() and awaited.all(id => reader.download(id)?.missing_bytes != 0)
+}
+
+pub fn is_back_issue(issue: Issue, catalog: Catalog, now: Moment) -> Bool {
+  catalog.has_newer_issue(issue, latest_date(now))
 }
 
 // Hardly anyone hears a paper to its end, so an old one that lies untouched counts as finished.

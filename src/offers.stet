@@ -18,6 +18,7 @@ pub data Offer {
   fetch: Fetch,
   seconds: Int,            // what it adds to the reader's stock
   is_only_if_short: Bool,  // It can wait until the reader needs more.
+  is_pressing: Bool,       // Back issues give way to it.
   takes_slot: Bool,        // The player has none of it, so it would be one more title.
 }
 
@@ -84,7 +85,7 @@ pub fn in_order(reader: Reader, catalog: Catalog, now: Moment) -> List<Offer> {
 
   (passed, taste) = (series.passed_volumes(reader, catalog), reader.preferences.taste())
   var offers = List<Offer>()
-  wanted = wanted_titles(reader, catalog, now)
+  Wanted { titles: wanted, pressing } = wanted_titles(reader, catalog, now)
   for done, id in wanted {
     invariant every earlier in wanted[..done] {
       if may_be_sent(reader, catalog, earlier) {
@@ -102,6 +103,7 @@ pub fn in_order(reader: Reader, catalog: Catalog, now: Moment) -> List<Offer> {
       fetch: fetch_of(reader, id, recording),
       seconds: stock.left_to_hear(reader, taste, id, title, recording, now),
       is_only_if_short: can_wait(reader, id),
+      is_pressing: pressing.has(id),
       takes_slot: reader.download(id) is none,
     })
   }
@@ -109,11 +111,14 @@ pub fn in_order(reader: Reader, catalog: Catalog, now: Moment) -> List<Offer> {
   offers
 }
 
+// The pressing titles come first. They're what's being heard, the latest issues and the wishes.
+data Wanted { titles: List<Text>, pressing: Set<Text> }
+
 // Returns all that belongs on the player, whether or not it's there. So a replacement needs no
 // steps of its own: it's restored by checking in empty.
-fn wanted_titles(reader: Reader, catalog: Catalog, now: Moment) -> List<Text> {
+fn wanted_titles(reader: Reader, catalog: Catalog, now: Moment) -> Wanted {
   claim every id: Text {
-    if is_wanted(reader, catalog, id) { result.has(id) }
+    if is_wanted(reader, catalog, id) { result.titles.has(id) }
   }
 
   var begun = List<MapEntry<Text, Place>>()
@@ -132,6 +137,7 @@ fn wanted_titles(reader: Reader, catalog: Catalog, now: Moment) -> List<Text> {
 
   wanted.extend(issues.latest)
   wanted.extend(reader.wishes.filter(id => not reader.places.has(id) or reader.has_finished(id)))
+  pressing = copy wanted
   wanted.extend(issues.earlier)
   wanted.extend(reader.marks.keys().filter(id => reader.is_kept(id)))
   wanted.extend(begun.map(entry => entry.key))
@@ -150,7 +156,8 @@ fn wanted_titles(reader: Reader, catalog: Catalog, now: Moment) -> List<Text> {
   }
 
   prove every entry in begun { wanted.has(entry.key) }
-  wanted.keys().filter(id => reader.marks_on(id).storage is not :remove)
+  titles = wanted.keys().filter(id => reader.marks_on(id).storage is not :remove)
+  Wanted { titles, pressing }
 }
 
 // Only a wish that has been neither downloaded nor heard can wait until the reader needs more.

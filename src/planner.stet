@@ -2,7 +2,10 @@
 import ./catalog { ByteCount, Catalog }
 import ./clearing { Removables }
 import ./offers { Fetch, Offer }
-import ./promises { has_true_size, is_in_order, is_issue_in_use, is_on_player, is_owed, is_protected, puts_bookmarks_right, resumes, suits_reader }
+import ./promises {
+  has_true_size, is_in_order, is_issue_in_use, is_on_player, is_owed, is_protected,
+  puts_bookmarks_right, resumes, suits_reader,
+}
 import ./reader { Bookmark, Player, Reader }
 import ./stock
 
@@ -65,35 +68,50 @@ fn fit(
 
   claim every removal in result.remove {
     (any each in removables.due { each.bookmark == removal })
-      or (any each in removables.spare { each.bookmark == removal })
+      or (any each in removables.finished { each.bookmark == removal })
+      or (any each in removables.back_issues { each.bookmark == removal })
   }
 
   claim every offer in wanted {
     if is_due(offer, shortfall, free_bytes, slots) { result.fetch.size + result.remove.size > 0 }
   }
 
-  Removables { due, spare } = removables
+  Removables { due, finished, back_issues } = removables
+  spare = finished + back_issues  // in the order that they give way
   var remove = due.map(removable => removable.bookmark), fetch = List<Fetch>()
   var room = free_bytes  // what's free now
   var expected = free_bytes + due.sum(removable => removable.bytes)  // and after the removals
-  var attainable = expected + spare.sum(removable => removable.bytes)  // and with all that's spare
   var open_slots = slots, expected_slots = slots + due.size  // the same for the number of titles
-  var still_short = shortfall, spare_used = 0, lacks_space = false
+
+  // of those that haven't given way
+  var finished_bytes = finished.sum(removable => removable.bytes)
+  var back_issue_bytes = back_issues.sum(removable => removable.bytes)
+  var spare_used = 0, displaced = Set<Text>()
+  var still_short = shortfall, lacks_space = false
   for done, offer in wanted {
     // Until there's some work, nothing has been set aside, and no offer has been due and fitted.
     invariant fetch.size + remove.size > 0
       or (room == free_bytes
         and expected == free_bytes
-        and attainable >= free_bytes
+        and finished_bytes >= 0
+        and back_issue_bytes >= 0
         and still_short == shortfall
         and open_slots == slots
         and expected_slots == slots
         and spare_used == 0
+        and displaced.is_empty()
         and every passed in wanted[..done] { not is_due(passed, shortfall, free_bytes, slots) })
 
     if offer.is_only_if_short and still_short <= 0 { continue }
+    if displaced.has(offer.fetch.title) { continue }  // It's a piece that's being removed.
     bytes = offer.fetch.bytes
-    if bytes > attainable or (offer.takes_slot and expected_slots + spare.size <= spare_used) {
+    (spare_bytes, spare_slots) = if offer.is_pressing {
+      (finished_bytes + back_issue_bytes, spare.size - spare_used)
+    } else {
+      (finished_bytes, max(finished.size - spare_used, 0))
+    }
+
+    if bytes > expected + spare_bytes or (offer.takes_slot and expected_slots + spare_slots <= 0) {
       lacks_space = true
       continue
     }
@@ -101,14 +119,21 @@ fn fit(
     while expected < bytes or (offer.takes_slot and expected_slots <= 0) {
       invariant fetch.size + remove.size > 0 or (expected == free_bytes and expected_slots == slots)
 
-      remove.push(spare[spare_used].bookmark)
-      expected += spare[spare_used].bytes
+      next = spare[spare_used]
+      remove.push(next.bookmark)
+      displaced.add(next.bookmark.title)
+      if spare_used < finished.size {
+        finished_bytes -= next.bytes
+      } else {
+        back_issue_bytes -= next.bytes
+      }
+
+      expected += next.bytes
       expected_slots += 1
       spare_used += 1
     }
 
     expected -= bytes
-    attainable -= bytes
     still_short -= offer.seconds
     if offer.takes_slot { expected_slots -= 1 }
     if bytes <= room and (open_slots > 0 or not offer.takes_slot) {

@@ -41,8 +41,8 @@ pub spec fn is_protected(reader: Reader, catalog: Catalog, id: Str) -> Bool {
   storage == :keep or (storage != :remove and not is_issue and is_unfinished)
 }
 
-// The reader has begun this issue, and has neither finished it nor asked to have it removed. It's at
-// most 14 days old, or has been played in that time.
+// The reader has begun this issue, and has neither finished it nor asked to have it removed. It's
+// at most 14 days old, or has been played in that time.
 pub spec fn is_issue_in_use(reader: Reader, catalog: Catalog, id: Str, now: Moment) -> Bool {
   issue = catalog.titles.row(id)?.issue else return false
   is_played = reader.places.get(id) is some(place) and now - place.heard_at <= 24h * 14
