@@ -185,6 +185,28 @@ test "space from a removal is used only once the player has reported it" {
   expect home.check_in(140, []).fetched() == ["b"]
 }
 
+test "a removal that keeps failing doesn't hold back a download that already fits" {
+  var home = Home()
+  home.replace_player()
+  home.wish(["b"])
+  home.reader.set_marks("a", Marks { storage: :remove })
+  for _ in 0..3 {
+    sent = home.check_in(100, [at("a", 0)])
+    expect sent.removed() == ["a"] and sent.fetched() == ["b"]
+  }
+}
+
+test "a download that fits doesn't wait while room is made for a later one" {
+  var home = Home()
+  for days_ago in 0..2 { home.add_issue("d{days_ago}", days_ago) }
+  home.wish(["b", "c"])
+  stuck = each(finished("a"), at("d1", 0))
+  for _ in 0..3 {
+    sent = home.check_in(100, [stuck])
+    expect sent.removed() == [stuck.title] and sent.fetched() == ["b"]
+  }
+}
+
 test "no more is removed than is needed, and the longest finished goes first" {
   var home = Home()
   _ = home.check_in(0, [finished("b")])
