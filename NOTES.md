@@ -4,6 +4,9 @@
 - **What if a second-hand player has my partly heard book in another recording?** Here that copy
   stays, and mine isn't sent. My place is saved, but playing that copy replaces it. Marking the book
   `remove`, and wishing for it once it has gone, brings mine back at my place.
+- **Does a title "already fit" in space that's set aside for an earlier one?** Here it doesn't. While a
+  removal is making room for a large title, the free space is kept for that too, so a smaller, later
+  one waits even if the removal keeps failing. Sending it could take the large one's room for good.
 
 ## Rules that must always hold
 1. A book that I've partly heard, or anything that I've marked to keep, is never taken off my player
@@ -42,6 +45,7 @@
   no marks. One that's marked as read counts as finished. Keeping an unheard one isn't asking.
 - A volume that the library lacks holds back later ones. The reader can ask for the later one, or a
   librarian can add the missing one with no recordings and mark it as read.
+- A removal that keeps failing doesn't hold back a download that's due and already fits.
 - A begun or kept title that's missing from the player is sent again, even if the reader deleted it
   there. So is a wished-for book. Marking it `remove` stops that.
 - Subscribers are sent the issues dated from a week ago through tomorrow, in UTC. The latest is the

@@ -123,6 +123,9 @@ terms in src/promises.stet):
   until three days after the next connection, and a player with 1,000 titles has room only to
   complete those. The pace and the time between connections are taken as estimated. A removal counts
   even if it keeps failing, so this doesn't prove that the book arrives.
+- No removal holds back a download that's due, if there's room and need for it even with all those
+  that come before it. That's proved of `fit` in src/planner.stet. That the answer passes it on is only
+  tested.
 - A report is accepted unless it's out of date, or its titles and the saved places are over 10,000
   together. It leaves alone the reader's preferences, what they've asked to keep, remove or have out
   of order, and their wishes for books whose end it doesn't report.

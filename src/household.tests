@@ -180,6 +180,13 @@ fn Household.judge(self, plan: Plan) {
   expect Set.of(plan.fetch.map(fetch => fetch.title) + plan.remove.map(each => each.title)).size
     == plan.fetch.size + plan.remove.size
 
+  // If there's room for everything, no removal holds the books back.
+  due = @due_books()
+  issue_bytes = @diary.published.keys().sum(id => @still_to_come(id, :r))
+  if not due.is_empty() and due.values().sum() + issue_bytes <= @free() {
+    expect plan.fetch.any(fetch => due.has(fetch.title))
+  }
+
   for fetch in plan.fetch {
     expect not @has_whole(fetch.title)
     if Book.from_name(fetch.title) is some(book) {
@@ -225,16 +232,24 @@ fn Household.connect(edit self, night: Night) {
 // Once the player is done, whatever else the reader needs is held back by its series, its narrator
 // or its size.
 fn Household.expect_stocked(edit self) {
-  @was_short_of_room = false
+  due = @due_books()
+  @was_short_of_room = not due.is_empty()
+  for id, bytes in due {
+    expect bytes > @free() + @spare_bytes() + @back_issue_bytes_for(id)
+  }
+}
+
+// Returns the bytes that are still to come of each book that only space could hold back.
+fn Household.due_books(self) -> Map<Text, Int> {
+  var due = Map<Text, Int>()
   for book in Book.all {
     (id, storage) = (book.name, @diary.storage_of(book.name))
     is_wanted = @diary.wishes.has(id) or storage is :keep or @diary.is_begun(id)
     is_due = is_wanted and storage is not :remove and (@is_short() or not @is_new_wish(id))
-    if is_due and @sendable_voice(book) is some(voice) {
-      expect @still_to_come(id, voice) > @free() + @spare_bytes() + @back_issue_bytes_for(id)
-      @was_short_of_room = true
-    }
+    if is_due and @sendable_voice(book) is some(voice) { due[id] = @still_to_come(id, voice) }
   }
+
+  due
 }
 
 fn Household.sendable_voice(self, book: Book) -> Voice? {

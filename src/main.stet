@@ -14,7 +14,9 @@
 // - A replaced player is still listened to. `sign_in` and `State.check_caller` refuse its key.
 // - One player fills the disk. player_writes.stet limits how much each may save.
 // - A reader is left short without need. `check_in.answer` is proved not to leave a player idle
-//   while a book that's begun or needed fits. household.tests checks the pace, and making room.
+//   while a book that's begun or needed fits. household.tests checks the pace, and clearing.tests
+//   making room.
+// - A failing removal holds back a download that already fits. `planner.fit` is proved to send it.
 // - A reader runs out unseen. household.tests looks for that too.
 
 import codec

@@ -16,7 +16,7 @@ pub data Fetch is Json { title: Text, recording: Id, bytes: ByteCount, position:
 
 pub data Offer {
   fetch: Fetch,
-  seconds: Int,            // what it adds to the reader's stock
+  seconds: Seconds,        // what it adds to the reader's stock
   is_only_if_short: Bool,  // It can wait until the reader needs more.
   is_pressing: Bool,       // Back issues give way to it.
   takes_slot: Bool,        // The player has none of it, so it would be one more title.
@@ -99,8 +99,13 @@ pub fn in_order(reader: Reader, catalog: Catalog, now: Moment) -> List<Offer> {
 
     title = catalog.at(id)
     :ready(recording) = availability(reader, passed, taste, id, title) else continue
+    fetch = fetch_of(reader, id, recording)
+
+    // Without these, the proof takes a long search.
+    prove is_in_order(reader, catalog, id)
+    prove suits_reader(reader, catalog, fetch)
     offers.push(Offer {
-      fetch: fetch_of(reader, id, recording),
+      fetch,
       seconds: stock.left_to_hear(reader, taste, id, title, recording, now),
       is_only_if_short: can_wait(reader, id),
       is_pressing: pressing.has(id),

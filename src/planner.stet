@@ -76,6 +76,13 @@ fn fit(
     if is_due(offer, shortfall, free_bytes, slots) { result.fetch.size + result.remove.size > 0 }
   }
 
+  // No removal holds back an offer that's due and fits even if all those before it are sent.
+  claim every at in 0..wanted.size {
+    if is_due_after(wanted[..at], wanted[at], shortfall, free_bytes, slots) {
+      result.fetch.has(wanted[at].fetch)
+    }
+  }
+
   Removables { due, finished, back_issues } = removables
   spare = finished + back_issues  // in the order that they give way
   var remove = due.map(removable => removable.bookmark), fetch = List<Fetch>()
@@ -83,7 +90,7 @@ fn fit(
   var expected = free_bytes + due.sum(removable => removable.bytes)  // and after the removals
   var open_slots = slots, expected_slots = slots + due.size  // the same for the number of titles
 
-  // of those that haven't given way
+  // These are what the spare titles that are left would free.
   var finished_bytes = finished.sum(removable => removable.bytes)
   var back_issue_bytes = back_issues.sum(removable => removable.bytes)
   var spare_used = 0, displaced = Set<Text>()
@@ -101,6 +108,31 @@ fn fit(
         and spare_used == 0
         and displaced.is_empty()
         and every passed in wanted[..done] { not is_due(passed, shortfall, free_bytes, slots) })
+
+    // No more has been used up than the offers so far would take.
+    invariant room >= free_bytes - bytes_of(wanted[..done])
+    invariant expected >= free_bytes - bytes_of(wanted[..done])
+    invariant still_short >= shortfall - seconds_of(wanted[..done])
+    invariant open_slots >= slots - done and expected_slots >= slots - done
+    invariant if bytes_of(wanted[..done]) <= free_bytes and done <= slots {
+      displaced.is_empty() and finished_bytes >= 0 and back_issue_bytes >= 0
+    }
+
+    invariant every at in 0..done {
+      if is_due_after(wanted[..at], wanted[at], shortfall, free_bytes, slots) {
+        fetch.has(wanted[at].fetch)
+      }
+    }
+
+    // Such an offer passes each test below. Without this, the proof takes a long search.
+    prove if is_due_after(wanted[..done], offer, shortfall, free_bytes, slots) {
+      (still_short > 0 or not offer.is_only_if_short)
+        and displaced.is_empty()
+        and finished_bytes >= 0
+        and back_issue_bytes >= 0
+        and offer.fetch.bytes <= min(room, expected)
+        and min(open_slots, expected_slots) > 0
+    }
 
     if offer.is_only_if_short and still_short <= 0 { continue }
     if displaced.has(offer.fetch.title) { continue }  // It's a piece that's being removed.
@@ -151,6 +183,21 @@ spec fn is_due(offer: Offer, shortfall: Int, free_bytes: Int, slots: Int) -> Boo
     and (slots > 0 or not offer.takes_slot)
     and (shortfall > 0 or not offer.is_only_if_short)
 }
+
+spec fn is_due_after(
+  earlier: [Offer],
+  offer: Offer,
+  shortfall: Int,
+  free_bytes: Int,
+  slots: Int,
+) -> Bool {
+  bytes_of(earlier) + offer.fetch.bytes <= free_bytes
+    and earlier.size < slots
+    and (seconds_of(earlier) < shortfall or not offer.is_only_if_short)
+}
+
+spec fn bytes_of(wanted: [Offer]) -> Int { wanted.sum(offer => offer.fetch.bytes) }
+spec fn seconds_of(wanted: [Offer]) -> Int { wanted.sum(offer => offer.seconds) }
 
 pub fn Plan.has_work(self) -> Bool { not @remove.is_empty() or not @fetch.is_empty() }
 
