@@ -84,12 +84,33 @@ def give_player(admin, reader):
     return call(admin, "POST", f"{reader}/player", {"serial": "P1"})["key"]
 
 
-def check_in(player, label, sequence, titles):
-    downloads = [
-        {"title": title, "recording": longest_id("r", 0), "position": 60} for title in titles
-    ]
+def check_in(player, label, sequence, titles, **fields):
+    download = {"recording": longest_id("r", 0), "position": 60, **fields}
+    downloads = [dict(download, title=title) for title in titles]
     report = {"sequence": sequence, "free_bytes": 10**15, "downloads": downloads}
     return timed(label, player, "POST", "/check-ins", report)
+
+
+def a_second_hand_player(admin, reader, begun, wished):
+    player = give_player(admin, reader)
+    for sequence in range(2):
+        titles = begun[:1000] + wished
+        orders = check_in(player, "second-hand", sequence, titles, position=36000, finished=True)
+        assert [bookmark["position"] for bookmark in orders["resume"]] == [60] * 1000
+        assert orders["remove"] == []
+    assert len(timed("wishes", admin, "GET", f"{reader}/wishes")["wishes"]) == 1000
+
+
+def a_player_full_of_back_issues(admin, reader, newspaper):
+    yesterday = datetime.datetime.now(datetime.timezone.utc).date() - datetime.timedelta(1)
+    issue = {"newspaper": newspaper, "date": yesterday.isoformat()}
+    body = {"name": "A paper", "issue": issue, "recordings": recordings(1)}
+    issues = [longest_id("back", i) for i in range(2000)]
+    together(lambda title: call(admin, "PUT", f"/issues/{title}", body), issues)
+
+    # They all have to go, to make room for a thousand begun books.
+    orders = check_in(give_player(admin, reader), "back issues", 0, issues, position=0)
+    assert [bookmark["title"] for bookmark in orders["remove"]] == sorted(issues)
 
 
 def a_player_gone_wrong(player, reader):
@@ -147,6 +168,8 @@ try:
     server.wait()
     server = start()
     assert len(timed("reader", admin, "GET", reader)["titles"]) == 10_000
+    a_second_hand_player(admin, reader, begun, wished)
+    a_player_full_of_back_issues(admin, reader, newspapers[0])
     player = give_player(admin, reader)
     orders = check_in(player, "replacement", 0, [])
     assert [fetch["position"] for fetch in orders["fetch"]] == [60] * 1000
