@@ -95,16 +95,14 @@ pub fn Catalog.issues_newest_first(
   found
 }
 
-// Whether this issue's paper has a recorded one that's dated after it, and no later than `last`.
-pub fn Catalog.has_newer_issue(self, issue: Issue, last: time.Date) -> Bool {
-  for row in @titles
-      .all_by(it => it.issue)
-      .after((issue.newspaper, issue.date))
-      .through((issue.newspaper, last)) {
-    if not row.value().recordings.is_empty() { return true }
+// Returns the date of the paper's newest recorded issue, through `last`.
+pub fn Catalog.newest_date(self, newspaper: Str, last: time.Date) -> time.Date? {
+  for row in @titles.all_by(it => it.issue).under(newspaper).through((newspaper, last)).reversed() {
+    title = row.value()
+    if not title.recordings.is_empty() { return title.issue?.date }
   }
 
-  false
+  none
 }
 
 // Adds a title, or corrects one.

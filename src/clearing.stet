@@ -80,6 +80,7 @@ pub fn removables(reader: Reader, catalog: Catalog, now: Moment) -> Removables {
   claim every each in result.back_issues { may_go(reader, catalog, each, now) }
 
   taste = reader.preferences.taste()
+  superseded = newspapers.superseded(reader, catalog, now)
   var due = List<Removable>(), finished = List<Removable>(), back_issues = List<Removable>()
   for id, download in reader.present_player().downloads {
     title = catalog.at(id)
@@ -95,10 +96,7 @@ pub fn removables(reader: Reader, catalog: Catalog, now: Moment) -> Removables {
 
     match fate(reader, taste, id, title, download, now) {
       :stays => {}
-      :stays_while_latest => if title.issue is some(issue)
-          and newspapers.is_back_issue(issue, catalog, now) {
-        back_issues.push(removable)
-      }
+      :stays_while_latest => if superseded.has(id) { back_issues.push(removable) }
       :goes_if_needed => finished.push(removable)
       :goes => due.push(removable)
     }

@@ -33,8 +33,19 @@ pub fn are_missing(reader: Reader, catalog: Catalog, now: Moment) -> Bool {
   not awaited.is_empty() and awaited.all(id => reader.download(id)?.missing_bytes != 0)
 }
 
-pub fn is_back_issue(issue: Issue, catalog: Catalog, now: Moment) -> Bool {
-  catalog.has_newer_issue(issue, latest_date(now))
+// Returns the issues on the player whose paper has a newer one out.
+pub fn superseded(reader: Reader, catalog: Catalog, now: Moment) -> Set<Text> {
+  var newest = Map<Text, time.Date?>(), found = Set<Text>()
+  for id in reader.downloaded_titles() {
+    Issue { newspaper, date } = catalog.at(id).issue else continue
+    if not newest.has(newspaper) {
+      newest[newspaper] = catalog.newest_date(newspaper, latest_date(now))
+    }
+
+    if newest[newspaper] is some(later) and date < later { found.add(id) }
+  }
+
+  found
 }
 
 // Hardly anyone hears a paper to its end, so an old one that lies untouched counts as finished.

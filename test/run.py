@@ -102,11 +102,16 @@ def a_second_hand_player(admin, reader, begun, wished):
 
 
 def a_player_full_of_back_issues(admin, reader, newspaper):
-    yesterday = datetime.datetime.now(datetime.timezone.utc).date() - datetime.timedelta(1)
-    issue = {"newspaper": newspaper, "date": yesterday.isoformat()}
-    body = {"name": "A paper", "issue": issue, "recordings": recordings(1)}
-    issues = [longest_id("back", i) for i in range(2000)]
-    together(lambda title: call(admin, "PUT", f"/issues/{title}", body), issues)
+    def add_issues(word, days_ago, recorded):
+        date = datetime.datetime.now(datetime.timezone.utc).date() - datetime.timedelta(days_ago)
+        issue = {"newspaper": newspaper, "date": date.isoformat()}
+        body = {"name": "A paper", "issue": issue, "recordings": recorded}
+        titles = [longest_id(word, i) for i in range(2000)]
+        together(lambda title: call(admin, "PUT", f"/issues/{title}", body), titles)
+        return titles
+
+    issues = add_issues("back", 2, recordings(1))
+    add_issues("unrecorded", 1, [])  # These mustn't be searched once for each back issue.
 
     # They all have to go, to make room for a thousand begun books.
     orders = check_in(give_player(admin, reader), "back issues", 0, issues, position=0)
