@@ -216,6 +216,15 @@ test "a file that isn't in the catalog is ignored" {
   expect home.reader.places.is_empty()
 }
 
+test "the bookmarks that came with a player count toward the size of its reader's record" {
+  var home = Home()
+  home.replace_player()
+  _ = home.check_in(0, [at("a", 5), at("holiday-songs", 5)])
+  expect home.reader.entry_count() == 3
+  _ = home.check_in(0, [])
+  expect home.reader.entry_count() == 0
+}
+
 test "a player can't make a reader's record grow without limit" {
   var home = Home()
   for i in 0..10_001 { home.add_book("b{i}") }
