@@ -72,7 +72,7 @@ and a finished title's position stays at its end. The answer replaces all earlie
 - `remove`: delete each of these, unless its position has moved from the one given.
 - `fetch`: download these in order, and set each one's bookmark to `position`. They fit in
   `free_bytes` even if every removal fails. Go on with no other download.
-- `resume`: set these bookmarks, which the player has lost.
+- `resume`: set these bookmarks, which the player has lost or has wrong.
 - `check_in_again`: report back when all that's done. The space that was freed is filled then, and
   the reader can go back from a resumed bookmark. If something keeps failing, leave it until the next
   night.
@@ -102,7 +102,7 @@ terms in src/promises.stet):
   recording's end. That the catalog remembers a withdrawn recording's length is only tested.
 - A volume is sent only if each earlier one is read, or is whole on the player and isn't removed by
   the same answer, or if the reader has asked for it out of order, begun it, or finished and kept it.
-  Its turn has then come, whatever the earlier ones' state.
+  In those last three cases its turn has come, whatever the earlier ones' state.
 - No recording by an avoided narrator is sent, unless the reader has a saved place in it, or in a
   title that the player has a piece of.
 - The downloads' sizes, by the catalog or by what the player says is missing, add up to no more than
