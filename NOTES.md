@@ -1,12 +1,10 @@
 # Notes
 
 ## Open questions
-- **What if a second-hand player has my partly heard book in another recording?** Here that copy
-  stays, and mine isn't sent. My place is saved, but playing that copy replaces it. Marking the book
-  `remove`, and wishing for it once it has gone, brings mine back at my place.
-- **Does a title "already fit" in space that's set aside for an earlier one?** Here it doesn't. While a
-  removal is making room for a large title, the free space is kept for that too, so a smaller, later
-  one waits even if the removal keeps failing. Sending it could take the large one's room for good.
+- **Should a reserve leave room for tomorrow's paper?** Here it doesn't. A whole, unheard book never
+  gives way, so on a nearly full player a reserve can take the room that a later issue needs.
+- **Should a book that's heard on the side skip the next volume?** Here it does. If I'm still hearing
+  volume 1 and begin a later wish, volume 2 is `skipped`, and volume 3 waits until I begin it.
 
 ## Rules that must always hold
 1. A book that I've partly heard, or anything that I've marked to keep, is never taken off my player
@@ -14,15 +12,24 @@
 2. I'm never sent a later volume ahead of an earlier one that I haven't read, unless I ask.
 3. What my player is told to download always fits. Space counts only once the player has said that
    it's free.
-4. I never lose my place in a book, even if my player is replaced.
+4. I never lose my place in a book, even if my player is replaced. But see the second-hand limit.
 5. Only I and the librarians can see or change what I read. A player that was replaced is shut out.
 6. If there's a book on my wish list that I may be sent, and room for it, I'm not left short. If I am
-   about to run out, a librarian can see it.
+   about to run out, a librarian can see it. Space that's set aside for an earlier title isn't room.
 7. What was on a player before it became mine never costs me my place, a wish or a book that I've
-   partly heard. A bookmark is mine once it moves.
+   partly heard. A bookmark is mine once it moves. But see the second-hand limit.
 8. A book that I've begun comes back on my replacement when it fits, but no later volume that I haven't
-   asked for is sent ahead.
+   asked for is sent ahead. But see the second-hand limit.
 9. An issue that I've begun or kept is never removed to make room before I've finished it.
+10. With a reserve, I can give up any one book or series and still not be short, if I have other wishes
+    that may be sent and there's room.
+11. A stalled book is never counted as something for me to hear, and stalling never costs me the book,
+    my place, a mark or a wish.
+12. An answer with a reserve fetches all that it would have fetched without one.
+
+**The second-hand limit,** on rules 4, 7 and 8. A second-hand player's copy of my book in another
+recording stays, and holds mine back. My place is saved, but playing that copy replaces it. README.md
+has the way round.
 
 ## Other rules
 **Pace**
@@ -32,20 +39,42 @@
   doesn't fall while the reader has nothing to hear. Check-ins within 12 hours are one connection.
 - Only books count, toward both pace and stock. A book that's neither wished for nor begun isn't
   stock, and nor is one that has been laid aside for over 30 days, or whose recording is withdrawn,
-  or that's marked `remove`, or an unheard one by an avoided narrator. A wished-for book that's
-  never started counts as stock for as long as it's wished for.
+  or that's marked `remove`, or an unheard one by an avoided narrator, or a stalled one.
+
+**Stalled books**
+- A book is stalled for the first of these reasons that applies, unless it's marked `remove`.
+  "Unstarted" means wished for and not begun, so it includes a finished book that's wished for again.
+  - `stopped`: it's begun, and at this player's latest check-in its place hadn't moved for over 6 days.
+    That counts from no earlier than the player's first check-in, where that was recorded.
+  - `skipped`: it's unstarted, and was whole on the player at one check-in, and the next showed that the
+    reader had newly begun, or heard right through, a later wish outside its series. That lasts, on any
+    player, until it's begun, or its wish is dropped or made again.
+  - `after_volume`: it's unstarted, isn't asked for, and follows an unread, stalled volume. That's any
+    earlier one in its series, on the player or not, even if another edition of it is read.
+- "Later" goes by the wish list as that next check-in finds it. Finishing a book that was already begun,
+  or that already counted as finished, skips nothing.
+- Unless it's read, a stalled book doesn't let later volumes follow.
 
 **Sending**
-- The order is: what's being heard, the latest issues, wishes, earlier issues, what's kept, and what's
-  laid aside. New wishes are sent only while the reader is short, and the rest whenever they fit.
+- The order is: what's being heard, the latest issues, wishes, earlier issues, what's kept, what's laid
+  aside, what's skipped (even if it's kept), and the reserve. New wishes are sent only while the reader
+  is short or as a reserve, and the rest whenever they fit.
+- The preference `reserve` is true unless it's set. With it, each wish that was left only because the
+  reader wasn't short is sent, in order, if they'd be short without whichever book or whole series,
+  other than the wish's own, holds most of their stock. That stock includes what the same answer sends
+  or sets room aside for.
+- Finished titles give way to a reserve, back issues don't, and lack of room for it isn't `player_full`.
+  Once the player has a piece of it, it's completed like any other wish.
 - A wish that's too large, or is waiting for a volume, is passed over for the next. Wishing for a
   volume doesn't wish for the earlier ones.
-- A volume may follow an unread one once the player has confirmed all of that, and it's staying there.
+- A volume may follow an unread one once the player has confirmed all of that, and it's staying there
+  and isn't stalled.
 - Having begun a volume, or having finished and kept it, is asking for that volume alone, and changes
   no marks. One that's marked as read counts as finished. Keeping an unheard one isn't asking.
 - A volume that the library lacks holds back later ones. The reader can ask for the later one, or a
   librarian can add the missing one with no recordings and mark it as read.
-- A removal that keeps failing doesn't hold back a download that's due and already fits.
+- A removal that keeps failing doesn't hold back a download that's due and already fits. But space
+  that's set aside for an earlier title isn't free for a later one, however long the removal fails.
 - A begun or kept title that's missing from the player is sent again, even if the reader deleted it
   there. So is a wished-for book. Marking it `remove` stops that.
 - Subscribers are sent the issues dated from a week ago through tomorrow, in UTC. The latest is the
@@ -66,7 +95,8 @@
   titles, the longest finished first. One that's wished for again stays.
 - A back issue is one whose paper has a newer issue with a recording, dated no later than tomorrow.
   One that's neither begun nor kept gives way too, whole or in part, but only to what's being heard, a
-  latest issue or a wish that's due to be sent. A laid-aside book isn't those, even if it's wished for.
+  latest issue or a wish that's due to be sent. A laid-aside or skipped book isn't those, even if it's
+  wished for.
 - Finished titles go first, and then back issues, the oldest date first, with ties by id. That stops
   once there's room, and none goes for a title that still wouldn't fit. A removed back issue may be
   sent again, but never displaces another.
@@ -95,6 +125,12 @@
 **Running low**
 - A reader whose player has never checked in, or who has none, is listed first, with no date.
 - The date goes by the stock at the last check-in, whatever has been marked or wished for since.
+- A reader is `not_listening`, however large their stock, once check-ins spanning over 6 days have each
+  shown some stock, and none after the first has moved a place in a book. Their date is the first of
+  those. Only `no_player` and `not_checking_in` come before that cause. A moved place in a book, a
+  check-in with no stock or a new player starts the count again.
+- That doesn't apply while a reader is `newspapers_only`, though the days are still counted. For a
+  player that was saved with no count, it starts at the last check-in, if that showed some stock.
 - A `newspapers_only` reader runs out three days after their player was due. They've run out already
   if they have no subscription (`no_wishes_left`), or if their last check-in had none of the latest
   issues that they're waiting for. If a narrator held those back, the cause is `wishes_held`.
