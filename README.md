@@ -71,7 +71,8 @@ and a finished title's position stays at its end. The answer replaces all earlie
 
 - `remove`: delete each of these, unless its position has moved from the one given.
 - `fetch`: download these in order, and set each one's bookmark to `position`. They fit in
-  `free_bytes` even if every removal fails. Go on with no other download.
+  `free_bytes` even if every removal fails. Go on with no other download. Space that's set aside for an
+  earlier title isn't free for a later one, which waits even if the removal keeps failing.
 - `resume`: set these bookmarks, which the player has lost or has wrong.
 - `check_in_again`: report back when all that's done. The space that was freed is filled then, and
   the reader can go back from a resumed bookmark. If something keeps failing, leave it until the next
@@ -84,6 +85,11 @@ says.
 that a player has in a book at its first check-in is taken for the reader's. Listening from before a
 first check-in counts only once its bookmark moves, even on the reader's own repaired player. And once
 it moves it's believed, even if the reader has only played on from someone else's place.
+
+**A second-hand player's copy of the reader's book, in another recording, stays and holds theirs
+back.** Their place is saved, but playing that copy replaces it. To get round that, mark the book
+`remove` before it's played, and wish for it again once a check-in has shown that it's gone. Their own
+recording then comes back at their place.
 
 ## What's proved, and what's tested
 

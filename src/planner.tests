@@ -543,6 +543,24 @@ test "someone else's partly heard books stay, but are begun only once their book
   expect home.check_in(1000, []).starts() == [("a", 900), ("v1", 0)]
 }
 
+test "a copy in another recording holds back the reader's own, until it's removed and wished for" {
+  var home = replaced_partway(["a"])
+  by_per = Recording { id: "p", narrator: "Per", bytes: 70, seconds: hour }
+  home.catalog.put("a", Title {
+    name: "a",
+    recordings: [by_per, home.catalog.at("a").recordings[0]],
+  })
+
+  other = Reported { ..at("a", each(0, 600)), recording: "p" }
+  expect not home.check_in(1000, [other]).needs_report()
+  home.reader.set_marks("a", Marks { storage: :remove })
+  expect home.check_in(1000, [other]).removed() == ["a"]
+  expect not home.check_in(1000, []).has_work()
+  home.wish(["a"])
+  expect home.check_in(1000, []).fetch
+    == [Fetch { title: "a", recording: "r", bytes: 100, position: 9000 }]
+}
+
 test "a volume that someone else finished is still to be read" {
   var home = home_with_series()
   home.replace_player()
