@@ -11,6 +11,7 @@ import ./promises {
   resumes, saves_bookmark, stays_in_order, stock_of, suits_reader,
 }
 import ./reader { Download, Inherited, Marks, Outcome, Place, Player, Reader, Sequence }
+import ./stalls
 import ./stock
 
 const max_downloads = 2000
@@ -160,9 +161,10 @@ pub fn answer(edit reader: Reader, catalog: Catalog, report: Report, now: Moment
   }
 
   record(edit reader, catalog, report, now)
-  plan = planner.plan(reader, catalog, now)
+  stalled = stalls.find(reader, catalog)
+  plan = planner.plan(reader, catalog, stalled, now)
   outcome = Outcome {
-    stock_seconds: stock.on_player(reader, catalog, now),
+    stock_seconds: stock.on_player(reader, catalog, stalled, now),
     has_work: plan.has_work(),
     lacks_space: plan.lacks_space,
     lacks_paper: newspapers.are_missing(reader, catalog, now),
@@ -232,9 +234,15 @@ fn record(edit reader: Reader, catalog: Catalog, report: Report, now: Moment) {
     free_bytes: report.free_bytes,
     downloads,
     inherited,
+    first_checked_in_at: if before.checked_in_at is none {
+      now
+    } else {
+      before.first_checked_in_at
+    },
   }
 
-  reader.pace.observe(heard, stock.on_player(reader, catalog, now) == 0, now)
+  has_run_out = stock.on_player(reader, catalog, stalls.find(reader, catalog), now) == 0
+  reader.pace.observe(heard, has_run_out, now)
   forget_spent_places(edit reader, catalog, now)
   if reader.places.size > max_places { fail Refusal.too_many_places }
 }

@@ -2,6 +2,7 @@
 // the rules in NOTES.md, and calls none of the service's code, so that it can judge the service.
 import ./helpers { hour }
 import ./reader { Storage }
+import ./stalls { Reason }
 
 const day = 24 * hour
 
@@ -10,6 +11,17 @@ pub table Voice | narrator: Str | length: Int | extra_bytes: Int {
   r             | "Eva"         | 10 * hour   | 0
   p             | "Per"         | 8 * hour    | 20
 }
+
+pub table Book | bytes: Int | volume: Int {
+  first        | 100        | 1
+  second       | 160        | 2
+  third        | 40         | 3
+  novel        | 220        | 0
+  poems        | 30         | 0
+}
+
+// Returns 0 for a title that isn't in the one series.
+fn volume_of(id: Str) -> Int { Book.from_name(id)?.volume else 0 }
 
 // A title on the player.
 pub data File { voice: Voice, position: Int, missing: Int, was_finished: Bool = false }
@@ -38,6 +50,7 @@ pub data Diary {
   average: Int = 2 * hour,
   gaps: List<Int> = [],  // in days
   connected_at: Moment? = none,
+  first_connected_at: Moment? = none,
   stock_then: Int = 0,
   lacked_paper: Bool = false,
   heard: Int = 0,  // since then
@@ -67,6 +80,25 @@ pub fn Diary.is_laid_aside(self, id: Str, now: Moment) -> Bool {
   now - @places[id].heard_at > 24h * 30
 }
 
+pub fn Diary.stall(self, id: Str) -> Reason? {
+  if is_issue(id) or @storage_of(id) is :remove { return none }
+  if @is_begun(id) {
+    six_days_before = try @connected_at - 24h * 6
+    is_stopped =
+      @places[id].heard_at < six_days_before and try @first_connected_at < six_days_before
+    return if is_stopped { :stopped } else { none }
+  }
+
+  if not @wishes.has(id) { return none }
+  is_held = Book.all.any(other => {
+    0 < other.volume < volume_of(id)
+      and not @read.has(other.name)
+      and @stall(other.name) is not none
+  })
+
+  if is_held and not @has_asked_for(id) { :after_volume } else { none }
+}
+
 // Returns the reader's position, if they're partway through this recording.
 pub fn Diary.position_in(self, id: Str, voice: Voice) -> Int? {
   place = try @places.get(id)
@@ -90,6 +122,7 @@ pub fn Diary.voice_for(self, id: Str) -> Voice? {
 pub fn Diary.note_new_player(edit self) {
   @reported.clear()
   @connected_at = none
+  @first_connected_at = none
 }
 
 pub fn Diary.note_check_in(edit self, files: Map<Text, File>, now: Moment) {
@@ -107,6 +140,7 @@ pub fn Diary.note_check_in(edit self, files: Map<Text, File>, now: Moment) {
     }
   }
 
+  @first_connected_at = @first_connected_at else now
   @note_listening(heard, now)
   @stock_then = @stock(now)
   @lacked_paper = @lacks_paper(now)
@@ -167,14 +201,14 @@ fn Diary.note_listening(edit self, heard: Int, now: Moment) {
     return
   }
 
-  if @connected_at is some(then) {
+  if replace(edit @connected_at, now) is some(then) {
     days = (now - then).seconds() / day
     average = (7 * @average + min(@heard + heard, days * day)) / (7 + days)
     if average > @average or @stock(now) > 0 { @average = average }
     @gaps.push(min(days, 60))
   }
 
-  (@connected_at, @heard) = (now, 0)
+  @heard = 0
 }
 
 pub fn Diary.per_day(self) -> Int { max(@average, hour / 2) }
@@ -195,6 +229,7 @@ pub fn Diary.stock(self, now: Moment) -> Int {
 fn Diary.stock_in(self, id: Str, file: File, now: Moment) -> Int {
   if is_issue(id) or file.missing > 0 or file.is_finished() { return 0 }
   if @storage_of(id) is :remove or not @is_offered(id, file.voice) { return 0 }
+  if @stall(id) is not none { return 0 }
   length = file.voice.length
   is_welcome = @wishes.has(id) and @avoided != file.voice
   position = @position_in(id, file.voice) else return if is_welcome { length } else { 0 }

@@ -24,9 +24,22 @@ pub fn Home.new() -> Home {
   home
 }
 
-// A book has one recording, "r", which lasts ten hours.
-pub fn Home.add_book(edit self, id: Id, bytes: Int = 100, volume: Volume? = none) {
-  recording = Recording { id: "r", narrator: "Eva", bytes, seconds: 10 * hour }
+// Its books "a" to "d", and the series "v1" to "v3", each last just as long as a new reader needs.
+pub fn Home.with_long_books(wishes: [Str]) -> Home {
+  var home = Home()
+  for id in ["a", "b", "c", "d"] { home.add_book(id, hours: 20) }
+  for number in 1..=3 {
+    // A series may have the same id as a book that isn't in it.
+    home.add_book("v{number}", volume: Volume { series: "a", number }, hours: 20)
+  }
+
+  home.wish(wishes)
+  home
+}
+
+// A book has one recording, "r".
+pub fn Home.add_book(edit self, id: Id, bytes: Int = 100, volume: Volume? = none, hours: Int = 10) {
+  recording = Recording { id: "r", narrator: "Eva", bytes, seconds: hours * hour }
   @catalog.put(id, Title { name: id, volume, recordings: [recording] })
 }
 
@@ -54,6 +67,8 @@ pub fn Home.check_in(edit self, free_bytes: ByteCount, downloads: [Reported]) ->
   check_in.answer(edit @reader, @catalog, Report { sequence, free_bytes, downloads }, @now)
 }
 
+pub fn Home.pass(edit self, duration: Duration) { @now = @now + duration }
+pub fn Home.last_stock(self) -> Int { @reader.present_player().outcome.stock_seconds }
 pub fn Home.position(self, title: Str) -> Int? { @reader.places.get(title)?.position }
 
 pub fn at(title: Id, position: Seconds) -> Reported { Reported { title, recording: "r", position } }

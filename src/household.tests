@@ -3,7 +3,7 @@
 import server/store
 import ./catalog { Recording, Title, Volume }
 import ./check_in { Reported }
-import ./diary { Diary, File, Voice, is_issue }
+import ./diary { Book, Diary, File, Voice, is_issue }
 import ./helpers { Home, hour }
 import ./offers { Fetch }
 import ./outlook { Cause }
@@ -11,15 +11,8 @@ import ./outlook_routes { RunningLow, Wanted }
 import ./planner { Plan }
 import ./preferences { Narrators }
 import ./reader { Marks, Storage }
+import ./stalls
 import ./state { Readers }
-
-table Book | bytes: Int | volume: Int {
-  first    | 100        | 1
-  second   | 160        | 2
-  third    | 40         | 3
-  novel    | 220        | 0
-  poems    | 30         | 0
-}
 
 type Night = good | answer_lost | removals_fail | download_breaks
 type Hours = Int where 1 <= it <= 12
@@ -104,7 +97,7 @@ fn Household.is_in_order(self, book: Book) -> Bool {
 
 fn Household.is_passed(self, id: Str) -> Bool {
   is_leaving = @diary.storage_of(id) is :remove or @diary.has_finished(id) or @is_leftover(id)
-  @diary.read.has(id) or (@was_whole(id) and not is_leaving)
+  @diary.read.has(id) or (@was_whole(id) and not is_leaving and @diary.stall(id) is none)
 }
 
 // It was finished before the player was the reader's, and they have no use for it.
@@ -151,7 +144,9 @@ fn Household.judge(self, plan: Plan) {
   expect reader.present_player().outcome.stock_seconds == @diary.stock(@home.now)
   expect reader.pace.needed() == @diary.need()
   expect Set.of(reader.wishes) == @diary.wishes
+  stalled = stalls.find(reader, @home.catalog)
   for id in Book.all.map(book => book.name) {
+    expect stalled.get(id) == @diary.stall(id)
     expect @home.position(id) == @diary.places.get(id)?.position
     expect reader.marks_on(id).is_read == @diary.read.has(id)
   }

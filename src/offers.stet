@@ -4,11 +4,12 @@ import ./catalog { ByteCount, Catalog, Id, Recording, Seconds, Title, Volume }
 import ./newspapers
 import ./preferences { Taste }
 import ./promises {
-  has_true_size, is_begun_book, is_in_order, is_new_wish, is_wanted, may_be_sent, resumes,
-  suits_reader,
+  has_true_size, is_begun_book, is_in_order, is_new_wish, is_wanted, lists_stalls, may_be_sent,
+  resumes, suits_reader,
 }
 import ./reader { Place, Reader }
 import ./series
+import ./stalls { Stalled }
 import ./stock
 
 // A download for the player to start or continue. `bytes` is how much is still to come.
@@ -31,7 +32,8 @@ pub type Availability =
 
 // Returns the availability of each of the reader's wishes, in order.
 pub fn of_wishes(reader: Reader, catalog: Catalog) -> List<Availability> {
-  (passed, taste) = (series.passed_volumes(reader, catalog), reader.preferences.taste())
+  passed = series.passed_volumes(reader, catalog, stalls.find(reader, catalog))
+  taste = reader.preferences.taste()
   reader.wishes.map(id => availability(reader, passed, taste, id, catalog.at(id)))
 }
 
@@ -64,7 +66,8 @@ fn availability(
   :ready(taste.choose(title.recordings) else return :avoided_narrator)
 }
 
-pub fn in_order(reader: Reader, catalog: Catalog, now: Moment) -> List<Offer> {
+pub fn in_order(reader: Reader, catalog: Catalog, stalled: Stalled, now: Moment) -> List<Offer> {
+  proved require lists_stalls(stalled, reader, catalog)
   claim every offer in result { is_in_order(reader, catalog, offer.fetch.title) }
   claim every offer in result {
     has_true_size(reader, catalog, offer.fetch) and resumes(reader, catalog, offer.fetch)
@@ -83,7 +86,7 @@ pub fn in_order(reader: Reader, catalog: Catalog, now: Moment) -> List<Offer> {
     }
   }
 
-  (passed, taste) = (series.passed_volumes(reader, catalog), reader.preferences.taste())
+  (passed, taste) = (series.passed_volumes(reader, catalog, stalled), reader.preferences.taste())
   var offers = List<Offer>()
   Wanted { titles: wanted, pressing } = wanted_titles(reader, catalog, now)
   for done, id in wanted {
@@ -106,7 +109,7 @@ pub fn in_order(reader: Reader, catalog: Catalog, now: Moment) -> List<Offer> {
     prove suits_reader(reader, catalog, fetch)
     offers.push(Offer {
       fetch,
-      seconds: stock.left_to_hear(reader, taste, id, title, recording, now),
+      seconds: stock.left_to_hear(reader, taste, stalled, id, title, recording, now),
       is_only_if_short: can_wait(reader, id),
       is_pressing: pressing.has(id),
       takes_slot: reader.download(id) is none,

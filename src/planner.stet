@@ -3,10 +3,11 @@ import ./catalog { ByteCount, Catalog }
 import ./clearing { Removables }
 import ./offers { Fetch, Offer }
 import ./promises {
-  has_true_size, is_in_order, is_issue_in_use, is_on_player, is_owed, is_protected,
+  has_true_size, is_in_order, is_issue_in_use, is_on_player, is_owed, is_protected, lists_stalls,
   puts_bookmarks_right, resumes, suits_reader,
 }
 import ./reader { Bookmark, Player, Reader }
+import ./stalls { Stalled }
 import ./stock
 
 // Half of what a check-in can list, which leaves room for what's copied to a player by hand.
@@ -19,7 +20,8 @@ pub data Plan {
   lacks_space: Bool = false,  // Something wouldn't fit, even after all that may be removed.
 }
 
-pub fn plan(reader: Reader, catalog: Catalog, now: Moment) -> Plan {
+pub fn plan(reader: Reader, catalog: Catalog, stalled: Stalled, now: Moment) -> Plan {
+  proved require lists_stalls(stalled, reader, catalog)
   claim every removal in result.remove { not is_protected(reader, catalog, removal.title) }
   claim every removal in result.remove { not is_issue_in_use(reader, catalog, removal.title, now) }
   claim every removal in result.remove { is_on_player(reader, removal) }
@@ -40,9 +42,9 @@ pub fn plan(reader: Reader, catalog: Catalog, now: Moment) -> Plan {
 
   player = reader.present_player()
   var chosen = fit(
-    offers.in_order(reader, catalog, now),
+    offers.in_order(reader, catalog, stalled, now),
     clearing.removables(reader, catalog, now),
-    shortfall: reader.pace.needed() - stock.on_player(reader, catalog, now),
+    shortfall: reader.pace.needed() - stock.on_player(reader, catalog, stalled, now),
     free_bytes: player.free_bytes,
     slots: max_titles - player.downloads.size,
   )

@@ -7,6 +7,7 @@ import ./check_in { Report, Reported }
 import ./offers { Fetch }
 import ./preferences { Preferences }
 import ./reader { Bookmark, Download, Inherited, Place, Player, Reader }
+import ./stalls { Reason, Stalled }
 
 // ## Nothing that's partly heard, unheard or kept is removed
 
@@ -51,16 +52,59 @@ pub spec fn is_issue_in_use(reader: Reader, catalog: Catalog, id: Str, now: Mome
     and (is_played or time.days_between(issue.date, time.date(now)) <= 14)
 }
 
+// ## What's stalled
+
+pub spec fn is_stopped(reader: Reader, catalog: Catalog, id: Str) -> Bool {
+  place = reader.places.get(id) else return false
+  latest = reader.player?.checked_in_at else return false
+  is_new_player = reader.player?.first_checked_in_at is some(first) and latest - first <= 24h * 6
+  is_begun_book(reader, catalog, id)
+    and reader.marks.get(id)?.storage != :remove
+    and latest - place.heard_at > 24h * 6
+    and not is_new_player
+}
+
+spec fn is_unstarted(reader: Reader, id: Str) -> Bool {
+  reader.wishes.has(id)
+    and reader.places.get(id)?.is_finished != false
+    and reader.marks.get(id)?.storage != :remove
+}
+
+// A volume that's stalled only for following another has that one before it, so it needn't be
+// named.
+spec fn follows_stalled_volume(reader: Reader, catalog: Catalog, id: Str) -> Bool {
+  own = catalog.titles.row(id)?.volume else return false
+  any earlier: Text {
+    catalog.titles.row(earlier)?.volume is some(volume)
+      and volume.series == own.series
+      and volume.number < own.number
+      and reader.marks.get(earlier)?.is_read != true
+      and is_stopped(reader, catalog, earlier)
+  }
+}
+
+pub spec fn stall_of(reader: Reader, catalog: Catalog, id: Str) -> Reason? {
+  if is_stopped(reader, catalog, id) { return :stopped }
+  if not is_unstarted(reader, id) or has_asked_for(reader, id) { return none }
+  if follows_stalled_volume(reader, catalog, id) { :after_volume } else { none }
+}
+
+pub spec fn lists_stalls(stalled: Stalled, reader: Reader, catalog: Catalog) -> Bool {
+  every id: Text { stalled.get(id) == stall_of(reader, catalog, id) }
+}
+
 // ## A series comes in order
 
-// The reader has read this book, or has the whole of it on their player and isn't done with it.
-pub spec fn is_read_or_at_hand(reader: Reader, id: Str) -> Bool {
+// The reader has read this book, or has the whole of it on their player and has neither finished it
+// nor let it stall.
+pub spec fn is_read_or_at_hand(reader: Reader, catalog: Catalog, id: Str) -> Bool {
   reader.marks.get(id)?.is_read == true
     or (reader.player is some(player)
       and player.downloads.get(id)?.missing_bytes == 0
       and reader.marks.get(id)?.storage != :remove
       and reader.places.get(id)?.is_finished != true
-      and not is_leftover(reader, id))
+      and not is_leftover(reader, id)
+      and stall_of(reader, catalog, id) is none)
 }
 
 spec fn is_volume(catalog: Catalog, id: Str, series: Str, number: Int) -> Bool {
@@ -72,7 +116,7 @@ spec fn is_volume(catalog: Catalog, id: Str, series: Str, number: Int) -> Bool {
 
 pub spec fn has_volume(reader: Reader, catalog: Catalog, series: Str, number: Int) -> Bool {
   any id: Text {
-    is_volume(catalog, id, series, number) and is_read_or_at_hand(reader, id)
+    is_volume(catalog, id, series, number) and is_read_or_at_hand(reader, catalog, id)
   }
 }
 
@@ -443,6 +487,7 @@ pub spec fn seconds_in(
   recording = title.recordings.first_where(each => each.id == download.recording) else return 0
   if title.issue is not none or download.missing_bytes > 0 or download.is_finished { return 0 }
   if reader.marks.get(id)?.storage == :remove { return 0 }
+  if stall_of(reader, catalog, id) is not none { return 0 }
   if reader.places.get(id) is some(place)
       and place.recording == recording.id
       and not place.is_finished {
@@ -458,7 +503,7 @@ pub spec fn seconds_in(
 }
 
 // The seconds that are left of the whole books on the player that are being heard, or are wished
-// for and by a narrator who isn't avoided.
+// for and by a narrator who isn't avoided. Stalled ones don't count.
 pub spec fn stock_of(reader: Reader, catalog: Catalog, now: Moment) -> Int {
   player = reader.player else return 0
   player.downloads.entry_list()

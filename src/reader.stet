@@ -53,6 +53,8 @@ pub data Player {
   downloads: Map<Text, Download> = Map(),  // by title
   outcome: Outcome = Outcome {},
   inherited: Map<Text, Inherited> = Map(),  // by book, until the bookmark moves
+  // This stays none for a player that had already checked in when the field was added.
+  first_checked_in_at: Moment? = none,
 }
 
 pub data Reader {

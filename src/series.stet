@@ -1,19 +1,21 @@
 // Keeps a series in order.
 import ./catalog { Catalog, Title, Volume }
-import ./promises { has_asked_for, has_volume, is_read_or_at_hand }
+import ./promises { has_asked_for, has_volume, is_read_or_at_hand, lists_stalls }
 import ./reader { Reader }
+import ./stalls { Stalled }
 
 // Whether a book no longer holds back later volumes: the reader has read it, or all of it is on
-// their player and will stay there. One that's only on its way might never arrive.
-fn is_passed(reader: Reader, id: Str) -> Bool {
+// their player, will stay there and isn't stalled. One that's only on its way might never arrive.
+fn is_passed(reader: Reader, stalled: Stalled, id: Str) -> Bool {
   marks = reader.marks_on(id)
   is_staying = marks.storage is not :remove
     and not reader.has_finished(id)
     and reader.leftover_since(id) is none
-  marks.is_read or (reader.download(id)?.missing_bytes == 0 and is_staying)
+  marks.is_read or (reader.download(id)?.missing_bytes == 0 and is_staying and not stalled.has(id))
 }
 
-pub fn passed_volumes(reader: Reader, catalog: Catalog) -> Set<Volume> {
+pub fn passed_volumes(reader: Reader, catalog: Catalog, stalled: Stalled) -> Set<Volume> {
+  proved require lists_stalls(stalled, reader, catalog)
   claim every each in result { has_volume(reader, catalog, each.series, each.number) }
   claim every each: Volume {
     if has_volume(reader, catalog, each.series, each.number) { result.has(each) }
@@ -23,20 +25,22 @@ pub fn passed_volumes(reader: Reader, catalog: Catalog) -> Set<Volume> {
   ids = reader.marks.keys() + reader.downloaded_titles()
   for done, id in ids {
     invariant every earlier in ids[..done] {
-      if is_read_or_at_hand(reader, earlier)
+      if is_read_or_at_hand(reader, catalog, earlier)
           and catalog.titles.row(earlier)?.volume is some(volume) {
         passed.has(volume)
       }
     }
 
-    if is_passed(reader, id) and catalog.at(id).volume is some(volume) { passed.add(volume) }
+    if is_passed(reader, stalled, id) and catalog.at(id).volume is some(volume) {
+      passed.add(volume)
+    }
   }
 
   passed
 }
 
 // Whether a volume needn't wait for earlier ones. Keeping one that's unheard isn't asking for it.
-fn is_asked_for(reader: Reader, id: Str) -> Bool {
+pub fn is_asked_for(reader: Reader, id: Str) -> Bool {
   marks = reader.marks_on(id)
   is_heard = marks.is_read or reader.has_finished(id)
   marks.out_of_order or reader.has_begun(id) or (is_heard and reader.is_kept(id))

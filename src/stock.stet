@@ -1,13 +1,15 @@
 // How much listening a reader has in hand. Newspapers don't count, since people skip most of each.
 import ./catalog { Catalog, Recording, Title }
 import ./preferences { Taste }
-import ./promises { seconds_in, stock_of }
+import ./promises { lists_stalls, seconds_in, stock_of }
 import ./reader { Place, Reader }
+import ./stalls { Stalled }
 
 pub fn is_laid_aside(place: Place, now: Moment) -> Bool { now - place.heard_at > 24h * 30 }
 
 // Returns the seconds of unheard books on the player.
-pub fn on_player(reader: Reader, catalog: Catalog, now: Moment) -> Int {
+pub fn on_player(reader: Reader, catalog: Catalog, stalled: Stalled, now: Moment) -> Int {
+  proved require lists_stalls(stalled, reader, catalog)
   claim result == stock_of(reader, catalog, now)
 
   player = reader.player else return 0
@@ -17,7 +19,7 @@ pub fn on_player(reader: Reader, catalog: Catalog, now: Moment) -> Int {
     if download.missing_bytes > 0 or download.is_finished { continue }
     title = catalog.at(id)
     recording = title.recording(download.recording) else continue
-    seconds = left_to_hear(reader, taste, id, title, recording, now)
+    seconds = left_to_hear(reader, taste, stalled, id, title, recording, now)
     prove seconds == seconds_in(reader, catalog, id, download, now)
     total += seconds
   }
@@ -25,18 +27,19 @@ pub fn on_player(reader: Reader, catalog: Catalog, now: Moment) -> Int {
   total
 }
 
-// Returns the seconds of a recording that the reader can be expected to hear. Books that they've
-// laid aside count for nothing, or a few of those would keep all new ones away. Nor do unheard ones
-// by a narrator whom they avoid.
+// Returns the seconds of a recording that the reader can be expected to hear. Books that are
+// stalled or laid aside count for nothing, or a few of those would keep all new ones away. Nor do
+// unheard ones by a narrator whom they avoid.
 pub fn left_to_hear(
   reader: Reader,
   taste: Taste,
+  stalled: Stalled,
   id: Str,
   title: Title,
   recording: Recording,
   now: Moment,
 ) -> Int {
-  if not title.is_book() or reader.marks_on(id).storage is :remove { return 0 }
+  if not title.is_book() or stalled.has(id) or reader.marks_on(id).storage is :remove { return 0 }
   if reader.places.get(id) is some(place)
       and place.recording == recording.id
       and not place.is_finished {

@@ -1,8 +1,11 @@
 import ./check_in { Reported }
 import ./helpers { Home, at, finished, hour }
 import ./reader { Marks }
+import ./stalls
 
-fn Home.stock(self) -> Int { on_player(@reader, @catalog, @now) }
+fn Home.stock(self) -> Int {
+  on_player(@reader, @catalog, stalls.find(@reader, @catalog), @now)
+}
 
 test "stock is what's left of the books that are wished for or being heard" {
   var home = Home()
@@ -26,6 +29,7 @@ test "a book that has been left for over 30 days isn't stock, until it's taken u
   home.now = home.now + 24h * 30
   expect home.stock() == 9 * hour
   home.now = home.now + 1s
+  if each(false, true) { home.replace_player() }  // Then it's laid aside, but isn't stalled.
   _ = home.check_in(0, [at("a", hour)])
   expect home.stock() == 0
   _ = home.check_in(0, [at("a", 2 * hour)])

@@ -1,0 +1,57 @@
+// The books that a reader seems to have given up on.
+import ./catalog { Catalog }
+import ./promises { lists_stalls }
+import ./reader { Place, Reader }
+import ./series
+
+const longest_pause = 24h * 6
+
+pub type Reason = stopped | after_volume
+pub type Stalled = Map<Text, Reason>  // by book
+
+pub fn find(reader: Reader, catalog: Catalog) -> Stalled {
+  claim lists_stalls(result, reader, catalog)
+
+  var stalled = given_up(reader, catalog)
+  lowest = lowest_unread_volumes(reader, catalog, stalled)
+  for id in reader.wishes {
+    if reader.marks_on(id).storage is :remove or series.is_asked_for(reader, id) { continue }
+    volume = catalog.at(id).volume else continue
+    if lowest.get(volume.series) is some(number) and number < volume.number {
+      stalled[id] = :after_volume
+    }
+  }
+
+  stalled
+}
+
+// Returns the books that are stalled on their own account.
+fn given_up(reader: Reader, catalog: Catalog) -> Stalled {
+  var stalled: Stalled = Map()
+  for id, place in reader.places {
+    if has_stopped(reader, place) and catalog.at(id).is_book() { stalled[id] = :stopped }
+  }
+
+  stalled.retain((id, _) => reader.marks_on(id).storage is not :remove)
+  stalled
+}
+
+// Only a check-in can show that a place hasn't moved, and the wait for a new player doesn't count.
+fn has_stopped(reader: Reader, place: Place) -> Bool {
+  player = reader.player else return false
+  checked_in_at = player.checked_in_at else return false
+  since = max(place.heard_at, player.first_checked_in_at else place.heard_at)
+  not place.is_finished and checked_in_at - since > longest_pause
+}
+
+// Returns the number of each series' first volume that's stalled and unread.
+fn lowest_unread_volumes(reader: Reader, catalog: Catalog, stalled: Stalled) -> Map<Text, Int> {
+  var lowest = Map<Text, Int>()
+  for id, _ in stalled {
+    if reader.marks_on(id).is_read { continue }
+    volume = catalog.at(id).volume else continue
+    lowest[volume.series] = min(volume.number, lowest.get(volume.series) else volume.number)
+  }
+
+  lowest
+}
