@@ -226,7 +226,9 @@ fn record(edit reader: Reader, catalog: Catalog, report: Report, now: Moment) {
 
   downloads = downloads_in(report, catalog)
   inherited = inherited_in(report, catalog, before, now)
+  wishes = copy reader.wishes  // A book that's heard right through is about to leave the list.
   heard = move_places(edit reader, catalog, before, downloads, inherited, now)
+  reader.skipped = stalls.skipped_after(reader, catalog, wishes, before, heard.started)
   reader.player = Player {
     ..before,
     sequence: report.sequence,
@@ -242,7 +244,7 @@ fn record(edit reader: Reader, catalog: Catalog, report: Report, now: Moment) {
   }
 
   has_run_out = stock.on_player(reader, catalog, stalls.find(reader, catalog), now) == 0
-  reader.pace.observe(heard, has_run_out, now)
+  reader.pace.observe(heard.seconds, has_run_out, now)
   forget_spent_places(edit reader, catalog, now)
   if reader.places.size > max_places { fail Refusal.too_many_places }
 }
@@ -295,7 +297,12 @@ fn inherited_in(
   inherited
 }
 
-// Returns how many seconds of books have been heard.
+// What a check-in shows of the reader's listening to books.
+data Heard {
+  seconds: Int = 0,
+  started: Set<Text> = Set(),  // newly begun, or heard right through
+}
+
 fn move_places(
   edit reader: Reader,
   catalog: Catalog,
@@ -303,7 +310,7 @@ fn move_places(
   downloads: Map<Text, Download>,
   inherited: Map<Text, Inherited>,
   now: Moment,
-) -> Int {
+) -> Heard {
   claim every id: Text { asks_the_same(old reader, reader, id) }
   claim every id in (old reader).wishes {
     reader.wishes.has(id) or downloads.get(id)?.is_finished == true
@@ -340,13 +347,17 @@ fn move_places(
     if inherited.has(id) { reader.marks.get(id) == (old reader).marks.get(id) }
   }
 
-  var heard = 0
+  var heard = Heard {}
   for id, download in downloads {
     if inherited.has(id) { continue }
     title = catalog.at(id)
     (saved, previous) = (reader.places.get(id), before.downloads.get(id))
     if moves_place(saved, previous, download, title, reader.marks_on(id).is_read) {
-      if title.is_book() { heard += own_progress(before, id, saved, download, now) }
+      if title.is_book() {
+        heard.seconds += own_progress(before, id, saved, download, now)
+        if starts_book(saved, download) { heard.started.add(id) }
+      }
+
       move_place(edit reader, id, title, download, now)
     }
   }
@@ -401,6 +412,13 @@ fn moves_place(
   // Positions in two recordings can't be compared. This one counts if it has been started since the
   // last check-in, or if it's what was sent in place of a withdrawn one.
   previous is not none or title.recording(place.recording) is none
+}
+
+// Whether moving the place to this bookmark begins a book, or shows that it was heard right
+// through.
+fn starts_book(saved: Place?, download: Download) -> Bool {
+  place = saved else return true
+  place.is_finished and not download.is_finished
 }
 
 // Returns the seconds that were heard between a place and a download's position.

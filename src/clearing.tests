@@ -18,6 +18,7 @@ table Need           | displaces: Bool {
   earlier_issue      | false
   kept_book          | false
   laid_aside         | false
+  skipped            | false
 }
 
 // Gives the reader a need for the title "new", and returns what has to be on the player for that.
@@ -40,6 +41,11 @@ fn Home.add_need(edit self, need: Need, bytes: Int) -> List<Reported> {
     :wish_that_can_wait => {
       @wish(["a", "b", "new"])
       return [at("a", 0), at("b", 0)]
+    }
+    :skipped => {
+      @wish(["new", "a"])
+      for position in [0, 60] { _ = @check_in(0, [at("new", 0), at("a", position)]) }
+      return [at("a", 60)]
     }
     :earlier_issue => {
       @add_issue("turned-down", 0, "svd")

@@ -23,6 +23,10 @@ pub table Book | bytes: Int | volume: Int {
 // Returns 0 for a title that isn't in the one series.
 fn volume_of(id: Str) -> Int { Book.from_name(id)?.volume else 0 }
 
+pub fn story_of(id: Str) -> Text {
+  if volume_of(id) > 0 { "the series" } else { id }
+}
+
 // A title on the player.
 pub data File { voice: Voice, position: Int, missing: Int, was_finished: Bool = false }
 
@@ -35,7 +39,8 @@ pub fn Place.is_finished(self) -> Bool { @position == @voice.length }
 pub fn is_issue(id: Str) -> Bool { id.starts_with("dn") }
 
 pub data Diary {
-  wishes: Set<Text> = Set(),
+  wishes: List<Text> = [],
+  skipped: Set<Text> = Set(),
   storage: Map<Text, Storage> = Map(),
   read: Set<Text> = Set(),
   asked: Set<Text> = Set(),
@@ -90,6 +95,7 @@ pub fn Diary.stall(self, id: Str) -> Reason? {
   }
 
   if not @wishes.has(id) { return none }
+  if @skipped.has(id) { return :skipped }
   is_held = Book.all.any(other => {
     0 < other.volume < volume_of(id)
       and not @read.has(other.name)
@@ -119,6 +125,8 @@ pub fn Diary.voice_for(self, id: Str) -> Voice? {
   accepted.first_where(voice => @preferred == voice) else accepted.first()
 }
 
+pub fn Diary.drop_wish(edit self, id: Str) { @wishes.retain(wish => wish != id) }
+
 pub fn Diary.note_new_player(edit self) {
   @reported.clear()
   @connected_at = none
@@ -126,6 +134,7 @@ pub fn Diary.note_new_player(edit self) {
 }
 
 pub fn Diary.note_check_in(edit self, files: Map<Text, File>, now: Moment) {
+  @note_skips(files)
   var heard = 0
   for id, file in files {
     if @is_news(id, file) { heard += @note_bookmark(id, file, now) }
@@ -144,6 +153,17 @@ pub fn Diary.note_check_in(edit self, files: Map<Text, File>, now: Moment) {
   @note_listening(heard, now)
   @stock_then = @stock(now)
   @lacked_paper = @lacks_paper(now)
+}
+
+fn Diary.note_skips(edit self, files: Map<Text, File>) {
+  for at, id in copy @wishes {
+    file = files.get(id) else continue
+    is_still_finished = @has_finished(id) and file.is_finished()
+    if not @is_news(id, file) or @is_begun(id) or is_still_finished { continue }
+    @skipped.extend(@wishes[..at].filter(earlier => {
+      @reported.get(earlier)?.missing == 0 and story_of(earlier) != story_of(id)
+    }))
+  }
 }
 
 // The week's newest paper is out, and the reader has neither heard it nor got it.
@@ -187,7 +207,7 @@ fn Diary.note_bookmark(edit self, id: Str, file: File, now: Moment) -> Int {
 
   if file.is_finished() and not @has_finished(id) and not is_issue(id) {
     @read.add(id)
-    _ = @wishes.swap_remove(id)
+    @drop_wish(id)
   }
 
   @places[id] = Place { voice: file.voice, position: file.position, heard_at: now }

@@ -109,7 +109,10 @@ fn Household.is_leftover(self, id: Str) -> Bool {
 fn Household.is_short(self) -> Bool { @diary.stock(@home.now) < @diary.need() }
 
 fn Household.is_new_wish(self, id: Str) -> Bool {
-  @diary.wishes.has(id) and not @diary.places.has(id) and not @files.has(id)
+  @diary.wishes.has(id)
+    and not @diary.places.has(id)
+    and not @files.has(id)
+    and @diary.stall(id) != :skipped
 }
 
 // Returns how many seconds there were to hear.
@@ -143,7 +146,7 @@ fn Household.judge(self, plan: Plan) {
   reader = @home.reader
   expect reader.present_player().outcome.stock_seconds == @diary.stock(@home.now)
   expect reader.pace.needed() == @diary.need()
-  expect Set.of(reader.wishes) == @diary.wishes
+  expect reader.wishes == @diary.wishes
   stalled = stalls.find(reader, @home.catalog)
   for id in Book.all.map(book => book.name) {
     expect stalled.get(id) == @diary.stall(id)
@@ -309,7 +312,7 @@ fn Household.back_issue_bytes_for(self, book: Str) -> Int {
   displaces = if @diary.is_begun(book) {
     not @diary.is_laid_aside(book, @home.now)
   } else {
-    @diary.wishes.has(book)
+    @diary.wishes.has(book) and @diary.stall(book) != :skipped
   }
 
   if not displaces { return 0 }
@@ -318,7 +321,8 @@ fn Household.back_issue_bytes_for(self, book: Str) -> Int {
 
 fn Household.wish(edit self, id: Str) {
   @home.wish([id])
-  @diary.wishes.add(id)
+  @diary.wishes.push_unique(id)
+  @diary.skipped.swap_remove(id)
   if @diary.storage_of(id) is :remove { @diary.storage[id] = :automatic }
 }
 
@@ -327,12 +331,12 @@ fn Household.take_step(edit self, step: Step) {
     :wish(book) => @wish(book.name)
     :unwish(book) => {
       @home.reader.drop_wish(book.name)
-      _ = @diary.wishes.swap_remove(book.name)
+      @diary.drop_wish(book.name)
     }
     :store(book, storage) => {
       @home.reader.set_marks(book.name, Marks { ..@home.reader.marks_on(book.name), storage })
       @diary.storage[book.name] = storage
-      if storage is :remove { _ = @diary.wishes.swap_remove(book.name) }
+      if storage is :remove { @diary.drop_wish(book.name) }
     }
     :ask_out_of_order(book) => {
       marks = Marks { ..@home.reader.marks_on(book.name), out_of_order: true }

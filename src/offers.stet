@@ -138,17 +138,19 @@ fn wanted_titles(reader: Reader, catalog: Catalog, now: Moment) -> Wanted {
 
   begun.sort_by(entry => now - entry.value.heard_at)
   issues = newspapers.current(reader, catalog, now)
+  skipped = Set.of(reader.wishes.filter(id => reader.skipped.has(id)))  // in the wishes' order
   var wanted = Set<Text>()  // in the order that they're added
   for entry in begun {
     if not stock.is_laid_aside(entry.value, now) { wanted.add(entry.key) }
   }
 
   wanted.extend(issues.latest)
-  wanted.extend(reader.wishes.filter(id => not reader.places.has(id) or reader.has_finished(id)))
+  wanted.extend(reader.wishes.filter(id => not reader.has_begun(id) and not skipped.has(id)))
   pressing = copy wanted
   wanted.extend(issues.earlier)
-  wanted.extend(reader.marks.keys().filter(id => reader.is_kept(id)))
+  wanted.extend(reader.marks.keys().filter(id => reader.is_kept(id) and not skipped.has(id)))
   wanted.extend(begun.map(entry => entry.key))
+  wanted.add_all(skipped)
   prove every id in reader.wishes {
     wanted.has(id) or (reader.places.get(id)?.is_finished == false)
   }
@@ -168,9 +170,13 @@ fn wanted_titles(reader: Reader, catalog: Catalog, now: Moment) -> Wanted {
   Wanted { titles, pressing }
 }
 
-// Only a wish that has been neither downloaded nor heard can wait until the reader needs more.
+// Only a wish that has been neither downloaded, heard nor skipped can wait until the reader needs
+// more.
 fn can_wait(reader: Reader, id: Str) -> Bool {
-  reader.wishes.has(id) and reader.download(id) is none and not reader.places.has(id)
+  reader.wishes.has(id)
+    and reader.download(id) is none
+    and not reader.places.has(id)
+    and not reader.skipped.has(id)
 }
 
 fn fetch_of(reader: Reader, id: Str, recording: Recording) -> Fetch {

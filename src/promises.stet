@@ -70,6 +70,11 @@ spec fn is_unstarted(reader: Reader, id: Str) -> Bool {
     and reader.marks.get(id)?.storage != :remove
 }
 
+// This takes the record of skipped wishes as given.
+pub spec fn is_skipped(reader: Reader, id: Str) -> Bool {
+  is_unstarted(reader, id) and reader.skipped.has(id)
+}
+
 // A volume that's stalled only for following another has that one before it, so it needn't be
 // named.
 spec fn follows_stalled_volume(reader: Reader, catalog: Catalog, id: Str) -> Bool {
@@ -79,12 +84,13 @@ spec fn follows_stalled_volume(reader: Reader, catalog: Catalog, id: Str) -> Boo
       and volume.series == own.series
       and volume.number < own.number
       and reader.marks.get(earlier)?.is_read != true
-      and is_stopped(reader, catalog, earlier)
+      and (is_stopped(reader, catalog, earlier) or is_skipped(reader, earlier))
   }
 }
 
 pub spec fn stall_of(reader: Reader, catalog: Catalog, id: Str) -> Reason? {
   if is_stopped(reader, catalog, id) { return :stopped }
+  if is_skipped(reader, id) { return :skipped }
   if not is_unstarted(reader, id) or has_asked_for(reader, id) { return none }
   if follows_stalled_volume(reader, catalog, id) { :after_volume } else { none }
 }
@@ -524,9 +530,12 @@ pub spec fn is_wanted(reader: Reader, catalog: Catalog, id: Str) -> Bool {
   storage != :remove and (is_wished_book or is_begun_book(reader, catalog, id) or storage == :keep)
 }
 
-// It's a wish that has been neither started on nor partly downloaded.
+// It's a wish that has been neither started on, skipped nor partly downloaded.
 pub spec fn is_new_wish(reader: Reader, id: Str) -> Bool {
-  reader.wishes.has(id) and not reader.places.has(id) and last_report(reader, id) is none
+  reader.wishes.has(id)
+    and not reader.places.has(id)
+    and not reader.skipped.has(id)
+    and last_report(reader, id) is none
 }
 
 // The player lacks some of this title, its turn in its series has come, and it has a recording that

@@ -65,6 +65,7 @@ pub data Reader {
   places: Map<Text, Place> = Map(),
   pace: Pace = Pace(),
   player: Player? = none,
+  skipped: Set<Text> = Set(),  // the wishes that they've passed over for a later one
 }
 
 pub fn Reader.marks_on(self, title: Str) -> Marks {
@@ -130,7 +131,8 @@ pub fn Reader.add_wish(edit self, book: Id, is_first: Bool) -> Bool {
     @wishes.push(book)
   }
 
-  // The wish takes back an earlier request to remove the book.
+  // The wish takes back having skipped the book, and an earlier request to remove it.
+  @skipped.swap_remove(book)
   if edit @marks.get(book) is some(marks) and marks.storage is :remove {
     marks.storage = :automatic
   }
@@ -138,7 +140,10 @@ pub fn Reader.add_wish(edit self, book: Id, is_first: Bool) -> Bool {
   true
 }
 
-pub fn Reader.drop_wish(edit self, book: Str) { @wishes.retain(wish => wish != book) }
+pub fn Reader.drop_wish(edit self, book: Str) {
+  @wishes.retain(wish => wish != book)
+  @skipped.swap_remove(book)
+}
 
 pub fn Reader.set_marks(edit self, title: Str, marks: Marks) {
   if marks == Marks {} { _ = @marks.swap_remove(title) } else { @marks[title] = marks }

@@ -4,6 +4,13 @@ import ./promises { has_asked_for, has_volume, is_read_or_at_hand, lists_stalls 
 import ./reader { Reader }
 import ./stalls { Stalled }
 
+// What a reader takes up or gives up as one: a whole series, or a book that isn't in any.
+pub type Story = series(Text) | book(Text)
+
+pub fn story_of(id: Str, title: Title) -> Story {
+  if title.volume is some(volume) { :series(volume.series) } else { :book(id) }
+}
+
 // Whether a book no longer holds back later volumes: the reader has read it, or all of it is on
 // their player, will stay there and isn't stalled. One that's only on its way might never arrive.
 fn is_passed(reader: Reader, stalled: Stalled, id: Str) -> Bool {

@@ -1,12 +1,12 @@
 // The books that a reader seems to have given up on.
 import ./catalog { Catalog }
 import ./promises { lists_stalls }
-import ./reader { Place, Reader }
-import ./series
+import ./reader { Place, Player, Reader }
+import ./series { Story }
 
 const longest_pause = 24h * 6
 
-pub type Reason = stopped | after_volume
+pub type Reason = stopped | skipped | after_volume
 pub type Stalled = Map<Text, Reason>  // by book
 
 pub fn find(reader: Reader, catalog: Catalog) -> Stalled {
@@ -15,7 +15,8 @@ pub fn find(reader: Reader, catalog: Catalog) -> Stalled {
   var stalled = given_up(reader, catalog)
   lowest = lowest_unread_volumes(reader, catalog, stalled)
   for id in reader.wishes {
-    if reader.marks_on(id).storage is :remove or series.is_asked_for(reader, id) { continue }
+    if stalled.has(id) or reader.marks_on(id).storage is :remove { continue }
+    if series.is_asked_for(reader, id) { continue }  // That includes having begun it.
     volume = catalog.at(id).volume else continue
     if lowest.get(volume.series) is some(number) and number < volume.number {
       stalled[id] = :after_volume
@@ -30,6 +31,10 @@ fn given_up(reader: Reader, catalog: Catalog) -> Stalled {
   var stalled: Stalled = Map()
   for id, place in reader.places {
     if has_stopped(reader, place) and catalog.at(id).is_book() { stalled[id] = :stopped }
+  }
+
+  for id in reader.wishes {
+    if reader.skipped.has(id) and not reader.has_begun(id) { stalled[id] = :skipped }
   }
 
   stalled.retain((id, _) => reader.marks_on(id).storage is not :remove)
@@ -54,4 +59,28 @@ fn lowest_unread_volumes(reader: Reader, catalog: Catalog, stalled: Stalled) -> 
   }
 
   lowest
+}
+
+// Returns what's skipped once a check-in has moved the reader's places. `wishes` and `before` are
+// as it found them, and `started` is the books that it showed to be newly begun, or heard right
+// through.
+pub fn skipped_after(
+  reader: Reader,
+  catalog: Catalog,
+  wishes: [Text],
+  before: Player,
+  started: Set<Text>,
+) -> Set<Text> {
+  var skipped = reader.skipped.difference(started), started_later = Set<Story>()
+  for id in reverse wishes {
+    if started.has(id) {
+      started_later.add(series.story_of(id, catalog.at(id)))
+    } else if before.downloads.get(id)?.missing_bytes == 0 and not reader.has_begun(id) {
+      if started_later.any(story => story != series.story_of(id, catalog.at(id))) {
+        skipped.add(id)
+      }
+    }
+  }
+
+  skipped
 }

@@ -52,6 +52,80 @@ test "a player whose first check-in wasn't recorded doesn't start the six days a
   expect home.stalled() == ["a stopped"]
 }
 
+// ## Skipped
+
+// The reader has had "a" and "b" on their player, and has begun "b".
+fn skipping_a() -> Home {
+  var home = Home.with_long_books(["a", "b", "c", "d"])
+  for position in [0, 600] { _ = home.check_in(0, [at("a", 0), at("b", position)]) }
+  home
+}
+
+test "a skipped book isn't stock, and a replacement gets it late and still skipped" {
+  var home = skipping_a()
+  expect home.stalled() == ["a skipped"] and home.last_stock() == 71_400
+  home.replace_player()
+  sent = home.check_in(1000, [])
+  expect sent.fetched() == ["b", "c", "a"] and sent.fetch[0].position == 600
+  _ = home.check_in(600, sent.fetch.map(each => at(each.title, each.position)))
+  expect home.stalled() == ["a skipped"]
+}
+
+test "a book is skipped until it's begun, or its wish is dropped or made again" {
+  var home = skipping_a()
+  match each(0..5) {
+    0 => _ = home.check_in(0, [at("a", 1)])
+    1 => _ = home.check_in(0, [ended("a")])
+    2 => home.reader.drop_wish("a")
+    3 => home.reader.set_marks("a", Marks { storage: :remove })
+    else => {
+      expect home.reader.add_wish("a", each(false, true))
+
+      // Going on with the later wish, even to its end, doesn't skip it again.
+      _ = home.check_in(0, [at("a", 0), each(at("b", 900), ended("b"))])
+    }
+  }
+
+  expect home.stalled() == [] and home.reader.skipped.is_empty()
+}
+
+test "only an earlier wish that was whole on the player, and is still unstarted, is skipped" {
+  var home = Home.with_long_books(["a", "b", "c", "e", "d", "f"])
+  _ = home.check_in(0, [
+    at("a", 0),
+    Reported { ..at("b", 0), missing_bytes: 1 },
+    at("e", 0),
+    at("f", 0),
+  ])
+  later = each(at("d", 1), ended("d"))
+  _ = home.check_in(0, [at("a", 0), at("b", 0), at("c", 0), at("e", 1), later, at("f", 0)])
+  expect home.stalled() == ["a skipped"]
+}
+
+test "a later wish that's heard right through skips a book, though it leaves the list" {
+  var home = Home.with_long_books(["a", "b"])
+  for later in [at("b", 0), ended("b")] { _ = home.check_in(0, [at("a", 0), later]) }
+  expect home.stalled() == ["a skipped"] and home.reader.wishes == ["a"]
+}
+
+test "a volume is skipped only for a wish outside its series, and then holds back the rest" {
+  var home = Home.with_long_books(["v1", "v2", "v3", "a"])
+  _ = home.check_in(0, [at("v1", 0)])
+  _ = home.check_in(0, [at("v1", 0), at("v2", 60), at("b", 60)])
+  expect home.stalled() == []
+  expect not home.check_in(1000, [at("v1", 0), at("v2", 60), at("b", 60), at("a", 60)]).has_work()
+  expect home.stalled() == ["v1 skipped", "v3 after_volume"]
+}
+
+test "a skipped book comes after what's laid aside, even if it's kept" {
+  var home = skipping_a()
+  if each(false, true) { home.reader.set_marks("a", Marks { storage: :keep }) }
+  home.reader.drop_wish("d")
+  home.pass(24h * 31)
+  home.replace_player()
+  expect home.check_in(1000, []).fetched() == ["c", "b", "a"]
+}
+
 // ## After a stalled volume
 
 test "a stopped volume holds back its series, until a new player gives it six more days" {
