@@ -55,6 +55,7 @@ Each reader who is running low has a `cause`: `no_player`, `not_checking_in`, `o
 | `GET /readers/:id` | | Shows their pace, need, player and places |
 | `GET /readers/:id/wishes` | | Each has a `status`: `ready`, `on_player`, `after_volume`, `no_recording` or `avoided_narrator` |
 | `PUT /readers/:id/wishes/:title` | `first?` | Adds a wish, last or first. `DELETE` drops it |
+| `GET /readers/:id/stalled` | | The `books` to ask the reader about: those that are stalled and whole on the player, the largest first. Each has `title`, `name`, `reason` (`stopped`, `skipped` or `after_volume`), `bytes` (0 if unknown) and, if it's begun, `heard_at` |
 | `PATCH /readers/:id/marks/:title` | `storage?, is_read?, out_of_order?` | `storage` is `keep`, `remove` or `automatic`. `out_of_order` asks for a volume without the earlier ones. `GET` shows them |
 | `PUT /readers/:id/preferences` | `preferred_narrators?, avoided_narrators?, newspapers?, newspapers_only?` | Replaces them all. `GET` shows them |
 
@@ -147,7 +148,7 @@ terms in src/promises.stet):
 
 **Of every request that a player may make about a reader, and its check-ins** (src/privacy.stet):
 neither the reply, nor a refusal, nor what's saved for its own reader depends on another reader's
-record. The proof covers the nine routes that are listed there, and trusts each handler to pass on
+record. The proof covers the ten routes that are listed there, and trusts each handler to pass on
 the real caller. It says nothing of timing, of the limit on a player's writes, or of the ids that
 readers are given, which hint at the order of enrollment. A key is proved to find only the reader
 whose present player has it. The rest of signing in is only tested.

@@ -373,6 +373,72 @@ test "check-ins that overtake each other leave the later place" {
   })
 }
 
+// ## Stalled books
+
+test "the stalled list has what's whole on the player, the largest first and then by id" {
+  with_server(() => {
+    admin = log_in("admin")
+    (astrid, player) = one_minute_in(admin)
+    for id in ["piece", "gone", "odd"] { _ = admin.put("/books/{id}", book_json(id)) }
+    _ = admin.put("/books/withdrawn", book_json("Large").replace(":100,", ":500,"))
+    _ = admin.put("/books/withdrawn", `{"name":"Large","recordings":[]}`)
+    for number in 1..=2 {
+      volume = ",\"volume\":\{\"series\":\"s\",\"number\":{number}}"
+      _ = admin.put("/books/v{number}", book_json("Volume {number}", volume))
+      _ = admin.put("{astrid}/wishes/v{number}", `{}`)
+    }
+
+    downloads: List<Reported> = [
+      Reported { ..at("odd", 60), recording: "home-made" },
+      Reported { ..at("piece", 60), missing_bytes: 1 },
+      at("v2", 0),
+      at("v1", 60),
+      at("a", 60),
+      at("withdrawn", 60),
+    ]
+    _ = check_in(player, 2, 0, downloads + [at("gone", 60)])
+    move_clock(24h * 7)
+    expect player.get("{astrid}/stalled").body == `{"books":[]}`
+
+    _ = check_in(player, 3, 0, downloads)
+    list = player.get("{astrid}/stalled")
+    rows = List.filled_by(list.int_at("books.size"), i => {
+      (list.text_at("books.{i}.title"), list.int_at("books.{i}.bytes"))
+    })
+
+    expect rows == [("withdrawn", 500), ("a", 100), ("v1", 100), ("v2", 100), ("odd", 0)]
+    expect list.text_at("books.1.reason") == "stopped"
+    expect list.text_at("books.1.heard_at").starts_with("2027-03-01T09:00")
+    expect list.json_at("books.3")
+      == `{"title":"v2","name":"Volume 2","reason":"after_volume","bytes":100}`
+  })
+}
+
+test "a skipped book survives a crash, and only librarians and the reader's own player see it" {
+  with_server(() => {
+    admin = log_in("admin")
+    astrid = enroll(admin, "Astrid")
+    player = give_player(admin, astrid)
+    for id in ["a", "b"] {
+      _ = admin.put("/books/{id}", book_json(id))
+      _ = player.put("{astrid}/wishes/{id}", `{}`)
+    }
+
+    for i, position in [0, 600] { _ = check_in(player, i, 0, [at("a", 0), at("b", position)]) }
+    kill()
+    start([])
+    for client in [admin, player] {
+      expect client.get("{astrid}/stalled").json_at("books")
+        == `[{"title":"a","name":"a","reason":"skipped","bytes":100}]`
+    }
+
+    expect give_player(admin, enroll(admin, "Bertil"), "P2").get("{astrid}/stalled").status() == 404
+    expect anonymous().get("{astrid}/stalled").status() == 401
+    _ = player.put("{astrid}/wishes/a", `{}`)
+    expect player.get("{astrid}/stalled").json_at("books") == "[]"
+  })
+}
+
 // ## Running low
 
 test "librarians see who is about to run out, the soonest first" {
@@ -475,10 +541,12 @@ fn set_up_customer(name: Str) -> Customer {
   player = give_player(admin, reader, name)
   preferences = Preferences { preferred_narrators: [name], newspapers: ["dn", "svd"] }
   _ = player.put("{reader}/preferences", json.encode(preferences))
-  _ = player.put("{reader}/wishes/a", `{}`)
+  skipped = "skipped-by-{name}"
+  _ = admin.put("/books/{skipped}", book_json(skipped))
+  for id in [skipped[..], "a"] { _ = player.put("{reader}/wishes/{id}", `{}`) }
   _ = player.patch("{reader}/marks/a", `{"storage":"keep"}`)
-  _ = check_in(player, 0, 1000, [])
-  _ = check_in(player, 1, 1000, [at("a", 60)])
+  _ = check_in(player, 0, 1000, [at(skipped, 0)])
+  _ = check_in(player, 1, 1000, [at(skipped, 0), at("a", 60)])
   Customer {
     people: [player],
     staff: [admin],

@@ -8,10 +8,10 @@ import ./catalog { Id }
 import ./check_in { Report }
 import ./preferences { Preferences }
 import ./reader { Marks, Reader }
-import ./replies { NewMarks, NewPreferences, NewWish, ReaderView, Wishes }
+import ./replies { NewMarks, NewPreferences, NewWish, ReaderView, StalledBooks, Wishes }
 import ./state { State }
 
-pub type Read = reader(Text) | preferences(Text) | wishes(Text) | marks(Text, Id)
+pub type Read = reader(Text) | preferences(Text) | wishes(Text) | stalled(Text) | marks(Text, Id)
 
 pub type Write =
   | set_preferences(Text, NewPreferences)
@@ -24,6 +24,7 @@ type Reply =
   | reader(ReaderView)
   | preferences(Preferences)
   | wishes(Wishes)
+  | stalled(StalledBooks)
   | marks(Marks)
   | written(Response)
   | refused(error.Error)
@@ -34,6 +35,7 @@ fn reply_to_read(state: State, caller: SignedIn<Text>, request: Read) -> Reply {
       :reader(id) => Reply.reader(replies.show_reader(state, caller, id))
       :preferences(id) => Reply.preferences(replies.show_preferences(state, caller, id))
       :wishes(id) => Reply.wishes(replies.list_wishes(state, caller, id))
+      :stalled(id) => Reply.stalled(replies.list_stalled(state, caller, id))
       :marks(id, title) => Reply.marks(replies.show_marks(state, caller, id, title))
     }
   } catch refusal {

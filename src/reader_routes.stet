@@ -1,4 +1,4 @@
-// The routes for readers, their wish lists and their marks.
+// The routes for readers, their wish lists, their stalled books and their marks.
 import json { Json }
 import server/http { Created, Reply, Request, Response, SignedIn, Staff }
 import server/verbs { Verbs }
@@ -6,7 +6,7 @@ import ./catalog { Id, Name }
 import ./player_writes
 import ./preferences { Preferences }
 import ./reader { Contact, Marks, Reader }
-import ./replies { NewMarks, NewPreferences, NewWish, Wishes }
+import ./replies { NewMarks, NewPreferences, NewWish, StalledBooks, Wishes }
 import ./state { database }
 
 pub fn add_routes(edit router: http.Router<Text>) {
@@ -20,6 +20,7 @@ pub fn add_routes(edit router: http.Router<Text>) {
   router.read("GET /readers/:id/wishes", list_wishes)
   router.write("PUT /readers/:id/wishes/:title", add_wish)
   router.write("DELETE /readers/:id/wishes/:title", drop_wish)
+  router.read("GET /readers/:id/stalled", list_stalled)
   router.read("GET /readers/:id/marks/:title", show_marks)
   router.write("PATCH /readers/:id/marks/:title", change_marks)
 }
@@ -106,6 +107,12 @@ fn add_wish(
 fn drop_wish(caller: SignedIn<Text>, request: Request, id: Str, title: Id) -> Response {
   author = player_writes.admit(caller)
   database.write(request, author, (state, tx) => replies.drop_wish(edit state, tx, id, title))
+}
+
+// ## Stalled books
+
+fn list_stalled(caller: SignedIn<Text>, request: Request, id: Str) -> StalledBooks {
+  database.read(request, state => replies.list_stalled(state, caller, id))
 }
 
 // ## Marks

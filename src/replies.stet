@@ -10,6 +10,7 @@ import ./offers { Availability, Fetch }
 import ./outlook
 import ./preferences { Narrators, Newspapers, Preferences }
 import ./reader { Bookmark, Contact, Marks, Reader, Storage, max_wishes }
+import ./stalls { Reason }
 import ./state { State, own_reader_id }
 
 // ## The reader
@@ -153,6 +154,34 @@ pub fn drop_wish(edit state: State, tx: Tx, id: Str, title: Id) -> Response {
   reader.drop_wish(title)
   state.save_reader(id, reader)
   http.empty(204)
+}
+
+// ## Stalled books
+
+data StalledBook is Json { title: Text, name: Text, reason: Reason, bytes: Int, heard_at: Moment? }
+pub data StalledBooks is Json { books: List<StalledBook> }
+
+pub fn list_stalled(state: State, caller: SignedIn<Text>, id: Str) -> StalledBooks {
+  stalled_on_player(state.reader_to_show(caller, id), state.catalog)
+}
+
+fn stalled_on_player(reader: Reader, catalog: Catalog) -> StalledBooks {
+  var books = List<StalledBook>()
+  for id, reason in stalls.find(reader, catalog) {
+    download = reader.download(id) else continue
+    if download.missing_bytes > 0 { continue }
+    title = catalog.at(id)
+    books.push(StalledBook {
+      title: id,
+      name: title.name,
+      reason,
+      bytes: catalog.known_recording(id, title, download.recording)?.bytes else 0,
+      heard_at: if reader.has_begun(id) { reader.places.get(id)?.heard_at } else { none },
+    })
+  }
+
+  books.sort_by(book => (-book.bytes, book.title[..]))
+  StalledBooks { books }
 }
 
 // ## Marks
