@@ -1,6 +1,7 @@
 // Decides what a player is to do after a check-in.
 import ./catalog { ByteCount, Catalog }
 import ./clearing { Removables }
+import ./draft { Draft }
 import ./offers { Fetch, Offer }
 import ./promises {
   has_true_size, is_in_order, is_issue_in_use, is_on_player, is_owed, is_protected, lists_stalls,
@@ -53,9 +54,7 @@ pub fn plan(reader: Reader, catalog: Catalog, stalled: Stalled, now: Moment) -> 
   chosen
 }
 
-// Takes the offers in order, and passes over any that can't be made to fit. One that needs a
-// removal isn't sent yet: its space is set aside, and it's sent when the player has checked in
-// again and reported that space as free.
+// Takes the offers in order, and passes over any that can't be made to fit.
 fn fit(
   wanted: [Offer],
   removables: Removables,
@@ -85,99 +84,53 @@ fn fit(
     }
   }
 
-  Removables { due, finished, back_issues } = removables
-  spare = finished + back_issues  // in the order that they give way
-  var remove = due.map(removable => removable.bookmark), fetch = List<Fetch>()
-  var room = free_bytes  // what's free now
-  var expected = free_bytes + due.sum(removable => removable.bytes)  // and after the removals
-  var open_slots = slots, expected_slots = slots + due.size  // the same for the number of titles
-
-  // These are what the spare titles that are left would free.
-  var finished_bytes = finished.sum(removable => removable.bytes)
-  var back_issue_bytes = back_issues.sum(removable => removable.bytes)
-  var spare_used = 0, displaced = Set<Text>()
+  var draft = Draft(removables, free_bytes, slots)
   var still_short = shortfall, lacks_space = false
   for done, offer in wanted {
     // Until there's some work, nothing has been set aside, and no offer has been due and fitted.
-    invariant fetch.size + remove.size > 0
-      or (room == free_bytes
-        and expected == free_bytes
-        and finished_bytes >= 0
-        and back_issue_bytes >= 0
+    invariant draft.fetch.size + draft.remove.size > 0
+      or (draft.room == free_bytes
+        and draft.expected == free_bytes
+        and draft.finished_bytes >= 0
+        and draft.back_issue_bytes >= 0
         and still_short == shortfall
-        and open_slots == slots
-        and expected_slots == slots
-        and spare_used == 0
-        and displaced.is_empty()
+        and draft.open_slots == slots
+        and draft.expected_slots == slots
+        and draft.spare_used == 0
+        and draft.displaced.is_empty()
         and every passed in wanted[..done] { not is_due(passed, shortfall, free_bytes, slots) })
 
     // No more has been used up than the offers so far would take.
-    invariant room >= free_bytes - bytes_of(wanted[..done])
-    invariant expected >= free_bytes - bytes_of(wanted[..done])
+    invariant draft.room >= free_bytes - bytes_of(wanted[..done])
+    invariant draft.expected >= free_bytes - bytes_of(wanted[..done])
     invariant still_short >= shortfall - seconds_of(wanted[..done])
-    invariant open_slots >= slots - done and expected_slots >= slots - done
+    invariant draft.open_slots >= slots - done and draft.expected_slots >= slots - done
     invariant if bytes_of(wanted[..done]) <= free_bytes and done <= slots {
-      displaced.is_empty() and finished_bytes >= 0 and back_issue_bytes >= 0
+      draft.displaced.is_empty() and draft.finished_bytes >= 0 and draft.back_issue_bytes >= 0
     }
 
     invariant every at in 0..done {
       if is_due_after(wanted[..at], wanted[at], shortfall, free_bytes, slots) {
-        fetch.has(wanted[at].fetch)
+        draft.fetch.has(wanted[at].fetch)
       }
     }
 
     // Such an offer passes each test below. Without this, the proof takes a long search.
     prove if is_due_after(wanted[..done], offer, shortfall, free_bytes, slots) {
       (still_short > 0 or not offer.is_only_if_short)
-        and displaced.is_empty()
-        and finished_bytes >= 0
-        and back_issue_bytes >= 0
-        and offer.fetch.bytes <= min(room, expected)
-        and min(open_slots, expected_slots) > 0
+        and draft.displaced.is_empty()
+        and draft.finished_bytes >= 0
+        and draft.back_issue_bytes >= 0
+        and offer.fetch.bytes <= min(draft.room, draft.expected)
+        and min(draft.open_slots, draft.expected_slots) > 0
     }
 
     if offer.is_only_if_short and still_short <= 0 { continue }
-    if displaced.has(offer.fetch.title) { continue }  // It's a piece that's being removed.
-    bytes = offer.fetch.bytes
-    (spare_bytes, spare_slots) = if offer.is_pressing {
-      (finished_bytes + back_issue_bytes, spare.size - spare_used)
-    } else {
-      (finished_bytes, max(finished.size - spare_used, 0))
-    }
-
-    if bytes > expected + spare_bytes or (offer.takes_slot and expected_slots + spare_slots <= 0) {
-      lacks_space = true
-      continue
-    }
-
-    while expected < bytes or (offer.takes_slot and expected_slots <= 0) {
-      invariant fetch.size + remove.size > 0 or (expected == free_bytes and expected_slots == slots)
-
-      next = spare[spare_used]
-      remove.push(next.bookmark)
-      displaced.add(next.bookmark.title)
-      if spare_used < finished.size {
-        finished_bytes -= next.bytes
-      } else {
-        back_issue_bytes -= next.bytes
-      }
-
-      expected += next.bytes
-      expected_slots += 1
-      spare_used += 1
-    }
-
-    expected -= bytes
-    still_short -= offer.seconds
-    if offer.takes_slot { expected_slots -= 1 }
-    if bytes <= room and (open_slots > 0 or not offer.takes_slot) {
-      room -= bytes
-      if offer.takes_slot { open_slots -= 1 }
-      fetch.push(offer.fetch)
-    }
+    if draft.displaced.has(offer.fetch.title) { continue }  // It's a piece that's being removed.
+    if draft.add(offer) { still_short -= offer.seconds } else { lacks_space = true }
   }
 
-  Plan { remove, fetch, lacks_space }
+  Plan { remove: draft.remove, fetch: draft.fetch, lacks_space }
 }
 
 spec fn is_due(offer: Offer, shortfall: Int, free_bytes: Int, slots: Int) -> Bool {
