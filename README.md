@@ -57,7 +57,7 @@ Each reader who is running low has a `cause`: `no_player`, `not_checking_in`, `o
 | `PUT /readers/:id/wishes/:title` | `first?` | Adds a wish, last or first. `DELETE` drops it |
 | `GET /readers/:id/stalled` | | The `books` to ask the reader about: those that are stalled and whole on the player, the largest first. Each has `title`, `name`, `reason` (`stopped`, `skipped` or `after_volume`), `bytes` (0 if unknown) and, if it's begun, `heard_at` |
 | `PATCH /readers/:id/marks/:title` | `storage?, is_read?, out_of_order?` | `storage` is `keep`, `remove` or `automatic`. `out_of_order` asks for a volume without the earlier ones. `GET` shows them |
-| `PUT /readers/:id/preferences` | `preferred_narrators?, avoided_narrators?, newspapers?, newspapers_only?` | Replaces them all. `GET` shows them |
+| `PUT /readers/:id/preferences` | `preferred_narrators?, avoided_narrators?, newspapers?, newspapers_only?, reserve?` | Replaces them all. `reserve`, which is true unless it's set, sends enough that the reader can give up a book or a series. `GET` shows them |
 
 ## What a player does
 

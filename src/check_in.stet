@@ -6,9 +6,9 @@ import ./planner { Plan }
 import ./promises {
   asks_the_same, distrusts_new_player, has_bookmark, has_inherited, has_true_size, is_as_reported,
   is_at, is_begun_book, is_due_back, is_fairly_read, is_fresh, is_heard_only_if_moved, is_in_order,
-  is_in_the_middle, is_issue_in_use, is_left_alone, is_not_set_back, is_owed, is_protected,
-  is_reported, keeps_place, lists_inherited, lists_the_same, puts_bookmarks_right, reports_end,
-  resumes, saves_bookmark, stays_in_order, stock_of, suits_reader,
+  is_in_the_middle, is_issue_in_use, is_left_alone, is_not_set_back, is_owed, is_owed_as_reserve,
+  is_protected, is_reported, keeps_place, lists_inherited, lists_the_same, puts_bookmarks_right,
+  reports_end, resumes, saves_bookmark, stays_in_order, stock_of, suits_reader,
 }
 import ./reader { Download, Inherited, Marks, Outcome, Place, Player, Reader, Sequence }
 import ./stalls
@@ -96,6 +96,12 @@ pub fn answer(edit reader: Reader, catalog: Catalog, report: Report, now: Moment
   claim if succeeds {
     every id: Text {
       if is_due_back(reader, catalog, id) { result.has_work() }
+    }
+  }
+
+  claim if succeeds {
+    every id: Text {
+      if is_owed_as_reserve(reader, catalog, id, now) { result.has_work() }
     }
   }
 

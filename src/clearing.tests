@@ -15,6 +15,7 @@ table Need           | displaces: Bool {
   latest_issue       | true
   wish               | true
   wish_that_can_wait | false
+  reserve            | false
   earlier_issue      | false
   kept_book          | false
   laid_aside         | false
@@ -38,7 +39,8 @@ fn Home.add_need(edit self, need: Need, bytes: Int) -> List<Reported> {
       if need is :laid_aside { @now = @now + 24h * 31 }
     }
     :wish => @wish(["new"])
-    :wish_that_can_wait => {
+    :wish_that_can_wait | :reserve => {
+      @reader.preferences.reserve = need is :reserve
       @wish(["a", "b", "new"])
       return [at("a", 0), at("b", 0)]
     }

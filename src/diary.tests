@@ -47,6 +47,7 @@ pub data Diary {
   preferred: Voice? = none,
   avoided: Voice? = none,
   newspapers_only: Bool = false,
+  reserve: Bool = true,
   withdrawn: Set<(Text, Voice)> = Set(),
   published: Map<Text, Moment> = Map(),  // each issue
   places: Map<Text, Place> = Map(),
@@ -244,6 +245,15 @@ pub fn Diary.runs_out_at(self) -> Moment? {
 
 pub fn Diary.stock(self, now: Moment) -> Int {
   @reported.map((id, file) => @stock_in(id, file, now)).sum()
+}
+
+// Whether the reader wants a reserve, and with these files can't give up every story but this
+// book's.
+pub fn Diary.needs_as_reserve(self, book: Str, files: Map<Text, File>, now: Moment) -> Bool {
+  @reserve and files.keys().map(id => story_of(id)).any(given_up => {
+    rest = files.keys().filter(id => story_of(id) != given_up)
+    given_up != story_of(book) and rest.sum(id => @stock_in(id, files[id], now)) < @need()
+  })
 }
 
 fn Diary.stock_in(self, id: Str, file: File, now: Moment) -> Int {

@@ -3,10 +3,18 @@ import ./catalog { ByteCount }
 import ./clearing { Removable, Removables }
 import ./offers { Fetch, Offer }
 import ./reader { Bookmark }
+import ./series { Story }
 
 pub data Draft {
   remove: List<Bookmark>,
   fetch: List<Fetch> = [],
+  lacks_space: Bool = false,
+  waiting: List<Offer> = [],  // the wishes that were left only because the reader wasn't short
+
+  // These count what's been added, even if it has to wait for a removal.
+  stock: Map<Story, Int>,
+  shortfall: Int,
+
   room: Int,      // what's free now
   expected: Int,  // and after the removals
   // The same for the number of titles.
@@ -24,10 +32,18 @@ pub data Draft {
   back_issue_bytes: Int,
 }
 
-pub fn Draft.new(removables: Removables, free_bytes: ByteCount, slots: Int) -> Draft {
+pub fn Draft.new(
+  removables: Removables,
+  stock: Map<Story, Int>,
+  shortfall: Int,
+  free_bytes: ByteCount,
+  slots: Int,
+) -> Draft {
   Removables { due, finished, back_issues } = removables
   Draft {
     remove: due.map(removable => removable.bookmark),
+    stock,
+    shortfall,
     room: free_bytes,
     expected: free_bytes + due.sum(removable => removable.bytes),
     open_slots: slots,
@@ -55,7 +71,14 @@ pub fn Draft.add(edit self, offer: Offer) -> Bool {
     @fetch.push(offer.fetch)
   }
 
+  @stock.get_or_insert(offer.story, 0) += offer.seconds
+  @shortfall -= offer.seconds
   true
+}
+
+// Whether giving up some other book or series would leave the reader short.
+pub fn Draft.relies_on_another(self, own: Story) -> Bool {
+  @stock.any((story, seconds) => @shortfall + seconds > 0 and story != own)
 }
 
 fn Draft.can_make_room(self, offer: Offer) -> Bool {

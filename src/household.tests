@@ -27,6 +27,7 @@ type Step =
   | mark_read(Book, Bool)
   | choose_narrators(preferred: Voice?, avoided: Voice?)
   | take_only_newspapers(Bool)
+  | keep_reserve(Bool)
   | listen(Book, Hours)
   | listen_to_any(Hours)
   | lose_bookmarks
@@ -136,7 +137,16 @@ fn Household.check_in(edit self) -> Plan {
   })
 
   @diary.note_check_in(@files, @home.now)
+  var without_reserve = copy @home
+  without_reserve.reader.preferences.reserve = false
+  least = without_reserve.check_in(@free(), downloads)
   plan = @home.check_in(@free(), downloads)
+  expect plan.fetch.first_items(least.fetch.size) == least.fetch
+  expect plan.lacks_space == least.lacks_space
+  for removal in plan.remove {
+    expect least.remove.has(removal) or not @diary.is_unopened_back_issue(removal.title)
+  }
+
   @judge(plan)
   @has_orders = not plan.fetch.is_empty() or not plan.remove.is_empty()
   plan
@@ -185,6 +195,7 @@ fn Household.judge(self, plan: Plan) {
     expect plan.fetch.any(fetch => due.has(fetch.title))
   }
 
+  var so_far = copy @files
   for fetch in plan.fetch {
     expect not @has_whole(fetch.title)
     if Book.from_name(fetch.title) is some(book) {
@@ -192,7 +203,10 @@ fn Household.judge(self, plan: Plan) {
     }
 
     expect fetch.position == (@diary.position_in(fetch.title, voice_of(fetch)) else 0)
-    expect @is_short() or not @is_new_wish(fetch.title)
+    expect @is_short()
+      or not @is_new_wish(fetch.title)
+      or @diary.needs_as_reserve(fetch.title, so_far, @home.now)
+    so_far[fetch.title] = File { voice: voice_of(fetch), position: fetch.position, missing: 0 }
   }
 }
 
@@ -234,6 +248,13 @@ fn Household.expect_stocked(edit self) {
   @was_short_of_room = not due.is_empty()
   for id, bytes in due {
     expect bytes > @free() + @spare_bytes() + @back_issue_bytes_for(id)
+  }
+
+  for book in Book.all {
+    voice = @sendable_voice(book) else continue
+    if @diary.wishes.has(book.name) and @diary.needs_as_reserve(book.name, @files, @home.now) {
+      expect @still_to_come(book.name, voice) > @free() + @spare_bytes()
+    }
   }
 }
 
@@ -355,6 +376,10 @@ fn Household.take_step(edit self, step: Step) {
     :take_only_newspapers(only) => {
       @home.reader.preferences.newspapers_only = only
       @diary.newspapers_only = only
+    }
+    :keep_reserve(reserve) => {
+      @home.reader.preferences.reserve = reserve
+      @diary.reserve = reserve
     }
     :listen(book, hours) => _ = @listen(book.name, hours * hour)
     :listen_to_any(hours) => {

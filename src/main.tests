@@ -200,6 +200,18 @@ test "a wish is sent once its narrator is no longer avoided" {
   })
 }
 
+test "a reader has a reserve unless their preferences say otherwise" {
+  with_server(() => {
+    admin = log_in("admin")
+    path = enroll(admin, "Astrid") + "/preferences"
+    expect admin.get(path).json_at("reserve") == "true"
+    _ = admin.put(path, `{"reserve":false}`)
+    expect admin.get(path).json_at("reserve") == "false"
+    _ = admin.put(path, `{}`)
+    expect admin.get(path).json_at("reserve") == "true"
+  })
+}
+
 test "a book can be wished for before it has been recorded" {
   with_server(() => {
     admin = log_in("admin")

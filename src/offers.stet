@@ -8,7 +8,7 @@ import ./promises {
   resumes, suits_reader,
 }
 import ./reader { Place, Reader }
-import ./series
+import ./series { Story }
 import ./stalls { Stalled }
 import ./stock
 
@@ -17,6 +17,7 @@ pub data Fetch is Json { title: Text, recording: Id, bytes: ByteCount, position:
 
 pub data Offer {
   fetch: Fetch,
+  story: Story,
   seconds: Seconds,        // what it adds to the reader's stock
   is_only_if_short: Bool,  // It can wait until the reader needs more.
   is_pressing: Bool,       // Back issues give way to it.
@@ -109,6 +110,7 @@ pub fn in_order(reader: Reader, catalog: Catalog, stalled: Stalled, now: Moment)
     prove suits_reader(reader, catalog, fetch)
     offers.push(Offer {
       fetch,
+      story: series.story_of(id, title),
       seconds: stock.left_to_hear(reader, taste, stalled, id, title, recording, now),
       is_only_if_short: can_wait(reader, id),
       is_pressing: pressing.has(id),

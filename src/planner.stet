@@ -4,10 +4,11 @@ import ./clearing { Removables }
 import ./draft { Draft }
 import ./offers { Fetch, Offer }
 import ./promises {
-  has_true_size, is_in_order, is_issue_in_use, is_on_player, is_owed, is_protected, lists_stalls,
-  puts_bookmarks_right, resumes, suits_reader,
+  has_true_size, is_in_order, is_issue_in_use, is_on_player, is_owed, is_owed_as_reserve,
+  is_protected, lists_stalls, puts_bookmarks_right, resumes, suits_reader,
 }
 import ./reader { Bookmark, Player, Reader }
+import ./series { Story }
 import ./stalls { Stalled }
 import ./stock
 
@@ -41,27 +42,35 @@ pub fn plan(reader: Reader, catalog: Catalog, stalled: Stalled, now: Moment) -> 
     if is_owed(reader, catalog, id, now) { result.fetch.size + result.remove.size > 0 }
   }
 
+  claim every id: Text {
+    if is_owed_as_reserve(reader, catalog, id, now) { result.fetch.size + result.remove.size > 0 }
+  }
+
   player = reader.present_player()
-  var chosen = fit(
+  in_hand = stock.by_story(reader, catalog, stalled, now)
+  var draft = fit(
     offers.in_order(reader, catalog, stalled, now),
     clearing.removables(reader, catalog, now),
-    shortfall: reader.pace.needed() - stock.on_player(reader, catalog, stalled, now),
+    in_hand,
+    shortfall: reader.pace.needed() - in_hand.values().sum(),
     free_bytes: player.free_bytes,
     slots: max_titles - player.downloads.size,
   )
 
-  chosen.resume = lost_bookmarks(reader, player)
-  chosen
+  if reader.preferences.reserve { add_reserve(edit draft) }
+  Draft { remove, fetch, lacks_space, .. } = draft
+  Plan { remove, fetch, resume: lost_bookmarks(reader, player), lacks_space }
 }
 
 // Takes the offers in order, and passes over any that can't be made to fit.
 fn fit(
   wanted: [Offer],
   removables: Removables,
+  in_hand: Map<Story, Int>,
   shortfall: Int,
   free_bytes: ByteCount,
   slots: Int,
-) -> Plan {
+) -> Draft {
   claim result.fetch.sum(each => each.bytes) <= free_bytes
   claim every each in result.fetch {
     any offer in wanted { offer.fetch == each }
@@ -84,8 +93,7 @@ fn fit(
     }
   }
 
-  var draft = Draft(removables, free_bytes, slots)
-  var still_short = shortfall, lacks_space = false
+  var draft = Draft(removables, in_hand, shortfall, free_bytes, slots)
   for done, offer in wanted {
     // Until there's some work, nothing has been set aside, and no offer has been due and fitted.
     invariant draft.fetch.size + draft.remove.size > 0
@@ -93,7 +101,7 @@ fn fit(
         and draft.expected == free_bytes
         and draft.finished_bytes >= 0
         and draft.back_issue_bytes >= 0
-        and still_short == shortfall
+        and draft.shortfall == shortfall
         and draft.open_slots == slots
         and draft.expected_slots == slots
         and draft.spare_used == 0
@@ -103,7 +111,7 @@ fn fit(
     // No more has been used up than the offers so far would take.
     invariant draft.room >= free_bytes - bytes_of(wanted[..done])
     invariant draft.expected >= free_bytes - bytes_of(wanted[..done])
-    invariant still_short >= shortfall - seconds_of(wanted[..done])
+    invariant draft.shortfall >= shortfall - seconds_of(wanted[..done])
     invariant draft.open_slots >= slots - done and draft.expected_slots >= slots - done
     invariant if bytes_of(wanted[..done]) <= free_bytes and done <= slots {
       draft.displaced.is_empty() and draft.finished_bytes >= 0 and draft.back_issue_bytes >= 0
@@ -117,7 +125,7 @@ fn fit(
 
     // Such an offer passes each test below. Without this, the proof takes a long search.
     prove if is_due_after(wanted[..done], offer, shortfall, free_bytes, slots) {
-      (still_short > 0 or not offer.is_only_if_short)
+      (draft.shortfall > 0 or not offer.is_only_if_short)
         and draft.displaced.is_empty()
         and draft.finished_bytes >= 0
         and draft.back_issue_bytes >= 0
@@ -125,12 +133,27 @@ fn fit(
         and min(draft.open_slots, draft.expected_slots) > 0
     }
 
-    if offer.is_only_if_short and still_short <= 0 { continue }
+    if offer.is_only_if_short and draft.shortfall <= 0 {
+      draft.waiting.push(offer)
+      continue
+    }
+
     if draft.displaced.has(offer.fetch.title) { continue }  // It's a piece that's being removed.
-    if draft.add(offer) { still_short -= offer.seconds } else { lacks_space = true }
+    if not draft.add(offer) { draft.lacks_space = true }
   }
 
-  Plan { remove: draft.remove, fetch: draft.fetch, lacks_space }
+  draft
+}
+
+// Adds the wishes that let the reader give up a book or a series, as far as there's room.
+fn add_reserve(edit draft: Draft) {
+  // A reserve takes nothing from the answer, and lack of room for it isn't a full player.
+  claim (old draft).fetch.is_prefix_of(draft.fetch)
+  claim draft.lacks_space == (old draft).lacks_space
+
+  for offer in copy draft.waiting {
+    if draft.relies_on_another(offer.story) { _ = draft.add(Offer { ..offer, is_pressing: false }) }
+  }
 }
 
 spec fn is_due(offer: Offer, shortfall: Int, free_bytes: Int, slots: Int) -> Bool {

@@ -12,6 +12,7 @@ fn Plan.starts(self) -> List<(Text, Int)> { @fetch.map(each => (each.title, Int(
 
 test "wishes are sent in order, until the reader has enough" {
   var home = Home()
+  home.reader.preferences.reserve = false
   home.wish(["c", "a", "b", "d"])
   expect home.check_in(1000, []).fetched() == ["c", "a"]
   expect home.check_in(800, [at("c", 0), at("a", 0)]).fetched() == []
@@ -293,7 +294,7 @@ test "a week's issues are sent, the latest before books and the others after the
 
   home.add_issue("other", 0, newspaper: "dn2")
   home.wish(["a", "b", "c"])
-  expect home.check_in(1000, []).fetched() == ["next", "a", "b", "sun", "mon"]
+  expect home.check_in(1000, []).fetched() == ["next", "a", "b", "sun", "mon", "c"]
   expect home.check_in(200, []).fetched() == ["next", "a"]
 }
 
@@ -417,6 +418,58 @@ test "back issues give way on a player with a thousand titles, if that's enough"
   if removed == 0 { return }
   second = home.check_in(1000, others + unheard(issues[removed..]))
   expect second.removed() == [] and second.fetched() == ["d0"]
+}
+
+// ## The reserve
+
+test "a reserve is one more book, unless it's turned off" {
+  var home = Home.with_long_books(["a", "b", "c"])
+  expect home.check_in(1000, []).fetched() == ["a", "b"]
+  home.reader.preferences.reserve = false
+  expect home.check_in(1000, []).fetched() == ["a"]
+}
+
+test "a player with no room for a reserve isn't full" {
+  var home = Home.with_long_books(["a", "b", "c"])
+  expect home.check_in(100, []).fetched() == ["a"]
+  expect not home.check_in(0, [at("a", 0)]).needs_report()
+  expect outlook.cause(home.reader, home.catalog, home.now) == :refill_due
+}
+
+test "a series is no reserve for itself, but is for another book" {
+  var home = Home.with_long_books(["v1", "v2", "v3", "a", "b"])
+  expect home.check_in(1000, []).fetched() == ["v1", "a"]
+  expect home.check_in(900, [at("v1", 0)]).fetched() == ["a"]
+  expect home.check_in(800, [at("v1", 0), at("a", 0)]).fetched() == []
+  expect home.check_in(800, [at("v1", 600), at("a", 0)]).fetched() == ["v2"]
+}
+
+test "a reserve allows for giving up all of a series' volumes" {
+  var home = Home.with_long_books(["v1", "v2", "v3", "e", "f", "a"])
+  expect home.check_in(1000, unheard(["v1", "v2", "v3"])).fetched() == ["e", "f"]
+}
+
+test "a finished title gives way to a reserve, which counts as stock once it has room set aside" {
+  var home = Home.with_long_books(["a", "b"])
+  first = home.check_in(0, [at("a", 0), finished("e")])
+  expect first.removed() == ["e"] and first.fetched() == []
+  expect home.check_in(100, [at("a", 0)]).fetched() == ["b"]
+  home.wish(["c"])
+  expect home.check_in(0, [at("a", 0), finished("e"), finished("f")]).removed() == ["e"]
+}
+
+test "back issues don't give way to a reserve, and are sent before it" {
+  var home = Home.with_long_books(["a", "b"])
+  home.reader.preferences.newspapers = ["dn"]
+  for days_ago in 0..3 { home.add_issue("d{days_ago}", days_ago, bytes: 50) }
+  expect not home.check_in(0, unheard(["a", "d0", "d1", "d2"])).needs_report()
+  expect home.check_in(1000, []).fetched() == ["d0", "a", "d1", "d2", "b"]
+}
+
+test "a reserve that's too large is passed over for the next wish" {
+  var home = Home.with_long_books(["a", "b", "c"])
+  home.add_book("b", bytes: 101)
+  expect home.check_in(200, []).fetched() == ["a", "c"]
 }
 
 // ## Restoring

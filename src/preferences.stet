@@ -13,6 +13,7 @@ pub data Preferences is Json {
   avoided_narrators: Narrators = [],
   newspapers: Newspapers = [],
   newspapers_only: Bool = false,  // Having no books isn't a reason to alert a librarian.
+  reserve: Bool = true,  // They want enough left to hear if they give up a book or a series.
 }
 
 // The narrators' names in the form that they're compared in, which is slow to work out.

@@ -7,6 +7,7 @@ import ./check_in { Report, Reported }
 import ./offers { Fetch }
 import ./preferences { Preferences }
 import ./reader { Bookmark, Download, Inherited, Place, Player, Reader }
+import ./series { Story }
 import ./stalls { Reason, Stalled }
 
 // ## Nothing that's partly heard, unheard or kept is removed
@@ -516,10 +517,9 @@ pub spec fn stock_of(reader: Reader, catalog: Catalog, now: Moment) -> Int {
     .sum(entry => seconds_in(reader, catalog, entry.key, entry.value, now))
 }
 
-// At the estimated pace, that won't last until three days after the next connection.
-pub spec fn is_short(reader: Reader, catalog: Catalog, now: Moment) -> Bool {
-  stock_of(reader, catalog, now) * 86_400
-    < reader.pace.per_day() * (reader.pace.expected_gap() + 3 * 86_400)
+// At the estimated pace, this much won't last until three days after the next connection.
+spec fn is_short(reader: Reader, stock: Int) -> Bool {
+  stock * 86_400 < reader.pace.per_day() * (reader.pace.expected_gap() + 3 * 86_400)
 }
 
 // It's wished for, begun or kept.
@@ -575,7 +575,7 @@ pub spec fn has_room(reader: Reader, catalog: Catalog, id: Str) -> Bool {
 // The player shouldn't be told that it's done while it lacks this title.
 pub spec fn is_owed(reader: Reader, catalog: Catalog, id: Str, now: Moment) -> Bool {
   is_wanted(reader, catalog, id)
-    and (is_short(reader, catalog, now) or not is_new_wish(reader, id))
+    and (is_short(reader, stock_of(reader, catalog, now)) or not is_new_wish(reader, id))
     and may_be_sent(reader, catalog, id)
     and has_room(reader, catalog, id)
 }
@@ -589,4 +589,37 @@ pub spec fn is_due_back(reader: Reader, catalog: Catalog, id: Str) -> Bool {
     and last_report(reader, id) is none
     and has_room(reader, catalog, id)
     and any recording in title.recordings { reader.places.get(id)?.recording == recording.id }
+}
+
+// ## A reader with a reserve can give up any one book or series
+
+spec fn is_part_of(catalog: Catalog, id: Str, story: Story) -> Bool {
+  volume = catalog.titles.row(id)?.volume
+  match story {
+    :series(series) => volume?.series == series
+    :book(book) => volume is none and book == id
+  }
+}
+
+pub spec fn stock_in(reader: Reader, catalog: Catalog, story: Story, now: Moment) -> Int {
+  player = reader.player else return 0
+  player.downloads.entry_list().sum(entry => {
+    if is_part_of(catalog, entry.key, story) {
+      seconds_in(reader, catalog, entry.key, entry.value, now)
+    } else {
+      0
+    }
+  })
+}
+
+// The reader would be short without some book or series, and this title is outside that.
+pub spec fn is_owed_as_reserve(reader: Reader, catalog: Catalog, id: Str, now: Moment) -> Bool {
+  reader.preferences.reserve
+    and is_wanted(reader, catalog, id)
+    and may_be_sent(reader, catalog, id)
+    and has_room(reader, catalog, id)
+    and any story: Story {
+      not is_part_of(catalog, id, story)
+        and is_short(reader, stock_of(reader, catalog, now) - stock_in(reader, catalog, story, now))
+    }
 }

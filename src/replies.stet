@@ -80,6 +80,7 @@ pub data NewPreferences is Json {
   avoided_narrators: Narrators = [],
   newspapers: Newspapers = [],
   newspapers_only: Bool = false,
+  reserve: Bool = true,
 }
 
 pub fn set_preferences(edit state: State, tx: Tx, id: Str, new: NewPreferences) -> Response {
@@ -95,6 +96,7 @@ pub fn set_preferences(edit state: State, tx: Tx, id: Str, new: NewPreferences) 
     avoided_narrators: new.avoided_narrators,
     newspapers: new.newspapers,
     newspapers_only: new.newspapers_only,
+    reserve: new.reserve,
   }
 
   state.save_reader(id, reader)

@@ -14,6 +14,7 @@ fn Home.stalled(self) -> List<Text> {
 
 test "a book is stopped once a check-in shows no move for over six days, until it moves" {
   var home = Home.with_long_books(["a", "b", "c"])
+  home.reader.preferences.reserve = false
   _ = home.check_in(0, [at("a", 1200)])
   home.pass(24h * 6)
   expect not home.check_in(1000, [at("a", 1200)]).has_work() and home.last_stock() == 70_800
@@ -66,7 +67,7 @@ test "a skipped book isn't stock, and a replacement gets it late and still skipp
   expect home.stalled() == ["a skipped"] and home.last_stock() == 71_400
   home.replace_player()
   sent = home.check_in(1000, [])
-  expect sent.fetched() == ["b", "c", "a"] and sent.fetch[0].position == 600
+  expect sent.fetched() == ["b", "c", "a", "d"] and sent.fetch[0].position == 600
   _ = home.check_in(600, sent.fetch.map(each => at(each.title, each.position)))
   expect home.stalled() == ["a skipped"]
 }
@@ -140,6 +141,7 @@ test "a stopped volume holds back its series, until a new player gives it six mo
   home.replace_player()
   sent = home.check_in(1000, [])
   expect sent.fetched() == ["v1", "a"] and sent.fetch[0].position == 1200
+  expect home.check_in(800, [at("v1", 1200), at("a", 0)]).fetched() == ["v2"]
   expect home.stalled() == []
 }
 

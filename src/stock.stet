@@ -1,8 +1,9 @@
 // How much listening a reader has in hand. Newspapers don't count, since people skip most of each.
 import ./catalog { Catalog, Recording, Title }
 import ./preferences { Taste }
-import ./promises { lists_stalls, seconds_in, stock_of }
+import ./promises { lists_stalls, seconds_in, stock_in, stock_of }
 import ./reader { Place, Reader }
+import ./series { Story }
 import ./stalls { Stalled }
 
 pub fn is_laid_aside(place: Place, now: Moment) -> Bool { now - place.heard_at > 24h * 30 }
@@ -12,19 +13,34 @@ pub fn on_player(reader: Reader, catalog: Catalog, stalled: Stalled, now: Moment
   proved require lists_stalls(stalled, reader, catalog)
   claim result == stock_of(reader, catalog, now)
 
-  player = reader.player else return 0
+  by_story(reader, catalog, stalled, now).values().sum()
+}
+
+pub fn by_story(
+  reader: Reader,
+  catalog: Catalog,
+  stalled: Stalled,
+  now: Moment,
+) -> Map<Story, Int> {
+  proved require lists_stalls(stalled, reader, catalog)
+  claim result.values().sum() == stock_of(reader, catalog, now)
+  claim every story: Story {
+    (result.get(story) else 0) == stock_in(reader, catalog, story, now)
+  }
+
+  player = reader.player else return Map()
   taste = reader.preferences.taste()
-  var total = 0
+  var stock = Map<Story, Int>()
   for id, download in player.downloads {
     if download.missing_bytes > 0 or download.is_finished { continue }
     title = catalog.at(id)
     recording = title.recording(download.recording) else continue
     seconds = left_to_hear(reader, taste, stalled, id, title, recording, now)
     prove seconds == seconds_in(reader, catalog, id, download, now)
-    total += seconds
+    stock.get_or_insert(series.story_of(id, title), 0) += seconds
   }
 
-  total
+  stock
 }
 
 // Returns the seconds of a recording that the reader can be expected to hear. Books that are

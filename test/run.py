@@ -161,7 +161,7 @@ try:
     together(lambda title: call(admin, "PUT", f"{reader}/wishes/{title}", {}), wished)
     player = give_player(admin, reader)
     orders = check_in(player, "empty player", 0, [])
-    assert [fetch["recording"] for fetch in orders["fetch"]] == [longest_id("r", 19)] * 22
+    assert [fetch["recording"] for fetch in orders["fetch"]] == [longest_id("r", 19)] * 23
     assert len(timed("wishes", admin, "GET", f"{reader}/wishes")["wishes"]) == 1000
 
     for i in range(5):
