@@ -46,9 +46,10 @@ that may be left out. A list that has `next` goes on at `?from=NEXT`.
 | `POST /readers/:id/player` | `serial` | Returns the `key` of a first or replacement player, and shuts out the old one. `DELETE` only shuts it out |
 | `GET /running-low?days=2` | | Who runs out within that many days, the soonest first |
 
-Each reader who is running low has a `cause`: `no_player`, `not_checking_in`, `orders_not_confirmed`,
-`player_full`, `refill_due` (nothing is wrong), `wishes_held` or `no_wishes_left`. For a
-`newspapers_only` reader, the last two are about their papers.
+Each reader who is running low has a `cause`: `no_player`, `not_checking_in`, `not_listening` (they've
+had books and played none for over 6 days), `orders_not_confirmed`, `player_full`, `refill_due`
+(nothing is wrong), `wishes_held` or `no_wishes_left`. For a `newspapers_only` reader, the last two
+are about their papers.
 
 | For librarians, and the reader's own player | Body | What it does |
 |-|-|-|

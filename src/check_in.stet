@@ -2,6 +2,7 @@
 import json { Json }
 import ./catalog { ByteCount, Catalog, Id, Length, Seconds, Title }
 import ./newspapers
+import ./outlook
 import ./planner { Plan }
 import ./promises {
   asks_the_same, distrusts_new_player, has_bookmark, has_inherited, has_true_size, is_as_reported,
@@ -249,8 +250,10 @@ fn record(edit reader: Reader, catalog: Catalog, report: Report, now: Moment) {
     },
   }
 
-  has_run_out = stock.on_player(reader, catalog, stalls.find(reader, catalog), now) == 0
-  reader.pace.observe(heard.seconds, has_run_out, now)
+  has_stock = stock.on_player(reader, catalog, stalls.find(reader, catalog), now) > 0
+  idle_since = outlook.idle_since(before, has_stock, heard.has_moved, now)
+  reader.player = Player { ..reader.present_player(), idle_since }
+  reader.pace.observe(heard.seconds, not has_stock, now)
   forget_spent_places(edit reader, catalog, now)
   if reader.places.size > max_places { fail Refusal.too_many_places }
 }
@@ -305,6 +308,7 @@ fn inherited_in(
 
 // What a check-in shows of the reader's listening to books.
 data Heard {
+  has_moved: Bool = false,  // A place can move back, which adds no seconds.
   seconds: Int = 0,
   started: Set<Text> = Set(),  // newly begun, or heard right through
 }
@@ -360,6 +364,7 @@ fn move_places(
     (saved, previous) = (reader.places.get(id), before.downloads.get(id))
     if moves_place(saved, previous, download, title, reader.marks_on(id).is_read) {
       if title.is_book() {
+        heard.has_moved = true
         heard.seconds += own_progress(before, id, saved, download, now)
         if starts_book(saved, download) { heard.started.add(id) }
       }

@@ -57,6 +57,7 @@ pub data Diary {
   gaps: List<Int> = [],  // in days
   connected_at: Moment? = none,
   first_connected_at: Moment? = none,
+  idle_check_ins: List<Moment> = [],
   stock_then: Int = 0,
   lacked_paper: Bool = false,
   heard: Int = 0,  // since then
@@ -132,10 +133,12 @@ pub fn Diary.note_new_player(edit self) {
   @reported.clear()
   @connected_at = none
   @first_connected_at = none
+  @idle_check_ins.clear()
 }
 
 pub fn Diary.note_check_in(edit self, files: Map<Text, File>, now: Moment) {
   @note_skips(files)
+  if files.any((id, file) => not is_issue(id) and @is_news(id, file)) { @idle_check_ins.clear() }
   var heard = 0
   for id, file in files {
     if @is_news(id, file) { heard += @note_bookmark(id, file, now) }
@@ -153,6 +156,7 @@ pub fn Diary.note_check_in(edit self, files: Map<Text, File>, now: Moment) {
   @first_connected_at = @first_connected_at else now
   @note_listening(heard, now)
   @stock_then = @stock(now)
+  if @stock_then > 0 { @idle_check_ins.push(now) } else { @idle_check_ins.clear() }
   @lacked_paper = @lacks_paper(now)
 }
 
@@ -236,8 +240,13 @@ pub fn Diary.per_day(self) -> Int { max(@average, hour / 2) }
 pub fn Diary.days_away(self) -> Int { @gaps.last_items(5).max() else 7 }
 pub fn Diary.need(self) -> Int { @per_day() * (@days_away() + 3) }
 
+pub fn Diary.is_not_listening(self) -> Bool {
+  not @newspapers_only and @idle_check_ins.any(then => then > @idle_check_ins[0] + 24h * 6)
+}
+
 pub fn Diary.runs_out_at(self) -> Moment? {
   then = try @connected_at
+  if @is_not_listening() { return @idle_check_ins[0] }
   if @newspapers_only and @lacked_paper { return then }
   if @newspapers_only { return then + 24h * (@days_away() + 3) }
   then + Duration.from_seconds(@stock_then * day / @per_day())

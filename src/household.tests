@@ -294,14 +294,15 @@ fn Household.judge_running_low(self) {
 
   // The diary doesn't say which issues are due, so one of those may be what didn't fit.
   cause = @cause()
-  may_lack_issue =
-    not @diary.published.is_empty() and cause is not (:not_checking_in | :orders_not_confirmed)
+  may_lack_issue = not @diary.published.is_empty()
+    and cause is not (:not_checking_in | :not_listening | :orders_not_confirmed)
   expect line.cause == cause or (may_lack_issue and line.cause is :player_full)
 }
 
 fn Household.cause(self) -> Cause {
   then = @diary.connected_at else return :not_checking_in
   if @home.now > then + 24h * (@diary.days_away() + 1) { return :not_checking_in }
+  if @diary.is_not_listening() { return :not_listening }
   if @has_orders { return :orders_not_confirmed }
   if @was_short_of_room { return :player_full }
   if @diary.newspapers_only {

@@ -475,6 +475,30 @@ test "librarians see who is about to run out, the soonest first" {
   })
 }
 
+test "the days that a reader hasn't listened for are still counted after a crash" {
+  with_server(() => {
+    admin = log_in("admin")
+    _ = admin.put("/books/a", book_json("Kallocain"))
+    astrid = enroll(admin, "Astrid")
+    player = give_player(admin, astrid)
+    _ = player.put("{astrid}/wishes/a", `{}`)
+    for sequence, days in [0, 5, 2] {
+      move_clock(24h * days)
+      _ = check_in(player, sequence, 0, [at("a", 0)])
+      kill()
+      start([])
+      listed = log_in("admin").get("/running-low").int_at("readers.size")
+      expect listed == if sequence == 2 { 1 } else { 0 }
+    }
+
+    low = log_in("admin").get("/running-low")
+    expect low.text_at("readers.0.cause") == "not_listening"
+    expect low.text_at("readers.0.runs_out_at").starts_with("2027-03-01T09:00")
+    _ = check_in(player, 3, 0, [at("a", 60)])
+    expect log_in("admin").get("/running-low").int_at("readers.size") == 0
+  })
+}
+
 // ## Who may do what
 
 test "a player acts for its own reader alone, until it's replaced or retired" {

@@ -2,10 +2,30 @@
 import ./catalog { Catalog }
 import ./offers
 import ./pace { day }
-import ./reader { Reader }
+import ./reader { Player, Reader }
 
 // A player that's this much later than usual may be broken or unplugged.
 const lateness = 24h
+
+const longest_idle = 24h * 6
+
+// Returns the player's `idle_since` after a check-in.
+pub fn idle_since(before: Player, has_stock: Bool, has_listened: Bool, now: Moment) -> Moment? {
+  if not has_stock { return none }
+  if has_listened or before.outcome.stock_seconds == 0 { return now }
+  before.idle_since else before.checked_in_at  // A player may have been saved without a count.
+}
+
+// Returns when the reader stopped listening, if they've had books and played none for too long.
+fn not_listening_since(reader: Reader) -> Moment? {
+  player = try reader.player
+  (first, latest) = (try player.idle_since, try player.checked_in_at)
+  if latest - first > longest_idle and not reader.preferences.newspapers_only {
+    first
+  } else {
+    none
+  }
+}
 
 // Returns none if no player has reported anything for them to hear.
 pub fn runs_out_at(reader: Reader) -> Moment? {
@@ -20,6 +40,7 @@ pub fn runs_out_at(reader: Reader) -> Moment? {
 
   player = try reader.player
   checked_in_at = try player.checked_in_at
+  if not_listening_since(reader) is some(since) { return since }
 
   // Someone who takes only newspapers has what they want for as long as those keep arriving.
   if reader.preferences.newspapers_only {
@@ -42,6 +63,7 @@ pub fn next_check_in(reader: Reader) -> Moment? {
 pub type Cause =
   | no_player
   | not_checking_in
+  | not_listening
   | orders_not_confirmed  // The player was given work, and hasn't reported back.
   | player_full
   | refill_due   // Nothing is wrong. There's more to send when the player next connects.
@@ -52,6 +74,7 @@ pub fn cause(reader: Reader, catalog: Catalog, now: Moment) -> Cause {
   player = reader.player else return :no_player
   expected = next_check_in(reader) else return :not_checking_in
   if now > expected + lateness { return :not_checking_in }
+  if not_listening_since(reader) is not none { return :not_listening }
   if player.outcome.has_work { return :orders_not_confirmed }
   if player.outcome.lacks_space { return :player_full }
   if reader.preferences.newspapers_only {

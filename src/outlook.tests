@@ -1,7 +1,7 @@
 import ./catalog { Volume }
 import ./check_in { Reported }
 import ./helpers { Home, at, finished, hour }
-import ./reader { Marks }
+import ./reader { Marks, Player }
 
 fn Home.cause(self) -> Cause { cause(@reader, @catalog, @now) }
 
@@ -70,4 +70,76 @@ test "the cause is the first thing that stands between the reader and a book" {
   expect home.cause() == :not_checking_in
   home.reader.player = none
   expect home.cause() == :no_player
+}
+
+// ## Not listening
+
+test "a reader who plays none of their books for over six days has run out, until they do" {
+  var home = Home.with_long_books(["a", "b", "c"])
+  day_0 = home.now
+  for days in [0, 6, 7, 14] {
+    home.now = day_0 + 24h * days
+    expect not home.check_in(800, [at("a", 0), at("b", 0)]).has_work()
+    expect home.last_stock() == 144_000
+    if days <= 6 {
+      expect runs_out_at(home.reader) is some(date) and date > home.now + 24h * 2
+    } else {
+      expect runs_out_at(home.reader) == day_0 and home.cause() == :not_listening
+    }
+  }
+
+  _ = home.check_in(800, [at("a", 60), at("b", 0)])
+  expect runs_out_at(home.reader) is some(date) and date > home.now + 24h * 2
+}
+
+table Event    | restarts: Bool {
+  goes_back    | true
+  has_no_stock | true
+  new_player   | true
+  hears_paper  | false
+  loses_mark   | false
+  was_upgraded | false
+}
+
+test "a moved place in a book, no stock or a new player starts the count again, and nothing else" {
+  var home = Home()
+  home.add_issue("mon", 0)
+  (event, day_0) = (each(Event.all), home.now)
+  _ = home.check_in(0, [at("a", 600)])
+  home.pass(24h)
+  position = if event is :goes_back { 300 } else { 600 }
+  match event {
+    :goes_back => {}
+    :has_no_stock => _ = home.check_in(0, [])
+    :new_player => home.replace_player()
+    :hears_paper => _ = home.check_in(0, [at("a", 600), at("mon", 60)])
+    :loses_mark => _ = home.check_in(0, [at("a", 0)])
+    :was_upgraded => home.reader.player = Player {
+      ..home.reader.present_player(),
+      idle_since: none,
+    }
+  }
+
+  home.wish(["b"])
+  for days in [0, 7] {
+    home.pass(24h * days)
+    _ = home.check_in(0, [at("a", position), at("b", 0)])
+  }
+
+  expect runs_out_at(home.reader) == if event.restarts { day_0 + 24h } else { day_0 }
+}
+
+test "not listening comes after a silent player, before its orders, and never for papers alone" {
+  var home = Home()
+  home.wish(["a", "b"])
+  for days in [0, 7] {
+    home.pass(24h * days)
+    expect home.check_in(100, [at("a", 0)]).has_work()
+  }
+
+  expect home.cause() == :not_listening
+  expect cause(home.reader, home.catalog, home.now + 24h * 9) == :not_checking_in
+  home.reader.preferences.newspapers_only = true
+  home.reader.preferences.newspapers = ["dn"]
+  expect home.cause() == :orders_not_confirmed and runs_out_at(home.reader) == home.now + 24h * 10
 }

@@ -55,6 +55,9 @@ pub data Player {
   inherited: Map<Text, Inherited> = Map(),  // by book, until the bookmark moves
   // This stays none for a player that had already checked in when the field was added.
   first_checked_in_at: Moment? = none,
+  // Each check-in from this one on has shown some stock, and none after it has moved a place in a
+  // book.
+  idle_since: Moment? = none,
 }
 
 pub data Reader {
