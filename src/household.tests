@@ -453,6 +453,24 @@ test "no run of wishes, listening, bad nights and new players breaks a rule" (
   house.connect(:good)
 }
 
+// The steps above seldom skip a book or let one stop, so these days each have some listening.
+test "no run of books that are begun, skipped and given up breaks a rule" (
+  capacity: Capacity,
+  first_wishes: List<Book>,
+  days: List<(Book, Hours, Days, Step)>,
+) {
+  var house = Household(200 + capacity)
+  for book in first_wishes + Book.all { house.take_step(:wish(book)) }
+  house.connect(:good)
+  for (book, hours, gap, step) in days {
+    for each in [Step.listen(book, hours), :pass(gap), step, :connect(:good)] {
+      house.take_step(each)
+    }
+
+    house.judge_running_low()
+  }
+}
+
 test "a steady reader has something to hear every day for half a year, on a small player" {
   (hours_a_day, days_apart) = (each(1, 3, 6), each(1, 7))
   var house = Household(capacity: 100 * (hours_a_day * (days_apart + 3) / 10 + 2))
@@ -476,6 +494,43 @@ test "a steady reader has something to hear every day for half a year, on a smal
     // guess.
     expect wanted == 0 or (hours_a_day > 2 and day < 3 * days_apart)
     house.home.now = house.home.now + 24h
+  }
+}
+
+test "giving up one book in ten costs a nightly reader a week at most, or no day with a reserve" {
+  set_time_limit(120s)
+  (reserve, seconds_tried) = (each(true, false), each(0, 600))
+  var house = Household(capacity: 10_000)
+  house.take_step(:keep_reserve(reserve))
+  ids = List.filled_by(90, i => "b{i}")
+  for id in ids {
+    house.home.add_book(id)
+    house.sizes[id] = 100
+    house.wish(id)
+  }
+
+  var current = 0, days_without = 0
+  for _ in 0..365 {
+    house.connect(:good)
+
+    // A book that's never started, with nothing after it, takes a librarian's call.
+    if house.listing(2)?.cause == :not_listening {
+      house.home.reader.drop_wish(ids[current - 1])
+      house.diary.drop_wish(ids[current - 1])
+      house.connect(:good)
+    }
+
+    gives_up = current % 10 == 9 and house.has_whole(ids[current])
+    if gives_up {
+      _ = house.listen(ids[current], seconds_tried)
+      current += 1
+    }
+
+    heard = house.listen(ids[current], 2 * hour)
+    days_without = if heard > 0 or gives_up { 0 } else { days_without + 1 }
+    expect days_without <= if reserve { 0 } else { 7 }
+    if house.files.get(ids[current])?.is_finished() == true { current += 1 }
+    house.home.pass(24h)
   }
 }
 

@@ -118,6 +118,18 @@ def a_player_full_of_back_issues(admin, reader, newspaper):
     assert [bookmark["title"] for bookmark in orders["remove"]] == sorted(issues)
 
 
+def a_reader_who_skips_every_wish(admin, reader, begun):
+    wished = [wish["title"] for wish in call(admin, "GET", f"{reader}/wishes")["wishes"]]
+    player = give_player(admin, reader)
+    check_in(player, "replacement", 0, [])
+    check_in(player, "room for a place", 1, begun[-1:], position=36000, finished=True)
+    check_in(player, "every wish", 2, begun[:1000] + wished, position=0)
+    check_in(player, "the last is begun", 3, wished[-1:])
+    check_in(player, "the rest are skipped", 4, begun[:1000] + wished, position=0)
+    books = timed("stalled", player, "GET", f"{reader}/stalled")["books"]
+    assert [book["title"] for book in books] == sorted(wished[:-1])
+
+
 def a_player_gone_wrong(player, reader):
     """Each of these saves over a megabyte, so most have to be refused."""
     began = time.monotonic()
@@ -175,6 +187,7 @@ try:
     assert len(timed("reader", admin, "GET", reader)["titles"]) == 10_000
     a_second_hand_player(admin, reader, begun, wished)
     a_player_full_of_back_issues(admin, reader, newspapers[0])
+    a_reader_who_skips_every_wish(admin, reader, begun)
     player = give_player(admin, reader)
     orders = check_in(player, "replacement", 0, [])
     assert [fetch["position"] for fetch in orders["fetch"]] == [60] * 1000
