@@ -167,21 +167,25 @@ pub fn answer(edit reader: Reader, catalog: Catalog, report: Report, now: Moment
     }
   }
 
-  record(edit reader, catalog, report, now)
+  was_idle_since = outlook.idle_since(reader.present_player())
+  heard = record(edit reader, catalog, report, now)
   stalled = stalls.find(reader, catalog)
+  stock_seconds = stock.on_player(reader, catalog, stalled, now)
+  reader.pace.observe(heard.seconds, stock_seconds == 0, now)
   plan = planner.plan(reader, catalog, stalled, now)
   outcome = Outcome {
-    stock_seconds: stock.on_player(reader, catalog, stalled, now),
+    stock_seconds,
     has_work: plan.has_work(),
     lacks_space: plan.lacks_space,
     lacks_paper: newspapers.are_missing(reader, catalog, now),
   }
 
-  reader.player = Player { ..reader.present_player(), outcome }
+  idle_since = outlook.next_idle_since(was_idle_since, stock_seconds > 0, heard.has_moved, now)
+  reader.player = Player { ..reader.present_player(), outcome, idle_since }
   plan
 }
 
-fn record(edit reader: Reader, catalog: Catalog, report: Report, now: Moment) {
+fn record(edit reader: Reader, catalog: Catalog, report: Report, now: Moment) -> Heard {
   claim if succeeds { is_as_reported(reader, catalog, report) }
   claim if succeeds { reader.player?.checked_in_at == now }
   claim every id: Text { asks_the_same(old reader, reader, id) }
@@ -250,12 +254,9 @@ fn record(edit reader: Reader, catalog: Catalog, report: Report, now: Moment) {
     },
   }
 
-  has_stock = stock.on_player(reader, catalog, stalls.find(reader, catalog), now) > 0
-  idle_since = outlook.idle_since(before, has_stock, heard.has_moved, now)
-  reader.player = Player { ..reader.present_player(), idle_since }
-  reader.pace.observe(heard.seconds, not has_stock, now)
   forget_spent_places(edit reader, catalog, now)
   if reader.places.size > max_places { fail Refusal.too_many_places }
+  heard
 }
 
 fn downloads_in(report: Report, catalog: Catalog) -> Map<Text, Download> {

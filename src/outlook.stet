@@ -9,11 +9,15 @@ const lateness = 24h
 
 const longest_idle = 24h * 6
 
-// Returns the player's `idle_since` after a check-in.
-pub fn idle_since(before: Player, has_stock: Bool, has_listened: Bool, now: Moment) -> Moment? {
+// A player that was saved without a count goes by its last check-in.
+pub fn idle_since(player: Player) -> Moment? {
+  if player.outcome.stock_seconds > 0 { player.idle_since else player.checked_in_at } else { none }
+}
+
+// Returns what that becomes at a check-in.
+pub fn next_idle_since(before: Moment?, has_stock: Bool, has_moved: Bool, now: Moment) -> Moment? {
   if not has_stock { return none }
-  if has_listened or before.outcome.stock_seconds == 0 { return now }
-  before.idle_since else before.checked_in_at  // A player may have been saved without a count.
+  if has_moved { now } else { before else now }
 }
 
 // Returns when the reader stopped listening, if they've had books and played none for too long.
