@@ -59,9 +59,28 @@ pub fn Draft.new(
 // space is set aside, and it's sent when the player has checked in again and reported that space as
 // free.
 pub fn Draft.add(edit self, offer: Offer) -> Bool {
+  claim @fetch == old @fetch or @fetch == old @fetch + [offer.fetch]
+  claim @room + @fetched_bytes() == old @room + (old self).fetched_bytes()
+  claim @room >= min(old @room, 0)
+  claim @has_only_added_spares_to(old @remove)
+  claim if (old self).has_room_for(offer) { @fetch == old @fetch + [offer.fetch] }
+  claim if (old self).is_blank() { @has_work() or identical(self, old self) }
+
+  // It uses up no more than the offer takes.
+  claim @room >= old @room - offer.fetch.bytes and @expected >= old @expected - offer.fetch.bytes
+  claim @open_slots >= old @open_slots - 1 and @expected_slots >= old @expected_slots - 1
+  claim @shortfall >= old @shortfall - offer.seconds
+  claim if (old self).has_room_for(offer) { @has_all_spares() }
+
   if not @can_make_room(offer) { return false }
   bytes = offer.fetch.bytes
-  while @expected < bytes or (offer.takes_slot and @expected_slots <= 0) { @remove_next_spare() }
+  while @expected < bytes or (offer.takes_slot and @expected_slots <= 0) {
+    invariant identical(self, old self) or (@has_work() and not (old self).has_room_for(offer))
+    invariant @has_only_added_spares_to(old @remove)
+    invariant @expected >= old @expected and @expected_slots >= old @expected_slots
+
+    @remove_next_spare()
+  }
 
   @expected -= bytes
   if offer.takes_slot { @expected_slots -= 1 }
@@ -105,4 +124,31 @@ fn Draft.remove_next_spare(edit self) {
   @expected += next.bytes
   @expected_slots += 1
   @spare_used += 1
+}
+
+// ## Terms for claims
+
+pub spec fn Draft.has_work(self) -> Bool { @fetch.size + @remove.size > 0 }
+pub spec fn Draft.fetched_bytes(self) -> Int { @fetch.sum(each => each.bytes) }
+
+// No spare title has given way yet.
+pub spec fn Draft.has_all_spares(self) -> Bool {
+  @spare_used == 0 and @displaced.is_empty() and @finished_bytes >= 0 and @back_issue_bytes >= 0
+}
+
+// Nor is any other space still to be freed, or set aside.
+pub spec fn Draft.is_blank(self) -> Bool {
+  @has_all_spares() and @expected == @room and @expected_slots == @open_slots
+}
+
+pub spec fn Draft.has_room_for(self, offer: Offer) -> Bool {
+  @has_all_spares()
+    and offer.fetch.bytes <= min(@room, @expected)
+    and (min(@open_slots, @expected_slots) > 0 or not offer.takes_slot)
+}
+
+pub spec fn Draft.has_only_added_spares_to(self, earlier: [Bookmark]) -> Bool {
+  @remove.size >= earlier.size and every removal in @remove {
+    earlier.has(removal) or any each in @spare { each.bookmark == removal }
+  }
 }

@@ -4,8 +4,8 @@ import ./catalog { ByteCount, Catalog, Id, Recording, Seconds, Title, Volume }
 import ./newspapers
 import ./preferences { Taste }
 import ./promises {
-  has_true_size, is_begun_book, is_in_order, is_new_wish, is_wanted, lists_stalls, may_be_sent,
-  resumes, suits_reader,
+  has_true_size, is_begun_book, is_in_order, is_new_wish, is_part_of, is_wanted, lists_stalls,
+  may_be_sent, resumes, suits_reader,
 }
 import ./reader { Place, Reader }
 import ./series { Story }
@@ -76,6 +76,7 @@ pub fn in_order(reader: Reader, catalog: Catalog, stalled: Stalled, now: Moment)
 
   claim every offer in result { suits_reader(reader, catalog, offer.fetch) }
   claim every offer in result { offer.fetch.bytes > 0 }
+  claim every offer in result { is_part_of(catalog, offer.fetch.title, offer.story) }
   claim every offer in result {
     offer.is_only_if_short == is_new_wish(reader, offer.fetch.title)
       and offer.takes_slot == (reader.download(offer.fetch.title) is none)

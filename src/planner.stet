@@ -93,29 +93,39 @@ fn fit(
     }
   }
 
+  // The reserve goes on from here.
+  claim result.room >= 0 and result.room + result.fetched_bytes() == free_bytes
+  claim result.spare == removables.finished + removables.back_issues
+  claim every offer in result.waiting { wanted.has(offer) }
+  claim result.has_work() or is_untouched(result, in_hand, shortfall, free_bytes, slots)
+  claim result.has_work() or shortfall > 0 or every offer in wanted {
+    if offer.is_only_if_short { result.waiting.has(offer) }
+  }
+
   var draft = Draft(removables, in_hand, shortfall, free_bytes, slots)
   for done, offer in wanted {
     // Until there's some work, nothing has been set aside, and no offer has been due and fitted.
-    invariant draft.fetch.size + draft.remove.size > 0
-      or (draft.room == free_bytes
-        and draft.expected == free_bytes
-        and draft.finished_bytes >= 0
-        and draft.back_issue_bytes >= 0
-        and draft.shortfall == shortfall
-        and draft.open_slots == slots
-        and draft.expected_slots == slots
-        and draft.spare_used == 0
-        and draft.displaced.is_empty()
+    invariant draft.has_work()
+      or (is_untouched(draft, in_hand, shortfall, free_bytes, slots)
         and every passed in wanted[..done] { not is_due(passed, shortfall, free_bytes, slots) })
+
+    invariant draft.has_work() or shortfall > 0 or every passed in wanted[..done] {
+      if passed.is_only_if_short { draft.waiting.has(passed) }
+    }
+
+    invariant draft.room >= 0 and draft.room + draft.fetched_bytes() == free_bytes
+    invariant draft.has_only_added_spares_to(removables.due.map(each => each.bookmark))
+    invariant every each in draft.waiting { wanted.has(each) }
+    invariant every each in draft.fetch {
+      any sent in wanted { sent.fetch == each }
+    }
 
     // No more has been used up than the offers so far would take.
     invariant draft.room >= free_bytes - bytes_of(wanted[..done])
     invariant draft.expected >= free_bytes - bytes_of(wanted[..done])
     invariant draft.shortfall >= shortfall - seconds_of(wanted[..done])
     invariant draft.open_slots >= slots - done and draft.expected_slots >= slots - done
-    invariant if bytes_of(wanted[..done]) <= free_bytes and done <= slots {
-      draft.displaced.is_empty() and draft.finished_bytes >= 0 and draft.back_issue_bytes >= 0
-    }
+    invariant if bytes_of(wanted[..done]) <= free_bytes and done <= slots { draft.has_all_spares() }
 
     invariant every at in 0..done {
       if is_due_after(wanted[..at], wanted[at], shortfall, free_bytes, slots) {
@@ -125,12 +135,7 @@ fn fit(
 
     // Such an offer passes each test below. Without this, the proof takes a long search.
     prove if is_due_after(wanted[..done], offer, shortfall, free_bytes, slots) {
-      (draft.shortfall > 0 or not offer.is_only_if_short)
-        and draft.displaced.is_empty()
-        and draft.finished_bytes >= 0
-        and draft.back_issue_bytes >= 0
-        and offer.fetch.bytes <= min(draft.room, draft.expected)
-        and min(draft.open_slots, draft.expected_slots) > 0
+      (draft.shortfall > 0 or not offer.is_only_if_short) and draft.has_room_for(offer)
     }
 
     if offer.is_only_if_short and draft.shortfall <= 0 {
@@ -151,9 +156,46 @@ fn add_reserve(edit draft: Draft) {
   claim (old draft).fetch.is_prefix_of(draft.fetch)
   claim draft.lacks_space == (old draft).lacks_space
 
-  for offer in copy draft.waiting {
+  claim draft.room + draft.fetched_bytes() == (old draft).room + (old draft).fetched_bytes()
+  claim draft.room >= min((old draft).room, 0)
+  claim draft.has_only_added_spares_to((old draft).remove)
+  claim every each in draft.fetch {
+    (old draft).fetch.has(each) or any offer in (old draft).waiting { offer.fetch == each }
+  }
+
+  claim draft.has_work()
+    or every offer in (old draft).waiting { not is_due_as_reserve(old draft, offer) }
+
+  waiting = copy draft.waiting
+  for done, offer in waiting {
+    invariant (old draft).fetch.is_prefix_of(draft.fetch)
+    invariant draft.has_only_added_spares_to((old draft).remove)
+    invariant if (old draft).is_blank() { draft.has_work() or identical(draft, old draft) }
+    invariant draft.has_work()
+      or every passed in waiting[..done] { not is_due_as_reserve(old draft, passed) }
+
     if draft.relies_on_another(offer.story) { _ = draft.add(Offer { ..offer, is_pressing: false }) }
   }
+}
+
+spec fn is_untouched(
+  draft: Draft,
+  in_hand: Map<Story, Int>,
+  shortfall: Int,
+  free_bytes: Int,
+  slots: Int,
+) -> Bool {
+  draft.is_blank()
+    and identical(draft.stock, in_hand)
+    and draft.shortfall == shortfall
+    and draft.room == free_bytes
+    and draft.open_slots == slots
+}
+
+spec fn is_due_as_reserve(draft: Draft, offer: Offer) -> Bool {
+  draft.is_blank()
+    and draft.has_room_for(offer)
+    and any story, seconds in draft.stock { story != offer.story and draft.shortfall + seconds > 0 }
 }
 
 spec fn is_due(offer: Offer, shortfall: Int, free_bytes: Int, slots: Int) -> Bool {

@@ -78,7 +78,7 @@ pub spec fn is_skipped(reader: Reader, id: Str) -> Bool {
 
 // A volume that's stalled only for following another has that one before it, so it needn't be
 // named.
-spec fn follows_stalled_volume(reader: Reader, catalog: Catalog, id: Str) -> Bool {
+pub spec fn follows_stalled_volume(reader: Reader, catalog: Catalog, id: Str) -> Bool {
   own = catalog.titles.row(id)?.volume else return false
   any earlier: Text {
     catalog.titles.row(earlier)?.volume is some(volume)
@@ -593,7 +593,7 @@ pub spec fn is_due_back(reader: Reader, catalog: Catalog, id: Str) -> Bool {
 
 // ## A reader with a reserve can give up any one book or series
 
-spec fn is_part_of(catalog: Catalog, id: Str, story: Story) -> Bool {
+pub spec fn is_part_of(catalog: Catalog, id: Str, story: Story) -> Bool {
   volume = catalog.titles.row(id)?.volume
   match story {
     :series(series) => volume?.series == series

@@ -1,6 +1,6 @@
 // The books that a reader seems to have given up on.
 import ./catalog { Catalog }
-import ./promises { lists_stalls }
+import ./promises { follows_stalled_volume, is_skipped, is_stopped, lists_stalls, stall_of }
 import ./reader { Place, Player, Reader }
 import ./series { Story }
 
@@ -14,10 +14,22 @@ pub fn find(reader: Reader, catalog: Catalog) -> Stalled {
 
   var stalled = given_up(reader, catalog)
   lowest = lowest_unread_volumes(reader, catalog, stalled)
-  for id in reader.wishes {
+  spec own = stalled
+  for done, id in reader.wishes {
+    invariant every book: Text {
+      stalled.get(book)
+        == if reader.wishes[..done].has(book) {
+          stall_of(reader, catalog, book)
+        } else {
+          own.get(book)
+        }
+    }
+
     if stalled.has(id) or reader.marks_on(id).storage is :remove { continue }
     if series.is_asked_for(reader, id) { continue }  // That includes having begun it.
     volume = catalog.at(id).volume else continue
+    prove follows_stalled_volume(reader, catalog, id)
+      == (lowest.get(volume.series) is some(first) and first < volume.number)
     if lowest.get(volume.series) is some(number) and number < volume.number {
       stalled[id] = :after_volume
     }
@@ -28,16 +40,42 @@ pub fn find(reader: Reader, catalog: Catalog) -> Stalled {
 
 // Returns the books that are stalled on their own account.
 fn given_up(reader: Reader, catalog: Catalog) -> Stalled {
+  claim every id: Text {
+    result.get(id)
+      == if is_stopped(reader, catalog, id) {
+        some(Reason.stopped)
+      } else if is_skipped(reader, id) {
+        some(Reason.skipped)
+      } else {
+        none
+      }
+  }
+
   var stalled: Stalled = Map()
   for id, place in reader.places {
+    if reader.marks_on(id).storage is :remove { continue }
     if has_stopped(reader, place) and catalog.at(id).is_book() { stalled[id] = :stopped }
   }
 
-  for id in reader.wishes {
+  prove every id: Text {
+    stalled.get(id) == if is_stopped(reader, catalog, id) { some(Reason.stopped) } else { none }
+  }
+
+  spec stopped = stalled
+  for done, id in reader.wishes {
+    invariant every book: Text {
+      stalled.get(book)
+        == if reader.wishes[..done].has(book) and is_skipped(reader, book) {
+          some(Reason.skipped)
+        } else {
+          stopped.get(book)
+        }
+    }
+
+    if reader.marks_on(id).storage is :remove { continue }
     if reader.skipped.has(id) and not reader.has_begun(id) { stalled[id] = :skipped }
   }
 
-  stalled.retain((id, _) => reader.marks_on(id).storage is not :remove)
   stalled
 }
 
@@ -51,6 +89,22 @@ fn has_stopped(reader: Reader, place: Place) -> Bool {
 
 // Returns the number of each series' first volume that's stalled and unread.
 fn lowest_unread_volumes(reader: Reader, catalog: Catalog, stalled: Stalled) -> Map<Text, Int> {
+  claim every id, _ in stalled {
+    if reader.marks.get(id)?.is_read != true and catalog.titles.row(id)?.volume is some(volume) {
+      result.get(volume.series) is some(number) and number <= volume.number
+    }
+  }
+
+  claim every name, number in result {
+    any id: Text {
+      stalled.has(id)
+        and reader.marks.get(id)?.is_read != true
+        and catalog.titles.row(id)?.volume is some(volume)
+        and volume.series == name
+        and volume.number == number
+    }
+  }
+
   var lowest = Map<Text, Int>()
   for id, _ in stalled {
     if reader.marks_on(id).is_read { continue }

@@ -1,7 +1,7 @@
 // How much listening a reader has in hand. Newspapers don't count, since people skip most of each.
 import ./catalog { Catalog, Recording, Title }
 import ./preferences { Taste }
-import ./promises { lists_stalls, seconds_in, stock_in, stock_of }
+import ./promises { is_part_of, lists_stalls, seconds_in, stock_in, stock_of }
 import ./reader { Place, Reader }
 import ./series { Story }
 import ./stalls { Stalled }
@@ -32,6 +32,20 @@ pub fn by_story(
   taste = reader.preferences.taste()
   var stock = Map<Story, Int>()
   for id, download in player.downloads {
+    spec done = player.downloads.entry_list()[..player.downloads.size - _rest.size()]
+
+    invariant stock.values().sum()
+      == done.sum(each => seconds_in(reader, catalog, each.key, each.value, now))
+    invariant every story: Story {
+      (stock.get(story) else 0) == done.sum(each => {
+        if is_part_of(catalog, each.key, story) {
+          seconds_in(reader, catalog, each.key, each.value, now)
+        } else {
+          0
+        }
+      })
+    }
+
     if download.missing_bytes > 0 or download.is_finished { continue }
     title = catalog.at(id)
     recording = title.recording(download.recording) else continue
