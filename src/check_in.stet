@@ -8,8 +8,9 @@ import ./promises {
   asks_the_same, distrusts_new_player, has_bookmark, has_inherited, has_true_size, is_as_reported,
   is_at, is_begun_book, is_due_back, is_fairly_read, is_fresh, is_heard_only_if_moved, is_in_order,
   is_in_the_middle, is_issue_in_use, is_left_alone, is_not_set_back, is_owed, is_owed_as_reserve,
-  is_protected, is_reported, keeps_place, lists_inherited, lists_the_same, puts_bookmarks_right,
-  reports_end, resumes, saves_bookmark, stays_in_order, stock_of, suits_reader,
+  is_protected, is_reported, is_stalled_on_player, keeps_place, lists_inherited, lists_the_same,
+  puts_bookmarks_right, reports_end, resumes, saves_bookmark, stays_in_order, stock_of,
+  suits_reader,
 }
 import ./reader { Download, Inherited, Marks, Outcome, Place, Player, Reader, Sequence }
 import ./stalls
@@ -52,6 +53,11 @@ pub fn answer(edit reader: Reader, catalog: Catalog, report: Report, now: Moment
 
   claim if succeeds {
     every removal in result.remove { not is_issue_in_use(reader, catalog, removal.title, now) }
+  }
+
+  // Stalling never costs the reader a book.
+  claim if succeeds {
+    every removal in result.remove { not is_stalled_on_player(reader, catalog, removal.title) }
   }
 
   // The player leaves a title alone if it has moved from this bookmark, as when it's started again.

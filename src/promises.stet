@@ -39,7 +39,8 @@ spec fn is_leftover(reader: Reader, id: Str) -> Bool {
 pub spec fn is_protected(reader: Reader, catalog: Catalog, id: Str) -> Bool {
   storage = reader.marks.get(id)?.storage
   is_issue = catalog.titles.row(id) is some(title) and title.issue is not none
-  is_unfinished = is_partly_heard(reader, id) or is_whole_and_unheard(reader, id)
+  is_whole_wish = reader.wishes.has(id) and last_report(reader, id)?.missing_bytes == 0
+  is_unfinished = is_partly_heard(reader, id) or is_whole_and_unheard(reader, id) or is_whole_wish
   storage == :keep or (storage != :remove and not is_issue and is_unfinished)
 }
 
@@ -94,6 +95,12 @@ pub spec fn stall_of(reader: Reader, catalog: Catalog, id: Str) -> Reason? {
   if is_skipped(reader, id) { return :skipped }
   if not is_unstarted(reader, id) or has_asked_for(reader, id) { return none }
   if follows_stalled_volume(reader, catalog, id) { :after_volume } else { none }
+}
+
+pub spec fn is_stalled_on_player(reader: Reader, catalog: Catalog, id: Str) -> Bool {
+  stall_of(reader, catalog, id) is not none
+    and catalog.titles.row(id)?.issue is none
+    and last_report(reader, id)?.missing_bytes == 0
 }
 
 pub spec fn lists_stalls(stalled: Stalled, reader: Reader, catalog: Catalog) -> Bool {
