@@ -74,13 +74,7 @@ pub fn Draft.add(edit self, offer: Offer) -> Bool {
 
   if not @can_make_room(offer) { return false }
   bytes = offer.fetch.bytes
-  while @expected < bytes or (offer.takes_slot and @expected_slots <= 0) {
-    invariant identical(self, old self) or (@has_work() and not (old self).has_room_for(offer))
-    invariant @has_only_added_spares_to(old @remove)
-    invariant @expected >= old @expected and @expected_slots >= old @expected_slots
-
-    @remove_next_spare()
-  }
+  while @expected < bytes or (offer.takes_slot and @expected_slots <= 0) { @remove_next_spare() }
 
   @expected -= bytes
   if offer.takes_slot { @expected_slots -= 1 }

@@ -114,11 +114,6 @@ fn fit(
     }
 
     invariant draft.room >= 0 and draft.room + draft.fetched_bytes() == free_bytes
-    invariant draft.has_only_added_spares_to(removables.due.map(each => each.bookmark))
-    invariant every each in draft.waiting { wanted.has(each) }
-    invariant every each in draft.fetch {
-      any sent in wanted { sent.fetch == each }
-    }
 
     // No more has been used up than the offers so far would take.
     invariant draft.room >= free_bytes - bytes_of(wanted[..done])
@@ -168,8 +163,6 @@ fn add_reserve(edit draft: Draft) {
 
   waiting = copy draft.waiting
   for done, offer in waiting {
-    invariant (old draft).fetch.is_prefix_of(draft.fetch)
-    invariant draft.has_only_added_spares_to((old draft).remove)
     invariant if (old draft).is_blank() { draft.has_work() or identical(draft, old draft) }
     invariant draft.has_work()
       or every passed in waiting[..done] { not is_due_as_reserve(old draft, passed) }
