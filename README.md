@@ -2,8 +2,9 @@
 
 An HTTP service that keeps blind readers' home players stocked from their wish lists. Players check
 in overnight, and are told which books and newspaper issues to fetch and which to remove. Librarians
-see who is about to run out, and can restore a replacement player. The audio is kept elsewhere:
-this service deals in ids, sizes and positions. NOTES.md has the rules and the open questions.
+see who is about to run out or has given up on a book, and can restore a replacement player. The audio
+is kept elsewhere: this service deals in ids, sizes and positions. NOTES.md has the rules and the open
+questions.
 
 ## Running it
 
@@ -101,16 +102,16 @@ The proofs are about calls that return. They take the store and the other librar
 terms in src/promises.stet):
 
 - An answer never removes a title that's marked to keep. Nor does it remove a book that's partly
-  heard, or one that's whole and has no saved place, unless that's marked to be removed. But a book
-  that was already finished at the player's first check-in may go, if it's neither begun nor wished
-  for. A removal names the bookmark that the player reported.
+  heard, or one that's whole and is stalled, is wished for or has no saved place, unless that's marked
+  to be removed. But a book that was already finished at the player's first check-in may go, if it's
+  neither begun nor wished for. A removal names the bookmark that the player reported.
 - An issue that's partly heard is removed only if it's marked to be, or if it's over 14 days old and
   hasn't been played for 14 days.
 - A title comes to count as finished or read only if the player says so within two minutes of the
   recording's end. That the catalog remembers a withdrawn recording's length is only tested.
-- A volume is sent only if each earlier one is read, or is whole on the player and isn't removed by
-  the same answer, or if the reader has asked for it out of order, begun it, or finished and kept it.
-  In those last three cases its turn has come, whatever the earlier ones' state.
+- A volume is sent only if each earlier one is read, or is whole on the player and is neither stalled
+  nor removed by the same answer, or if the reader has asked for it out of order, begun it, or
+  finished and kept it. In those last three cases its turn has come, whatever the earlier ones' state.
 - No recording by an avoided narrator is sent, unless the reader has a saved place in it, or in a
   title that the player has a piece of.
 - The downloads' sizes, by the catalog or by what the player says is missing, add up to no more than
@@ -131,14 +132,22 @@ terms in src/promises.stet):
   until three days after the next connection, and a player with 1,000 titles has room only to
   complete those. The pace and the time between connections are taken as estimated. A removal counts
   even if it keeps failing, so this doesn't prove that the book arrives.
+- With a reserve, the same goes for a new wish while the reader would be short without some book or
+  series other than its own. A skipped wish counts whether or not they're short.
+- Adding the reserve leaves the downloads that were chosen before it, in their order, and doesn't make
+  the player count as full. That's proved of `add_reserve` in src/planner.stet. That the preference
+  changes nothing else in an answer is only tested.
 - No removal holds back a download that's due, if there's room and need for it even with all those
   that come before it. That's proved of `fit` in src/planner.stet. That the answer passes it on is only
   tested.
 - A report is accepted unless it's out of date, or its titles and the saved places are over 10,000
   together. It leaves alone the reader's preferences, what they've asked to keep, remove or have out
   of order, and their wishes for books whose end it doesn't report.
-- The stock that's saved is what NOTES.md defines. The date on which a reader of books runs out is
-  no later than that stock lasts at the estimated pace (src/outlook.stet).
+- The stock that's saved is what NOTES.md defines, so it has no stalled book. Which books are stalled
+  is proved from the reader's record. That the record has the right skipped wishes, and the time of the
+  player's first check-in, is only tested.
+- The date on which a reader of books runs out is no later than that stock lasts at the estimated pace
+  (src/outlook.stet).
 
 **Of every change, by any route** (`State.rules` in src/state.stet, which also checks them as it runs):
 
@@ -161,6 +170,7 @@ whose present player has it. The rest of signing in is only tested.
   out over many nights, and judged by a diary that works all of those out for itself
   (src/household.tests).
 - Which issues are sent, the order in which titles are sent, and how soon finished ones go.
+- That a reserve is no larger than it has to be, and what the list of stalled books shows.
 - Which back issues give way, to what and in which order (src/clearing.tests).
 - That the routes save the wishes and marks that they're sent, and send the answer that was worked
   out. So are who may call each route, requests that race, and what survives a crash. A test also

@@ -17,8 +17,13 @@
 // - A reader is left short without need. `check_in.answer` is proved not to leave a player idle
 //   while a book that's begun or needed fits. household.tests checks the pace, and clearing.tests
 //   making room.
+// - A stalled book counts as stock, or stalling costs the reader a book, a place, a mark or a wish.
+//   The claims on `check_in.answer` rule those out. stalls.tests checks what gets skipped.
+// - Giving up one book or series leaves a reader with a reserve short. `check_in.answer` is proved
+//   not to leave a player idle while a wish that would prevent that fits.
+// - A reserve takes another download's turn. `planner.add_reserve` is proved only to add to them.
 // - A failing removal holds back a download that already fits. `planner.fit` is proved to send it.
-// - A reader runs out unseen. household.tests looks for that too.
+// - A reader runs out, or stops listening, unseen. household.tests looks for that too.
 
 import codec
 import cores
