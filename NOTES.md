@@ -1,10 +1,9 @@
 # Notes
 
 ## Open questions
-- **Should a reserve leave room for tomorrow's paper?** Here it doesn't. A whole, unheard book never
-  gives way, so on a nearly full player a reserve can take the room that a later issue needs.
-- **Should a book that's heard on the side skip the next volume?** Here it does. If I'm still hearing
-  volume 1 and begin a later wish, volume 2 is `skipped`, and volume 3 waits until I begin it.
+- **Should an unwanted, unread volume stay once the next one is on the player?** Here it doesn't. Rule 2
+  keeps volume 1 while volume 2 is being sent. Once that has arrived, volume 1 gives way like any
+  unwanted book, even the same night. Wishing for it, or marking it `keep`, prevents that.
 
 ## Rules that must always hold
 1. A book that I've partly heard, or anything that I've marked to keep, is never taken off my player
@@ -26,6 +25,8 @@
 11. A stalled book is never counted as something for me to hear, and stalling never costs me the book,
     my place, a mark or a wish.
 12. An answer with a reserve fetches all that it would have fetched without one.
+13. An unwanted book goes only when its room is needed, or when I ask.
+14. Its going changes none of my marks or wishes, and I can wish for it again.
 
 **The second-hand limit,** on rules 4, 7 and 8. A second-hand player's copy of my book in another
 recording stays, and holds mine back. My place is saved, but playing that copy replaces it. README.md
@@ -48,7 +49,8 @@ has the way round.
     That counts from no earlier than the player's first check-in, where that was recorded.
   - `skipped`: it's unstarted, and was whole on the player at one check-in, and the next showed that the
     reader had newly begun, or heard right through, a later wish outside its series. That lasts, on any
-    player, until it's begun, or its wish is dropped or made again.
+    player, until it's begun, or its wish is dropped or made again. It applies even to the next volume
+    of what's being heard.
   - `after_volume`: it's unstarted, isn't asked for, and follows an unread, stalled volume. That's any
     earlier one in its series, on the player or not, even if another edition of it is read.
 - "Later" goes by the wish list as that next check-in finds it. Finishing a book that was already begun,
@@ -63,12 +65,13 @@ has the way round.
   reader wasn't short is sent, in order, if they'd be short without whichever book or whole series,
   other than the wish's own, holds most of their stock. That stock includes what the same answer sends
   or sets room aside for.
-- Finished titles give way to a reserve, back issues don't, and lack of room for it isn't `player_full`.
-  Once the player has a piece of it, it's completed like any other wish.
+- Finished titles and unwanted books give way to a reserve, back issues don't, and lack of room for it
+  isn't `player_full`. Once the player has a piece of it, it's completed like any other wish. It leaves
+  no room for tomorrow's paper.
 - A wish that's too large, or is waiting for a volume, is passed over for the next. Wishing for a
   volume doesn't wish for the earlier ones.
 - A volume may follow an unread one once the player has confirmed all of that, and it's staying there
-  and isn't stalled.
+  and isn't stalled. An unwanted one counts as staying, unless the same answer removes it.
 - Having begun a volume, or having finished and kept it, is asking for that volume alone, and changes
   no marks. One that's marked as read counts as finished. Keeping an unheard one isn't asking.
 - A volume that the library lacks holds back later ones. The reader can ask for the later one, or a
@@ -93,18 +96,26 @@ has the way round.
   one whose length is out by over two minutes either way, until the catalog is corrected.
 - A finished title goes after 14 days, or sooner if its space is needed or the player has 1,000
   titles, the longest finished first. One that's wished for again stays.
+- A book is unwanted if it's whole on the player, the player reports no bookmark in it, the reader has
+  no saved place in it, and it's neither wished for nor kept. It gives way to all that a finished title
+  does, but never goes just because time has passed.
+- Rule 2 outranks that. An unwanted volume doesn't give way in an answer that sends, or sets room aside
+  for, a later one that couldn't follow without it. If it has already given way to a title that comes
+  sooner in the order of sending, the later volume waits. Of several unwanted editions, only the last
+  to go has to stay.
 - A back issue is one whose paper has a newer issue with a recording, dated no later than tomorrow.
   One that's neither begun nor kept gives way too, whole or in part, but only to what's being heard, a
   latest issue or a wish that's due to be sent. A laid-aside or skipped book isn't those, even if it's
   wished for.
-- Finished titles go first, and then back issues, the oldest date first, with ties by id. That stops
-  once there's room, and none goes for a title that still wouldn't fit. A removed back issue may be
-  sent again, but never displaces another.
+- Finished titles go first, then unwanted books, the largest first, and then back issues, the oldest
+  date first. Ties in those two go by id. An unknown size counts as 0, and such a book still goes before
+  a back issue. That stops once there's room, and none goes for a title that still wouldn't fit. A
+  removed back issue may be sent again, but never displaces another.
 - An unfinished issue goes once it's over 14 days old and hasn't been played for 14 days, unless it's
   kept.
-- A whole, unheard book stays until it's marked `remove`. An unheard piece of one goes if it's no
-  longer wished for. An unheard piece of a book or an issue goes if its recording is withdrawn
-  or its narrator is avoided.
+- A whole, unheard book that's wished for stays. An unheard piece of a book goes if it's no longer
+  wished for. An unheard piece of a book or an issue goes if its recording is withdrawn or its narrator
+  is avoided.
 - Marking a book `remove` drops its wish and keeps its place. Wishing for it takes that mark back.
 - A bookmark that has moved since the last check-in is saved as the reader's place. One that's lost
   and then played from, all between two check-ins, looks like going back on purpose, and is believed.
