@@ -94,6 +94,9 @@ back.** Their place is saved, but playing that copy replaces it. To get round th
 `remove` before it's played, and wish for it again once a check-in has shown that it's gone. Their own
 recording then comes back at their place.
 
+**A reserve leaves no room for tomorrow's paper.** A subscriber with a small player can turn `reserve`
+off in their preferences.
+
 ## What's proved, and what's tested
 
 The proofs are about calls that return. They take the store and the other libraries on trust.
