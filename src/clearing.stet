@@ -12,6 +12,7 @@ const grace = 24h * 14
 pub type Fate =
   | stays
   | stays_while_latest  // It's an unopened issue.
+  | goes_as_unwanted    // That's only if its room is needed, once the finished titles have gone.
   | goes_if_needed
   | goes
 
@@ -21,6 +22,7 @@ pub data Removable { bookmark: Bookmark, bytes: ByteCount, heard_at: Moment?, is
 pub data Removables {
   due: List<Removable>,          // These go tonight.
   finished: List<Removable>,     // These give way to anything, the longest finished first.
+  unwanted: List<Removable>,     // So do these, the largest first.
   back_issues: List<Removable>,  // These then give way to what's pressing, the oldest first.
 }
 
@@ -53,6 +55,7 @@ fn fate(
     if not reader.has_finished(id) { return :stays }
   }
 
+  if reader.is_unwanted(id) and title.volume is none { return :goes_as_unwanted }
   if reader.leftover_since(id) is some(found_at) { return fate_if_finished(now - found_at) }
   is_wished = reader.wishes.has(id)
   if download.position > 0 and not download.is_finished { return :stays }
@@ -77,11 +80,13 @@ spec fn may_go(reader: Reader, catalog: Catalog, removable: Removable, now: Mome
 pub fn removables(reader: Reader, catalog: Catalog, now: Moment) -> Removables {
   claim every each in result.due { may_go(reader, catalog, each, now) }
   claim every each in result.finished { may_go(reader, catalog, each, now) }
+  claim every each in result.unwanted { may_go(reader, catalog, each, now) }
   claim every each in result.back_issues { may_go(reader, catalog, each, now) }
 
   taste = reader.preferences.taste()
   superseded = newspapers.superseded(reader, catalog, now)
-  var due = List<Removable>(), finished = List<Removable>(), back_issues = List<Removable>()
+  var due = List<Removable>(), finished = List<Removable>()
+  var unwanted = List<Removable>(), back_issues = List<Removable>()
   for id, download in reader.present_player().downloads {
     title = catalog.at(id)
 
@@ -97,12 +102,14 @@ pub fn removables(reader: Reader, catalog: Catalog, now: Moment) -> Removables {
     match fate(reader, taste, id, title, download, now) {
       :stays => {}
       :stays_while_latest => if superseded.has(id) { back_issues.push(removable) }
+      :goes_as_unwanted => unwanted.push(removable)
       :goes_if_needed => finished.push(removable)
       :goes => due.push(removable)
     }
   }
 
   finished.sort_by(removable => removable.heard_at else now)
+  unwanted.sort_by(removable => (-removable.bytes, removable.bookmark.title[..]))
   back_issues.sort_by(removable => (removable.issued_at else now, removable.bookmark.title[..]))
-  Removables { due, finished, back_issues }
+  Removables { due, finished, unwanted, back_issues }
 }

@@ -1,4 +1,4 @@
-// Draws a player with some issues on it, and one title that needs room.
+// Draws a player with some issues and unwanted books on it, and one title that needs room.
 import ./check_in { Reported }
 import ./helpers { Home, at, finished }
 import ./reader { Marks }
@@ -79,20 +79,29 @@ fn Drawn.supersedes(self, other: Drawn) -> Bool {
   @paper == other.paper and -1 <= @day < other.day and @status is not :unrecorded
 }
 
-test "finished titles and then back issues give way, as far as they have to and only if that's enough" (
+test "finished titles, unwanted books and then back issues give way, as far as they have to and only if that's enough" (
   drawn: List<Drawn>,
+  unwanted: List<Bytes>,
   need: Need,
   free: Bytes,
   lacking: Bytes,
 ) {
-  var home = Home(), issues = Map<Text, Drawn>()
+  var home = Home(), issues = Map<Text, Drawn>(), sizes = Map<Text, Int>()
   var files = home.add_need(need, free + 2 * lacking)
   for i, issue in reverse drawn {
     issues["i{i}"] = issue
+    sizes["i{i}"] = issue.bytes
     if home.add_drawn("i{i}", issue) is some(file) { files.push(file) }
   }
 
+  for i, bytes in reverse unwanted {
+    sizes["u{i}"] = bytes
+    home.add_book("u{i}", bytes)
+    files.push(at("u{i}", 0))
+  }
+
   var spare = issues.keys().filter(id => issues[id].status is :finished)
+  spare.extend(sizes.keys().filter(id => not issues.has(id)).sorted().sorted_by(id => -sizes[id]))
   if need is :wish_that_can_wait { spare.clear() }
   if need.displaces {
     back = issues.keys().filter(
@@ -101,7 +110,7 @@ test "finished titles and then back issues give way, as far as they have to and 
     spare.extend(back.sorted().sorted_by(id => -issues[id].day))
   }
 
-  freed = List.filled_by(spare.size + 1, count => spare[..count].sum(id => issues[id].bytes))
+  freed = List.filled_by(spare.size + 1, count => spare[..count].sum(id => sizes[id]))
   count = freed.find_where(bytes => bytes >= 2 * lacking) else 0
   first = home.check_in(free, files)
   removed = first.remove.map(each => each.title)

@@ -21,15 +21,24 @@ pub data Draft {
   open_slots: Int,
   expected_slots: Int,
 
-  // The finished titles and then the back issues, in the order that they give way.
+  // The finished titles, the unwanted books and the back issues, in the order that they give way.
   spare: List<Removable>,
-  finished_count: Int,
   spare_used: Int = 0,
   displaced: Set<Text> = Set(),
 
   // These are what the spare titles that are left would free.
-  finished_bytes: Int,
-  back_issue_bytes: Int,
+  for_anything: Space,
+  for_pressing: Space,  // the back issues
+}
+
+pub data Space { bytes: Int, slots: Int }
+
+fn space_of(removables: [Removable]) -> Space {
+  Space { bytes: removables.sum(removable => removable.bytes), slots: removables.size }
+}
+
+fn Space.without(self, removable: Removable) -> Space {
+  Space { bytes: @bytes - removable.bytes, slots: @slots - 1 }
 }
 
 pub fn Draft.new(
@@ -39,7 +48,7 @@ pub fn Draft.new(
   free_bytes: ByteCount,
   slots: Int,
 ) -> Draft {
-  Removables { due, finished, back_issues } = removables
+  Removables { due, finished, unwanted, back_issues } = removables
   Draft {
     remove: due.map(removable => removable.bookmark),
     stock,
@@ -48,10 +57,9 @@ pub fn Draft.new(
     expected: free_bytes + due.sum(removable => removable.bytes),
     open_slots: slots,
     expected_slots: slots + due.size,
-    spare: finished + back_issues,
-    finished_count: finished.size,
-    finished_bytes: finished.sum(removable => removable.bytes),
-    back_issue_bytes: back_issues.sum(removable => removable.bytes),
+    spare: finished + unwanted + back_issues,
+    for_anything: space_of(finished + unwanted),
+    for_pressing: space_of(back_issues),
   }
 }
 
@@ -74,7 +82,7 @@ pub fn Draft.add(edit self, offer: Offer) -> Bool {
 
   if not @can_make_room(offer) { return false }
   bytes = offer.fetch.bytes
-  while @expected < bytes or (offer.takes_slot and @expected_slots <= 0) { @remove_next_spare() }
+  while not @will_fit(offer) { @remove_next_spare() }
 
   @expected -= bytes
   if offer.takes_slot { @expected_slots -= 1 }
@@ -94,25 +102,31 @@ pub fn Draft.relies_on_another(self, own: Story) -> Bool {
   @stock.any((story, seconds) => @shortfall + seconds > 0 and story != own)
 }
 
+// That's after the removals so far, and any more that would free `freed`.
+fn Draft.will_fit(self, offer: Offer, freed: Space = Space { bytes: 0, slots: 0 }) -> Bool {
+  offer.fetch.bytes <= @expected + freed.bytes
+    and (@expected_slots + freed.slots > 0 or not offer.takes_slot)
+}
+
 fn Draft.can_make_room(self, offer: Offer) -> Bool {
-  (spare_bytes, spare_slots) = if offer.is_pressing {
-    (@finished_bytes + @back_issue_bytes, @spare.size - @spare_used)
-  } else {
-    (@finished_bytes, max(@finished_count - @spare_used, 0))
+  if @will_fit(offer) { return true }
+  var freed = @for_anything
+  if offer.is_pressing {
+    freed.bytes += @for_pressing.bytes
+    freed.slots += @for_pressing.slots
   }
 
-  offer.fetch.bytes <= @expected + spare_bytes
-    and (@expected_slots + spare_slots > 0 or not offer.takes_slot)
+  @will_fit(offer, freed)
 }
 
 fn Draft.remove_next_spare(edit self) {
   next = @spare[@spare_used]
   @remove.push(next.bookmark)
   @displaced.add(next.bookmark.title)
-  if @spare_used < @finished_count {
-    @finished_bytes -= next.bytes
+  if @for_anything.slots > 0 {
+    @for_anything = @for_anything.without(next)
   } else {
-    @back_issue_bytes -= next.bytes
+    @for_pressing = @for_pressing.without(next)
   }
 
   @expected += next.bytes
@@ -126,9 +140,7 @@ pub spec fn Draft.has_work(self) -> Bool { @fetch.size + @remove.size > 0 }
 pub spec fn Draft.fetched_bytes(self) -> Int { @fetch.sum(each => each.bytes) }
 
 // No spare title has given way yet.
-pub spec fn Draft.has_all_spares(self) -> Bool {
-  @spare_used == 0 and @displaced.is_empty() and @finished_bytes >= 0 and @back_issue_bytes >= 0
-}
+pub spec fn Draft.has_all_spares(self) -> Bool { @spare_used == 0 and @displaced.is_empty() }
 
 // Nor is any other space still to be freed, or set aside.
 pub spec fn Draft.is_blank(self) -> Bool {

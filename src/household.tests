@@ -107,6 +107,13 @@ fn Household.is_leftover(self, id: Str) -> Bool {
   @diary.inherited.has(id) and @diary.reported[id].is_finished() and not is_wanted
 }
 
+fn Household.is_unwanted(self, id: Str) -> Bool {
+  file = @diary.reported.get(id) else return false
+  is_wanted = @diary.wishes.has(id) or @diary.storage_of(id) is :keep
+  is_unheard = file.position == 0 and not @diary.places.has(id)
+  not is_issue(id) and file.missing == 0 and is_unheard and not is_wanted
+}
+
 fn Household.is_short(self) -> Bool { @diary.stock(@home.now) < @diary.need() }
 
 fn Household.is_new_wish(self, id: Str) -> Bool {
@@ -169,7 +176,7 @@ fn Household.judge(self, plan: Plan) {
     expect @diary.storage_of(id) is not :keep
     if @diary.storage_of(id) is not :remove and not is_issue(id) {
       expect not @diary.is_begun(id) and not 0 < file.position < file.voice.length
-      expect @diary.places.has(id) or file.missing > 0 or @is_leftover(id)
+      expect @diary.places.has(id) or file.missing > 0 or @is_leftover(id) or @is_unwanted(id)
     }
 
     if is_issue(id) {
@@ -315,10 +322,11 @@ fn Household.cause(self) -> Cause {
   if wishes.is_empty() { :no_wishes_left } else { :wishes_held }
 }
 
-// The space that finished books would give up if it were needed.
+// The space that finished and unwanted books would give up if it were needed.
 fn Household.spare_bytes(self) -> Int {
   spare = @files.keys().filter(id => {
     if @is_leftover(id) { return true }
+    if @is_unwanted(id) { return (Book.from_name(id)?.volume else 0) == 0 }
     @files[id].is_finished()
       and @diary.has_finished(id)
       and @diary.places[id].voice == @files[id].voice

@@ -79,6 +79,7 @@ fn fit(
   claim every removal in result.remove {
     (any each in removables.due { each.bookmark == removal })
       or (any each in removables.finished { each.bookmark == removal })
+      or (any each in removables.unwanted { each.bookmark == removal })
       or (any each in removables.back_issues { each.bookmark == removal })
   }
 
@@ -95,7 +96,7 @@ fn fit(
 
   // The reserve goes on from here.
   claim result.room >= 0 and result.room + result.fetched_bytes() == free_bytes
-  claim result.spare == removables.finished + removables.back_issues
+  claim result.spare == removables.finished + removables.unwanted + removables.back_issues
   claim every offer in result.waiting { wanted.has(offer) }
   claim result.has_work() or is_untouched(result, in_hand, shortfall, free_bytes, slots)
   claim result.has_work() or shortfall > 0 or every offer in wanted {

@@ -243,12 +243,12 @@ test "a finished book goes after two weeks, even if there's room" {
   expect home.check_in(1000, [finished("a")]).removed() == ["a"]
 }
 
-test "a book that's partly heard, kept, unheard or wished for again stays, however long and full" {
+test "a book that's partly heard, kept, wished for or wished for again stays, however long and full" {
   var home = Home()
   home.reader.set_marks("b", Marks { storage: :keep })
   _ = home.check_in(0, [at("a", 1), finished("b"), finished("d"), finished("e"), at("f", 9)])
   home.add_book("new")
-  home.wish(["d", "new"])
+  home.wish(["c", "d", "new"])
   home.now = home.now + 24h * 3650
 
   // "e" has been started again, and the player has lost its bookmark in "f".
@@ -410,7 +410,11 @@ test "a piece of a back issue that gives way isn't completed too" {
 test "back issues give way on a player with a thousand titles, if that's enough" {
   var home = with_four_issues()
   (books, removed) = each((997, 1), (999, 3), (1000, 0))
-  for i in 0..books { home.add_book("x{i}") }
+  for i in 0..books {
+    home.add_book("x{i}")
+    home.reader.set_marks("x{i}", Marks { storage: :keep })
+  }
+
   others = List.filled_by(books, i => at("x{i}", 0))
   issues: List<Text> = ["d3", "d2", "d1"]
   first = home.check_in(1000, others + unheard(issues))
@@ -470,6 +474,106 @@ test "a reserve that's too large is passed over for the next wish" {
   var home = Home.with_long_books(["a", "b", "c"])
   home.add_book("b", bytes: 101)
   expect home.check_in(200, []).fetched() == ["a", "c"]
+}
+
+// ## Unwanted books
+
+// The reader has no reserve, and the catalog also has "big", which is twice as large as the rest.
+fn wishing_for(wishes: [Str]) -> Home {
+  var home = Home.with_long_books([])
+  home.add_book("big", bytes: 200, hours: 20)
+  home.wish(wishes)
+  home.reader.preferences.reserve = false
+  home
+}
+
+test "a book whose wish is dropped makes room, keeps its marks and can be wished for again" {
+  var home = wishing_for(["a", "b"])
+  marks = each(Marks {}, Marks { is_read: true, out_of_order: true })
+  home.reader.set_marks("a", marks)
+  expect not home.check_in(0, [at("a", 0)]).needs_report()
+  home.reader.drop_wish("a")
+  sent = home.check_in(0, [at("a", 0)])
+  expect sent.remove == [Bookmark { title: "a", recording: "r", position: 0 }] and sent.fetch == []
+  expect home.check_in(100, []).fetched() == ["b"]
+  expect home.reader.marks_on("a") == marks and home.reader.wishes == ["b"]
+  expect home.reader.add_wish("a", true)
+  expect home.check_in(100, []).fetched() == ["a"]
+}
+
+test "an unwanted book stays while its room isn't needed, however long" {
+  var home = wishing_for([])
+  for days in [0, 60] {
+    home.pass(24h * days)
+    expect not home.check_in(0, [at("a", 0)]).needs_report()
+  }
+
+  home.wish(["b"])
+  sent = home.check_in(100, [at("a", 0)])
+  expect sent.fetched() == ["b"] and sent.remove == []
+}
+
+test "a finished title goes before an unwanted book, and the largest of those first, then by id" {
+  ended = Reported { ..at("c", 72_000), finished: true }
+  expect wishing_for(["d"]).check_in(0, unheard(["a", "big"]) + [ended]).removed() == ["c"]
+  expect wishing_for(["d"]).check_in(0, unheard(["a", "big"])).removed() == ["big"]
+  expect wishing_for(["d"]).check_in(0, unheard(["b", "a"])).removed() == ["a"]
+}
+
+test "unwanted books go only if that makes enough room" {
+  var home = wishing_for(["big"])
+  expect not home.check_in(0, [at("a", 0)]).needs_report()
+  expect outlook.runs_out_at(home.reader) == home.now
+  expect outlook.cause(home.reader, home.catalog, home.now) == :player_full
+  expect home.check_in(0, unheard(["a", "b"])).removed() == ["a", "b"]
+}
+
+test "a book that's kept, or has a bookmark or a saved place, isn't unwanted" {
+  var home = wishing_for(["d"])
+  home.reader.set_marks("b", Marks { storage: :keep })
+  expect not home.check_in(0, [at("a", 600), at("b", 0)]).needs_report()
+  sent = home.check_in(0, unheard(["a", "b"]))
+  expect sent.resume == [Bookmark { title: "a", recording: "r", position: 600 }]
+  expect not sent.has_work()
+}
+
+test "a second-hand player's unheard book gives way at its first check-in" {
+  var home = wishing_for(["d"])
+  home.replace_player()
+  expect home.check_in(0, [at("a", 600), at("b", 0)]).removed() == ["b"]
+}
+
+test "an unwanted book goes before a back issue" {
+  var home = wishing_for([])
+  home.reader.preferences.newspapers = ["dn"]
+  for days_ago in 0..3 { home.add_issue("d{days_ago}", days_ago, bytes: 50) }
+  expect home.check_in(0, unheard(["a", "d1", "d2"])).removed() == ["a"]
+  expect home.check_in(100, unheard(["d1", "d2"])).fetched() == ["d0"]
+}
+
+test "an unwanted book gives way to a reserve" {
+  var home = wishing_for(["a", "b"])
+  expect not home.check_in(0, unheard(["a", "c"])).needs_report()
+  home.reader.preferences.reserve = true
+  expect home.check_in(0, unheard(["a", "c"])).removed() == ["c"]
+  expect home.check_in(100, [at("a", 0)]).fetched() == ["b"]
+}
+
+test "an unwanted book of unknown size counts as 0, and one outside the catalog is left alone" {
+  var home = wishing_for(["d"])
+  odd = [Reported { ..at("a", 0), recording: "home-made" }, at("unlisted", 0)]
+  expect not home.check_in(0, odd).needs_report()
+  home.record_anew("b")  // A withdrawn recording's size is still known.
+  expect home.check_in(0, odd + [at("b", 0)]).removed() == ["b"]
+}
+
+test "an unwanted book gives way on a player with a thousand titles" {
+  var home = wishing_for(["d"])
+  for i in 0..999 { home.add_book("x{i}") }
+  others = List.filled_by(999, i => at("x{i}", 0))
+  sent = home.check_in(1000, others + [at("big", 0)])
+  expect sent.removed() == ["big"] and sent.fetched() == []
+  expect home.check_in(1200, others).fetched() == ["d"]
 }
 
 // ## Restoring
@@ -664,6 +768,7 @@ test "near its limit, a player ends up with all that there's room for, and no mo
   below_limit: Few,
   pieces: Few,
   done: Few,
+  unwanted: Few,
   wanted: Few,
 ) {
   var home = Home(), files = List<Reported>()
@@ -673,10 +778,9 @@ test "near its limit, a player ends up with all that there's room for, and no mo
   }
 
   // What's kept is sent whether or not the reader is short.
-  for i in done..done + pieces {
-    files[i].missing_bytes = 5
-    home.reader.set_marks("x{i}", Marks { storage: :keep })
-  }
+  spare = done + unwanted
+  for i in spare..files.size { home.reader.set_marks("x{i}", Marks { storage: :keep }) }
+  for i in spare..spare + pieces { files[i].missing_bytes = 5 }
 
   for id in ["a", "b", "c", "d"].first_items(wanted) {
     home.reader.set_marks(id, Marks { storage: :keep })
@@ -689,8 +793,10 @@ test "near its limit, a player ends up with all that there's room for, and no mo
     expect files.size + sent.remove.size <= 1000  // It fits even if every removal fails.
   }
 
-  added = min(wanted, below_limit + done)
+  added = min(wanted, below_limit + spare)
   expect files.count(file => not file.title.starts_with("x")) == added
-  expect files.count(file => file.finished) == done - max(added - below_limit, 0)
+  gone = max(added - below_limit, 0)
+  expect files.count(file => file.finished) == max(done - gone, 0)
+  expect files.count(file => not home.reader.is_kept(file.title)) == spare - gone
   expect files.all(file => file.missing_bytes == 0)
 }

@@ -10,7 +10,7 @@ import ./reader { Bookmark, Download, Inherited, Place, Player, Reader }
 import ./series { Story }
 import ./stalls { Reason, Stalled }
 
-// ## Nothing that's partly heard, unheard or kept is removed
+// ## Nothing that's partly heard, wished for or kept is removed
 
 pub spec fn is_partly_heard(reader: Reader, id: Str) -> Bool {
   (reader.places.get(id) is some(place) and not place.is_finished)
@@ -27,6 +27,17 @@ pub spec fn is_whole_and_unheard(reader: Reader, id: Str) -> Bool {
     and not is_leftover(reader, id)
 }
 
+pub spec fn is_unwanted(reader: Reader, catalog: Catalog, id: Str) -> Bool {
+  download = last_report(reader, id) else return false
+  catalog.titles.row(id) is some(title)
+    and title.issue is none
+    and download.missing_bytes == 0
+    and download.position == 0
+    and not reader.places.has(id)
+    and not reader.wishes.has(id)
+    and reader.marks.get(id)?.storage != :keep
+}
+
 // It was finished before the player became the reader's, and isn't begun, kept or wished for.
 spec fn is_leftover(reader: Reader, id: Str) -> Bool {
   has_inherited(reader, id)
@@ -40,7 +51,8 @@ pub spec fn is_protected(reader: Reader, catalog: Catalog, id: Str) -> Bool {
   storage = reader.marks.get(id)?.storage
   is_issue = catalog.titles.row(id) is some(title) and title.issue is not none
   is_whole_wish = reader.wishes.has(id) and last_report(reader, id)?.missing_bytes == 0
-  is_unfinished = is_partly_heard(reader, id) or is_whole_and_unheard(reader, id) or is_whole_wish
+  is_unheard = is_whole_and_unheard(reader, id) and not is_unwanted(reader, catalog, id)
+  is_unfinished = is_partly_heard(reader, id) or is_unheard or is_whole_wish
   storage == :keep or (storage != :remove and not is_issue and is_unfinished)
 }
 

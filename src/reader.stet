@@ -116,6 +116,13 @@ pub fn Reader.leftover_since(self, book: Str) -> Moment? {
   if @has_begun(book) or @is_kept(book) or @wishes.has(book) { none } else { inherited.found_at }
 }
 
+// Whether a book is whole on the player and unheard, and is neither wished for nor kept.
+pub fn Reader.is_unwanted(self, book: Str) -> Bool {
+  download = @download(book) else return false
+  is_unheard = download.position == 0 and not @places.has(book)
+  download.missing_bytes == 0 and is_unheard and not @is_kept(book) and not @wishes.has(book)
+}
+
 // Returns the reader's place, if they're partway through this recording of the title.
 pub fn Reader.position_in(self, title: Str, recording: Str) -> Seconds? {
   place = try @places.get(title)
