@@ -1,9 +1,10 @@
 // What may be taken off a player.
-import ./catalog { ByteCount, Catalog, Title }
+import ./catalog { ByteCount, Catalog, Title, Volume }
 import ./newspapers
 import ./preferences { Taste }
 import ./promises { is_issue_in_use, is_on_player, is_protected }
 import ./reader { Bookmark, Download, Reader }
+import ./series { Passed }
 
 // A finished book stays this long unless its space is needed, since the reader may have fallen
 // asleep while it played.
@@ -24,6 +25,9 @@ pub data Removables {
   finished: List<Removable>,     // These give way to anything, the longest finished first.
   unwanted: List<Removable>,     // So do these, the largest first.
   back_issues: List<Removable>,  // These then give way to what's pressing, the oldest first.
+
+  // The unwanted books that later volumes can't follow without.
+  links: Map<Volume, Removable>,
 }
 
 fn fate(
@@ -55,7 +59,7 @@ fn fate(
     if not reader.has_finished(id) { return :stays }
   }
 
-  if reader.is_unwanted(id) and title.volume is none { return :goes_as_unwanted }
+  if reader.is_unwanted(id) { return :goes_as_unwanted }
   if reader.leftover_since(id) is some(found_at) { return fate_if_finished(now - found_at) }
   is_wished = reader.wishes.has(id)
   if download.position > 0 and not download.is_finished { return :stays }
@@ -77,7 +81,7 @@ spec fn may_go(reader: Reader, catalog: Catalog, removable: Removable, now: Mome
     and not is_issue_in_use(reader, catalog, removable.bookmark.title, now)
 }
 
-pub fn removables(reader: Reader, catalog: Catalog, now: Moment) -> Removables {
+pub fn removables(reader: Reader, catalog: Catalog, passed: Passed, now: Moment) -> Removables {
   claim every each in result.due { may_go(reader, catalog, each, now) }
   claim every each in result.finished { may_go(reader, catalog, each, now) }
   claim every each in result.unwanted { may_go(reader, catalog, each, now) }
@@ -111,5 +115,17 @@ pub fn removables(reader: Reader, catalog: Catalog, now: Moment) -> Removables {
   finished.sort_by(removable => removable.heard_at else now)
   unwanted.sort_by(removable => (-removable.bytes, removable.bookmark.title[..]))
   back_issues.sort_by(removable => (removable.issued_at else now, removable.bookmark.title[..]))
-  Removables { due, finished, unwanted, back_issues }
+  links = links_among(unwanted, catalog, passed)
+  Removables { due, finished, unwanted, back_issues, links }
+}
+
+// Of a volume's editions, the link is the last to give way.
+fn links_among(unwanted: [Removable], catalog: Catalog, passed: Passed) -> Map<Volume, Removable> {
+  var links = Map<Volume, Removable>()
+  for book in unwanted {
+    volume = catalog.at(book.bookmark.title).volume else continue
+    if not passed.lasting.has(volume) { links[volume] = book }
+  }
+
+  links
 }

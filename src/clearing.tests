@@ -1,4 +1,5 @@
 // Draws a player with some issues and unwanted books on it, and one title that needs room.
+import ./catalog { Volume }
 import ./check_in { Reported }
 import ./helpers { Home, at, finished }
 import ./reader { Marks }
@@ -119,4 +120,78 @@ test "finished titles, unwanted books and then back issues give way, as far as t
 
   second = home.check_in(free + freed[count], files.filter(file => not removed.has(file.title)))
   expect second.remove == [] and second.fetch.map(each => each.title) == ["new"]
+}
+
+// ## Unwanted volumes
+
+type Number = Int where 0 <= it <= 3  // in the one series, or 0 for a book outside it
+type Standing = unwanted | unwanted_and_read | kept | wished | asked_for
+
+data Edition { number: Number, bytes: Bytes, standing: Standing }
+
+type Editions = List<Edition> where it.size <= 10
+
+fn Edition.is_on_player(self) -> Bool { @standing is not (:wished | :asked_for) }
+
+// Whether this book may be sent while these others are on the player or read.
+fn Edition.can_follow(self, others: [Edition]) -> Bool {
+  @standing is :asked_for
+    or every number in 1..max(@number, 1) { others.any(other => other.number == number) }
+}
+
+// Takes the wishes in order. For each, it tries removing one unwanted book after another, and puts
+// back any that a wish couldn't follow without. Returns what's removed.
+fn slow_removals(books: [Edition], free: Int) -> List<Text> {
+  places = List.filled_by(books.size, i => i)
+  spare = places
+    .filter(i => books[i].standing is :unwanted | :unwanted_and_read)
+    .sorted_by(i => -books[i].bytes)
+  var removed = List<Int>(), chosen = List<Edition>()
+  for wish in books.filter(book => not book.is_on_player()) {
+    wishes = chosen + [wish]
+    needed = wishes.sum(book => book.bytes) - free
+    var tried = copy removed
+    for i in spare {
+      if tried.has(i) or tried.sum(at => books[at].bytes) >= needed { continue }
+      if are_in_order(wishes, books, tried + [i]) { tried.push(i) }
+    }
+
+    if tried.sum(i => books[i].bytes) >= needed and are_in_order(wishes, books, tried) {
+      (removed, chosen) = (tried, wishes)
+    }
+  }
+
+  removed.map(i => "b{i}")
+}
+
+fn are_in_order(wishes: [Edition], books: [Edition], removed: [Int]) -> Bool {
+  var left = List<Edition>()
+  for i, book in books {
+    if book.standing is :unwanted_and_read or (book.is_on_player() and not removed.has(i)) {
+      left.push(book)
+    }
+  }
+
+  wishes.all(wish => wish.can_follow(left))
+}
+
+test "unwanted volumes give way just as far as the order of their series allows" (
+  books: Editions,
+  free: Bytes,
+) {
+  var home = Home(), files = List<Reported>()
+  for i, book in books {
+    volume = if book.number > 0 { some(Volume { series: "s", number: book.number }) } else { none }
+    home.add_book("b{i}", book.bytes, volume, hours: 1)  // The reader is always short.
+    home.reader.set_marks("b{i}", Marks {
+      storage: if book.standing is :kept { :keep } else { :automatic },
+      is_read: book.standing is :unwanted_and_read,
+      out_of_order: book.standing is :asked_for,
+    })
+
+    if book.is_on_player() { files.push(at("b{i}", 0)) } else { home.wish(["b{i}"]) }
+  }
+
+  sent = home.check_in(free - 1, files)
+  expect sent.remove.map(each => each.title) == slow_removals(books, free - 1)
 }

@@ -21,7 +21,7 @@ pub table Book | bytes: Int | volume: Int {
 }
 
 // Returns 0 for a title that isn't in the one series.
-fn volume_of(id: Str) -> Int { Book.from_name(id)?.volume else 0 }
+pub fn volume_of(id: Str) -> Int { Book.from_name(id)?.volume else 0 }
 
 pub fn story_of(id: Str) -> Text {
   if volume_of(id) > 0 { "the series" } else { id }

@@ -1,5 +1,5 @@
 // An answer that's being put together, and the space that's left for it.
-import ./catalog { ByteCount }
+import ./catalog { ByteCount, Volume }
 import ./clearing { Removable, Removables }
 import ./offers { Fetch, Offer }
 import ./reader { Bookmark }
@@ -26,6 +26,10 @@ pub data Draft {
   spare_used: Int = 0,
   displaced: Set<Text> = Set(),
 
+  // A link stays, and is no longer spare, once a volume that follows it has been added.
+  links: Map<Volume, Removable>,
+  staying: Set<Text> = Set(),
+
   // These are what the spare titles that are left would free.
   for_anything: Space,
   for_pressing: Space,  // the back issues
@@ -48,7 +52,7 @@ pub fn Draft.new(
   free_bytes: ByteCount,
   slots: Int,
 ) -> Draft {
-  Removables { due, finished, unwanted, back_issues } = removables
+  Removables { due, finished, unwanted, back_issues, links } = removables
   Draft {
     remove: due.map(removable => removable.bookmark),
     stock,
@@ -58,14 +62,15 @@ pub fn Draft.new(
     open_slots: slots,
     expected_slots: slots + due.size,
     spare: finished + unwanted + back_issues,
+    links,
     for_anything: space_of(finished + unwanted),
     for_pressing: space_of(back_issues),
   }
 }
 
-// Returns false if the offer can't be made to fit. One that needs a removal isn't sent yet: its
-// space is set aside, and it's sent when the player has checked in again and reported that space as
-// free.
+// Returns false if the offer can't be made to fit along with the volumes that it follows. One that
+// needs a removal isn't sent yet: its space is set aside, and it's sent when the player has checked
+// in again and reported that space as free.
 pub fn Draft.add(edit self, offer: Offer) -> Bool {
   claim @fetch == old @fetch or @fetch == old @fetch + [offer.fetch]
   claim @room + @fetched_bytes() == old @room + (old self).fetched_bytes()
@@ -80,7 +85,14 @@ pub fn Draft.add(edit self, offer: Offer) -> Bool {
   claim @shortfall >= old @shortfall - offer.seconds
   claim if (old self).has_room_for(offer) { @has_all_spares() }
 
-  if not @can_make_room(offer) { return false }
+  needed = @links_before(offer)
+  if needed.any(link => @displaced.has(link.bookmark.title)) { return false }
+  if not @can_make_room(offer, needed) { return false }
+  for link in needed {
+    @staying.add(link.bookmark.title)
+    @for_anything = @for_anything.without(link)
+  }
+
   bytes = offer.fetch.bytes
   while not @will_fit(offer) { @remove_next_spare() }
 
@@ -102,15 +114,29 @@ pub fn Draft.relies_on_another(self, own: Story) -> Bool {
   @stock.any((story, seconds) => @shortfall + seconds > 0 and story != own)
 }
 
+// Returns the links that this offer follows, other than those that are staying already.
+fn Draft.links_before(self, offer: Offer) -> List<Removable> {
+  own = offer.in_turn else return []
+  if @links.is_empty() { return [] }
+  var found = List<Removable>()
+  for number in 1..own.number {
+    link = @links.get(Volume { series: own.series, number }) else continue
+    if not @staying.has(link.bookmark.title) { found.push(link) }
+  }
+
+  found
+}
+
 // That's after the removals so far, and any more that would free `freed`.
 fn Draft.will_fit(self, offer: Offer, freed: Space = Space { bytes: 0, slots: 0 }) -> Bool {
   offer.fetch.bytes <= @expected + freed.bytes
     and (@expected_slots + freed.slots > 0 or not offer.takes_slot)
 }
 
-fn Draft.can_make_room(self, offer: Offer) -> Bool {
+fn Draft.can_make_room(self, offer: Offer, needed: [Removable]) -> Bool {
   if @will_fit(offer) { return true }
   var freed = @for_anything
+  for link in needed { freed = freed.without(link) }
   if offer.is_pressing {
     freed.bytes += @for_pressing.bytes
     freed.slots += @for_pressing.slots
@@ -121,6 +147,8 @@ fn Draft.can_make_room(self, offer: Offer) -> Bool {
 
 fn Draft.remove_next_spare(edit self) {
   next = @spare[@spare_used]
+  @spare_used += 1
+  if @staying.has(next.bookmark.title) { return }
   @remove.push(next.bookmark)
   @displaced.add(next.bookmark.title)
   if @for_anything.slots > 0 {
@@ -131,7 +159,6 @@ fn Draft.remove_next_spare(edit self) {
 
   @expected += next.bytes
   @expected_slots += 1
-  @spare_used += 1
 }
 
 // ## Terms for claims

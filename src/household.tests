@@ -3,7 +3,7 @@
 import server/store
 import ./catalog { Recording, Title, Volume }
 import ./check_in { Reported }
-import ./diary { Book, Diary, File, Voice, is_issue }
+import ./diary { Book, Diary, File, Voice, is_issue, volume_of }
 import ./helpers { Home, hour }
 import ./offers { Fetch }
 import ./outlook { Cause }
@@ -94,6 +94,13 @@ fn Household.was_whole(self, id: Str) -> Bool { @diary.reported.get(id)?.missing
 fn Household.is_in_order(self, book: Book) -> Bool {
   earlier = Book.all.filter(other => 0 < other.volume < book.volume)
   @diary.has_asked_for(book.name) or earlier.all(other => @is_passed(other.name))
+}
+
+// Whether a book is in order only while this other one is on the player.
+fn Household.relies_on(self, book: Str, other: Str) -> Bool {
+  0 < volume_of(other) < volume_of(book)
+    and not @diary.read.has(other)
+    and not @diary.has_asked_for(book)
 }
 
 fn Household.is_passed(self, id: Str) -> Bool {
@@ -205,6 +212,7 @@ fn Household.judge(self, plan: Plan) {
   var so_far = copy @files
   for fetch in plan.fetch {
     expect not @has_whole(fetch.title)
+    expect plan.remove.all(removal => not @relies_on(fetch.title, removal.title))
     if Book.from_name(fetch.title) is some(book) {
       expect @is_in_order(book) and @diary.voice_for(book.name) == voice_of(fetch)
     }
@@ -254,13 +262,13 @@ fn Household.expect_stocked(edit self) {
   due = @due_books()
   @was_short_of_room = not due.is_empty()
   for id, bytes in due {
-    expect bytes > @free() + @spare_bytes() + @back_issue_bytes_for(id)
+    expect bytes > @free() + @spare_bytes_for(id) + @back_issue_bytes_for(id)
   }
 
   for book in Book.all {
     voice = @sendable_voice(book) else continue
     if @diary.wishes.has(book.name) and @diary.needs_as_reserve(book.name, @files, @home.now) {
-      expect @still_to_come(book.name, voice) > @free() + @spare_bytes()
+      expect @still_to_come(book.name, voice) > @free() + @spare_bytes_for(book.name)
     }
   }
 }
@@ -322,11 +330,11 @@ fn Household.cause(self) -> Cause {
   if wishes.is_empty() { :no_wishes_left } else { :wishes_held }
 }
 
-// The space that finished and unwanted books would give up if it were needed.
-fn Household.spare_bytes(self) -> Int {
+// The space that finished and unwanted books would give up for this book.
+fn Household.spare_bytes_for(self, book: Str) -> Int {
   spare = @files.keys().filter(id => {
     if @is_leftover(id) { return true }
-    if @is_unwanted(id) { return (Book.from_name(id)?.volume else 0) == 0 }
+    if @is_unwanted(id) { return not @relies_on(book, id) }
     @files[id].is_finished()
       and @diary.has_finished(id)
       and @diary.places[id].voice == @files[id].voice

@@ -4,11 +4,11 @@ import ./catalog { ByteCount, Catalog, Id, Recording, Seconds, Title, Volume }
 import ./newspapers
 import ./preferences { Taste }
 import ./promises {
-  has_true_size, is_begun_book, is_in_order, is_new_wish, is_part_of, is_wanted, lists_stalls,
-  may_be_sent, resumes, suits_reader,
+  has_true_size, is_begun_book, is_in_order, is_new_wish, is_part_of, is_wanted, lists_passed,
+  lists_stalls, may_be_sent, resumes, suits_reader,
 }
 import ./reader { Place, Reader }
-import ./series { Story }
+import ./series { Passed, Story }
 import ./stalls { Stalled }
 import ./stock
 
@@ -18,6 +18,7 @@ pub data Fetch is Json { title: Text, recording: Id, bytes: ByteCount, position:
 pub data Offer {
   fetch: Fetch,
   story: Story,
+  in_turn: Volume?,        // It's this volume, and is sent only after the earlier ones.
   seconds: Seconds,        // what it adds to the reader's stock
   is_only_if_short: Bool,  // It can wait until the reader needs more.
   is_pressing: Bool,       // Back issues give way to it.
@@ -33,7 +34,7 @@ pub type Availability =
 
 // Returns the availability of each of the reader's wishes, in order.
 pub fn of_wishes(reader: Reader, catalog: Catalog) -> List<Availability> {
-  passed = series.passed_volumes(reader, catalog, stalls.find(reader, catalog))
+  passed = series.passed_volumes(reader, catalog, stalls.find(reader, catalog)).volumes
   taste = reader.preferences.taste()
   reader.wishes.map(id => availability(reader, passed, taste, id, catalog.at(id)))
 }
@@ -67,8 +68,15 @@ fn availability(
   :ready(taste.choose(title.recordings) else return :avoided_narrator)
 }
 
-pub fn in_order(reader: Reader, catalog: Catalog, stalled: Stalled, now: Moment) -> List<Offer> {
+pub fn in_order(
+  reader: Reader,
+  catalog: Catalog,
+  stalled: Stalled,
+  passed: Passed,
+  now: Moment,
+) -> List<Offer> {
   proved require lists_stalls(stalled, reader, catalog)
+  proved require lists_passed(passed, reader, catalog)
   claim every offer in result { is_in_order(reader, catalog, offer.fetch.title) }
   claim every offer in result {
     has_true_size(reader, catalog, offer.fetch) and resumes(reader, catalog, offer.fetch)
@@ -88,7 +96,7 @@ pub fn in_order(reader: Reader, catalog: Catalog, stalled: Stalled, now: Moment)
     }
   }
 
-  (passed, taste) = (series.passed_volumes(reader, catalog, stalled), reader.preferences.taste())
+  taste = reader.preferences.taste()
   var offers = List<Offer>()
   Wanted { titles: wanted, pressing } = wanted_titles(reader, catalog, now)
   for done, id in wanted {
@@ -99,11 +107,11 @@ pub fn in_order(reader: Reader, catalog: Catalog, stalled: Stalled, now: Moment)
     }
 
     prove if is_in_order(reader, catalog, id) {
-      series.first_awaited(reader, passed, id, catalog.at(id)) is none
+      series.first_awaited(reader, passed.volumes, id, catalog.at(id)) is none
     }
 
     title = catalog.at(id)
-    :ready(recording) = availability(reader, passed, taste, id, title) else continue
+    :ready(recording) = availability(reader, passed.volumes, taste, id, title) else continue
     fetch = fetch_of(reader, id, recording)
 
     // Without these, the proof takes a long search.
@@ -112,6 +120,7 @@ pub fn in_order(reader: Reader, catalog: Catalog, stalled: Stalled, now: Moment)
     offers.push(Offer {
       fetch,
       story: series.story_of(id, title),
+      in_turn: if series.is_asked_for(reader, id) { none } else { title.volume },
       seconds: stock.left_to_hear(reader, taste, stalled, id, title, recording, now),
       is_only_if_short: can_wait(reader, id),
       is_pressing: pressing.has(id),

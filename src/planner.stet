@@ -48,9 +48,10 @@ pub fn plan(reader: Reader, catalog: Catalog, stalled: Stalled, now: Moment) -> 
 
   player = reader.present_player()
   in_hand = stock.by_story(reader, catalog, stalled, now)
+  passed = series.passed_volumes(reader, catalog, stalled)
   var draft = fit(
-    offers.in_order(reader, catalog, stalled, now),
-    clearing.removables(reader, catalog, now),
+    offers.in_order(reader, catalog, stalled, passed, now),
+    clearing.removables(reader, catalog, passed, now),
     in_hand,
     shortfall: reader.pace.needed() - in_hand.values().sum(),
     free_bytes: player.free_bytes,

@@ -576,6 +576,65 @@ test "an unwanted book gives way on a player with a thousand titles" {
   expect home.check_in(1200, others).fetched() == ["d"]
 }
 
+// ## Unwanted volumes
+
+test "an unwanted volume gives way to another book, even with the next one on the player" {
+  expect wishing_for(["d"]).check_in(0, [at("v1", 0)]).removed() == ["v1"]
+  expect wishing_for(["v1"]).check_in(0, [at("v2", 0)]).removed() == ["v2"]
+  var home = wishing_for(["v2", "d"])
+  home.reader.preferences.reserve = true
+  expect home.check_in(0, unheard(["v1", "v2"])).removed() == ["v1"]
+}
+
+test "an unwanted volume lets the next one follow, and a smaller book gives way in its place" {
+  var home = wishing_for(["v3"])
+  home.add_book("a", bytes: 99)
+  files = unheard(["v1", "v2", "a"])
+  expect not home.check_in(0, files).has_work()
+  expect home.check_in(1, files).removed() == ["a"]
+  sent = home.check_in(100, unheard(["v1", "v2"]))
+  expect sent.fetched() == ["v3"] and sent.remove == []
+}
+
+test "an unwanted volume gives way to the next only if that could follow without it" {
+  var home = wishing_for(["v2"])
+  home.add_book("x1", volume: Volume { series: "a", number: 1 })
+  var files = unheard(["v1"])
+  expect not home.check_in(0, files).has_work()
+  match each(0..4) {
+    0 => home.reader.set_marks("v1", Marks { is_read: true })
+    1 => home.reader.set_marks("x1", Marks { is_read: true })
+    2 => home.reader.set_marks("v2", Marks { out_of_order: true })
+    else => files.push(at("x1", 0))
+  }
+
+  expect home.check_in(0, files).removed() == ["v1"]
+}
+
+test "an unwanted volume stays while the next is sent or has room set aside" {
+  var home = wishing_for(["v2", "d"])
+  if each(true, false) {
+    home.reader.preferences.reserve = true
+  } else {
+    home.reader.set_marks("c", Marks { storage: :keep })
+  }
+
+  sent = home.check_in(100, [at("v1", 0)])
+  expect sent.fetched() == ["v2"] and sent.remove == []
+  expect home.check_in(0, [at("v1", 0), finished("e")]).removed() == ["e"]
+}
+
+test "a volume waits once the one before it has given way to an earlier wish" {
+  var home = wishing_for(["big", "v2"])
+  home.add_book("v1", bytes: 300, volume: Volume { series: "a", number: 1 })
+  home.reader.preferences.reserve = true
+  home.add_book("big", bytes: 200, hours: each(1, 20))  // So "v2" is due, or is a reserve.
+  sent = home.check_in(100, [at("v1", 0)])
+  expect sent.removed() == ["v1"] and sent.fetch == []
+  expect home.check_in(400, []).fetched() == ["big"]
+  expect offers.of_wishes(home.reader, home.catalog)[1] == :after_volume(1)
+}
+
 // ## Restoring
 
 test "a replacement gets what's being heard, the paper, wishes, what's kept and what's laid aside" {

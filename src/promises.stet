@@ -2,12 +2,12 @@
 // the code that they judge. `is_short` takes the estimates in pace.stet as given.
 import time
 import unicode
-import ./catalog { Catalog, Title }
+import ./catalog { Catalog, Title, Volume }
 import ./check_in { Report, Reported }
 import ./offers { Fetch }
 import ./preferences { Preferences }
 import ./reader { Bookmark, Download, Inherited, Place, Player, Reader }
-import ./series { Story }
+import ./series { Passed, Story }
 import ./stalls { Reason, Stalled }
 
 // ## Nothing that's partly heard, wished for or kept is removed
@@ -144,6 +144,13 @@ pub spec fn has_volume(reader: Reader, catalog: Catalog, series: Str, number: In
   any id: Text {
     is_volume(catalog, id, series, number) and is_read_or_at_hand(reader, catalog, id)
   }
+}
+
+pub spec fn lists_passed(passed: Passed, reader: Reader, catalog: Catalog) -> Bool {
+  (every each in passed.volumes { has_volume(reader, catalog, each.series, each.number) })
+    and (every each: Volume {
+      if has_volume(reader, catalog, each.series, each.number) { passed.volumes.has(each) }
+    })
 }
 
 // The reader has asked for it out of order, or has begun it, or has finished and kept it.

@@ -1,6 +1,6 @@
 // Keeps a series in order.
 import ./catalog { Catalog, Title, Volume }
-import ./promises { has_asked_for, has_volume, is_read_or_at_hand, lists_stalls }
+import ./promises { has_asked_for, is_read_or_at_hand, lists_passed, lists_stalls }
 import ./reader { Reader }
 import ./stalls { Stalled }
 
@@ -11,8 +11,15 @@ pub fn story_of(id: Str, title: Title) -> Story {
   if title.volume is some(volume) { :series(volume.series) } else { :book(id) }
 }
 
+// The volumes that no longer hold back later ones.
+pub data Passed {
+  volumes: Set<Volume> = Set(),
+  lasting: Set<Volume> = Set(),  // those that are passed even if every unwanted book goes
+}
+
 // Whether a book no longer holds back later volumes: the reader has read it, or all of it is on
 // their player, will stay there and isn't stalled. One that's only on its way might never arrive.
+// If it's unwanted, `Draft.add` sees that it stays.
 fn is_passed(reader: Reader, stalled: Stalled, id: Str) -> Bool {
   marks = reader.marks_on(id)
   is_staying = marks.storage is not :remove
@@ -21,25 +28,23 @@ fn is_passed(reader: Reader, stalled: Stalled, id: Str) -> Bool {
   marks.is_read or (reader.download(id)?.missing_bytes == 0 and is_staying and not stalled.has(id))
 }
 
-pub fn passed_volumes(reader: Reader, catalog: Catalog, stalled: Stalled) -> Set<Volume> {
+pub fn passed_volumes(reader: Reader, catalog: Catalog, stalled: Stalled) -> Passed {
   proved require lists_stalls(stalled, reader, catalog)
-  claim every each in result { has_volume(reader, catalog, each.series, each.number) }
-  claim every each: Volume {
-    if has_volume(reader, catalog, each.series, each.number) { result.has(each) }
-  }
+  claim lists_passed(result, reader, catalog)
 
-  var passed = Set<Volume>()
+  var passed = Passed {}
   ids = reader.marks.keys() + reader.downloaded_titles()
   for done, id in ids {
     invariant every earlier in ids[..done] {
       if is_read_or_at_hand(reader, catalog, earlier)
           and catalog.titles.row(earlier)?.volume is some(volume) {
-        passed.has(volume)
+        passed.volumes.has(volume)
       }
     }
 
     if is_passed(reader, stalled, id) and catalog.at(id).volume is some(volume) {
-      passed.add(volume)
+      passed.volumes.add(volume)
+      if reader.marks_on(id).is_read or not reader.is_unwanted(id) { passed.lasting.add(volume) }
     }
   }
 
