@@ -84,10 +84,10 @@ def give_player(admin, reader):
     return call(admin, "POST", f"{reader}/player", {"serial": "P1"})["key"]
 
 
-def check_in(player, label, sequence, titles, **fields):
+def check_in(player, label, sequence, titles, free_bytes=10**15, **fields):
     download = {"recording": longest_id("r", 0), "position": 60, **fields}
     downloads = [dict(download, title=title) for title in titles]
-    report = {"sequence": sequence, "free_bytes": 10**15, "downloads": downloads}
+    report = {"sequence": sequence, "free_bytes": free_bytes, "downloads": downloads}
     return timed(label, player, "POST", "/check-ins", report)
 
 
@@ -128,6 +128,33 @@ def a_reader_who_skips_every_wish(admin, reader, begun):
     check_in(player, "the rest are skipped", 4, begun[:1000] + wished, position=0)
     books = timed("stalled", player, "GET", f"{reader}/stalled")["books"]
     assert [book["title"] for book in books] == sorted(wished[:-1])
+
+
+def a_player_full_of_unwanted_books(admin, others):
+    """Each wish is an edition of the last volume, and follows all the unwanted ones."""
+
+    def add_volumes(word, numbers, size):
+        titles = [longest_id(word, i) for i in range(len(numbers))]
+        body = {"name": "A volume", "recordings": [dict(recordings(1)[0], bytes=size)]}
+        volumes = [{"series": longest_id("series", 0), "number": number} for number in numbers]
+        together(
+            lambda each: call(admin, "PUT", f"/books/{each[0]}", dict(body, volume=each[1])),
+            zip(titles, volumes),
+        )
+        return titles
+
+    earlier = add_volumes("earlier", range(1, 999), 2000)
+    too_large = add_volumes("large", [999] * 999, len(others) * 1000 + 1)
+    fitting = add_volumes("fitting", [999], len(others) * 1000)
+    reader = "/readers/" + call(admin, "POST", "/readers", {"name": "Bertil"})["id"]
+    for title in too_large + fitting:
+        call(admin, "PUT", f"{reader}/wishes/{title}", {})
+    player = give_player(admin, reader)
+    orders = check_in(player, "unwanted", 0, earlier + others, free_bytes=0, position=0)
+    assert [bookmark["title"] for bookmark in orders["remove"]] == sorted(others)
+    orders = check_in(player, "room is made", 1, earlier, free_bytes=len(others) * 1000, position=0)
+    assert [fetch["title"] for fetch in orders["fetch"]] == fitting and orders["remove"] == []
+    call(admin, "DELETE", reader)
 
 
 def a_player_gone_wrong(player, reader):
@@ -188,6 +215,7 @@ try:
     a_second_hand_player(admin, reader, begun, wished)
     a_player_full_of_back_issues(admin, reader, newspapers[0])
     a_reader_who_skips_every_wish(admin, reader, begun)
+    a_player_full_of_unwanted_books(admin, begun[:1002])
     player = give_player(admin, reader)
     orders = check_in(player, "replacement", 0, [])
     assert [fetch["position"] for fetch in orders["fetch"]] == [60] * 1000
