@@ -2,7 +2,10 @@
 import ./catalog { ByteCount, Catalog, Title, Volume }
 import ./newspapers
 import ./preferences { Taste }
-import ./promises { is_issue_in_use, is_on_player, is_protected }
+import ./promises {
+  is_issue_in_use, has_for_good, has_volume, is_on_player, is_only_unwanted, is_protected,
+  lists_passed,
+}
 import ./reader { Bookmark, Download, Reader }
 import ./series { Passed }
 
@@ -81,17 +84,53 @@ spec fn may_go(reader: Reader, catalog: Catalog, removable: Removable, now: Mome
     and not is_issue_in_use(reader, catalog, removable.bookmark.title, now)
 }
 
+// Each volume that the reader has only as unwanted books has one of those as its link.
+pub spec fn lists_links(links: Map<Volume, Removable>, reader: Reader, catalog: Catalog) -> Bool {
+  (every volume, link in links {
+    catalog.titles.row(link.bookmark.title)?.volume == volume
+      and is_only_unwanted(reader, catalog, link.bookmark.title)
+  })
+    and (every volume: Volume {
+      if has_volume(reader, catalog, volume.series, volume.number) {
+        links.has(volume) or has_for_good(reader, catalog, volume)
+      }
+    })
+}
+
 pub fn removables(reader: Reader, catalog: Catalog, passed: Passed, now: Moment) -> Removables {
+  proved require lists_passed(passed, reader, catalog)
   claim every each in result.due { may_go(reader, catalog, each, now) }
   claim every each in result.finished { may_go(reader, catalog, each, now) }
   claim every each in result.unwanted { may_go(reader, catalog, each, now) }
   claim every each in result.back_issues { may_go(reader, catalog, each, now) }
+  claim lists_links(result.links, reader, catalog)
+
+  // Time alone never makes an unwanted book go, but each one is there to give way.
+  claim every each in result.due { not is_only_unwanted(reader, catalog, each.bookmark.title) }
+  claim every each in result.unwanted { is_only_unwanted(reader, catalog, each.bookmark.title) }
+  claim every id: Text {
+    if is_only_unwanted(reader, catalog, id) {
+      any each in result.unwanted { each.bookmark.title == id }
+    }
+  }
 
   taste = reader.preferences.taste()
   superseded = newspapers.superseded(reader, catalog, now)
   var due = List<Removable>(), finished = List<Removable>()
   var unwanted = List<Removable>(), back_issues = List<Removable>()
-  for id, download in reader.present_player().downloads {
+  player = reader.present_player()
+  for id, download in player.downloads {
+    invariant every each in due { may_go(reader, catalog, each, now) }
+    invariant every each in finished { may_go(reader, catalog, each, now) }
+    invariant every each in unwanted { may_go(reader, catalog, each, now) }
+    invariant every each in back_issues { may_go(reader, catalog, each, now) }
+    invariant every each in unwanted { is_only_unwanted(reader, catalog, each.bookmark.title) }
+    invariant every book: Text {
+      if is_only_unwanted(reader, catalog, book) and not _rest.has(book) {
+        any each in unwanted { each.bookmark.title == book }
+      }
+    }
+
     title = catalog.at(id)
 
     // The size isn't known of a recording that the library has never had.
@@ -115,12 +154,30 @@ pub fn removables(reader: Reader, catalog: Catalog, passed: Passed, now: Moment)
   finished.sort_by(removable => removable.heard_at else now)
   unwanted.sort_by(removable => (-removable.bytes, removable.bookmark.title[..]))
   back_issues.sort_by(removable => (removable.issued_at else now, removable.bookmark.title[..]))
+  prove every each in unwanted { is_only_unwanted(reader, catalog, each.bookmark.title) }
+  prove every book: Text {
+    if is_only_unwanted(reader, catalog, book) {
+      any each in unwanted { each.bookmark.title == book }
+    }
+  }
+
   links = links_among(unwanted, catalog, passed)
+  prove every volume in passed.volumes { passed.lasting.has(volume) or links.has(volume) }
   Removables { due, finished, unwanted, back_issues, links }
 }
 
 // Of a volume's editions, the link is the last to give way.
 fn links_among(unwanted: [Removable], catalog: Catalog, passed: Passed) -> Map<Volume, Removable> {
+  claim every volume, link in result {
+    unwanted.has(link) and catalog.titles.row(link.bookmark.title)?.volume == volume
+  }
+
+  claim every book in unwanted {
+    if catalog.titles.row(book.bookmark.title)?.volume is some(volume) {
+      passed.lasting.has(volume) or result.has(volume)
+    }
+  }
+
   var links = Map<Volume, Removable>()
   for book in unwanted {
     volume = catalog.at(book.bookmark.title).volume else continue

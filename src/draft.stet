@@ -79,6 +79,19 @@ pub fn Draft.add(edit self, offer: Offer) -> Bool {
   claim if (old self).has_room_for(offer) { @fetch == old @fetch + [offer.fetch] }
   claim if (old self).is_blank() { @has_work() or identical(self, old self) }
 
+  // Nothing gives way to an offer that already fits, or that still wouldn't. The last title to go
+  // was needed.
+  claim if not result { identical(self, old self) }
+  claim if (old self).expects_room_for(offer) { @remove == old @remove }
+  claim @remove == old @remove
+    or (offer.takes_slot and @expected_slots <= 0)
+    or any last in @spare { @remove.last() == last.bookmark and @expected < last.bytes }
+
+  // Nor does a link that this offer or an earlier one follows.
+  claim if result { @holds_links_for(offer) }
+  claim every title in old @staying { @staying.has(title) }
+  claim if (old self).removes_no_staying_link() { @removes_no_staying_link() }
+
   // It uses up no more than the offer takes.
   claim @room >= old @room - offer.fetch.bytes and @expected >= old @expected - offer.fetch.bytes
   claim @open_slots >= old @open_slots - 1 and @expected_slots >= old @expected_slots - 1
@@ -116,10 +129,20 @@ pub fn Draft.relies_on_another(self, own: Story) -> Bool {
 
 // Returns the links that this offer follows, other than those that are staying already.
 fn Draft.links_before(self, offer: Offer) -> List<Removable> {
+  claim every volume, link in @links {
+    if follows(offer, volume) { @staying.has(link.bookmark.title) or result.has(link) }
+  }
+
   own = offer.in_turn else return []
   if @links.is_empty() { return [] }
   var found = List<Removable>()
   for number in 1..own.number {
+    invariant every volume, link in @links {
+      if volume.series == own.series and volume.number < number {
+        @staying.has(link.bookmark.title) or found.has(link)
+      }
+    }
+
     link = @links.get(Volume { series: own.series, number }) else continue
     if not @staying.has(link.bookmark.title) { found.push(link) }
   }
@@ -178,6 +201,29 @@ pub spec fn Draft.has_room_for(self, offer: Offer) -> Bool {
   @has_all_spares()
     and offer.fetch.bytes <= min(@room, @expected)
     and (min(@open_slots, @expected_slots) > 0 or not offer.takes_slot)
+}
+
+spec fn Draft.expects_room_for(self, offer: Offer) -> Bool {
+  offer.fetch.bytes <= @expected and (@expected_slots > 0 or not offer.takes_slot)
+}
+
+pub spec fn follows(offer: Offer, volume: Volume) -> Bool {
+  offer.in_turn is some(own) and volume.series == own.series and volume.number < own.number
+}
+
+pub spec fn Draft.holds_links_for(self, offer: Offer) -> Bool {
+  every volume, link in @links {
+    if follows(offer, volume) { @staying.has(link.bookmark.title) }
+  }
+}
+
+// A link is removed only by being displaced, and none that's staying has been.
+pub spec fn Draft.removes_no_staying_link(self) -> Bool {
+  (every title in @staying { not @displaced.has(title) })
+    and (every removal in @remove {
+      @displaced.has(removal.title)
+        or every _, link in @links { link.bookmark.title != removal.title }
+    })
 }
 
 pub spec fn Draft.has_only_added_spares_to(self, earlier: [Bookmark]) -> Bool {

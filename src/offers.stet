@@ -4,8 +4,8 @@ import ./catalog { ByteCount, Catalog, Id, Recording, Seconds, Title, Volume }
 import ./newspapers
 import ./preferences { Taste }
 import ./promises {
-  has_true_size, is_begun_book, is_in_order, is_new_wish, is_part_of, is_wanted, lists_passed,
-  lists_stalls, may_be_sent, resumes, suits_reader,
+  has_asked_for, has_true_size, is_begun_book, is_in_order, is_new_wish, is_part_of, is_wanted,
+  lists_passed, lists_stalls, may_be_sent, resumes, suits_reader,
 }
 import ./reader { Place, Reader }
 import ./series { Passed, Story }
@@ -80,6 +80,11 @@ pub fn in_order(
   claim every offer in result { is_in_order(reader, catalog, offer.fetch.title) }
   claim every offer in result {
     has_true_size(reader, catalog, offer.fetch) and resumes(reader, catalog, offer.fetch)
+  }
+
+  claim every offer in result {
+    has_asked_for(reader, offer.fetch.title)
+      or offer.in_turn == catalog.titles.row(offer.fetch.title)?.volume
   }
 
   claim every offer in result { suits_reader(reader, catalog, offer.fetch) }

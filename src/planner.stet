@@ -1,11 +1,12 @@
 // Decides what a player is to do after a check-in.
 import ./catalog { ByteCount, Catalog }
-import ./clearing { Removables }
+import ./clearing { Removables, lists_links }
 import ./draft { Draft }
 import ./offers { Fetch, Offer }
 import ./promises {
-  has_true_size, is_in_order, is_issue_in_use, is_on_player, is_owed, is_owed_as_reserve,
-  is_protected, lists_stalls, puts_bookmarks_right, resumes, suits_reader,
+  has_asked_for, has_true_size, is_in_order, is_issue_in_use, is_on_player, is_owed,
+  is_owed_as_reserve, is_protected, lists_stalls, puts_bookmarks_right, resumes, stays_in_order,
+  suits_reader,
 }
 import ./reader { Bookmark, Player, Reader }
 import ./series { Story }
@@ -28,6 +29,7 @@ pub fn plan(reader: Reader, catalog: Catalog, stalled: Stalled, now: Moment) -> 
   claim every removal in result.remove { not is_issue_in_use(reader, catalog, removal.title, now) }
   claim every removal in result.remove { is_on_player(reader, removal) }
   claim every each in result.fetch { is_in_order(reader, catalog, each.title) }
+  claim every each in result.fetch { stays_in_order(reader, catalog, result.remove, each.title) }
   claim every each in result.fetch {
     has_true_size(reader, catalog, each) and resumes(reader, catalog, each)
   }
@@ -49,8 +51,9 @@ pub fn plan(reader: Reader, catalog: Catalog, stalled: Stalled, now: Moment) -> 
   player = reader.present_player()
   in_hand = stock.by_story(reader, catalog, stalled, now)
   passed = series.passed_volumes(reader, catalog, stalled)
+  wanted = offers.in_order(reader, catalog, stalled, passed, now)
   var draft = fit(
-    offers.in_order(reader, catalog, stalled, passed, now),
+    wanted,
     clearing.removables(reader, catalog, passed, now),
     in_hand,
     shortfall: reader.pace.needed() - in_hand.values().sum(),
@@ -59,8 +62,33 @@ pub fn plan(reader: Reader, catalog: Catalog, stalled: Stalled, now: Moment) -> 
   )
 
   if reader.preferences.reserve { add_reserve(edit draft) }
+  prove every each in draft.fetch {
+    any offer in wanted { offer.fetch == each and draft.holds_links_for(offer) }
+  }
+
+  prove every offer in wanted {
+    if draft.holds_links_for(offer) {
+      stays_in_order(reader, catalog, draft.remove, offer.fetch.title)
+    }
+  } by {
+    held_links_keep_order(reader, catalog, draft, offer)
+  }
+
   Draft { remove, fetch, lacks_space, .. } = draft
   Plan { remove, fetch, resume: lost_bookmarks(reader, player), lacks_space }
+}
+
+// Each earlier volume is read, or is protected, or has a link that's staying.
+proof fn held_links_keep_order(reader: Reader, catalog: Catalog, draft: Draft, offer: Offer) {
+  spec id = offer.fetch.title
+
+  require reader.player is not none
+  require lists_links(draft.links, reader, catalog), draft.removes_no_staying_link()
+  require every removal in draft.remove { not is_protected(reader, catalog, removal.title) }
+  require is_in_order(reader, catalog, id)
+  require has_asked_for(reader, id) or offer.in_turn == catalog.titles.row(id)?.volume
+
+  claim if draft.holds_links_for(offer) { stays_in_order(reader, catalog, draft.remove, id) }
 }
 
 // Takes the offers in order, and passes over any that can't be made to fit.
@@ -74,8 +102,11 @@ fn fit(
 ) -> Draft {
   claim result.fetch.sum(each => each.bytes) <= free_bytes
   claim every each in result.fetch {
-    any offer in wanted { offer.fetch == each }
+    any offer in wanted { offer.fetch == each and result.holds_links_for(offer) }
   }
+
+  claim identical(result.links, removables.links)
+  claim if has_no_link_due(removables) { result.removes_no_staying_link() }
 
   claim every removal in result.remove {
     (any each in removables.due { each.bookmark == removal })
@@ -157,8 +188,12 @@ fn add_reserve(edit draft: Draft) {
   claim draft.room >= min((old draft).room, 0)
   claim draft.has_only_added_spares_to((old draft).remove)
   claim every each in draft.fetch {
-    (old draft).fetch.has(each) or any offer in (old draft).waiting { offer.fetch == each }
+    (old draft).fetch.has(each)
+      or any offer in (old draft).waiting { offer.fetch == each and draft.holds_links_for(offer) }
   }
+
+  claim every title in (old draft).staying { draft.staying.has(title) }
+  claim if (old draft).removes_no_staying_link() { draft.removes_no_staying_link() }
 
   claim draft.has_work()
     or every offer in (old draft).waiting { not is_due_as_reserve(old draft, offer) }
@@ -170,6 +205,12 @@ fn add_reserve(edit draft: Draft) {
       or every passed in waiting[..done] { not is_due_as_reserve(old draft, passed) }
 
     if draft.relies_on_another(offer.story) { _ = draft.add(Offer { ..offer, is_pressing: false }) }
+  }
+}
+
+spec fn has_no_link_due(removables: Removables) -> Bool {
+  every each in removables.due {
+    every _, link in removables.links { link.bookmark.title != each.bookmark.title }
   }
 }
 

@@ -38,6 +38,11 @@ pub spec fn is_unwanted(reader: Reader, catalog: Catalog, id: Str) -> Bool {
     and reader.marks.get(id)?.storage != :keep
 }
 
+// Nothing but the need for its room can make this book go.
+pub spec fn is_only_unwanted(reader: Reader, catalog: Catalog, id: Str) -> Bool {
+  is_unwanted(reader, catalog, id) and reader.marks.get(id)?.storage != :remove
+}
+
 // It was finished before the player became the reader's, and isn't begun, kept or wished for.
 spec fn is_leftover(reader: Reader, id: Str) -> Bool {
   has_inherited(reader, id)
@@ -146,10 +151,25 @@ pub spec fn has_volume(reader: Reader, catalog: Catalog, series: Str, number: In
   }
 }
 
+// The reader has this volume even if every unwanted book goes.
+pub spec fn has_for_good(reader: Reader, catalog: Catalog, volume: Volume) -> Bool {
+  any id: Text {
+    catalog.titles.row(id)?.volume == volume
+      and is_read_or_at_hand(reader, catalog, id)
+      and (reader.marks.get(id)?.is_read == true or not is_unwanted(reader, catalog, id))
+  }
+}
+
 pub spec fn lists_passed(passed: Passed, reader: Reader, catalog: Catalog) -> Bool {
   (every each in passed.volumes { has_volume(reader, catalog, each.series, each.number) })
     and (every each: Volume {
       if has_volume(reader, catalog, each.series, each.number) { passed.volumes.has(each) }
+    })
+    and (every each in passed.lasting { has_for_good(reader, catalog, each) })
+    and (every each in passed.volumes {
+      passed.lasting.has(each) or any id: Text {
+        catalog.titles.row(id)?.volume == each and is_only_unwanted(reader, catalog, id)
+      }
     })
 }
 
