@@ -108,17 +108,19 @@ fn Household.is_passed(self, id: Str) -> Bool {
   @diary.read.has(id) or (@was_whole(id) and not is_leaving and @diary.stall(id) is none)
 }
 
+fn Household.is_wanted(self, id: Str) -> Bool {
+  @diary.wishes.has(id) or @diary.is_begun(id) or @diary.storage_of(id) is :keep
+}
+
 // It was finished before the player was the reader's, and they have no use for it.
 fn Household.is_leftover(self, id: Str) -> Bool {
-  is_wanted = @diary.wishes.has(id) or @diary.is_begun(id) or @diary.storage_of(id) is :keep
-  @diary.inherited.has(id) and @diary.reported[id].is_finished() and not is_wanted
+  @diary.inherited.has(id) and @diary.reported[id].is_finished() and not @is_wanted(id)
 }
 
 fn Household.is_unwanted(self, id: Str) -> Bool {
   file = @diary.reported.get(id) else return false
-  is_wanted = @diary.wishes.has(id) or @diary.storage_of(id) is :keep
   is_unheard = file.position == 0 and not @diary.places.has(id)
-  not is_issue(id) and file.missing == 0 and is_unheard and not is_wanted
+  not is_issue(id) and file.missing == 0 and is_unheard and not @is_wanted(id)
 }
 
 fn Household.is_short(self) -> Bool { @diary.stock(@home.now) < @diary.need() }
@@ -209,6 +211,15 @@ fn Household.judge(self, plan: Plan) {
     expect plan.fetch.any(fetch => due.has(fetch.title))
   }
 
+  // An unwanted book stays while all that could be sent would fit beside it.
+  if plan.remove.any(
+    each => @is_unwanted(each.title) and @diary.storage_of(each.title) is not :remove
+  ) {
+    wanted = @sizes.keys().filter(id => not is_issue(id) and @is_wanted(id))
+    expect wanted.sum(id => @still_to_come(id, @diary.voice_for(id) else :r)) + issue_bytes
+      > @free()
+  }
+
   var so_far = copy @files
   for fetch in plan.fetch {
     expect not @has_whole(fetch.title)
@@ -278,8 +289,7 @@ fn Household.due_books(self) -> Map<Text, Int> {
   var due = Map<Text, Int>()
   for book in Book.all {
     (id, storage) = (book.name, @diary.storage_of(book.name))
-    is_wanted = @diary.wishes.has(id) or storage is :keep or @diary.is_begun(id)
-    is_due = is_wanted and storage is not :remove and (@is_short() or not @is_new_wish(id))
+    is_due = @is_wanted(id) and storage is not :remove and (@is_short() or not @is_new_wish(id))
     if is_due and @sendable_voice(book) is some(voice) { due[id] = @still_to_come(id, voice) }
   }
 
@@ -480,6 +490,24 @@ test "no run of books that are begun, skipped and given up breaks a rule" (
   house.connect(:good)
   for (book, hours, gap, step) in days {
     for each in [Step.listen(book, hours), :pass(gap), step, :connect(:good)] {
+      house.take_step(each)
+    }
+
+    house.judge_running_low()
+  }
+}
+
+// Nor do they often fill a player with books that are then dropped.
+test "no run of wishes that are dropped on a full player breaks a rule" (
+  capacity: Capacity,
+  first_wishes: List<Book>,
+  days: List<(Book, Book, Step, Night)>,
+) {
+  var house = Household(capacity)
+  for book in first_wishes + Book.all { house.take_step(:wish(book)) }
+  house.connect(:good)
+  for (dropped, wished, step, night) in days {
+    for each in [Step.unwish(dropped), :wish(wished), step, :connect(night)] {
       house.take_step(each)
     }
 

@@ -451,6 +451,30 @@ test "a skipped book survives a crash, and only librarians and the reader's own 
   })
 }
 
+// ## Unwanted books
+
+test "dropping a wish lets its book make room, and it can be wished for again" {
+  with_server(() => {
+    admin = log_in("admin")
+    astrid = enroll(admin, "Astrid")
+    player = give_player(admin, astrid)
+    for id in ["a", "b"] {
+      _ = admin.put("/books/{id}", book_json(id))
+      _ = player.put("{astrid}/wishes/{id}", `{}`)
+    }
+
+    expect check_in(player, 1, 0, [at("a", 0)]).json_at("check_in_again") == "false"
+    expect admin.get("/running-low?days=5").text_at("readers.0.cause") == "player_full"
+    _ = player.delete("{astrid}/wishes/a")
+    expect check_in(player, 2, 0, [at("a", 0)]).json_at("remove")
+      == `[{"title":"a","recording":"r","position":0}]`
+    expect check_in(player, 3, 100, []).text_at("fetch.0.title") == "b"
+    expect player.get("{astrid}/marks/a").text_at("storage") == "automatic"
+    _ = player.put("{astrid}/wishes/a", `{"first":true}`)
+    expect check_in(player, 4, 100, []).text_at("fetch.0.title") == "a"
+  })
+}
+
 // ## Running low
 
 test "librarians see who is about to run out, the soonest first" {
