@@ -624,6 +624,14 @@ test "an unwanted volume stays while the next is sent or has room set aside" {
   expect home.check_in(0, [at("v1", 0), finished("e")]).removed() == ["e"]
 }
 
+test "an unwanted volume that two wishes follow doesn't keep another book from giving way" {
+  var home = wishing_for([])
+  for id in ["x2", "y2"] { home.add_book(id, volume: Volume { series: "a", number: 2 }) }
+  home.wish(["x2", "y2"])
+  sent = home.check_in(100, unheard(["v1", "a"]))
+  expect sent.fetched() == ["x2"] and sent.removed() == ["a"]
+}
+
 test "a volume waits once the one before it has given way to an earlier wish" {
   var home = wishing_for(["big", "v2"])
   home.add_book("v1", bytes: 300, volume: Volume { series: "a", number: 1 })
