@@ -155,6 +155,7 @@ fn fit(
     invariant draft.open_slots >= slots - done and draft.expected_slots >= slots - done
     invariant if bytes_of(wanted[..done]) <= free_bytes and done <= slots { draft.has_all_spares() }
 
+    // So each offer that fits along with all those before it has been sent.
     invariant every at in 0..done {
       if is_due_after(wanted[..at], wanted[at], shortfall, free_bytes, slots) {
         draft.fetch.has(wanted[at].fetch)
