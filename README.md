@@ -94,6 +94,11 @@ back.** Their place is saved, but playing that copy replaces it. To get round th
 `remove` before it's played, and wish for it again once a check-in has shown that it's gone. Their own
 recording then comes back at their place.
 
+**A book that's no longer wanted makes room.** One that's whole on the player, has no bookmark or saved
+place, and is neither wished for nor kept, is removed when its room is needed. That includes a
+second-hand player's unheard books, and books from the catalog that were copied there by hand. Mark it
+`keep` to have it stay. An unread volume isn't removed in the answer that sends the next one.
+
 **A reserve leaves no room for tomorrow's paper.** A subscriber with a small player can turn `reserve`
 off in their preferences.
 
@@ -105,9 +110,14 @@ The proofs are about calls that return. They take the store and the other librar
 terms in src/promises.stet):
 
 - An answer never removes a title that's marked to keep. Nor does it remove a book that's partly
-  heard, or one that's whole and is stalled, is wished for or has no saved place, unless that's marked
-  to be removed. But a book that was already finished at the player's first check-in may go, if it's
-  neither begun nor wished for. A removal names the bookmark that the player reported.
+  heard, or one that's whole and is stalled, is wished for or has a bookmark but no saved place, unless
+  that's marked to be removed. But a book that was already finished at the player's first check-in may
+  go, if it's neither begun nor wished for. A removal names the bookmark that the player reported.
+- Every unwanted book is among those that can give way, and none is due to go by itself, however old,
+  unless it's marked to be removed. Nothing gives way to a download that already fits, or that's then
+  passed over, and the last title to go for one was needed. That's proved of `removables` in
+  src/clearing.stet and `Draft.add` in src/draft.stet. That an answer removes an unwanted book in no
+  other way is only tested.
 - An issue that's partly heard is removed only if it's marked to be, or if it's over 14 days old and
   hasn't been played for 14 days.
 - A title comes to count as finished or read only if the player says so within two minutes of the
@@ -169,12 +179,13 @@ whose present player has it. The rest of signing in is only tested.
 **Only tested:**
 
 - The pace and the time between connections, the choice among accepted narrators, making room by
-  removing finished books, and who is on the running-low list and why. Drawn households are played
+  removing finished and unwanted books, and who is on the running-low list and why. Drawn households are played
   out over many nights, and judged by a diary that works all of those out for itself
   (src/household.tests).
 - Which issues are sent, the order in which titles are sent, and how soon finished ones go.
 - That a reserve is no larger than it has to be, and what the list of stalled books shows.
-- Which back issues give way, to what and in which order (src/clearing.tests).
+- Which unwanted books and back issues give way, to what and in which order, and that an unwanted
+  volume is held no more than its series needs (src/clearing.tests).
 - That the routes save the wishes and marks that they're sent, and send the answer that was worked
   out. So are who may call each route, requests that race, and what survives a crash. A test also
   compares all that a player is sent in two worlds that differ in what another reader did.

@@ -5,6 +5,9 @@
 // - A partly heard or kept book is removed, a volume is sent out of order, or downloads don't fit.
 //   The claims on `check_in.answer` rule those out.
 // - A begun or kept issue is removed to make room before it's finished. They rule that out too.
+// - An unwanted book goes without need, takes a mark or a wish with it, or lets a later volume be
+//   sent ahead. `clearing.removables` and `Draft.add` are proved to remove it only for room, and
+//   the claims on `check_in.answer` rule out the rest.
 // - A reader loses their place. Those claims cover a check-in, and `State.rules` is proved of every
 //   other change.
 // - Someone else's bookmarks cost a reader a place, a wish or a book. The same claims say that a
