@@ -107,17 +107,20 @@ off in their preferences.
 The proofs are about calls that return. They take the store and the other libraries on trust.
 
 **Of every check-in,** for any reader, catalog and report (`answer` in src/check_in.stet, with its
-terms in src/promises.stet):
+terms in src/promises.stet). Each rule is about one answer. It isn't proved that space that's set aside
+for a title is kept from later ones, or that the title is sent once its space is free. REVIEWS.md has
+a case where both fail.
 
-- An answer never removes a title that's marked to keep. Nor does it remove a book that's partly
-  heard, or one that's whole and is stalled, is wished for or has a bookmark but no saved place, unless
-  that's marked to be removed. But a book that was already finished at the player's first check-in may
-  go, if it's neither begun nor wished for. A removal names the bookmark that the player reported.
-- Every unwanted book is among those that can give way, and none is due to go by itself, however old,
-  unless it's marked to be removed. Nothing gives way to a download that already fits, or that's then
-  passed over, and the last title to go for one was needed. That's proved of `removables` in
-  src/clearing.stet and `Draft.add` in src/draft.stet. That an answer removes an unwanted book in no
-  other way is only tested.
+- An answer never removes a title that's marked to keep. A removal names the bookmark that the player
+  reported.
+- Unless it's marked to be removed, a partly heard book stays. So does a whole book that's stalled, is
+  wished for, or has a bookmark but no saved place. But a book that was already finished at the
+  player's first check-in may go, if it's neither begun nor wished for.
+- Every unwanted book is on the list of what can make room. None goes just because time has passed.
+  Room is made only for a download that needs it and would then fit, and no more goes once it does.
+  Space that's set aside for earlier titles counts as taken. That's proved of `removables` in
+  src/clearing.stet and `Draft.add` in src/draft.stet. That an unwanted book does go when it should,
+  and at no other time, is only tested.
 - An issue that's partly heard is removed only if it's marked to be, or if it's over 14 days old and
   hasn't been played for 14 days.
 - A title comes to count as finished or read only if the player says so within two minutes of the
@@ -125,16 +128,17 @@ terms in src/promises.stet):
 - A volume is sent only if each earlier one is read, or is whole on the player and is neither stalled
   nor removed by the same answer, or if the reader has asked for it out of order, begun it, or
   finished and kept it. In those last three cases its turn has come, whatever the earlier ones' state.
+  The very next answer may remove an unread earlier volume, if that's unwanted.
 - No recording by an avoided narrator is sent, unless the reader has a saved place in it, or in a
   title that the player has a piece of.
 - The downloads' sizes, by the catalog or by what the player says is missing, add up to no more than
   the free space that it has just reported.
 - A bookmark is saved if NOTES.md says that it counts, and nothing else changes the place in a begun
-  book. That goes back in its recording only if the player had it right at its last check-in, and the
-  book counts as newly heard only if the place is somewhere else.
+  book. The place moves backward in a recording only if the player had the right bookmark at its last
+  check-in. The book counts as newly heard only if the place has changed.
 - A bookmark that a player has in a book at its first check-in doesn't begin the book, change the
-  place in it, mark it as read or drop its wish. Nor does it while it's repeated unchanged. That it
-  adds nothing to the pace is only tested.
+  place in it, mark it as read or drop its wish. Nor does it while every check-in repeats it, with the
+  same `position` and `finished`. That it adds nothing to the pace isn't proved.
 - `resume` has the reader's place in every unfinished title whose bookmark in that recording is
   wrong, and no other position. A begun book is sent in the same recording and at that place, unless
   that recording has been withdrawn or the player has a piece of another.
@@ -145,17 +149,18 @@ terms in src/promises.stet):
   until three days after the next connection, and a player with 1,000 titles has room only to
   complete those. The pace and the time between connections are taken as estimated. A removal counts
   even if it keeps failing, so this doesn't prove that the book arrives.
-- With a reserve, the same goes for a new wish while the reader would be short without some book or
-  series other than its own. A skipped wish counts whether or not they're short.
-- Adding the reserve leaves the downloads that were chosen before it, in their order, and doesn't make
-  the player count as full. That's proved of `add_reserve` in src/planner.stet. That the preference
-  changes nothing else in an answer is only tested.
+- With a reserve, the same goes for a new wish while the reader would be short if they gave up some
+  other book or series. A skipped wish counts whether or not they're short.
+- Adding the reserve leaves what's already in `fetch`, in its order, and doesn't make the player count
+  as full. That's proved of `add_reserve` in src/planner.stet, and doesn't cover a title that's waiting
+  for a removal. That the preference changes nothing else in an answer is only tested.
 - No removal holds back a download that's due, if there's room and need for it even with all those
   that come before it. That's proved of `fit` in src/planner.stet. That the answer passes it on is only
   tested.
-- A report is accepted unless it's out of date, or its titles and the saved places are over 10,000
-  together. It leaves alone the reader's preferences, what they've asked to keep, remove or have out
-  of order, and their wishes for books whose end it doesn't report.
+- A well-formed report is accepted unless it's out of date, or its titles and the saved places are over
+  10,000 together. It leaves alone the reader's preferences, what they've asked to keep, remove or have
+  out of order, and their wishes for books whose end it doesn't report. That a finished book leaves the
+  wish list isn't proved.
 - The stock that's saved is what NOTES.md defines, so it has no stalled book. Which books are stalled
   is proved from the reader's record. That the record has the right skipped wishes, and the time of the
   player's first check-in, is only tested.
