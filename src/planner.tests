@@ -578,12 +578,35 @@ test "an unwanted book gives way on a player with a thousand titles" {
 
 // ## Unwanted volumes
 
-test "an unwanted volume gives way to another book, even with the next one on the player" {
+test "an unwanted volume gives way to another book" {
   expect wishing_for(["d"]).check_in(0, [at("v1", 0)]).removed() == ["v1"]
   expect wishing_for(["v1"]).check_in(0, [at("v2", 0)]).removed() == ["v2"]
-  var home = wishing_for(["v2", "d"])
-  home.reader.preferences.reserve = true
-  expect home.check_in(0, unheard(["v1", "v2"])).removed() == ["v1"]
+}
+
+test "an unwanted volume stays while the next one arrives, and until that's begun" {
+  var home = Home.with_long_books(["v2", "a"])
+  first = home.check_in(100, [at("v1", 0)])
+  expect first.fetched() == ["v2"] and first.remove == []
+  rest = home.check_in(50, [at("v1", 0), Reported { ..at("v2", 0), missing_bytes: 50 }])
+  expect rest == Plan { fetch: [Fetch { title: "v2", recording: "r", bytes: 50, position: 0 }] }
+  expect not home.check_in(0, unheard(["v1", "v2"])).needs_report()
+  expect home.check_in(0, [at("v1", 0), at("v2", 600)]).removed() == ["v1"]
+}
+
+test "a volume whose wish is dropped stays for the next, until it's read, removed or not needed" {
+  var home = Home.with_long_books(["v1", "v2", "a"])
+  files = unheard(["v1", "v2"])
+  expect not home.check_in(0, files).needs_report()
+  home.reader.drop_wish("v1")
+  expect not home.check_in(0, files).needs_report()
+  (id, marks) = each(
+    ("v1", Marks { is_read: true }),
+    ("v1", Marks { storage: :remove }),
+    ("v2", Marks { out_of_order: true }),
+  )
+  home.reader.set_marks(id, marks)
+  sent = home.check_in(0, files)
+  expect sent.removed() == ["v1"] and sent.fetch == []
 }
 
 test "an unwanted volume lets the next one follow, and a smaller book gives way in its place" {
