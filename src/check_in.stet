@@ -10,7 +10,7 @@ import ./promises {
   is_in_the_middle, is_issue_in_use, is_left_alone, is_not_set_back, is_owed, is_owed_as_reserve,
   is_protected, is_reported, is_stalled_on_player, keeps_place, lists_inherited, lists_the_same,
   puts_bookmarks_right, reports_end, resumes, saves_bookmark, stays_in_order, stock_of,
-  suits_reader,
+  strands_no_volume, suits_reader,
 }
 import ./reader { Download, Inherited, Marks, Outcome, Place, Player, Reader, Sequence }
 import ./stalls
@@ -78,6 +78,7 @@ pub fn answer(edit reader: Reader, catalog: Catalog, report: Report, now: Moment
     every each in result.fetch { stays_in_order(reader, catalog, result.remove, each.title) }
   }
 
+  claim if succeeds { strands_no_volume(reader, catalog, result.remove) }
   claim if succeeds {
     every each in result.fetch { resumes(reader, catalog, each) }
   }

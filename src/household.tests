@@ -103,6 +103,11 @@ fn Household.relies_on(self, book: Str, other: Str) -> Bool {
     and not @diary.has_asked_for(book)
 }
 
+// Whether a book that's wanted, and is at least partly on the player, relies on this one.
+fn Household.is_relied_on(self, id: Str) -> Bool {
+  @files.any((book, _) => @is_wanted(book) and @relies_on(book, id))
+}
+
 fn Household.is_passed(self, id: Str) -> Bool {
   is_leaving = @diary.storage_of(id) is :remove or @diary.has_finished(id) or @is_leftover(id)
   @diary.read.has(id) or (@was_whole(id) and not is_leaving and @diary.stall(id) is none)
@@ -186,6 +191,7 @@ fn Household.judge(self, plan: Plan) {
     if @diary.storage_of(id) is not :remove and not is_issue(id) {
       expect not @diary.is_begun(id) and not 0 < file.position < file.voice.length
       expect @diary.places.has(id) or file.missing > 0 or @is_leftover(id) or @is_unwanted(id)
+      expect not (@is_unwanted(id) and @is_relied_on(id))
     }
 
     if is_issue(id) {
@@ -344,7 +350,7 @@ fn Household.cause(self) -> Cause {
 fn Household.spare_bytes_for(self, book: Str) -> Int {
   spare = @files.keys().filter(id => {
     if @is_leftover(id) { return true }
-    if @is_unwanted(id) { return not @relies_on(book, id) }
+    if @is_unwanted(id) { return not @relies_on(book, id) and not @is_relied_on(id) }
     @files[id].is_finished()
       and @diary.has_finished(id)
       and @diary.places[id].voice == @files[id].voice

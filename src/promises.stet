@@ -207,6 +207,38 @@ pub spec fn stays_in_order(
   }
 }
 
+// The player has some of a later volume that's wished for or kept, and that isn't asked for.
+pub spec fn is_depended_on(reader: Reader, catalog: Catalog, volume: Volume) -> Bool {
+  any id: Text {
+    catalog.titles.row(id)?.volume is some(later)
+      and later.series == volume.series
+      and later.number > volume.number
+      and awaits_turn(reader, id)
+  }
+}
+
+pub spec fn awaits_turn(reader: Reader, id: Str) -> Bool {
+  last_report(reader, id) is not none
+    and (reader.wishes.has(id) or reader.marks.get(id)?.storage == :keep)
+    and not has_asked_for(reader, id)
+}
+
+// These removals take away no unread volume that a later one on the player depends on, unless they
+// leave another edition of it. One that's marked to be removed isn't at hand, so it may go.
+pub spec fn strands_no_volume(reader: Reader, catalog: Catalog, removals: [Bookmark]) -> Bool {
+  every volume: Volume {
+    if is_depended_on(reader, catalog, volume)
+        and has_volume(reader, catalog, volume.series, volume.number) {
+      any id: Text {
+        catalog.titles.row(id)?.volume == volume
+          and is_read_or_at_hand(reader, catalog, id)
+          and (reader.marks.get(id)?.is_read == true
+            or every removal in removals { removal.title != id })
+      }
+    }
+  }
+}
+
 // ## A download has its true size, and starts at the reader's place
 
 pub spec fn has_true_size(reader: Reader, catalog: Catalog, fetch: Fetch) -> Bool {
