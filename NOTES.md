@@ -1,9 +1,7 @@
 # Notes
 
 ## Open questions
-- **Should an unwanted, unread volume stay once the next one is on the player?** Here it doesn't. Rule 2
-  keeps volume 1 while volume 2 is being sent. Once that has arrived, volume 1 gives way like any
-  unwanted book, even the same night. Wishing for it, or marking it `keep`, prevents that.
+None.
 
 ## Rules that must always hold
 1. A book that I've partly heard, or anything that I've marked to keep, is never taken off my player
@@ -27,6 +25,7 @@
 12. An answer with a reserve fetches all that it would have fetched without one.
 13. An unwanted book goes only when its room is needed, or when I ask.
 14. Its going changes none of my marks or wishes, and I can wish for it again.
+15. An unread volume never gives way as unwanted while a later one on my player depends on it.
 
 **The second-hand limit,** on rules 4, 7 and 8. A second-hand player's copy of my book in another
 recording stays, and holds mine back. My place is saved, but playing that copy replaces it. README.md
@@ -99,10 +98,12 @@ has the way round.
 - A book is unwanted if it's whole on the player, the player reports no bookmark in it, the reader has
   no saved place in it, and it's neither wished for nor kept. It gives way to all that a finished title
   does, but never goes just because time has passed.
-- Rule 2 outranks that. An unwanted volume doesn't give way in an answer that sends, or sets room aside
-  for, a later one that couldn't follow without it. If it has already given way to a title that comes
-  sooner in the order of sending, the later volume waits. Of several unwanted editions, only the last
-  to go has to stay.
+- Rules 2 and 15 outrank that. An unwanted, unread volume doesn't give way while the player has a later
+  one, whole or in part, that's wished for or kept, and couldn't be sent without it. That's so even if
+  a volume between them is missing. A later one that's asked for, as by beginning it, holds nothing.
+- Nor does it give way in an answer that sends, or sets room aside for, a later one that couldn't follow
+  without it. If it has already given way to a title that comes sooner in the order of sending, the
+  later volume waits. In both cases, of several unwanted editions, only the last to go has to stay.
 - A back issue is one whose paper has a newer issue with a recording, dated no later than tomorrow.
   One that's neither begun nor kept gives way too, whole or in part, but only to what's being heard, a
   latest issue or a wish that's due to be sent. A laid-aside or skipped book isn't those, even if it's

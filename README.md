@@ -97,7 +97,8 @@ recording then comes back at their place.
 **A book that's no longer wanted makes room.** One that's whole on the player, has no bookmark or saved
 place, and is neither wished for nor kept, is removed when its room is needed. That includes a
 second-hand player's unheard books, and books from the catalog that were copied there by hand. Mark it
-`keep` to have it stay. An unread volume isn't removed in the answer that sends the next one.
+`keep` to have it stay. An unread volume stays for a later one that depends on it, and is being sent or
+is on the player.
 
 **A reserve leaves no room for tomorrow's paper.** A subscriber with a small player can turn `reserve`
 off in their preferences.
@@ -128,7 +129,9 @@ a case where both fail.
 - A volume is sent only if each earlier one is read, or is whole on the player and is neither stalled
   nor removed by the same answer, or if the reader has asked for it out of order, begun it, or
   finished and kept it. In those last three cases its turn has come, whatever the earlier ones' state.
-  The very next answer may remove an unread earlier volume, if that's unwanted.
+- While the player has any of a volume that's wished for or kept, and isn't asked for in one of those
+  three ways, each unwanted, unread volume before it stays, in at least one edition, unless it's marked
+  to be removed.
 - No recording by an avoided narrator is sent, unless the reader has a saved place in it, or in a
   title that the player has a piece of.
 - The downloads' sizes, by the catalog or by what the player says is missing, add up to no more than

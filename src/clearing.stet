@@ -3,8 +3,8 @@ import ./catalog { ByteCount, Catalog, Title, Volume }
 import ./newspapers
 import ./preferences { Taste }
 import ./promises {
-  is_issue_in_use, has_for_good, has_volume, is_on_player, is_only_unwanted, is_protected,
-  lists_passed,
+  has_for_good, has_volume, is_depended_on, is_issue_in_use, is_on_player, is_only_unwanted,
+  is_protected, lists_passed,
 }
 import ./reader { Bookmark, Download, Reader }
 import ./series { Passed }
@@ -31,6 +31,7 @@ pub data Removables {
 
   // The unwanted books that later volumes can't follow without.
   links: Map<Volume, Removable>,
+  held: Set<Text>,  // the links that stay for a later volume on the player
 }
 
 fn fate(
@@ -104,6 +105,9 @@ pub fn removables(reader: Reader, catalog: Catalog, passed: Passed, now: Moment)
   claim every each in result.unwanted { may_go(reader, catalog, each, now) }
   claim every each in result.back_issues { may_go(reader, catalog, each, now) }
   claim lists_links(result.links, reader, catalog)
+  claim every volume, link in result.links {
+    if is_depended_on(reader, catalog, volume) { result.held.has(link.bookmark.title) }
+  }
 
   // Time alone never makes an unwanted book go, but each one is there to give way.
   claim every each in result.due { not is_only_unwanted(reader, catalog, each.bookmark.title) }
@@ -163,7 +167,14 @@ pub fn removables(reader: Reader, catalog: Catalog, passed: Passed, now: Moment)
 
   links = links_among(unwanted, catalog, passed)
   prove every volume in passed.volumes { passed.lasting.has(volume) or links.has(volume) }
-  Removables { due, finished, unwanted, back_issues, links }
+  Removables {
+    due,
+    finished,
+    unwanted,
+    back_issues,
+    links,
+    held: held_among(links, reader, catalog),
+  }
 }
 
 // Of a volume's editions, the link is the last to give way.
@@ -185,4 +196,21 @@ fn links_among(unwanted: [Removable], catalog: Catalog, passed: Passed) -> Map<V
   }
 
   links
+}
+
+fn held_among(links: Map<Volume, Removable>, reader: Reader, catalog: Catalog) -> Set<Text> {
+  claim every volume, link in links {
+    if is_depended_on(reader, catalog, volume) { result.has(link.bookmark.title) }
+  }
+
+  if links.is_empty() { return Set() }
+  highest = series.highest_dependent_volumes(reader, catalog)
+  var held = Set<Text>()
+  for volume, link in links {
+    if highest.get(volume.series) is some(later) and volume.number < later {
+      held.add(link.bookmark.title)
+    }
+  }
+
+  held
 }

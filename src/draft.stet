@@ -26,7 +26,8 @@ pub data Draft {
   spare_used: Int = 0,
   displaced: Set<Text> = Set(),
 
-  // A link stays, and is no longer spare, once a volume that follows it has been added.
+  // A link stays, and is no longer spare, if a volume that follows it is on the player or has been
+  // added.
   links: Map<Volume, Removable>,
   staying: Set<Text> = Set(),
 
@@ -52,7 +53,7 @@ pub fn Draft.new(
   free_bytes: ByteCount,
   slots: Int,
 ) -> Draft {
-  Removables { due, finished, unwanted, back_issues, links } = removables
+  Removables { due, finished, unwanted, back_issues, links, held } = removables
   Draft {
     remove: due.map(removable => removable.bookmark),
     stock,
@@ -63,7 +64,8 @@ pub fn Draft.new(
     expected_slots: slots + due.size,
     spare: finished + unwanted + back_issues,
     links,
-    for_anything: space_of(finished + unwanted),
+    staying: held,
+    for_anything: space_of(finished + unwanted.filter(book => not held.has(book.bookmark.title))),
     for_pressing: space_of(back_issues),
   }
 }

@@ -8,6 +8,8 @@
 // - An unwanted book goes without need, takes a mark or a wish with it, or lets a later volume be
 //   sent ahead. `clearing.removables` and `Draft.add` are proved to remove it only for room, and
 //   the claims on `check_in.answer` rule out the rest.
+// - An unread volume gives way while a later one on the player depends on it. Those claims rule
+//   that out too.
 // - A reader loses their place. Those claims cover a check-in, and `State.rules` is proved of every
 //   other change.
 // - Someone else's bookmarks cost a reader a place, a wish or a book. The same claims say that a

@@ -1,12 +1,12 @@
 // Decides what a player is to do after a check-in.
-import ./catalog { ByteCount, Catalog }
+import ./catalog { ByteCount, Catalog, Volume }
 import ./clearing { Removables, lists_links }
 import ./draft { Draft }
 import ./offers { Fetch, Offer }
 import ./promises {
-  has_asked_for, has_true_size, is_in_order, is_issue_in_use, is_on_player, is_owed,
-  is_owed_as_reserve, is_protected, lists_stalls, puts_bookmarks_right, resumes, stays_in_order,
-  suits_reader,
+  has_asked_for, has_for_good, has_true_size, is_depended_on, is_in_order, is_issue_in_use,
+  is_on_player, is_owed, is_owed_as_reserve, is_protected, lists_stalls, outlasts,
+  puts_bookmarks_right, resumes, stays_in_order, strands_no_volume, suits_reader,
 }
 import ./reader { Bookmark, Player, Reader }
 import ./series { Story }
@@ -30,6 +30,7 @@ pub fn plan(reader: Reader, catalog: Catalog, stalled: Stalled, now: Moment) -> 
   claim every removal in result.remove { is_on_player(reader, removal) }
   claim every each in result.fetch { is_in_order(reader, catalog, each.title) }
   claim every each in result.fetch { stays_in_order(reader, catalog, result.remove, each.title) }
+  claim strands_no_volume(reader, catalog, result.remove)
   claim every each in result.fetch {
     has_true_size(reader, catalog, each) and resumes(reader, catalog, each)
   }
@@ -74,6 +75,7 @@ pub fn plan(reader: Reader, catalog: Catalog, stalled: Stalled, now: Moment) -> 
     held_links_keep_order(reader, catalog, draft, offer)
   }
 
+  proof held_links_strand_no_volume(reader, catalog, draft)
   Draft { remove, fetch, lacks_space, .. } = draft
   Plan { remove, fetch, resume: lost_bookmarks(reader, player), lacks_space }
 }
@@ -91,6 +93,25 @@ proof fn held_links_keep_order(reader: Reader, catalog: Catalog, draft: Draft, o
   claim if draft.holds_links_for(offer) { stays_in_order(reader, catalog, draft.remove, id) }
 }
 
+// The same goes for the volumes before one that's on the player.
+proof fn held_links_strand_no_volume(reader: Reader, catalog: Catalog, draft: Draft) {
+  require lists_links(draft.links, reader, catalog), draft.removes_no_staying_link()
+  require every removal in draft.remove { not is_protected(reader, catalog, removal.title) }
+  require every volume, link in draft.links {
+    if is_depended_on(reader, catalog, volume) { draft.staying.has(link.bookmark.title) }
+  }
+
+  claim strands_no_volume(reader, catalog, draft.remove)
+
+  prove every volume: Volume {
+    if has_for_good(reader, catalog, volume) { outlasts(reader, catalog, volume, draft.remove) }
+  }
+
+  prove every volume, link in draft.links {
+    if draft.staying.has(link.bookmark.title) { outlasts(reader, catalog, volume, draft.remove) }
+  }
+}
+
 // Takes the offers in order, and passes over any that can't be made to fit.
 fn fit(
   wanted: [Offer],
@@ -106,6 +127,7 @@ fn fit(
   }
 
   claim identical(result.links, removables.links)
+  claim every title in removables.held { result.staying.has(title) }
   claim if has_no_link_due(removables) { result.removes_no_staying_link() }
 
   claim every removal in result.remove {

@@ -223,18 +223,28 @@ pub spec fn awaits_turn(reader: Reader, id: Str) -> Bool {
     and not has_asked_for(reader, id)
 }
 
-// These removals take away no unread volume that a later one on the player depends on, unless they
-// leave another edition of it. One that's marked to be removed isn't at hand, so it may go.
+// The reader has read some edition of this volume, or has one at hand that these removals leave.
+pub spec fn outlasts(
+  reader: Reader,
+  catalog: Catalog,
+  volume: Volume,
+  removals: [Bookmark],
+) -> Bool {
+  any id: Text {
+    catalog.titles.row(id)?.volume == volume
+      and (is_read_or_at_hand(reader, catalog, id) or is_only_unwanted(reader, catalog, id))
+      and (reader.marks.get(id)?.is_read == true
+        or every removal in removals { removal.title != id })
+  }
+}
+
+// These removals take away no volume that a later one on the player depends on. One that's marked
+// to be removed isn't at hand, so it may go.
 pub spec fn strands_no_volume(reader: Reader, catalog: Catalog, removals: [Bookmark]) -> Bool {
   every volume: Volume {
     if is_depended_on(reader, catalog, volume)
         and has_volume(reader, catalog, volume.series, volume.number) {
-      any id: Text {
-        catalog.titles.row(id)?.volume == volume
-          and is_read_or_at_hand(reader, catalog, id)
-          and (reader.marks.get(id)?.is_read == true
-            or every removal in removals { removal.title != id })
-      }
+      outlasts(reader, catalog, volume, removals)
     }
   }
 }

@@ -1,6 +1,6 @@
 // Keeps a series in order.
 import ./catalog { Catalog, Title, Volume }
-import ./promises { has_asked_for, is_read_or_at_hand, lists_passed, lists_stalls }
+import ./promises { awaits_turn, has_asked_for, is_read_or_at_hand, lists_passed, lists_stalls }
 import ./reader { Reader }
 import ./stalls { Stalled }
 
@@ -79,4 +79,23 @@ pub fn first_awaited(reader: Reader, passed: Set<Volume>, id: Str, title: Title)
   }
 
   none
+}
+
+// Returns the number of each series' last volume on the player that depends on the earlier ones.
+pub fn highest_dependent_volumes(reader: Reader, catalog: Catalog) -> Map<Text, Int> {
+  claim every id: Text {
+    if awaits_turn(reader, id) and catalog.titles.row(id)?.volume is some(volume) {
+      result.get(volume.series) is some(number) and number >= volume.number
+    }
+  }
+
+  var highest = Map<Text, Int>()
+  for id in reader.downloaded_titles() {
+    volume = catalog.at(id).volume else continue
+    if not is_asked_for(reader, id) and (reader.is_kept(id) or reader.wishes.has(id)) {
+      highest[volume.series] = max(volume.number, highest.get(volume.series) else volume.number)
+    }
+  }
+
+  highest
 }
