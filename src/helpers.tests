@@ -73,3 +73,6 @@ pub fn Home.position(self, title: Str) -> Int? { @reader.places.get(title)?.posi
 
 pub fn at(title: Id, position: Seconds) -> Reported { Reported { title, recording: "r", position } }
 pub fn finished(title: Id) -> Reported { Reported { ..at(title, 10 * hour), finished: true } }
+
+// The same for one of the long books.
+pub fn ended(book: Id) -> Reported { Reported { ..at(book, 20 * hour), finished: true } }

@@ -1,6 +1,6 @@
 import ./catalog { Recording, Title, Volume }
 import ./check_in { Reported }
-import ./helpers { Home, at, finished, hour }
+import ./helpers { Home, at, ended, finished, hour }
 import ./outlook
 import ./reader { Marks }
 
@@ -514,8 +514,7 @@ test "an unwanted book stays while its room isn't needed, however long" {
 }
 
 test "a finished title goes before an unwanted book, and the largest of those first, then by id" {
-  ended = Reported { ..at("c", 72_000), finished: true }
-  expect wishing_for(["d"]).check_in(0, unheard(["a", "big"]) + [ended]).removed() == ["c"]
+  expect wishing_for(["d"]).check_in(0, unheard(["a", "big"]) + [ended("c")]).removed() == ["c"]
   expect wishing_for(["d"]).check_in(0, unheard(["a", "big"])).removed() == ["big"]
   expect wishing_for(["d"]).check_in(0, unheard(["b", "a"])).removed() == ["a"]
 }
@@ -664,6 +663,45 @@ test "a volume waits once the one before it has given way to an earlier wish" {
   expect sent.removed() == ["v1"] and sent.fetch == []
   expect home.check_in(400, []).fetched() == ["big"]
   expect offers.of_wishes(home.reader, home.catalog)[1] == :after_volume(1)
+}
+
+// ## Finished books that are wished for again
+
+test "a book that's heard right through again leaves the wish list, and makes room" {
+  var home = wishing_for(["a"])
+  _ = home.check_in(0, [ended("a")])
+  home.wish(["a", "b"])
+  expect not home.check_in(0, [ended("a")]).needs_report() and home.reader.wishes == ["a", "b"]
+  _ = home.check_in(0, [at("a", 0)])
+  expect home.check_in(0, [ended("a")]).remove
+    == [Bookmark { title: "a", recording: "r", position: 72_000 }]
+  expect home.reader.wishes == ["b"]
+  home.replace_player()
+  expect home.check_in(100, []).fetched() == ["b"]
+}
+
+test "a kept book that's restored and heard right through is read, and isn't skipped" {
+  var home = wishing_for(["a"])
+  home.reader.set_marks("a", Marks { storage: :keep })
+  _ = home.check_in(0, [ended("a")])
+  home.reader.set_marks("a", Marks { storage: :keep, is_read: false })
+  home.wish(["a", "b"])
+  home.replace_player()
+  expect home.check_in(100, []).starts() == [("a", 0)]
+  if each(true, false) { _ = home.check_in(0, unheard(["a", "b"])) }
+  expect not home.check_in(0, [ended("a"), at("b", 600)]).needs_report()
+  expect home.reader.marks_on("a").is_read and home.reader.wishes == ["b"]
+  expect stalls.find(home.reader, home.catalog).is_empty()
+}
+
+test "hearing a book right through again adds to the pace, and skips an earlier wish" {
+  var home = wishing_for([])
+  _ = home.check_in(0, [ended("a")])
+  home.wish(["b", "a"])
+  _ = home.check_in(0, unheard(["a", "b"]))
+  home.pass(24h)
+  _ = home.check_in(0, [ended("a"), at("b", 0)])
+  expect home.reader.pace.per_day() == 15_300 and home.reader.skipped.keys() == ["b"]
 }
 
 // ## Restoring

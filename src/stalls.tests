@@ -1,5 +1,5 @@
 import ./check_in { Reported }
-import ./helpers { Home, at }
+import ./helpers { Home, at, ended }
 import ./offers
 import ./planner { Plan }
 import ./reader { Marks, Player }
@@ -41,8 +41,6 @@ test "an issue, a finished book and one that's to be removed aren't stopped" {
 
   expect home.stalled() == ["c stopped"]
 }
-
-fn ended(book: Str) -> Reported { Reported { ..at(book, 72_000), finished: true } }
 
 test "a player whose first check-in wasn't recorded doesn't start the six days again" {
   var home = Home.with_long_books(["a"])
