@@ -6,7 +6,7 @@ import ./outlook
 import ./planner { Plan }
 import ./promises {
   asks_the_same, distrusts_new_player, has_bookmark, has_inherited, has_true_size, is_as_reported,
-  is_at, is_begun_book, is_due_back, is_fairly_read, is_fresh, is_heard_only_if_moved, is_in_order,
+  is_at, is_begun_book, is_done_with, is_due_back, is_fairly_read, is_fresh, is_heard_only_if_moved, is_heard_through, is_in_order,
   is_in_the_middle, is_issue_in_use, is_left_alone, is_not_set_back, is_owed, is_owed_as_reserve,
   is_protected, is_reported, is_stalled_on_player, keeps_place, lists_inherited, lists_the_same,
   puts_bookmarks_right, reports_end, resumes, saves_bookmark, stays_in_order, stock_of,
@@ -149,6 +149,12 @@ pub fn answer(edit reader: Reader, catalog: Catalog, report: Report, now: Moment
 
   claim if succeeds {
     every id: Text { keeps_place(old reader, reader, catalog, id) }
+  }
+
+  claim if succeeds {
+    every id: Text {
+      if is_heard_through(old reader, catalog, report, id) { is_done_with(reader, id) }
+    }
   }
 
   claim if succeeds {

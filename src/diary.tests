@@ -163,8 +163,7 @@ pub fn Diary.note_check_in(edit self, files: Map<Text, File>, now: Moment) {
 fn Diary.note_skips(edit self, files: Map<Text, File>) {
   for at, id in copy @wishes {
     file = files.get(id) else continue
-    is_still_finished = @has_finished(id) and file.is_finished()
-    if not @is_news(id, file) or @is_begun(id) or is_still_finished { continue }
+    if not @is_news(id, file) or @is_begun(id) or @is_still_finished(id, file) { continue }
     @skipped.extend(@wishes[..at].filter(earlier => {
       @reported.get(earlier)?.missing == 0 and story_of(earlier) != story_of(id)
     }))
@@ -202,15 +201,20 @@ fn Diary.is_news(self, id: Str, file: File) -> Bool {
   @has_finished(id) or last is not none or not @is_offered(id, @places[id].voice)
 }
 
+// It was finished, and the player has had a bookmark in it since.
+fn Diary.is_still_finished(self, id: Str, file: File) -> Bool {
+  @has_finished(id) and file.is_finished() and @reported.get(id) is some(last) and last.position > 0
+}
+
 // Returns the seconds of listening that it shows.
 fn Diary.note_bookmark(edit self, id: Str, file: File, now: Moment) -> Int {
-  is_same_end = @has_finished(id) and file.is_finished() and @places[id].voice == file.voice
+  is_same_end = @is_still_finished(id, file) and @places[id].voice == file.voice
   var from = if is_same_end { file.position } else { @position_in(id, file.voice) else 0 }
   if @inherited.has(id) and @reported[id].voice == file.voice and not @reported[id].is_finished() {
     from = max(from, @reported[id].position)
   }
 
-  if file.is_finished() and not @has_finished(id) and not is_issue(id) {
+  if file.is_finished() and not @is_still_finished(id, file) and not is_issue(id) {
     @read.add(id)
     @drop_wish(id)
   }

@@ -521,6 +521,26 @@ test "no run of wishes that are dropped on a full player breaks a rule" (
   }
 }
 
+// Nor do they often finish a book twice.
+test "no run of books that are finished, wished for and heard again breaks a rule" (
+  capacity: Capacity,
+  is_sticky: Bool,
+  days: List<(Book, Bool, Step, Night)>,
+) {
+  var house = Household(200 + capacity)
+  house.is_sticky = is_sticky
+  for book in Book.all { house.take_step(:wish(book)) }
+  for (book, is_rewound, step, night) in days {
+    house.take_step(:wish(book))
+    if is_rewound { house.take_step(:lose_bookmarks) }
+    for each in [Step.connect(night), :listen(book, 12), :pass(1), step, :connect(:good)] {
+      house.take_step(each)
+    }
+
+    house.judge_running_low()
+  }
+}
+
 test "a steady reader has something to hear every day for half a year, on a small player" {
   (hours_a_day, days_apart) = (each(1, 3, 6), each(1, 7))
   var house = Household(capacity: 100 * (hours_a_day * (days_apart + 3) / 10 + 2))

@@ -316,6 +316,30 @@ pub spec fn is_fairly_read(before: Reader, after: Reader, id: Str, is_at_end: Bo
   (is_read or not was_read) and (is_at_end or (is_read == was_read and not is_newly_finished))
 }
 
+// The player reports this book's end. At its last check-in it had the reader's place, if the book
+// was begun, and otherwise no bookmark in it.
+pub spec fn is_heard_through(before: Reader, catalog: Catalog, report: Report, id: Str) -> Bool {
+  (last, place) = (last_report(before, id), before.places.get(id))
+  was_on_the_way = if place?.is_finished == false {
+    last?.is_finished == false
+      and last?.recording == place?.recording
+      and last?.position == place?.position
+      and last?.position != 0
+  } else {
+    (last?.position else 0) == 0
+  }
+
+  before.player?.checked_in_at is not none
+    and catalog.titles.row(id)?.issue is none
+    and not has_inherited(before, id)
+    and was_on_the_way
+    and reports_end(catalog, report, id)
+}
+
+pub spec fn is_done_with(reader: Reader, id: Str) -> Bool {
+  reader.marks.get(id)?.is_read == true and not reader.wishes.has(id)
+}
+
 // Going only by what was known before the check-in and what the player sent, the reader is in the
 // middle of this book, and hasn't asked to have it removed.
 pub spec fn is_in_the_middle(before: Reader, catalog: Catalog, report: Report, id: Str) -> Bool {
@@ -447,7 +471,14 @@ pub spec fn is_at(place: Place?, download: Download, now: Moment) -> Bool {
     and saved.heard_at == now
 }
 
-// A fresh bookmark has become the reader's place, and a book that it finishes is marked as read.
+// Whether a fresh bookmark ends a hearing. It doesn't if it has only moved to the end of a title
+// that already counts as finished.
+pub spec fn ends_hearing(saved: Place?, previous: Download?, download: Download) -> Bool {
+  download.is_finished and (saved?.is_finished != true or (previous?.position else 0) == 0)
+}
+
+// A fresh bookmark has become the reader's place. A book that it finishes is marked as read, and
+// has left the wish list.
 pub spec fn saves_bookmark(
   before: Reader,
   after: Reader,
@@ -458,10 +489,10 @@ pub spec fn saves_bookmark(
   download = last_report(after, id) else return true
   title = catalog.titles.row(id) else return false
   finishes_book =
-    title.issue is none and download.is_finished and before.places.get(id)?.is_finished != true
+    title.issue is none and ends_hearing(before.places.get(id), last_report(before, id), download)
   not is_fresh_for(before, after, id, title)
     or (is_at(after.places.get(id), download, now)
-      and (not finishes_book or after.marks.get(id)?.is_read == true))
+      and (not finishes_book or is_done_with(after, id)))
 }
 
 // Nothing but a fresh bookmark has changed the reader's place in a begun book.
