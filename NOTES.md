@@ -26,6 +26,7 @@ None.
 13. An unwanted book goes only when its room is needed, or when I ask.
 14. Its going changes none of my marks or wishes, and I can wish for it again.
 15. An unread volume never gives way as unwanted while a later one on my player depends on it.
+16. A book that I'm seen to hear right through leaves my wish list.
 
 **The second-hand limit,** on rules 4, 7 and 8. A second-hand player's copy of my book in another
 recording stays, and holds mine back. My place is saved, but playing that copy replaces it. README.md
@@ -52,8 +53,8 @@ has the way round.
     of what's being heard.
   - `after_volume`: it's unstarted, isn't asked for, and follows an unread, stalled volume. That's any
     earlier one in its series, on the player or not, even if another edition of it is read.
-- "Later" goes by the wish list as that next check-in finds it. Finishing a book that was already begun,
-  or that already counted as finished, skips nothing.
+- "Later" goes by the wish list as that next check-in finds it. Finishing a book that was already begun
+  skips nothing.
 - Unless it's read, a stalled book doesn't let later volumes follow.
 
 **Sending**
@@ -93,6 +94,9 @@ has the way round.
   read, and leaves the wish list. Starting it again makes it partly heard again. That goes for a
   withdrawn recording too, but one whose length the library doesn't know is never finished. Nor is
   one whose length is out by over two minutes either way, until the catalog is corrected.
+- If a player reports an already finished book as finished, and its last check-in had no bookmark in it
+  or didn't list it, the book has been heard right through. That counts as a first hearing does: for the
+  wish, `is_read`, the pace and skipped wishes.
 - A finished title goes after 14 days, or sooner if its space is needed or the player has 1,000
   titles, the longest finished first. One that's wished for again stays.
 - A book is unwanted if it's whole on the player, the player reports no bookmark in it, the reader has

@@ -100,6 +100,9 @@ second-hand player's unheard books, and books from the catalog that were copied 
 `keep` to have it stay. An unread volume stays for a later one that depends on it, and is being sent or
 is on the player.
 
+**A second hearing is known only by the bookmarks.** A finished bookmark that's missing from one report
+looks like a new hearing when it's back, and a hearing between two finished reports isn't seen.
+
 **A reserve leaves no room for tomorrow's paper.** A subscriber with a small player can turn `reserve`
 off in their preferences.
 
@@ -126,6 +129,10 @@ a case where both fail.
   hasn't been played for 14 days.
 - A title comes to count as finished or read only if the player says so within two minutes of the
   recording's end. That the catalog remembers a withdrawn recording's length is only tested.
+- A book whose end is reported is marked as read and leaves the wish list, even if it was finished
+  before. That's if the player's last check-in had the reader's own bookmark at their place in that
+  recording, or no bookmark in a book that wasn't begun. Its effect on the pace and on skipped wishes
+  is only tested.
 - A volume is sent only if each earlier one is read, or is whole on the player and is neither stalled
   nor removed by the same answer, or if the reader has asked for it out of order, begun it, or
   finished and kept it. In those last three cases its turn has come, whatever the earlier ones' state.
@@ -162,8 +169,7 @@ a case where both fail.
   tested.
 - A well-formed report is accepted unless it's out of date, or its titles and the saved places are over
   10,000 together. It leaves alone the reader's preferences, what they've asked to keep, remove or have
-  out of order, and their wishes for books whose end it doesn't report. That a finished book leaves the
-  wish list isn't proved.
+  out of order, and their wishes for books whose end it doesn't report.
 - The stock that's saved is what NOTES.md defines, so it has no stalled book. Which books are stalled
   is proved from the reader's record. That the record has the right skipped wishes, and the time of the
   player's first check-in, is only tested.

@@ -5,12 +5,12 @@ import ./newspapers
 import ./outlook
 import ./planner { Plan }
 import ./promises {
-  asks_the_same, distrusts_new_player, has_bookmark, has_inherited, has_true_size, is_as_reported,
-  is_at, is_begun_book, is_done_with, is_due_back, is_fairly_read, is_fresh, is_heard_only_if_moved, is_heard_through, is_in_order,
-  is_in_the_middle, is_issue_in_use, is_left_alone, is_not_set_back, is_owed, is_owed_as_reserve,
-  is_protected, is_reported, is_stalled_on_player, keeps_place, lists_inherited, lists_the_same,
-  puts_bookmarks_right, reports_end, resumes, saves_bookmark, stays_in_order, stock_of,
-  strands_no_volume, suits_reader,
+  asks_the_same, distrusts_new_player, ends_hearing, has_bookmark, has_inherited, has_true_size,
+  is_as_reported, is_at, is_begun_book, is_done_with, is_due_back, is_fairly_read, is_fresh,
+  is_heard_only_if_moved, is_heard_through, is_in_order, is_in_the_middle, is_issue_in_use,
+  is_left_alone, is_not_set_back, is_owed, is_owed_as_reserve, is_protected, is_reported,
+  is_stalled_on_player, keeps_place, lists_inherited, lists_the_same, puts_bookmarks_right,
+  reports_end, resumes, saves_bookmark, stays_in_order, stock_of, strands_no_volume, suits_reader,
 }
 import ./reader { Download, Inherited, Marks, Outcome, Place, Player, Reader, Sequence }
 import ./stalls
@@ -152,8 +152,8 @@ pub fn answer(edit reader: Reader, catalog: Catalog, report: Report, now: Moment
   }
 
   claim if succeeds {
-    every id: Text {
-      if is_heard_through(old reader, catalog, report, id) { is_done_with(reader, id) }
+    every each in report.downloads {
+      if is_heard_through(old reader, catalog, each) { is_done_with(reader, each.title) }
     }
   }
 
@@ -357,9 +357,8 @@ fn move_places(
         ) {
       is_at(reader.places.get(id), download, now)
         and (title.issue is not none
-          or not download.is_finished
-          or (old reader).places.get(id)?.is_finished == true
-          or reader.marks.get(id)?.is_read == true)
+          or not ends_hearing((old reader).places.get(id), before.downloads.get(id), download)
+          or is_done_with(reader, id))
     } else {
       reader.places.get(id) == (old reader).places.get(id)
     }
@@ -377,13 +376,14 @@ fn move_places(
     title = catalog.at(id)
     (saved, previous) = (reader.places.get(id), before.downloads.get(id))
     if moves_place(saved, previous, download, title, reader.marks_on(id).is_read) {
+      from = place_in_this_hearing(saved, previous)
       if title.is_book() {
         heard.has_moved = true
-        heard.seconds += own_progress(before, id, saved, download, now)
-        if starts_book(saved, download) { heard.started.add(id) }
+        heard.seconds += own_progress(before, id, from, download, now)
+        if starts_book(from, download) { heard.started.add(id) }
       }
 
-      move_place(edit reader, id, title, download, now)
+      move_place(edit reader, id, title, from, download, now)
     }
   }
 
@@ -439,6 +439,12 @@ fn moves_place(
   previous is not none or title.recording(place.recording) is none
 }
 
+// Once the player has had no bookmark in a finished title, the next is from a new hearing.
+fn place_in_this_hearing(saved: Place?, previous: Download?) -> Place? {
+  had_bookmark = previous is some(last) and last.position > 0
+  if saved?.is_finished == true and not had_bookmark { none } else { saved }
+}
+
 // Whether moving the place to this bookmark begins a book, or shows that it was heard right
 // through.
 fn starts_book(saved: Place?, download: Download) -> Bool {
@@ -469,7 +475,14 @@ fn place_at(download: Download, now: Moment) -> Place {
   Place { recording, position, is_finished, heard_at: now }
 }
 
-fn move_place(edit reader: Reader, id: Str, title: Title, download: Download, now: Moment) {
+fn move_place(
+  edit reader: Reader,
+  id: Str,
+  title: Title,
+  from: Place?,
+  download: Download,
+  now: Moment,
+) {
   claim every other: Text {
     (other == id and download.is_finished)
       or reader.marks.get(other) == (old reader).marks.get(other)
@@ -484,15 +497,15 @@ fn move_place(edit reader: Reader, id: Str, title: Title, download: Download, no
     other == id or reader.places.get(other) == (old reader).places.get(other)
   }
 
+  claim every other in reader.wishes { (old reader).wishes.has(other) }
   claim is_at(reader.places.get(id), download, now)
   claim reader.places.size <= (old reader).places.size + 1
-  claim if title.issue is none and download.is_finished and not (old reader).has_finished(id) {
-    reader.marks.get(id)?.is_read == true
+  claim if title.issue is none and download.is_finished and from?.is_finished != true {
+    is_done_with(reader, id)
   }
 
-  was_finished = reader.has_finished(id)
   reader.places[id] = place_at(download, now)
-  if title.is_book() and download.is_finished and not was_finished {
+  if title.is_book() and download.is_finished and from?.is_finished != true {
     reader.drop_wish(id)
     reader.set_marks(id, Marks { ..reader.marks_on(id), is_read: true })
   }

@@ -697,6 +697,7 @@ test "a kept book that's restored and heard right through is read, and isn't ski
 test "hearing a book right through again adds to the pace, and skips an earlier wish" {
   var home = wishing_for([])
   _ = home.check_in(0, [ended("a")])
+  home.replace_player()  // This leaves the first hearing out of the pace.
   home.wish(["b", "a"])
   _ = home.check_in(0, unheard(["a", "b"]))
   home.pass(24h)

@@ -316,24 +316,26 @@ pub spec fn is_fairly_read(before: Reader, after: Reader, id: Str, is_at_end: Bo
   (is_read or not was_read) and (is_at_end or (is_read == was_read and not is_newly_finished))
 }
 
-// The player reports this book's end. At its last check-in it had the reader's place, if the book
-// was begun, and otherwise no bookmark in it.
-pub spec fn is_heard_through(before: Reader, catalog: Catalog, report: Report, id: Str) -> Bool {
-  (last, place) = (last_report(before, id), before.places.get(id))
-  was_on_the_way = if place?.is_finished == false {
-    last?.is_finished == false
-      and last?.recording == place?.recording
-      and last?.position == place?.position
-      and last?.position != 0
+// The player reports a book's end. At its last check-in it had the reader's place in that
+// recording, if the book was begun, and otherwise no bookmark in it.
+pub spec fn is_heard_through(before: Reader, catalog: Catalog, reported: Reported) -> Bool {
+  last = last_report(before, reported.title)
+  was_on_the_way = if before.places.get(reported.title) is some(place) and not place.is_finished {
+    last is some(was)
+      and was.recording == place.recording
+      and was.recording == reported.recording
+      and was.position == place.position
+      and was.position > 0
+      and not was.is_finished
   } else {
     (last?.position else 0) == 0
   }
 
   before.player?.checked_in_at is not none
-    and catalog.titles.row(id)?.issue is none
-    and not has_inherited(before, id)
+    and catalog.titles.row(reported.title)?.issue is none
+    and not has_inherited(before, reported.title)
     and was_on_the_way
-    and reports_end(catalog, report, id)
+    and is_heard_to_end(catalog, reported)
 }
 
 pub spec fn is_done_with(reader: Reader, id: Str) -> Bool {
