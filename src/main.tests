@@ -499,6 +499,32 @@ test "librarians see who is about to run out, the soonest first" {
   })
 }
 
+test "a reader of papers alone is listed once none of theirs has had an issue for over a week" {
+  with_server(() => {
+    admin = log_in("admin")
+    for (paper, date) in [("gp", "2027-02-21"), ("svd", "2027-02-22")] {
+      issue = issue_json().replace("dn", paper).replace("2027-03-01", date)
+      _ = admin.put("/issues/{paper}-1", issue.replace(":100,", ":50,").replace("36000", "5400"))
+    }
+
+    (astrid, bertil) = (enroll(admin, "Astrid"), enroll(admin, "Bertil"))
+    (hers, his) = (give_player(admin, astrid), give_player(admin, bertil, "P2"))
+    for player in [hers, his] { _ = check_in(player, 0, 0, []) }
+    _ = hers.put("{astrid}/preferences", `{"newspapers":["gp"],"newspapers_only":true}`)
+    _ = his.put("{bertil}/preferences", `{"newspapers":["gp","svd"],"newspapers_only":true}`)
+    wait(1m)
+    _ = check_in(hers, 1, 1000, [])
+    for file in [at("svd-1", 0), Reported { ..at("svd-1", 5400), finished: true }] {
+      _ = check_in(his, 1, 0, [file])
+      low = admin.get("/running-low")
+      expect low.int_at("readers.size") == 1 and low.text_at("readers.0.contact.name") == "Astrid"
+      expect low.text_at("readers.0.cause") == "wishes_held"
+      expect low.text_at("readers.0.runs_out_at")
+        == admin.get(astrid).text_at("player.checked_in_at")
+    }
+  })
+}
+
 test "the days that a reader hasn't listened for are still counted after a crash" {
   with_server(() => {
     admin = log_in("admin")
