@@ -170,13 +170,12 @@ fn Diary.note_skips(edit self, files: Map<Text, File>) {
   }
 }
 
-// The week's newest paper is out, and the reader has neither heard it nor got it.
+// There's been no paper this week, or the reader has neither heard the newest nor got it.
 fn Diary.lacks_paper(self, now: Moment) -> Bool {
-  newest = @published.values().max() else return false
+  newest = @published.values().max() else return true
   unheard = @published.keys().filter(id => @published[id] == newest and not @has_finished(id))
-  now - newest <= 24h * 7
-    and not unheard.is_empty()
-    and unheard.all(id => @reported.get(id)?.missing != 0)
+  now - newest > 24h * 7
+    or (not unheard.is_empty() and unheard.all(id => @reported.get(id)?.missing != 0))
 }
 
 fn Diary.is_inherited(self, id: Str, file: File) -> Bool {

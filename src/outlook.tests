@@ -1,4 +1,4 @@
-import ./catalog { Volume }
+import ./catalog { Title, Volume }
 import ./check_in { Reported }
 import ./helpers { Home, at, finished, hour }
 import ./reader { Marks, Player }
@@ -22,7 +22,8 @@ test "someone who takes only newspapers runs out three days after a missed conne
   var home = Home()
   home.reader.preferences.newspapers_only = true
   home.reader.preferences.newspapers = ["dn"]
-  _ = home.check_in(1000, [])
+  home.add_issue("mon", 0)
+  _ = home.check_in(1000, [at("mon", 0)])
   expect runs_out_at(home.reader) == home.now + 24h * (7 + 3)
   expect home.cause() == :refill_due
 }
@@ -47,6 +48,54 @@ test "a paper that has arrived, or that the reader has finished or turned down, 
   downloads: List<Reported> = each([at("mon", 0)], [finished("mon")], [])
   if downloads.is_empty() { home.reader.set_marks("mon", Marks { storage: :remove }) }
   _ = home.check_in(0, downloads)
+  expect runs_out_at(home.reader) == home.now + 24h * (7 + 3)
+}
+
+type Day = Int where -2 <= it <= 9  // how many days ago an issue is dated
+type Paper = dn | gp | svd
+type Status = unrecorded | not_on_player | piece | whole | finished | turned_down
+
+data Drawn { paper: Paper, day: Day, status: Status }
+
+test "a reader of papers alone has run out unless they have a latest issue, or are done with all of them" (
+  issues: List<Drawn>,
+) {
+  var home = Home(), files = List<Reported>()
+  home.reader.preferences.newspapers_only = true
+  home.reader.preferences.newspapers = ["dn", "gp"]
+  for i, issue in issues {
+    id = "i{i}"
+    home.add_issue(id, issue.day, issue.paper.name)
+    match issue.status {
+      :unrecorded => home.catalog.put(id, Title { ..home.catalog.at(id), recordings: [] })
+      :not_on_player => {}
+      :piece => files.push(Reported { ..at(id, 0), missing_bytes: 1 })
+      :whole => files.push(at(id, 0))
+      :finished => files.push(finished(id))
+      :turned_down => home.reader.set_marks(id, Marks { storage: :remove })
+    }
+  }
+
+  _ = home.check_in(0, files)
+  out = issues.filter(
+    issue => issue.paper is not :svd and -1 <= issue.day <= 7 and issue.status is not :unrecorded
+  )
+  latest =
+    out.filter(issue => out.all(other => other.paper != issue.paper or other.day >= issue.day))
+  is_done = not latest.is_empty() and latest.all(issue => issue.status is :finished | :turned_down)
+  if is_done or latest.any(issue => issue.status is :whole) {
+    expect runs_out_at(home.reader) == home.now + 24h * (7 + 3)
+  } else {
+    expect runs_out_at(home.reader) == home.now and home.cause() is not :refill_due
+  }
+}
+
+test "a new subscriber hasn't run out for having had no paper at their last check-in" {
+  var home = Home()
+  home.add_issue("mon", 0)
+  home.reader.preferences.newspapers_only = true
+  _ = home.check_in(0, [])
+  home.reader.preferences.newspapers = ["dn"]
   expect runs_out_at(home.reader) == home.now + 24h * (7 + 3)
 }
 
