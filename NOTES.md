@@ -150,6 +150,10 @@ has the way round.
 - A `newspapers_only` reader runs out three days after their player was due. They've run out already
   if they have no subscription (`no_wishes_left`), or if their last check-in had none of the latest
   issues that they're waiting for. If a narrator held those back, the cause is `wishes_held`.
+- They've also run out if, at their last check-in, none of their papers had an issue with a recording,
+  dated from a week ago through tomorrow. Their date is that check-in's, and the cause is `wishes_held`
+  unless one that outranks it applies. That goes by the papers that they took then, if they took any.
+  Having finished the latest issue, or marked it `remove`, isn't running out.
 - Any player is `not_checking_in` once it's a day late.
 
 **Asking**

@@ -50,7 +50,8 @@ that may be left out. A list that has `next` goes on at `?from=NEXT`.
 Each reader who is running low has a `cause`: `no_player`, `not_checking_in`, `not_listening` (they've
 had books and played none for over 6 days), `orders_not_confirmed`, `player_full`, `refill_due`
 (nothing is wrong), `wishes_held` or `no_wishes_left`. For a `newspapers_only` reader, the last two
-are about their papers.
+are about their papers, and `wishes_held` includes papers that have had no recorded issue for over a
+week.
 
 | For librarians, and the reader's own player | Body | What it does |
 |-|-|-|

@@ -7,7 +7,11 @@ const days_sent = 7
 const days_left_alone = 14
 
 // Ids of issues that the reader subscribes to and hasn't finished.
-pub data Current { latest: List<Text> = [], earlier: List<Text> = [] }
+pub data Current {
+  latest: List<Text> = [],
+  earlier: List<Text> = [],
+  is_any_out: Bool = false,  // That counts the finished ones too.
+}
 
 // Sweden is ahead of UTC, so the morning's paper can be out on what's still the day before.
 fn latest_date(now: Moment) -> time.Date { time.date(now + 24h) }
@@ -18,6 +22,7 @@ pub fn current(reader: Reader, catalog: Catalog, now: Moment) -> Current {
   for newspaper in reader.preferences.newspapers {
     issues = catalog.issues_newest_first(newspaper, first, last)
     for (id, date) in issues {
+      found.is_any_out = true
       if reader.has_finished(id) { continue }
       if date == issues[0].1 { found.latest.push(id) } else { found.earlier.push(id) }
     }
@@ -26,10 +31,12 @@ pub fn current(reader: Reader, catalog: Catalog, now: Moment) -> Current {
   found
 }
 
-// Whether the reader is waiting for the latest issues, with none of them whole on their player.
+// Whether a subscriber's papers have all stopped, or they're waiting for the latest issues, with
+// none of them whole on their player.
 pub fn are_missing(reader: Reader, catalog: Catalog, now: Moment) -> Bool {
-  awaited =
-    current(reader, catalog, now).latest.filter(id => reader.marks_on(id).storage is not :remove)
+  issues = current(reader, catalog, now)
+  if not issues.is_any_out { return not reader.preferences.newspapers.is_empty() }
+  awaited = issues.latest.filter(id => reader.marks_on(id).storage is not :remove)
   not awaited.is_empty() and awaited.all(id => reader.download(id)?.missing_bytes != 0)
 }
 

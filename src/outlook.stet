@@ -71,7 +71,7 @@ pub type Cause =
   | orders_not_confirmed  // The player was given work, and hasn't reported back.
   | player_full
   | refill_due   // Nothing is wrong. There's more to send when the player next connects.
-  | wishes_held  // They all wait for a volume, a recording or another narrator.
+  | wishes_held  // They all wait for a volume, an issue, a recording or another narrator.
   | no_wishes_left
 
 pub fn cause(reader: Reader, catalog: Catalog, now: Moment) -> Cause {

@@ -39,7 +39,7 @@ pub data Outcome {
   stock_seconds: Int = 0,
   has_work: Bool = false,
   lacks_space: Bool = false,
-  // There are new issues for the reader, and the player has none of them.
+  // The reader's papers have all stopped, or have new issues of which the player has none.
   lacks_paper: Bool = false,
 }
 
