@@ -665,6 +665,45 @@ test "a volume waits once the one before it has given way to an earlier wish" {
   expect offers.of_wishes(home.reader, home.catalog)[1] == :after_volume(1)
 }
 
+// ## Space that's set aside
+
+test "a later wish waits, and has room made for it, if an earlier one needs the free space" {
+  var home = wishing_for(["short", "b"])
+  home.add_book("short", bytes: 200)
+  sent = home.check_in(100, unheard(["a", "c"]))
+  expect sent.removed() == ["a", "c"] and sent.fetch == []
+  expect home.check_in(300, []).fetched() == ["short", "b"]
+}
+
+test "a reserve waits too if an earlier wish needs the free space, even if a removal fails" {
+  var home = wishing_for(["big", "b"])
+  home.reader.preferences.reserve = true
+  first = home.check_in(100, unheard(["a", "c"]))
+  expect first.removed() == ["a", "c"] and first.fetch == []
+  second = home.check_in(200, [at("c", 0)])
+  expect second.removed() == ["c"] and second.fetched() == ["big"]
+}
+
+test "a later wish is sent at once if no earlier one needs the free space" {
+  var home = wishing_for(["short", "b"])
+  home.add_book("short", bytes: 200)
+  home.reader.preferences.reserve = true
+  sent = home.check_in(100, [at("big", 0)])
+  expect sent.removed() == ["big"] and sent.fetched() == ["b"]
+  expect home.check_in(200, [at("b", 0)]).fetched() == ["short"]
+}
+
+test "a player's thousandth title is kept for a wish that needs the free space" {
+  var home = wishing_for(["a", "b", "tiny"])
+  for id in ["tiny", "e"] { home.add_book(id, bytes: 1) }
+  for id in ["a", "b"] { home.add_book(id, hours: 1) }
+  for i in 0..997 { home.add_book("x{i}") }
+  begun = List.filled_by(997, i => at("x{i}", 10 * hour))
+  first = home.check_in(1, begun + unheard(["big", "e"]))
+  expect first.removed() == ["big", "e"] and first.fetch == []
+  expect home.check_in(201, begun + [at("e", 0)]).fetched() == ["a", "b"]
+}
+
 // ## Finished books that are wished for again
 
 test "a book that's heard right through again leaves the wish list, and makes room" {
