@@ -81,6 +81,11 @@ pub fn Draft.add(edit self, offer: Offer) -> Bool {
   claim if (old self).has_room_for(offer) { @fetch == old @fetch + [offer.fetch] }
   claim if (old self).is_blank() { @has_work() or identical(self, old self) }
 
+  // Later downloads can take no more than is left once this one has arrived, whatever goes for
+  // them.
+  claim if result { @room <= @expected and @open_slots <= @expected_slots }
+  claim @room <= old @room and @open_slots <= old @open_slots
+
   // Nothing gives way to an offer that already fits, or that still wouldn't. The last title to go
   // was needed.
   claim if not result { identical(self, old self) }
