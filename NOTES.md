@@ -27,6 +27,7 @@ None.
 14. Its going changes none of my marks or wishes, and I can wish for it again.
 15. An unread volume never gives way as unwanted while a later one on my player depends on it.
 16. A book that I'm seen to hear right through leaves my wish list.
+17. Space that's set aside for a title is never taken by a later one.
 
 **The second-hand limit,** on rules 4, 7 and 8. A second-hand player's copy of my book in another
 recording stays, and holds mine back. My place is saved, but playing that copy replaces it. README.md
@@ -78,6 +79,10 @@ has the way round.
   librarian can add the missing one with no recordings and mark it as read.
 - A removal that keeps failing doesn't hold back a download that's due and already fits. But space
   that's set aside for an earlier title isn't free for a later one, however long the removal fails.
+- A title that's waiting for a removal keeps as much of the free space as it needs, counting only the
+  removals that are due anyway, or are made for it or for earlier titles. A later download, even a
+  reserve, is sent at once only if it fits in the rest. Otherwise it waits too, and room is still made
+  for it. The same goes for the limit of 1,000 titles.
 - A begun or kept title that's missing from the player is sent again, even if the reader deleted it
   there. So is a wished-for book. Marking it `remove` stops that.
 - Subscribers are sent the issues dated from a week ago through tomorrow, in UTC. The latest is the

@@ -112,9 +112,8 @@ off in their preferences.
 The proofs are about calls that return. They take the store and the other libraries on trust.
 
 **Of every check-in,** for any reader, catalog and report (`answer` in src/check_in.stet, with its
-terms in src/promises.stet). Each rule is about one answer. It isn't proved that space that's set aside
-for a title is kept from later ones, or that the title is sent once its space is free. REVIEWS.md has
-a case where both fail.
+terms in src/promises.stet). Each rule is about one answer. Each answer is worked out afresh, so a
+wish that had space set aside isn't sent by the next one if the reader no longer needs it.
 
 - An answer never removes a title that's marked to keep. A removal names the bookmark that the player
   reported.
@@ -168,6 +167,9 @@ a case where both fail.
 - No removal holds back a download that's due, if there's room and need for it even with all those
   that come before it. That's proved of `fit` in src/planner.stet. That the answer passes it on is only
   tested.
+- Once a title has been given room, later downloads can take no more space, or places among the 1,000
+  titles, than is reckoned to be left after it and the removals so far. That's proved of `Draft.add`.
+  The reckoning, and just which downloads are sent at once, are only tested (src/clearing.tests).
 - A well-formed report is accepted unless it's out of date, or its titles and the saved places are over
   10,000 together. It leaves alone the reader's preferences, what they've asked to keep, remove or have
   out of order, and their wishes for books whose end it doesn't report.

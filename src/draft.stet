@@ -15,7 +15,7 @@ pub data Draft {
   stock: Map<Story, Int>,
   shortfall: Int,
 
-  room: Int,      // what's free now
+  room: Int,      // what's free now, and isn't set aside
   expected: Int,  // and after the removals
   // The same for the number of titles.
   open_slots: Int,
@@ -75,7 +75,7 @@ pub fn Draft.new(
 // in again and reported that space as free.
 pub fn Draft.add(edit self, offer: Offer) -> Bool {
   claim @fetch == old @fetch or @fetch == old @fetch + [offer.fetch]
-  claim @room + @fetched_bytes() == old @room + (old self).fetched_bytes()
+  claim @room + @fetched_bytes() <= old @room + (old self).fetched_bytes()
   claim @room >= min(old @room, 0)
   claim @has_only_added_spares_to(old @remove)
   claim if (old self).has_room_for(offer) { @fetch == old @fetch + [offer.fetch] }
@@ -100,8 +100,10 @@ pub fn Draft.add(edit self, offer: Offer) -> Bool {
   claim if (old self).removes_no_staying_link() { @removes_no_staying_link() }
 
   // It uses up no more than the offer takes.
-  claim @room >= old @room - offer.fetch.bytes and @expected >= old @expected - offer.fetch.bytes
-  claim @open_slots >= old @open_slots - 1 and @expected_slots >= old @expected_slots - 1
+  claim @room >= min(old @room, old @expected) - offer.fetch.bytes
+  claim @expected >= old @expected - offer.fetch.bytes
+  claim @open_slots >= min(old @open_slots, old @expected_slots) - 1
+  claim @expected_slots >= old @expected_slots - 1
   claim @shortfall >= old @shortfall - offer.seconds
   claim if (old self).has_room_for(offer) { @has_all_spares() }
 
@@ -123,6 +125,10 @@ pub fn Draft.add(edit self, offer: Offer) -> Bool {
     if offer.takes_slot { @open_slots -= 1 }
     @fetch.push(offer.fetch)
   }
+
+  // An offer that waits keeps the free space that it needs, whatever goes for later ones.
+  @room = min(@room, @expected)
+  @open_slots = min(@open_slots, @expected_slots)
 
   @stock.get_or_insert(offer.story, 0) += offer.seconds
   @shortfall -= offer.seconds

@@ -29,6 +29,8 @@
 //   not to leave a player idle while a wish that would prevent that fits.
 // - A reserve takes another download's turn. `planner.add_reserve` is proved only to add to them.
 // - A failing removal holds back a download that already fits. `planner.fit` is proved to send it.
+// - A later download takes the space that's set aside for a title. `Draft.add` is proved to leave
+//   later ones only the rest, and clearing.tests checks what's sent against a slow model.
 // - A reader runs out, or stops listening, unseen. household.tests looks for that too.
 
 import codec

@@ -149,7 +149,7 @@ fn fit(
   }
 
   // The reserve goes on from here.
-  claim result.room >= 0 and result.room + result.fetched_bytes() == free_bytes
+  claim result.room >= 0 and result.room + result.fetched_bytes() <= free_bytes
   claim result.spare == removables.finished + removables.unwanted + removables.back_issues
   claim every offer in result.waiting { wanted.has(offer) }
   claim result.has_work() or is_untouched(result, in_hand, shortfall, free_bytes, slots)
@@ -168,7 +168,7 @@ fn fit(
       if passed.is_only_if_short { draft.waiting.has(passed) }
     }
 
-    invariant draft.room >= 0 and draft.room + draft.fetched_bytes() == free_bytes
+    invariant draft.room >= 0 and draft.room + draft.fetched_bytes() <= free_bytes
 
     // No more has been used up than the offers so far would take.
     invariant draft.room >= free_bytes - bytes_of(wanted[..done])
@@ -207,7 +207,7 @@ fn add_reserve(edit draft: Draft) {
   claim (old draft).fetch.is_prefix_of(draft.fetch)
   claim draft.lacks_space == (old draft).lacks_space
 
-  claim draft.room + draft.fetched_bytes() == (old draft).room + (old draft).fetched_bytes()
+  claim draft.room + draft.fetched_bytes() <= (old draft).room + (old draft).fetched_bytes()
   claim draft.room >= min((old draft).room, 0)
   claim draft.has_only_added_spares_to((old draft).remove)
   claim every each in draft.fetch {
