@@ -1,6 +1,6 @@
 // A reader, their player and a catalog, for tests that need no server.
 import time
-import ./catalog { ByteCount, Catalog, Id, Issue, Recording, Seconds, Title, Volume }
+import ./catalog { ByteCount, Catalog, Id, Issue, Length, Recording, Seconds, Title, Volume }
 import ./check_in { Report, Reported }
 import ./planner { Plan }
 import ./reader { Contact, Player, Reader }
@@ -47,6 +47,17 @@ pub fn Home.add_book(edit self, id: Id, bytes: Int = 100, volume: Volume? = none
 pub fn Home.record_anew(edit self, id: Id) {
   recording = Recording { id: "p", narrator: "Per", bytes: 100, seconds: 10 * hour }
   @catalog.put(id, Title { ..@catalog.at(id), recordings: [recording] })
+}
+
+pub fn Home.set_length(edit self, id: Id, seconds: Length, recording: Str = "r") {
+  title = @catalog.at(id)
+  recordings = title.recordings.map(each => if each.id == recording {
+    Recording { ..each, seconds }
+  } else {
+    each
+  })
+
+  @catalog.put(id, Title { ..title, recordings })
 }
 
 // An issue is as long as a book.

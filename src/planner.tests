@@ -744,6 +744,43 @@ test "hearing a book right through again adds to the pace, and skips an earlier 
   expect home.reader.pace.per_day() == 15_300 and home.reader.skipped.keys() == ["b"]
 }
 
+test "mistyping a finished book's length, and putting it back, changes nothing" {
+  var home = wishing_for(["c"])
+  _ = home.check_in(0, [ended("c")])
+  home.wish(["b", "c"])
+  for length in [72_000, 72_300, 72_000] {
+    home.set_length("c", length)
+    expect not home.check_in(0, [at("b", 0), ended("c")]).needs_report()
+    expect home.reader.has_finished("c") and home.reader.wishes == ["b", "c"]
+    expect stalls.find(home.reader, home.catalog).is_empty() and home.last_stock() == 72_000
+  }
+}
+
+test "a mistyped length doesn't start the 14 days again, even for an issue or someone else's book" {
+  var home = Home()
+  home.add_issue("mon", 0)
+  home.replace_player()
+  _ = home.check_in(0, [finished("a")])
+  files = [finished("a"), finished("b"), finished("mon")]
+  for length in [10 * hour, 11 * hour] {
+    for file in files { home.set_length(file.title, length) }
+    expect not home.check_in(0, files).needs_report()
+    home.pass(24h * 7 + 1s)
+  }
+
+  expect home.check_in(0, files).removed() == ["a", "b", "mon"]
+}
+
+test "correcting a length finishes a book that didn't yet count as finished" {
+  var home = wishing_for(["c"])
+  home.set_length("c", 72_300)
+  _ = home.check_in(0, [ended("c")])
+  expect home.reader.wishes == ["c"] and not home.reader.marks_on("c").is_read
+  home.set_length("c", 72_000)
+  _ = home.check_in(0, [ended("c")])
+  expect home.reader.wishes == [] and home.reader.marks_on("c").is_read
+}
+
 // ## Restoring
 
 test "a replacement gets what's being heard, the paper, wishes, what's kept and what's laid aside" {
