@@ -9,8 +9,8 @@ import ./promises {
   is_as_reported, is_at, is_begun_book, is_done_with, is_due_back, is_fairly_read, is_fresh,
   is_heard_only_if_moved, is_heard_through, is_in_order, is_in_the_middle, is_issue_in_use,
   is_left_alone, is_not_set_back, is_owed, is_owed_as_reserve, is_protected, is_reported,
-  is_stalled_on_player, keeps_place, lists_inherited, lists_the_same, puts_bookmarks_right,
-  reports_end, resumes, saves_bookmark, stays_in_order, stock_of, strands_no_volume, suits_reader,
+  is_stalled_on_player, is_still_finished, keeps_place, lists_inherited, lists_the_same, puts_bookmarks_right,
+  repeats_end, reports_end, resumes, saves_bookmark, stays_in_order, stock_of, strands_no_volume, suits_reader,
 }
 import ./reader { Download, Inherited, Marks, Outcome, Place, Player, Reader, Sequence }
 import ./stalls
@@ -154,6 +154,15 @@ pub fn answer(edit reader: Reader, catalog: Catalog, report: Report, now: Moment
   claim if succeeds {
     every each in report.downloads {
       if is_heard_through(old reader, catalog, each) { is_done_with(reader, each.title) }
+    }
+  }
+
+  // This holds whatever the catalog now says of the title.
+  claim if succeeds and (old reader).player is some(was) {
+    every each in report.downloads {
+      if repeats_end(was, each) and catalog.titles.row(each.title) is not none {
+        is_still_finished(old reader, reader, each.title)
+      }
     }
   }
 

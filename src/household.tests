@@ -1,7 +1,7 @@
 // A reader and their player, played out over many nights. The household keeps its own diary of
 // what has been heard and asked for, and judges each answer by that and the rules in NOTES.md.
 import server/store
-import ./catalog { Recording, Title, Volume }
+import ./catalog { Length, Recording, Title, Volume }
 import ./check_in { Reported }
 import ./diary { Book, Diary, File, Voice, is_issue, volume_of }
 import ./helpers { Home, hour }
@@ -148,15 +148,18 @@ fn Household.listen(edit self, id: Str, seconds: Int) -> Int {
   heard
 }
 
-fn Household.check_in(edit self) -> Plan {
-  downloads = @files.map((title, file) => Reported {
+fn Household.downloads(self) -> List<Reported> {
+  @files.map((title, file) => Reported {
     title,
     recording: file.voice.name,
     position: file.position,
     finished: file.is_finished() or (@is_sticky and file.was_finished),
     missing_bytes: file.missing,
   })
+}
 
+fn Household.check_in(edit self) -> Plan {
+  downloads = @downloads()
   @diary.note_check_in(@files, @home.now)
   var without_reserve = copy @home
   without_reserve.reader.preferences.reserve = false
@@ -240,6 +243,19 @@ fn Household.judge(self, plan: Plan) {
       or @diary.needs_as_reserve(fetch.title, so_far, @home.now)
     so_far[fetch.title] = File { voice: voice_of(fetch), position: fetch.position, missing: 0 }
   }
+}
+
+// The next check-in would go just the same if each title that's still finished had this length.
+fn Household.judge_mistyped_length(self, length: Length) {
+  var right = copy @home, mistyped = copy @home
+  for id, file in @files {
+    if file.is_finished() and @diary.reported.get(id) == file {
+      mistyped.set_length(id, length, file.voice.name)
+    }
+  }
+
+  expect mistyped.check_in(@free(), @downloads()) == right.check_in(@free(), @downloads())
+  expect mistyped.reader == right.reader
 }
 
 fn voice_of(fetch: Fetch) -> Voice {
@@ -526,6 +542,7 @@ test "no run of books that are finished, wished for and heard again breaks a rul
   capacity: Capacity,
   is_sticky: Bool,
   days: List<(Book, Bool, Step, Night)>,
+  mistyped: Length,
 ) {
   var house = Household(200 + capacity)
   house.is_sticky = is_sticky
@@ -538,6 +555,8 @@ test "no run of books that are finished, wished for and heard again breaks a rul
     }
 
     house.judge_running_low()
+    house.take_step(:pass(1))
+    house.judge_mistyped_length(mistyped)
   }
 }
 

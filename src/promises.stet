@@ -306,6 +306,23 @@ pub spec fn reports_end(catalog: Catalog, report: Report, id: Str) -> Bool {
   any reported in report.downloads { reported.title == id and is_heard_to_end(catalog, reported) }
 }
 
+// The player repeats a bookmark that counted as finished at its last check-in.
+pub spec fn repeats_end(before: Player, reported: Reported) -> Bool {
+  before.downloads.get(reported.title) is some(last)
+    and last.is_finished
+    and reported.finished
+    and reported.recording == last.recording
+    and reported.position == last.position
+    and reported.position > 0
+}
+
+// The bookmark still counts as finished, and the place in it is as old as it was.
+pub spec fn is_still_finished(before: Reader, after: Reader, id: Str) -> Bool {
+  last_report(after, id)?.is_finished == true
+    and after.places.get(id) == before.places.get(id)
+    and is_left_alone(before, after, id)
+}
+
 // A title has come to count as read, or as finished, only if it's at its end. One that
 // was read still is.
 pub spec fn is_fairly_read(before: Reader, after: Reader, id: Str, is_at_end: Bool) -> Bool {
