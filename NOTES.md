@@ -26,7 +26,8 @@ None.
 13. An unwanted book goes only when its room is needed, or when I ask.
 14. Its going changes none of my marks or wishes, and I can wish for it again.
 15. An unread volume never gives way as unwanted while a later one on my player depends on it.
-16. A book that I'm seen to hear right through leaves my wish list.
+16. A book that I'm seen to hear right through leaves my wish list, and no edit to the catalog makes a
+    finished book begun.
 17. Space that's set aside for a title is never taken by a later one.
 
 **The second-hand limit,** on rules 4, 7 and 8. A second-hand player's copy of my book in another
@@ -99,6 +100,8 @@ has the way round.
   read, and leaves the wish list. Starting it again makes it partly heard again. That goes for a
   withdrawn recording too, but one whose length the library doesn't know is never finished. Nor is
   one whose length is out by over two minutes either way, until the catalog is corrected.
+- But a bookmark that counted as finished stays finished while the player repeats it, whatever the
+  catalog now says of its length. Its 14 days don't start again.
 - If a player reports an already finished book as finished, and its last check-in had no bookmark in it
   or didn't list it, the book has been heard right through. That counts as a first hearing does: for the
   wish, `is_read`, the pace and skipped wishes.

@@ -129,6 +129,9 @@ wish that had space set aside isn't sent by the next one if the reader no longer
   hasn't been played for 14 days.
 - A title comes to count as finished or read only if the player says so within two minutes of the
   recording's end. That the catalog remembers a withdrawn recording's length is only tested.
+- A bookmark that counted as finished still does while the player repeats it, whatever its length is
+  now. The place in it, when that was heard, `is_read` and any wish for it stay as they were. That it
+  adds nothing to the pace, and skips no wish, is only tested.
 - A book whose end is reported is marked as read and leaves the wish list, even if it was finished
   before. That's if the player's last check-in had the reader's own bookmark at their place in that
   recording, or no bookmark in a book that wasn't begun. Its effect on the pace and on skipped wishes

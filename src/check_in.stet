@@ -8,9 +8,10 @@ import ./promises {
   asks_the_same, distrusts_new_player, ends_hearing, has_bookmark, has_inherited, has_true_size,
   is_as_reported, is_at, is_begun_book, is_done_with, is_due_back, is_fairly_read, is_fresh,
   is_heard_only_if_moved, is_heard_through, is_in_order, is_in_the_middle, is_issue_in_use,
-  is_left_alone, is_not_set_back, is_owed, is_owed_as_reserve, is_protected, is_reported,
-  is_stalled_on_player, is_still_finished, keeps_place, lists_inherited, lists_the_same, puts_bookmarks_right,
-  repeats_end, reports_end, resumes, saves_bookmark, stays_in_order, stock_of, strands_no_volume, suits_reader,
+  is_left_alone, is_new_end, is_not_set_back, is_owed, is_owed_as_reserve, is_protected,
+  is_reported, is_stalled_on_player, is_still_finished, keeps_place, lists_inherited,
+  lists_the_same, puts_bookmarks_right, repeats_end, reports_end, resumes, saves_bookmark,
+  stays_in_order, stock_of, strands_no_volume, suits_reader,
 }
 import ./reader { Download, Inherited, Marks, Outcome, Place, Player, Reader, Sequence }
 import ./stalls
@@ -125,7 +126,7 @@ pub fn answer(edit reader: Reader, catalog: Catalog, report: Report, now: Moment
   }
 
   // The claims above depend on the reader's record, so these say what a report does to that.
-  claim if succeeds { is_as_reported(reader, catalog, report) }
+  claim if succeeds { is_as_reported(old reader, reader, catalog, report) }
   claim if succeeds { reader.player?.checked_in_at == now }
   claim every id: Text { asks_the_same(old reader, reader, id) }
   claim every id in (old reader).wishes {
@@ -208,7 +209,7 @@ pub fn answer(edit reader: Reader, catalog: Catalog, report: Report, now: Moment
 }
 
 fn record(edit reader: Reader, catalog: Catalog, report: Report, now: Moment) -> Heard {
-  claim if succeeds { is_as_reported(reader, catalog, report) }
+  claim if succeeds { is_as_reported(old reader, reader, catalog, report) }
   claim if succeeds { reader.player?.checked_in_at == now }
   claim every id: Text { asks_the_same(old reader, reader, id) }
   claim every id in (old reader).wishes {
@@ -234,6 +235,14 @@ fn record(edit reader: Reader, catalog: Catalog, report: Report, now: Moment) ->
     every id: Text { keeps_place(old reader, reader, catalog, id) }
   }
 
+  claim if succeeds and (old reader).player is some(was) {
+    every each in report.downloads {
+      if repeats_end(was, each) and catalog.titles.row(each.title) is not none {
+        is_still_finished(old reader, reader, each.title)
+      }
+    }
+  }
+
   claim if report.sequence >= ((old reader).player?.sequence else 0)
       and (old reader).places.size + report.downloads.size <= 10_000 {
     succeeds
@@ -257,7 +266,7 @@ fn record(edit reader: Reader, catalog: Catalog, report: Report, now: Moment) ->
   // A request that was held up on its way mustn't put the reader back at an earlier place.
   if report.sequence < before.sequence { fail Refusal.out_of_date(before.sequence) }
 
-  downloads = downloads_in(report, catalog)
+  downloads = downloads_in(report, catalog, before)
   inherited = inherited_in(report, catalog, before, now)
   wishes = copy reader.wishes  // A book that's heard right through is about to leave the list.
   heard = move_places(edit reader, catalog, before, downloads, inherited, now)
@@ -281,17 +290,17 @@ fn record(edit reader: Reader, catalog: Catalog, report: Report, now: Moment) ->
   heard
 }
 
-fn downloads_in(report: Report, catalog: Catalog) -> Map<Text, Download> {
-  claim lists_the_same(result, catalog, report.downloads)
+fn downloads_in(report: Report, catalog: Catalog, before: Player) -> Map<Text, Download> {
+  claim lists_the_same(result, before, catalog, report.downloads)
   claim result.size <= report.downloads.size
 
   var downloads = Map<Text, Download>()
   for done, reported in report.downloads {
-    invariant lists_the_same(downloads, catalog, report.downloads[..done])
+    invariant lists_the_same(downloads, before, catalog, report.downloads[..done])
 
     title = catalog.get(reported.title) else continue  // It's none of the library's business.
     length = catalog.known_recording(reported.title, title, reported.recording)?.seconds
-    downloads[reported.title] = download_of(reported, length)
+    downloads[reported.title] = download_of(reported, before.downloads.get(reported.title), length)
   }
 
   downloads
@@ -346,11 +355,11 @@ fn move_places(
 ) -> Heard {
   claim every id: Text { asks_the_same(old reader, reader, id) }
   claim every id in (old reader).wishes {
-    reader.wishes.has(id) or downloads.get(id)?.is_finished == true
+    reader.wishes.has(id) or is_new_end(before.downloads.get(id), downloads.get(id))
   }
 
   claim every id: Text {
-    is_fairly_read(old reader, reader, id, downloads.get(id)?.is_finished == true)
+    is_fairly_read(old reader, reader, id, is_new_end(before.downloads.get(id), downloads.get(id)))
   }
 
   claim every id: Text {
@@ -400,12 +409,17 @@ fn move_places(
 }
 
 // Some players go on saying `finished` when a book is heard again, so the position has to agree.
-fn download_of(reported: Reported, length: Length?) -> Download {
+// One that counted as the end last time still does, whatever the length is now.
+fn download_of(reported: Reported, previous: Download?, length: Length?) -> Download {
+  was_at_end = previous is some(last)
+    and last.is_finished
+    and last.recording == reported.recording
+    and last.position == reported.position
   is_at_end = length is some(end) and (reported.position - end).abs() <= closing_seconds
   Download {
     recording: reported.recording,
     position: reported.position,
-    is_finished: reported.finished and reported.position > 0 and is_at_end,
+    is_finished: reported.finished and reported.position > 0 and (is_at_end or was_at_end),
     missing_bytes: reported.missing_bytes,
   }
 }

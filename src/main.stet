@@ -10,7 +10,8 @@
 //   the claims on `check_in.answer` rule out the rest.
 // - An unread volume gives way while a later one on the player depends on it. Those claims rule
 //   that out too.
-// - A book that's heard right through stays on the wish list. They say that it leaves.
+// - A book that's heard right through stays on the wish list, or an edit to the catalog makes a
+//   finished book begun. They say that it leaves, and that a repeated end is still the end.
 // - A reader loses their place. Those claims cover a check-in, and `State.rules` is proved of every
 //   other change.
 // - Someone else's bookmarks cost a reader a place, a wish or a book. The same claims say that a

@@ -316,6 +316,14 @@ pub spec fn repeats_end(before: Player, reported: Reported) -> Bool {
     and reported.position > 0
 }
 
+// It's finished, and isn't a repeat of that kind.
+pub spec fn is_new_end(previous: Download?, download: Download?) -> Bool {
+  download?.is_finished == true
+    and (previous?.is_finished != true
+      or previous?.recording != download?.recording
+      or previous?.position != download?.position)
+}
+
 // The bookmark still counts as finished, and the place in it is as old as it was.
 pub spec fn is_still_finished(before: Reader, after: Reader, id: Str) -> Bool {
   last_report(after, id)?.is_finished == true
@@ -362,41 +370,55 @@ pub spec fn is_done_with(reader: Reader, id: Str) -> Bool {
 // Going only by what was known before the check-in and what the player sent, the reader is in the
 // middle of this book, and hasn't asked to have it removed.
 pub spec fn is_in_the_middle(before: Reader, catalog: Catalog, report: Report, id: Str) -> Bool {
+  player = before.player else return false
+  has_unfinished_bookmark = any reported in report.downloads {
+    reported.title == id and reported.position > 0 and not repeats_end(player, reported)
+  }
+
   catalog.titles.row(id) is some(title)
     and title.issue is none
     and before.marks.get(id)?.storage != :remove
-    and (before.places.get(id)?.is_finished == false or has_bookmark(report, id))
+    and (before.places.get(id)?.is_finished == false or has_unfinished_bookmark)
     and not reports_end(catalog, report, id)
 }
 
 // ## A report is taken in faithfully
 
-spec fn agrees(download: Download, catalog: Catalog, reported: Reported) -> Bool {
+spec fn agrees(download: Download, before: Player, catalog: Catalog, reported: Reported) -> Bool {
   download.recording == reported.recording
     and download.position == reported.position
     and download.missing_bytes == reported.missing_bytes
-    and download.is_finished == is_heard_to_end(catalog, reported)
+    and download.is_finished
+      == (is_heard_to_end(catalog, reported) or repeats_end(before, reported))
 }
 
 // `downloads` has each listed title that's in the catalog, as it's listed, and no others.
 pub spec fn lists_the_same(
   downloads: Map<Text, Download>,
+  before: Player,
   catalog: Catalog,
   listed: [Reported],
 ) -> Bool {
   (every reported in listed {
     catalog.titles.row(reported.title) is none
-      or (downloads.get(reported.title) is some(download) and agrees(download, catalog, reported))
+      or (downloads.get(reported.title) is some(download)
+        and agrees(download, before, catalog, reported))
   })
     and (every id, _ in downloads {
       catalog.titles.row(id) is not none and any reported in listed { reported.title == id }
     })
 }
 
-pub spec fn is_as_reported(reader: Reader, catalog: Catalog, report: Report) -> Bool {
-  player = reader.player else return false
+pub spec fn is_as_reported(
+  before: Reader,
+  after: Reader,
+  catalog: Catalog,
+  report: Report,
+) -> Bool {
+  was = before.player else return false
+  player = after.player else return false
   player.free_bytes == report.free_bytes
-    and lists_the_same(player.downloads, catalog, report.downloads)
+    and lists_the_same(player.downloads, was, catalog, report.downloads)
 }
 
 pub spec fn is_reported(report: Report, bookmark: Bookmark) -> Bool {
