@@ -154,6 +154,26 @@ def a_player_full_of_unwanted_books(admin, others):
     assert [bookmark["title"] for bookmark in orders["remove"]] == sorted(others)
     orders = check_in(player, "room is made", 1, earlier, free_bytes=len(others) * 1000, position=0)
     assert [fetch["title"] for fetch in orders["fetch"]] == fitting and orders["remove"] == []
+
+    # The earlier volumes are the largest, but they stay for the one that has arrived.
+    call(admin, "PATCH", f"{reader}/marks/{others[0]}", {"storage": "keep"})
+    titles = earlier + fitting + others[1:]
+    orders = check_in(player, "volumes are held", 2, titles, free_bytes=0, position=0)
+    assert [bookmark["title"] for bookmark in orders["remove"]] == sorted(others[1:])
+    titles = earlier + too_large + fitting
+    orders = check_in(player, "every edition holds them", 3, titles, free_bytes=0, position=0)
+    assert not orders["check_in_again"]
+    call(admin, "DELETE", reader)
+
+
+def a_reader_who_hears_every_wish_twice(admin, titles):
+    reader = "/readers/" + call(admin, "POST", "/readers", {"name": "Cecilia"})["id"]
+    player = give_player(admin, reader)
+    for hearing in range(2):
+        together(lambda title: call(admin, "PUT", f"{reader}/wishes/{title}", {}), titles[-1000:])
+        check_in(player, "no bookmarks", 2 * hearing, titles, position=0)
+        check_in(player, "heard through", 2 * hearing + 1, titles, position=36000, finished=True)
+        assert call(admin, "GET", f"{reader}/wishes")["wishes"] == []
     call(admin, "DELETE", reader)
 
 
@@ -216,6 +236,7 @@ try:
     a_player_full_of_back_issues(admin, reader, newspapers[0])
     a_reader_who_skips_every_wish(admin, reader, begun)
     a_player_full_of_unwanted_books(admin, begun[:1002])
+    a_reader_who_hears_every_wish_twice(admin, begun[:2000])
     player = give_player(admin, reader)
     orders = check_in(player, "replacement", 0, [])
     assert [fetch["position"] for fetch in orders["fetch"]] == [60] * 1000
