@@ -1,7 +1,13 @@
 # Notes
 
 ## Open questions
-None.
+- **Are bugs 3, 4 and 6 to 9 in REVIEWS.md settled as built too?** They're taken to be, along with the
+  reviews' questions. But each is an exception to a rule below, and 7 and 8 are to rules 6 and 8.
+- **Should a second hearing count if it goes on from a bookmark that came with the player?** Here it
+  doesn't. If a finished book is partway at a player's first check-in, and finished at the next, a wish
+  to hear it again stands. It leaves the list if a check-in in between shows the bookmark moved.
+- **Should a second hearing end while the book's length is mistyped?** Here it doesn't, as a first
+  wouldn't. Only a repeated bookmark stays finished, so the book is begun until the length is corrected.
 
 ## Rules that must always hold
 1. A book that I've partly heard, or anything that I've marked to keep, is never taken off my player
@@ -32,7 +38,8 @@ None.
 
 **The second-hand limit,** on rules 4, 7 and 8. A second-hand player's copy of my book in another
 recording stays, and holds mine back. My place is saved, but playing that copy replaces it. README.md
-has the way round.
+has the way round. And on rules 7 and 9, someone else's bookmark in an issue counts as mine, so it can
+end an issue that I've begun.
 
 ## Other rules
 **Pace**
@@ -42,7 +49,9 @@ has the way round.
   doesn't fall while the reader has nothing to hear. Check-ins within 12 hours are one connection.
 - Only books count, toward both pace and stock. A book that's neither wished for nor begun isn't
   stock, and nor is one that has been laid aside for over 30 days, or whose recording is withdrawn,
-  or that's marked `remove`, or an unheard one by an avoided narrator, or a stalled one.
+  or that's marked `remove`, or an unheard one by an avoided narrator, or a stalled one. Nor is a
+  finished one that's wished for again, while its bookmark is at the end.
+- Going back in a finished book adds all that's before the new bookmark to the pace.
 
 **Stalled books**
 - A book is stalled for the first of these reasons that applies, unless it's marked `remove`.
@@ -71,7 +80,7 @@ has the way round.
   isn't `player_full`. Once the player has a piece of it, it's completed like any other wish. It leaves
   no room for tomorrow's paper.
 - A wish that's too large, or is waiting for a volume, is passed over for the next. Wishing for a
-  volume doesn't wish for the earlier ones.
+  volume doesn't wish for the earlier ones. Marking a wish as read doesn't drop it.
 - A volume may follow an unread one once the player has confirmed all of that, and it's staying there
   and isn't stalled. An unwanted one counts as staying, unless the same answer removes it.
 - Having begun a volume, or having finished and kept it, is asking for that volume alone, and changes
@@ -80,6 +89,7 @@ has the way round.
   librarian can add the missing one with no recordings and mark it as read.
 - A removal that keeps failing doesn't hold back a download that's due and already fits. But space
   that's set aside for an earlier title isn't free for a later one, however long the removal fails.
+  No other title is removed in its place.
 - A title that's waiting for a removal keeps as much of the free space as it needs, counting only the
   removals that are due anyway, or are made for it or for earlier titles. A later download, even a
   reserve, is sent at once only if it fits in the rest. Otherwise it waits too, and room is still made
@@ -88,8 +98,9 @@ has the way round.
   there. So is a wished-for book. Marking it `remove` stops that.
 - Subscribers are sent the issues dated from a week ago through tomorrow, in UTC. The latest is the
   newest that has a recording. Older ones aren't sent, however long the player has been away.
-- The best-liked narrator is chosen, or else the first who isn't avoided. Names ignore case. An avoided
-  narrator isn't sent, unless the reader has begun that title, or has finished and kept it. A book
+- The best-liked narrator is chosen, or else the first who isn't avoided. Names ignore case, but not
+  the spaces inside them. An avoided narrator isn't sent, unless the reader has begun that title, or has
+  finished and kept it. A begun book comes back in its own recording, whoever they now prefer. A book
   waits for room for the chosen recording, even if a less-liked narrator's would fit.
 - If a begun recording is withdrawn from the catalog and isn't on the player, another is sent from its
   start, since positions don't carry over. A piece of it stays, and holds the other back, until it's

@@ -120,7 +120,8 @@ wish that had space set aside isn't sent by the next one if the reader no longer
 - Unless it's marked to be removed, a partly heard book stays. So does a whole book that's stalled, is
   wished for, or has a bookmark but no saved place. But a book that was already finished at the
   player's first check-in may go, if it's neither begun nor wished for.
-- Every unwanted book is on the list of what can make room. None goes just because time has passed.
+- Every unwanted book is on the list of what can make room, though a volume that a later one depends on
+  is then passed over. None goes just because time has passed.
   Room is made only for a download that needs it and would then fit, and no more goes once it does.
   Space that's set aside for earlier titles counts as taken. That's proved of `removables` in
   src/clearing.stet and `Draft.add` in src/draft.stet. That an unwanted book does go when it should,
