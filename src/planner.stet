@@ -1,12 +1,12 @@
 // Decides what a player is to do after a check-in.
-import ./catalog { ByteCount, Catalog, Volume }
+import ./catalog { ByteCount, Catalog }
 import ./clearing { Removables, lists_links }
 import ./draft { Draft }
 import ./offers { Fetch, Offer }
 import ./promises {
-  has_asked_for, has_for_good, has_true_size, is_depended_on, is_in_order, is_issue_in_use,
-  is_on_player, is_owed, is_owed_as_reserve, is_protected, lists_stalls, outlasts,
-  puts_bookmarks_right, resumes, stays_in_order, strands_no_volume, suits_reader,
+  has_asked_for, has_true_size, is_depended_on, is_in_order, is_issue_in_use, is_on_player, is_owed,
+  is_owed_as_reserve, is_protected, lists_stalls, puts_bookmarks_right, resumes, stays_in_order,
+  strands_no_volume, suits_reader,
 }
 import ./reader { Bookmark, Player, Reader }
 import ./series { Story }
@@ -102,14 +102,6 @@ proof fn held_links_strand_no_volume(reader: Reader, catalog: Catalog, draft: Dr
   }
 
   claim strands_no_volume(reader, catalog, draft.remove)
-
-  prove every volume: Volume {
-    if has_for_good(reader, catalog, volume) { outlasts(reader, catalog, volume, draft.remove) }
-  }
-
-  prove every volume, link in draft.links {
-    if draft.staying.has(link.bookmark.title) { outlasts(reader, catalog, volume, draft.remove) }
-  }
 }
 
 // Takes the offers in order, and passes over any that can't be made to fit.
