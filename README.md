@@ -112,8 +112,8 @@ off in their preferences.
 The proofs are about calls that return. They take the store and the other libraries on trust.
 
 **Of every check-in,** for any reader, catalog and report (`answer` in src/check_in.stet, with its
-terms in src/promises.stet). Each rule is about one answer. Each answer is worked out afresh, so a
-wish that had space set aside isn't sent by the next one if the reader no longer needs it.
+terms in src/promises.stet). Each rule is about one answer. That a title is sent once its space is
+free is only tested. The next answer is worked out afresh, and leaves a wish that's no longer needed.
 
 - An answer never removes a title that's marked to keep. A removal names the bookmark that the player
   reported.

@@ -279,7 +279,7 @@ test "a download is sent at once just when it fits beside what the waiting title
     if i < due { home.reader.set_marks("s{i}", Marks { storage: :remove }) }
   }
 
-  // A piece is never a reserve, so it comes before those.
+  // Fifteen hours still leave them short. A piece is never a reserve, so it comes before those.
   in_order = wishes.first_items(15).sorted_by(wish => are_reserves and not wish.is_piece)
   for i, wish in in_order {
     home.add_book("w{i}", wish.bytes, hours: 1)
