@@ -28,9 +28,10 @@ pub fn story_of(id: Str) -> Text {
 }
 
 // A title on the player.
-pub data File { voice: Voice, position: Int, missing: Int, was_finished: Bool = false }
+pub data File { voice: Voice, position: Int, missing: Int, is_stuck_finished: Bool = false }
 
 pub fn File.is_finished(self) -> Bool { @position == @voice.length }
+pub fn File.says_finished(self) -> Bool { @is_finished() or @is_stuck_finished }
 
 pub data Place { voice: Voice, position: Int, heard_at: Moment }
 
@@ -181,8 +182,10 @@ fn Diary.lacks_paper(self, now: Moment) -> Bool {
 fn Diary.is_inherited(self, id: Str, file: File) -> Bool {
   if is_issue(id) or file.position == 0 { return false }
   last = @reported.get(id)
-  @connected_at is none
-    or (@inherited.has(id) and last?.voice == file.voice and last?.position == file.position)
+  is_repeated = last?.voice == file.voice
+    and last?.position == file.position
+    and last?.says_finished() == file.says_finished()
+  @connected_at is none or (@inherited.has(id) and is_repeated)
 }
 
 fn Diary.is_news(self, id: Str, file: File) -> Bool {

@@ -144,7 +144,7 @@ fn Household.listen(edit self, id: Str, seconds: Int) -> Int {
   if file.is_finished() { file.position = 0 }
   heard = min(seconds, file.voice.length - file.position)
   file.position += heard
-  if file.is_finished() { file.was_finished = true }
+  if file.is_finished() and @is_sticky { file.is_stuck_finished = true }
   heard
 }
 
@@ -153,7 +153,7 @@ fn Household.downloads(self) -> List<Reported> {
     title,
     recording: file.voice.name,
     position: file.position,
-    finished: file.is_finished() or (@is_sticky and file.was_finished),
+    finished: file.says_finished(),
     missing_bytes: file.missing,
   })
 }
@@ -558,6 +558,19 @@ test "no run of books that are finished, wished for and heard again breaks a rul
     house.take_step(:pass(1))
     house.judge_mistyped_length(mistyped)
   }
+}
+
+test "a bookmark that came with the player is the reader's once they've played round to it again" {
+  var house = Household(200)
+  house.is_sticky = true
+  house.take_step(:take_over_player(0, [(:novel, :r, 1)]))
+  house.connect(:good)
+  for each in [Step.listen(:novel, 12), :listen(:novel, 1), :connect(:good)] {
+    house.take_step(each)
+  }
+
+  expect house.home.reader.present_player().inherited.is_empty()
+  for each in [Step.listen(:novel, 12), :pass(1), :connect(:good)] { house.take_step(each) }
 }
 
 test "a steady reader has something to hear every day for half a year, on a small player" {
