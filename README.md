@@ -3,8 +3,8 @@
 An HTTP service that keeps blind readers' home players stocked from their wish lists. Players check
 in overnight, and are told which books and newspaper issues to fetch and which to remove. Librarians
 see who is about to run out or has given up on a book, and can restore a replacement player. The audio
-is kept elsewhere: this service deals in ids, sizes and positions. NOTES.md has the rules and the open
-questions.
+is kept elsewhere: this service deals in ids, sizes and positions. Readers have no passwords, and ask
+through their player or a librarian. NOTES.md has the rules.
 
 ## Running it
 
@@ -85,27 +85,37 @@ and a finished title's position stays at its end. The answer replaces all earlie
 A replacement is restored by checking in empty. After a 429, a player waits as long as `Retry-After`
 says.
 
-**Players should still be wiped between readers.** A report can't say whose a bookmark is, so none
-that a player has in a book at its first check-in is taken for the reader's. Listening from before a
-first check-in counts only once its bookmark moves, even on the reader's own repaired player. And once
-it moves it's believed, even if the reader has only played on from someone else's place.
+## Known limits
 
-**A second-hand player's copy of the reader's book, in another recording, stays and holds theirs
-back.** Their place is saved, but playing that copy replaces it. To get round that, mark the book
-`remove` before it's played, and wish for it again once a check-in has shown that it's gone. Their own
-recording then comes back at their place.
+A report can't say whose a bookmark is, so wipe a player before it goes to another reader.
 
-**A book that's no longer wanted makes room.** One that's whole on the player, has no bookmark or saved
-place, and is neither wished for nor kept, is removed when its room is needed. That includes a
-second-hand player's unheard books, and books from the catalog that were copied there by hand. Mark it
-`keep` to have it stay. An unread volume stays for a later one that depends on it, and is being sent or
-is on the player.
-
-**A second hearing is known only by the bookmarks.** A finished bookmark that's missing from one report
-looks like a new hearing when it's back, and a hearing between two finished reports isn't seen.
-
-**A reserve leaves no room for tomorrow's paper.** A subscriber with a small player can turn `reserve`
-off in their preferences.
+1. A second-hand player's copy of a begun book, in another recording, stays and holds back the reader's
+   own. A piece of one is completed, whoever reads it. Their place is saved, but playing that copy
+   replaces it. So mark the book `remove` before it's played, and wish for it again once a check-in shows
+   that it's gone. Such a copy of a book that they've just finished never gives way either.
+2. Someone else's bookmark in an issue counts as the reader's at once. In a book, it can count once it
+   moves, once its `finished` changes, or after a report has left it out. It may then replace their
+   place or end the title. A wished-for book isn't set back from it to its start. If the catalog gains
+   the book just before it moves, all that's before it adds to the pace.
+3. A repaired player with a new key is set back to the saved place, even if the reader had got further.
+4. A second hearing is known only by the bookmarks. One between two finished reports isn't seen, and a
+   finished bookmark that one report leaves out looks like a new hearing when it's back. A wish to hear
+   a book again stands if it's partway at a player's first check-in and finished at the next. If a
+   second hearing is under way, and a player's first report of the book says `finished`, it's set back
+   to the place. Nor does a second hearing end until a mistyped length is corrected.
+5. A book whose saved place is at its very end, without `finished`, may never count as finished on a
+   replacement, and so keeps its room.
+6. An unheard book that's both kept and wished for is restored only when it's needed, as any wish is.
+7. A volume on the player that was played to its end, and then marked as unread, holds back the next
+   until it's begun again.
+8. A piece of a withdrawn recording of a begun book stays, even with no bookmark, and holds back every
+   other recording. The way round is as in limit 1.
+9. A whole, unheard copy of a wish counts for nothing if it's withdrawn or its narrator is avoided, yet
+   no other recording is sent.
+10. Room is planned for one answer at a time. A removal that keeps failing is never swapped for another,
+    and a book can go for a wish that the next answer no longer needs. A large piece can block a player,
+    and a kept book can take the next volume's room. A reserve leaves no room for tomorrow's paper, so a
+    subscriber with a small player may want `reserve` off.
 
 ## What's proved, and what's tested
 

@@ -16,7 +16,7 @@
 //   other change.
 // - Someone else's bookmarks cost a reader a place, a wish or a book. The same claims say that a
 //   bookmark that came with the player changes nothing until it moves. But a copy in another
-//   recording holds back the reader's own, which is the second-hand limit in NOTES.md.
+//   recording holds back the reader's own, which is a known limit in README.md.
 // - A player sees or changes another reader. access.stet and `State.rules` refuse that, and
 //   privacy.stet proves that no reply gives one away.
 // - A replaced player is still listened to. `sign_in` and `State.check_caller` refuse its key.
