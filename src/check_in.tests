@@ -1,4 +1,4 @@
-import ./helpers { Home, at, finished, hour }
+import ./helpers { Home, at, finished, hour, removed }
 
 test "the place follows the player, forward and back" {
   var home = Home()
@@ -63,7 +63,7 @@ test "a repaired player's old bookmark doesn't reopen a book that has been finis
   home.replace_player()
   for _ in 0..2 {
     _ = home.check_in(0, [at("a", 60)])
-    expect home.reader.present_player().outcome.stock_seconds == 0
+    expect home.last_stock() == 0
   }
 
   _ = home.check_in(0, [at("a", 90)])
@@ -78,7 +78,7 @@ test "a repaired player's word that a book is finished doesn't drop a wish to he
   home.wish(["a", "c", "d"])
   home.replace_player()
   for _ in 0..2 {
-    expect home.check_in(0, [finished("a"), finished("b")]).remove.map(each => each.title) == ["b"]
+    expect removed(home.check_in(0, [finished("a"), finished("b")])) == ["b"]
     expect home.reader.wishes == ["a", "c", "d"]
   }
 }
@@ -101,7 +101,7 @@ test "only the listening on from someone else's bookmark adds to the pace" {
   if each(false, true) { _ = home.check_in(0, [at("a", hour)]) }
   home.replace_player()
   for _ in 0..2 { _ = home.check_in(0, [at("a", 7 * hour), finished("b")]) }
-  home.now = home.now + 24h
+  home.pass(24h)
   _ = home.check_in(0, [at("a", 9 * hour), finished("b")])
   expect home.reader.pace.per_day() == 2 * hour
 }
@@ -131,10 +131,10 @@ test "listening on from a wrong bookmark doesn't lose the place, if the answer w
 test "putting a bookmark right isn't taken for listening to a book that was laid aside" {
   var home = Home()
   _ = home.check_in(0, [at("a", 900)])
-  home.now = home.now + 24h * 31
+  home.pass(24h * 31)
   home.replace_player()
   for position in [100, 900] { _ = home.check_in(0, [at("a", position)]) }
-  expect home.reader.present_player().outcome.stock_seconds == 0
+  expect home.last_stock() == 0
 }
 
 test "a first bookmark in another recording counts only if the place's is withdrawn" {
@@ -182,7 +182,7 @@ test "a position that's far past the catalog's length isn't the end" {
     Reported { ..finished("b"), position: 10 * hour + 121 },
   ])
   expect ["a", "b"].map(id => home.reader.marks_on(id).is_read) == [true, false]
-  home.now = home.now + 24h * 15
+  home.pass(24h * 15)
   expect home.check_in(0, [Reported { ..finished("b"), position: 20 * hour }]).remove == []
 }
 
@@ -193,8 +193,8 @@ test "a withdrawn recording is finished only at its end too" {
   _ = home.check_in(0, [heard_again, at("b", 60)])
   for id in ["a", "b"] { home.record_anew(id) }
   _ = home.check_in(0, [heard_again, finished("b")])
-  home.now = home.now + 24h * 15
-  expect home.check_in(0, [heard_again, finished("b")]).remove.map(each => each.title) == ["b"]
+  home.pass(24h * 15)
+  expect removed(home.check_in(0, [heard_again, finished("b")])) == ["b"]
 }
 
 test "a recording that the library has never had isn't taken to be finished" {
@@ -241,7 +241,7 @@ test "the pace comes from how far the places move on" {
   _ = home.check_in(0, earlier)
   home.replace_player()  // This leaves those hours out of the pace.
   _ = home.check_in(0, earlier)
-  home.now = home.now + 24h
+  home.pass(24h)
 
   // Three hours to the end, a rewind, two hours of a second hearing and five of a new book.
   report = [finished("a"), at("b", hour), at("c", 2 * hour), at("d", 5 * hour)]
@@ -249,7 +249,7 @@ test "the pace comes from how far the places move on" {
   expect home.reader.pace.per_day() == 3 * hour
 
   // Neither the wait for a new player nor its first report counts.
-  home.now = home.now + 24h * 20
+  home.pass(24h * 20)
   home.replace_player()
   _ = home.check_in(0, report)
   expect home.reader.pace.needed() == 4 * 3 * hour

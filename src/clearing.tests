@@ -1,7 +1,7 @@
 // Draws a player with some issues and unwanted books on it, and one title that needs room.
 import ./catalog { Volume }
 import ./check_in { Reported }
-import ./helpers { Home, at, finished }
+import ./helpers { Home, at, fetched, finished, removed }
 import ./reader { Marks }
 
 type Day = Int where -2 <= it <= 10  // how many days ago an issue is dated
@@ -37,7 +37,7 @@ fn Home.add_need(edit self, need: Need, bytes: Int) -> List<Reported> {
     :being_heard | :laid_aside => {
       @wish(["new"])
       _ = @check_in(0, [at("new", 60)])
-      if need is :laid_aside { @now = @now + 24h * 31 }
+      if need is :laid_aside { @pass(24h * 31) }
     }
     :wish => @wish(["new"])
     :wish_that_can_wait | :reserve => {
@@ -63,9 +63,7 @@ fn Home.add_need(edit self, need: Need, bytes: Int) -> List<Reported> {
 // Puts the issue in the catalog, and returns what the player reports of it.
 fn Home.add_drawn(edit self, id: Str, issue: Drawn) -> Reported? {
   @add_issue(id, issue.day, issue.paper.name, issue.bytes)
-  if issue.status is :unrecorded {
-    @catalog.put(id, Title { ..@catalog.at(id), recordings: [] })
-  }
+  if issue.status is :unrecorded { @set_recordings(id, []) }
 
   if issue.status is :kept { @reader.set_marks(id, Marks { storage: :keep }) }
   match issue.status {
@@ -114,12 +112,12 @@ test "finished titles, unwanted books and then back issues give way, as far as t
   freed = List.filled_by(spare.size + 1, count => spare[..count].sum(id => sizes[id]))
   count = freed.find_where(bytes => bytes >= 2 * lacking) else 0
   first = home.check_in(free, files)
-  removed = first.remove.map(each => each.title)
-  expect removed == spare[..count] and first.fetch == []
+  gone = removed(first)
+  expect gone == spare[..count] and first.fetch == []
   if count == 0 { return }
 
-  second = home.check_in(free + freed[count], files.filter(file => not removed.has(file.title)))
-  expect second.remove == [] and second.fetch.map(each => each.title) == ["new"]
+  second = home.check_in(free + freed[count], files.filter(file => not gone.has(file.title)))
+  expect second.remove == [] and fetched(second) == ["new"]
 }
 
 // ## Unwanted volumes
@@ -211,7 +209,7 @@ test "unwanted volumes give way just as far as the order of their series allows"
   }
 
   sent = home.check_in(free - 1, files)
-  expect sent.remove.map(each => each.title) == slow_removals(books, free - 1)
+  expect removed(sent) == slow_removals(books, free - 1)
 }
 
 // ## Space that's set aside
@@ -298,6 +296,6 @@ test "a download is sent at once just when it fits beside what the waiting title
   }
 
   plan = home.check_in(free, files)
-  expect (plan.remove.size, plan.fetch.map(each => each.title))
+  expect (plan.remove.size, fetched(plan))
     == slow_answer(in_order, sizes, due, free, 1000 - files.size)
 }

@@ -24,16 +24,40 @@ pub fn Home.new() -> Home {
   home
 }
 
-// Its books "a" to "d", and the series "v1" to "v3", each last just as long as a new reader needs.
-pub fn Home.with_long_books(wishes: [Str]) -> Home {
+// Its catalog also has "v1" to "v3", which are a series.
+pub fn Home.with_series(hours: Int = 10) -> Home {
   var home = Home()
-  for id in ["a", "b", "c", "d"] { home.add_book(id, hours: 20) }
   for number in 1..=3 {
-    // A series may have the same id as a book that isn't in it.
-    home.add_book("v{number}", volume: Volume { series: "a", number }, hours: 20)
+    home.add_book("v{number}", volume: in_series(number), hours: hours)
   }
 
+  home
+}
+
+// A series may have the same id as a book that isn't in it.
+pub fn in_series(number: Int) -> Volume { Volume { series: "a", number } }
+
+// Its books "a" to "d", and the series "v1" to "v3", each last the 20 hours that a new reader
+// needs.
+pub fn Home.with_long_books(wishes: [Str]) -> Home {
+  var home = Home.with_series(hours: 20)
+  for id in ["a", "b", "c", "d"] { home.add_book(id, hours: 20) }
   home.wish(wishes)
+  home
+}
+
+// It has the long books, and also "big", which is twice as large as the rest.
+pub fn Home.without_reserve(wishes: [Str]) -> Home {
+  var home = Home.with_long_books([])
+  home.add_book("big", bytes: 200, hours: 20)
+  home.wish(wishes)
+  home.reader.preferences.reserve = false
+  home
+}
+
+pub fn Home.with_subscription() -> Home {
+  var home = Home()
+  home.reader.preferences.newspapers = ["dn"]
   home
 }
 
@@ -43,10 +67,16 @@ pub fn Home.add_book(edit self, id: Id, bytes: Int = 100, volume: Volume? = none
   @catalog.put(id, Title { name: id, volume, recordings: [recording] })
 }
 
-// Puts the recording "p" in the place of a book's "r".
+// Another recording, which is smaller and shorter than "r".
+pub const by_per = Recording { id: "p", narrator: "Per", bytes: 70, seconds: hour }
+
+pub fn Home.set_recordings(edit self, id: Id, recordings: [Recording]) {
+  @catalog.put(id, Title { ..@catalog.at(id), recordings })
+}
+
+// Puts a recording "p" of the same size and length in the place of a ten-hour title's "r".
 pub fn Home.record_anew(edit self, id: Id) {
-  recording = Recording { id: "p", narrator: "Per", bytes: 100, seconds: 10 * hour }
-  @catalog.put(id, Title { ..@catalog.at(id), recordings: [recording] })
+  @set_recordings(id, [Recording { ..by_per, bytes: 100, seconds: 10 * hour }])
 }
 
 pub fn Home.set_length(edit self, id: Id, seconds: Length, recording: Str = "r") {
@@ -83,7 +113,17 @@ pub fn Home.last_stock(self) -> Int { @reader.present_player().outcome.stock_sec
 pub fn Home.position(self, title: Str) -> Int? { @reader.places.get(title)?.position }
 
 pub fn at(title: Id, position: Seconds) -> Reported { Reported { title, recording: "r", position } }
-pub fn finished(title: Id) -> Reported { Reported { ..at(title, 10 * hour), finished: true } }
+pub fn unheard(titles: [Text]) -> List<Reported> { titles.map(title => at(title, 0)) }
 
-// The same for one of the long books.
-pub fn ended(book: Id) -> Reported { Reported { ..at(book, 20 * hour), finished: true } }
+// The bookmark at the end of a title of this length.
+pub fn finished(title: Id, hours: Int = 10) -> Reported {
+  Reported { ..at(title, hours * hour), finished: true }
+}
+
+pub fn fetched(plan: Plan) -> List<Text> { plan.fetch.map(each => each.title) }
+pub fn removed(plan: Plan) -> List<Text> { plan.remove.map(each => each.title) }
+
+// Returns each title that's fetched, with the position that it starts at.
+pub fn starts(plan: Plan) -> List<(Text, Int)> {
+  plan.fetch.map(each => (each.title, Int(each.position)))
+}

@@ -4,7 +4,7 @@ import server/store
 import ./catalog { Length, Recording, Title, Volume }
 import ./check_in { Reported }
 import ./diary { Book, Diary, File, Voice, is_issue, volume_of }
-import ./helpers { Home, hour }
+import ./helpers { Home, fetched, hour, removed }
 import ./offers { Fetch }
 import ./outlook { Cause }
 import ./outlook_routes { RunningLow, Wanted }
@@ -178,7 +178,7 @@ fn Household.check_in(edit self) -> Plan {
 
 fn Household.judge(self, plan: Plan) {
   reader = @home.reader
-  expect reader.present_player().outcome.stock_seconds == @diary.stock(@home.now)
+  expect @home.last_stock() == @diary.stock(@home.now)
   expect reader.pace.needed() == @diary.need()
   expect reader.wishes == @diary.wishes
   stalled = stalls.find(reader, @home.catalog)
@@ -210,8 +210,7 @@ fn Household.judge(self, plan: Plan) {
   }
 
   expect plan.fetch.sum(fetch => @still_to_come(fetch.title, voice_of(fetch))) <= @free()
-  expect Set.of(plan.fetch.map(fetch => fetch.title) + plan.remove.map(each => each.title)).size
-    == plan.fetch.size + plan.remove.size
+  expect Set.of(fetched(plan) + removed(plan)).size == plan.fetch.size + plan.remove.size
 
   // If there's room for everything, no removal holds the books back.
   due = @due_books()
@@ -445,13 +444,13 @@ fn Household.take_step(edit self, step: Step) {
       @put_in_catalog(book)
     }
     :publish_issue(is_next_day) => {
-      if is_next_day { @home.now = @home.now + 24h }
+      if is_next_day { @home.pass(24h) }
       id = "dn{@sizes.size}"
       @home.add_issue(id, 0)
       @sizes[id] = 100
       @diary.published[id] = @home.now
     }
-    :pass(days) => @home.now = @home.now + 24h * days
+    :pass(days) => @home.pass(24h * days)
     :connect(night) => @connect(night)
     :replace_player(capacity) => @swap_player(capacity, Map())
     :bring_back_old_player => if @old_player is some((capacity, files)) {
@@ -595,7 +594,7 @@ test "a steady reader has something to hear every day for half a year, on a smal
     // It takes a few connections to learn the pace of someone who's much faster than the first
     // guess.
     expect wanted == 0 or (hours_a_day > 2 and day < 3 * days_apart)
-    house.home.now = house.home.now + 24h
+    house.home.pass(24h)
   }
 }
 
@@ -663,7 +662,7 @@ test "a steady reader is on the list the day before they run out, and not ten da
       return
     }
 
-    house.home.now = house.home.now + 24h
+    house.home.pass(24h)
   }
 
   panic("the reader never ran out")

@@ -14,7 +14,7 @@ fn issue_id(day: Day) -> Text { "dn{day}" }
 fn Home.put_issue(edit self, day: Day, recordings: [Recording]) {
   id = issue_id(day)
   if @catalog.get(id) is none { @add_issue(id, day) }
-  @catalog.put(id, Title { ..@catalog.at(id), recordings })
+  @set_recordings(id, recordings)
 }
 
 // Checks in once on a player with room for everything, and does as it's told.
@@ -30,8 +30,7 @@ fn Home.connect(edit self, edit files: Map<Text, Reported>, breaks: Bool) {
 test "whatever the library does to its issues, a subscriber gets each current one, the newest first" (
   steps: List<Step>,
 ) {
-  var home = Home(), files = Map<Text, Reported>(), recorded = Set<Day>()
-  home.reader.preferences.newspapers = ["dn"]
+  var home = Home.with_subscription(), files = Map<Text, Reported>(), recorded = Set<Day>()
   for i, step in steps {
     match step {
       :announce(day) => {

@@ -67,7 +67,7 @@ test "a reader of papers alone has run out unless they have a latest issue, or a
     id = "i{i}"
     home.add_issue(id, issue.day, issue.paper.name)
     match issue.status {
-      :unrecorded => home.catalog.put(id, Title { ..home.catalog.at(id), recordings: [] })
+      :unrecorded => home.set_recordings(id, [])
       :not_on_player => {}
       :piece => files.push(Reported { ..at(id, 0), missing_bytes: 1 })
       :whole => files.push(at(id, 0))
@@ -113,9 +113,9 @@ test "the cause is the first thing that stands between the reader and a book" {
   _ = home.check_in(0, [])
   expect home.cause() == :player_full
   _ = home.check_in(100, [])
-  home.now = home.now + 24h * 8
+  home.pass(24h * 8)
   expect home.cause() == :orders_not_confirmed
-  home.now = home.now + 1s
+  home.pass(1s)
   expect home.cause() == :not_checking_in
   home.reader.player = none
   expect home.cause() == :no_player

@@ -1,12 +1,8 @@
 import ./catalog { Recording, Title, Volume }
 import ./check_in { Reported }
-import ./helpers { Home, at, ended, finished, hour }
+import ./helpers { Home, at, by_per, fetched, finished, hour, in_series, removed, starts, unheard }
 import ./outlook
 import ./reader { Marks }
-
-fn Plan.fetched(self) -> List<Text> { @fetch.map(each => each.title) }
-fn Plan.removed(self) -> List<Text> { @remove.map(each => each.title) }
-fn Plan.starts(self) -> List<(Text, Int)> { @fetch.map(each => (each.title, Int(each.position))) }
 
 // ## Fetching. A new reader needs 20 hours, and a book has ten.
 
@@ -14,9 +10,9 @@ test "wishes are sent in order, until the reader has enough" {
   var home = Home()
   home.reader.preferences.reserve = false
   home.wish(["c", "a", "b", "d"])
-  expect home.check_in(1000, []).fetched() == ["c", "a"]
-  expect home.check_in(800, [at("c", 0), at("a", 0)]).fetched() == []
-  expect home.check_in(800, [at("c", 1), at("a", 0)]).fetched() == ["b"]
+  expect fetched(home.check_in(1000, [])) == ["c", "a"]
+  expect fetched(home.check_in(800, [at("c", 0), at("a", 0)])) == []
+  expect fetched(home.check_in(800, [at("c", 1), at("a", 0)])) == ["b"]
 }
 
 test "a book that's too large is passed over, and one that just fits is sent" {
@@ -24,8 +20,8 @@ test "a book that's too large is passed over, and one that just fits is sent" {
   home.add_book("large", bytes: 101)
   home.wish(["large", "a", "b"])
   sent = home.check_in(100, [])
-  expect sent.fetched() == ["a"] and sent.lacks_space
-  expect home.check_in(0, []).fetched() == []
+  expect fetched(sent) == ["a"] and sent.lacks_space
+  expect fetched(home.check_in(0, [])) == []
 }
 
 test "a broken download goes on, needing room only for what's missing" {
@@ -48,7 +44,7 @@ test "a player isn't sent more than a thousand titles" {
   var home = Home()
   for i in 0..999 { home.add_book("x{i}") }
   home.wish(["a", "b"])
-  expect home.check_in(1000, List.filled_by(999, i => at("x{i}", 0))).fetched() == ["a"]
+  expect fetched(home.check_in(1000, List.filled_by(999, i => at("x{i}", 0)))) == ["a"]
 }
 
 test "a player with a thousand titles completes a download, and a finished title gives way" {
@@ -56,19 +52,24 @@ test "a player with a thousand titles completes a download, and a finished title
   for i in 0..999 { home.add_book("x{i}") }
   others = List.filled_by(999, i => at("x{i}", 0))
   home.wish(["a", "b"])
-  expect home.check_in(1000, others + [Reported { ..at("a", 0), missing_bytes: 5 }]).fetched()
+  expect fetched(home.check_in(1000, others + [Reported { ..at("a", 0), missing_bytes: 5 }]))
     == ["a"]
 
   sent = home.check_in(1000, others + [finished("a")])
-  expect sent.removed() == ["a"] and sent.fetched() == [] and not sent.lacks_space
-  expect home.check_in(1000, others).fetched() == ["b"]
+  expect removed(sent) == ["a"] and fetched(sent) == [] and not sent.lacks_space
+  expect fetched(home.check_in(1000, others)) == ["b"]
+}
+
+// Both Eva and Per have recorded the book "a".
+fn Home.with_two_narrators() -> Home {
+  var home = Home()
+  by_eva = Recording { id: "r", narrator: "Eva", bytes: 100, seconds: hour }
+  home.set_recordings("a", [by_eva, by_per])
+  home
 }
 
 test "the narrator is the reader's choice, but never changes in the middle of a book" {
-  var home = Home()
-  by_eva = Recording { id: "r", narrator: "Eva", bytes: 100, seconds: hour }
-  by_per = Recording { id: "p", narrator: "Per", bytes: 70, seconds: hour }
-  home.catalog.put("a", Title { name: "a", recordings: [by_eva, by_per] })
+  var home = Home.with_two_narrators()
   home.wish(["a", "b"])
   home.reader.preferences.avoided_narrators = ["Eva"]
   expect home.check_in(1000, []).fetch
@@ -80,14 +81,11 @@ test "the narrator is the reader's choice, but never changes in the middle of a 
 }
 
 test "an unheard piece by a narrator who is now avoided gives way to another recording" {
-  var home = Home()
-  by_eva = Recording { id: "r", narrator: "Eva", bytes: 100, seconds: hour }
-  by_per = Recording { id: "p", narrator: "Per", bytes: 70, seconds: hour }
-  home.catalog.put("a", Title { name: "a", recordings: [by_eva, by_per] })
+  var home = Home.with_two_narrators()
   home.wish(["a"])
   home.reader.preferences.avoided_narrators = ["Eva"]
   sent = home.check_in(1000, [Reported { ..at("a", 0), missing_bytes: 99 }])
-  expect sent.fetched() == [] and sent.removed() == ["a"]
+  expect fetched(sent) == [] and removed(sent) == ["a"]
   expect home.check_in(1000, []).fetch[0].recording == "p"
 }
 
@@ -97,14 +95,13 @@ test "unheard books by a narrator who is now avoided stay, but don't keep others
   home.wish(["a", "b", "c"])
   home.reader.preferences.avoided_narrators = ["Eva"]
   sent = home.check_in(1000, [at("a", 0), at("b", 0)])
-  expect sent.fetched() == ["c"] and sent.removed() == []
+  expect fetched(sent) == ["c"] and removed(sent) == []
 }
 
 test "a withdrawn recording stays on the player, but a replacement gets another from its start" {
   var home = Home()
   _ = home.check_in(0, [at("a", 55)])
-  by_per = Recording { id: "p", narrator: "Per", bytes: 70, seconds: hour }
-  home.catalog.put("a", Title { name: "a", recordings: [by_per] })
+  home.set_recordings("a", [by_per])
   expect not home.check_in(1000, [at("a", 55)]).has_work()
   home.replace_player()
   expect home.check_in(1000, []).fetch
@@ -121,56 +118,46 @@ test "a player that has lost a bookmark is told it" {
 
 // ## Series
 
-// Its catalog also has "v1" to "v3", which are a series.
-fn home_with_series() -> Home {
-  var home = Home()
-  for number in 1..=3 {
-    home.add_book("v{number}", volume: Volume { series: "emigrants", number })
-  }
-
-  home
-}
-
 test "a volume waits until the ones before it have arrived, whatever the order of the wishes" {
-  var home = home_with_series()
+  var home = Home.with_series()
   home.wish(["v3", "v2", "v1"])
-  expect home.check_in(1000, []).fetched() == ["v1"]
-  expect home.check_in(1000, [Reported { ..at("v1", 0), missing_bytes: 1 }]).fetched() == ["v1"]
-  expect home.check_in(1000, [at("v1", 0)]).fetched() == ["v2"]
-  expect home.check_in(1000, [finished("v1"), at("v2", 0)]).fetched() == ["v3"]
+  expect fetched(home.check_in(1000, [])) == ["v1"]
+  expect fetched(home.check_in(1000, [Reported { ..at("v1", 0), missing_bytes: 1 }])) == ["v1"]
+  expect fetched(home.check_in(1000, [at("v1", 0)])) == ["v2"]
+  expect fetched(home.check_in(1000, [finished("v1"), at("v2", 0)])) == ["v3"]
 }
 
 test "every earlier volume counts, and one may have been read elsewhere" {
-  var home = home_with_series()
+  var home = Home.with_series()
   home.add_book("other", volume: Volume { series: "other", number: 1 })
   home.wish(["v3"])
   for id in ["v2", "other"] { home.reader.set_marks(id, Marks { is_read: true }) }
-  expect home.check_in(1000, []).fetched() == []
+  expect fetched(home.check_in(1000, [])) == []
   home.reader.set_marks("v1", Marks { is_read: true })
-  expect home.check_in(1000, []).fetched() == ["v3"]
+  expect fetched(home.check_in(1000, [])) == ["v3"]
 }
 
 test "a volume that the library lacks holds back the next, until the reader asks" {
-  var home = home_with_series()
-  home.add_book("v5", volume: Volume { series: "emigrants", number: 5 })
+  var home = Home.with_series()
+  home.add_book("v5", volume: in_series(5))
   home.wish(["v5"])
-  expect home.check_in(1000, [finished("v1"), finished("v2"), finished("v3")]).fetched() == []
+  expect fetched(home.check_in(1000, [finished("v1"), finished("v2"), finished("v3")])) == []
   home.reader.set_marks("v5", Marks { out_of_order: true })
-  expect home.check_in(1000, []).fetched() == ["v5"]
+  expect fetched(home.check_in(1000, [])) == ["v5"]
 }
 
 test "an unread volume that's to be removed holds back the next" {
-  var home = home_with_series()
+  var home = Home.with_series()
   home.wish(["v2"])
   home.reader.set_marks("v1", Marks { storage: :remove })
-  expect home.check_in(1000, [at("v1", 60)]).fetched() == []
+  expect fetched(home.check_in(1000, [at("v1", 60)])) == []
 }
 
 test "an unread volume isn't removed to make room for the next" {
-  var home = home_with_series()
+  var home = Home.with_series()
   home.wish(["v2"])
   sent = home.check_in(0, [at("v1", each(0, 60))])
-  expect sent.removed() == [] and sent.lacks_space
+  expect removed(sent) == [] and sent.lacks_space
 }
 
 // ## Removing
@@ -183,7 +170,7 @@ test "space from a removal is used only once the player has reported it" {
   expect first.fetch == [] and not first.lacks_space
   expect home.check_in(40, [finished("a")]) == first  // The removal failed.
   expect home.check_in(99, []).fetch == []            // It freed less than was expected.
-  expect home.check_in(140, []).fetched() == ["b"]
+  expect fetched(home.check_in(140, [])) == ["b"]
 }
 
 test "a removal that keeps failing doesn't hold back a download that already fits" {
@@ -193,7 +180,7 @@ test "a removal that keeps failing doesn't hold back a download that already fit
   home.reader.set_marks("a", Marks { storage: :remove })
   for _ in 0..3 {
     sent = home.check_in(100, [at("a", 0)])
-    expect sent.removed() == ["a"] and sent.fetched() == ["b"]
+    expect removed(sent) == ["a"] and fetched(sent) == ["b"]
   }
 }
 
@@ -204,25 +191,25 @@ test "a download that fits doesn't wait while room is made for a later one" {
   stuck = each(finished("a"), at("d1", 0))
   for _ in 0..3 {
     sent = home.check_in(100, [stuck])
-    expect sent.removed() == [stuck.title] and sent.fetched() == ["b"]
+    expect removed(sent) == [stuck.title] and fetched(sent) == ["b"]
   }
 }
 
 test "no more is removed than is needed, and the longest finished goes first" {
   var home = Home()
   _ = home.check_in(0, [finished("b")])
-  home.now = home.now + 24h
-  expect home.check_in(0, [finished("a"), finished("b")]).removed() == []
+  home.pass(24h)
+  expect removed(home.check_in(0, [finished("a"), finished("b")])) == []
   home.add_book("huge", bytes: 201)
   home.wish(["huge", "c"])
-  expect home.check_in(0, [finished("a"), finished("b")]).removed() == ["b"]
+  expect removed(home.check_in(0, [finished("a"), finished("b")])) == ["b"]
 }
 
 test "a finished book makes room even if its recording has been withdrawn" {
   var home = Home()
   home.record_anew("a")
   home.wish(["b"])
-  expect home.check_in(0, [finished("a")]).removed() == ["a"]
+  expect removed(home.check_in(0, [finished("a")])) == ["a"]
 }
 
 test "a later wish doesn't take the space that's being cleared for an earlier one" {
@@ -231,16 +218,16 @@ test "a later wish doesn't take the space that's being cleared for an earlier on
   home.add_book("small", bytes: 50)
   home.wish(["large", "small"])
   sent = home.check_in(50, [finished("a")])
-  expect sent.removed() == ["a"] and sent.fetched() == []
+  expect removed(sent) == ["a"] and fetched(sent) == []
 }
 
 test "a finished book goes after two weeks, even if there's room" {
   var home = Home()
   _ = home.check_in(1000, [finished("a")])
-  home.now = home.now + 24h * 14
-  expect home.check_in(1000, [finished("a")]).removed() == []
-  home.now = home.now + 1s
-  expect home.check_in(1000, [finished("a")]).removed() == ["a"]
+  home.pass(24h * 14)
+  expect removed(home.check_in(1000, [finished("a")])) == []
+  home.pass(1s)
+  expect removed(home.check_in(1000, [finished("a")])) == ["a"]
 }
 
 test "a book that's partly heard, kept, wished for or wished for again stays, however long and full" {
@@ -249,18 +236,18 @@ test "a book that's partly heard, kept, wished for or wished for again stays, ho
   _ = home.check_in(0, [at("a", 1), finished("b"), finished("d"), finished("e"), at("f", 9)])
   home.add_book("new")
   home.wish(["c", "d", "new"])
-  home.now = home.now + 24h * 3650
+  home.pass(24h * 3650)
 
   // "e" has been started again, and the player has lost its bookmark in "f".
   downloads = [at("a", 1), finished("b"), at("c", 0), finished("d"), at("e", 5), at("f", 0)]
   sent = home.check_in(0, downloads)
-  expect sent.removed() == [] and sent.lacks_space
+  expect removed(sent) == [] and sent.lacks_space
 }
 
 test "a partly heard book goes when the reader asks, and its place is remembered" {
   var home = Home()
   home.reader.set_marks("a", Marks { storage: :remove })
-  expect home.check_in(1000, [at("a", 77)]).removed() == ["a"]
+  expect removed(home.check_in(1000, [at("a", 77)])) == ["a"]
   expect home.check_in(1100, []).fetch == []
   home.wish(["a"])
   expect home.check_in(1100, []).fetch[0].position == 77
@@ -275,122 +262,114 @@ test "an unheard piece of a book goes if it's no longer wished for, or has been 
     Reported { ..at("c", 0), missing_bytes: 5 },
     Reported { ..at("d", 60), missing_bytes: 5 },
   ])
-  expect sent.removed() == ["a", "b"]
+  expect removed(sent) == ["a", "b"]
 }
 
 // ## Newspapers
 
-fn subscriber() -> Home {
-  var home = Home()
-  home.reader.preferences.newspapers = ["dn"]
-  home
-}
-
 test "a week's issues are sent, the latest before books and the others after them" {
-  var home = subscriber()
+  var home = Home.with_subscription()
   for (id, days_ago) in [("old", 8), ("mon", 7), ("sun", 1), ("next", -1), ("typo", -2)] {
     home.add_issue(id, days_ago)
   }
 
   home.add_issue("other", 0, newspaper: "dn2")
   home.wish(["a", "b", "c"])
-  expect home.check_in(1000, []).fetched() == ["next", "a", "b", "sun", "mon", "c"]
-  expect home.check_in(200, []).fetched() == ["next", "a"]
+  expect fetched(home.check_in(1000, [])) == ["next", "a", "b", "sun", "mon", "c"]
+  expect fetched(home.check_in(200, [])) == ["next", "a"]
 }
 
 test "an issue that's recorded anew while it's being downloaded still arrives" {
-  var home = subscriber()
+  var home = Home.with_subscription()
   home.add_issue("mon", 0)
   home.record_anew("mon")
-  expect home.check_in(1000, [Reported { ..at("mon", 0), missing_bytes: 5 }]).removed() == ["mon"]
+  expect removed(home.check_in(1000, [Reported { ..at("mon", 0), missing_bytes: 5 }])) == ["mon"]
   expect home.check_in(1000, []).fetch[0].recording == "p"
 }
 
 test "an issue that hasn't been recorded yet doesn't take the latest one's turn" {
-  var home = subscriber()
+  var home = Home.with_subscription()
   home.add_issue("mon", 0)
   home.add_issue("tue", -1)
-  home.catalog.put("tue", Title { ..home.catalog.at("tue"), recordings: [] })
+  home.set_recordings("tue", [])
   home.wish(["a"])
-  expect home.check_in(100, []).fetched() == ["mon"]
+  expect fetched(home.check_in(100, [])) == ["mon"]
 }
 
 test "a finished issue makes room, and isn't sent again" {
-  var home = subscriber()
+  var home = Home.with_subscription()
   home.add_issue("sun", 1)
   home.add_issue("mon", 0)
-  expect home.check_in(0, [finished("sun")]).removed() == ["sun"]
-  expect home.check_in(1000, []).fetched() == ["mon"]
+  expect removed(home.check_in(0, [finished("sun")])) == ["sun"]
+  expect fetched(home.check_in(1000, [])) == ["mon"]
 
-  home.now = home.now + 24h * 15
+  home.pass(24h * 15)
   _ = home.check_in(1000, [])
   expect home.reader.places.is_empty() and home.reader.marks.is_empty()
 }
 
 test "an unfinished issue goes when it's two weeks old, unless it's kept or still being heard" {
-  var home = subscriber()
+  var home = Home.with_subscription()
   for id in ["unheard", "dropped", "in-use", "kept"] { home.add_issue(id, 0) }
   home.reader.set_marks("kept", Marks { storage: :keep })
   home.wish(["a"])
   others = [at("unheard", 0), at("dropped", 60), at("kept", 0)]
   _ = home.check_in(0, others)
-  home.now = home.now + 24h * 14
-  expect home.check_in(0, others + [at("in-use", 60)]).removed() == []
-  home.now = home.now + 24h
-  expect home.check_in(0, others + [at("in-use", 60)]).removed() == ["unheard", "dropped"]
+  home.pass(24h * 14)
+  expect removed(home.check_in(0, others + [at("in-use", 60)])) == []
+  home.pass(24h)
+  expect removed(home.check_in(0, others + [at("in-use", 60)])) == ["unheard", "dropped"]
 }
 
 test "skipping through a paper isn't taken for a faster pace" {
-  var home = subscriber()
+  var home = Home.with_subscription()
   home.add_issue("mon", 0)
   _ = home.check_in(0, [])
-  home.now = home.now + 24h
+  home.pass(24h)
   _ = home.check_in(0, [finished("mon")])
   expect home.reader.pace.per_day() == 2 * hour
 }
 
 test "an issue that the reader had removed isn't sent again" {
-  var home = subscriber()
+  var home = Home.with_subscription()
   home.add_issue("mon", 0)
   home.reader.set_marks("mon", Marks { storage: :remove })
-  expect home.check_in(1000, []).fetched() == []
+  expect fetched(home.check_in(1000, [])) == []
 }
 
 // ## Back issues
 
 // The paper's issues are "d0", which is today's, to "d3". Each has 50 bytes.
-fn with_four_issues() -> Home {
-  var home = subscriber()
+fn Home.with_four_issues() -> Home {
+  var home = Home.with_subscription()
   for days_ago in 0..4 { home.add_issue("d{days_ago}", days_ago, bytes: 50) }
   home
 }
 
-fn unheard(ids: [Text]) -> List<Reported> { ids.map(id => at(id, 0)) }
-
 test "the oldest back issue gives way to today's paper, and doesn't push its way back" {
-  var home = with_four_issues()
+  var home = Home.with_four_issues()
   home.replace_player()
   first = home.check_in(0, unheard(["d1", "d2", "d3"]))
-  expect first.removed() == ["d3"] and first.fetched() == []
+  expect removed(first) == ["d3"] and fetched(first) == []
   second = home.check_in(50, unheard(["d1", "d2"]))
-  expect second.removed() == [] and second.fetched() == ["d0"]
+  expect removed(second) == [] and fetched(second) == ["d0"]
   expect not home.check_in(0, unheard(["d0", "d1", "d2"])).needs_report()
-  expect home.check_in(50, unheard(["d0", "d1", "d2"])).fetched() == ["d3"]
+  expect fetched(home.check_in(50, unheard(["d0", "d1", "d2"]))) == ["d3"]
 }
 
 test "back issues give way to a wish" {
-  var home = with_four_issues()
+  var home = Home.with_four_issues()
   home.replace_player()
   home.wish(["a"])
   first = home.check_in(0, unheard(["d0", "d1", "d2", "d3"]))
-  expect first.removed() == ["d3", "d2"] and first.fetched() == []
+  expect removed(first) == ["d3", "d2"] and fetched(first) == []
   second = home.check_in(100, unheard(["d0", "d1"]))
-  expect second.removed() == [] and second.fetched() == ["a"]
+  expect removed(second) == [] and fetched(second) == ["a"]
   expect not home.check_in(0, unheard(["d0", "d1", "a"])).needs_report()
 }
 
 test "a begun or kept issue doesn't give way, and no other does in vain" {
-  var home = with_four_issues()
+  var home = Home.with_four_issues()
   home.wish(["a"])
   home.reader.set_marks("d3", Marks { storage: :keep })
   expect not home.check_in(0, unheard(["d0", "d1", "d3"]) + [at("d2", 60)]).has_work()
@@ -399,17 +378,17 @@ test "a begun or kept issue doesn't give way, and no other does in vain" {
 }
 
 test "a piece of a back issue that gives way isn't completed too" {
-  var home = with_four_issues()
+  var home = Home.with_four_issues()
   home.add_book("short", bytes: 20)
   home.wish(["short"])
   piece = Reported { ..at("d3", 0), missing_bytes: 5 }
   sent = home.check_in(10, unheard(["d0", "d1", "d2"]) + [piece])
-  expect sent.removed() == ["d3"] and sent.fetched() == []
+  expect removed(sent) == ["d3"] and fetched(sent) == []
 }
 
 test "back issues give way on a player with a thousand titles, if that's enough" {
-  var home = with_four_issues()
-  (books, removed) = each((997, 1), (999, 3), (1000, 0))
+  var home = Home.with_four_issues()
+  (books, count) = each((997, 1), (999, 3), (1000, 0))
   for i in 0..books {
     home.add_book("x{i}")
     home.reader.set_marks("x{i}", Marks { storage: :keep })
@@ -418,48 +397,48 @@ test "back issues give way on a player with a thousand titles, if that's enough"
   others = List.filled_by(books, i => at("x{i}", 0))
   issues: List<Text> = ["d3", "d2", "d1"]
   first = home.check_in(1000, others + unheard(issues))
-  expect first.removed() == issues[..removed] and first.fetched() == []
-  if removed == 0 { return }
-  second = home.check_in(1000, others + unheard(issues[removed..]))
-  expect second.removed() == [] and second.fetched() == ["d0"]
+  expect removed(first) == issues[..count] and fetched(first) == []
+  if count == 0 { return }
+  second = home.check_in(1000, others + unheard(issues[count..]))
+  expect removed(second) == [] and fetched(second) == ["d0"]
 }
 
 // ## The reserve
 
 test "a reserve is one more book, unless it's turned off" {
   var home = Home.with_long_books(["a", "b", "c"])
-  expect home.check_in(1000, []).fetched() == ["a", "b"]
+  expect fetched(home.check_in(1000, [])) == ["a", "b"]
   home.reader.preferences.reserve = false
-  expect home.check_in(1000, []).fetched() == ["a"]
+  expect fetched(home.check_in(1000, [])) == ["a"]
 }
 
 test "a player with no room for a reserve isn't full" {
   var home = Home.with_long_books(["a", "b", "c"])
-  expect home.check_in(100, []).fetched() == ["a"]
+  expect fetched(home.check_in(100, [])) == ["a"]
   expect not home.check_in(0, [at("a", 0)]).needs_report()
   expect outlook.cause(home.reader, home.catalog, home.now) == :refill_due
 }
 
 test "a series is no reserve for itself, but is for another book" {
   var home = Home.with_long_books(["v1", "v2", "v3", "a", "b"])
-  expect home.check_in(1000, []).fetched() == ["v1", "a"]
-  expect home.check_in(900, [at("v1", 0)]).fetched() == ["a"]
-  expect home.check_in(800, [at("v1", 0), at("a", 0)]).fetched() == []
-  expect home.check_in(800, [at("v1", 600), at("a", 0)]).fetched() == ["v2"]
+  expect fetched(home.check_in(1000, [])) == ["v1", "a"]
+  expect fetched(home.check_in(900, [at("v1", 0)])) == ["a"]
+  expect fetched(home.check_in(800, [at("v1", 0), at("a", 0)])) == []
+  expect fetched(home.check_in(800, [at("v1", 600), at("a", 0)])) == ["v2"]
 }
 
 test "a reserve allows for giving up all of a series' volumes" {
   var home = Home.with_long_books(["v1", "v2", "v3", "e", "f", "a"])
-  expect home.check_in(1000, unheard(["v1", "v2", "v3"])).fetched() == ["e", "f"]
+  expect fetched(home.check_in(1000, unheard(["v1", "v2", "v3"]))) == ["e", "f"]
 }
 
 test "a finished title gives way to a reserve, which counts as stock once it has room set aside" {
   var home = Home.with_long_books(["a", "b"])
   first = home.check_in(0, [at("a", 0), finished("e")])
-  expect first.removed() == ["e"] and first.fetched() == []
-  expect home.check_in(100, [at("a", 0)]).fetched() == ["b"]
+  expect removed(first) == ["e"] and fetched(first) == []
+  expect fetched(home.check_in(100, [at("a", 0)])) == ["b"]
   home.wish(["c"])
-  expect home.check_in(0, [at("a", 0), finished("e"), finished("f")]).removed() == ["e"]
+  expect removed(home.check_in(0, [at("a", 0), finished("e"), finished("f")])) == ["e"]
 }
 
 test "back issues don't give way to a reserve, and are sent before it" {
@@ -467,42 +446,33 @@ test "back issues don't give way to a reserve, and are sent before it" {
   home.reader.preferences.newspapers = ["dn"]
   for days_ago in 0..3 { home.add_issue("d{days_ago}", days_ago, bytes: 50) }
   expect not home.check_in(0, unheard(["a", "d0", "d1", "d2"])).needs_report()
-  expect home.check_in(1000, []).fetched() == ["d0", "a", "d1", "d2", "b"]
+  expect fetched(home.check_in(1000, [])) == ["d0", "a", "d1", "d2", "b"]
 }
 
 test "a reserve that's too large is passed over for the next wish" {
   var home = Home.with_long_books(["a", "b", "c"])
   home.add_book("b", bytes: 101)
-  expect home.check_in(200, []).fetched() == ["a", "c"]
+  expect fetched(home.check_in(200, [])) == ["a", "c"]
 }
 
 // ## Unwanted books
 
-// The reader has no reserve, and the catalog also has "big", which is twice as large as the rest.
-fn wishing_for(wishes: [Str]) -> Home {
-  var home = Home.with_long_books([])
-  home.add_book("big", bytes: 200, hours: 20)
-  home.wish(wishes)
-  home.reader.preferences.reserve = false
-  home
-}
-
 test "a book whose wish is dropped makes room, keeps its marks and can be wished for again" {
-  var home = wishing_for(["a", "b"])
+  var home = Home.without_reserve(["a", "b"])
   marks = each(Marks {}, Marks { is_read: true, out_of_order: true })
   home.reader.set_marks("a", marks)
   expect not home.check_in(0, [at("a", 0)]).needs_report()
   home.reader.drop_wish("a")
   sent = home.check_in(0, [at("a", 0)])
   expect sent.remove == [Bookmark { title: "a", recording: "r", position: 0 }] and sent.fetch == []
-  expect home.check_in(100, []).fetched() == ["b"]
+  expect fetched(home.check_in(100, [])) == ["b"]
   expect home.reader.marks_on("a") == marks and home.reader.wishes == ["b"]
   expect home.reader.add_wish("a", true)
-  expect home.check_in(100, []).fetched() == ["a"]
+  expect fetched(home.check_in(100, [])) == ["a"]
 }
 
 test "an unwanted book stays while its room isn't needed, however long" {
-  var home = wishing_for([])
+  var home = Home.without_reserve([])
   for days in [0, 60] {
     home.pass(24h * days)
     expect not home.check_in(0, [at("a", 0)]).needs_report()
@@ -510,25 +480,27 @@ test "an unwanted book stays while its room isn't needed, however long" {
 
   home.wish(["b"])
   sent = home.check_in(100, [at("a", 0)])
-  expect sent.fetched() == ["b"] and sent.remove == []
+  expect fetched(sent) == ["b"] and sent.remove == []
 }
 
 test "a finished title goes before an unwanted book, and the largest of those first, then by id" {
-  expect wishing_for(["d"]).check_in(0, unheard(["a", "big"]) + [ended("c")]).removed() == ["c"]
-  expect wishing_for(["d"]).check_in(0, unheard(["a", "big"])).removed() == ["big"]
-  expect wishing_for(["d"]).check_in(0, unheard(["b", "a"])).removed() == ["a"]
+  expect removed(
+    Home.without_reserve(["d"]).check_in(0, unheard(["a", "big"]) + [finished("c", hours: 20)])
+  ) == ["c"]
+  expect removed(Home.without_reserve(["d"]).check_in(0, unheard(["a", "big"]))) == ["big"]
+  expect removed(Home.without_reserve(["d"]).check_in(0, unheard(["b", "a"]))) == ["a"]
 }
 
 test "unwanted books go only if that makes enough room" {
-  var home = wishing_for(["big"])
+  var home = Home.without_reserve(["big"])
   expect not home.check_in(0, [at("a", 0)]).needs_report()
   expect outlook.runs_out_at(home.reader) == home.now
   expect outlook.cause(home.reader, home.catalog, home.now) == :player_full
-  expect home.check_in(0, unheard(["a", "b"])).removed() == ["a", "b"]
+  expect removed(home.check_in(0, unheard(["a", "b"]))) == ["a", "b"]
 }
 
 test "a book that's kept, or has a bookmark or a saved place, isn't unwanted" {
-  var home = wishing_for(["d"])
+  var home = Home.without_reserve(["d"])
   home.reader.set_marks("b", Marks { storage: :keep })
   expect not home.check_in(0, [at("a", 600), at("b", 0)]).needs_report()
   sent = home.check_in(0, unheard(["a", "b"]))
@@ -537,59 +509,59 @@ test "a book that's kept, or has a bookmark or a saved place, isn't unwanted" {
 }
 
 test "a second-hand player's unheard book gives way at its first check-in" {
-  var home = wishing_for(["d"])
+  var home = Home.without_reserve(["d"])
   home.replace_player()
-  expect home.check_in(0, [at("a", 600), at("b", 0)]).removed() == ["b"]
+  expect removed(home.check_in(0, [at("a", 600), at("b", 0)])) == ["b"]
 }
 
 test "an unwanted book goes before a back issue" {
-  var home = wishing_for([])
+  var home = Home.without_reserve([])
   home.reader.preferences.newspapers = ["dn"]
   for days_ago in 0..3 { home.add_issue("d{days_ago}", days_ago, bytes: 50) }
-  expect home.check_in(0, unheard(["a", "d1", "d2"])).removed() == ["a"]
-  expect home.check_in(100, unheard(["d1", "d2"])).fetched() == ["d0"]
+  expect removed(home.check_in(0, unheard(["a", "d1", "d2"]))) == ["a"]
+  expect fetched(home.check_in(100, unheard(["d1", "d2"]))) == ["d0"]
 }
 
 test "an unwanted book gives way to a reserve" {
-  var home = wishing_for(["a", "b"])
+  var home = Home.without_reserve(["a", "b"])
   expect not home.check_in(0, unheard(["a", "c"])).needs_report()
   home.reader.preferences.reserve = true
-  expect home.check_in(0, unheard(["a", "c"])).removed() == ["c"]
-  expect home.check_in(100, [at("a", 0)]).fetched() == ["b"]
+  expect removed(home.check_in(0, unheard(["a", "c"]))) == ["c"]
+  expect fetched(home.check_in(100, [at("a", 0)])) == ["b"]
 }
 
 test "an unwanted book of unknown size counts as 0, and one outside the catalog is left alone" {
-  var home = wishing_for(["d"])
+  var home = Home.without_reserve(["d"])
   odd = [Reported { ..at("a", 0), recording: "home-made" }, at("unlisted", 0)]
   expect not home.check_in(0, odd).needs_report()
   home.record_anew("b")  // A withdrawn recording's size is still known.
-  expect home.check_in(0, odd + [at("b", 0)]).removed() == ["b"]
+  expect removed(home.check_in(0, odd + [at("b", 0)])) == ["b"]
 }
 
 test "an unwanted book gives way on a player with a thousand titles" {
-  var home = wishing_for(["d"])
+  var home = Home.without_reserve(["d"])
   for i in 0..999 { home.add_book("x{i}") }
   others = List.filled_by(999, i => at("x{i}", 0))
   sent = home.check_in(1000, others + [at("big", 0)])
-  expect sent.removed() == ["big"] and sent.fetched() == []
-  expect home.check_in(1200, others).fetched() == ["d"]
+  expect removed(sent) == ["big"] and fetched(sent) == []
+  expect fetched(home.check_in(1200, others)) == ["d"]
 }
 
 // ## Unwanted volumes
 
 test "an unwanted volume gives way to another book" {
-  expect wishing_for(["d"]).check_in(0, [at("v1", 0)]).removed() == ["v1"]
-  expect wishing_for(["v1"]).check_in(0, [at("v2", 0)]).removed() == ["v2"]
+  expect removed(Home.without_reserve(["d"]).check_in(0, [at("v1", 0)])) == ["v1"]
+  expect removed(Home.without_reserve(["v1"]).check_in(0, [at("v2", 0)])) == ["v2"]
 }
 
 test "an unwanted volume stays while the next one arrives, and until that's begun" {
   var home = Home.with_long_books(["v2", "a"])
   first = home.check_in(100, [at("v1", 0)])
-  expect first.fetched() == ["v2"] and first.remove == []
+  expect fetched(first) == ["v2"] and first.remove == []
   rest = home.check_in(50, [at("v1", 0), Reported { ..at("v2", 0), missing_bytes: 50 }])
   expect rest == Plan { fetch: [Fetch { title: "v2", recording: "r", bytes: 50, position: 0 }] }
   expect not home.check_in(0, unheard(["v1", "v2"])).needs_report()
-  expect home.check_in(0, [at("v1", 0), at("v2", 600)]).removed() == ["v1"]
+  expect removed(home.check_in(0, [at("v1", 0), at("v2", 600)])) == ["v1"]
 }
 
 test "a volume whose wish is dropped stays for the next, until it's read, removed or not needed" {
@@ -605,22 +577,22 @@ test "a volume whose wish is dropped stays for the next, until it's read, remove
   )
   home.reader.set_marks(id, marks)
   sent = home.check_in(0, files)
-  expect sent.removed() == ["v1"] and sent.fetch == []
+  expect removed(sent) == ["v1"] and sent.fetch == []
 }
 
 test "an unwanted volume lets the next one follow, and a smaller book gives way in its place" {
-  var home = wishing_for(["v3"])
+  var home = Home.without_reserve(["v3"])
   home.add_book("a", bytes: 99)
   files = unheard(["v1", "v2", "a"])
   expect not home.check_in(0, files).has_work()
-  expect home.check_in(1, files).removed() == ["a"]
+  expect removed(home.check_in(1, files)) == ["a"]
   sent = home.check_in(100, unheard(["v1", "v2"]))
-  expect sent.fetched() == ["v3"] and sent.remove == []
+  expect fetched(sent) == ["v3"] and sent.remove == []
 }
 
 test "an unwanted volume gives way to the next only if that could follow without it" {
-  var home = wishing_for(["v2"])
-  home.add_book("x1", volume: Volume { series: "a", number: 1 })
+  var home = Home.without_reserve(["v2"])
+  home.add_book("x1", volume: in_series(1))
   var files = unheard(["v1"])
   expect not home.check_in(0, files).has_work()
   match each(0..4) {
@@ -630,11 +602,11 @@ test "an unwanted volume gives way to the next only if that could follow without
     else => files.push(at("x1", 0))
   }
 
-  expect home.check_in(0, files).removed() == ["v1"]
+  expect removed(home.check_in(0, files)) == ["v1"]
 }
 
 test "an unwanted volume stays while the next is sent or has room set aside" {
-  var home = wishing_for(["v2", "d"])
+  var home = Home.without_reserve(["v2", "d"])
   if each(true, false) {
     home.reader.preferences.reserve = true
   } else {
@@ -642,115 +614,116 @@ test "an unwanted volume stays while the next is sent or has room set aside" {
   }
 
   sent = home.check_in(100, [at("v1", 0)])
-  expect sent.fetched() == ["v2"] and sent.remove == []
-  expect home.check_in(0, [at("v1", 0), finished("e")]).removed() == ["e"]
+  expect fetched(sent) == ["v2"] and sent.remove == []
+  expect removed(home.check_in(0, [at("v1", 0), finished("e")])) == ["e"]
 }
 
 test "an unwanted volume that two wishes follow doesn't keep another book from giving way" {
-  var home = wishing_for([])
-  for id in ["x2", "y2"] { home.add_book(id, volume: Volume { series: "a", number: 2 }) }
+  var home = Home.without_reserve([])
+  for id in ["x2", "y2"] { home.add_book(id, volume: in_series(2)) }
   home.wish(["x2", "y2"])
   sent = home.check_in(100, unheard(["v1", "a"]))
-  expect sent.fetched() == ["x2"] and sent.removed() == ["a"]
+  expect fetched(sent) == ["x2"] and removed(sent) == ["a"]
 }
 
 test "a volume waits once the one before it has given way to an earlier wish" {
-  var home = wishing_for(["big", "v2"])
-  home.add_book("v1", bytes: 300, volume: Volume { series: "a", number: 1 })
+  var home = Home.without_reserve(["big", "v2"])
+  home.add_book("v1", bytes: 300, volume: in_series(1))
   home.reader.preferences.reserve = true
   home.add_book("big", bytes: 200, hours: each(1, 20))  // So "v2" is due, or is a reserve.
   sent = home.check_in(100, [at("v1", 0)])
-  expect sent.removed() == ["v1"] and sent.fetch == []
-  expect home.check_in(400, []).fetched() == ["big"]
+  expect removed(sent) == ["v1"] and sent.fetch == []
+  expect fetched(home.check_in(400, [])) == ["big"]
   expect offers.of_wishes(home.reader, home.catalog)[1] == :after_volume(1)
 }
 
 // ## Space that's set aside
 
 test "a later wish waits, and has room made for it, if an earlier one needs the free space" {
-  var home = wishing_for(["short", "b"])
+  var home = Home.without_reserve(["short", "b"])
   home.add_book("short", bytes: 200)
   sent = home.check_in(100, unheard(["a", "c"]))
-  expect sent.removed() == ["a", "c"] and sent.fetch == []
-  expect home.check_in(300, []).fetched() == ["short", "b"]
+  expect removed(sent) == ["a", "c"] and sent.fetch == []
+  expect fetched(home.check_in(300, [])) == ["short", "b"]
 }
 
 test "a reserve waits too if an earlier wish needs the free space, even if a removal fails" {
-  var home = wishing_for(["big", "b"])
+  var home = Home.without_reserve(["big", "b"])
   home.reader.preferences.reserve = true
   first = home.check_in(100, unheard(["a", "c"]))
-  expect first.removed() == ["a", "c"] and first.fetch == []
+  expect removed(first) == ["a", "c"] and first.fetch == []
   second = home.check_in(200, [at("c", 0)])
-  expect second.removed() == ["c"] and second.fetched() == ["big"]
+  expect removed(second) == ["c"] and fetched(second) == ["big"]
 }
 
 test "a later wish is sent at once if no earlier one needs the free space" {
-  var home = wishing_for(["short", "b"])
+  var home = Home.without_reserve(["short", "b"])
   home.add_book("short", bytes: 200)
   home.reader.preferences.reserve = true
   sent = home.check_in(100, [at("big", 0)])
-  expect sent.removed() == ["big"] and sent.fetched() == ["b"]
-  expect home.check_in(200, [at("b", 0)]).fetched() == ["short"]
+  expect removed(sent) == ["big"] and fetched(sent) == ["b"]
+  expect fetched(home.check_in(200, [at("b", 0)])) == ["short"]
 }
 
 test "a player's thousandth title is kept for a wish that needs the free space" {
-  var home = wishing_for(["a", "b", "tiny"])
+  var home = Home.without_reserve(["a", "b", "tiny"])
   for id in ["tiny", "e"] { home.add_book(id, bytes: 1) }
   for id in ["a", "b"] { home.add_book(id, hours: 1) }
   for i in 0..997 { home.add_book("x{i}") }
   begun = List.filled_by(997, i => at("x{i}", 10 * hour))
   first = home.check_in(1, begun + unheard(["big", "e"]))
-  expect first.removed() == ["big", "e"] and first.fetch == []
-  expect home.check_in(201, begun + [at("e", 0)]).fetched() == ["a", "b"]
+  expect removed(first) == ["big", "e"] and first.fetch == []
+  expect fetched(home.check_in(201, begun + [at("e", 0)])) == ["a", "b"]
 }
 
 // ## Finished books that are wished for again
 
 test "a book that's heard right through again leaves the wish list, and makes room" {
-  var home = wishing_for(["a"])
-  _ = home.check_in(0, [ended("a")])
+  var home = Home.without_reserve(["a"])
+  _ = home.check_in(0, [finished("a", hours: 20)])
   home.wish(["a", "b"])
-  expect not home.check_in(0, [ended("a")]).needs_report() and home.reader.wishes == ["a", "b"]
+  expect not home.check_in(0, [finished("a", hours: 20)]).needs_report()
+    and home.reader.wishes == ["a", "b"]
   _ = home.check_in(0, [at("a", 0)])
-  expect home.check_in(0, [ended("a")]).remove
+  expect home.check_in(0, [finished("a", hours: 20)]).remove
     == [Bookmark { title: "a", recording: "r", position: 72_000 }]
   expect home.reader.wishes == ["b"]
   home.replace_player()
-  expect home.check_in(100, []).fetched() == ["b"]
+  expect fetched(home.check_in(100, [])) == ["b"]
 }
 
 test "a kept book that's restored and heard right through is read, and isn't skipped" {
-  var home = wishing_for(["a"])
+  var home = Home.without_reserve(["a"])
   home.reader.set_marks("a", Marks { storage: :keep })
-  _ = home.check_in(0, [ended("a")])
+  _ = home.check_in(0, [finished("a", hours: 20)])
   home.reader.set_marks("a", Marks { storage: :keep, is_read: false })
   home.wish(["a", "b"])
   home.replace_player()
-  expect home.check_in(100, []).starts() == [("a", 0)]
+  expect starts(home.check_in(100, [])) == [("a", 0)]
   if each(true, false) { _ = home.check_in(0, unheard(["a", "b"])) }
-  expect not home.check_in(0, [ended("a"), at("b", 600)]).needs_report()
+  expect not home.check_in(0, [finished("a", hours: 20), at("b", 600)]).needs_report()
   expect home.reader.marks_on("a").is_read and home.reader.wishes == ["b"]
   expect stalls.find(home.reader, home.catalog).is_empty()
 }
 
 test "hearing a book right through again adds to the pace, and skips an earlier wish" {
-  var home = wishing_for([])
-  _ = home.check_in(0, [ended("a")])
+  var home = Home.without_reserve([])
+  _ = home.check_in(0, [finished("a", hours: 20)])
   home.replace_player()  // This leaves the first hearing out of the pace.
   home.wish(["b", "a"])
   _ = home.check_in(0, unheard(["a", "b"]))
   home.pass(24h)
-  _ = home.check_in(0, [ended("a"), at("b", 0)])
+  _ = home.check_in(0, [finished("a", hours: 20), at("b", 0)])
   expect home.reader.pace.per_day() == 15_300 and home.reader.skipped.keys() == ["b"]
 }
 
 test "mistyping a finished book's length, and putting it back, changes nothing" {
-  var home = wishing_for(["c"])
-  _ = home.check_in(0, [ended("c")])
+  var home = Home.without_reserve(["c"])
+  _ = home.check_in(0, [finished("c", hours: 20)])
   home.wish(["b", "c"])
   for length in [72_000, 72_300, 72_000] {
     home.set_length("c", length)
-    expect not home.check_in(0, [at("b", 0), ended("c")]).needs_report()
+    expect not home.check_in(0, [at("b", 0), finished("c", hours: 20)]).needs_report()
     expect home.reader.has_finished("c") and home.reader.wishes == ["b", "c"]
     expect stalls.find(home.reader, home.catalog).is_empty() and home.last_stock() == 72_000
   }
@@ -768,67 +741,67 @@ test "a mistyped length doesn't start the 14 days again, even for an issue or so
     home.pass(24h * 7 + 1s)
   }
 
-  expect home.check_in(0, files).removed() == ["a", "b", "mon"]
+  expect removed(home.check_in(0, files)) == ["a", "b", "mon"]
 }
 
 test "correcting a length finishes a book that didn't yet count as finished" {
-  var home = wishing_for(["c"])
+  var home = Home.without_reserve(["c"])
   home.set_length("c", 72_300)
-  _ = home.check_in(0, [ended("c")])
+  _ = home.check_in(0, [finished("c", hours: 20)])
   expect home.reader.wishes == ["c"] and not home.reader.marks_on("c").is_read
   home.set_length("c", 72_000)
-  _ = home.check_in(0, [ended("c")])
+  _ = home.check_in(0, [finished("c", hours: 20)])
   expect home.reader.wishes == [] and home.reader.marks_on("c").is_read
 }
 
 // ## Restoring
 
 test "a replacement gets what's being heard, the paper, wishes, what's kept and what's laid aside" {
-  var home = subscriber()
+  var home = Home.with_subscription()
   home.wish(["a", "e"])
   home.reader.set_marks("d", Marks { storage: :keep })
   _ = home.check_in(0, [at("a", 11)])
-  home.now = home.now + 24h * 40
+  home.pass(24h * 40)
   home.add_issue("mon", 0)
   _ = home.check_in(0, [at("a", 11), at("b", 22), finished("d"), finished("f")])
-  home.now = home.now + 24h
+  home.pass(24h)
   _ = home.check_in(0, [at("a", 11), at("b", 22), at("c", 9 * hour), finished("d"), finished("f")])
 
   home.replace_player()
-  expect home.check_in(1000, []).fetch.map(each => (each.title, Int(each.position)))
+  expect starts(home.check_in(1000, []))
     == [("c", 9 * hour), ("b", 22), ("mon", 0), ("e", 0), ("d", 0), ("a", 11)]
 
   // On a smaller player, the rest wait for room.
   home.replace_player()
-  expect home.check_in(250, []).fetched() == ["c", "b"]
+  expect fetched(home.check_in(250, [])) == ["c", "b"]
 }
 
 test "a book that's marked to keep just as it's being removed comes back" {
   var home = Home()
   home.wish(["b"])
-  expect home.check_in(0, [finished("a")]).removed() == ["a"]
+  expect removed(home.check_in(0, [finished("a")])) == ["a"]
   home.reader.set_marks("a", Marks { storage: :keep })
-  expect home.check_in(200, []).fetched() == ["b", "a"]
+  expect fetched(home.check_in(200, [])) == ["b", "a"]
 }
 
 test "a replacement gets a series in order too, apart from the volumes that are begun" {
-  var home = home_with_series()
+  var home = Home.with_series()
   home.wish(["v3"])
   _ = home.check_in(0, [at("v1", 50), at("v2", 60)])
   home.replace_player()
-  expect home.check_in(1000, []).fetched() == ["v1", "v2"]
-  expect home.check_in(900, [at("v1", 50)]).fetched() == ["v2"]
-  expect home.check_in(800, [at("v1", 50), at("v2", 60)]).fetched() == ["v3"]
+  expect fetched(home.check_in(1000, [])) == ["v1", "v2"]
+  expect fetched(home.check_in(900, [at("v1", 50)])) == ["v2"]
+  expect fetched(home.check_in(800, [at("v1", 50), at("v2", 60)])) == ["v3"]
 }
 
 test "a begun volume comes back without the one before it, and the next still waits" {
-  var home = home_with_series()
+  var home = Home.with_series()
   home.wish(["v1", "v2", "v3"])
   _ = home.check_in(0, [at("v1", 0)])
   _ = home.check_in(0, [at("v1", 35_000), at("v2", 9000)])
   home.reader.set_marks("v1", Marks { storage: :remove })
   home.replace_player()
-  expect home.check_in(1000, []).starts() == [("v2", 9000)]
+  expect starts(home.check_in(1000, [])) == [("v2", 9000)]
   expect not home.check_in(900, [at("v2", 9000)]).needs_report()
   expect home.reader.wishes == ["v2", "v3"] and home.reader.marks.keys() == ["v1"]
   expect offers.of_wishes(home.reader, home.catalog)[1] == :after_volume(1)
@@ -836,7 +809,7 @@ test "a begun volume comes back without the one before it, and the next still wa
 
 test "a volume that's finished and kept comes back, but not one that's only one of those" {
   (is_finished, is_kept) = (each(false, true), each(false, true))
-  var home = home_with_series()
+  var home = Home.with_series()
   _ = home.check_in(0, [if is_finished { finished("v2") } else { at("v2", 0) }])
   if each(false, true) { _ = home.check_in(0, []) }  // Its place is forgotten before it's marked.
   if is_kept {
@@ -845,16 +818,16 @@ test "a volume that's finished and kept comes back, but not one that's only one 
 
   home.wish(["v2", "v3"])
   home.replace_player()
-  expect home.check_in(1000, []).fetched() == if is_finished and is_kept { ["v2"] } else { [] }
+  expect fetched(home.check_in(1000, [])) == if is_finished and is_kept { ["v2"] } else { [] }
 }
 
 test "someone else's bookmark in a volume isn't asking for it, even if it's kept" {
-  var home = home_with_series()
+  var home = Home.with_series()
   home.reader.set_marks("v2", Marks { storage: :keep })
   home.replace_player()
   _ = home.check_in(0, [each(at("v2", 600), finished("v2"))])
   home.replace_player()
-  expect home.check_in(1000, []).fetched() == []
+  expect fetched(home.check_in(1000, [])) == []
 }
 
 // ## Second-hand players
@@ -878,7 +851,7 @@ test "someone else's word that a book is finished doesn't end it for the reader"
   }
 
   _ = home.check_in(0, [at("a", 9000)])
-  expect home.check_in(0, [finished("a")]).removed() == ["a"]
+  expect removed(home.check_in(0, [finished("a")])) == ["a"]
   expect home.reader.marks_on("a").is_read
 }
 
@@ -892,31 +865,26 @@ test "someone else's later bookmark doesn't move the reader's place" {
 }
 
 test "someone else's partly heard books stay, but are begun only once their bookmarks move" {
-  var home = home_with_series()
+  var home = Home.with_series()
   home.replace_player()
   home.wish(["v1"])
   for _ in 0..2 {
     sent = home.check_in(100, [at("a", 600), at("b", 600), at("c", 600)])
-    expect sent.fetched() == ["v1"] and sent.removed() == []
+    expect fetched(sent) == ["v1"] and removed(sent) == []
   }
 
   _ = home.check_in(0, [at("a", 900), at("b", 600), at("c", 600), at("v1", 0)])
   home.replace_player()
-  expect home.check_in(1000, []).starts() == [("a", 900), ("v1", 0)]
+  expect starts(home.check_in(1000, [])) == [("a", 900), ("v1", 0)]
 }
 
 test "a copy in another recording holds back the reader's own, until it's removed and wished for" {
   var home = replaced_partway(["a"])
-  by_per = Recording { id: "p", narrator: "Per", bytes: 70, seconds: hour }
-  home.catalog.put("a", Title {
-    name: "a",
-    recordings: [by_per, home.catalog.at("a").recordings[0]],
-  })
-
+  home.set_recordings("a", [by_per, home.catalog.at("a").recordings[0]])
   other = Reported { ..at("a", each(0, 600)), recording: "p" }
   expect not home.check_in(1000, [other]).needs_report()
   home.reader.set_marks("a", Marks { storage: :remove })
-  expect home.check_in(1000, [other]).removed() == ["a"]
+  expect removed(home.check_in(1000, [other])) == ["a"]
   expect not home.check_in(1000, []).has_work()
   home.wish(["a"])
   expect home.check_in(1000, []).fetch
@@ -924,11 +892,11 @@ test "a copy in another recording holds back the reader's own, until it's remove
 }
 
 test "a volume that someone else finished is still to be read" {
-  var home = home_with_series()
+  var home = Home.with_series()
   home.replace_player()
   home.wish(["v1", "v2"])
   for _ in 0..2 { expect not home.check_in(0, [finished("v1")]).has_work() }
-  expect home.check_in(1000, []).starts() == [("v1", 0)]
+  expect starts(home.check_in(1000, [])) == [("v1", 0)]
   expect not home.reader.marks_on("v1").is_read
   expect offers.of_wishes(home.reader, home.catalog)[1] == :after_volume(1)
 
@@ -938,17 +906,17 @@ test "a volume that someone else finished is still to be read" {
 }
 
 test "a volume that someone else finished lets the next one follow only if it's staying" {
-  var home = home_with_series()
+  var home = Home.with_series()
   home.replace_player()
   home.wish(["v2"])
-  expect home.check_in(1000, [finished("v1")]).fetched() == []
+  expect fetched(home.check_in(1000, [finished("v1")])) == []
   if each(true, false) {
     home.wish(["v1"])
   } else {
     home.reader.set_marks("v1", Marks { storage: :keep })
   }
 
-  expect home.check_in(1000, [finished("v1")]).fetched() == ["v2"]
+  expect fetched(home.check_in(1000, [finished("v1")])) == ["v2"]
 }
 
 test "a book that someone else finished gives way, or goes two weeks after the first check-in" {
@@ -957,11 +925,11 @@ test "a book that someone else finished gives way, or goes two weeks after the f
   downloads = [finished("a"), at("b", 600)]
   _ = home.check_in(1000, downloads)
   home.wish(["c", "d"])
-  home.now = home.now + 24h * 14
-  expect home.check_in(0, downloads).removed() == ["a"]
-  expect home.check_in(1000, downloads).removed() == []
-  home.now = home.now + 1s
-  expect home.check_in(1000, downloads).removed() == ["a"]
+  home.pass(24h * 14)
+  expect removed(home.check_in(0, downloads)) == ["a"]
+  expect removed(home.check_in(1000, downloads)) == []
+  home.pass(1s)
+  expect removed(home.check_in(1000, downloads)) == ["a"]
   expect home.reader.places.is_empty() and home.reader.marks.is_empty()
 }
 
@@ -993,8 +961,8 @@ test "near its limit, a player ends up with all that there's room for, and no mo
 
   for _ in 0..2 {
     sent = home.check_in(1000, files)
-    files.retain(file => not (sent.removed() + sent.fetched()).has(file.title))
-    files.extend(sent.fetched().map(id => at(id, 0)))
+    files.retain(file => not (removed(sent) + fetched(sent)).has(file.title))
+    files.extend(fetched(sent).map(id => at(id, 0)))
     expect files.size + sent.remove.size <= 1000  // It fits even if every removal fails.
   }
 

@@ -1,10 +1,7 @@
 import ./check_in { Reported }
-import ./helpers { Home, at, ended }
+import ./helpers { Home, at, fetched, finished }
 import ./offers
-import ./planner { Plan }
 import ./reader { Marks, Player }
-
-fn Plan.fetched(self) -> List<Text> { @fetch.map(each => each.title) }
 
 fn Home.stalled(self) -> List<Text> {
   find(@reader, @catalog).map((id, reason) => "{id} {reason.name}").sorted()
@@ -22,7 +19,7 @@ test "a book is stopped once a check-in shows no move for over six days, until i
   expect home.stalled() == []
 
   sent = home.check_in(1000, [at("a", 1200)])
-  expect sent.fetched() == ["b"] and sent.remove == []
+  expect fetched(sent) == ["b"] and sent.remove == []
   expect home.stalled() == ["a stopped"] and home.last_stock() == 0
 
   _ = home.check_in(900, [at("a", 1260), at("b", 0)])
@@ -35,7 +32,7 @@ test "an issue, a finished book and one that's to be removed aren't stopped" {
   home.reader.set_marks("b", Marks { storage: :remove })
   home.reader.set_marks("c", Marks { storage: :keep })
   for _ in 0..2 {
-    _ = home.check_in(0, [at("mon", 60), ended("a"), at("b", 60), at("c", 60)])
+    _ = home.check_in(0, [at("mon", 60), finished("a", hours: 20), at("b", 60), at("c", 60)])
     home.pass(24h * 7)
   }
 
@@ -65,7 +62,7 @@ test "a skipped book isn't stock, and a replacement gets it late and still skipp
   expect home.stalled() == ["a skipped"] and home.last_stock() == 71_400
   home.replace_player()
   sent = home.check_in(1000, [])
-  expect sent.fetched() == ["b", "c", "a", "d"] and sent.fetch[0].position == 600
+  expect fetched(sent) == ["b", "c", "a", "d"] and sent.fetch[0].position == 600
   _ = home.check_in(600, sent.fetch.map(each => at(each.title, each.position)))
   expect home.stalled() == ["a skipped"]
 }
@@ -74,14 +71,14 @@ test "a book is skipped until it's begun, or its wish is dropped or made again" 
   var home = skipping_a()
   match each(0..5) {
     0 => _ = home.check_in(0, [at("a", 1)])
-    1 => _ = home.check_in(0, [ended("a")])
+    1 => _ = home.check_in(0, [finished("a", hours: 20)])
     2 => home.reader.drop_wish("a")
     3 => home.reader.set_marks("a", Marks { storage: :remove })
     else => {
       expect home.reader.add_wish("a", each(false, true))
 
       // Going on with the later wish, even to its end, doesn't skip it again.
-      _ = home.check_in(0, [at("a", 0), each(at("b", 900), ended("b"))])
+      _ = home.check_in(0, [at("a", 0), each(at("b", 900), finished("b", hours: 20))])
     }
   }
 
@@ -96,14 +93,14 @@ test "only an earlier wish that was whole on the player, and is still unstarted,
     at("e", 0),
     at("f", 0),
   ])
-  later = each(at("d", 1), ended("d"))
+  later = each(at("d", 1), finished("d", hours: 20))
   _ = home.check_in(0, [at("a", 0), at("b", 0), at("c", 0), at("e", 1), later, at("f", 0)])
   expect home.stalled() == ["a skipped"]
 }
 
 test "a later wish that's heard right through skips a book, though it leaves the list" {
   var home = Home.with_long_books(["a", "b"])
-  for later in [at("b", 0), ended("b")] { _ = home.check_in(0, [at("a", 0), later]) }
+  for later in [at("b", 0), finished("b", hours: 20)] { _ = home.check_in(0, [at("a", 0), later]) }
   expect home.stalled() == ["a skipped"] and home.reader.wishes == ["a"]
 }
 
@@ -122,7 +119,7 @@ test "a skipped book comes after what's laid aside, even if it's kept" {
   home.reader.drop_wish("d")
   home.pass(24h * 31)
   home.replace_player()
-  expect home.check_in(1000, []).fetched() == ["c", "b", "a"]
+  expect fetched(home.check_in(1000, [])) == ["c", "b", "a"]
 }
 
 // ## After a stalled volume
@@ -131,15 +128,15 @@ test "a stopped volume holds back its series, until a new player gives it six mo
   var home = Home.with_long_books(["v1", "v2", "v3", "a"])
   _ = home.check_in(0, [at("v1", 1200), at("v2", 0)])
   home.pass(24h * 7)
-  expect home.check_in(1000, [at("v1", 1200), at("v2", 0)]).fetched() == ["a"]
+  expect fetched(home.check_in(1000, [at("v1", 1200), at("v2", 0)])) == ["a"]
   expect home.stalled() == ["v1 stopped", "v2 after_volume", "v3 after_volume"]
   expect home.last_stock() == 0
   expect offers.of_wishes(home.reader, home.catalog)[2] == :after_volume(1)
 
   home.replace_player()
   sent = home.check_in(1000, [])
-  expect sent.fetched() == ["v1", "a"] and sent.fetch[0].position == 1200
-  expect home.check_in(800, [at("v1", 1200), at("a", 0)]).fetched() == ["v2"]
+  expect fetched(sent) == ["v1", "a"] and sent.fetch[0].position == 1200
+  expect fetched(home.check_in(800, [at("v1", 1200), at("a", 0)])) == ["v2"]
   expect home.stalled() == []
 }
 

@@ -26,9 +26,9 @@ test "a book that has been left for over 30 days isn't stock, until it's taken u
   var home = Home()
   home.wish(["a"])
   _ = home.check_in(0, [at("a", hour)])
-  home.now = home.now + 24h * 30
+  home.pass(24h * 30)
   expect home.stock() == 9 * hour
-  home.now = home.now + 1s
+  home.pass(1s)
   if each(false, true) { home.replace_player() }  // Then it's laid aside, but isn't stalled.
   _ = home.check_in(0, [at("a", hour)])
   expect home.stock() == 0
