@@ -572,28 +572,44 @@ test "a bookmark that came with the player is the reader's once they've played r
   for each in [Step.listen(:novel, 12), :pass(1), :connect(:good)] { house.take_step(each) }
 }
 
+// ## Months of steady listening
+
+// Adds this many ten-hour books to the catalog and the wish list, and returns their ids.
+fn Household.wish_for_new_books(edit self, count: Int) -> List<Text> {
+  ids = List.filled_by(count, i => "b{i}")
+  for id in ids {
+    @home.add_book(id)
+    @sizes[id] = 100
+    @wish(id)
+  }
+
+  ids
+}
+
+// Goes on from the current book to the next, for as long as they're on the player. Returns the
+// seconds for which there was nothing to hear.
+fn Household.listen_in_order(edit self, ids: [Text], edit current: Int, seconds: Int) -> Int {
+  var left = seconds
+  while left > 0 and current < ids.size and @has_whole(ids[current]) {
+    left -= @listen(ids[current], left)
+    if @files[ids[current]].is_finished() { current += 1 }
+  }
+
+  left
+}
+
 test "a steady reader has something to hear every day for half a year, on a small player" {
   (hours_a_day, days_apart) = (each(1, 3, 6), each(1, 7))
   var house = Household(capacity: 100 * (hours_a_day * (days_apart + 3) / 10 + 2))
-  ids = List.filled_by(120, i => "b{i}")
-  for id in ids {
-    house.home.add_book(id)
-    house.sizes[id] = 100
-    house.wish(id)
-  }
-
+  ids = house.wish_for_new_books(120)
   var current = 0
   for day in 0..180 {
     if day % days_apart == 0 { house.connect(:good) }
-    var wanted = hours_a_day * hour
-    while wanted > 0 and house.has_whole(ids[current]) {
-      wanted -= house.listen(ids[current], wanted)
-      if house.files[ids[current]].is_finished() { current += 1 }
-    }
+    unfilled = house.listen_in_order(ids, edit current, hours_a_day * hour)
 
     // It takes a few connections to learn the pace of someone who's much faster than the first
     // guess.
-    expect wanted == 0 or (hours_a_day > 2 and day < 3 * days_apart)
+    expect unfilled == 0 or (hours_a_day > 2 and day < 3 * days_apart)
     house.home.pass(24h)
   }
 }
@@ -603,13 +619,7 @@ test "giving up one book in ten costs a nightly reader a week at most, or no day
   (reserve, seconds_tried) = (each(true, false), each(0, 600))
   var house = Household(capacity: 10_000)
   house.take_step(:keep_reserve(reserve))
-  ids = List.filled_by(90, i => "b{i}")
-  for id in ids {
-    house.home.add_book(id)
-    house.sizes[id] = 100
-    house.wish(id)
-  }
-
+  ids = house.wish_for_new_books(90)
   var current = 0, days_without = 0
   for _ in 0..365 {
     house.connect(:good)
@@ -639,25 +649,15 @@ test "giving up one book in ten costs a nightly reader a week at most, or no day
 test "a steady reader is on the list the day before they run out, and not ten days before" {
   (hours_a_day, days_apart, is_unplugged) = (each(1, 2, 3, 6), each(1, 7), each(false, true))
   var house = Household(capacity: 2000)
-  ids = List.filled_by(hours_a_day * if is_unplugged { 12 } else { 6 }, i => "b{i}")
-  for id in ids {
-    house.home.add_book(id)
-    house.sizes[id] = 100
-    house.wish(id)
-  }
-
+  ids = house.wish_for_new_books(hours_a_day * if is_unplugged { 12 } else { 6 })
   var current = 0, was_listed = List<Bool>()
   for day in 0..90 {
     if day % days_apart == 0 and not (is_unplugged and day > 50) { house.connect(:good) }
     was_listed.push(house.listing(2) is not none)
-    var wanted = hours_a_day * hour
-    while wanted > 0 and current < ids.size and house.has_whole(ids[current]) {
-      wanted -= house.listen(ids[current], wanted)
-      if house.files[ids[current]].is_finished() { current += 1 }
-    }
+    unfilled = house.listen_in_order(ids, edit current, hours_a_day * hour)
 
     // The first weeks go to learning the reader's pace.
-    if wanted > 0 and day > 40 {
+    if unfilled > 0 and day > 40 {
       expect was_listed[day - 1] and not was_listed[day - 10]
       return
     }
