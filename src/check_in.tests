@@ -1,22 +1,11 @@
-import ./helpers { Home, at, finished, hour, removed }
+// Whole check-ins by players that come with bookmarks. reports.tests has what counts as finished,
+// and listening.tests has places and second hearings.
+import ./helpers { Home, at, by_per, fetched, finished, hour, removed, starts }
+import ./offers { Fetch }
+import ./reader { Bookmark, Marks }
+import ./reports { Reported }
 
-test "the place follows the player, forward and back" {
-  var home = Home()
-  for position in [500, 900, 300] {
-    _ = home.check_in(0, [at("a", position)])
-    expect home.position("a") == position
-  }
-}
-
-test "the place outlasts a lost bookmark, a deleted file and a new player" {
-  var home = Home()
-  _ = home.check_in(0, [at("a", 500)])
-  _ = home.check_in(0, [at("a", 0)])
-  _ = home.check_in(0, [])
-  home.replace_player()
-  _ = home.check_in(0, [])
-  expect home.position("a") == 500
-}
+// ## Repaired players
 
 test "an old bookmark on a repaired player counts only once it passes the place" {
   var home = Home()
@@ -31,15 +20,6 @@ test "an old bookmark on a repaired player counts only once it passes the place"
   expect home.position("a") == 900
   _ = home.check_in(0, [at("a", 901)])
   expect home.position("a") == 901
-}
-
-test "once a bookmark has been put right and reported, the reader can go back from it" {
-  var home = Home()
-  _ = home.check_in(0, [at("a", 900)])
-  expect home.check_in(0, [at("a", 0)]).needs_report()
-  expect not home.check_in(0, [at("a", 900)]).needs_report()
-  _ = home.check_in(0, [at("a", 150)])
-  expect home.position("a") == 150
 }
 
 test "a repaired player's word that a book is finished doesn't end a second hearing" {
@@ -83,6 +63,118 @@ test "a repaired player's word that a book is finished doesn't drop a wish to he
   }
 }
 
+// ## Second-hand players
+
+// The reader is 9,000 seconds into "a", and their replacement hasn't checked in yet.
+fn replaced_partway(wishes: [Str]) -> Home {
+  var home = Home()
+  home.wish(wishes)
+  _ = home.check_in(0, [at("a", 9000)])
+  home.replace_player()
+  home
+}
+
+test "someone else's word that a book is finished doesn't end it for the reader" {
+  var home = replaced_partway(["a", "b"])
+  for _ in 0..2 {
+    sent = home.check_in(0, [finished("a")])
+    expect sent.resume == [Bookmark { title: "a", recording: "r", position: 9000 }]
+    expect not sent.has_work()
+    expect home.reader.wishes == ["a", "b"] and not home.reader.marks_on("a").is_read
+  }
+
+  _ = home.check_in(0, [at("a", 9000)])
+  expect removed(home.check_in(0, [finished("a")])) == ["a"]
+  expect home.reader.marks_on("a").is_read
+}
+
+test "someone else's later bookmark doesn't move the reader's place" {
+  var home = replaced_partway(["a"])
+  for _ in 0..2 {
+    expect home.check_in(0, [at("a", 30_000)]).resume
+      == [Bookmark { title: "a", recording: "r", position: 9000 }]
+    expect home.position("a") == 9000
+  }
+}
+
+test "someone else's partly heard books stay, but are begun only once their bookmarks move" {
+  var home = Home.with_series()
+  home.replace_player()
+  home.wish(["v1"])
+  for _ in 0..2 {
+    sent = home.check_in(100, [at("a", 600), at("b", 600), at("c", 600)])
+    expect fetched(sent) == ["v1"] and removed(sent) == []
+  }
+
+  _ = home.check_in(0, [at("a", 900), at("b", 600), at("c", 600), at("v1", 0)])
+  home.replace_player()
+  expect starts(home.check_in(1000, [])) == [("a", 900), ("v1", 0)]
+}
+
+test "a copy in another recording holds back the reader's own, until it's removed and wished for" {
+  var home = replaced_partway(["a"])
+  home.set_recordings("a", [by_per, home.catalog.at("a").recordings[0]])
+  other = Reported { ..at("a", each(0, 600)), recording: "p" }
+  expect not home.check_in(1000, [other]).needs_report()
+  home.reader.set_marks("a", Marks { storage: :remove })
+  expect removed(home.check_in(1000, [other])) == ["a"]
+  expect not home.check_in(1000, []).has_work()
+  home.wish(["a"])
+  expect home.check_in(1000, []).fetch
+    == [Fetch { title: "a", recording: "r", bytes: 100, position: 9000 }]
+}
+
+test "a volume that someone else finished is still to be read" {
+  var home = Home.with_series()
+  home.replace_player()
+  home.wish(["v1", "v2"])
+  for _ in 0..2 { expect not home.check_in(0, [finished("v1")]).has_work() }
+  expect starts(home.check_in(1000, [])) == [("v1", 0)]
+  expect not home.reader.marks_on("v1").is_read
+  expect offers.of_wishes(home.reader, home.catalog)[1] == :after_volume(1)
+
+  // The reader's own hearing ends at the same position.
+  _ = home.check_in(900, [finished("v1")])
+  expect home.reader.marks_on("v1").is_read
+}
+
+test "a volume that someone else finished lets the next one follow only if it's staying" {
+  var home = Home.with_series()
+  home.replace_player()
+  home.wish(["v2"])
+  expect fetched(home.check_in(1000, [finished("v1")])) == []
+  if each(true, false) {
+    home.wish(["v1"])
+  } else {
+    home.reader.set_marks("v1", Marks { storage: :keep })
+  }
+
+  expect fetched(home.check_in(1000, [finished("v1")])) == ["v2"]
+}
+
+test "a book that someone else finished gives way, or goes two weeks after the first check-in" {
+  var home = Home()
+  home.replace_player()
+  downloads = [finished("a"), at("b", 600)]
+  _ = home.check_in(1000, downloads)
+  home.wish(["c", "d"])
+  home.pass(24h * 14)
+  expect removed(home.check_in(0, downloads)) == ["a"]
+  expect removed(home.check_in(1000, downloads)) == []
+  home.pass(1s)
+  expect removed(home.check_in(1000, downloads)) == ["a"]
+  expect home.reader.places.is_empty() and home.reader.marks.is_empty()
+}
+
+test "someone else's bookmark in a volume isn't asking for it, even if it's kept" {
+  var home = Home.with_series()
+  home.reader.set_marks("v2", Marks { storage: :keep })
+  home.replace_player()
+  _ = home.check_in(0, [each(at("v2", 600), finished("v2"))])
+  home.replace_player()
+  expect fetched(home.check_in(1000, [])) == []
+}
+
 test "a change to the catalog doesn't make someone else's bookmark the reader's" {
   var home = Home()
   home.replace_player()
@@ -114,107 +206,7 @@ test "a bookmark in an issue counts at a player's first check-in" {
   expect home.reader.has_finished("sun") and home.position("mon") == 60
 }
 
-test "pressing play after a bookmark is lost doesn't lose the place" {
-  var home = Home()
-  for position in [9000, 0] { _ = home.check_in(0, [at("a", position)]) }
-  expect home.check_in(0, [at("a", 60)]).resume.map(each => Int(each.position)) == [9000]
-  expect home.position("a") == 9000
-}
-
-test "listening on from a wrong bookmark doesn't lose the place, if the answer was lost" {
-  var home = Home()
-  for position in [9000, 0, 60] { _ = home.check_in(0, [at("a", position)]) }
-  expect home.check_in(0, [at("a", 120)]).resume.map(each => Int(each.position)) == [9000]
-  expect home.position("a") == 9000
-}
-
-test "putting a bookmark right isn't taken for listening to a book that was laid aside" {
-  var home = Home()
-  _ = home.check_in(0, [at("a", 900)])
-  home.pass(24h * 31)
-  home.replace_player()
-  for position in [100, 900] { _ = home.check_in(0, [at("a", position)]) }
-  expect home.last_stock() == 0
-}
-
-test "a first bookmark in another recording counts only if the place's is withdrawn" {
-  var home = Home()
-  _ = home.check_in(0, [at("a", 900), at("b", 900)])
-  home.record_anew("b")
-  home.replace_player()
-  _ = home.check_in(0, [])
-  _ = home.check_in(0, [
-    Reported { ..at("a", 5000), recording: "p" },
-    Reported { ..finished("b"), recording: "p" },
-  ])
-  expect home.position("a") == 900 and home.reader.marks_on("b").is_read
-}
-
-test "finishing a book marks it as read, and takes it off the wish list" {
-  var home = Home()
-  home.wish(["a", "b"])
-  _ = home.check_in(0, [finished("a"), at("b", 5)])
-  expect home.reader.wishes == ["b"] and home.reader.marks_on("a").is_read
-
-  // A wish to hear it again stands until it has been finished again.
-  home.wish(["a"])
-  _ = home.check_in(0, [finished("a")])
-  _ = home.check_in(0, [at("a", 60)])
-  expect home.reader.wishes == ["b", "a"] and home.reader.marks_on("a").is_read
-  _ = home.check_in(0, [finished("a")])
-  expect home.reader.wishes == ["b"]
-}
-
-test "a book is finished only if the player says so, within two minutes of its end" {
-  var home = Home()
-  _ = home.check_in(0, [
-    Reported { ..finished("a"), position: 10 * hour - 120 },
-    Reported { ..finished("b"), position: 10 * hour - 121 },
-    at("c", 10 * hour),
-  ])
-  expect ["a", "b", "c"].map(id => home.reader.marks_on(id).is_read) == [true, false, false]
-}
-
-test "a position that's far past the catalog's length isn't the end" {
-  var home = Home()
-  _ = home.check_in(0, [
-    Reported { ..finished("a"), position: 10 * hour + 120 },
-    Reported { ..finished("b"), position: 10 * hour + 121 },
-  ])
-  expect ["a", "b"].map(id => home.reader.marks_on(id).is_read) == [true, false]
-  home.pass(24h * 15)
-  expect home.check_in(0, [Reported { ..finished("b"), position: 20 * hour }]).remove == []
-}
-
-test "a withdrawn recording is finished only at its end too" {
-  var home = Home()
-  _ = home.check_in(0, [finished("a"), at("b", 60)])
-  heard_again = Reported { ..at("a", 60), finished: true }
-  _ = home.check_in(0, [heard_again, at("b", 60)])
-  for id in ["a", "b"] { home.record_anew(id) }
-  _ = home.check_in(0, [heard_again, finished("b")])
-  home.pass(24h * 15)
-  expect removed(home.check_in(0, [heard_again, finished("b")])) == ["b"]
-}
-
-test "a recording that the library has never had isn't taken to be finished" {
-  var home = Home()
-  _ = home.check_in(0, [Reported { ..finished("a"), recording: "home-made" }])
-  expect not home.reader.has_finished("a") and not home.reader.marks_on("a").is_read
-}
-
-test "a finished book's place is forgotten when it leaves the player" {
-  var home = Home()
-  _ = home.check_in(0, [finished("a")])
-  _ = home.check_in(0, [])
-  expect home.position("a") is none and home.reader.marks_on("a").is_read
-}
-
-test "a file that isn't in the catalog is ignored" {
-  var home = Home()
-  _ = home.check_in(0, [at("holiday-songs", 5)])
-  expect home.reader.places.is_empty()
-}
+// ## The size of a reader's record
 
 test "the bookmarks that came with a player count toward the size of its reader's record" {
   var home = Home()
@@ -233,24 +225,4 @@ test "a player can't make a reader's record grow without limit" {
   }
 
   expect home.check_in(0, [at("b10000", 1)]) fails Refusal.too_many_places
-}
-
-test "the pace comes from how far the places move on" {
-  var home = Home()
-  earlier = [at("a", 7 * hour), at("b", 5 * hour), finished("c")]
-  _ = home.check_in(0, earlier)
-  home.replace_player()  // This leaves those hours out of the pace.
-  _ = home.check_in(0, earlier)
-  home.pass(24h)
-
-  // Three hours to the end, a rewind, two hours of a second hearing and five of a new book.
-  report = [finished("a"), at("b", hour), at("c", 2 * hour), at("d", 5 * hour)]
-  _ = home.check_in(0, report)
-  expect home.reader.pace.per_day() == 3 * hour
-
-  // Neither the wait for a new player nor its first report counts.
-  home.pass(24h * 20)
-  home.replace_player()
-  _ = home.check_in(0, report)
-  expect home.reader.pace.needed() == 4 * 3 * hour
 }

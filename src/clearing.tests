@@ -1,8 +1,8 @@
 // Draws a player with some issues and unwanted books on it, and one title that needs room.
 import ./catalog { Volume }
-import ./check_in { Reported }
 import ./helpers { Home, at, fetched, finished, removed }
 import ./reader { Marks }
+import ./reports { Reported }
 
 type Day = Int where -2 <= it <= 10  // how many days ago an issue is dated
 type Bytes = Int where 1 <= it <= 6

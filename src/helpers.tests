@@ -1,9 +1,10 @@
 // A reader, their player and a catalog, for tests that need no server.
 import time
 import ./catalog { ByteCount, Catalog, Id, Issue, Length, Recording, Seconds, Title, Volume }
-import ./check_in { Report, Reported }
+import ./check_in
 import ./planner { Plan }
 import ./reader { Contact, Player, Reader }
+import ./reports { Report, Reported }
 
 pub const hour = 3600
 

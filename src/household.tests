@@ -2,7 +2,6 @@
 // what has been heard and asked for, and judges each answer by that and the rules in NOTES.md.
 import server/store
 import ./catalog { Length, Recording, Title, Volume }
-import ./check_in { Reported }
 import ./diary { Book, Diary, File, Voice, is_issue, volume_of }
 import ./helpers { Home, fetched, hour, removed }
 import ./offers { Fetch }
@@ -11,6 +10,7 @@ import ./outlook_routes { RunningLow, Wanted }
 import ./planner { Plan }
 import ./preferences { Narrators }
 import ./reader { Marks, Storage }
+import ./reports { Reported }
 import ./stalls
 import ./state { Readers }
 

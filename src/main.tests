@@ -5,9 +5,9 @@ import server/access_test { Customer }
 import server/request_search
 import server/scenarios { Reply, TestClient, anonymous, as_user, kill, move_clock, start, wait }
 import server/two_worlds
-import ./check_in { Report, Reported }
 import ./helpers { at, finished }
 import ./preferences { Preferences }
+import ./reports { Report, Reported }
 
 with scenarios
 

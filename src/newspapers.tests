@@ -1,6 +1,6 @@
 import ./catalog { Recording, Title }
-import ./check_in { Reported }
 import ./helpers { Home, hour }
+import ./reports { Reported }
 
 type Day = Int where -2 <= it <= 9  // how many days ago an issue is dated
 

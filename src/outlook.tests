@@ -1,7 +1,7 @@
 import ./catalog { Title, Volume }
-import ./check_in { Reported }
 import ./helpers { Home, at, finished, hour }
 import ./reader { Marks, Player }
+import ./reports { Reported }
 
 fn Home.cause(self) -> Cause { cause(@reader, @catalog, @now) }
 

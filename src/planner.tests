@@ -1,8 +1,8 @@
 import ./catalog { Recording, Title, Volume }
-import ./check_in { Reported }
 import ./helpers { Home, at, by_per, fetched, finished, hour, in_series, removed, starts, unheard }
 import ./outlook
 import ./reader { Marks }
+import ./reports { Reported }
 
 // ## Fetching. A new reader needs 20 hours, and a book has ten.
 
@@ -319,15 +319,6 @@ test "an unfinished issue goes when it's two weeks old, unless it's kept or stil
   expect removed(home.check_in(0, others + [at("in-use", 60)])) == []
   home.pass(24h)
   expect removed(home.check_in(0, others + [at("in-use", 60)])) == ["unheard", "dropped"]
-}
-
-test "skipping through a paper isn't taken for a faster pace" {
-  var home = Home.with_subscription()
-  home.add_issue("mon", 0)
-  _ = home.check_in(0, [])
-  home.pass(24h)
-  _ = home.check_in(0, [finished("mon")])
-  expect home.reader.pace.per_day() == 2 * hour
 }
 
 test "an issue that the reader had removed isn't sent again" {
@@ -676,84 +667,6 @@ test "a player's thousandth title is kept for a wish that needs the free space" 
   expect fetched(home.check_in(201, begun + [at("e", 0)])) == ["a", "b"]
 }
 
-// ## Finished books that are wished for again
-
-test "a book that's heard right through again leaves the wish list, and makes room" {
-  var home = Home.without_reserve(["a"])
-  _ = home.check_in(0, [finished("a", hours: 20)])
-  home.wish(["a", "b"])
-  expect not home.check_in(0, [finished("a", hours: 20)]).needs_report()
-    and home.reader.wishes == ["a", "b"]
-  _ = home.check_in(0, [at("a", 0)])
-  expect home.check_in(0, [finished("a", hours: 20)]).remove
-    == [Bookmark { title: "a", recording: "r", position: 72_000 }]
-  expect home.reader.wishes == ["b"]
-  home.replace_player()
-  expect fetched(home.check_in(100, [])) == ["b"]
-}
-
-test "a kept book that's restored and heard right through is read, and isn't skipped" {
-  var home = Home.without_reserve(["a"])
-  home.reader.set_marks("a", Marks { storage: :keep })
-  _ = home.check_in(0, [finished("a", hours: 20)])
-  home.reader.set_marks("a", Marks { storage: :keep, is_read: false })
-  home.wish(["a", "b"])
-  home.replace_player()
-  expect starts(home.check_in(100, [])) == [("a", 0)]
-  if each(true, false) { _ = home.check_in(0, unheard(["a", "b"])) }
-  expect not home.check_in(0, [finished("a", hours: 20), at("b", 600)]).needs_report()
-  expect home.reader.marks_on("a").is_read and home.reader.wishes == ["b"]
-  expect stalls.find(home.reader, home.catalog).is_empty()
-}
-
-test "hearing a book right through again adds to the pace, and skips an earlier wish" {
-  var home = Home.without_reserve([])
-  _ = home.check_in(0, [finished("a", hours: 20)])
-  home.replace_player()  // This leaves the first hearing out of the pace.
-  home.wish(["b", "a"])
-  _ = home.check_in(0, unheard(["a", "b"]))
-  home.pass(24h)
-  _ = home.check_in(0, [finished("a", hours: 20), at("b", 0)])
-  expect home.reader.pace.per_day() == 15_300 and home.reader.skipped.keys() == ["b"]
-}
-
-test "mistyping a finished book's length, and putting it back, changes nothing" {
-  var home = Home.without_reserve(["c"])
-  _ = home.check_in(0, [finished("c", hours: 20)])
-  home.wish(["b", "c"])
-  for length in [72_000, 72_300, 72_000] {
-    home.set_length("c", length)
-    expect not home.check_in(0, [at("b", 0), finished("c", hours: 20)]).needs_report()
-    expect home.reader.has_finished("c") and home.reader.wishes == ["b", "c"]
-    expect stalls.find(home.reader, home.catalog).is_empty() and home.last_stock() == 72_000
-  }
-}
-
-test "a mistyped length doesn't start the 14 days again, even for an issue or someone else's book" {
-  var home = Home()
-  home.add_issue("mon", 0)
-  home.replace_player()
-  _ = home.check_in(0, [finished("a")])
-  files = [finished("a"), finished("b"), finished("mon")]
-  for length in [10 * hour, 11 * hour] {
-    for file in files { home.set_length(file.title, length) }
-    expect not home.check_in(0, files).needs_report()
-    home.pass(24h * 7 + 1s)
-  }
-
-  expect removed(home.check_in(0, files)) == ["a", "b", "mon"]
-}
-
-test "correcting a length finishes a book that didn't yet count as finished" {
-  var home = Home.without_reserve(["c"])
-  home.set_length("c", 72_300)
-  _ = home.check_in(0, [finished("c", hours: 20)])
-  expect home.reader.wishes == ["c"] and not home.reader.marks_on("c").is_read
-  home.set_length("c", 72_000)
-  _ = home.check_in(0, [finished("c", hours: 20)])
-  expect home.reader.wishes == [] and home.reader.marks_on("c").is_read
-}
-
 // ## Restoring
 
 test "a replacement gets what's being heard, the paper, wishes, what's kept and what's laid aside" {
@@ -819,118 +732,6 @@ test "a volume that's finished and kept comes back, but not one that's only one 
   home.wish(["v2", "v3"])
   home.replace_player()
   expect fetched(home.check_in(1000, [])) == if is_finished and is_kept { ["v2"] } else { [] }
-}
-
-test "someone else's bookmark in a volume isn't asking for it, even if it's kept" {
-  var home = Home.with_series()
-  home.reader.set_marks("v2", Marks { storage: :keep })
-  home.replace_player()
-  _ = home.check_in(0, [each(at("v2", 600), finished("v2"))])
-  home.replace_player()
-  expect fetched(home.check_in(1000, [])) == []
-}
-
-// ## Second-hand players
-
-// The reader is 9,000 seconds into "a", and their replacement hasn't checked in yet.
-fn replaced_partway(wishes: [Str]) -> Home {
-  var home = Home()
-  home.wish(wishes)
-  _ = home.check_in(0, [at("a", 9000)])
-  home.replace_player()
-  home
-}
-
-test "someone else's word that a book is finished doesn't end it for the reader" {
-  var home = replaced_partway(["a", "b"])
-  for _ in 0..2 {
-    sent = home.check_in(0, [finished("a")])
-    expect sent.resume == [Bookmark { title: "a", recording: "r", position: 9000 }]
-    expect not sent.has_work()
-    expect home.reader.wishes == ["a", "b"] and not home.reader.marks_on("a").is_read
-  }
-
-  _ = home.check_in(0, [at("a", 9000)])
-  expect removed(home.check_in(0, [finished("a")])) == ["a"]
-  expect home.reader.marks_on("a").is_read
-}
-
-test "someone else's later bookmark doesn't move the reader's place" {
-  var home = replaced_partway(["a"])
-  for _ in 0..2 {
-    expect home.check_in(0, [at("a", 30_000)]).resume
-      == [Bookmark { title: "a", recording: "r", position: 9000 }]
-    expect home.position("a") == 9000
-  }
-}
-
-test "someone else's partly heard books stay, but are begun only once their bookmarks move" {
-  var home = Home.with_series()
-  home.replace_player()
-  home.wish(["v1"])
-  for _ in 0..2 {
-    sent = home.check_in(100, [at("a", 600), at("b", 600), at("c", 600)])
-    expect fetched(sent) == ["v1"] and removed(sent) == []
-  }
-
-  _ = home.check_in(0, [at("a", 900), at("b", 600), at("c", 600), at("v1", 0)])
-  home.replace_player()
-  expect starts(home.check_in(1000, [])) == [("a", 900), ("v1", 0)]
-}
-
-test "a copy in another recording holds back the reader's own, until it's removed and wished for" {
-  var home = replaced_partway(["a"])
-  home.set_recordings("a", [by_per, home.catalog.at("a").recordings[0]])
-  other = Reported { ..at("a", each(0, 600)), recording: "p" }
-  expect not home.check_in(1000, [other]).needs_report()
-  home.reader.set_marks("a", Marks { storage: :remove })
-  expect removed(home.check_in(1000, [other])) == ["a"]
-  expect not home.check_in(1000, []).has_work()
-  home.wish(["a"])
-  expect home.check_in(1000, []).fetch
-    == [Fetch { title: "a", recording: "r", bytes: 100, position: 9000 }]
-}
-
-test "a volume that someone else finished is still to be read" {
-  var home = Home.with_series()
-  home.replace_player()
-  home.wish(["v1", "v2"])
-  for _ in 0..2 { expect not home.check_in(0, [finished("v1")]).has_work() }
-  expect starts(home.check_in(1000, [])) == [("v1", 0)]
-  expect not home.reader.marks_on("v1").is_read
-  expect offers.of_wishes(home.reader, home.catalog)[1] == :after_volume(1)
-
-  // The reader's own hearing ends at the same position.
-  _ = home.check_in(900, [finished("v1")])
-  expect home.reader.marks_on("v1").is_read
-}
-
-test "a volume that someone else finished lets the next one follow only if it's staying" {
-  var home = Home.with_series()
-  home.replace_player()
-  home.wish(["v2"])
-  expect fetched(home.check_in(1000, [finished("v1")])) == []
-  if each(true, false) {
-    home.wish(["v1"])
-  } else {
-    home.reader.set_marks("v1", Marks { storage: :keep })
-  }
-
-  expect fetched(home.check_in(1000, [finished("v1")])) == ["v2"]
-}
-
-test "a book that someone else finished gives way, or goes two weeks after the first check-in" {
-  var home = Home()
-  home.replace_player()
-  downloads = [finished("a"), at("b", 600)]
-  _ = home.check_in(1000, downloads)
-  home.wish(["c", "d"])
-  home.pass(24h * 14)
-  expect removed(home.check_in(0, downloads)) == ["a"]
-  expect removed(home.check_in(1000, downloads)) == []
-  home.pass(1s)
-  expect removed(home.check_in(1000, downloads)) == ["a"]
-  expect home.reader.places.is_empty() and home.reader.marks.is_empty()
 }
 
 // ## The limit on titles

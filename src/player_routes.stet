@@ -5,9 +5,9 @@ import server/auth
 import server/http { Request, Response, SignedIn, Staff }
 import server/verbs { Verbs }
 import ./catalog { Name }
-import ./check_in { Report }
 import ./player_writes
 import ./replies
+import ./reports { Report }
 import ./state { database }
 
 pub fn add_routes(edit router: http.Router<Text>) {

@@ -5,10 +5,10 @@ import error
 import server/http { Response, SignedIn }
 import server/saved_state { Tx }
 import ./catalog { Id }
-import ./check_in { Report }
 import ./preferences { Preferences }
 import ./reader { Marks, Reader }
 import ./replies { NewMarks, NewPreferences, NewWish, ReaderView, StalledBooks, Wishes }
+import ./reports { Report }
 import ./state { State }
 
 pub type Read = reader(Text) | preferences(Text) | wishes(Text) | stalled(Text) | marks(Text, Id)

@@ -3,10 +3,10 @@
 import time
 import unicode
 import ./catalog { Catalog, Title, Volume }
-import ./check_in { Report, Reported }
 import ./offers { Fetch }
 import ./preferences { Preferences }
 import ./reader { Bookmark, Download, Inherited, Place, Player, Reader }
+import ./reports { Report, Reported }
 import ./series { Passed, Story }
 import ./stalls { Reason, Stalled }
 

@@ -5,11 +5,12 @@ import json { Json }
 import server/http { Response, SignedIn }
 import server/saved_state { Tx }
 import ./catalog { Catalog, Id }
-import ./check_in { Report }
+import ./check_in
 import ./offers { Availability, Fetch }
 import ./outlook
 import ./preferences { Narrators, Newspapers, Preferences }
 import ./reader { Bookmark, Contact, Marks, Reader, Storage, max_wishes }
+import ./reports { Report }
 import ./stalls { Reason }
 import ./state { State, own_reader_id }
 

@@ -1,7 +1,7 @@
-import ./check_in { Reported }
 import ./helpers { Home, at, fetched, finished }
 import ./offers
 import ./reader { Marks, Player }
+import ./reports { Reported }
 
 fn Home.stalled(self) -> List<Text> {
   find(@reader, @catalog).map((id, reason) => "{id} {reason.name}").sorted()

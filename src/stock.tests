@@ -1,6 +1,6 @@
-import ./check_in { Reported }
 import ./helpers { Home, at, finished, hour }
 import ./reader { Marks }
+import ./reports { Reported }
 import ./stalls
 
 fn Home.stock(self) -> Int {
