@@ -1,8 +1,231 @@
-// Draws a player with some issues and unwanted books on it, and one title that needs room.
 import ./catalog { Volume }
-import ./helpers { Home, at, fetched, finished, removed }
+import ./helpers { Home, at, fetched, finished, removed, unheard }
+import ./outlook
 import ./reader { Marks }
 import ./reports { Reported }
+
+// ## What goes and what stays
+
+test "no more is removed than is needed, and the longest finished goes first" {
+  var home = Home()
+  _ = home.check_in(0, [finished("b")])
+  home.pass(24h)
+  expect removed(home.check_in(0, [finished("a"), finished("b")])) == []
+  home.add_book("huge", bytes: 201)
+  home.wish(["huge", "c"])
+  expect removed(home.check_in(0, [finished("a"), finished("b")])) == ["b"]
+}
+
+test "a finished book makes room even if its recording has been withdrawn" {
+  var home = Home()
+  home.record_anew("a")
+  home.wish(["b"])
+  expect removed(home.check_in(0, [finished("a")])) == ["a"]
+}
+
+test "a finished book goes after two weeks, even if there's room" {
+  var home = Home()
+  _ = home.check_in(1000, [finished("a")])
+  home.pass(24h * 14)
+  expect removed(home.check_in(1000, [finished("a")])) == []
+  home.pass(1s)
+  expect removed(home.check_in(1000, [finished("a")])) == ["a"]
+}
+
+test "a book that's partly heard, kept, wished for or wished for again stays, however long and full" {
+  var home = Home()
+  home.reader.set_marks("b", Marks { storage: :keep })
+  _ = home.check_in(0, [at("a", 1), finished("b"), finished("d"), finished("e"), at("f", 9)])
+  home.add_book("new")
+  home.wish(["c", "d", "new"])
+  home.pass(24h * 3650)
+
+  // "e" has been started again, and the player has lost its bookmark in "f".
+  downloads = [at("a", 1), finished("b"), at("c", 0), finished("d"), at("e", 5), at("f", 0)]
+  sent = home.check_in(0, downloads)
+  expect removed(sent) == [] and sent.lacks_space
+}
+
+test "a partly heard book goes when the reader asks, and its place is remembered" {
+  var home = Home()
+  home.reader.set_marks("a", Marks { storage: :remove })
+  expect removed(home.check_in(1000, [at("a", 77)])) == ["a"]
+  expect home.check_in(1100, []).fetch == []
+  home.wish(["a"])
+  expect home.check_in(1100, []).fetch[0].position == 77
+}
+
+test "an unheard piece of a book goes if it's no longer wished for, or has been withdrawn" {
+  var home = Home()
+  home.wish(["b", "c"])
+  sent = home.check_in(0, [
+    Reported { ..at("a", 0), missing_bytes: 5 },
+    Reported { title: "b", recording: "withdrawn", missing_bytes: 5 },
+    Reported { ..at("c", 0), missing_bytes: 5 },
+    Reported { ..at("d", 60), missing_bytes: 5 },
+  ])
+  expect removed(sent) == ["a", "b"]
+}
+
+// ## Unwanted books
+
+test "a book whose wish is dropped makes room, keeps its marks and can be wished for again" {
+  var home = Home.without_reserve(["a", "b"])
+  marks = each(Marks {}, Marks { is_read: true, out_of_order: true })
+  home.reader.set_marks("a", marks)
+  expect not home.check_in(0, [at("a", 0)]).needs_report()
+  home.reader.drop_wish("a")
+  sent = home.check_in(0, [at("a", 0)])
+  expect sent.remove == [Bookmark { title: "a", recording: "r", position: 0 }] and sent.fetch == []
+  expect fetched(home.check_in(100, [])) == ["b"]
+  expect home.reader.marks_on("a") == marks and home.reader.wishes == ["b"]
+  expect home.reader.add_wish("a", true)
+  expect fetched(home.check_in(100, [])) == ["a"]
+}
+
+test "an unwanted book stays while its room isn't needed, however long" {
+  var home = Home.without_reserve([])
+  for days in [0, 60] {
+    home.pass(24h * days)
+    expect not home.check_in(0, [at("a", 0)]).needs_report()
+  }
+
+  home.wish(["b"])
+  sent = home.check_in(100, [at("a", 0)])
+  expect fetched(sent) == ["b"] and sent.remove == []
+}
+
+test "a finished title goes before an unwanted book, and the largest of those first, then by id" {
+  expect removed(
+    Home.without_reserve(["d"]).check_in(0, unheard(["a", "big"]) + [finished("c", hours: 20)])
+  ) == ["c"]
+  expect removed(Home.without_reserve(["d"]).check_in(0, unheard(["a", "big"]))) == ["big"]
+  expect removed(Home.without_reserve(["d"]).check_in(0, unheard(["b", "a"]))) == ["a"]
+}
+
+test "unwanted books go only if that makes enough room" {
+  var home = Home.without_reserve(["big"])
+  expect not home.check_in(0, [at("a", 0)]).needs_report()
+  expect outlook.runs_out_at(home.reader) == home.now
+  expect outlook.cause(home.reader, home.catalog, home.now) == :player_full
+  expect removed(home.check_in(0, unheard(["a", "b"]))) == ["a", "b"]
+}
+
+test "a book that's kept, or has a bookmark or a saved place, isn't unwanted" {
+  var home = Home.without_reserve(["d"])
+  home.reader.set_marks("b", Marks { storage: :keep })
+  expect not home.check_in(0, [at("a", 600), at("b", 0)]).needs_report()
+  sent = home.check_in(0, unheard(["a", "b"]))
+  expect sent.resume == [Bookmark { title: "a", recording: "r", position: 600 }]
+  expect not sent.has_work()
+}
+
+test "a second-hand player's unheard book gives way at its first check-in" {
+  var home = Home.without_reserve(["d"])
+  home.replace_player()
+  expect removed(home.check_in(0, [at("a", 600), at("b", 0)])) == ["b"]
+}
+
+test "an unwanted book goes before a back issue" {
+  var home = Home.without_reserve([])
+  home.reader.preferences.newspapers = ["dn"]
+  for days_ago in 0..3 { home.add_issue("d{days_ago}", days_ago, bytes: 50) }
+  expect removed(home.check_in(0, unheard(["a", "d1", "d2"]))) == ["a"]
+  expect fetched(home.check_in(100, unheard(["d1", "d2"]))) == ["d0"]
+}
+
+test "an unwanted book gives way to a reserve" {
+  var home = Home.without_reserve(["a", "b"])
+  expect not home.check_in(0, unheard(["a", "c"])).needs_report()
+  home.reader.preferences.reserve = true
+  expect removed(home.check_in(0, unheard(["a", "c"]))) == ["c"]
+  expect fetched(home.check_in(100, [at("a", 0)])) == ["b"]
+}
+
+test "an unwanted book of unknown size counts as 0, and one outside the catalog is left alone" {
+  var home = Home.without_reserve(["d"])
+  odd = [Reported { ..at("a", 0), recording: "home-made" }, at("unlisted", 0)]
+  expect not home.check_in(0, odd).needs_report()
+  home.record_anew("b")  // A withdrawn recording's size is still known.
+  expect removed(home.check_in(0, odd + [at("b", 0)])) == ["b"]
+}
+
+test "an unwanted book gives way on a player with a thousand titles" {
+  var home = Home.without_reserve(["d"])
+  for i in 0..999 { home.add_book("x{i}") }
+  others = List.filled_by(999, i => at("x{i}", 0))
+  sent = home.check_in(1000, others + [at("big", 0)])
+  expect removed(sent) == ["big"] and fetched(sent) == []
+  expect fetched(home.check_in(1200, others)) == ["d"]
+}
+
+// ## Back issues
+
+// The paper's issues are "d0", which is today's, to "d3". Each has 50 bytes.
+fn Home.with_four_issues() -> Home {
+  var home = Home.with_subscription()
+  for days_ago in 0..4 { home.add_issue("d{days_ago}", days_ago, bytes: 50) }
+  home
+}
+
+test "the oldest back issue gives way to today's paper, and doesn't push its way back" {
+  var home = Home.with_four_issues()
+  home.replace_player()
+  first = home.check_in(0, unheard(["d1", "d2", "d3"]))
+  expect removed(first) == ["d3"] and fetched(first) == []
+  second = home.check_in(50, unheard(["d1", "d2"]))
+  expect removed(second) == [] and fetched(second) == ["d0"]
+  expect not home.check_in(0, unheard(["d0", "d1", "d2"])).needs_report()
+  expect fetched(home.check_in(50, unheard(["d0", "d1", "d2"]))) == ["d3"]
+}
+
+test "back issues give way to a wish" {
+  var home = Home.with_four_issues()
+  home.replace_player()
+  home.wish(["a"])
+  first = home.check_in(0, unheard(["d0", "d1", "d2", "d3"]))
+  expect removed(first) == ["d3", "d2"] and fetched(first) == []
+  second = home.check_in(100, unheard(["d0", "d1"]))
+  expect removed(second) == [] and fetched(second) == ["a"]
+  expect not home.check_in(0, unheard(["d0", "d1", "a"])).needs_report()
+}
+
+test "a begun or kept issue doesn't give way, and no other does in vain" {
+  var home = Home.with_four_issues()
+  home.wish(["a"])
+  home.reader.set_marks("d3", Marks { storage: :keep })
+  expect not home.check_in(0, unheard(["d0", "d1", "d3"]) + [at("d2", 60)]).has_work()
+  expect outlook.runs_out_at(home.reader) == home.now
+  expect outlook.cause(home.reader, home.catalog, home.now) == :player_full
+}
+
+test "a piece of a back issue that gives way isn't completed too" {
+  var home = Home.with_four_issues()
+  home.add_book("short", bytes: 20)
+  home.wish(["short"])
+  piece = Reported { ..at("d3", 0), missing_bytes: 5 }
+  sent = home.check_in(10, unheard(["d0", "d1", "d2"]) + [piece])
+  expect removed(sent) == ["d3"] and fetched(sent) == []
+}
+
+test "back issues give way on a player with a thousand titles, if that's enough" {
+  var home = Home.with_four_issues()
+  (books, count) = each((997, 1), (999, 3), (1000, 0))
+  for i in 0..books {
+    home.add_book("x{i}")
+    home.reader.set_marks("x{i}", Marks { storage: :keep })
+  }
+
+  others = List.filled_by(books, i => at("x{i}", 0))
+  issues: List<Text> = ["d3", "d2", "d1"]
+  first = home.check_in(1000, others + unheard(issues))
+  expect removed(first) == issues[..count] and fetched(first) == []
+  if count == 0 { return }
+  second = home.check_in(1000, others + unheard(issues[count..]))
+  expect removed(second) == [] and fetched(second) == ["d0"]
+}
+
+// ## A drawn player with issues and unwanted books, and one title that needs room
 
 type Day = Int where -2 <= it <= 10  // how many days ago an issue is dated
 type Bytes = Int where 1 <= it <= 6

@@ -1,6 +1,70 @@
 import ./catalog { Recording, Title }
-import ./helpers { Home, hour }
+import ./helpers { Home, at, fetched, finished, hour, removed }
+import ./reader { Marks }
 import ./reports { Reported }
+
+test "a week's issues are sent, the latest before books and the others after them" {
+  var home = Home.with_subscription()
+  for (id, days_ago) in [("old", 8), ("mon", 7), ("sun", 1), ("next", -1), ("typo", -2)] {
+    home.add_issue(id, days_ago)
+  }
+
+  home.add_issue("other", 0, newspaper: "dn2")
+  home.wish(["a", "b", "c"])
+  expect fetched(home.check_in(1000, [])) == ["next", "a", "b", "sun", "mon", "c"]
+  expect fetched(home.check_in(200, [])) == ["next", "a"]
+}
+
+test "an issue that's recorded anew while it's being downloaded still arrives" {
+  var home = Home.with_subscription()
+  home.add_issue("mon", 0)
+  home.record_anew("mon")
+  expect removed(home.check_in(1000, [Reported { ..at("mon", 0), missing_bytes: 5 }])) == ["mon"]
+  expect home.check_in(1000, []).fetch[0].recording == "p"
+}
+
+test "an issue that hasn't been recorded yet doesn't take the latest one's turn" {
+  var home = Home.with_subscription()
+  home.add_issue("mon", 0)
+  home.add_issue("tue", -1)
+  home.set_recordings("tue", [])
+  home.wish(["a"])
+  expect fetched(home.check_in(100, [])) == ["mon"]
+}
+
+test "a finished issue makes room, and isn't sent again" {
+  var home = Home.with_subscription()
+  home.add_issue("sun", 1)
+  home.add_issue("mon", 0)
+  expect removed(home.check_in(0, [finished("sun")])) == ["sun"]
+  expect fetched(home.check_in(1000, [])) == ["mon"]
+
+  home.pass(24h * 15)
+  _ = home.check_in(1000, [])
+  expect home.reader.places.is_empty() and home.reader.marks.is_empty()
+}
+
+test "an unfinished issue goes when it's two weeks old, unless it's kept or still being heard" {
+  var home = Home.with_subscription()
+  for id in ["unheard", "dropped", "in-use", "kept"] { home.add_issue(id, 0) }
+  home.reader.set_marks("kept", Marks { storage: :keep })
+  home.wish(["a"])
+  others = [at("unheard", 0), at("dropped", 60), at("kept", 0)]
+  _ = home.check_in(0, others)
+  home.pass(24h * 14)
+  expect removed(home.check_in(0, others + [at("in-use", 60)])) == []
+  home.pass(24h)
+  expect removed(home.check_in(0, others + [at("in-use", 60)])) == ["unheard", "dropped"]
+}
+
+test "an issue that the reader had removed isn't sent again" {
+  var home = Home.with_subscription()
+  home.add_issue("mon", 0)
+  home.reader.set_marks("mon", Marks { storage: :remove })
+  expect fetched(home.check_in(1000, [])) == []
+}
+
+// ## Drawn changes to the issues
 
 type Day = Int where -2 <= it <= 9  // how many days ago an issue is dated
 
