@@ -107,7 +107,7 @@ test "unwanted books go only if that makes enough room" {
   var home = Home.without_reserve(["big"])
   expect not home.check_in(0, [at("a", 0)]).needs_report()
   expect outlook.runs_out_at(home.reader) == home.now
-  expect outlook.cause(home.reader, home.catalog, home.now) == :player_full
+  expect home.cause() == :player_full
   expect removed(home.check_in(0, unheard(["a", "b"]))) == ["a", "b"]
 }
 
@@ -129,7 +129,7 @@ test "a second-hand player's unheard book gives way at its first check-in" {
 test "an unwanted book goes before a back issue" {
   var home = Home.without_reserve([])
   home.reader.preferences.newspapers = ["dn"]
-  for days_ago in 0..3 { home.add_issue("d{days_ago}", days_ago, bytes: 50) }
+  home.add_daily_issues(3)
   expect removed(home.check_in(0, unheard(["a", "d1", "d2"]))) == ["a"]
   expect fetched(home.check_in(100, unheard(["d1", "d2"]))) == ["d0"]
 }
@@ -164,7 +164,7 @@ test "an unwanted book gives way on a player with a thousand titles" {
 // The paper's issues are "d0", which is today's, to "d3". Each has 50 bytes.
 fn Home.with_four_issues() -> Home {
   var home = Home.with_subscription()
-  for days_ago in 0..4 { home.add_issue("d{days_ago}", days_ago, bytes: 50) }
+  home.add_daily_issues(4)
   home
 }
 
@@ -196,7 +196,7 @@ test "a begun or kept issue doesn't give way, and no other does in vain" {
   home.reader.set_marks("d3", Marks { storage: :keep })
   expect not home.check_in(0, unheard(["d0", "d1", "d3"]) + [at("d2", 60)]).has_work()
   expect outlook.runs_out_at(home.reader) == home.now
-  expect outlook.cause(home.reader, home.catalog, home.now) == :player_full
+  expect home.cause() == :player_full
 }
 
 test "a piece of a back issue that gives way isn't completed too" {
@@ -223,6 +223,14 @@ test "back issues give way on a player with a thousand titles, if that's enough"
   if count == 0 { return }
   second = home.check_in(1000, others + unheard(issues[count..]))
   expect removed(second) == [] and fetched(second) == ["d0"]
+}
+
+test "an unwanted book of unknown size goes before back issues, if those then make enough room" {
+  var home = Home.without_reserve(["a"])
+  home.add_daily_issues(3)
+  files = [Reported { ..at("b", 0), recording: "home-made" }] + unheard(["d0", "d1"])
+  expect not home.check_in(0, files).needs_report()
+  expect removed(home.check_in(0, files + [at("d2", 0)])) == ["b", "d2", "d1"]
 }
 
 // ## A drawn player with issues and unwanted books, and one title that needs room

@@ -2,6 +2,7 @@
 import time
 import ./catalog { ByteCount, Catalog, Id, Issue, Length, Recording, Seconds, Title, Volume }
 import ./check_in
+import ./outlook { Cause }
 import ./planner { Plan }
 import ./reader { Contact, Player, Reader }
 import ./reports { Report, Reported }
@@ -98,6 +99,11 @@ pub fn Home.add_issue(edit self, id: Id, days_ago: Int, newspaper: Id = "dn", by
   @catalog.put(id, Title { name: id, issue, recordings: [recording] })
 }
 
+// Adds "d0", which is today's issue, "d1", which is yesterday's, and so on. Each has 50 bytes.
+pub fn Home.add_daily_issues(edit self, count: Int) {
+  for days_ago in 0..count { @add_issue("d{days_ago}", days_ago, bytes: 50) }
+}
+
 pub fn Home.replace_player(edit self) { @reader.replace_player("P", "hash") }
 
 pub fn Home.wish(edit self, books: [Str]) {
@@ -111,6 +117,7 @@ pub fn Home.check_in(edit self, free_bytes: ByteCount, downloads: [Reported]) ->
 
 pub fn Home.pass(edit self, duration: Duration) { @now = @now + duration }
 pub fn Home.last_stock(self) -> Int { @reader.present_player().outcome.stock_seconds }
+pub fn Home.cause(self) -> Cause { outlook.cause(@reader, @catalog, @now) }
 pub fn Home.position(self, title: Str) -> Int? { @reader.places.get(title)?.position }
 
 pub fn at(title: Id, position: Seconds) -> Reported { Reported { title, recording: "r", position } }

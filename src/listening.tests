@@ -131,6 +131,18 @@ test "hearing a book right through again adds to the pace, and skips an earlier 
   expect home.reader.pace.per_day() == 15_300 and home.reader.skipped.keys() == ["b"]
 }
 
+test "a second hearing from a bookmark that came with the player counts only if that's seen to move" {
+  var home = Home.without_reserve(["a"])
+  _ = home.check_in(0, [finished("a", hours: 20)])
+  home.wish(["a"])
+  home.replace_player()
+  expect not home.check_in(0, [at("a", 600)]).needs_report()
+  is_seen_to_move = each(false, true)
+  if is_seen_to_move { expect not home.check_in(0, [at("a", 660)]).needs_report() }
+  expect not home.check_in(0, [finished("a", hours: 20)]).needs_report()
+  expect home.reader.wishes == if is_seen_to_move { [] } else { ["a"] }
+}
+
 // ## What adds to the pace
 
 test "the pace comes from how far the places move on" {

@@ -3,8 +3,6 @@ import ./helpers { Home, at, finished, hour }
 import ./reader { Marks, Player }
 import ./reports { Reported }
 
-fn Home.cause(self) -> Cause { cause(@reader, @catalog, @now) }
-
 test "a reader runs out when they've heard what's on the player, at their pace" {
   var home = Home()
   home.replace_player()

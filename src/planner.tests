@@ -14,6 +14,12 @@ test "wishes are sent in order, until the reader has enough" {
   expect fetched(home.check_in(800, [at("c", 1), at("a", 0)])) == ["b"]
 }
 
+test "a wish that's marked as read stands, and is sent in its turn" {
+  var home = Home.without_reserve(["a", "b"])
+  home.reader.set_marks("a", Marks { is_read: true })
+  expect fetched(home.check_in(1000, [])) == ["a"] and home.reader.wishes == ["a", "b"]
+}
+
 test "a book that's too large is passed over, and one that just fits is sent" {
   var home = Home()
   home.add_book("large", bytes: 101)
@@ -60,7 +66,7 @@ test "a player with no room for a reserve isn't full" {
   var home = Home.with_long_books(["a", "b", "c"])
   expect fetched(home.check_in(100, [])) == ["a"]
   expect not home.check_in(0, [at("a", 0)]).needs_report()
-  expect outlook.cause(home.reader, home.catalog, home.now) == :refill_due
+  expect home.cause() == :refill_due
 }
 
 test "a series is no reserve for itself, but is for another book" {
@@ -88,7 +94,7 @@ test "a finished title gives way to a reserve, which counts as stock once it has
 test "back issues don't give way to a reserve, and are sent before it" {
   var home = Home.with_long_books(["a", "b"])
   home.reader.preferences.newspapers = ["dn"]
-  for days_ago in 0..3 { home.add_issue("d{days_ago}", days_ago, bytes: 50) }
+  home.add_daily_issues(3)
   expect not home.check_in(0, unheard(["a", "d0", "d1", "d2"])).needs_report()
   expect fetched(home.check_in(1000, [])) == ["d0", "a", "d1", "d2", "b"]
 }
@@ -189,6 +195,22 @@ test "a volume waits once the one before it has given way to an earlier wish" {
   expect offers.of_wishes(home.reader, home.catalog)[1] == :after_volume(1)
 }
 
+test "an unwanted volume that's held counts for no room, and back issues go in its place" {
+  var home = Home.without_reserve(["big"])
+  bytes = each(300, 301)
+  home.add_book("big", bytes, hours: 20)
+  home.add_daily_issues(3)
+  home.reader.set_marks("v3", Marks { storage: :keep })
+  files = unheard(["v1", "v3", "a"]) + [finished("c", hours: 20)] + unheard(["d0", "d1", "d2"])
+  sent = home.check_in(0, files)
+  if bytes == 300 {
+    expect removed(sent) == ["c", "a", "d2", "d1"] and sent.fetch == []
+  } else {
+    expect not sent.needs_report()
+    expect outlook.runs_out_at(home.reader) == home.now and home.cause() == :player_full
+  }
+}
+
 // ## Removals that may fail
 
 test "space from a removal is used only once the player has reported it" {
@@ -221,6 +243,15 @@ test "a download that fits doesn't wait while room is made for a later one" {
   for _ in 0..3 {
     sent = home.check_in(100, [stuck])
     expect removed(sent) == [stuck.title] and fetched(sent) == ["b"]
+  }
+}
+
+test "a removal that keeps failing isn't swapped for another" {
+  var home = Home.without_reserve(["b"])
+  for _ in 0..3 {
+    sent = home.check_in(0, unheard(["a", "c"]))
+    expect removed(sent) == ["a"] and sent.fetch == []
+    expect outlook.runs_out_at(home.reader) == home.now and home.cause() == :orders_not_confirmed
   }
 }
 

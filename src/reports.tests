@@ -85,3 +85,17 @@ test "correcting a length finishes a book that didn't yet count as finished" {
   _ = home.check_in(0, [finished("c", hours: 20)])
   expect home.reader.wishes == [] and home.reader.marks_on("c").is_read
 }
+
+test "a second hearing doesn't end until a mistyped length is put back" {
+  var home = Home.without_reserve(["c"])
+  end = finished("c", hours: 20)
+  _ = home.check_in(0, [end])
+  home.wish(["c"])
+  _ = home.check_in(0, [at("c", 0)])
+  home.set_length("c", 72_300)
+  _ = home.check_in(0, [end])
+  expect home.reader.wishes == ["c"] and not home.reader.has_finished("c")
+  home.set_length("c", 72_000)
+  _ = home.check_in(0, [end])
+  expect home.reader.wishes == [] and home.reader.has_finished("c")
+}
