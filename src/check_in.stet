@@ -252,7 +252,7 @@ fn record(edit reader: Reader, catalog: Catalog, report: Report, now: Moment) ->
   downloads = reports.downloads_in(report, catalog, before)
   inherited = reports.inherited_in(report, catalog, before, now)
   wishes = copy reader.wishes  // A book that's heard right through is about to leave the list.
-  heard = listening.move_places(edit reader, catalog, before, downloads, inherited, now)
+  heard = listening.follow_bookmarks(edit reader, catalog, before, downloads, inherited, now)
   reader.skipped = stalls.skipped_after(reader, catalog, wishes, before, heard.started)
   reader.player = Player {
     ..before,

@@ -13,7 +13,9 @@ pub data Heard {
   started: Set<Text> = Set(),  // newly begun, or heard right through
 }
 
-pub fn move_places(
+// Saves each of the reader's own bookmarks that's news as their place. `before` is the player as it
+// was at its last check-in.
+pub fn follow_bookmarks(
   edit reader: Reader,
   catalog: Catalog,
   before: Player,
@@ -61,23 +63,30 @@ pub fn move_places(
     if inherited.has(id) { continue }
     title = catalog.at(id)
     (saved, previous) = (reader.places.get(id), before.downloads.get(id))
-    if moves_place(saved, previous, download, title, reader.marks_on(id).is_read) {
-      from = place_in_this_hearing(saved, previous)
-      if title.is_book() {
-        heard.has_moved = true
-        heard.seconds += own_progress(before, id, from, download, now)
-        if starts_book(from, download) { heard.started.add(id) }
-      }
+    if not is_news(saved, previous, download, title, reader.marks_on(id).is_read) { continue }
 
-      move_place(edit reader, id, title, from, download, now)
+    progress = progress_to(download, saved, previous)
+    if title.is_book() {
+      heard.has_moved = true
+      heard.seconds += own_seconds(progress, before, id, download, now)
+      if progress.starts_hearing { heard.started.add(id) }
     }
+
+    save_place(
+      edit reader,
+      id,
+      download,
+      finishes_book: title.is_book() and progress.ends_hearing,
+      now: now,
+    )
   }
 
   heard
 }
 
-// Whether a download's position is news. `previous` is what the same player last said of it.
-fn moves_place(
+// Whether a download's bookmark shows where the reader is now. `previous` is what the same player
+// last said of it.
+fn is_news(
   saved: Place?,
   previous: Download?,
   download: Download,
@@ -114,35 +123,46 @@ fn moves_place(
   previous is not none or title.recording(place.recording) is none
 }
 
-// Once the player has had no bookmark in a finished title, the next is from a new hearing.
-fn place_in_this_hearing(saved: Place?, previous: Download?) -> Place? {
-  had_bookmark = previous is some(last) and last.position > 0
-  if saved?.is_finished == true and not had_bookmark { none } else { saved }
-}
+// What the move from a place to a bookmark amounts to. A hearing is one time through a title, so
+// hearing it right through between two check-ins both starts and ends one.
+data Progress { starts_hearing: Bool, ends_hearing: Bool, seconds: Int }
 
-// Whether moving the place to this bookmark begins a book, or shows that it was heard right
-// through.
-fn starts_book(saved: Place?, download: Download) -> Bool {
-  place = saved else return true
-  place.is_finished and not download.is_finished
-}
+fn progress_to(download: Download, saved: Place?, previous: Download?) -> Progress {
+  claim result.ends_hearing == ends_hearing(saved, previous, download)
 
-// Returns the seconds that were heard between a place and a download's position.
-fn progress(saved: Place?, download: Download) -> Int {
-  place = saved else return download.position
-  is_fresh_start =
-    place.recording != download.recording or (place.is_finished and not download.is_finished)
-  if is_fresh_start { download.position } else { max(download.position - place.position, 0) }
-}
-
-// The same, but leaving out whatever came before an inherited bookmark.
-fn own_progress(before: Player, id: Str, saved: Place?, download: Download, now: Moment) -> Int {
-  heard = progress(saved, download)
-  if before.inherited.has(id) and before.downloads.get(id) is some(previous) {
-    return min(heard, progress(place_at(previous, now), download))
+  new_hearing = Progress {
+    starts_hearing: true,
+    ends_hearing: download.is_finished,
+    seconds: download.position,
   }
 
-  heard
+  place = saved else return new_hearing
+
+  // A finished title is being heard again once its bookmark has left the end, or has been missing.
+  had_bookmark = previous is some(last) and last.position > 0
+  if place.is_finished and (not download.is_finished or not had_bookmark) { return new_hearing }
+
+  from = if place.recording == download.recording { place.position } else { 0 }
+  Progress {
+    starts_hearing: false,
+    ends_hearing: download.is_finished and not place.is_finished,
+    seconds: max(download.position - from, 0),
+  }
+}
+
+// Returns the seconds of that progress, less whatever came before an inherited bookmark.
+fn own_seconds(
+  progress: Progress,
+  before: Player,
+  id: Str,
+  download: Download,
+  now: Moment,
+) -> Int {
+  if before.inherited.has(id) and before.downloads.get(id) is some(previous) {
+    return min(progress.seconds, progress_to(download, place_at(previous, now), previous).seconds)
+  }
+
+  progress.seconds
 }
 
 fn place_at(download: Download, now: Moment) -> Place {
@@ -150,22 +170,14 @@ fn place_at(download: Download, now: Moment) -> Place {
   Place { recording, position, is_finished, heard_at: now }
 }
 
-fn move_place(
-  edit reader: Reader,
-  id: Str,
-  title: Title,
-  from: Place?,
-  download: Download,
-  now: Moment,
-) {
+fn save_place(edit reader: Reader, id: Str, download: Download, finishes_book: Bool, now: Moment) {
   claim every other: Text {
-    (other == id and download.is_finished)
-      or reader.marks.get(other) == (old reader).marks.get(other)
+    (other == id and finishes_book) or reader.marks.get(other) == (old reader).marks.get(other)
   }
 
   claim every other: Text { asks_the_same(old reader, reader, other) }
   claim every other in (old reader).wishes {
-    reader.wishes.has(other) or (other == id and download.is_finished)
+    reader.wishes.has(other) or (other == id and finishes_book)
   }
 
   claim every other: Text {
@@ -175,12 +187,10 @@ fn move_place(
   claim every other in reader.wishes { (old reader).wishes.has(other) }
   claim is_at(reader.places.get(id), download, now)
   claim reader.places.size <= (old reader).places.size + 1
-  claim if title.issue is none and download.is_finished and from?.is_finished != true {
-    is_done_with(reader, id)
-  }
+  claim if finishes_book { is_done_with(reader, id) }
 
   reader.places[id] = place_at(download, now)
-  if title.is_book() and download.is_finished and from?.is_finished != true {
+  if finishes_book {
     reader.drop_wish(id)
     reader.set_marks(id, Marks { ..reader.marks_on(id), is_read: true })
   }
