@@ -24,7 +24,91 @@ pub type Refusal = out_of_date(latest: Int) | too_many_places
 
 // Takes in a report from the reader's present player, and returns what it's to do. It's safe to
 // repeat, as a player does when the answer is lost.
+//
+// The first four groups of claims say what the report does to the reader's record, and the last
+// four judge the answer by that record. promises.stet defines their terms.
 pub fn answer(edit reader: Reader, catalog: Catalog, report: Report, now: Moment) -> Plan {
+  // ## A report is taken in faithfully
+  // It's refused only if it's out of date, or could pass the limit on places.
+  claim if report.sequence >= ((old reader).player?.sequence else 0)
+      and (old reader).places.size + report.downloads.size <= 10_000 {
+    succeeds
+  }
+
+  claim if succeeds { is_as_reported(old reader, reader, catalog, report) }
+  claim if succeeds { reader.player?.checked_in_at == now }
+  claim every id: Text { asks_the_same(old reader, reader, id) }
+  claim reader.preferences == (old reader).preferences
+
+  // The running-low list goes by this.
+  claim if succeeds {
+    reader.player?.outcome.stock_seconds == stock_of(reader, catalog, now)
+  }
+
+  // ## A place isn't lost
+  claim if succeeds {
+    every id: Text { saves_bookmark(old reader, reader, catalog, id, now) }
+  }
+
+  claim if succeeds {
+    every id: Text { keeps_place(old reader, reader, catalog, id) }
+  }
+
+  claim every id: Text {
+    if is_begun_book(old reader, catalog, id) and not has_bookmark(report, id) {
+      reader.places.get(id) == (old reader).places.get(id)
+    }
+  }
+
+  claim if succeeds {
+    every id: Text { is_not_set_back(old reader, reader, catalog, id) }
+  }
+
+  claim if succeeds {
+    every id: Text {
+      if is_begun_book(old reader, catalog, id) { is_heard_only_if_moved(old reader, reader, id) }
+    }
+  }
+
+  // ## A title is finished only at its end
+  claim every id: Text {
+    is_fairly_read(old reader, reader, id, reports_end(catalog, report, id))
+  }
+
+  claim every id in (old reader).wishes {
+    reader.wishes.has(id) or reports_end(catalog, report, id)
+  }
+
+  claim if succeeds {
+    every each in report.downloads {
+      if is_heard_through(old reader, catalog, each) { is_done_with(reader, each.title) }
+    }
+  }
+
+  // This holds whatever the catalog now says of the title.
+  claim if succeeds and (old reader).player is some(was) {
+    every each in report.downloads {
+      if repeats_end(was, each) and catalog.titles.row(each.title) is not none {
+        is_still_finished(old reader, reader, each.title)
+      }
+    }
+  }
+
+  // ## What came with a player isn't the reader's listening
+  claim every id: Text { distrusts_new_player(old reader, reader, catalog, id) }
+  claim if succeeds {
+    (old reader).player is some(was)
+      and reader.player is some(player)
+      and lists_inherited(player.inherited, was, catalog, report.downloads)
+  }
+
+  claim if succeeds {
+    every id: Text {
+      if has_inherited(reader, id) { is_left_alone(old reader, reader, id) }
+    }
+  }
+
+  // ## Nothing that the reader still needs is removed
   claim if succeeds {
     every removal in result.remove { not is_protected(reader, catalog, removal.title) }
   }
@@ -49,11 +133,7 @@ pub fn answer(edit reader: Reader, catalog: Catalog, report: Report, now: Moment
     every removal in result.remove { is_reported(report, removal) }
   }
 
-  claim if succeeds { result.fetch.sum(each => each.bytes) <= report.free_bytes }
-  claim if succeeds {
-    every each in result.fetch { has_true_size(reader, catalog, each) }
-  }
-
+  // ## A series comes in order
   claim if succeeds {
     every each in result.fetch { is_in_order(reader, catalog, each.title) }
   }
@@ -63,18 +143,26 @@ pub fn answer(edit reader: Reader, catalog: Catalog, report: Report, now: Moment
   }
 
   claim if succeeds { strands_no_volume(reader, catalog, result.remove) }
+
+  // ## Downloads fit, suit the reader and go on from their place
+  claim if succeeds { result.fetch.sum(each => each.bytes) <= report.free_bytes }
   claim if succeeds {
-    every each in result.fetch { resumes(reader, catalog, each) }
+    every each in result.fetch { has_true_size(reader, catalog, each) }
   }
 
   claim if succeeds {
     every each in result.fetch { suits_reader(reader, catalog, each) }
   }
 
+  claim if succeeds {
+    every each in result.fetch { resumes(reader, catalog, each) }
+  }
+
   claim if succeeds { puts_bookmarks_right(reader, result.resume) }
 
-  // An answer can't meet those by doing nothing. While a title is owed, the player is given a real
-  // download or a removal, and so checks in again.
+  // ## A reader isn't left short
+  // An answer can't meet the claims above by doing nothing. While a title is owed, the player is
+  // given a real download or a removal, and so checks in again.
   claim if succeeds {
     every each in result.fetch { each.bytes > 0 }
   }
@@ -97,82 +185,6 @@ pub fn answer(edit reader: Reader, catalog: Catalog, report: Report, now: Moment
     }
   }
 
-  // Nor can it by refusing, unless the report is out of date or could pass the limit on places.
-  claim if report.sequence >= ((old reader).player?.sequence else 0)
-      and (old reader).places.size + report.downloads.size <= 10_000 {
-    succeeds
-  }
-
-  // The running-low list goes by this.
-  claim if succeeds {
-    reader.player?.outcome.stock_seconds == stock_of(reader, catalog, now)
-  }
-
-  // The claims above depend on the reader's record, so these say what a report does to that.
-  claim if succeeds { is_as_reported(old reader, reader, catalog, report) }
-  claim if succeeds { reader.player?.checked_in_at == now }
-  claim every id: Text { asks_the_same(old reader, reader, id) }
-  claim every id in (old reader).wishes {
-    reader.wishes.has(id) or reports_end(catalog, report, id)
-  }
-
-  claim reader.preferences == (old reader).preferences
-  claim every id: Text {
-    is_fairly_read(old reader, reader, id, reports_end(catalog, report, id))
-  }
-
-  claim every id: Text {
-    if is_begun_book(old reader, catalog, id) and not has_bookmark(report, id) {
-      reader.places.get(id) == (old reader).places.get(id)
-    }
-  }
-
-  claim if succeeds {
-    every id: Text { saves_bookmark(old reader, reader, catalog, id, now) }
-  }
-
-  claim if succeeds {
-    every id: Text { keeps_place(old reader, reader, catalog, id) }
-  }
-
-  claim if succeeds {
-    every each in report.downloads {
-      if is_heard_through(old reader, catalog, each) { is_done_with(reader, each.title) }
-    }
-  }
-
-  // This holds whatever the catalog now says of the title.
-  claim if succeeds and (old reader).player is some(was) {
-    every each in report.downloads {
-      if repeats_end(was, each) and catalog.titles.row(each.title) is not none {
-        is_still_finished(old reader, reader, each.title)
-      }
-    }
-  }
-
-  claim if succeeds {
-    every id: Text { is_not_set_back(old reader, reader, catalog, id) }
-  }
-
-  claim if succeeds {
-    every id: Text {
-      if is_begun_book(old reader, catalog, id) { is_heard_only_if_moved(old reader, reader, id) }
-    }
-  }
-
-  claim every id: Text { distrusts_new_player(old reader, reader, catalog, id) }
-  claim if succeeds {
-    (old reader).player is some(was)
-      and reader.player is some(player)
-      and lists_inherited(player.inherited, was, catalog, report.downloads)
-  }
-
-  claim if succeeds {
-    every id: Text {
-      if has_inherited(reader, id) { is_left_alone(old reader, reader, id) }
-    }
-  }
-
   was_idle_since = outlook.idle_since(reader.present_player())
   heard = record(edit reader, catalog, report, now)
   stalled = stalls.find(reader, catalog)
@@ -191,25 +203,18 @@ pub fn answer(edit reader: Reader, catalog: Catalog, report: Report, now: Moment
   plan
 }
 
+// Brings the reader's record up to date with the report.
 fn record(edit reader: Reader, catalog: Catalog, report: Report, now: Moment) -> Heard {
+  // `answer` builds on these, which are in the order of its own.
+  claim if report.sequence >= ((old reader).player?.sequence else 0)
+      and (old reader).places.size + report.downloads.size <= 10_000 {
+    succeeds
+  }
+
   claim if succeeds { is_as_reported(old reader, reader, catalog, report) }
   claim if succeeds { reader.player?.checked_in_at == now }
   claim every id: Text { asks_the_same(old reader, reader, id) }
-  claim every id in (old reader).wishes {
-    reader.wishes.has(id) or reports_end(catalog, report, id)
-  }
-
   claim reader.preferences == (old reader).preferences
-  claim every id: Text {
-    is_fairly_read(old reader, reader, id, reports_end(catalog, report, id))
-  }
-
-  claim every id: Text {
-    if is_begun_book(old reader, catalog, id) and not has_bookmark(report, id) {
-      reader.places.get(id) == (old reader).places.get(id)
-    }
-  }
-
   claim if succeeds {
     every id: Text { saves_bookmark(old reader, reader, catalog, id, now) }
   }
@@ -218,17 +223,26 @@ fn record(edit reader: Reader, catalog: Catalog, report: Report, now: Moment) ->
     every id: Text { keeps_place(old reader, reader, catalog, id) }
   }
 
+  claim every id: Text {
+    if is_begun_book(old reader, catalog, id) and not has_bookmark(report, id) {
+      reader.places.get(id) == (old reader).places.get(id)
+    }
+  }
+
+  claim every id: Text {
+    is_fairly_read(old reader, reader, id, reports_end(catalog, report, id))
+  }
+
+  claim every id in (old reader).wishes {
+    reader.wishes.has(id) or reports_end(catalog, report, id)
+  }
+
   claim if succeeds and (old reader).player is some(was) {
     every each in report.downloads {
       if repeats_end(was, each) and catalog.titles.row(each.title) is not none {
         is_still_finished(old reader, reader, each.title)
       }
     }
-  }
-
-  claim if report.sequence >= ((old reader).player?.sequence else 0)
-      and (old reader).places.size + report.downloads.size <= 10_000 {
-    succeeds
   }
 
   claim every id: Text { distrusts_new_player(old reader, reader, catalog, id) }
