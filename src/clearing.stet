@@ -8,6 +8,7 @@ import ./promises {
 }
 import ./reader { Bookmark, Download, Reader }
 import ./series { Passed }
+import ./space { Space }
 
 // A finished book stays this long unless its space is needed, since the reader may have fallen
 // asleep while it played.
@@ -22,6 +23,8 @@ pub type Fate =
 
 // Something that may be removed, and about how much that would free.
 pub data Removable { bookmark: Bookmark, bytes: ByteCount, heard_at: Moment?, issued_at: Moment? }
+
+pub fn Removable.space(self) -> Space { Space { bytes: @bytes, slots: 1 } }
 
 pub data Removables {
   due: List<Removable>,          // These go tonight.

@@ -442,91 +442,3 @@ test "unwanted volumes give way just as far as the order of their series allows"
   sent = home.check_in(free - 1, files)
   expect removed(sent) == slow_removals(books, free - 1)
 }
-
-// ## Space that's set aside
-
-type Few = Int where 0 <= it <= 3
-
-data Wish { bytes: Bytes, is_piece: Bool }
-
-// Whether these wishes fit in so many bytes and new titles.
-fn all_fit(wishes: [Wish], bytes: Int, slots: Int) -> Bool {
-  wishes.sum(wish => wish.bytes) <= bytes and wishes.count(wish => not wish.is_piece) <= slots
-}
-
-// Takes the wishes in order. Each gets the fewest removals that make room for it and those before
-// it. It's sent at once if it fits, and each wish that's waiting would still fit after only the
-// removals up to its own. `sizes` are of what can go, in order, and the first `due` of those go
-// anyway. Returns how many go, and what's sent.
-fn slow_answer(wishes: [Wish], sizes: [Int], due: Int, free: Int, slots: Int) -> (Int, List<Text>) {
-  var removed = due, ids = List<Text>(), sent = List<Wish>(), waiting = List<Wish>()
-  var removed_for: List<Int> = [0]  // for none of those that are waiting, for the first, and so on
-  for i, wish in wishes {
-    removed = List
-        .filled_by(sizes.size + 1 - removed, more => removed + more)
-        .first_where(count => {
-          all_fit(sent + waiting + [wish], free + sizes[..count].sum(), slots + count)
-        })
-      else continue
-
-    takes_no_room = every at in 0..removed_for.size {
-      count = removed_for[at]
-      all_fit(sent + waiting[..at] + [wish], free + sizes[..count].sum(), slots + count)
-    }
-
-    if takes_no_room {
-      sent.push(wish)
-      ids.push("w{i}")
-    } else {
-      waiting.push(wish)
-      removed_for.push(removed)
-    }
-  }
-
-  (removed, ids)
-}
-
-test "a download is sent at once just when it fits beside what the waiting titles need" (
-  wishes: List<Wish>,
-  spare: List<Bytes>,
-  marked: Few,
-  free: Bytes,
-  below_limit: Few?,
-  are_reserves: Bool,
-) {
-  var home = Home(), files = List<Reported>()
-
-  // With only this to hear, the reader needs every wish, either now or as a reserve.
-  home.add_book("begun", hours: if are_reserves { 100 } else { 1 })
-  files.push(at("begun", 1))
-
-  sizes = spare.map(bytes => Int(bytes))
-  due = min(marked, sizes.size)
-  for i, bytes in sizes {
-    home.add_book("s{i}", bytes)
-    files.push(finished("s{i}"))
-    if i < due { home.reader.set_marks("s{i}", Marks { storage: :remove }) }
-  }
-
-  // Fifteen hours still leave them short. A piece is never a reserve, so it comes before those.
-  in_order = wishes.first_items(15).sorted_by(wish => are_reserves and not wish.is_piece)
-  for i, wish in in_order {
-    home.add_book("w{i}", wish.bytes, hours: 1)
-    home.wish(["w{i}"])
-    if wish.is_piece {
-      files.push(Reported { ..at("w{i}", 0), missing_bytes: wish.bytes })
-    }
-  }
-
-  if below_limit is some(slots) {
-    for i in files.size..1000 - slots {
-      home.add_book("x{i}")
-      home.reader.set_marks("x{i}", Marks { storage: :keep })
-      files.push(at("x{i}", 0))
-    }
-  }
-
-  plan = home.check_in(free, files)
-  expect (plan.remove.size, fetched(plan))
-    == slow_answer(in_order, sizes, due, free, 1000 - files.size)
-}

@@ -1,25 +1,23 @@
 // An answer that's being put together, and the space that's left for it.
-import ./catalog { ByteCount, Volume }
+import ./catalog { Volume }
 import ./clearing { Removable, Removables }
 import ./offers { Fetch, Offer }
 import ./reader { Bookmark }
 import ./series { Story }
+import ./space { Space, fits, least }
 
 pub data Draft {
   remove: List<Bookmark>,
   fetch: List<Fetch> = [],
   lacks_space: Bool = false,
-  waiting: List<Offer> = [],  // the wishes that were left only because the reader wasn't short
+  not_yet_needed: List<Offer> = [],  // the wishes that were left because the reader wasn't short
 
   // These count what's been added, even if it has to wait for a removal.
   stock: Map<Story, Int>,
   shortfall: Int,
 
-  room: Int,      // what's free now, and isn't set aside
-  expected: Int,  // and after the removals
-  // The same for the number of titles.
-  open_slots: Int,
-  expected_slots: Int,
+  free_now: Space,    // what's free, and isn't set aside for a title that's waiting for a removal
+  free_later: Space,  // what will be left once the removals are made, and all that's added has come
 
   // The finished titles, the unwanted books and the back issues, in the order that they give way.
   spare: List<Removable>,
@@ -36,32 +34,23 @@ pub data Draft {
   for_pressing: Space,  // the back issues
 }
 
-pub data Space { bytes: Int, slots: Int }
-
 fn space_of(removables: [Removable]) -> Space {
   Space { bytes: removables.sum(removable => removable.bytes), slots: removables.size }
-}
-
-fn Space.without(self, removable: Removable) -> Space {
-  Space { bytes: @bytes - removable.bytes, slots: @slots - 1 }
 }
 
 pub fn Draft.new(
   removables: Removables,
   stock: Map<Story, Int>,
   shortfall: Int,
-  free_bytes: ByteCount,
-  slots: Int,
+  free: Space,
 ) -> Draft {
   Removables { due, finished, unwanted, back_issues, links, held } = removables
   Draft {
     remove: due.map(removable => removable.bookmark),
     stock,
     shortfall,
-    room: free_bytes,
-    expected: free_bytes + due.sum(removable => removable.bytes),
-    open_slots: slots,
-    expected_slots: slots + due.size,
+    free_now: free,
+    free_later: free.plus(space_of(due)),
     spare: finished + unwanted + back_issues,
     links,
     staying: held,
@@ -75,24 +64,26 @@ pub fn Draft.new(
 // in again and reported that space as free.
 pub fn Draft.add(edit self, offer: Offer) -> Bool {
   claim @fetch == old @fetch or @fetch == old @fetch + [offer.fetch]
-  claim @room + @fetched_bytes() <= old @room + (old self).fetched_bytes()
-  claim @room >= min(old @room, 0)
+  claim @free_now.bytes + @fetched_bytes() <= (old @free_now).bytes + (old self).fetched_bytes()
+  claim @free_now.bytes >= min((old @free_now).bytes, 0)
   claim @has_only_added_spares_to(old @remove)
   claim if (old self).has_room_for(offer) { @fetch == old @fetch + [offer.fetch] }
   claim if (old self).is_blank() { @has_work() or identical(self, old self) }
 
   // Later downloads can take no more than is left once this one has arrived, whatever goes for
   // them.
-  claim if result { @room <= @expected and @open_slots <= @expected_slots }
-  claim @room <= old @room and @open_slots <= old @open_slots
+  claim if result { @free_now.is_within(@free_later) }
+  claim @free_now.is_within(old @free_now)
 
   // Nothing gives way to an offer that already fits, or that still wouldn't. The last title to go
   // was needed.
   claim if not result { identical(self, old self) }
-  claim if (old self).expects_room_for(offer) { @remove == old @remove }
+  claim if fits(offer, old @free_later) { @remove == old @remove }
   claim @remove == old @remove
-    or (offer.takes_slot and @expected_slots <= 0)
-    or any last in @spare { @remove.last() == last.bookmark and @expected < last.bytes }
+    or (offer.takes_slot and @free_later.slots <= 0)
+    or any last in @spare {
+      @remove.last() == last.bookmark and @free_later.bytes < last.bytes
+    }
 
   // Nor does a link that this offer or an earlier one follows.
   claim if result { @holds_links_for(offer) }
@@ -100,10 +91,8 @@ pub fn Draft.add(edit self, offer: Offer) -> Bool {
   claim if (old self).removes_no_staying_link() { @removes_no_staying_link() }
 
   // It uses up no more than the offer takes.
-  claim @room >= min(old @room, old @expected) - offer.fetch.bytes
-  claim @expected >= old @expected - offer.fetch.bytes
-  claim @open_slots >= min(old @open_slots, old @expected_slots) - 1
-  claim @expected_slots >= old @expected_slots - 1
+  claim @free_now.is_down_by_at_most(least(old @free_now, old @free_later), offer.fetch.bytes, 1)
+  claim @free_later.is_down_by_at_most(old @free_later, offer.fetch.bytes, 1)
   claim @shortfall >= old @shortfall - offer.seconds
   claim if (old self).has_room_for(offer) { @has_all_spares() }
 
@@ -112,23 +101,19 @@ pub fn Draft.add(edit self, offer: Offer) -> Bool {
   if not @can_make_room(offer, needed) { return false }
   for link in needed {
     @staying.add(link.bookmark.title)
-    @for_anything = @for_anything.without(link)
+    @for_anything = @for_anything.minus(link.space())
   }
 
-  bytes = offer.fetch.bytes
-  while not @will_fit(offer) { @remove_next_spare() }
+  while not @free_later.has_room_for(offer) { @remove_next_spare() }
 
-  @expected -= bytes
-  if offer.takes_slot { @expected_slots -= 1 }
-  if bytes <= @room and (@open_slots > 0 or not offer.takes_slot) {
-    @room -= bytes
-    if offer.takes_slot { @open_slots -= 1 }
+  @free_later = @free_later.minus(offer.space())
+  if @free_now.has_room_for(offer) {
+    @free_now = @free_now.minus(offer.space())
     @fetch.push(offer.fetch)
   }
 
   // An offer that waits keeps the free space that it needs, whatever goes for later ones.
-  @room = min(@room, @expected)
-  @open_slots = min(@open_slots, @expected_slots)
+  @free_now = @free_now.at_most(@free_later)
 
   @stock.get_or_insert(offer.story, 0) += offer.seconds
   @shortfall -= offer.seconds
@@ -163,22 +148,11 @@ fn Draft.links_before(self, offer: Offer) -> List<Removable> {
   found
 }
 
-// That's after the removals so far, and any more that would free `freed`.
-fn Draft.will_fit(self, offer: Offer, freed: Space = Space { bytes: 0, slots: 0 }) -> Bool {
-  offer.fetch.bytes <= @expected + freed.bytes
-    and (@expected_slots + freed.slots > 0 or not offer.takes_slot)
-}
-
 fn Draft.can_make_room(self, offer: Offer, needed: [Removable]) -> Bool {
-  if @will_fit(offer) { return true }
-  var freed = @for_anything
-  for link in needed { freed = freed.without(link) }
-  if offer.is_pressing {
-    freed.bytes += @for_pressing.bytes
-    freed.slots += @for_pressing.slots
-  }
-
-  @will_fit(offer, freed)
+  if @free_later.has_room_for(offer) { return true }
+  var most = @free_later.plus(@for_anything).minus(space_of(needed))
+  if offer.is_pressing { most = most.plus(@for_pressing) }
+  most.has_room_for(offer)
 }
 
 fn Draft.remove_next_spare(edit self) {
@@ -188,13 +162,12 @@ fn Draft.remove_next_spare(edit self) {
   @remove.push(next.bookmark)
   @displaced.add(next.bookmark.title)
   if @for_anything.slots > 0 {
-    @for_anything = @for_anything.without(next)
+    @for_anything = @for_anything.minus(next.space())
   } else {
-    @for_pressing = @for_pressing.without(next)
+    @for_pressing = @for_pressing.minus(next.space())
   }
 
-  @expected += next.bytes
-  @expected_slots += 1
+  @free_later = @free_later.plus(next.space())
 }
 
 // ## Terms for claims
@@ -206,18 +179,10 @@ pub spec fn Draft.fetched_bytes(self) -> Int { @fetch.sum(each => each.bytes) }
 pub spec fn Draft.has_all_spares(self) -> Bool { @spare_used == 0 and @displaced.is_empty() }
 
 // Nor is any other space still to be freed, or set aside.
-pub spec fn Draft.is_blank(self) -> Bool {
-  @has_all_spares() and @expected == @room and @expected_slots == @open_slots
-}
+pub spec fn Draft.is_blank(self) -> Bool { @has_all_spares() and @free_later == @free_now }
 
 pub spec fn Draft.has_room_for(self, offer: Offer) -> Bool {
-  @has_all_spares()
-    and offer.fetch.bytes <= min(@room, @expected)
-    and (min(@open_slots, @expected_slots) > 0 or not offer.takes_slot)
-}
-
-spec fn Draft.expects_room_for(self, offer: Offer) -> Bool {
-  offer.fetch.bytes <= @expected and (@expected_slots > 0 or not offer.takes_slot)
+  @has_all_spares() and fits(offer, least(@free_now, @free_later))
 }
 
 pub spec fn follows(offer: Offer, volume: Volume) -> Bool {

@@ -9,6 +9,7 @@ import ./promises {
 }
 import ./reader { Place, Reader }
 import ./series { Passed, Story }
+import ./space { Space }
 import ./stalls { Stalled }
 import ./stock
 
@@ -23,6 +24,10 @@ pub data Offer {
   is_only_if_short: Bool,  // It can wait until the reader needs more.
   is_pressing: Bool,       // Back issues give way to it.
   takes_slot: Bool,        // The player has none of it, so it would be one more title.
+}
+
+pub fn Offer.space(self) -> Space {
+  Space { bytes: @fetch.bytes, slots: if @takes_slot { 1 } else { 0 } }
 }
 
 pub type Availability =

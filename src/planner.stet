@@ -1,5 +1,5 @@
 // Decides what a player is to do after a check-in.
-import ./catalog { ByteCount, Catalog }
+import ./catalog { Catalog }
 import ./clearing { Removables, lists_links }
 import ./draft { Draft }
 import ./offers { Fetch, Offer }
@@ -10,6 +10,7 @@ import ./promises {
 }
 import ./reader { Bookmark, Player, Reader }
 import ./series { Story }
+import ./space { Space, fits }
 import ./stalls { Stalled }
 import ./stock
 
@@ -58,8 +59,7 @@ pub fn plan(reader: Reader, catalog: Catalog, stalled: Stalled, now: Moment) -> 
     clearing.removables(reader, catalog, passed, now),
     in_hand,
     shortfall: reader.pace.needed() - in_hand.values().sum(),
-    free_bytes: player.free_bytes,
-    slots: max_titles - player.downloads.size,
+    free: Space { bytes: player.free_bytes, slots: max_titles - player.downloads.size },
   )
 
   if reader.preferences.reserve { add_reserve(edit draft) }
@@ -110,10 +110,10 @@ fn fit(
   removables: Removables,
   in_hand: Map<Story, Int>,
   shortfall: Int,
-  free_bytes: ByteCount,
-  slots: Int,
+  free: Space,
 ) -> Draft {
-  claim result.fetch.sum(each => each.bytes) <= free_bytes
+  proved require free.bytes >= 0
+  claim result.fetch.sum(each => each.bytes) <= free.bytes
   claim every each in result.fetch {
     any offer in wanted { offer.fetch == each and result.holds_links_for(offer) }
   }
@@ -130,59 +130,61 @@ fn fit(
   }
 
   claim every offer in wanted {
-    if is_due(offer, shortfall, free_bytes, slots) { result.fetch.size + result.remove.size > 0 }
+    if is_due(offer, shortfall, free) { result.fetch.size + result.remove.size > 0 }
   }
 
   // No removal holds back an offer that's due and fits even if all those before it are sent.
   claim every at in 0..wanted.size {
-    if is_due_after(wanted[..at], wanted[at], shortfall, free_bytes, slots) {
+    if is_due_after(wanted[..at], wanted[at], shortfall, free) {
       result.fetch.has(wanted[at].fetch)
     }
   }
 
   // The reserve goes on from here.
-  claim result.room >= 0 and result.room + result.fetched_bytes() <= free_bytes
+  claim result.free_now.bytes >= 0 and result.free_now.bytes + result.fetched_bytes() <= free.bytes
   claim result.spare == removables.finished + removables.unwanted + removables.back_issues
-  claim every offer in result.waiting { wanted.has(offer) }
-  claim result.has_work() or is_untouched(result, in_hand, shortfall, free_bytes, slots)
+  claim every offer in result.not_yet_needed { wanted.has(offer) }
+  claim result.has_work() or is_untouched(result, in_hand, shortfall, free)
   claim result.has_work() or shortfall > 0 or every offer in wanted {
-    if offer.is_only_if_short { result.waiting.has(offer) }
+    if offer.is_only_if_short { result.not_yet_needed.has(offer) }
   }
 
-  var draft = Draft(removables, in_hand, shortfall, free_bytes, slots)
+  var draft = Draft(removables, in_hand, shortfall, free)
   for done, offer in wanted {
     // Until there's some work, nothing has been set aside, and no offer has been due and fitted.
     invariant draft.has_work()
-      or (is_untouched(draft, in_hand, shortfall, free_bytes, slots)
-        and every passed in wanted[..done] { not is_due(passed, shortfall, free_bytes, slots) })
+      or (is_untouched(draft, in_hand, shortfall, free)
+        and every passed in wanted[..done] { not is_due(passed, shortfall, free) })
 
     invariant draft.has_work() or shortfall > 0 or every passed in wanted[..done] {
-      if passed.is_only_if_short { draft.waiting.has(passed) }
+      if passed.is_only_if_short { draft.not_yet_needed.has(passed) }
     }
 
-    invariant draft.room >= 0 and draft.room + draft.fetched_bytes() <= free_bytes
+    invariant draft.free_now.bytes >= 0
+      and draft.free_now.bytes + draft.fetched_bytes() <= free.bytes
 
     // No more has been used up than the offers so far would take.
-    invariant draft.room >= free_bytes - bytes_of(wanted[..done])
-    invariant draft.expected >= free_bytes - bytes_of(wanted[..done])
+    invariant draft.free_now.is_down_by_at_most(free, bytes_of(wanted[..done]), done)
+    invariant draft.free_later.is_down_by_at_most(free, bytes_of(wanted[..done]), done)
     invariant draft.shortfall >= shortfall - seconds_of(wanted[..done])
-    invariant draft.open_slots >= slots - done and draft.expected_slots >= slots - done
-    invariant if bytes_of(wanted[..done]) <= free_bytes and done <= slots { draft.has_all_spares() }
+    invariant if bytes_of(wanted[..done]) <= free.bytes and done <= free.slots {
+      draft.has_all_spares()
+    }
 
     // So each offer that fits along with all those before it has been sent.
     invariant every at in 0..done {
-      if is_due_after(wanted[..at], wanted[at], shortfall, free_bytes, slots) {
+      if is_due_after(wanted[..at], wanted[at], shortfall, free) {
         draft.fetch.has(wanted[at].fetch)
       }
     }
 
     // Such an offer passes each test below. Without this, the proof takes a long search.
-    prove if is_due_after(wanted[..done], offer, shortfall, free_bytes, slots) {
+    prove if is_due_after(wanted[..done], offer, shortfall, free) {
       (draft.shortfall > 0 or not offer.is_only_if_short) and draft.has_room_for(offer)
     }
 
     if offer.is_only_if_short and draft.shortfall <= 0 {
-      draft.waiting.push(offer)
+      draft.not_yet_needed.push(offer)
       continue
     }
 
@@ -199,25 +201,27 @@ fn add_reserve(edit draft: Draft) {
   claim (old draft).fetch.is_prefix_of(draft.fetch)
   claim draft.lacks_space == (old draft).lacks_space
 
-  claim draft.room + draft.fetched_bytes() <= (old draft).room + (old draft).fetched_bytes()
-  claim draft.room >= min((old draft).room, 0)
+  claim draft.free_now.bytes + draft.fetched_bytes()
+    <= (old draft).free_now.bytes + (old draft).fetched_bytes()
+  claim draft.free_now.bytes >= min((old draft).free_now.bytes, 0)
   claim draft.has_only_added_spares_to((old draft).remove)
   claim every each in draft.fetch {
-    (old draft).fetch.has(each)
-      or any offer in (old draft).waiting { offer.fetch == each and draft.holds_links_for(offer) }
+    (old draft).fetch.has(each) or any offer in (old draft).not_yet_needed {
+      offer.fetch == each and draft.holds_links_for(offer)
+    }
   }
 
   claim every title in (old draft).staying { draft.staying.has(title) }
   claim if (old draft).removes_no_staying_link() { draft.removes_no_staying_link() }
 
   claim draft.has_work()
-    or every offer in (old draft).waiting { not is_due_as_reserve(old draft, offer) }
+    or every offer in (old draft).not_yet_needed { not is_due_as_reserve(old draft, offer) }
 
-  waiting = copy draft.waiting
-  for done, offer in waiting {
+  wishes = copy draft.not_yet_needed
+  for done, offer in wishes {
     invariant if (old draft).is_blank() { draft.has_work() or identical(draft, old draft) }
     invariant draft.has_work()
-      or every passed in waiting[..done] { not is_due_as_reserve(old draft, passed) }
+      or every passed in wishes[..done] { not is_due_as_reserve(old draft, passed) }
 
     if draft.relies_on_another(offer.story) { _ = draft.add(Offer { ..offer, is_pressing: false }) }
   }
@@ -229,18 +233,11 @@ spec fn has_no_link_due(removables: Removables) -> Bool {
   }
 }
 
-spec fn is_untouched(
-  draft: Draft,
-  in_hand: Map<Story, Int>,
-  shortfall: Int,
-  free_bytes: Int,
-  slots: Int,
-) -> Bool {
+spec fn is_untouched(draft: Draft, in_hand: Map<Story, Int>, shortfall: Int, free: Space) -> Bool {
   draft.is_blank()
     and identical(draft.stock, in_hand)
     and draft.shortfall == shortfall
-    and draft.room == free_bytes
-    and draft.open_slots == slots
+    and draft.free_now == free
 }
 
 spec fn is_due_as_reserve(draft: Draft, offer: Offer) -> Bool {
@@ -249,21 +246,13 @@ spec fn is_due_as_reserve(draft: Draft, offer: Offer) -> Bool {
     and any story, seconds in draft.stock { story != offer.story and draft.shortfall + seconds > 0 }
 }
 
-spec fn is_due(offer: Offer, shortfall: Int, free_bytes: Int, slots: Int) -> Bool {
-  offer.fetch.bytes <= free_bytes
-    and (slots > 0 or not offer.takes_slot)
-    and (shortfall > 0 or not offer.is_only_if_short)
+spec fn is_due(offer: Offer, shortfall: Int, free: Space) -> Bool {
+  fits(offer, free) and (shortfall > 0 or not offer.is_only_if_short)
 }
 
-spec fn is_due_after(
-  earlier: [Offer],
-  offer: Offer,
-  shortfall: Int,
-  free_bytes: Int,
-  slots: Int,
-) -> Bool {
-  bytes_of(earlier) + offer.fetch.bytes <= free_bytes
-    and earlier.size < slots
+spec fn is_due_after(earlier: [Offer], offer: Offer, shortfall: Int, free: Space) -> Bool {
+  bytes_of(earlier) + offer.fetch.bytes <= free.bytes
+    and earlier.size < free.slots
     and (seconds_of(earlier) < shortfall or not offer.is_only_if_short)
 }
 
