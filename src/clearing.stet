@@ -14,15 +14,19 @@ import ./space { Space }
 // asleep while it played.
 const grace = 24h * 14
 
-pub type Fate =
-  | stays
-  | stays_while_latest  // It's an unopened issue.
-  | goes_as_unwanted    // That's only if its room is needed, once the finished titles have gone.
-  | goes_if_needed
-  | goes
+// A spare title goes only if its room is needed. The kinds give way in this order.
+pub type Spare = finished | unwanted | back_issue
+
+pub type Fate = stays | goes | spare(Spare)
 
 // Something that may be removed, and about how much that would free.
-pub data Removable { bookmark: Bookmark, bytes: ByteCount, heard_at: Moment?, issued_at: Moment? }
+pub data Removable {
+  bookmark: Bookmark,
+  fate: Fate,
+  bytes: ByteCount,
+  heard_at: Moment?,
+  issued_at: Moment?,
+}
 
 pub fn Removable.space(self) -> Space { Space { bytes: @bytes, slots: 1 } }
 
@@ -37,9 +41,12 @@ pub data Removables {
   held: Set<Text>,  // the links that stay for a later volume on the player
 }
 
+// The reader's mark comes first, then an issue's age, and then how much of the title is heard.
+// `superseded` is the issues whose paper has a newer one out.
 fn fate(
   reader: Reader,
   taste: Taste,
+  superseded: Set<Text>,
   id: Str,
   title: Title,
   download: Download,
@@ -51,35 +58,56 @@ fn fate(
     :automatic => {}
   }
 
-  is_unheard = download.position == 0 and not reader.places.has(id)
+  if title.issue is some(issue)
+      and newspapers.is_stale(issue, reader.places.get(id)?.heard_at, now) {
+    return :goes
+  }
 
+  if download.position > 0 or reader.places.has(id) {
+    fate_if_heard(reader, id, download, now)
+  } else {
+    fate_if_unheard(reader, taste, superseded, id, title, download)
+  }
+}
+
+// A title with a bookmark or a saved place stays until it's finished.
+fn fate_if_heard(reader: Reader, id: Str, download: Download, now: Moment) -> Fate {
+  since = finished_since(reader, id, download) else return :stays
+  if now - since > grace { :goes } else { :spare(:finished) }
+}
+
+// Returns when this copy was finished, by the reader or before the player was theirs, unless
+// they've started it again or wish for it.
+fn finished_since(reader: Reader, id: Str, download: Download) -> Moment? {
+  if reader.leftover_since(id) is some(found_at) { return found_at }
+  if download.position > 0 and not download.is_finished { return none }
+  place = try reader.places.get(id)
+  is_finished = place.is_finished and place.recording == download.recording
+  if is_finished and not reader.wishes.has(id) { place.heard_at } else { none }
+}
+
+fn fate_if_unheard(
+  reader: Reader,
+  taste: Taste,
+  superseded: Set<Text>,
+  id: Str,
+  title: Title,
+  download: Download,
+) -> Fate {
   // A piece that will never be completed would hold back the title's other recordings.
-  is_unheard_piece = is_unheard and download.missing_bytes > 0
-  if is_unheard_piece {
+  is_piece = download.missing_bytes > 0
+  if is_piece {
     recording = title.recording(download.recording) else return :goes
     if taste.avoids(recording) { return :goes }
   }
 
-  if title.issue is some(issue) {
-    if newspapers.is_stale(issue, reader.places.get(id)?.heard_at, now) { return :goes }
-    if is_unheard { return :stays_while_latest }
-    if not reader.has_finished(id) { return :stays }
+  if not title.is_book() {
+    if superseded.has(id) { :spare(:back_issue) } else { :stays }
+  } else if is_piece {
+    if reader.wishes.has(id) { :stays } else { :goes }
+  } else {
+    if reader.is_unwanted(id) { :spare(:unwanted) } else { :stays }
   }
-
-  if reader.is_unwanted(id) { return :goes_as_unwanted }
-  if reader.leftover_since(id) is some(found_at) { return fate_if_finished(now - found_at) }
-  is_wished = reader.wishes.has(id)
-  if download.position > 0 and not download.is_finished { return :stays }
-  if reader.places.get(id) is some(place) {
-    if not place.is_finished or place.recording != download.recording or is_wished { return :stays }
-    return fate_if_finished(now - place.heard_at)
-  }
-
-  if is_unheard_piece and not is_wished { :goes } else { :stays }
-}
-
-fn fate_if_finished(ago: Duration) -> Fate {
-  if ago > grace { :goes } else { :goes_if_needed }
 }
 
 spec fn may_go(reader: Reader, catalog: Catalog, removable: Removable, now: Moment) -> Bool {
@@ -144,17 +172,18 @@ pub fn removables(reader: Reader, catalog: Catalog, passed: Passed, now: Moment)
     whole = catalog.known_recording(id, title, download.recording)?.bytes else 0
     removable = Removable {
       bookmark: Bookmark { title: id, recording: download.recording, position: download.position },
+      fate: fate(reader, taste, superseded, id, title, download, now),
       bytes: max(whole - download.missing_bytes, 0),
       heard_at: reader.leftover_since(id) else reader.places.get(id)?.heard_at,
       issued_at: title.issue?.date.start_of_day(),
     }
 
-    match fate(reader, taste, id, title, download, now) {
+    match removable.fate {
       :stays => {}
-      :stays_while_latest => if superseded.has(id) { back_issues.push(removable) }
-      :goes_as_unwanted => unwanted.push(removable)
-      :goes_if_needed => finished.push(removable)
       :goes => due.push(removable)
+      :spare(:finished) => finished.push(removable)
+      :spare(:unwanted) => unwanted.push(removable)
+      :spare(:back_issue) => back_issues.push(removable)
     }
   }
 

@@ -161,13 +161,12 @@ fn Draft.remove_next_spare(edit self) {
   if @staying.has(next.bookmark.title) { return }
   @remove.push(next.bookmark)
   @displaced.add(next.bookmark.title)
-  if @for_anything.slots > 0 {
-    @for_anything = @for_anything.minus(next.space())
-  } else {
-    @for_pressing = @for_pressing.minus(next.space())
-  }
-
   @free_later = @free_later.plus(next.space())
+  if next.fate is :spare(:back_issue) {
+    @for_pressing = @for_pressing.minus(next.space())
+  } else {
+    @for_anything = @for_anything.minus(next.space())
+  }
 }
 
 // ## Terms for claims
