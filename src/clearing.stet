@@ -1,11 +1,9 @@
 // What may be taken off a player.
-import ./catalog { ByteCount, Catalog, Title, Volume }
+import ./catalog { ByteCount, Catalog, Title }
+import ./links { Links, lists_links }
 import ./newspapers
 import ./preferences { Taste }
-import ./promises {
-  has_for_good, has_volume, is_depended_on, is_issue_in_use, is_on_player, is_only_unwanted,
-  is_protected, lists_passed,
-}
+import ./promises { is_issue_in_use, is_on_player, is_only_unwanted, is_protected, lists_passed }
 import ./reader { Bookmark, Download, Reader }
 import ./series { Passed }
 import ./space { Space }
@@ -35,10 +33,7 @@ pub data Removables {
   finished: List<Removable>,     // These give way to anything, the longest finished first.
   unwanted: List<Removable>,     // So do these, the largest first.
   back_issues: List<Removable>,  // These then give way to what's pressing, the oldest first.
-
-  // The unwanted books that later volumes can't follow without.
-  links: Map<Volume, Removable>,
-  held: Set<Text>,  // the links that stay for a later volume on the player
+  links: Links,                  // the unwanted books that may have to stay for a later volume
 }
 
 // The reader's mark comes first, then an issue's age, and then how much of the title is heard.
@@ -116,29 +111,14 @@ spec fn may_go(reader: Reader, catalog: Catalog, removable: Removable, now: Mome
     and not is_issue_in_use(reader, catalog, removable.bookmark.title, now)
 }
 
-// Each volume that the reader has only as unwanted books has one of those as its link.
-pub spec fn lists_links(links: Map<Volume, Removable>, reader: Reader, catalog: Catalog) -> Bool {
-  (every volume, link in links {
-    catalog.titles.row(link.bookmark.title)?.volume == volume
-      and is_only_unwanted(reader, catalog, link.bookmark.title)
-  })
-    and (every volume: Volume {
-      if has_volume(reader, catalog, volume.series, volume.number) {
-        links.has(volume) or has_for_good(reader, catalog, volume)
-      }
-    })
-}
-
 pub fn removables(reader: Reader, catalog: Catalog, passed: Passed, now: Moment) -> Removables {
   proved require lists_passed(passed, reader, catalog)
   claim every each in result.due { may_go(reader, catalog, each, now) }
   claim every each in result.finished { may_go(reader, catalog, each, now) }
   claim every each in result.unwanted { may_go(reader, catalog, each, now) }
   claim every each in result.back_issues { may_go(reader, catalog, each, now) }
-  claim lists_links(result.links, reader, catalog)
-  claim every volume, link in result.links {
-    if is_depended_on(reader, catalog, volume) { result.held.has(link.bookmark.title) }
-  }
+  claim lists_links(result.links.by_volume, reader, catalog)
+  claim result.links.are_held_for_player(reader, catalog)
 
   // Time alone never makes an unwanted book go, but each one is there to give way.
   claim every each in result.due { not is_only_unwanted(reader, catalog, each.bookmark.title) }
@@ -190,59 +170,6 @@ pub fn removables(reader: Reader, catalog: Catalog, passed: Passed, now: Moment)
   finished.sort_by(removable => removable.heard_at else now)
   unwanted.sort_by(removable => (-removable.bytes, removable.bookmark.title[..]))
   back_issues.sort_by(removable => (removable.issued_at else now, removable.bookmark.title[..]))
-  prove every each in unwanted { is_only_unwanted(reader, catalog, each.bookmark.title) }
-  prove every book: Text {
-    if is_only_unwanted(reader, catalog, book) {
-      any each in unwanted { each.bookmark.title == book }
-    }
-  }
-
-  links = links_among(unwanted, catalog, passed)
-  prove every volume in passed.volumes { passed.lasting.has(volume) or links.has(volume) }
-  Removables {
-    due,
-    finished,
-    unwanted,
-    back_issues,
-    links,
-    held: held_among(links, reader, catalog),
-  }
-}
-
-// Of a volume's editions, the link is the last to give way.
-fn links_among(unwanted: [Removable], catalog: Catalog, passed: Passed) -> Map<Volume, Removable> {
-  claim every volume, link in result {
-    unwanted.has(link) and catalog.titles.row(link.bookmark.title)?.volume == volume
-  }
-
-  claim every book in unwanted {
-    if catalog.titles.row(book.bookmark.title)?.volume is some(volume) {
-      passed.lasting.has(volume) or result.has(volume)
-    }
-  }
-
-  var links = Map<Volume, Removable>()
-  for book in unwanted {
-    volume = catalog.at(book.bookmark.title).volume else continue
-    if not passed.lasting.has(volume) { links[volume] = book }
-  }
-
-  links
-}
-
-fn held_among(links: Map<Volume, Removable>, reader: Reader, catalog: Catalog) -> Set<Text> {
-  claim every volume, link in links {
-    if is_depended_on(reader, catalog, volume) { result.has(link.bookmark.title) }
-  }
-
-  if links.is_empty() { return Set() }
-  highest = series.highest_dependent_volumes(reader, catalog)
-  var held = Set<Text>()
-  for volume, link in links {
-    if highest.get(volume.series) is some(later) and volume.number < later {
-      held.add(link.bookmark.title)
-    }
-  }
-
-  held
+  links = Links(unwanted, reader, catalog, passed)
+  Removables { due, finished, unwanted, back_issues, links }
 }

@@ -1,4 +1,3 @@
-import ./catalog { Volume }
 import ./helpers { Home, at, fetched, finished, removed, unheard }
 import ./outlook
 import ./reader { Marks }
@@ -349,96 +348,4 @@ test "finished titles, unwanted books and then back issues give way, as far as t
 
   second = home.check_in(free + freed[count], files.filter(file => not gone.has(file.title)))
   expect second.remove == [] and fetched(second) == ["new"]
-}
-
-// ## Unwanted volumes
-
-type Number = Int where 0 <= it <= 3  // in the one series, or 0 for a book outside it
-
-// A piece lacks more than could ever be freed for it.
-table Standing      | is_on_player: Bool | is_wished: Bool | is_asked_for: Bool {
-  unwanted          | true               | false           | false
-  unwanted_and_read | true               | false           | false
-  kept              | true               | false           | false
-  arrived           | true               | true            | false
-  piece             | true               | true            | false
-  begun             | true               | true            | true
-  wished            | false              | true            | false
-  asked_for         | false              | true            | true
-}
-
-data Edition { number: Number, bytes: Bytes, standing: Standing }
-
-type Editions = List<Edition> where it.size <= 10
-
-fn Edition.is_whole(self) -> Bool { @standing.is_on_player and @standing is not :piece }
-
-// Whether this book may be sent while these others are on the player or read.
-fn Edition.can_follow(self, others: [Edition]) -> Bool {
-  @standing.is_asked_for
-    or every number in 1..max(@number, 1) { others.any(other => other.number == number) }
-}
-
-// Takes the wishes in order. For each, it tries removing one unwanted book after another, and puts
-// back any that a wish or a book on the player couldn't follow without. Returns what's removed.
-fn slow_removals(books: [Edition], free: Int) -> List<Text> {
-  places = List.filled_by(books.size, i => i)
-  spare = places
-    .filter(i => books[i].standing is :unwanted | :unwanted_and_read)
-    .sorted_by(i => -books[i].bytes)
-  var removed = List<Int>(), chosen = List<Edition>()
-  for wish in books.filter(book => not book.standing.is_on_player) {
-    wishes = chosen + [wish]
-    needed = wishes.sum(book => book.bytes) - free
-    var tried = copy removed
-    for i in spare {
-      if tried.has(i) or tried.sum(at => books[at].bytes) >= needed { continue }
-      if are_in_order(wishes, books, tried + [i]) { tried.push(i) }
-    }
-
-    if tried.sum(i => books[i].bytes) >= needed and are_in_order(wishes, books, tried) {
-      (removed, chosen) = (tried, wishes)
-    }
-  }
-
-  removed.map(i => "b{i}")
-}
-
-fn are_in_order(wishes: [Edition], books: [Edition], removed: [Int]) -> Bool {
-  var left = List<Edition>()
-  for i, book in books {
-    if book.standing is :unwanted_and_read or (book.is_whole() and not removed.has(i)) {
-      left.push(book)
-    }
-  }
-
-  lost = removed.map(i => books[i].number).filter(n => n > 0 and left.all(book => book.number != n))
-  in_turn = books.filter(book => book.standing is :kept | :arrived | :piece)
-  wishes.all(wish => wish.can_follow(left))
-    and in_turn.all(book => lost.all(number => number >= book.number))
-}
-
-test "unwanted volumes give way just as far as the order of their series allows" (
-  books: Editions,
-  free: Bytes,
-) {
-  var home = Home(), files = List<Reported>()
-  for i, book in books {
-    volume = if book.number > 0 { some(Volume { series: "s", number: book.number }) } else { none }
-    home.add_book("b{i}", book.bytes, volume, hours: 1)  // The reader is always short.
-    home.reader.set_marks("b{i}", Marks {
-      storage: if book.standing is :kept { :keep } else { :automatic },
-      is_read: book.standing is :unwanted_and_read,
-      out_of_order: book.standing is :asked_for,
-    })
-
-    if book.standing.is_wished { home.wish(["b{i}"]) }
-    if book.standing.is_on_player {
-      file = at("b{i}", if book.standing is :begun { 60 } else { 0 })
-      files.push(Reported { ..file, missing_bytes: if book.is_whole() { 0 } else { 100 } })
-    }
-  }
-
-  sent = home.check_in(free - 1, files)
-  expect removed(sent) == slow_removals(books, free - 1)
 }

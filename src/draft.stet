@@ -1,6 +1,6 @@
 // An answer that's being put together, and the space that's left for it.
-import ./catalog { Volume }
 import ./clearing { Removable, Removables }
+import ./links { Links }
 import ./offers { Fetch, Offer }
 import ./reader { Bookmark }
 import ./series { Story }
@@ -23,14 +23,10 @@ pub data Draft {
   spare: List<Removable>,
   spare_used: Int = 0,
   displaced: Set<Text> = Set(),
+  links: Links,  // Those that are held are passed over.
 
-  // A link stays, and is no longer spare, if a volume that follows it is on the player or has been
-  // added.
-  links: Map<Volume, Removable>,
-  staying: Set<Text> = Set(),
-
-  // These are what the spare titles that are left would free.
-  for_anything: Space,
+  // These are what the spare titles that are neither gone nor held would free.
+  for_anything: Space,  // the finished titles and unwanted books
   for_pressing: Space,  // the back issues
 }
 
@@ -44,7 +40,7 @@ pub fn Draft.new(
   shortfall: Int,
   free: Space,
 ) -> Draft {
-  Removables { due, finished, unwanted, back_issues, links, held } = removables
+  Removables { due, finished, unwanted, back_issues, links } = removables
   Draft {
     remove: due.map(removable => removable.bookmark),
     stock,
@@ -52,10 +48,9 @@ pub fn Draft.new(
     free_now: free,
     free_later: free.plus(space_of(due)),
     spare: finished + unwanted + back_issues,
-    links,
-    staying: held,
-    for_anything: space_of(finished + unwanted.filter(book => not held.has(book.bookmark.title))),
+    for_anything: space_of(finished + unwanted.filter(book => not links.is_held(book))),
     for_pressing: space_of(back_issues),
+    links,
   }
 }
 
@@ -85,10 +80,10 @@ pub fn Draft.add(edit self, offer: Offer) -> Bool {
       @remove.last() == last.bookmark and @free_later.bytes < last.bytes
     }
 
-  // Nor does a link that this offer or an earlier one follows.
-  claim if result { @holds_links_for(offer) }
-  claim every title in old @staying { @staying.has(title) }
-  claim if (old self).removes_no_staying_link() { @removes_no_staying_link() }
+  // Nor does a link that this offer or an earlier one depends on.
+  claim if result { @links.are_held_for(offer) }
+  claim every title in (old @links).held { @links.held.has(title) }
+  claim if (old self).removes_no_held_link() { @removes_no_held_link() }
 
   // It uses up no more than the offer takes.
   claim @free_now.is_down_by_at_most(least(old @free_now, old @free_later), offer.fetch.bytes, 1)
@@ -96,11 +91,11 @@ pub fn Draft.add(edit self, offer: Offer) -> Bool {
   claim @shortfall >= old @shortfall - offer.seconds
   claim if (old self).has_room_for(offer) { @has_all_spares() }
 
-  needed = @links_before(offer)
+  needed = @links.needed_by(offer)
   if needed.any(link => @displaced.has(link.bookmark.title)) { return false }
   if not @can_make_room(offer, needed) { return false }
   for link in needed {
-    @staying.add(link.bookmark.title)
+    @links.hold(link)
     @for_anything = @for_anything.minus(link.space())
   }
 
@@ -125,29 +120,6 @@ pub fn Draft.relies_on_another(self, own: Story) -> Bool {
   @stock.any((story, seconds) => @shortfall + seconds > 0 and story != own)
 }
 
-// Returns the links that this offer follows, other than those that are staying already.
-fn Draft.links_before(self, offer: Offer) -> List<Removable> {
-  claim every volume, link in @links {
-    if follows(offer, volume) { @staying.has(link.bookmark.title) or result.has(link) }
-  }
-
-  own = offer.in_turn else return []
-  if @links.is_empty() { return [] }
-  var found = List<Removable>()
-  for number in 1..own.number {
-    invariant every volume, link in @links {
-      if volume.series == own.series and volume.number < number {
-        @staying.has(link.bookmark.title) or found.has(link)
-      }
-    }
-
-    link = @links.get(Volume { series: own.series, number }) else continue
-    if not @staying.has(link.bookmark.title) { found.push(link) }
-  }
-
-  found
-}
-
 fn Draft.can_make_room(self, offer: Offer, needed: [Removable]) -> Bool {
   if @free_later.has_room_for(offer) { return true }
   var most = @free_later.plus(@for_anything).minus(space_of(needed))
@@ -158,7 +130,7 @@ fn Draft.can_make_room(self, offer: Offer, needed: [Removable]) -> Bool {
 fn Draft.remove_next_spare(edit self) {
   next = @spare[@spare_used]
   @spare_used += 1
-  if @staying.has(next.bookmark.title) { return }
+  if @links.is_held(next) { return }
   @remove.push(next.bookmark)
   @displaced.add(next.bookmark.title)
   @free_later = @free_later.plus(next.space())
@@ -184,22 +156,12 @@ pub spec fn Draft.has_room_for(self, offer: Offer) -> Bool {
   @has_all_spares() and fits(offer, least(@free_now, @free_later))
 }
 
-pub spec fn follows(offer: Offer, volume: Volume) -> Bool {
-  offer.in_turn is some(own) and volume.series == own.series and volume.number < own.number
-}
-
-pub spec fn Draft.holds_links_for(self, offer: Offer) -> Bool {
-  every volume, link in @links {
-    if follows(offer, volume) { @staying.has(link.bookmark.title) }
-  }
-}
-
-// A link is removed only by being displaced, and none that's staying has been.
-pub spec fn Draft.removes_no_staying_link(self) -> Bool {
-  (every title in @staying { not @displaced.has(title) })
+// A link is removed only by being displaced, and none that's held has been.
+pub spec fn Draft.removes_no_held_link(self) -> Bool {
+  (every title in @links.held { not @displaced.has(title) })
     and (every removal in @remove {
       @displaced.has(removal.title)
-        or every _, link in @links { link.bookmark.title != removal.title }
+        or every _, link in @links.by_volume { link.bookmark.title != removal.title }
     })
 }
 

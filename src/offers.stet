@@ -19,11 +19,11 @@ pub data Fetch is Json { title: Text, recording: Id, bytes: ByteCount, position:
 pub data Offer {
   fetch: Fetch,
   story: Story,
-  in_turn: Volume?,        // It's this volume, and is sent only after the earlier ones.
-  seconds: Seconds,        // what it adds to the reader's stock
-  is_only_if_short: Bool,  // It can wait until the reader needs more.
-  is_pressing: Bool,       // Back issues give way to it.
-  takes_slot: Bool,        // The player has none of it, so it would be one more title.
+  dependent_volume: Volume?,  // It's this volume, and is sent only after the earlier ones.
+  seconds: Seconds,           // what it adds to the reader's stock
+  is_only_if_short: Bool,     // It can wait until the reader needs more.
+  is_pressing: Bool,          // Back issues give way to it.
+  takes_slot: Bool,           // The player has none of it, so it would be one more title.
 }
 
 pub fn Offer.space(self) -> Space {
@@ -89,7 +89,7 @@ pub fn in_order(
 
   claim every offer in result {
     has_asked_for(reader, offer.fetch.title)
-      or offer.in_turn == catalog.titles.row(offer.fetch.title)?.volume
+      or offer.dependent_volume == catalog.titles.row(offer.fetch.title)?.volume
   }
 
   claim every offer in result { suits_reader(reader, catalog, offer.fetch) }
@@ -130,7 +130,7 @@ pub fn in_order(
     offers.push(Offer {
       fetch,
       story: series.story_of(id, title),
-      in_turn: if series.is_asked_for(reader, id) { none } else { title.volume },
+      dependent_volume: series.dependent_volume(reader, id, title),
       seconds: stock.left_to_hear(reader, taste, stalled, id, title, recording, now),
       is_only_if_short: can_wait(reader, id),
       is_pressing: pressing.has(id),

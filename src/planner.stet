@@ -1,7 +1,8 @@
 // Decides what a player is to do after a check-in.
 import ./catalog { Catalog }
-import ./clearing { Removables, lists_links }
+import ./clearing { Removables }
 import ./draft { Draft }
+import ./links
 import ./offers { Fetch, Offer }
 import ./promises {
   has_asked_for, has_true_size, is_depended_on, is_in_order, is_issue_in_use, is_on_player, is_owed,
@@ -64,44 +65,20 @@ pub fn plan(reader: Reader, catalog: Catalog, stalled: Stalled, now: Moment) -> 
 
   if reader.preferences.reserve { add_reserve(edit draft) }
   prove every each in draft.fetch {
-    any offer in wanted { offer.fetch == each and draft.holds_links_for(offer) }
+    any offer in wanted { offer.fetch == each and draft.links.are_held_for(offer) }
   }
 
   prove every offer in wanted {
-    if draft.holds_links_for(offer) {
+    if draft.links.are_held_for(offer) {
       stays_in_order(reader, catalog, draft.remove, offer.fetch.title)
     }
   } by {
-    held_links_keep_order(reader, catalog, draft, offer)
+    links.held_links_keep_order(reader, catalog, draft, offer)
   }
 
-  proof held_links_strand_no_volume(reader, catalog, draft)
+  proof links.held_links_strand_no_volume(reader, catalog, draft)
   Draft { remove, fetch, lacks_space, .. } = draft
   Plan { remove, fetch, resume: lost_bookmarks(reader, player), lacks_space }
-}
-
-// Each earlier volume is read, or is protected, or has a link that's staying.
-proof fn held_links_keep_order(reader: Reader, catalog: Catalog, draft: Draft, offer: Offer) {
-  spec id = offer.fetch.title
-
-  require reader.player is not none
-  require lists_links(draft.links, reader, catalog), draft.removes_no_staying_link()
-  require every removal in draft.remove { not is_protected(reader, catalog, removal.title) }
-  require is_in_order(reader, catalog, id)
-  require has_asked_for(reader, id) or offer.in_turn == catalog.titles.row(id)?.volume
-
-  claim if draft.holds_links_for(offer) { stays_in_order(reader, catalog, draft.remove, id) }
-}
-
-// The same goes for the volumes before one that's on the player.
-proof fn held_links_strand_no_volume(reader: Reader, catalog: Catalog, draft: Draft) {
-  require lists_links(draft.links, reader, catalog), draft.removes_no_staying_link()
-  require every removal in draft.remove { not is_protected(reader, catalog, removal.title) }
-  require every volume, link in draft.links {
-    if is_depended_on(reader, catalog, volume) { draft.staying.has(link.bookmark.title) }
-  }
-
-  claim strands_no_volume(reader, catalog, draft.remove)
 }
 
 // Takes the offers in order, and passes over any that can't be made to fit.
@@ -115,12 +92,12 @@ fn fit(
   proved require free.bytes >= 0
   claim result.fetch.sum(each => each.bytes) <= free.bytes
   claim every each in result.fetch {
-    any offer in wanted { offer.fetch == each and result.holds_links_for(offer) }
+    any offer in wanted { offer.fetch == each and result.links.are_held_for(offer) }
   }
 
-  claim identical(result.links, removables.links)
-  claim every title in removables.held { result.staying.has(title) }
-  claim if has_no_link_due(removables) { result.removes_no_staying_link() }
+  claim identical(result.links.by_volume, removables.links.by_volume)
+  claim every title in removables.links.held { result.links.held.has(title) }
+  claim if has_no_link_due(removables) { result.removes_no_held_link() }
 
   claim every removal in result.remove {
     (any each in removables.due { each.bookmark == removal })
@@ -207,12 +184,12 @@ fn add_reserve(edit draft: Draft) {
   claim draft.has_only_added_spares_to((old draft).remove)
   claim every each in draft.fetch {
     (old draft).fetch.has(each) or any offer in (old draft).not_yet_needed {
-      offer.fetch == each and draft.holds_links_for(offer)
+      offer.fetch == each and draft.links.are_held_for(offer)
     }
   }
 
-  claim every title in (old draft).staying { draft.staying.has(title) }
-  claim if (old draft).removes_no_staying_link() { draft.removes_no_staying_link() }
+  claim every title in (old draft).links.held { draft.links.held.has(title) }
+  claim if (old draft).removes_no_held_link() { draft.removes_no_held_link() }
 
   claim draft.has_work()
     or every offer in (old draft).not_yet_needed { not is_due_as_reserve(old draft, offer) }
@@ -229,7 +206,7 @@ fn add_reserve(edit draft: Draft) {
 
 spec fn has_no_link_due(removables: Removables) -> Bool {
   every each in removables.due {
-    every _, link in removables.links { link.bookmark.title != each.bookmark.title }
+    every _, link in removables.links.by_volume { link.bookmark.title != each.bookmark.title }
   }
 }
 

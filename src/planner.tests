@@ -1,5 +1,4 @@
-import ./helpers { Home, at, fetched, finished, hour, in_series, removed, starts, unheard }
-import ./outlook
+import ./helpers { Home, at, fetched, finished, hour, removed, starts, unheard }
 import ./reader { Marks }
 import ./reports { Reported }
 
@@ -103,112 +102,6 @@ test "a reserve that's too large is passed over for the next wish" {
   var home = Home.with_long_books(["a", "b", "c"])
   home.add_book("b", bytes: 101)
   expect fetched(home.check_in(200, [])) == ["a", "c"]
-}
-
-// ## Unwanted volumes
-
-test "an unwanted volume gives way to another book" {
-  expect removed(Home.without_reserve(["d"]).check_in(0, [at("v1", 0)])) == ["v1"]
-  expect removed(Home.without_reserve(["v1"]).check_in(0, [at("v2", 0)])) == ["v2"]
-}
-
-test "an unwanted volume stays while the next one arrives, and until that's begun" {
-  var home = Home.with_long_books(["v2", "a"])
-  first = home.check_in(100, [at("v1", 0)])
-  expect fetched(first) == ["v2"] and first.remove == []
-  rest = home.check_in(50, [at("v1", 0), Reported { ..at("v2", 0), missing_bytes: 50 }])
-  expect rest == Plan { fetch: [Fetch { title: "v2", recording: "r", bytes: 50, position: 0 }] }
-  expect not home.check_in(0, unheard(["v1", "v2"])).needs_report()
-  expect removed(home.check_in(0, [at("v1", 0), at("v2", 600)])) == ["v1"]
-}
-
-test "a volume whose wish is dropped stays for the next, until it's read, removed or not needed" {
-  var home = Home.with_long_books(["v1", "v2", "a"])
-  files = unheard(["v1", "v2"])
-  expect not home.check_in(0, files).needs_report()
-  home.reader.drop_wish("v1")
-  expect not home.check_in(0, files).needs_report()
-  (id, marks) = each(
-    ("v1", Marks { is_read: true }),
-    ("v1", Marks { storage: :remove }),
-    ("v2", Marks { out_of_order: true }),
-  )
-  home.reader.set_marks(id, marks)
-  sent = home.check_in(0, files)
-  expect removed(sent) == ["v1"] and sent.fetch == []
-}
-
-test "an unwanted volume lets the next one follow, and a smaller book gives way in its place" {
-  var home = Home.without_reserve(["v3"])
-  home.add_book("a", bytes: 99)
-  files = unheard(["v1", "v2", "a"])
-  expect not home.check_in(0, files).has_work()
-  expect removed(home.check_in(1, files)) == ["a"]
-  sent = home.check_in(100, unheard(["v1", "v2"]))
-  expect fetched(sent) == ["v3"] and sent.remove == []
-}
-
-test "an unwanted volume gives way to the next only if that could follow without it" {
-  var home = Home.without_reserve(["v2"])
-  home.add_book("x1", volume: in_series(1))
-  var files = unheard(["v1"])
-  expect not home.check_in(0, files).has_work()
-  match each(0..4) {
-    0 => home.reader.set_marks("v1", Marks { is_read: true })
-    1 => home.reader.set_marks("x1", Marks { is_read: true })
-    2 => home.reader.set_marks("v2", Marks { out_of_order: true })
-    else => files.push(at("x1", 0))
-  }
-
-  expect removed(home.check_in(0, files)) == ["v1"]
-}
-
-test "an unwanted volume stays while the next is sent or has room set aside" {
-  var home = Home.without_reserve(["v2", "d"])
-  if each(true, false) {
-    home.reader.preferences.reserve = true
-  } else {
-    home.reader.set_marks("c", Marks { storage: :keep })
-  }
-
-  sent = home.check_in(100, [at("v1", 0)])
-  expect fetched(sent) == ["v2"] and sent.remove == []
-  expect removed(home.check_in(0, [at("v1", 0), finished("e")])) == ["e"]
-}
-
-test "an unwanted volume that two wishes follow doesn't keep another book from giving way" {
-  var home = Home.without_reserve([])
-  for id in ["x2", "y2"] { home.add_book(id, volume: in_series(2)) }
-  home.wish(["x2", "y2"])
-  sent = home.check_in(100, unheard(["v1", "a"]))
-  expect fetched(sent) == ["x2"] and removed(sent) == ["a"]
-}
-
-test "a volume waits once the one before it has given way to an earlier wish" {
-  var home = Home.without_reserve(["big", "v2"])
-  home.add_book("v1", bytes: 300, volume: in_series(1))
-  home.reader.preferences.reserve = true
-  home.add_book("big", bytes: 200, hours: each(1, 20))  // So "v2" is due, or is a reserve.
-  sent = home.check_in(100, [at("v1", 0)])
-  expect removed(sent) == ["v1"] and sent.fetch == []
-  expect fetched(home.check_in(400, [])) == ["big"]
-  expect offers.of_wishes(home.reader, home.catalog)[1] == :after_volume(1)
-}
-
-test "an unwanted volume that's held counts for no room, and back issues go in its place" {
-  var home = Home.without_reserve(["big"])
-  bytes = each(300, 301)
-  home.add_book("big", bytes, hours: 20)
-  home.add_daily_issues(3)
-  home.reader.set_marks("v3", Marks { storage: :keep })
-  files = unheard(["v1", "v3", "a"]) + [finished("c", hours: 20)] + unheard(["d0", "d1", "d2"])
-  sent = home.check_in(0, files)
-  if bytes == 300 {
-    expect removed(sent) == ["c", "a", "d2", "d1"] and sent.fetch == []
-  } else {
-    expect not sent.needs_report()
-    expect outlook.runs_out_at(home.reader) == home.now and home.cause() == :player_full
-  }
 }
 
 // ## Restoring

@@ -165,9 +165,9 @@ pub spec fn lists_passed(passed: Passed, reader: Reader, catalog: Catalog) -> Bo
     and (every each: Volume {
       if has_volume(reader, catalog, each.series, each.number) { passed.volumes.has(each) }
     })
-    and (every each in passed.lasting { has_for_good(reader, catalog, each) })
+    and (every each in passed.for_good { has_for_good(reader, catalog, each) })
     and (every each in passed.volumes {
-      passed.lasting.has(each) or any id: Text {
+      passed.for_good.has(each) or any id: Text {
         catalog.titles.row(id)?.volume == each and is_only_unwanted(reader, catalog, id)
       }
     })

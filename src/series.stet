@@ -14,12 +14,12 @@ pub fn story_of(id: Str, title: Title) -> Story {
 // The volumes that no longer hold back later ones.
 pub data Passed {
   volumes: Set<Volume> = Set(),
-  lasting: Set<Volume> = Set(),  // those that are passed even if every unwanted book goes
+  for_good: Set<Volume> = Set(),  // those that are passed even if every unwanted book goes
 }
 
 // Whether a book no longer holds back later volumes: the reader has read it, or all of it is on
 // their player, will stay there and isn't stalled. One that's only on its way might never arrive.
-// If it's unwanted, `Draft.add` sees that it stays.
+// An unwanted one counts as staying, since it's held for any volume that needs it (links.stet).
 fn is_passed(reader: Reader, stalled: Stalled, id: Str) -> Bool {
   marks = reader.marks_on(id)
   is_staying = marks.storage is not :remove
@@ -44,7 +44,7 @@ pub fn passed_volumes(reader: Reader, catalog: Catalog, stalled: Stalled) -> Pas
 
     if is_passed(reader, stalled, id) and catalog.at(id).volume is some(volume) {
       passed.volumes.add(volume)
-      if reader.marks_on(id).is_read or not reader.is_unwanted(id) { passed.lasting.add(volume) }
+      if reader.marks_on(id).is_read or not reader.is_unwanted(id) { passed.for_good.add(volume) }
     }
   }
 
@@ -56,6 +56,12 @@ pub fn is_asked_for(reader: Reader, id: Str) -> Bool {
   marks = reader.marks_on(id)
   is_heard = marks.is_read or reader.has_finished(id)
   marks.out_of_order or reader.has_begun(id) or (is_heard and reader.is_kept(id))
+}
+
+// Returns the title's volume, if it has to wait for the earlier ones.
+pub fn dependent_volume(reader: Reader, id: Str, title: Title) -> Volume? {
+  volume = try title.volume
+  if is_asked_for(reader, id) { none } else { volume }
 }
 
 // Returns the number of the first volume that has to come before this title. A volume that the
@@ -79,23 +85,4 @@ pub fn first_awaited(reader: Reader, passed: Set<Volume>, id: Str, title: Title)
   }
 
   none
-}
-
-// Returns the number of each series' last volume on the player that depends on the earlier ones.
-pub fn highest_dependent_volumes(reader: Reader, catalog: Catalog) -> Map<Text, Int> {
-  claim every id: Text {
-    if awaits_turn(reader, id) and catalog.titles.row(id)?.volume is some(volume) {
-      result.get(volume.series) is some(number) and number >= volume.number
-    }
-  }
-
-  var highest = Map<Text, Int>()
-  for id in reader.downloaded_titles() {
-    volume = catalog.at(id).volume else continue
-    if not is_asked_for(reader, id) and (reader.is_kept(id) or reader.wishes.has(id)) {
-      highest[volume.series] = max(volume.number, highest.get(volume.series) else volume.number)
-    }
-  }
-
-  highest
 }
