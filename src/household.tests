@@ -6,7 +6,7 @@ import ./diary { Book, Diary, File, Voice, is_issue, volume_of }
 import ./helpers { Home, fetched, hour, removed }
 import ./offers { Fetch }
 import ./outlook { Cause }
-import ./outlook_routes { RunningLow, Wanted }
+import ./outlook_routes { RunningLow, RunningLowQuery }
 import ./planner { Plan }
 import ./preferences { Narrators }
 import ./reader { Marks, Storage }
@@ -325,7 +325,8 @@ fn Household.sendable_voice(self, book: Book) -> Voice? {
 fn Household.listing(self, days: Int) -> RunningLow? {
   var readers: Readers = store.Table()
   readers.put("astrid", @home.reader)
-  outlook_routes.running_low(readers, @home.catalog, Wanted { days }, @home.now).readers.first()
+  outlook_routes.running_low(readers, @home.catalog, RunningLowQuery { days }, @home.now).readers
+    .first()
 }
 
 fn Household.judge_running_low(self) {

@@ -1,38 +1,23 @@
 // A service that keeps talking book players stocked from their readers' wish lists. A night's
 // work starts at `check_in.answer`.
 //
-// What must never happen, and what stops it:
-// - A partly heard or kept book is removed, a volume is sent out of order, or downloads don't fit.
-//   The claims on `check_in.answer` rule those out.
-// - A begun or kept issue is removed to make room before it's finished. They rule that out too.
-// - An unwanted book goes without need, takes a mark or a wish with it, or lets a later volume be
-//   sent ahead. `clearing.removables` and `Draft.add` are proved to remove it only for room, and
-//   the claims on `check_in.answer` rule out the rest.
-// - An unread volume gives way while a later one on the player depends on it. Those claims rule
-//   that out too.
-// - A book that's heard right through stays on the wish list, or an edit to the catalog makes a
-//   finished book begun. They say that it leaves, and that a repeated end is still the end.
-// - A reader loses their place. Those claims cover a check-in, and `State.rules` is proved of every
-//   other change.
-// - Someone else's bookmarks cost a reader a place, a wish or a book. The same claims say that a
-//   bookmark that came with the player changes nothing until it moves. But a copy in another
-//   recording holds back the reader's own, which is a known limit in README.md.
-// - A player sees or changes another reader. access.stet and `State.rules` refuse that, and
-//   privacy.stet proves that no reply gives one away.
-// - A replaced player is still listened to. `sign_in` and `State.check_caller` refuse its key.
+// What must never happen, and what stops it. The numbers are those of the rules in NOTES.md, and
+// "the claims" are those on `check_in.answer`. README.md has the known limits.
+// - A title that the reader still needs is removed, or one goes without need (1, 10, 11). The
+//   claims protect what's begun, kept or stalled. `Draft.add` is proved to remove only for room.
+// - A series comes out of order (2). series.stet holds later volumes back, and links.stet keeps
+//   earlier ones on the player. The claims cover both.
+// - A download takes space that isn't free for it (3, 8). The claims say that the downloads fit,
+//   and `Draft.add` is proved to leave later ones only what isn't set aside.
+// - A reader's record goes wrong, by a lost place, someone else's bookmark or a missed ending (4,
+//   7, 12). The claims cover a check-in, and `State.rules` guards the places in every other change.
+// - A reader is left short without need, or unseen (6, 9, 10). The claims say that stalled books
+//   aren't stock, and that a player isn't idle while a book that's needed fits. planner.stet proves
+//   that neither a failing removal nor a reserve holds such a book back, and household.tests checks
+//   the pace and the running-low list.
+// - A player sees or changes another reader, or is listened to once it's replaced (5). `sign_in`,
+//   access.stet and state.stet refuse that, and privacy.stet proves that no reply gives one away.
 // - One player fills the disk. player_writes.stet limits how much each may save.
-// - A reader is left short without need. `check_in.answer` is proved not to leave a player idle
-//   while a book that's begun or needed fits. household.tests checks the pace, and clearing.tests
-//   making room.
-// - A stalled book counts as stock, or stalling costs the reader a book, a place, a mark or a wish.
-//   The claims on `check_in.answer` rule those out. stalls.tests checks what gets skipped.
-// - Giving up one book or series leaves a reader with a reserve short. `check_in.answer` is proved
-//   not to leave a player idle while a wish that would prevent that fits.
-// - A reserve takes another download's turn. `planner.add_reserve` is proved only to add to them.
-// - A failing removal holds back a download that already fits. `planner.fit` is proved to send it.
-// - A later download takes the space that's set aside for a title. `Draft.add` is proved to leave
-//   later ones only the rest, and clearing.tests checks what's sent against a slow model.
-// - A reader runs out, or stops listening, unseen. household.tests looks for that too.
 
 import codec
 import cores

@@ -73,7 +73,7 @@ fn availability(
   :ready(taste.choose(title.recordings) else return :avoided_narrator)
 }
 
-pub fn in_order(
+pub fn by_importance(
   reader: Reader,
   catalog: Catalog,
   stalled: Stalled,
@@ -108,7 +108,7 @@ pub fn in_order(
 
   taste = reader.preferences.taste()
   var offers = List<Offer>()
-  Wanted { titles: wanted, pressing } = wanted_titles(reader, catalog, now)
+  WantedTitles { titles: wanted, pressing } = wanted_titles(reader, catalog, now)
   for done, id in wanted {
     invariant every earlier in wanted[..done] {
       if may_be_sent(reader, catalog, earlier) {
@@ -142,11 +142,11 @@ pub fn in_order(
 }
 
 // The pressing titles come first. They're what's being heard, the latest issues and the wishes.
-data Wanted { titles: List<Text>, pressing: Set<Text> }
+data WantedTitles { titles: List<Text>, pressing: Set<Text> }
 
 // Returns all that belongs on the player, whether or not it's there. So a replacement needs no
 // steps of its own: it's restored by checking in empty.
-fn wanted_titles(reader: Reader, catalog: Catalog, now: Moment) -> Wanted {
+fn wanted_titles(reader: Reader, catalog: Catalog, now: Moment) -> WantedTitles {
   claim every id: Text {
     if is_wanted(reader, catalog, id) { result.titles.has(id) }
   }
@@ -189,7 +189,7 @@ fn wanted_titles(reader: Reader, catalog: Catalog, now: Moment) -> Wanted {
 
   prove every entry in begun { wanted.has(entry.key) }
   titles = wanted.keys().filter(id => reader.marks_on(id).storage is not :remove)
-  Wanted { titles, pressing }
+  WantedTitles { titles, pressing }
 }
 
 // Only a wish that has been neither downloaded, heard nor skipped can wait until the reader needs

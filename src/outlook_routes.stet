@@ -14,7 +14,7 @@ pub fn add_routes(edit router: http.Router<Text>) {
 }
 
 pub type Days = Int where 0 <= it <= 365
-pub data Wanted is http.Query { days: Days = 2, from: Text = "" }
+pub data RunningLowQuery is http.Query { days: Days = 2, from: Text = "" }
 
 pub data RunningLow is Json {
   id: Text,
@@ -26,23 +26,24 @@ pub data RunningLow is Json {
 
 pub data AllRunningLow is Json { readers: List<RunningLow>, next: Text? }
 
-fn list_running_low(caller: Staff<Text>, request: Request, wanted: Wanted) -> AllRunningLow {
+fn list_running_low(
+  caller: Staff<Text>,
+  request: Request,
+  query: RunningLowQuery,
+) -> AllRunningLow {
   now = Clock.now()
-  database.read(
-    request,
-    state => running_low(state.all_readers(caller), state.catalog, wanted, now),
-  )
+  database.read(request, state => running_low(state.all_readers(caller), state.catalog, query, now))
 }
 
 // Lists those who will have run out within some days, the soonest first.
 pub fn running_low(
   readers: Readers,
   catalog: Catalog,
-  wanted: Wanted,
+  query: RunningLowQuery,
   now: Moment,
 ) -> AllRunningLow {
-  rows = readers.all_by(it => it.runs_out_at).through(now + 24h * wanted.days)
-  page = rows.page(wanted.from, 100, (id, reader) => RunningLow {
+  rows = readers.all_by(it => it.runs_out_at).through(now + 24h * query.days)
+  page = rows.page(query.from, 100, (id, reader) => RunningLow {
     id,
     contact: reader.contact,
     runs_out_at: outlook.runs_out_at(reader),

@@ -16,7 +16,7 @@ test "the list has everyone who is low and nobody else, the soonest first, over 
   var listed = List<Text>(), from: Text? = ""
   home = Home()
   while from is some(cursor) {
-    page = running_low(readers, home.catalog, Wanted { days: 3, from: cursor }, home.now)
+    page = running_low(readers, home.catalog, RunningLowQuery { days: 3, from: cursor }, home.now)
     listed.extend(page.readers.map(line => line.id))
     from = page.next
   }

@@ -54,7 +54,7 @@ pub fn plan(reader: Reader, catalog: Catalog, stalled: Stalled, now: Moment) -> 
   player = reader.present_player()
   in_hand = stock.by_story(reader, catalog, stalled, now)
   passed = series.passed_volumes(reader, catalog, stalled)
-  wanted = offers.in_order(reader, catalog, stalled, passed, now)
+  wanted = offers.by_importance(reader, catalog, stalled, passed, now)
   var draft = fit(
     wanted,
     clearing.removables(reader, catalog, passed, now),

@@ -20,11 +20,11 @@ pub spec fn is_partly_heard(reader: Reader, id: Str) -> Bool {
       and not download.is_finished)
 }
 
-pub spec fn is_whole_and_unheard(reader: Reader, id: Str) -> Bool {
+// The player may still have someone else's bookmark in it.
+pub spec fn is_whole_without_place(reader: Reader, id: Str) -> Bool {
   reader.player is some(player)
     and player.downloads.get(id)?.missing_bytes == 0
     and not reader.places.has(id)
-    and not is_leftover(reader, id)
 }
 
 pub spec fn is_unwanted(reader: Reader, catalog: Catalog, id: Str) -> Bool {
@@ -56,8 +56,10 @@ pub spec fn is_protected(reader: Reader, catalog: Catalog, id: Str) -> Bool {
   storage = reader.marks.get(id)?.storage
   is_issue = catalog.titles.row(id) is some(title) and title.issue is not none
   is_whole_wish = reader.wishes.has(id) and last_report(reader, id)?.missing_bytes == 0
-  is_unheard = is_whole_and_unheard(reader, id) and not is_unwanted(reader, catalog, id)
-  is_unfinished = is_partly_heard(reader, id) or is_unheard or is_whole_wish
+  is_yet_to_begin = is_whole_without_place(reader, id)
+    and not is_leftover(reader, id)
+    and not is_unwanted(reader, catalog, id)
+  is_unfinished = is_partly_heard(reader, id) or is_yet_to_begin or is_whole_wish
   storage == :keep or (storage != :remove and not is_issue and is_unfinished)
 }
 

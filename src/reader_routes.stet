@@ -42,13 +42,13 @@ fn enroll(caller: Staff<Text>, request: Request, new: NewContact) -> Response {
   })
 }
 
-data PageWanted is http.Query { from: Text = "" }
+data PageQuery is http.Query { from: Text = "" }
 
-fn list(caller: Staff<Text>, request: Request, wanted: PageWanted) -> Readers {
+fn list(caller: Staff<Text>, request: Request, query: PageQuery) -> Readers {
   database.read(request, state => {
     page = state.all_readers(caller)
       .all()
-      .page(wanted.from, 100, (id, reader) => { Listed { id, contact: reader.contact } })
+      .page(query.from, 100, (id, reader) => { Listed { id, contact: reader.contact } })
 
     Readers { readers: page.items, next: page.next }
   })
