@@ -99,7 +99,13 @@ pub fn Draft.add(edit self, offer: Offer) -> Bool {
     @for_anything = @for_anything.minus(link.space())
   }
 
-  while not @free_later.has_room_for(offer) { @remove_next_spare() }
+  // Without this, the proof takes a long search.
+  prove @links.are_held_for(offer)
+  while not @free_later.has_room_for(offer) {
+    invariant @has_work() or @free_later == old @free_later
+
+    @remove_next_spare()
+  }
 
   @free_later = @free_later.minus(offer.space())
   if @free_now.has_room_for(offer) {
