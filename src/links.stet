@@ -38,7 +38,6 @@ pub fn Links.new(unwanted: [Removable], reader: Reader, catalog: Catalog, passed
   claim result.are_held_for_player(reader, catalog)
 
   by_volume = links_among(unwanted, catalog, passed)
-  prove every volume in passed.volumes { passed.for_good.has(volume) or by_volume.has(volume) }
   held = held_among(by_volume, reader, catalog)
   Links { by_volume, held }
 }
