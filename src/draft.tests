@@ -1,7 +1,7 @@
 import ./helpers { Home, at, fetched, finished, hour, removed, unheard }
+import ./outlook
 import ./reader { Marks }
 import ./reports { Reported }
-import ./outlook
 
 // ## Removals that may fail
 

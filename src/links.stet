@@ -115,8 +115,8 @@ fn highest_dependent_volumes(reader: Reader, catalog: Catalog) -> Map<Text, Int>
 
   var highest = Map<Text, Int>()
   for id in reader.downloaded_titles() {
-    volume = catalog.at(id).volume else continue
-    if not series.is_asked_for(reader, id) and (reader.is_kept(id) or reader.wishes.has(id)) {
+    volume = series.dependent_volume(reader, id, catalog.at(id)) else continue
+    if reader.is_kept(id) or reader.wishes.has(id) {
       highest[volume.series] = max(volume.number, highest.get(volume.series) else volume.number)
     }
   }

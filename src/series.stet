@@ -78,8 +78,7 @@ pub fn first_awaited(reader: Reader, passed: Set<Volume>, id: Str, title: Title)
       and not passed.has(Volume { series: own.series, number })
   }
 
-  volume = try title.volume
-  if is_asked_for(reader, id) { return none }
+  volume = try dependent_volume(reader, id, title)
   for number in 1..volume.number {
     if not passed.has(Volume { series: volume.series, number }) { return number }
   }
