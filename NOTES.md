@@ -15,7 +15,7 @@ The known limits in README.md are the exceptions to the rules on this page, and 
    (limits 1 to 3, and 8).
 5. Only I and the librarians can see or change what I read. A player that was replaced is shut out.
 6. If there's a book on my wish list that I may be sent, and room for it under rule 8, I'm not left
-   short (limits 7 to 9). If I am about to run out, a librarian can see it.
+   short (limits 7 to 10). If I am about to run out, a librarian can see it.
 7. What was on a player before it became mine never costs me my place, a wish or a book that I've
    partly heard. A bookmark is mine once it moves (limits 1 and 2).
 8. Space that's set aside for a title is never taken by a later one, however long a removal fails. A
