@@ -114,7 +114,14 @@ fn highest_dependent_volumes(reader: Reader, catalog: Catalog) -> Map<Text, Int>
   }
 
   var highest = Map<Text, Int>()
-  for id in reader.downloaded_titles() {
+  ids = reader.downloaded_titles()
+  for done, id in ids {
+    invariant every earlier in ids[..done] {
+      if awaits_turn(reader, earlier) and catalog.titles.row(earlier)?.volume is some(own) {
+        highest.get(own.series) is some(number) and number >= own.number
+      }
+    }
+
     volume = series.dependent_volume(reader, id, catalog.at(id)) else continue
     if reader.is_kept(id) or reader.wishes.has(id) {
       highest[volume.series] = max(volume.number, highest.get(volume.series) else volume.number)
